@@ -1,0 +1,30 @@
+# Notes
+
+## Open questions
+- **What is a working day?** Volunteers' weeks differ, so each request says which days count: Monday to Friday, Sunday to Thursday, weekends, or every day. Holidays aren't known.
+- **May a new loan delay an existing one?** The brief only forbids shortening. Least travel alone could keep a distant member waiting forever, so delays are allowed but limited (rule 4).
+- **Does a board go home?** No. It stays with its last borrower until someone else asks, so a journey's travel has no return trip in it.
+- **What about a lost parcel, or a holder who has vanished?** The brief lets nobody else report for them, so a steward can't either. A steward retires the board, and lists it anew if it turns up. A parcel that comes back to its sender is still the same shipment, and is mailed again.
+- **Should anyone who joins be able to borrow?** They can, since the collective is open. share/joining.stet can make it by invitation only.
+
+## Rules that always hold
+1. Days in transit never count toward my promised days. I get all of them after the day on which I report the board received.
+2. A new loan never shortens mine. Only I can give up days that I have with a board, and only I or a steward can cancel my loan while it waits.
+3. My loan goes where it adds the least travel, among the places where it fits.
+4. Other people's requests never push my last day back by more than 30 days in all, nor past the date by which I said that I must finish. Late mail still can.
+5. A board is always with exactly one holder or in one shipment.
+6. Only its holder can mark a board sent, and only to whoever is next. Only the recipient can mark it received.
+7. While a holder is shown the address to mail a board to, no new loan goes ahead of that person.
+8. My postal address is shown only to me, and to someone who is about to mail me a board or has one on its way to me. Being a steward doesn't show it.
+9. Only stewards list boards and regions, and set shipping days.
+10. Nothing in a board's logbook is ever changed or removed.
+
+| Who | May see | May do |
+|-|-|-|
+| A visitor | Nothing | Join and sign in |
+| A member | Every board, its journey and its logbook, the shipping days, and borrowers' names and regions | Set their own details, ask for and cancel their own loans, and report on the boards that they hold or expect |
+| A steward | Also everyone's email address | Also list, edit and retire boards, edit regions, cancel any waiting loan, and invite and disable members |
+| An admin | The same | Also give roles, and demote or disable other admins |
+
+## Other rules
+- Shipping days are calendar days, and may differ by direction.
