@@ -1,0 +1,64 @@
+// The regions where members live, and how many days a parcel takes between them.
+import calls
+import unicode
+import server/backend { Staff, Tx, User }
+import ./state { Region, RegionName, ShippingDays, State }
+
+// The mail between a region and one other.
+pub data Lane { key region_id: Text, days_there: ShippingDays, days_back: ShippingDays }
+
+pub data Details { name: RegionName, days_within: ShippingDays, lanes: List<Lane> }
+pub data ListedRegion { key id: Text, details: Details }
+
+export query list(_user: User, db: State) -> List<ListedRegion> {
+  db.regions.all().keys().map(id => ListedRegion { id, details: details_of(db, id) })
+}
+
+fn find(db: State, id: Str) -> Region {
+  db.regions.get(id) else fail calls.not_found("That region has been removed.")
+}
+
+fn details_of(db: State, id: Str) -> Details {
+  region = find(db, id)
+  lanes = db.regions.all().keys().filter(other => other != id).map(other => Lane {
+    region_id: other,
+    days_there: days_to(region, other),
+    days_back: days_to(find(db, other), id),
+  })
+
+  Details { name: region.name, days_within: days_to(region, id), lanes }
+}
+
+fn days_to(region: Region, id: Str) -> ShippingDays {
+  region.days_to.get(id) else panic("there are shipping days between any two regions")
+}
+
+// Every lane of a new region starts at `days_abroad`, so the planner never meets a gap.
+export mutation add(
+  _: Staff,
+  edit db: State,
+  edit tx: Tx,
+  name: RegionName,
+  days_within: ShippingDays,
+  days_abroad: ShippingDays,
+) -> Text {
+  id = tx.new_id()
+  check_name_is_free(db, id, name)
+  var region = Region { name, days_to: Map() }
+  region.days_to[id] = days_within
+  for other_id in db.regions.all().keys() {
+    region.days_to[other_id] = days_abroad
+    _ = db.regions.update(other_id, other => { other.days_to[id] = days_abroad })
+  }
+
+  db.regions.insert(id, region)
+  id
+}
+
+fn check_name_is_free(db: State, id: Str, name: Str) {
+  for row in db.regions.all() {
+    if row.key() != id and unicode.name_key(row.value().name) == unicode.name_key(name) {
+      fail calls.invalid("There's already a region with that name.", field: "name")
+    }
+  }
+}
