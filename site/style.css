@@ -6,6 +6,7 @@
 :root { --copper: light-dark(#b8691f, #e0a358); --font-size: 15px }
 
 .brand svg { color: var(--primary-text) }
+.top { align-items: flex-start }
 .hint { display: block; margin-top: .35rem; color: var(--muted-foreground) }
 .form-dialog { width: 32rem }
 

@@ -1,6 +1,7 @@
 // What the server saves, and the rules that it follows. Rows are held in memory, and each change is
 // synced to a log on disk before the reply is sent.
 import server/members
+import server/private_rows { Private }
 import server/saved_state
 import server/store
 import ./roles { Role }
@@ -17,10 +18,20 @@ pub type ShippingDays = Int where 1 <= it <= 90, "Enter from 1 to 90 days."
 // `days_to` has every region's id, including this one's own.
 pub data Region { name: RegionName, days_to: Map<Text, ShippingDays> }
 
+// Where a member lives. Their time zone says which day it is for them.
+pub data Home { region_id: Text, time_zone: Text }
+
+pub type AddressLines = Text
+  where not it.is_blank() and it.char_count() <= 500, "Enter an address of up to 500 characters."
+
+pub data Address { lines: AddressLines }
+
 pub type State {
   // By user id. Show these to others, and not email addresses.
   pub names: store.Table<Text, UserName> = store.Table(),
-  pub regions: store.Table<Text, Region> = store.Table(),  // by id
+  pub homes: store.Table<Text, Home> = store.Table(),                  // by user id
+  pub addresses: store.Table<Text, Private<Address>> = store.Table(),  // by user id
+  pub regions: store.Table<Text, Region> = store.Table(),              // by id
 }
 
 pub State is store.Tables
@@ -46,11 +57,15 @@ pub State is saved_state.Stored {
   // This runs after every change, whichever mutation, job or sign-up made it. If a rule is broken,
   // nothing is saved.
   fn rules(before: State, after: State, edit tx: saved_state.Tx) {
-    State { names, regions } = after
+    State { names, homes, addresses, regions } = after
     is_steward = tx.role >= Role.steward.rank()
 
     only_own_name = names.all_changes(before.names, (member_id, _, _) => member_id == tx.user_id)
     tx.guard_rule("only a steward can set someone else's name", only_own_name or is_steward)
+
+    only_own_details = homes.all_changes(before.homes, (id, _, _) => id == tx.user_id)
+      and addresses.all_changes(before.addresses, (id, _, _) => id == tx.user_id)
+    tx.guard_rule("only a member says where they live", only_own_details)
 
     by_steward = regions.all_changes(before.regions, (_, _, _) => is_steward)
     tx.guard_rule("only a steward changes regions and shipping days", by_steward)

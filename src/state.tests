@@ -36,3 +36,11 @@ test "only a steward changes regions and shipping days" {
 test "there are shipping days between any two regions" {
   expect not is_allowed("sam", db => db.regions.put("asia", europe(3)))
 }
+
+test "only a member says where they live" {
+  (home, address) = (Home { region_id: "eu", time_zone: "UTC" }, Address { lines: "Here" })
+  user_id = each("di", "bo", "sam")
+  expect is_allowed(user_id, db => db.homes.put("di", home)) == (user_id == "di")
+  expect is_allowed(user_id, db => db.addresses.put("di", Private("di", address)))
+    == (user_id == "di")
+}

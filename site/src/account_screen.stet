@@ -1,12 +1,29 @@
 // A user's own account.
 import ../../src/account
+import ../../src/profile
+import ../../src/regions
 import ./layout { Field, Shell }
+import ./profile_form { ProfileForm }
 
 view AccountScreen() at "/account" in Shell {
-  var is_changed = false
+  live name = await Server.account.my_name()
+  live saved = await Server.profile.mine()
+  live listed = await Server.regions.list()
+  live zones = await Server.profile.time_zones()
 
   <title>"Your account"</title>
   <h1>"Your account"</h1>
+  <div class="columns top">
+    <div class="wide">
+      <ProfileForm saved={@saved} name={@name} listed={@listed} zones={@zones}/>
+    </div>
+    <PasswordForm/>
+  </div>
+}
+
+view PasswordForm() {
+  var is_changed = false
+
   <form
     class="card"
     on.submit={
@@ -16,6 +33,7 @@ view AccountScreen() at "/account" in Shell {
       @is_changed = true
     }
   >
+    <h2>"Password"</h2>
     <Field
       label="Current password"
       name="old_password"
@@ -30,7 +48,7 @@ view AccountScreen() at "/account" in Shell {
       required
       autocomplete="new-password"
     />
-    <button class="primary">"Change password"</button>
+    <button>"Change password"</button>
     <p role="status">
       if @is_changed { "Your password has been changed." }
     </p>

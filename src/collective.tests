@@ -1,0 +1,40 @@
+// A small collective, which most scenes start from.
+import calls { Edit }
+import server/scenarios { TestClient }
+import ./account { joined, signed_in }
+import ./profile { Profile }
+import ./regions
+
+// Adds three regions, and returns a steward. Mail takes 2 days within each region, 7 between Europe
+// and America, and 10 to or from Asia.
+pub fn set_up() -> TestClient {
+  steward = signed_in("admin")
+  _ = steward.send(Server.regions.add("Europe", 2, 1))
+  _ = steward.send(Server.regions.add("America", 2, 7))
+  _ = steward.send(Server.regions.add("Asia", 2, 10))
+  steward
+}
+
+pub fn region_id(client: TestClient, name: Str) -> Text {
+  listed = client.send(Server.regions.list())
+  listed.first_where(region => region.details.name == name)?.id else panic("it isn't listed")
+}
+
+// Returns someone who has joined and saved their details.
+pub fn member(name: Str, region: Str, time_zone: Str = "UTC") -> TestClient {
+  client = joined(name)
+  settle(client, region, time_zone)
+  client
+}
+
+pub fn settle(client: TestClient, region: Str, time_zone: Str = "UTC") {
+  name = client.send(Server.account.my_name())
+  details = Profile {
+    name,
+    region_id: region_id(client, region),
+    time_zone,
+    address: "1 {name} Street",
+  }
+
+  _ = client.send(Server.profile.save(Edit.of(client.send(Server.profile.mine()), some(details))))
+}

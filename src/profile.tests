@@ -1,0 +1,37 @@
+import test_tabs
+import server/scenarios
+import ./account { joined }
+import ./collective { region_id, set_up }
+import ./main { play }
+
+test "a member saves their details, and finds them again" with scenarios, test_tabs {
+  play(() => {
+    _ = set_up()
+    tab = joined("Ann").open_tab("/account")
+    expect tab.value("Name") == "Ann"
+    tab.type("Region", "Asia")
+    tab.type("Time zone", "Asia/Tokyo")
+    tab.type("Postal address", "1 Chome\nTokyo")
+    tab.click("Save details")
+    expect tab.is_visible("Your details are saved.")
+    tab.reload()
+    expect tab.value("Postal address") == "1 Chome\nTokyo"
+      and tab.value("Time zone") == "Asia/Tokyo"
+  })
+}
+
+test "a region or a time zone that doesn't exist is refused" with scenarios {
+  play(() => {
+    (asia, ann) = (region_id(set_up(), "Asia"), joined("Ann"))
+    good = Profile { name: "Ann", region_id: asia, time_zone: "UTC", address: "Here" }
+    expect ann.send(Server.profile.save(Edit.of(none, some(Profile {
+      ..good,
+      region_id: "x",
+    })))) fails e and e.message == "Choose a region."
+
+    expect ann.send(Server.profile.save(Edit.of(none, some(Profile {
+      ..good,
+      time_zone: "x",
+    })))) fails e and e.message == "Choose a time zone."
+  })
+}
