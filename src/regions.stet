@@ -1,5 +1,5 @@
 // The regions where members live, and how many days a parcel takes between them.
-import calls
+import calls { Edit }
 import unicode
 import server/backend { Staff, Tx, User }
 import ./state { Region, RegionName, ShippingDays, State }
@@ -53,6 +53,26 @@ export mutation add(
 
   db.regions.insert(id, region)
   id
+}
+
+// A lane that's left out keeps its days.
+export mutation update(_: Staff, edit db: State, id: Text, change: Edit<Details>) -> Details {
+  details = change.over(details_of(db, id))
+  check_name_is_free(db, id, details.name)
+  _ = db.regions.update(id, region => { region.name = details.name })
+  for lane in details.lanes {
+    set_days(edit db, id, lane.region_id, lane.days_there)
+    set_days(edit db, lane.region_id, id, lane.days_back)
+  }
+
+  set_days(edit db, id, id, details.days_within)
+  details_of(db, id)
+}
+
+fn set_days(edit db: State, from: Str, to: Str, days: ShippingDays) {
+  var region = find(db, from)
+  region.days_to[to] = days
+  db.regions.put(from, region)
 }
 
 fn check_name_is_free(db: State, id: Str, name: Str) {

@@ -1,6 +1,7 @@
 import test_tabs { BrowserTab, css }
 import server/scenarios
 import ./account { joined, signed_in }
+import ./collective { set_up }
 import ./main { play }
 
 fn add_by_form(tab: BrowserTab, name: Str, within: Int, abroad: Int) {
@@ -24,10 +25,41 @@ test "a new region has shipping days to and from every other" with scenarios, te
   })
 }
 
-test "a member can't add a region" with scenarios, test_tabs {
+test "each direction has its own days" with scenarios, test_tabs {
   play(() => {
-    ann = joined("ann")
-    expect not ann.open_tab("/").is_visible("Add a region")
+    tab = set_up().open_tab("/")
+    tab.click("Edit America")
+    tab.type("Days within it", "4")
+    tab.type("Days to Europe", "6")
+    tab.type("Days from Asia", "21")
+    tab.click("Save")
+    expect tab.texts(css("td .days")).join(" ") == "2 7 10 6 4 10 10 21 2"
+  })
+}
+
+test "a steward whose screen is out of date doesn't undo another's edit" with scenarios {
+  play(() => {
+    steward = set_up()
+    ListedRegion { id, details } = copy steward.send(Server.regions.list())[0]
+    _ = steward.send(Server.regions.update(id, Edit.of(details, Details {
+      ..details,
+      days_within: 5,
+    })))
+
+    renaming = Edit.of(details, Details { ..details, name: "EU" })
+    expect steward.send(Server.regions.update(id, renaming)) fails e
+      and e.code == "changed_elsewhere"
+  })
+}
+
+test "a member can't add or edit a region" with scenarios, test_tabs {
+  play(() => {
+    (_, ann) = (set_up(), joined("ann"))
+    tab = ann.open_tab("/")
+    expect not tab.is_visible("Add a region") and not tab.is_visible("Edit Europe")
     expect ann.send(Server.regions.add("Mars", 1, 90)) fails e and e.kind is :forbidden
+    ListedRegion { id, details } = copy ann.send(Server.regions.list())[0]
+    expect ann.send(Server.regions.update(id, Edit.of(details, details))) fails e
+      and e.kind is :forbidden
   })
 }

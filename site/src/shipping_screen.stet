@@ -5,12 +5,13 @@ import extra/data_table
 import ../../src/account
 import ../../src/regions { ListedRegion }
 import ./layout { Shell }
-import ./region_forms { NewRegion }
+import ./region_forms { NewRegion, RegionEditor }
 
 view ShippingScreen() at "/" in Shell {
   live listed = await Server.regions.list()
   live is_steward = await Server.account.is_steward()
   var is_adding = false
+  var editing_id: Text? = none
 
   <title>"Shipping days"</title>
   <header>
@@ -24,7 +25,10 @@ view ShippingScreen() at "/" in Shell {
       </button>
     }
   </header>
-  <DaysTable listed={@listed}/>
+  <DaysTable listed={@listed} may_edit={@is_steward} on.choose={@editing_id = value}/>
+  if @listed.first_where(it => it.id == @editing_id) is some(region) {
+    <RegionEditor region={region} listed={@listed} on.close={@editing_id = none}/>
+  }
   if @is_adding { <NewRegion on.close={@is_adding = false}/> }
 }
 
@@ -32,7 +36,7 @@ data Origin { id: Text, name: Text }
 
 Origin is fields.Fields
 
-view DaysTable(listed: List<ListedRegion>) {
+view DaysTable(listed: List<ListedRegion>, may_edit: Bool, on.choose: Text) {
   live origins = listed.map(region => Origin { id: region.id, name: region.details.name })
   live columns = [data_table.column("name", "From", sortable: false)] + listed.map(region => {
     data_table.column(region.id, "To {region.details.name}", numeric: true, has_data: false)
@@ -48,7 +52,18 @@ view DaysTable(listed: List<ListedRegion>) {
   >
     view cell(origin, field) {
       if field == "name" {
-        <strong>{origin.name}</strong>
+        <span class="row">
+          <strong>{origin.name}</strong>
+          if may_edit {
+            <button
+              class="ghost icon small"
+              aria-label="Edit {origin.name}"
+              on.click={on.choose(origin.id)}
+            >
+              <Icon name={icons.pencil}/>
+            </button>
+          }
+        </span>
       } else if days_between(listed, origin.id, field) is some(days) {
         <span class="days" class.slow={days > 7} class.slowest={days > 14}>"{days}"</span>
       }
