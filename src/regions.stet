@@ -2,7 +2,8 @@
 import calls { Edit }
 import unicode
 import server/backend { Staff, Tx, User }
-import ./state { Region, RegionName, ShippingDays, State }
+import ./shipping { Region, RegionName, ShippingDays }
+import ./state { State }
 
 // The mail between a region and one other.
 pub data Lane { key region_id: Text, days_there: ShippingDays, days_back: ShippingDays }
@@ -19,18 +20,14 @@ fn find(db: State, id: Str) -> Region {
 }
 
 fn details_of(db: State, id: Str) -> Details {
-  region = find(db, id)
+  (region, mail) = (find(db, id), db.shipping())
   lanes = db.regions.all().keys().filter(other => other != id).map(other => Lane {
     region_id: other,
-    days_there: days_to(region, other),
-    days_back: days_to(find(db, other), id),
+    days_there: mail.days(id, other),
+    days_back: mail.days(other, id),
   })
 
-  Details { name: region.name, days_within: days_to(region, id), lanes }
-}
-
-fn days_to(region: Region, id: Str) -> ShippingDays {
-  region.days_to.get(id) else panic("there are shipping days between any two regions")
+  Details { name: region.name, days_within: mail.days(id, id), lanes }
 }
 
 // Every lane of a new region starts at `days_abroad`, so the planner never meets a gap.

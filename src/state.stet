@@ -5,18 +5,11 @@ import server/private_rows { Private }
 import server/saved_state
 import server/store
 import ./roles { Role }
+import ./shipping { Region, Shipping }
 
 // A form shows the message that follows each `where`.
 pub type UserName = Text
   where not it.is_blank() and it.char_count() <= 100, "Enter a name of up to 100 characters."
-
-pub type RegionName = Text
-  where not it.is_blank() and it.char_count() <= 40, "Enter a name of up to 40 characters."
-
-pub type ShippingDays = Int where 1 <= it <= 90, "Enter from 1 to 90 days."
-
-// `days_to` has every region's id, including this one's own.
-pub data Region { name: RegionName, days_to: Map<Text, ShippingDays> }
 
 // Where a member lives. Their time zone says which day it is for them.
 pub data Home { region_id: Text, time_zone: Text }
@@ -82,3 +75,5 @@ fn State.has_all_shipping_days(self) -> Bool {
   ids = @regions.all().keys()
   @regions.all().values().all(region => ids.all(id => region.days_to.has(id)))
 }
+
+pub fn State.shipping(self) -> Shipping { Shipping { regions: @regions.all().to_map() } }

@@ -7,7 +7,7 @@ fn sample_state() -> State {
   sample
 }
 
-fn europe(days: ShippingDays) -> Region {
+fn europe(days: shipping.ShippingDays) -> Region {
   var region = Region { name: "Europe", days_to: Map() }
   region.days_to["eu"] = days
   region

@@ -1,0 +1,17 @@
+// A loan is a promise of some working days with a board. Its dates aren't saved, since they move
+// with the mail. journey.stet works them out.
+import ../share/calendar { Day, Week }
+
+pub type LoanDays = Int where 1 <= it <= 60, "Enter from 1 to 60 working days."
+pub type Remark = Text where it.char_count() <= 300, "Keep this to 300 characters."
+
+pub data Loan {
+  id: Text,
+  borrower_id: Text,
+  region_id: Text,
+  days: LoanDays,
+  week: Week,
+  finish_by: Day? = none,
+  purpose: Remark = "",
+  pushed_back: Int = 0,  // The days by which other people's requests have delayed it, in all.
+}
