@@ -28,3 +28,5 @@
 
 ## Other rules
 - Shipping days are calendar days, and may differ by direction.
+- A board is due in the mail on the day after its holder's last working day, even if that's a weekend.
+- Loans in line keep their order. Where two places add the same travel, a new loan takes the later one.
