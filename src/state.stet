@@ -1,9 +1,13 @@
 // What the server saves, and the rules that it follows. Rows are held in memory, and each change is
 // synced to a log on disk before the reply is sent.
+import tzdata
 import server/members
 import server/private_rows { Private }
 import server/saved_state
 import server/store
+import ../share/calendar { Day }
+import ./board { Board }
+import ./board_rules
 import ./roles { Role }
 import ./shipping { Region, Shipping }
 
@@ -19,12 +23,17 @@ pub type AddressLines = Text
 
 pub data Address { lines: AddressLines }
 
+// A line of a board's logbook. `deed` follows its author's name, as in "received it".
+pub data Entry { at: Moment, author_id: Text, deed: Text, remark: Text = "" }
+
 pub type State {
   // By user id. Show these to others, and not email addresses.
   pub names: store.Table<Text, UserName> = store.Table(),
-  pub homes: store.Table<Text, Home> = store.Table(),                  // by user id
+  pub homes: store.Table<Text, Home> = store.Table(),  // by user id
   pub addresses: store.Table<Text, Private<Address>> = store.Table(),  // by user id
-  pub regions: store.Table<Text, Region> = store.Table(),              // by id
+  pub regions: store.Table<Text, Region> = store.Table(),  // by id
+  pub boards: store.Table<Text, Board> = store.Table(),  // by id
+  pub logbook: store.Table<(Text, Text), Entry> = store.Table(),  // by board, and then in order
 }
 
 pub State is store.Tables
@@ -50,7 +59,7 @@ pub State is saved_state.Stored {
   // This runs after every change, whichever mutation, job or sign-up made it. If a rule is broken,
   // nothing is saved.
   fn rules(before: State, after: State, edit tx: saved_state.Tx) {
-    State { names, homes, addresses, regions } = after
+    State { names, homes, addresses, regions, boards, logbook } = after
     is_steward = tx.role >= Role.steward.rank()
 
     only_own_name = names.all_changes(before.names, (member_id, _, _) => member_id == tx.user_id)
@@ -62,6 +71,48 @@ pub State is saved_state.Stored {
 
     by_steward = regions.all_changes(before.regions, (_, _, _) => is_steward)
     tx.guard_rule("only a steward changes regions and shipping days", by_steward)
+
+    listed_by_steward = boards.all_changes(before.boards, (_, was, now) => {
+      is_steward or (was?.listing == now?.listing and was?.is_retired == now?.is_retired)
+    })
+
+    tx.guard_rule("only a steward lists, edits or retires a board", listed_by_steward)
+
+    handovers = each_board_edit(
+      before,
+      after,
+      (was, now) => board_rules.is_proper_handover(was, now, tx.user_id),
+    )
+    tx.guard_rule("only its holder sends a board, and only its recipient receives it", handovers)
+
+    full_loans = each_board_edit(before, after, (was, now) => {
+      board_rules.gives_every_day(was, now, before.today_for(was, tx.now))
+    })
+
+    tx.guard_rule("days in transit never count toward a loan", full_loans)
+
+    stays = each_board_edit(
+      before,
+      after,
+      (was, now) => board_rules.leaves_stay_alone(was, now, tx.user_id),
+    )
+    tx.guard_rule("nobody else shortens a holder's days", stays)
+
+    loans = each_board_edit(
+      before,
+      after,
+      (was, now) => board_rules.keeps_loans(was, now, tx.user_id, is_steward),
+    )
+    tx.guard_rule("a new loan never shortens or removes one that's waiting", loans)
+
+    addressees = each_board_edit(before, after, (was, now) => {
+      board_rules.keeps_addressee(was, now, before.today_for(was, tx.now))
+    })
+
+    tx.guard_rule("no new loan goes ahead of a parcel that's being addressed", addressees)
+
+    logbook_is_fixed = logbook.all_old_rows(before.logbook, _ => false)
+    tx.guard_rule("the logbook is never changed", logbook_is_fixed)
   }
 
   fn invariants(before: State, after: State, edit checks: saved_state.Checks) {
@@ -71,9 +122,31 @@ pub State is saved_state.Stored {
   }
 }
 
+// Tests each board that was edited, as it was and as it is now. No board may be removed.
+fn each_board_edit(before: State, after: State, is_proper: fn(Board, Board) -> Bool) -> Bool {
+  after.boards.all_changes(before.boards, (_, old_board, new_board) => {
+    was = old_board else return true
+    new_board is some(now) and is_proper(was, now)
+  })
+}
+
 fn State.has_all_shipping_days(self) -> Bool {
   ids = @regions.all().keys()
   @regions.all().values().all(region => ids.all(id => region.days_to.has(id)))
 }
 
 pub fn State.shipping(self) -> Shipping { Shipping { regions: @regions.all().to_map() } }
+
+// A board goes by the calendar of its holder, or of the person that it's on its way to.
+pub fn State.today_for(self, board: Board, now: Moment) -> Day {
+  @today_at_home(board.reporter_id(), now)
+}
+
+pub fn State.today_at_home(self, user_id: Str, now: Moment) -> Day {
+  day_in(@homes.get(user_id)?.time_zone else "UTC", now)
+}
+
+fn day_in(time_zone: Str, now: Moment) -> Day {
+  zone = tzdata.load(time_zone) else panic("a time zone is checked before it's saved")
+  zone.to_local(now).date.day_number()
+}

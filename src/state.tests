@@ -1,10 +1,54 @@
 // These tests break each rule on purpose. The mutations never do, so nothing else would notice if a
 // rule were weakened or removed.
+import ./board { Custody, Listing, Shipment, Stay }
+import ./loan { Loan }
 
+// It's day 0. Ann holds one board until tomorrow, with Bo and Cy in line, and has mailed Bo
+// another.
 fn sample_state() -> State {
   var sample = State {}
   sample.regions.insert("eu", europe(2))
+  listing = Listing { name: "Radio", description: "" }
+  sample.boards.insert("held", Board {
+    listing,
+    custody: held_by("ann", 1),
+    line: [loan_for("bo"), loan_for("cy")],
+  })
+
+  sample.boards.insert("mailed", Board { listing, custody: shipped("ann", "bo") })
+  sample.logbook.insert(("held", "1"), Entry {
+    at: Moment.epoch(),
+    author_id: "sam",
+    deed: "listed it",
+  })
+
   sample
+}
+
+fn loan_for(name: Str) -> Loan {
+  Loan { id: name, borrower_id: name, region_id: "eu", days: 5, week: :every_day }
+}
+
+fn held_by(holder_id: Str, last_day: Day) -> Custody {
+  :held(Stay { holder_id, region_id: "eu", since: -3, last_day, week: :every_day })
+}
+
+fn shipped(sender_id: Str, recipient_id: Str) -> Custody {
+  :shipped(Shipment {
+    sender_id,
+    loan: loan_for(recipient_id),
+    sent_on: -5,
+    due_on: -3,
+    tracking: "",
+  })
+}
+
+fn may_edit(user_id: Str, board_id: Str, make_edit: fn(edit Board)) -> Bool {
+  is_allowed(user_id, db => { _ = db.boards.update(board_id, make_edit) })
+}
+
+fn may_move(user_id: Str, board_id: Str, custody: Custody) -> Bool {
+  may_edit(user_id, board_id, it => { it.custody = custody })
 }
 
 fn europe(days: shipping.ShippingDays) -> Region {
@@ -43,4 +87,60 @@ test "only a member says where they live" {
   expect is_allowed(user_id, db => db.homes.put("di", home)) == (user_id == "di")
   expect is_allowed(user_id, db => db.addresses.put("di", Private("di", address)))
     == (user_id == "di")
+}
+
+test "only a steward lists, edits or retires a board, and nobody removes one" {
+  user_id = each("ann", "sam")
+  new = Board { listing: Listing { name: "New", description: "" }, custody: held_by("ann", 0) }
+  expect is_allowed(user_id, db => db.boards.put("new", new)) == (user_id == "sam")
+  expect may_edit(user_id, "held", it => { it.listing.longest_loan = 60 }) == (user_id == "sam")
+  expect may_edit(user_id, "mailed", it => { it.is_retired = true }) == (user_id == "sam")
+  expect not is_allowed(user_id, db => db.boards.remove("held"))
+}
+
+test "only its holder sends a board, and only to whoever is next" {
+  expect may_move("ann", "held", shipped("ann", "bo"))
+  expect not may_move(
+    "ann",
+    "held",
+    each(shipped("ann", "cy"), shipped("cy", "bo"), held_by("bo", 5)),
+  )
+  other = each("bo", "sam")
+  expect not may_move(other, "held", shipped(each("ann", other), "bo"))
+}
+
+test "only its recipient receives a board, and nobody redirects it" {
+  expect may_move("bo", "mailed", held_by("bo", 5))
+  other = each("ann", "sam")
+  expect not may_move(other, "mailed", held_by(each("bo", other), 5))
+  expect not may_move(other, "mailed", shipped("ann", "cy"))
+}
+
+test "days in transit never count toward a loan" {
+  expect not may_move("bo", "mailed", held_by("bo", 4))
+}
+
+test "nobody else shortens a holder's days" {
+  expect may_move("ann", "held", held_by("ann", 0))
+  expect not may_move(each("bo", "sam"), "held", held_by("ann", 0))
+}
+
+test "a new loan never shortens or removes one that's waiting" {
+  user_id = each("di", "sam")
+  expect may_edit(user_id, "held", it => it.line.insert(1, loan_for(user_id)))
+  expect not may_edit(user_id, "held", it => { it.line[1] = loan_for(user_id) })
+  expect not may_edit(user_id, "held", it => { it.line[1].days = 4 })
+}
+
+test "only its borrower or a steward cancels a loan" {
+  expect may_edit(each("cy", "sam"), "held", it => it.line.truncate(1))
+  expect not may_edit(each("ann", "bo"), "held", it => it.line.truncate(1))
+}
+
+test "no new loan goes ahead of a parcel that's being addressed" {
+  expect not may_edit("di", "held", it => it.line.insert(0, loan_for("di")))
+}
+
+test "the logbook is never changed" {
+  expect not is_allowed("sam", db => db.logbook.remove(("held", "1")))
 }

@@ -1,0 +1,73 @@
+// A board, with where it is and who is waiting for it.
+import ../share/calendar { Day, Week }
+import ./journey { Departure, Visit }
+import ./loan { Loan, LoanDays, Remark }
+import ./planner { Plan }
+import ./shipping { Shipping }
+
+pub type BoardName = Text
+  where not it.is_blank() and it.char_count() <= 60, "Enter a name of up to 60 characters."
+
+pub type Description = Text where it.char_count() <= 1_000, "Keep this to 1,000 characters."
+
+// What a steward says about a board.
+pub data Listing { name: BoardName, description: Description, longest_loan: LoanDays = 15 }
+
+// A board's time with one holder. Their working days come after `since`, and end with `last_day`.
+// After that they look after it until someone is next.
+pub data Stay { holder_id: Text, region_id: Text, since: Day, last_day: Day, week: Week }
+
+// A board on its way to the borrower of `loan`.
+pub data Shipment { sender_id: Text, loan: Loan, sent_on: Day, due_on: Day, tracking: Remark }
+
+// A board has exactly one of these, so it can't be in two places, or in none.
+pub type Custody = held(Stay) | shipped(Shipment)
+
+// `line` has the loans that the board hasn't yet been mailed to, in order.
+pub data Board {
+  listing: Listing,
+  custody: Custody,
+  line: List<Loan> = [],
+  is_retired: Bool = false,
+}
+
+// A holder gets the next address this many days before the board is due in the mail.
+const packing_days = 2
+
+pub fn Stay.mail_on(self) -> Day { @last_day + 1 }
+pub fn Stay.packing_from(self) -> Day { @mail_on() - packing_days }
+
+// Returns the holder, or else the recipient. That's who reports on the board next.
+pub fn Board.reporter_id(self) -> Text {
+  match @custody {
+    :held(stay) => stay.holder_id
+    :shipped(shipment) => shipment.loan.borrower_id
+  }
+}
+
+// Whether the holder should be getting the board ready for the first person in line.
+pub fn Board.is_being_packed(self, today: Day) -> Bool {
+  @custody is :held(stay) and not @line.is_empty() and today >= stay.packing_from()
+}
+
+// A parcel that's late is expected today, so the delay moves its loan and doesn't eat into it.
+pub fn Shipment.visit(self, today: Day) -> Visit {
+  journey.visit(@loan, @sent_on, max(@due_on, today))
+}
+
+pub fn Board.departure(self, today: Day) -> Departure {
+  // Nothing is planned for the past, or for a day that's promised to the holder.
+  claim result.day >= today
+  claim if @custody is :held(held) { result.day > held.last_day }
+
+  match @custody {
+    :held(stay) => Departure { region_id: stay.region_id, day: max(stay.mail_on(), today) }
+    :shipped(shipment) => {
+      Departure { region_id: shipment.loan.region_id, day: shipment.visit(today).last_day + 1 }
+    }
+  }
+}
+
+pub fn Board.plan(self, today: Day, take shipping: Shipping) -> Plan {
+  Plan { start: @departure(today), line: @line, is_first_fixed: @is_being_packed(today), shipping }
+}

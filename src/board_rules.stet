@@ -1,0 +1,57 @@
+// How a board may change. `State.rules` asks these of every change, and no mutation calls them, so
+// a slip in a mutation can't loosen them.
+import ../share/calendar { Day }
+import ./board { Board }
+import ./loan { Loan }
+
+// Only the holder sends a board, and only to whoever is next. Only the recipient receives it. It
+// changes hands in no other way.
+pub fn is_proper_handover(was: Board, now: Board, user_id: Str) -> Bool {
+  match (was.custody, now.custody) {
+    (:held(earlier), :held(later)) => later.holder_id == earlier.holder_id
+    (:held(stay), :shipped(shipment)) => {
+      user_id == stay.holder_id
+        and shipment.sender_id == user_id
+        and was.line.first() == shipment.loan
+    }
+    (:shipped(earlier), :shipped(later)) =>
+      later.sender_id == earlier.sender_id and later.loan == earlier.loan
+    (:shipped(shipment), :held(stay)) =>
+      user_id == shipment.loan.borrower_id and stay.holder_id == user_id
+  }
+}
+
+// On the day that a board is received, all of the loan's working days are still to come.
+pub fn gives_every_day(was: Board, now: Board, today: Day) -> Bool {
+  :shipped(shipment) = was.custody else return true
+  :held(stay) = now.custody else return true
+  shipment.loan.week.count_after(today, stay.last_day) >= shipment.loan.days
+}
+
+// Nobody but the holder changes their stay.
+pub fn leaves_stay_alone(was: Board, now: Board, user_id: Str) -> Bool {
+  :held(stay) = was.custody else return true
+  stay.holder_id == user_id or now.custody == was.custody
+}
+
+// Each loan that was in line is still there on the same terms, unless the board has been mailed to
+// it, or it has been canceled by its borrower or a steward.
+pub fn keeps_loans(was: Board, now: Board, user_id: Str, is_steward: Bool) -> Bool {
+  is_shorter = now.line.size < was.line.size
+  was.line.all(loan => {
+    now.line.any(other => has_same_terms(loan, other))
+      or (now.custody is :shipped(shipment) and shipment.loan == loan)
+      or (is_shorter and (loan.borrower_id == user_id or is_steward))
+  })
+}
+
+fn has_same_terms(loan: Loan, other: Loan) -> Bool {
+  other == Loan { ..loan, pushed_back: other.pushed_back }
+}
+
+// While a parcel may be being addressed, no new loan goes ahead of the person that it's for.
+pub fn keeps_addressee(was: Board, now: Board, today: Day) -> Bool {
+  not was.is_being_packed(today)
+    or now.line.size < was.line.size
+    or now.line.first()?.id == was.line.first()?.id
+}
