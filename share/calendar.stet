@@ -64,3 +64,6 @@ pub fn Week.last_of(self, count: Size, start: Day) -> Day {
 }
 
 pub fn date_of(day: Day) -> time.Date { time.Date.from_day_number(day) }
+
+pub fn days_text(count: Int) -> Text { count.with_noun("day", "days") }
+pub fn working_days_text(count: Int) -> Text { count.with_noun("working day", "working days") }

@@ -8,6 +8,7 @@
 .brand svg { color: var(--primary-text) }
 .top { align-items: flex-start }
 .pair { display: grid; grid-template-columns: repeat(auto-fit, minmax(10rem, 1fr)); gap: 1rem }
+.description { max-width: 46rem; white-space: pre-line }
 .hint { display: block; margin-top: .35rem; color: var(--muted-foreground) }
 .form-dialog { width: 32rem }
 

@@ -2,7 +2,7 @@ import server/access_test { Customer }
 import server/scenarios { anonymous }
 import server/two_worlds
 import ./account { joined, signed_in }
-import ./collective { member, set_up }
+import ./collective { list_board, member, set_up }
 import ./main { play }
 import ./people { invited }
 
@@ -13,6 +13,9 @@ test "each route keeps users apart" with scenarios {
   access_test.run(with_regions, set_up_users, [
     :shared("/_calls/account/join"),
     :shared("/_calls/reset/*"),
+    :shared("/_calls/boards/list"),
+    :shared("/_calls/boards/one"),
+    :shared("/_calls/logbook/newest"),
     :shared("/_calls/profile/time_zones"),
     :shared("/_calls/regions/list"),
   ])
@@ -44,13 +47,17 @@ const only_for_admins = """
 fn set_up_users(name: Str) -> Customer {
   admin = signed_in("admin")
   (user, signed_out) = (member(name, "Europe"), joined("old-{name}"))
+  _ = list_board(admin, "{name}'s board", name)
   expect signed_out.post("/_calls/sign_out", "").status() == 204
   ((clerk, _), (leaver, leaver_id)) =
     (invited("clerk-{name}", :steward), invited("left-{name}", :steward))
   Customer {
     people: [user],
     staff: [copy admin, copy clerk],  // They may see every user's data.
-    staff_only: ["/_calls/people/*", "/_calls/regions/add", "/_calls/regions/update"],
+    staff_only: [
+      "/_calls/people/*", "/_calls/boards/add", "/_calls/boards/keepers", "/_calls/boards/update",
+      "/_calls/regions/add", "/_calls/regions/update",
+    ],
     refused: [(signed_out, "/_calls/account/my_name"), (clerk, only_for_admins)],
     leavers: [(leaver, admin.new_call(Server.people.set_disabled(leaver_id, true)))],
   }

@@ -2,6 +2,8 @@
 import calls { Edit }
 import server/scenarios { TestClient }
 import ./account { joined, signed_in }
+import ./board { Listing }
+import ./boards
 import ./profile { Profile }
 import ./regions
 
@@ -37,4 +39,11 @@ pub fn settle(client: TestClient, region: Str, time_zone: Str = "UTC") {
   }
 
   _ = client.send(Server.profile.save(Edit.of(client.send(Server.profile.mine()), some(details))))
+}
+
+// Returns the new board's id.
+pub fn list_board(steward: TestClient, name: Str, holder: Str) -> Text {
+  keepers = steward.send(Server.boards.keepers())
+  holder_id = keepers.first_where(it => it.name == holder)?.id else panic("they aren't listed")
+  steward.send(Server.boards.add(Listing { name, description: "" }, holder_id))
 }

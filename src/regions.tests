@@ -14,7 +14,7 @@ fn add_by_form(tab: BrowserTab, name: Str, within: Int, abroad: Int) {
 
 test "a new region has shipping days to and from every other" with scenarios, test_tabs {
   play(() => {
-    tab = signed_in("admin").open_tab("/")
+    tab = signed_in("admin").open_tab("/shipping")
     expect tab.is_visible("There are no regions yet.")
     add_by_form(tab, "Europe", 2, 7)
     add_by_form(tab, "Asia", 3, 9)
@@ -27,7 +27,7 @@ test "a new region has shipping days to and from every other" with scenarios, te
 
 test "each direction has its own days" with scenarios, test_tabs {
   play(() => {
-    tab = set_up().open_tab("/")
+    tab = set_up().open_tab("/shipping")
     tab.click("Edit America")
     tab.type("Days within it", "4")
     tab.type("Days to Europe", "6")
@@ -55,7 +55,7 @@ test "a steward whose screen is out of date doesn't undo another's edit" with sc
 test "a member can't add or edit a region" with scenarios, test_tabs {
   play(() => {
     (_, ann) = (set_up(), joined("ann"))
-    tab = ann.open_tab("/")
+    tab = ann.open_tab("/shipping")
     expect not tab.is_visible("Add a region") and not tab.is_visible("Edit Europe")
     expect ann.send(Server.regions.add("Mars", 1, 90)) fails e and e.kind is :forbidden
     ListedRegion { id, details } = copy ann.send(Server.regions.list())[0]

@@ -3,6 +3,8 @@ import server/backend
 import server/http
 import ./account
 import ./account_mail
+import ./boards
+import ./logbook
 import ./people
 import ./profile
 import ./regions
@@ -19,6 +21,8 @@ pub fn config() -> http.Config {
 // A file's add_routes serves its queries and mutations.
 pub fn add(edit router: backend.Router) {
   account.add_routes(edit router)
+  boards.add_routes(edit router)
+  logbook.add_routes(edit router)
   people.add_routes(edit router)
   profile.add_routes(edit router)
   regions.add_routes(edit router)

@@ -150,3 +150,7 @@ fn day_in(time_zone: Str, now: Moment) -> Day {
   zone = tzdata.load(time_zone) else panic("a time zone is checked before it's saved")
   zone.to_local(now).date.day_number()
 }
+
+pub fn State.region_name(self, id: Str) -> Text {
+  @regions.get(id)?.name else panic("no region is ever removed")
+}

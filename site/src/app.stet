@@ -4,6 +4,9 @@ import calls { CallError }
 import site
 import ./layout { Layout }
 import ./account_screen
+import ./board_screen
+import ./boards_screen
+import ./desk_screen
 import ./people_screen
 import ./reset_screens
 import ./shipping_screen

@@ -33,7 +33,9 @@ pub view Shell(children: view()) in Layout {
     <header>
       <a class="brand" href="/"><Icon name={icons.circuit_board}/>"Prototype Post"</a>
       <nav>
-        <NavLink section="" href="/"><Icon name={icons.plane}/>"Shipping"</NavLink>
+        <NavLink section="" href="/"><Icon name={icons.inbox}/>"My desk"</NavLink>
+        <NavLink section="boards" href="/boards"><Icon name={icons.cpu}/>"Boards"</NavLink>
+        <NavLink section="shipping" href="/shipping"><Icon name={icons.plane}/>"Shipping"</NavLink>
         if @is_steward {
           <NavLink section="people" href="/people"><Icon name={icons.users}/>"People"</NavLink>
         }

@@ -7,7 +7,7 @@ import ../../src/regions { ListedRegion }
 import ./layout { Shell }
 import ./region_forms { NewRegion, RegionEditor }
 
-view ShippingScreen() at "/" in Shell {
+view ShippingScreen() at "/shipping" in Shell {
   live listed = await Server.regions.list()
   live is_steward = await Server.account.is_steward()
   var is_adding = false

@@ -1,0 +1,73 @@
+// The stewards' forms for boards.
+import editing { Draft }
+import router
+import ../../src/boards
+import ../../src/itinerary { Itinerary }
+import ./layout { Field, FormButtons, FormDialog }
+
+pub view NewBoard(on.close) {
+  live keepers = Server.boards.keepers()
+
+  <FormDialog title="New board" on.close={on.close()}>
+    <form
+      on.submit={
+        id = await Server.boards.add(form)
+        router.push("/boards/{id}")
+      }
+    >
+      <Field label="Name" name="name" placeholder="Heron radio, rev B, no. 2" required autofocus/>
+      <label>
+        "What it is, and what's in the box" <textarea name="description" rows="3"></textarea>
+      </label>
+      <Field
+        label="Longest loan, in working days"
+        name="longest_loan"
+        type="number"
+        value="15"
+        required
+      />
+      <div>
+        <label>
+          "Who has it now"
+          <select name="holder_id" required>
+            <option value="">"Choose…"</option>
+            for keeper in @keepers else [] {
+              <option value={keeper.id}>"{keeper.name} ({keeper.region})"</option>
+            }
+          </select>
+        </label>
+        <small class="hint">"People are listed here once they've saved their address."</small>
+      </div>
+      <FormButtons accept="List it" on.cancel={on.close()}/>
+    </form>
+  </FormDialog>
+}
+
+pub view BoardEditor(board: Itinerary, on.close) {
+  var draft = Draft.of(board.listing)
+
+  <FormDialog title="Edit this board" on.close={on.close()}>
+    <form
+      edits={edit @draft}
+      key={board.id}
+      on.submit={
+        await Server.boards.update(board.id, form)
+        on.close()
+      }
+    >
+      <Field label="Name" value={edit @draft.name} required/>
+      <label>
+        "What it is, and what's in the box"
+        <textarea value={edit @draft.description} rows="3"></textarea>
+      </label>
+      <Field
+        label="Longest loan, in working days"
+        hint="Loans that are already promised keep their days."
+        type="number"
+        value={edit @draft.longest_loan}
+        required
+      />
+      <FormButtons accept="Save" on.cancel={on.close()}/>
+    </form>
+  </FormDialog>
+}

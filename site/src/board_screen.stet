@@ -1,0 +1,59 @@
+// One board, with its journey and its logbook.
+import icons { Icon }
+import locale
+import ../../src/account
+import ../../src/boards
+import ../../src/logbook { LogPage }
+import ./board_forms { BoardEditor }
+import ./layout { Shell }
+import ./words { StatusBadge, whereabouts }
+
+view BoardScreen(id: Text, before: Text? = none) at "/boards/{id}" in Shell {
+  live board = await Server.boards.one(id)
+  live log = await Server.logbook.newest(id, before)
+  live is_steward = await Server.account.is_steward()
+  var is_editing = false
+
+  <title>{@board.listing.name}</title>
+  <header>
+    <hgroup>
+      <h1>{@board.listing.name}</h1>
+      <p class="row"><StatusBadge status={@board.status}/><span>{whereabouts(@board)}</span></p>
+    </hgroup>
+    if @is_steward {
+      <button on.click={@is_editing = true}><Icon name={icons.pencil}/>"Edit"</button>
+    }
+  </header>
+  if not @board.listing.description.is_blank() {
+    <p class="description">{@board.listing.description}</p>
+  }
+  <Logbook id={id} log={@log} is_newest={before is none}/>
+  if @is_editing {
+    <BoardEditor board={@board} on.close={@is_editing = false}/>
+  }
+}
+
+view Logbook(id: Text, log: LogPage, is_newest: Bool) {
+  <div class="card stack" id="logbook">
+    <h2>"Logbook"</h2>
+    <ul class="list">
+      for line in log.lines {
+        <li>
+          <div>
+            <span class="deed">{line.text}</span>
+            if not line.remark.is_blank() { <small>{line.remark}</small> }
+          </div>
+          <small class="muted">{locale.date_time(line.at)}</small>
+        </li>
+      }
+    </ul>
+    if not is_newest or log.next is not none {
+      <nav class="row" aria-label="Logbook pages">
+        if not is_newest { <a href="/boards/{id}#logbook">"Newest entries"</a> }
+        if log.next is some(next) {
+          <a href="/boards/{id}?before={next}#logbook" class="end">"Older entries"</a>
+        }
+      </nav>
+    }
+  </div>
+}

@@ -1,0 +1,6 @@
+.board-card { position: relative }
+.board-card:hover { border-color: var(--primary) }
+h2 a { color: inherit; text-decoration: none }
+
+/* The link covers its whole card. */
+h2 a::after { content: ""; position: absolute; inset: 0 }

@@ -1,0 +1,45 @@
+// Every board, and where it is.
+import icons { Icon }
+import ../../src/account
+import ../../src/boards
+import ../../src/itinerary { Itinerary }
+import ./board_forms { NewBoard }
+import ./layout { Shell }
+import ./words { StatusBadge, whereabouts }
+
+view BoardsScreen() at "/boards" in Shell {
+  live listed = await Server.boards.list()
+  live is_steward = await Server.account.is_steward()
+  var is_adding = false
+
+  <title>"Boards"</title>
+  <header>
+    <hgroup>
+      <h1>"Boards"</h1>
+      <p>"Where each prototype is, and where it's going. Open one to ask for it."</p>
+    </hgroup>
+    if @is_steward {
+      <button class="primary" on.click={@is_adding = true}>
+        <Icon name={icons.plus}/>"List a board"
+      </button>
+    }
+  </header>
+  if @listed.is_empty() { <p class="empty">"No boards have been listed yet."</p> }
+  <div class="stack">
+    for board in @listed { <BoardCard board={board}/> }
+  </div>
+  if @is_adding { <NewBoard on.close={@is_adding = false}/> }
+}
+
+view BoardCard(board: Itinerary) {
+  <article class="card stack board-card">
+    <div class="row">
+      <h2><a href="/boards/{board.id}">{board.listing.name}</a></h2>
+      <StatusBadge status={board.status}/>
+      <p class="muted end whereabouts">
+        {whereabouts(board)}
+        if not board.line.is_empty() { " · {board.line.size} in line" }
+      </p>
+    </div>
+  </article>
+}

@@ -1,0 +1,38 @@
+// The first screen, which says what a member should do next.
+import ../../src/account
+import ../../src/profile
+import ../../src/regions
+import ./layout { Shell }
+
+view DeskScreen() at "/" in Shell {
+  live saved = await Server.profile.mine()
+  live listed = await Server.regions.list()
+  live is_steward = await Server.account.is_steward()
+
+  <title>"My desk"</title>
+  <h1>"My desk"</h1>
+  <FirstStep
+    has_regions={not @listed.is_empty()}
+    has_address={@saved is not none}
+    is_steward={@is_steward}
+  />
+}
+
+view FirstStep(has_regions: Bool, has_address: Bool, is_steward: Bool) {
+  <div class="empty">
+    if has_address {
+      <p>"There's nothing on your desk, and nothing on its way."</p>
+      <a class="button primary" href="/boards">"Find a board"</a>
+    } else if has_regions {
+      <p>"Welcome! Before you can borrow a board, we need to know where to mail it."</p>
+      <a class="button primary" href="/account">"Add your address"</a>
+    } else if is_steward {
+      <p>
+        "Begin with the regions where members live. They can then save addresses, and you can list boards."
+      </p>
+      <a class="button primary" href="/shipping">"Set up regions"</a>
+    } else {
+      <p>"Welcome! A steward has yet to set up the regions, so come back soon."</p>
+    }
+  </div>
+}

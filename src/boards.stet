@@ -1,0 +1,81 @@
+// The collective's boards, which stewards list and every member can follow.
+import calls { Edit }
+import unicode
+import server/backend { Now, Staff, Tx, User }
+import ./access
+import ./account { name_of }
+import ./board { Board, Listing, Stay }
+import ./itinerary { Itinerary, itinerary_of }
+import ./logbook
+import ./state { State, database }
+
+// Retired boards come last.
+export query list(user: User, db: State, now: Now) -> List<Itinerary> {
+  all = db.boards.all().map(row => itinerary_of(db, user, row.key(), row.value(), now))
+  all.sorted_by(it => it.status is :retired)
+}
+
+export query one(user: User, db: State, now: Now, id: Text) -> Itinerary {
+  itinerary_of(db, user, id, access.any_board(db, id), now)
+}
+
+pub data Keeper { key id: Text, name: Text, region: Text }
+
+// The people who could have a new board to begin with.
+export query keepers(_: Staff) -> List<Keeper> {
+  db = database.state()
+  database.members().list().items.filter(member => not member.disabled).filter_map(member => {
+    home = try db.homes.get(member.id)
+    some(Keeper {
+      id: member.id,
+      name: name_of(db, member.id),
+      region: db.region_name(home.region_id),
+    })
+  })
+}
+
+export mutation add(
+  _: Staff,
+  edit db: State,
+  edit tx: Tx,
+  listing: Listing,
+  holder_id: Text,
+) -> Text {
+  id = tx.new_id()
+  check_name_is_free(db, id, listing.name)
+  home = db.homes.get(holder_id)
+    else fail calls.invalid("Choose someone who has saved their address.", field: "holder_id")
+  if tx.members.get(holder_id)?.disabled != false {
+    fail calls.invalid("Their account has been disabled.", field: "holder_id")
+  }
+
+  // The first holder has no working days, so the board is free at once.
+  today = db.today_at_home(holder_id, tx.now)
+  stay = Stay {
+    holder_id,
+    region_id: home.region_id,
+    since: today,
+    last_day: today - 1,
+    week: :monday_to_friday,
+  }
+
+  db.boards.insert(id, Board { listing, custody: :held(stay) })
+  logbook.record(edit db, edit tx, id, "listed it as held by {name_of(db, holder_id)}")
+  id
+}
+
+export mutation update(_: Staff, edit db: State, id: Text, change: Edit<Listing>) -> Listing {
+  saved = access.any_board(db, id)
+  listing = change.over(saved.listing)
+  check_name_is_free(db, id, listing.name)
+  db.boards.put(id, Board { ..saved, listing })
+  listing
+}
+
+fn check_name_is_free(db: State, id: Str, name: Str) {
+  for row in db.boards.all() {
+    if row.key() != id and unicode.name_key(row.value().listing.name) == unicode.name_key(name) {
+      fail calls.invalid("Another board has that name. Add its serial number.", field: "name")
+    }
+  }
+}

@@ -1,0 +1,49 @@
+import test_tabs { css }
+import server/scenarios { anonymous }
+import ./collective { list_board, member, set_up }
+import ./main { play }
+
+test "a steward lists a board and edits it, and members see who has it" with scenarios, test_tabs {
+  play(() => {
+    (office, ann) = (set_up().open_tab("/boards"), member("Ann", "Asia"))
+    expect office.is_visible("No boards have been listed yet.")
+    office.click("List a board")
+    office.type("Name", "Heron")
+    office.type("Who has it now", "Ann (Asia)")
+    office.click("List it")
+    expect office.texts(css(".deed")) == ["Admin listed it as held by Ann"]
+    office.click("Edit")
+    office.type("Name", "Heron B")
+    office.click("Save")
+
+    tab = ann.open_tab("/boards")
+    expect tab.is_visible("Available") and tab.is_visible("With Ann in Asia")
+    expect not tab.is_visible("List a board")
+    tab.click("Heron B")
+    expect not tab.is_visible("Edit")
+  })
+}
+
+test "a board needs a name of its own, and a holder who has an address" with scenarios {
+  play(() => {
+    (steward, _) = (set_up(), member("Ann", "Asia"))
+    _ = list_board(steward, "Heron", "Ann")
+    expect list_board(steward, "heron", "Ann") fails e
+      and e.message.contains("Another board has that name")
+    expect steward.send(
+      Server.boards.add(Listing { name: "Wren", description: "" }, "nobody")
+    ) fails e and e.message == "Choose someone who has saved their address."
+  })
+}
+
+test "a member can't list or edit a board, and a visitor can't see one" with scenarios {
+  play(() => {
+    (steward, ann) = (set_up(), member("Ann", "Asia"))
+    id = list_board(steward, "Heron", "Ann")
+    listing = ann.send(Server.boards.one(id)).listing
+    expect ann.send(Server.boards.add(listing, "")) fails e and e.kind is :forbidden
+    expect ann.send(Server.boards.update(id, Edit.of(listing, listing))) fails e
+      and e.kind is :forbidden
+    expect anonymous().send(Server.boards.one(id)) fails e and e.kind is :signed_out
+  })
+}

@@ -1,0 +1,90 @@
+// A board's journey, as the page shows it to any member.
+import server/backend { User }
+import ../share/calendar { Day, Week }
+import ./account { name_of }
+import ./board { Board, Listing, Stay }
+import ./journey { Visit }
+import ./loan { Loan }
+import ./state { State }
+
+pub type Status = available | on_loan | to_be_mailed | in_transit | late_in_transit | retired
+
+// Someone who has the board, or is going to. `mailed_on` is none for the person who has it.
+pub data Stop {
+  key id: Text,
+  person: Text,
+  region: Text,
+  is_mine: Bool,
+  mailed_on: Day?,
+  arrives_on: Day,
+  last_day: Day,
+  days: Int,
+  week: Week,
+  finish_by: Day? = none,
+  purpose: Text = "",
+}
+
+// `current` is the holder or the recipient, and `today` is by their calendar.
+pub data Itinerary {
+  key id: Text,
+  listing: Listing,
+  status: Status,
+  today: Day,
+  current: Stop,
+  line: List<Stop>,
+}
+
+pub fn itinerary_of(db: State, user: User, id: Str, board: Board, now: Moment) -> Itinerary {
+  today = db.today_for(board, now)
+  visits = board.plan(today, db.shipping()).visits()
+  Itinerary {
+    id,
+    listing: board.listing,
+    status: status_of(board, today),
+    today,
+    current: match board.custody {
+      :held(stay) => stop_for_stay(db, user, stay)
+      :shipped(shipment) => stop_for_loan(db, user, shipment.loan, shipment.visit(today))
+    },
+    line: List.filled_by(visits.size, i => stop_for_loan(db, user, board.line[i], visits[i])),
+  }
+}
+
+fn status_of(board: Board, today: Day) -> Status {
+  if board.is_retired { return :retired }
+  match board.custody {
+    :shipped(shipment) => if today > shipment.due_on { :late_in_transit } else { :in_transit }
+    :held(stay) if today <= stay.last_day => :on_loan
+    :held(_) => if board.line.is_empty() { :available } else { :to_be_mailed }
+  }
+}
+
+fn stop_for_stay(db: State, user: User, stay: Stay) -> Stop {
+  Stop {
+    id: "holder",
+    person: name_of(db, stay.holder_id),
+    region: db.region_name(stay.region_id),
+    is_mine: stay.holder_id == user.id,
+    mailed_on: none,
+    arrives_on: stay.since,
+    last_day: stay.last_day,
+    days: stay.week.count_after(stay.since, stay.last_day),
+    week: stay.week,
+  }
+}
+
+fn stop_for_loan(db: State, user: User, loan: Loan, visit: Visit) -> Stop {
+  Stop {
+    id: loan.id,
+    person: name_of(db, loan.borrower_id),
+    region: db.region_name(loan.region_id),
+    is_mine: loan.borrower_id == user.id,
+    mailed_on: visit.mailed_on,
+    arrives_on: visit.arrives_on,
+    last_day: visit.last_day,
+    days: loan.days,
+    week: loan.week,
+    finish_by: loan.finish_by,
+    purpose: loan.purpose,
+  }
+}
