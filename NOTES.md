@@ -30,3 +30,4 @@
 - Shipping days are calendar days, and may differ by direction.
 - A board is due in the mail on the day after its holder's last working day, even if that's a weekend.
 - Loans in line keep their order. Where two places add the same travel, a new loan takes the later one.
+- A member has one loan of a board at a time, up to the longest that its steward allows, which is at most 60 working days. A line holds 100 loans.

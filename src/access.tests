@@ -15,6 +15,8 @@ test "each route keeps users apart" with scenarios {
     :shared("/_calls/reset/*"),
     :shared("/_calls/boards/list"),
     :shared("/_calls/boards/one"),
+    :shared("/_calls/loans/quote"),
+    :shared("/_calls/loans/book"),
     :shared("/_calls/logbook/newest"),
     :shared("/_calls/profile/time_zones"),
     :shared("/_calls/regions/list"),

@@ -2,7 +2,7 @@
 import ../share/calendar { Day, Week }
 import ./journey { Departure, Visit }
 import ./loan { Loan, LoanDays, Remark }
-import ./planner { Plan }
+import ./planner { Plan, Slot }
 import ./shipping { Shipping }
 
 pub type BoardName = Text
@@ -70,4 +70,13 @@ pub fn Board.departure(self, today: Day) -> Departure {
 
 pub fn Board.plan(self, today: Day, take shipping: Shipping) -> Plan {
   Plan { start: @departure(today), line: @line, is_first_fixed: @is_being_packed(today), shipping }
+}
+
+pub fn Board.add_loan(edit self, take loan: Loan, slot: Slot) {
+  @push_back(slot.delays)
+  @line.insert(slot.place, loan)
+}
+
+fn Board.push_back(edit self, delays: [Int]) {
+  for i in 0..@line.size { @line[i].pushed_back += delays[i] }
 }

@@ -1,9 +1,10 @@
 // A small collective, which most scenes start from.
-import calls { Edit }
+import calls { Edit, Seen }
 import server/scenarios { TestClient }
 import ./account { joined, signed_in }
 import ./board { Listing }
 import ./boards
+import ./loans { Offer, Wish }
 import ./profile { Profile }
 import ./regions
 
@@ -46,4 +47,26 @@ pub fn list_board(steward: TestClient, name: Str, holder: Str) -> Text {
   keepers = steward.send(Server.boards.keepers())
   holder_id = keepers.first_where(it => it.name == holder)?.id else panic("they aren't listed")
   steward.send(Server.boards.add(Listing { name, description: "" }, holder_id))
+}
+
+// Sets up the regions and one board, which Ann has in Europe. Returns its id, and Ann.
+pub fn heron_with_ann() -> (Text, TestClient) {
+  (steward, ann) = (set_up(), member("Ann", "Europe"))
+  (list_board(steward, "Heron", "Ann"), ann)
+}
+
+pub fn offer_for(client: TestClient, board_id: Str, days: Int) -> Offer {
+  quote = client.send(Server.loans.quote(board_id, Wish { days, week: :monday_to_friday }))
+  :offered(offer) = quote.answer else panic("nothing was offered")
+  offer
+}
+
+// Books a loan whose working days are Monday to Friday.
+pub fn borrow(client: TestClient, board_id: Str, days: Int, purpose: Str = "") {
+  client.send(Server.loans.book(board_id, Seen.of(offer_for(client, board_id, days)), purpose))
+}
+
+// Returns the names of the people in line.
+pub fn line_of(board_id: Str) -> List<Text> {
+  signed_in("admin").send(Server.boards.one(board_id)).line.map(stop => stop.person)
 }

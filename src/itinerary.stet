@@ -1,6 +1,7 @@
 // A board's journey, as the page shows it to any member.
 import server/backend { User }
 import ../share/calendar { Day, Week }
+import ./access
 import ./account { name_of }
 import ./board { Board, Listing, Stay }
 import ./journey { Visit }
@@ -32,11 +33,12 @@ pub data Itinerary {
   today: Day,
   current: Stop,
   line: List<Stop>,
+  borrowing_refusal: Text?,
 }
 
 pub fn itinerary_of(db: State, user: User, id: Str, board: Board, now: Moment) -> Itinerary {
   today = db.today_for(board, now)
-  visits = board.plan(today, db.shipping()).visits()
+  visits = db.plan_for(board, now).visits()
   Itinerary {
     id,
     listing: board.listing,
@@ -47,6 +49,7 @@ pub fn itinerary_of(db: State, user: User, id: Str, board: Board, now: Moment) -
       :shipped(shipment) => stop_for_loan(db, user, shipment.loan, shipment.visit(today))
     },
     line: List.filled_by(visits.size, i => stop_for_loan(db, user, board.line[i], visits[i])),
+    borrowing_refusal: access.borrowing_refusal(db, user, board),
   }
 }
 

@@ -4,6 +4,7 @@ import server/http
 import ./account
 import ./account_mail
 import ./boards
+import ./loans
 import ./logbook
 import ./people
 import ./profile
@@ -22,6 +23,7 @@ pub fn config() -> http.Config {
 pub fn add(edit router: backend.Router) {
   account.add_routes(edit router)
   boards.add_routes(edit router)
+  loans.add_routes(edit router)
   logbook.add_routes(edit router)
   people.add_routes(edit router)
   profile.add_routes(edit router)

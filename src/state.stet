@@ -8,6 +8,7 @@ import server/store
 import ../share/calendar { Day }
 import ./board { Board }
 import ./board_rules
+import ./planner { Plan }
 import ./roles { Role }
 import ./shipping { Region, Shipping }
 
@@ -153,4 +154,8 @@ fn day_in(time_zone: Str, now: Moment) -> Day {
 
 pub fn State.region_name(self, id: Str) -> Text {
   @regions.get(id)?.name else panic("no region is ever removed")
+}
+
+pub fn State.plan_for(self, board: Board, now: Moment) -> Plan {
+  board.plan(@today_for(board, now), @shipping())
 }

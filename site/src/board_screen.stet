@@ -4,8 +4,10 @@ import locale
 import ../../src/account
 import ../../src/boards
 import ../../src/logbook { LogPage }
+import ./ask_form { AskForm }
 import ./board_forms { BoardEditor }
 import ./layout { Shell }
+import ./stops { Stops }
 import ./words { StatusBadge, whereabouts }
 
 view BoardScreen(id: Text, before: Text? = none) at "/boards/{id}" in Shell {
@@ -27,6 +29,17 @@ view BoardScreen(id: Text, before: Text? = none) at "/boards/{id}" in Shell {
   if not @board.listing.description.is_blank() {
     <p class="description">{@board.listing.description}</p>
   }
+  <div class="columns top">
+    <div class="wide card stack"><h2>"Journey"</h2><Stops board={@board}/></div>
+    <div class="card stack">
+      <h2>"Borrow it"</h2>
+      if @board.borrowing_refusal is some(reason) {
+        <p class="muted">{reason}</p>
+      } else {
+        <AskForm board={@board} key={@board.id}/>
+      }
+    </div>
+  </div>
   <Logbook id={id} log={@log} is_newest={before is none}/>
   if @is_editing {
     <BoardEditor board={@board} on.close={@is_editing = false}/>

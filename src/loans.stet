@@ -1,0 +1,149 @@
+// Asking for a loan. A member is first quoted a place in the journey, and then takes just that.
+import calls { Seen }
+import time
+import server/backend { Now, Tx, User }
+import ../share/calendar { Week, working_days_text }
+import ./access
+import ./account { name_of }
+import ./board { Board }
+import ./journey { Visit }
+import ./loan { Loan, LoanDays, Remark }
+import ./logbook
+import ./planner { Obstacle, Slot, max_push_back }
+import ./state { State }
+
+pub data Wish { days: LoanDays, week: Week, finish_by: time.Date? = none }
+pub data Delay { person: Text, days: Int }
+
+// `after` is the person who would mail the board.
+pub data Offer { wish: Wish, after: Text, added_travel: Int, visit: Visit, delays: List<Delay> }
+
+// A place that the planner weighed, and what it made of it.
+pub data Weighed { after: Text, added_travel: Int, verdict: Text }
+
+pub type Answer = offered(Offer) | refused(Text)
+pub data Quote { answer: Answer, weighed: List<Weighed> = [] }
+
+const nowhere = "No place in the journey lets you finish by then. Try a later date, or fewer days."
+
+export query quote(user: User, db: State, now: Now, board_id: Text, wish: Wish) -> Quote {
+  board = access.any_board(db, board_id)
+  if refusal(db, user, board, wish, now) is some(reason) {
+    return Quote { answer: :refused(reason) }
+  }
+
+  slots = db.plan_for(board, now).slots(loan_for(db, user, wish))
+  chosen = planner.best(slots).map(place => slots[place])
+  Quote {
+    answer: if chosen is some(slot) {
+      :offered(offer_of(db, board, wish, slot))
+    } else {
+      :refused(nowhere)
+    },
+    weighed: slots.map(slot => Weighed {
+      after: sender_for(db, board, slot),
+      added_travel: slot.added_travel,
+      verdict: verdict(db, board, slot, chosen),
+    }),
+  }
+}
+
+// The loan is planned afresh, and is refused unless that gives the offer that the member saw.
+export mutation book(
+  user: User,
+  edit db: State,
+  edit tx: Tx,
+  board_id: Text,
+  seen: Seen<Offer>,
+  purpose: Remark,
+) {
+  var board = access.any_board(db, board_id)
+  wish = seen.value.wish
+  if refusal(db, user, board, wish, tx.now) is some(reason) { fail calls.invalid(reason) }
+
+  loan = Loan { ..loan_for(db, user, wish), id: tx.new_id(), purpose }
+  slots = db.plan_for(board, tx.now).slots(loan)
+  slot = slots[planner.best(slots) else fail calls.invalid(nowhere)]
+  seen.check_unchanged(offer_of(db, board, wish, slot))
+
+  board.add_loan(loan, slot)
+  db.boards.put(board_id, board)
+  logbook.record(edit db, edit tx, board_id, "asked for {working_days_text(wish.days)}", purpose)
+}
+
+fn refusal(db: State, user: User, board: Board, wish: Wish, now: Moment) -> Text? {
+  if access.borrowing_refusal(db, user, board) is some(reason) { return reason }
+  if wish.days > board.listing.longest_loan {
+    return "This board is lent for up to {working_days_text(board.listing.longest_loan)}."
+  }
+
+  if wish.finish_by is some(date) and date.day_number() < db.today_at_home(user.id, now) {
+    return "That date has already passed."
+  }
+
+  none
+}
+
+// A loan gets its id when it's booked.
+fn loan_for(db: State, user: User, wish: Wish) -> Loan {
+  home = db.homes.get(user.id) else panic("nobody may borrow without an address")
+  Loan {
+    id: "",
+    borrower_id: user.id,
+    region_id: home.region_id,
+    days: wish.days,
+    week: wish.week,
+    finish_by: wish.finish_by.map(date => Int(date.day_number())),
+  }
+}
+
+// ## Explaining a plan
+
+fn offer_of(db: State, board: Board, wish: Wish, slot: Slot) -> Offer {
+  var delays = List<Delay>()
+  for i, days in slot.delays {
+    if days > 0 {
+      delays.push(Delay { person: borrower_at(db, board, i), days })
+    }
+  }
+
+  Offer {
+    wish,
+    after: sender_for(db, board, slot),
+    added_travel: slot.added_travel,
+    visit: slot.visit,
+    delays,
+  }
+}
+
+fn borrower_at(db: State, board: Board, place: Size) -> Text {
+  name_of(db, board.line[place].borrower_id)
+}
+
+fn sender_for(db: State, board: Board, slot: Slot) -> Text {
+  if slot.place == 0 {
+    name_of(db, board.reporter_id())
+  } else {
+    borrower_at(db, board, slot.place - 1)
+  }
+}
+
+fn verdict(db: State, board: Board, slot: Slot, chosen: Slot?) -> Text {
+  if slot.obstacle is some(obstacle) { return explain(db, board, obstacle) }
+  if chosen?.place == slot.place { return "This is the best fit." }
+  if chosen?.added_travel == slot.added_travel {
+    return "It would pass someone and save no travel."
+  }
+
+  "It fits, but with more travel."
+}
+
+pub fn explain(db: State, board: Board, obstacle: Obstacle) -> Text {
+  match obstacle {
+    :being_mailed => "It's already being packed for {borrower_at(db, board, 0)}."
+    :misses_own_date => "You wouldn't finish in time."
+    :misses_their_date(place) => "{borrower_at(db, board, place)} wouldn't finish in time."
+    :pushes_too_far(place) =>
+      "{borrower_at(db, board, place)} would be pushed back by over {max_push_back} days in all."
+  }
+}

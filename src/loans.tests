@@ -1,0 +1,117 @@
+// Scenes begin on Monday 1 March 2027.
+import tasks
+import test_tabs { css }
+import server/scenarios { kill, start, wait }
+import ./account { joined }
+import ./collective { borrow, heron_with_ann, line_of, member, offer_for }
+import ./main { play }
+
+test "a member is quoted a place with its dates, and books it" with scenarios, test_tabs {
+  play(() => {
+    (heron, _) = heron_with_ann()
+    borrow(member("Bo", "Europe"), heron, 2)
+    borrow(member("Cy", "Asia"), heron, 5)
+    tab = member("Di", "Europe").open_tab("/boards/{heron}")
+    tab.type("Working days", "3")
+    tab.type("I work on it", "Weekends")
+    expect tab.is_visible("After Bo, adding 2 days of travel") and tab.is_visible("Cy moves back")
+    expect tab.texts(css(".offer dd")) == ["Mon, Mar 8", "Sat, Mar 20", "15 days"]
+
+    tab.click("Every place we considered")
+    expect tab.texts(css(".weighed small")) == [
+      "It's already being packed for Bo.",
+      "This is the best fit.",
+      "It fits, but with more travel.",
+    ]
+    expect tab.is_visible("After Cy, adding 10 days of travel")
+
+    tab.click("Book this loan")
+    expect tab.texts(css(".stop strong")) == ["Ann", "Bo", "Di", "Cy"]
+    expect tab.texts(css(".trip, .dates")) == [
+      "Looking after it",
+      "Leaves Mon, Mar 1 · 2 days in the mail · Expected Wed, Mar 3",
+      "2 working days, through Fri, Mar 5",
+      "Leaves Sat, Mar 6 · 2 days in the mail · Expected Mon, Mar 8",
+      "3 working days, through Sat, Mar 20",
+      "Leaves Sun, Mar 21 · 10 days in the mail · Expected Wed, Mar 31",
+      "5 working days, through Wed, Apr 7",
+    ]
+    expect tab.is_visible("You're already in line for this board.")
+  })
+}
+
+test "neighbors go ahead of a distant member only until they've waited 30 days" with scenarios {
+  play(() => {
+    (heron, _) = heron_with_ann()
+    borrow(member("Bo", "Europe"), heron, 2)
+    borrow(member("Far", "Asia"), heron, 5)
+
+    // Each of these takes two weeks, with its trip.
+    for name in ["Cy", "Di", "Ed"] { borrow(member(name, "Europe"), heron, 9) }
+    expect line_of(heron) == ["Bo", "Cy", "Di", "Far", "Ed"]
+  })
+}
+
+test "a request that can't be met says why" with scenarios, test_tabs {
+  play(() => {
+    (heron, _) = heron_with_ann()
+    tab = member("Bo", "Asia").open_tab("/boards/{heron}")
+    tab.type("Must finish by (optional)", "2027-02-28")
+    expect tab.is_visible("That date has already passed.")
+    tab.type("Must finish by (optional)", "2027-03-17")
+    expect tab.is_visible(nowhere) and not tab.is_visible("Book this loan")
+    tab.type("Must finish by (optional)", each("2027-03-18", "9999-12-31"))
+    expect tab.is_visible("Book this loan")
+    tab.type("Working days", "16")
+    expect tab.is_visible("This board is lent for up to 15 working days.")
+    tab.type("Working days", "0")
+    expect tab.is_visible("Enter from 1 to 15 working days.")
+  })
+}
+
+test "the server refuses a booking that the page wouldn't offer" with scenarios {
+  play(() => {
+    (heron, ann) = heron_with_ann()
+    bo = member("Bo", "Asia")
+    offer = offer_for(bo, heron, 5)
+    too_long = Seen.of(Offer { ..offer, wish: Wish { ..offer.wish, days: 16 } })
+    expect bo.send(Server.loans.book(heron, too_long, "")) fails e
+      and e.message.contains("up to 15")
+
+    booking = Server.loans.book(heron, Seen.of(offer), "")
+    expect ann.send(booking) fails e and e.message.contains("with you, or on its way")
+    expect joined("Cy").send(booking) fails e and e.message.contains("Add your address")
+    bo.send(booking)
+    expect bo.send(booking) fails e and e.message == "You're already in line for this board."
+  })
+}
+
+test "of several who take the same place at once, one gets it and the rest are told"
+    with scenarios {
+  play(() => {
+    (heron, _) = heron_with_ann()
+    rivals = ["Bo", "Cy", "Di"].map(name => member(name, "Asia"))
+    booking = Server.loans.book(heron, Seen.of(offer_for(rivals[0], heron, 5)), "")
+    replies =
+      simulate(only: [], () => tasks.map_index(rivals.size, i => rivals[i].post_call(booking)))
+    expect replies.count(reply => reply.contains("changed since you saw it")) == 2
+    expect line_of(heron).size == 1
+  })
+}
+
+test "a loan is booked once whatever the network does, and outlasts a restart"
+    with scenarios, test_tabs {
+  play(() => {
+    (heron, _) = heron_with_ann()
+    tab = member("Bo", "Asia").open_tab("/boards/{heron}")
+    expect tab.is_visible("Book this loan")
+    tab.set_network(each(:lost_request(1), :lost_reply(1), :repeat(5s)))
+    tab.click("Book this loan")
+    wait(45s)
+    expect tab.texts(css(".deed"))
+      == ["Bo asked for 5 working days", "Admin listed it as held by Ann"]
+    kill()
+    start([])
+    expect line_of(heron) == ["Bo"]
+  })
+}
