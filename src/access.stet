@@ -3,7 +3,8 @@
 import calls
 import server/backend { User }
 import server/private_rows
-import ./board { Board }
+import ./board { Board, Shipment, Stay }
+import ./loan { Loan }
 import ./state { State }
 
 // Every member may see every board.
@@ -28,6 +29,48 @@ pub fn borrowing_refusal(db: State, user: User, board: Board) -> Text? {
 
   if board.line.size >= max_line_size { return "The line for this board is full." }
   none
+}
+
+pub fn own_stay(user: User, board: Board) -> Stay {
+  claim succeeds == (board.custody is :held(held) and held.holder_id == user.id)
+
+  if board.custody is :held(stay) and stay.holder_id == user.id { return stay }
+  fail calls.forbidden("This board isn't with you, and only its holder can do that.")
+}
+
+pub fn own_incoming(user: User, board: Board) -> Shipment {
+  claim succeeds == (board.custody is :shipped(sent) and sent.loan.borrower_id == user.id)
+
+  if board.custody is :shipped(shipment) and shipment.loan.borrower_id == user.id {
+    return shipment
+  }
+
+  fail calls.forbidden("This board isn't in the mail to you, so you can't mark it received.")
+}
+
+pub fn own_outgoing(user: User, board: Board) -> Shipment {
+  if board.custody is :shipped(shipment) and shipment.sender_id == user.id { return shipment }
+  fail calls.forbidden("This board isn't in the mail from you.")
+}
+
+// ## Addresses
+
+// Returns the loan that the user is packing this board for or has mailed it to, with its address.
+pub fn addressee(db: State, user: User, board: Board, now: Moment) -> (Loan, Text)? {
+  claim if result is some((shown, _)) {
+    (board.custody is :held(held) and held.holder_id == user.id and board.line.first() == shown)
+      or (board.custody is :shipped(sent) and sent.sender_id == user.id and sent.loan == shown)
+  }
+
+  loan = match board.custody {
+    :held(stay) if stay.holder_id == user.id and board.is_being_packed(db.today_for(board, now)) =>
+      board.line[0]
+    :shipped(shipment) if shipment.sender_id == user.id => shipment.loan
+    else => return none
+  }
+
+  stored = try db.addresses.get(loan.borrower_id)
+  (loan, (try stored.read(private_rows.read_as(loan.borrower_id))).lines)
 }
 
 pub fn own_address(db: State, user: User) -> Text? {

@@ -2,7 +2,8 @@ import server/access_test { Customer }
 import server/scenarios { anonymous }
 import server/two_worlds
 import ./account { joined, signed_in }
-import ./collective { list_board, member, set_up }
+import ./boards
+import ./collective { borrow, heron_with_ann, member }
 import ./main { play }
 import ./people { invited }
 
@@ -10,7 +11,7 @@ import ./people { invited }
 // finds each export by itself.
 test "each route keeps users apart" with scenarios {
   set_time_limit(5m)
-  access_test.run(with_regions, set_up_users, [
+  access_test.run(with_a_board, set_up_users, [
     :shared("/_calls/account/join"),
     :shared("/_calls/reset/*"),
     :shared("/_calls/boards/list"),
@@ -49,7 +50,7 @@ const only_for_admins = """
 fn set_up_users(name: Str) -> Customer {
   admin = signed_in("admin")
   (user, signed_out) = (member(name, "Europe"), joined("old-{name}"))
-  _ = list_board(admin, "{name}'s board", name)
+  borrow(user, user.send(Server.boards.list())[0].id, 5, "{name}'s driver")
   expect signed_out.post("/_calls/sign_out", "").status() == 204
   ((clerk, _), (leaver, leaver_id)) =
     (invited("clerk-{name}", :steward), invited("left-{name}", :steward))
@@ -65,9 +66,9 @@ fn set_up_users(name: Str) -> Customer {
   }
 }
 
-fn with_regions(scene: fn()) {
+fn with_a_board(scene: fn()) {
   play(() => {
-    _ = set_up()
+    _ = heron_with_ann()
     scene()
   })
 }

@@ -80,3 +80,25 @@ pub fn Board.add_loan(edit self, take loan: Loan, slot: Slot) {
 fn Board.push_back(edit self, delays: [Int]) {
   for i in 0..@line.size { @line[i].pushed_back += delays[i] }
 }
+
+// Mails the board to the first person in line.
+pub fn Board.send(edit self, stay: Stay, today: Day, shipping: Shipping, tracking: Remark) {
+  require not @line.is_empty()
+
+  loan = @line.remove(0)
+  due_on = today + shipping.days(stay.region_id, loan.region_id)
+  @custody =
+    :shipped(Shipment { sender_id: stay.holder_id, loan, sent_on: today, due_on, tracking })
+}
+
+// A loan's days are counted from its arrival, however long the mail took.
+pub fn Shipment.arrive(self, today: Day) -> Stay {
+  Loan { borrower_id, region_id, days, week, .. } = @loan
+  Stay {
+    holder_id: borrower_id,
+    region_id,
+    since: today,
+    last_day: week.last_of(days, today),
+    week,
+  }
+}

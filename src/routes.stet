@@ -4,6 +4,8 @@ import server/http
 import ./account
 import ./account_mail
 import ./boards
+import ./desk
+import ./handover
 import ./loans
 import ./logbook
 import ./people
@@ -23,6 +25,8 @@ pub fn config() -> http.Config {
 pub fn add(edit router: backend.Router) {
   account.add_routes(edit router)
   boards.add_routes(edit router)
+  desk.add_routes(edit router)
+  handover.add_routes(edit router)
   loans.add_routes(edit router)
   logbook.add_routes(edit router)
   people.add_routes(edit router)

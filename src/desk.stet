@@ -1,0 +1,97 @@
+// A member's own part in each board's journey.
+import server/backend { Now, User }
+import ../share/calendar { Day }
+import ./account { name_of }
+import ./board { Board, Shipment, Stay }
+import ./handover { Label, label_for }
+import ./itinerary { Stop, itinerary_of }
+import ./loan { Remark }
+import ./state { State }
+
+// `days_left` doesn't count today. `label` is there once it's time to pack the board.
+pub data Holding {
+  last_day: Day,
+  days_left: Int,
+  mail_on: Day,
+  packing_from: Day,
+  next: Stop?,
+  label: Label?,
+}
+
+// Only the sender gets the label.
+pub data Parcel {
+  sender: Text,
+  sent_on: Day,
+  due_on: Day,
+  tracking: Remark,
+  days: Int,
+  label: Label?,
+}
+
+pub data Waiting { stop: Stop, ahead: Int }
+pub type Part = holding(Holding) | expecting(Parcel) | mailed(Parcel) | waiting(Waiting)
+pub data Duty { board_id: Text, board_name: Text, today: Day, part: Part }
+
+// What a member can act on comes first.
+pub table Part.rank(self) -> Int {
+  :holding(_)   => 0
+  :expecting(_) => 1
+  :waiting(_)   => 2
+  :mailed(_)    => 3
+}
+
+export query mine(user: User, db: State, now: Now) -> List<Duty> {
+  var duties = List<Duty>()
+  for row in db.boards.all() {
+    (board_id, board) = (row.key(), row.value())
+    for part in parts_in(db, user, board_id, board, now) {
+      duties.push(Duty {
+        board_id,
+        board_name: board.listing.name,
+        today: db.today_for(board, now),
+        part,
+      })
+    }
+  }
+
+  duties.sorted_by(duty => duty.part.rank())
+}
+
+// Someone who has mailed a board may be in line for it again, and so have two parts.
+fn parts_in(db: State, user: User, board_id: Str, board: Board, now: Moment) -> List<Part> {
+  shown = itinerary_of(db, user, board_id, board, now)
+  label = label_for(db, user, board, now)
+  var parts = List<Part>()
+  match board.custody {
+    :held(stay) if stay.holder_id == user.id => {
+      parts.push(:holding(holding_of(stay, shown.today, shown.line.first(), label)))
+    }
+    :shipped(shipment) if shipment.loan.borrower_id == user.id =>
+      parts.push(:expecting(parcel_of(db, shipment, none)))
+    :shipped(shipment) if shipment.sender_id == user.id =>
+      parts.push(:mailed(parcel_of(db, shipment, label)))
+    else => {}
+  }
+
+  for ahead, stop in shown.line {
+    if stop.is_mine { parts.push(:waiting(Waiting { stop, ahead })) }
+  }
+
+  parts
+}
+
+fn holding_of(stay: Stay, today: Day, next: Stop?, label: Label?) -> Holding {
+  Holding {
+    last_day: stay.last_day,
+    days_left: stay.week.count_after(today, stay.last_day),
+    mail_on: stay.mail_on(),
+    packing_from: stay.packing_from(),
+    next,
+    label,
+  }
+}
+
+fn parcel_of(db: State, shipment: Shipment, label: Label?) -> Parcel {
+  Shipment { sender_id, loan, sent_on, due_on, tracking } = shipment
+  Parcel { sender: name_of(db, sender_id), sent_on, due_on, tracking, days: loan.days, label }
+}

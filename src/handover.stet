@@ -1,0 +1,87 @@
+// What borrowers report as a board passes from one to the next.
+import calls { Edit, Seen }
+import server/backend { Tx, User }
+import ../share/calendar { Day }
+import ./access
+import ./account { name_of }
+import ./board { Board }
+import ./loan { Remark }
+import ./logbook
+import ./state { State }
+
+// What to write on a parcel.
+pub data Label { loan_id: Text, person: Text, address: Text }
+
+pub fn label_for(db: State, user: User, board: Board, now: Moment) -> Label? {
+  (loan, address) = try access.addressee(db, user, board, now)
+  Label { loan_id: loan.id, person: name_of(db, loan.borrower_id), address }
+}
+
+// The holder gives up the rest of their days, so that the board can move on.
+export mutation finish(
+  user: User,
+  edit db: State,
+  edit tx: Tx,
+  board_id: Text,
+  last_day: Seen<Day>,
+) {
+  board = access.any_board(db, board_id)
+  var stay = access.own_stay(user, board)
+  last_day.check_unchanged(stay.last_day)
+  today = db.today_for(board, tx.now)
+  if stay.last_day < today { fail calls.invalid("Your days with it are already over.") }
+
+  stay.last_day = today - 1
+  db.boards.put(board_id, Board { ..board, custody: :held(stay) })
+  logbook.record(edit db, edit tx, board_id, "finished with it")
+}
+
+export mutation mark_sent(
+  user: User,
+  edit db: State,
+  edit tx: Tx,
+  board_id: Text,
+  seen: Seen<Label>,
+  tracking: Remark,
+) {
+  var board = access.any_board(db, board_id)
+  stay = access.own_stay(user, board)
+  if board.line.is_empty() {
+    fail calls.invalid("Nobody is in line now, so please keep the board.")
+  }
+
+  label = label_for(db, user, board, tx.now) else fail calls.invalid(
+    "It isn't due in the mail yet. To send it early, first say that you're done."
+  )
+  seen.check_unchanged(label)
+
+  board.send(stay, db.today_for(board, tx.now), db.shipping(), tracking)
+  db.boards.put(board_id, board)
+  logbook.record(edit db, edit tx, board_id, "mailed it to {label.person}")
+}
+
+export mutation set_tracking(
+  user: User,
+  edit db: State,
+  board_id: Text,
+  change: Edit<Remark>,
+) -> Remark {
+  board = access.any_board(db, board_id)
+  var shipment = access.own_outgoing(user, board)
+  shipment.tracking = change.over(shipment.tracking)
+  db.boards.put(board_id, Board { ..board, custody: :shipped(shipment) })
+  shipment.tracking
+}
+
+export mutation mark_received(
+  user: User,
+  edit db: State,
+  edit tx: Tx,
+  board_id: Text,
+  condition: Remark,
+) {
+  board = access.any_board(db, board_id)
+  stay = access.own_incoming(user, board).arrive(db.today_for(board, tx.now))
+  db.boards.put(board_id, Board { ..board, custody: :held(stay) })
+  logbook.record(edit db, edit tx, board_id, "received it", condition)
+}
