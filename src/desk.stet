@@ -33,7 +33,7 @@ pub type Part = holding(Holding) | expecting(Parcel) | mailed(Parcel) | waiting(
 pub data Duty { board_id: Text, board_name: Text, today: Day, part: Part }
 
 // What a member can act on comes first.
-pub table Part.rank(self) -> Int {
+table Part.rank(self) -> Int {
   :holding(_)   => 0
   :expecting(_) => 1
   :waiting(_)   => 2
@@ -64,7 +64,7 @@ fn parts_in(db: State, user: User, board_id: Str, board: Board, now: Moment) -> 
   var parts = List<Part>()
   match board.custody {
     :held(stay) if stay.holder_id == user.id => {
-      parts.push(:holding(holding_of(stay, shown.today, shown.line.first(), label)))
+      parts.push(:holding(holding_of(board, stay, shown.today, shown.line.first(), label)))
     }
     :shipped(shipment) if shipment.loan.borrower_id == user.id =>
       parts.push(:expecting(parcel_of(db, shipment, none)))
@@ -80,11 +80,12 @@ fn parts_in(db: State, user: User, board_id: Str, board: Board, now: Moment) -> 
   parts
 }
 
-fn holding_of(stay: Stay, today: Day, next: Stop?, label: Label?) -> Holding {
+fn holding_of(board: Board, stay: Stay, today: Day, next: Stop?, label: Label?) -> Holding {
   Holding {
     last_day: stay.last_day,
     days_left: stay.week.count_after(today, stay.last_day),
-    mail_on: stay.mail_on(),
+    // A board that lay idle wasn't due in the mail until someone asked for it.
+    mail_on: max(stay.mail_on(), board.line.first()?.asked_on else stay.mail_on()),
     packing_from: stay.packing_from(),
     next,
     label,

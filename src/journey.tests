@@ -20,7 +20,7 @@ pub fn shipping_of(days: [[ShippingDays; 3]; 3]) -> Shipping {
 pub fn usual_shipping() -> Shipping { shipping_of([[2, 7, 10], [6, 3, 12], [11, 9, 1]]) }
 
 pub fn loan_in(region_id: Str, days: LoanDays) -> Loan {
-  Loan { id: "loan", borrower_id: "bo", region_id, days, week: :every_day }
+  Loan { id: "loan", borrower_id: "bo", region_id, days, week: :every_day, asked_on: 0 }
 }
 
 test "each trip comes between two loans, and takes the days for its own direction" {

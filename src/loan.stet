@@ -11,6 +11,7 @@ pub data Loan {
   region_id: Text,
   days: LoanDays,
   week: Week,
+  asked_on: Day,
   finish_by: Day? = none,
   purpose: Remark = "",
   pushed_back: Int = 0,  // The days by which other people's requests have delayed it, in all.

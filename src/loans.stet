@@ -32,7 +32,7 @@ export query quote(user: User, db: State, now: Now, board_id: Text, wish: Wish) 
     return Quote { answer: :refused(reason) }
   }
 
-  slots = db.plan_for(board, now).slots(loan_for(db, user, wish))
+  slots = db.plan_for(board, now).slots(loan_for(db, user, board, wish, now))
   chosen = planner.best(slots).map(place => slots[place])
   Quote {
     answer: if chosen is some(slot) {
@@ -61,7 +61,7 @@ export mutation book(
   wish = seen.value.wish
   if refusal(db, user, board, wish, tx.now) is some(reason) { fail calls.invalid(reason) }
 
-  loan = Loan { ..loan_for(db, user, wish), id: tx.new_id(), purpose }
+  loan = Loan { ..loan_for(db, user, board, wish, tx.now), id: tx.new_id(), purpose }
   slots = db.plan_for(board, tx.now).slots(loan)
   slot = slots[planner.best(slots) else fail calls.invalid(nowhere)]
   seen.check_unchanged(offer_of(db, board, wish, slot))
@@ -85,7 +85,7 @@ fn refusal(db: State, user: User, board: Board, wish: Wish, now: Moment) -> Text
 }
 
 // A loan gets its id when it's booked.
-fn loan_for(db: State, user: User, wish: Wish) -> Loan {
+fn loan_for(db: State, user: User, board: Board, wish: Wish, now: Moment) -> Loan {
   home = db.homes.get(user.id) else panic("nobody may borrow without an address")
   Loan {
     id: "",
@@ -93,6 +93,7 @@ fn loan_for(db: State, user: User, wish: Wish) -> Loan {
     region_id: home.region_id,
     days: wish.days,
     week: wish.week,
+    asked_on: db.today_for(board, now),
     finish_by: wish.finish_by.map(date => Int(date.day_number())),
   }
 }

@@ -26,7 +26,7 @@ fn sample_state() -> State {
 }
 
 fn loan_for(name: Str) -> Loan {
-  Loan { id: name, borrower_id: name, region_id: "eu", days: 5, week: :every_day }
+  Loan { id: name, borrower_id: name, region_id: "eu", days: 5, week: :every_day, asked_on: -9 }
 }
 
 fn held_by(holder_id: Str, last_day: Day) -> Custody {

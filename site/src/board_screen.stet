@@ -3,15 +3,18 @@ import icons { Icon }
 import locale
 import ../../src/account
 import ../../src/boards
+import ../../src/desk
 import ../../src/logbook { LogPage }
 import ./ask_form { AskForm }
 import ./board_forms { BoardEditor }
+import ./duty_card { Duties }
 import ./layout { Shell }
 import ./stops { Stops }
 import ./words { StatusBadge, whereabouts }
 
 view BoardScreen(id: Text, before: Text? = none) at "/boards/{id}" in Shell {
   live board = await Server.boards.one(id)
+  live duties = await Server.desk.mine()
   live log = await Server.logbook.newest(id, before)
   live is_steward = await Server.account.is_steward()
   var is_editing = false
@@ -29,6 +32,7 @@ view BoardScreen(id: Text, before: Text? = none) at "/boards/{id}" in Shell {
   if not @board.listing.description.is_blank() {
     <p class="description">{@board.listing.description}</p>
   }
+  <Duties duties={@duties.filter(duty => duty.board_id == id)}/>
   <div class="columns top">
     <div class="wide card stack"><h2>"Journey"</h2><Stops board={@board}/></div>
     <div class="card stack">

@@ -1,21 +1,28 @@
 // The first screen, which says what a member should do next.
 import ../../src/account
+import ../../src/desk
 import ../../src/profile
 import ../../src/regions
+import ./duty_card { Duties }
 import ./layout { Shell }
 
 view DeskScreen() at "/" in Shell {
+  live duties = await Server.desk.mine()
   live saved = await Server.profile.mine()
   live listed = await Server.regions.list()
   live is_steward = await Server.account.is_steward()
 
   <title>"My desk"</title>
   <h1>"My desk"</h1>
-  <FirstStep
-    has_regions={not @listed.is_empty()}
-    has_address={@saved is not none}
-    is_steward={@is_steward}
-  />
+  if @duties.is_empty() {
+    <FirstStep
+      has_regions={not @listed.is_empty()}
+      has_address={@saved is not none}
+      is_steward={@is_steward}
+    />
+  } else {
+    <div class="stack"><Duties duties={@duties}/></div>
+  }
 }
 
 view FirstStep(has_regions: Bool, has_address: Bool, is_steward: Bool) {
