@@ -35,3 +35,5 @@
 - "Today" for a board goes by the time zone of its holder, or of its recipient. Reports can't be backdated.
 - A parcel that's late is expected today, and a board that's overdue is planned to leave today.
 - Only a parcel's sender and recipient see its tracking number.
+- A holder can add days, while they have no more than the board's longest loan ahead of them. That counts as a request under rule 4.
+- A delay still counts toward the 30 days if the loan that caused it is canceled. A loan can't be canceled once the board is mailed.

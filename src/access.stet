@@ -5,6 +5,7 @@ import server/backend { User }
 import server/private_rows
 import ./board { Board, Shipment, Stay }
 import ./loan { Loan }
+import ./roles { Role }
 import ./state { State }
 
 // Every member may see every board.
@@ -29,6 +30,21 @@ pub fn borrowing_refusal(db: State, user: User, board: Board) -> Text? {
 
   if board.line.size >= max_line_size { return "The line for this board is full." }
   none
+}
+
+pub fn may_cancel(user: User, loan: Loan) -> Bool {
+  loan.borrower_id == user.id or user.role >= Role.steward.rank()
+}
+
+pub fn loan_to_cancel(user: User, board: Board, id: Str) -> Loan {
+  loan = board.line.first_where(it => it.id == id) else fail calls.invalid(
+    "That loan is no longer in line. It was canceled, or the board has been mailed."
+  )
+  if not may_cancel(user, loan) {
+    fail calls.forbidden("Only its borrower or a steward can cancel a loan.")
+  }
+
+  loan
 }
 
 pub fn own_stay(user: User, board: Board) -> Stay {

@@ -37,6 +37,12 @@ const packing_days = 2
 pub fn Stay.mail_on(self) -> Day { @last_day + 1 }
 pub fn Stay.packing_from(self) -> Day { @mail_on() - packing_days }
 
+// Adds working days to a loan that's running, or else starts one from tomorrow.
+pub fn Stay.extended(self, days: LoanDays, today: Day) -> Stay {
+  since = if @last_day < today { today } else { @since }
+  Stay { ..self, since, last_day: @week.last_of(days, max(@last_day, today)) }
+}
+
 // Returns the holder, or else the recipient. That's who reports on the board next.
 pub fn Board.reporter_id(self) -> Text {
   match @custody {
@@ -77,7 +83,7 @@ pub fn Board.add_loan(edit self, take loan: Loan, slot: Slot) {
   @line.insert(slot.place, loan)
 }
 
-fn Board.push_back(edit self, delays: [Int]) {
+pub fn Board.push_back(edit self, delays: [Int]) {
   for i in 0..@line.size { @line[i].pushed_back += delays[i] }
 }
 

@@ -23,6 +23,7 @@ pub data Stop {
   week: Week,
   finish_by: Day? = none,
   purpose: Text = "",
+  may_cancel: Bool = false,
 }
 
 // `current` is the holder or the recipient, and `today` is by their calendar.
@@ -48,7 +49,10 @@ pub fn itinerary_of(db: State, user: User, id: Str, board: Board, now: Moment) -
       :held(stay) => stop_for_stay(db, user, stay)
       :shipped(shipment) => stop_for_loan(db, user, shipment.loan, shipment.visit(today))
     },
-    line: List.filled_by(visits.size, i => stop_for_loan(db, user, board.line[i], visits[i])),
+    line: List.filled_by(visits.size, i => Stop {
+      ..stop_for_loan(db, user, board.line[i], visits[i]),
+      may_cancel: access.may_cancel(user, board.line[i]),
+    }),
     borrowing_refusal: access.borrowing_refusal(db, user, board),
   }
 }

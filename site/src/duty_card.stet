@@ -2,6 +2,7 @@
 import icons { Icon }
 import ../../share/calendar { Day, days_text, working_days_text }
 import ../../src/desk { Duty, Holding, Parcel, Waiting }
+import ./amendment_forms { CancelButton, ExtendButton }
 import ./handover_forms { FinishButton, ReceiveButton, SendButton, TrackingButton }
 import ./mailing_label { MailingLabel }
 import ./words { day_text }
@@ -49,6 +50,7 @@ view HoldingPart(duty: Duty, holding: Holding) {
       if holding.label is some(label) {
         <SendButton duty={duty} holding={holding} label={label}/>
       }
+      <ExtendButton duty={duty} holding={holding}/>
       if holding.last_day >= duty.today { <FinishButton duty={duty} holding={holding}/> }
     </div>
   </Summary>
@@ -103,5 +105,6 @@ view WaitingPart(duty: Duty, waiting: Waiting) {
     <p>
       "It should reach you on {day_text(stop.arrives_on)}, for {working_days_text(stop.days)} through {day_text(stop.last_day)}."
     </p>
+    <div class="row buttons"><CancelButton board_id={duty.board_id} stop={stop}/></div>
   </Summary>
 }

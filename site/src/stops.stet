@@ -3,19 +3,22 @@ import avatar { Avatar }
 import icons { Icon }
 import ../../share/calendar { Day, days_text, working_days_text }
 import ../../src/itinerary { Itinerary, Stop }
+import ./amendment_forms { CancelButton }
 import ./words { day_text }
 
 pub view Stops(board: Itinerary) {
   <ol class="stops">
-    <StopItem stop={board.current} is_current={true}/>
-    for stop in board.line { <StopItem stop={stop} is_current={false}/> }
+    <StopItem board_id={board.id} stop={board.current} is_current={true}/>
+    for stop in board.line {
+      <StopItem board_id={board.id} stop={stop} is_current={false}/>
+    }
   </ol>
   if board.line.is_empty() {
     <p class="muted">"Nobody is in line, so it stays with {board.current.person}."</p>
   }
 }
 
-view StopItem(stop: Stop, is_current: Bool) {
+view StopItem(board_id: Text, stop: Stop, is_current: Bool) {
   <li>
     if stop.mailed_on is some(day) {
       <Trip mailed_on={day} arrives_on={stop.arrives_on} has_left={is_current}/>
@@ -44,6 +47,10 @@ view StopItem(stop: Stop, is_current: Bool) {
           </small>
         }
       </div>
+      // A member's own loan has its button on the card above.
+      if stop.may_cancel and not stop.is_mine {
+        <CancelButton board_id={board_id} stop={stop} class="ghost small"/>
+      }
     </div>
   </li>
 }

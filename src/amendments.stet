@@ -1,0 +1,55 @@
+// Changing a loan after it's booked.
+import calls { Seen }
+import server/backend { Tx, User }
+import ../share/calendar { Day, working_days_text }
+import ./access
+import ./account { name_of }
+import ./board { Board }
+import ./loan { Loan, LoanDays }
+import ./loans
+import ./logbook
+import ./planner
+import ./state { State }
+
+export mutation cancel(user: User, edit db: State, edit tx: Tx, board_id: Text, loan_id: Text) {
+  loan = access.loan_to_cancel(user, access.any_board(db, board_id), loan_id)
+  remove_loan(edit db, edit tx, board_id, loan)
+}
+
+fn remove_loan(edit db: State, edit tx: Tx, board_id: Str, loan: Loan) {
+  _ = db.boards.update(board_id, board => board.line.retain(other => other != loan))
+  whose = if loan.borrower_id == tx.user_id { "their" } else { "{name_of(db, loan.borrower_id)}'s" }
+  logbook.record(edit db, edit tx, board_id, "canceled {whose} loan")
+}
+
+// Gives the holder more working days, within the same limits as any other request.
+export mutation extend(
+  user: User,
+  edit db: State,
+  edit tx: Tx,
+  board_id: Text,
+  last_day: Seen<Day>,
+  days: LoanDays,
+) {
+  board = access.any_board(db, board_id)
+  stay = access.own_stay(user, board)
+  last_day.check_unchanged(stay.last_day)
+  if board.is_retired { fail calls.invalid("This board has been retired.") }
+
+  today = db.today_for(board, tx.now)
+  longer = stay.extended(days, today)
+  if longer.week.count_after(today, longer.last_day) > board.listing.longest_loan {
+    limit = working_days_text(board.listing.longest_loan)
+    fail calls.invalid("You can have up to {limit} ahead of you.", field: "days")
+  }
+
+  var extended = Board { ..board, custody: :held(longer) }
+  (before, after) = (db.plan_for(board, tx.now).visits(), db.plan_for(extended, tx.now).visits())
+  if planner.harm_to(board.line, before, after) is some(obstacle) {
+    fail calls.invalid(loans.explain(db, board, obstacle), field: "days")
+  }
+
+  extended.push_back(planner.delays(before, after))
+  db.boards.put(board_id, extended)
+  logbook.record(edit db, edit tx, board_id, "added {working_days_text(days)}")
+}

@@ -1,0 +1,91 @@
+// Scenes begin on Monday 1 March 2027.
+import test_tabs { css }
+import server/scenarios { TestClient, wait }
+import ../share/calendar { march }
+import ./account { signed_in }
+import ./boards
+import ./collective { borrow, heron_with_ann, line_of, member }
+import ./handover { heron_with_bo, holding, label_seen_by, mail }
+import ./main { play }
+
+fn extend_by(holder: TestClient, board_id: Str, days: LoanDays) {
+  holder.send(Server.amendments.extend(board_id, Seen.of(holding(holder, board_id).last_day), days))
+}
+
+test "a borrower or a steward cancels a loan, and those behind move up" with scenarios, test_tabs {
+  play(() => {
+    ((heron, _), bo) = (heron_with_ann(), member("Bo", "Europe"))
+    borrow(bo, heron, 5)
+    borrow(member("Cy", "Europe"), heron, 2)
+    (client, button) = each((copy bo, "Cancel my loan"), (signed_in("admin"), "Cancel Bo's loan"))
+    tab = client.open_tab("/boards/{heron}")
+    tab.click(button)
+    tab.click("Cancel the loan")
+    expect tab.texts(css(".dates")) == ["Looking after it", "2 working days, through Fri, Mar 5"]
+  })
+}
+
+test "nobody else cancels a loan, and nobody does once the board is mailed"
+    with scenarios, test_tabs {
+  play(() => {
+    ((heron, ann), bo) = (heron_with_ann(), member("Bo", "Europe"))
+    borrow(bo, heron, 5)
+    canceling = Server.amendments.cancel(heron, bo.send(Server.boards.one(heron)).line[0].id)
+    expect not ann.open_tab("/boards/{heron}").is_visible("Cancel Bo's loan")
+    expect ann.send(canceling) fails e and e.kind is :forbidden
+    mail(ann, heron)
+    expect bo.send(canceling) fails e and e.message.contains("no longer in line")
+  })
+}
+
+test "a parcel for someone who has canceled isn't marked as sent to the next" with scenarios {
+  play(() => {
+    ((heron, ann), bo) = (heron_with_ann(), member("Bo", "Europe"))
+    borrow(bo, heron, 5)
+    borrow(member("Cy", "Europe"), heron, 2)
+    label = label_seen_by(ann, heron)
+    bo.send(Server.amendments.cancel(heron, label.value.loan_id))
+    expect ann.send(Server.handover.mark_sent(heron, label, "")) fails e
+      and e.code == "changed_elsewhere"
+    expect line_of(heron) == ["Cy"]
+  })
+}
+
+test "a holder adds days, up to the board's longest loan" with scenarios, test_tabs {
+  play(() => {
+    tab = heron_with_bo().1.open_tab("/")
+    tab.click("Ask for more days")
+    tab.type("Extra working days", "11")
+    tab.click("Add days")
+    expect tab.is_visible("You can have up to 15 working days ahead of you.")
+    tab.type("Extra working days", "10")
+    tab.click("Add days")
+    expect tab.is_visible("Your last working day is Mon, Mar 22.")
+  })
+}
+
+test "days that are added to an idle board start tomorrow" with scenarios {
+  play(() => {
+    (heron, ann) = heron_with_ann()
+    wait(24h * 14)
+    extend_by(ann, heron, 2)
+    current = ann.send(Server.boards.one(heron)).current
+    expect current.days == 2 and current.last_day == march(17)
+  })
+}
+
+test "a holder can't keep someone waiting by adding days again and again" with scenarios {
+  play(() => {
+    ((heron, bo), cy) = (heron_with_bo(), member("Cy", "Europe"))
+    borrow(cy, heron, 5)
+    expect cy.send(Server.amendments.extend(heron, Seen.of(march(8)), 1)) fails e
+      and e.kind is :forbidden
+    for _ in 0..2 {
+      extend_by(bo, heron, 10)
+      wait(24h * 14)
+    }
+
+    expect extend_by(bo, heron, 5) fails e
+      and e.message == "Cy would be pushed back by over 30 days in all."
+  })
+}
