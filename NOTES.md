@@ -4,7 +4,7 @@
 - **What is a working day?** Volunteers' weeks differ, so each request says which days count: Monday to Friday, Sunday to Thursday, weekends, or every day. Holidays aren't known.
 - **May a new loan delay an existing one?** The brief only forbids shortening. Least travel alone could keep a distant member waiting forever, so delays are allowed but limited (rule 4).
 - **Does a board go home?** No. It stays with its last borrower until someone else asks, so a journey's travel has no return trip in it.
-- **What about a lost parcel, or a holder who has vanished?** The brief lets nobody else report for them, so a steward can't either. A steward retires the board, and lists it anew if it turns up. A parcel that comes back to its sender is still the same shipment, and is mailed again.
+- **What about a lost parcel, or a holder who has vanished?** The brief lets nobody else report for them, so a steward can't either. A steward retires the board, and brings it back if it turns up. A parcel that comes back to its sender is still the same shipment, and is mailed again.
 - **Should anyone who joins be able to borrow?** They can, since the collective is open. share/joining.stet can make it by invitation only.
 
 ## Rules that always hold
@@ -37,3 +37,6 @@
 - Only a parcel's sender and recipient see its tracking number.
 - A holder can add days, while they have no more than the board's longest loan ahead of them. That counts as a request under rule 4.
 - A delay still counts toward the 30 days if the loan that caused it is canceled. A loan can't be canceled once the board is mailed.
+- Retiring a board cancels its line, and takes it off people's desks. Disabling a member cancels their waiting loans.
+- A member can't change region while a board is coming to them. The boards that they hold move with them.
+- No two boards or regions have the same name, and neither is ever deleted.

@@ -78,6 +78,7 @@ pub fn addressee(db: State, user: User, board: Board, now: Moment) -> (Loan, Tex
       or (board.custody is :shipped(sent) and sent.sender_id == user.id and sent.loan == shown)
   }
 
+  if board.is_retired { return none }
   loan = match board.custody {
     :held(stay) if stay.holder_id == user.id and board.is_being_packed(db.today_for(board, now)) =>
       board.line[0]

@@ -58,8 +58,10 @@ fn set_up_users(name: Str) -> Customer {
     people: [user],
     staff: [copy admin, copy clerk],  // They may see every user's data.
     staff_only: [
-      "/_calls/people/*", "/_calls/boards/add", "/_calls/boards/keepers", "/_calls/boards/update",
-      "/_calls/regions/add", "/_calls/regions/update",
+      "/_calls/people/*",
+      "/_calls/boards/* except /_calls/boards/list /_calls/boards/one",
+      "/_calls/regions/add",
+      "/_calls/regions/update",
     ],
     refused: [(signed_out, "/_calls/account/my_name"), (clerk, only_for_admins)],
     leavers: [(leaver, admin.new_call(Server.people.set_disabled(leaver_id, true)))],

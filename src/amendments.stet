@@ -16,7 +16,17 @@ export mutation cancel(user: User, edit db: State, edit tx: Tx, board_id: Text, 
   remove_loan(edit db, edit tx, board_id, loan)
 }
 
-fn remove_loan(edit db: State, edit tx: Tx, board_id: Str, loan: Loan) {
+// Someone who can't sign in could never report a board received.
+pub fn cancel_all_for(edit db: State, edit tx: Tx, borrower_id: Str) {
+  for board_id in db.boards.all().keys() {
+    board = access.any_board(db, board_id)
+    if board.line.first_where(it => it.borrower_id == borrower_id) is some(loan) {
+      remove_loan(edit db, edit tx, board_id, loan)
+    }
+  }
+}
+
+pub fn remove_loan(edit db: State, edit tx: Tx, board_id: Str, loan: Loan) {
   _ = db.boards.update(board_id, board => board.line.retain(other => other != loan))
   whose = if loan.borrower_id == tx.user_id { "their" } else { "{name_of(db, loan.borrower_id)}'s" }
   logbook.record(edit db, edit tx, board_id, "canceled {whose} loan")

@@ -4,9 +4,10 @@ import server/scenarios { TestClient, wait }
 import ../share/calendar { march }
 import ./account { signed_in }
 import ./boards
-import ./collective { borrow, heron_with_ann, line_of, member }
+import ./collective { borrow, heron_with_ann, line_of, member, settle }
 import ./handover { heron_with_bo, holding, label_seen_by, mail }
 import ./main { play }
+import ./people { invited }
 
 fn extend_by(holder: TestClient, board_id: Str, days: LoanDays) {
   holder.send(Server.amendments.extend(board_id, Seen.of(holding(holder, board_id).last_day), days))
@@ -87,5 +88,15 @@ test "a holder can't keep someone waiting by adding days again and again" with s
 
     expect extend_by(bo, heron, 5) fails e
       and e.message == "Cy would be pushed back by over 30 days in all."
+  })
+}
+
+test "someone who is disabled loses their places in line" with scenarios {
+  play(() => {
+    ((heron, _), (bo, bo_id)) = (heron_with_ann(), invited("bo"))
+    settle(bo, "Asia")
+    for borrower in [bo, member("Cy", "Asia")] { borrow(borrower, heron, 5) }
+    signed_in("admin").send(Server.people.set_disabled(bo_id, true))
+    expect line_of(heron) == ["Cy"]
   })
 }

@@ -51,6 +51,11 @@ pub fn Board.reporter_id(self) -> Text {
   }
 }
 
+pub fn Board.is_coming_to(self, user_id: Str) -> Bool {
+  is_in_mail = @custody is :shipped(shipment) and shipment.loan.borrower_id == user_id
+  not @is_retired and (is_in_mail or @line.any(loan => loan.borrower_id == user_id))
+}
+
 // Whether the holder should be getting the board ready for the first person in line.
 pub fn Board.is_being_packed(self, today: Day) -> Bool {
   @custody is :held(stay) and not @line.is_empty() and today >= stay.packing_from()
@@ -98,8 +103,8 @@ pub fn Board.send(edit self, stay: Stay, today: Day, shipping: Shipping, trackin
 }
 
 // A loan's days are counted from its arrival, however long the mail took.
-pub fn Shipment.arrive(self, today: Day) -> Stay {
-  Loan { borrower_id, region_id, days, week, .. } = @loan
+pub fn Shipment.arrive(self, today: Day, region_id: Str) -> Stay {
+  Loan { borrower_id, days, week, .. } = @loan
   Stay {
     holder_id: borrower_id,
     region_id,

@@ -1,9 +1,10 @@
 // The collective's boards, which stewards list and every member can follow.
-import calls { Edit }
+import calls { Edit, Seen }
 import unicode
 import server/backend { Now, Staff, Tx, User }
 import ./access
 import ./account { name_of }
+import ./amendments
 import ./board { Board, Listing, Stay }
 import ./itinerary { Itinerary, itinerary_of }
 import ./logbook
@@ -70,6 +71,29 @@ export mutation update(_: Staff, edit db: State, id: Text, change: Edit<Listing>
   check_name_is_free(db, id, listing.name)
   db.boards.put(id, Board { ..saved, listing })
   listing
+}
+
+// For a board that's lost, broken or superseded. It stays where it is, and its line is canceled.
+export mutation retire(
+  _: Staff,
+  edit db: State,
+  edit tx: Tx,
+  id: Text,
+  loan_ids: Seen<List<Text>>,
+) {
+  saved = access.any_board(db, id)
+  if saved.is_retired { return }
+  loan_ids.check_unchanged(saved.line.map(loan => loan.id))
+  for loan in reverse saved.line { amendments.remove_loan(edit db, edit tx, id, loan) }
+  _ = db.boards.update(id, it => { it.is_retired = true })
+  logbook.record(edit db, edit tx, id, "retired it")
+}
+
+export mutation restore(_: Staff, edit db: State, edit tx: Tx, id: Text) {
+  saved = access.any_board(db, id)
+  if not saved.is_retired { return }
+  db.boards.put(id, Board { ..saved, is_retired: false })
+  logbook.record(edit db, edit tx, id, "brought it back")
 }
 
 fn check_name_is_free(db: State, id: Str, name: Str) {

@@ -1,6 +1,8 @@
 import test_tabs { css }
 import server/scenarios { anonymous }
-import ./collective { list_board, member, set_up }
+import ./account { signed_in }
+import ./collective { borrow, heron_with_ann, line_of, list_board, member, set_up }
+import ./handover { holding, mail, receive }
 import ./main { play }
 
 test "a steward lists a board and edits it, and members see who has it" with scenarios, test_tabs {
@@ -36,7 +38,7 @@ test "a board needs a name of its own, and a holder who has an address" with sce
   })
 }
 
-test "a member can't list or edit a board, and a visitor can't see one" with scenarios {
+test "a member can't list, edit or retire a board, and a visitor can't see one" with scenarios {
   play(() => {
     (steward, ann) = (set_up(), member("Ann", "Asia"))
     id = list_board(steward, "Heron", "Ann")
@@ -44,6 +46,30 @@ test "a member can't list or edit a board, and a visitor can't see one" with sce
     expect ann.send(Server.boards.add(listing, "")) fails e and e.kind is :forbidden
     expect ann.send(Server.boards.update(id, Edit.of(listing, listing))) fails e
       and e.kind is :forbidden
+    expect ann.send(Server.boards.retire(id, Seen.of(List<Text>()))) fails e
+      and e.kind is :forbidden
+    expect ann.send(Server.boards.restore(id)) fails e and e.kind is :forbidden
     expect anonymous().send(Server.boards.one(id)) fails e and e.kind is :signed_out
+  })
+}
+
+test "a board that's lost in the mail is retired, and brought back when it turns up"
+    with scenarios, test_tabs {
+  play(() => {
+    (heron, ann) = heron_with_ann()
+    (bo, cy) = (member("Bo", "Asia"), member("Cy", "Asia"))
+    for borrower in [bo, cy] { borrow(borrower, heron, 5) }
+    mail(ann, heron)
+    office = signed_in("admin").open_tab("/boards/{heron}")
+    office.click("Retire")
+    expect office.is_visible("This cancels 1 waiting loan, and nobody can ask for it.")
+    office.click("Retire it")
+    expect line_of(heron).is_empty() and bo.open_tab("/").is_visible("Find a board")
+    expect cy.open_tab("/boards/{heron}").is_visible("This board has been retired.")
+
+    receive(bo, heron)
+    office.click("Bring it back")
+    borrow(cy, heron, 5)
+    expect holding(bo, heron).days_left == 5 and line_of(heron) == ["Cy"]
   })
 }

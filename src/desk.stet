@@ -30,7 +30,7 @@ pub data Parcel {
 
 pub data Waiting { stop: Stop, ahead: Int }
 pub type Part = holding(Holding) | expecting(Parcel) | mailed(Parcel) | waiting(Waiting)
-pub data Duty { board_id: Text, board_name: Text, today: Day, part: Part }
+pub data Duty { board_id: Text, board_name: Text, is_retired: Bool, today: Day, part: Part }
 
 // What a member can act on comes first.
 table Part.rank(self) -> Int {
@@ -48,6 +48,7 @@ export query mine(user: User, db: State, now: Now) -> List<Duty> {
       duties.push(Duty {
         board_id,
         board_name: board.listing.name,
+        is_retired: board.is_retired,
         today: db.today_for(board, now),
         part,
       })

@@ -81,7 +81,8 @@ export mutation mark_received(
   condition: Remark,
 ) {
   board = access.any_board(db, board_id)
-  stay = access.own_incoming(user, board).arrive(db.today_for(board, tx.now))
+  shipment = access.own_incoming(user, board)
+  stay = shipment.arrive(db.today_for(board, tx.now), db.region_of(user.id))
   db.boards.put(board_id, Board { ..board, custody: :held(stay) })
   logbook.record(edit db, edit tx, board_id, "received it", condition)
 }

@@ -86,11 +86,10 @@ fn refusal(db: State, user: User, board: Board, wish: Wish, now: Moment) -> Text
 
 // A loan gets its id when it's booked.
 fn loan_for(db: State, user: User, board: Board, wish: Wish, now: Moment) -> Loan {
-  home = db.homes.get(user.id) else panic("nobody may borrow without an address")
   Loan {
     id: "",
     borrower_id: user.id,
-    region_id: home.region_id,
+    region_id: db.region_of(user.id),
     days: wish.days,
     week: wish.week,
     asked_on: db.today_for(board, now),

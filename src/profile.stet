@@ -5,6 +5,7 @@ import server/backend { User }
 import server/private_rows { Private }
 import ./access
 import ./account
+import ./board { Board, Stay }
 import ./state { Address, AddressLines, Home, State, UserName }
 
 pub data Profile { name: UserName, region_id: Text, time_zone: Text, address: AddressLines }
@@ -27,8 +28,26 @@ export mutation save(user: User, edit db: State, change: Edit<Profile?>) -> Prof
     fail calls.invalid("Choose a time zone.", field: "time_zone")
   }
 
+  if db.homes.get(user.id)?.region_id != region_id { move_boards(edit db, user, region_id) }
   db.names.put(user.id, name)
   db.homes.put(user.id, Home { region_id, time_zone })
   db.addresses.put(user.id, Private(user.id, Address { lines: address }))
   profile
+}
+
+// The boards that a member holds move with them. A loan that's still to come was placed for their
+// old region, so it stops the move.
+fn move_boards(edit db: State, user: User, region_id: Str) {
+  for id in db.boards.all().keys() {
+    board = access.any_board(db, id)
+    if board.is_coming_to(user.id) {
+      reason =
+        "{board.listing.name} is coming to your old region. Cancel that loan or receive it first."
+      fail calls.invalid(reason, field: "region_id")
+    }
+
+    if board.custody is :held(stay) and stay.holder_id == user.id {
+      db.boards.put(id, Board { ..board, custody: :held(Stay { ..stay, region_id }) })
+    }
+  }
 }

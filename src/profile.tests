@@ -1,7 +1,7 @@
 import test_tabs
 import server/scenarios
 import ./account { joined }
-import ./collective { region_id, set_up }
+import ./collective { borrow, heron_with_ann, member, offer_for, region_id, set_up, settle }
 import ./main { play }
 
 test "a member saves their details, and finds them again" with scenarios, test_tabs {
@@ -33,5 +33,15 @@ test "a region or a time zone that doesn't exist is refused" with scenarios {
       ..good,
       time_zone: "x",
     })))) fails e and e.message == "Choose a time zone."
+  })
+}
+
+test "a board moves with its holder, but nobody moves while one is coming to them" with scenarios {
+  play(() => {
+    ((heron, ann), bo) = (heron_with_ann(), member("Bo", "Asia"))
+    settle(ann, "Asia")
+    expect offer_for(bo, heron, 5).added_travel == 2
+    borrow(bo, heron, 5)
+    expect settle(bo, "Europe") fails e and e.message.contains("Heron is coming to your old region")
   })
 }

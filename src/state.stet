@@ -159,3 +159,7 @@ pub fn State.region_name(self, id: Str) -> Text {
 pub fn State.plan_for(self, board: Board, now: Moment) -> Plan {
   board.plan(@today_for(board, now), @shipping())
 }
+
+pub fn State.region_of(self, borrower_id: Str) -> Text {
+  @homes.get(borrower_id)?.region_id else panic("nobody may borrow without an address")
+}

@@ -1,6 +1,8 @@
 // The stewards' forms for boards.
+import calls
 import editing { Draft }
 import router
+import widgets/dialog
 import ../../src/boards
 import ../../src/itinerary { Itinerary }
 import ./layout { Field, FormButtons, FormDialog }
@@ -70,4 +72,28 @@ pub view BoardEditor(board: Itinerary, on.close) {
       <FormButtons accept="Save" on.cancel={on.close()}/>
     </form>
   </FormDialog>
+}
+
+pub view RetireButton(board: Itinerary) {
+  live decision = calls.deciding_on(board.line.map(stop => stop.id))
+
+  if board.status is :retired {
+    <button on.click={await Server.boards.restore(board.id)}>"Bring it back"</button>
+  } else {
+    <button
+      on.click={
+        detail = "This cancels {board.line.size.with_noun("waiting loan", "waiting loans")}, and nobody can ask for it."
+        if await dialog.confirm(
+          "Retire this board?",
+          detail: detail,
+          accept: "Retire it",
+          is_destructive: true,
+        ) {
+          await Server.boards.retire(board.id, @decision.seen)
+        }
+      }
+    >
+      "Retire"
+    </button>
+  }
 }

@@ -6,7 +6,7 @@ import ../../src/boards
 import ../../src/desk
 import ../../src/logbook { LogPage }
 import ./ask_form { AskForm }
-import ./board_forms { BoardEditor }
+import ./board_forms { BoardEditor, RetireButton }
 import ./duty_card { Duties }
 import ./layout { Shell }
 import ./stops { Stops }
@@ -27,6 +27,7 @@ view BoardScreen(id: Text, before: Text? = none) at "/boards/{id}" in Shell {
     </hgroup>
     if @is_steward {
       <button on.click={@is_editing = true}><Icon name={icons.pencil}/>"Edit"</button>
+      <RetireButton board={@board}/>
     }
   </header>
   if not @board.listing.description.is_blank() {

@@ -7,10 +7,13 @@ import ./duty_card { Duties }
 import ./layout { Shell }
 
 view DeskScreen() at "/" in Shell {
-  live duties = await Server.desk.mine()
+  live all_duties = await Server.desk.mine()
   live saved = await Server.profile.mine()
   live listed = await Server.regions.list()
   live is_steward = await Server.account.is_steward()
+
+  // A lost parcel would otherwise stay here forever. The board's own screen still has its card.
+  live duties = @all_duties.filter(duty => not duty.is_retired)
 
   <title>"My desk"</title>
   <h1>"My desk"</h1>

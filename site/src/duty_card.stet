@@ -50,7 +50,7 @@ view HoldingPart(duty: Duty, holding: Holding) {
       if holding.label is some(label) {
         <SendButton duty={duty} holding={holding} label={label}/>
       }
-      <ExtendButton duty={duty} holding={holding}/>
+      if not duty.is_retired { <ExtendButton duty={duty} holding={holding}/> }
       if holding.last_day >= duty.today { <FinishButton duty={duty} holding={holding}/> }
     </div>
   </Summary>
