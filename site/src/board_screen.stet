@@ -10,6 +10,7 @@ import ./board_forms { BoardEditor, RetireButton }
 import ./duty_card { Duties }
 import ./layout { Shell }
 import ./stops { Stops }
+import ./timeline { Span, Timeline }
 import ./words { StatusBadge, whereabouts }
 
 view BoardScreen(id: Text, before: Text? = none) at "/boards/{id}" in Shell {
@@ -35,7 +36,13 @@ view BoardScreen(id: Text, before: Text? = none) at "/boards/{id}" in Shell {
   }
   <Duties duties={@duties.filter(duty => duty.board_id == id)}/>
   <div class="columns top">
-    <div class="wide card stack"><h2>"Journey"</h2><Stops board={@board}/></div>
+    <div class="wide card stack">
+      <h2>"Journey"</h2>
+      if @board.status is not :available | :retired {
+        <Timeline board={@board} span={Span.whole_journey(@board)}/>
+      }
+      <Stops board={@board}/>
+    </div>
     <div class="card stack">
       <h2>"Borrow it"</h2>
       if @board.borrowing_refusal is some(reason) {

@@ -5,6 +5,7 @@ import ../../src/boards
 import ../../src/itinerary { Itinerary }
 import ./board_forms { NewBoard }
 import ./layout { Shell }
+import ./timeline { Legend, Span, Timeline }
 import ./words { StatusBadge, whereabouts }
 
 view BoardsScreen() at "/boards" in Shell {
@@ -24,14 +25,20 @@ view BoardsScreen() at "/boards" in Shell {
       </button>
     }
   </header>
-  if @listed.is_empty() { <p class="empty">"No boards have been listed yet."</p> }
-  <div class="stack">
-    for board in @listed { <BoardCard board={board}/> }
-  </div>
+  if @listed.first() is some(first) {
+    <div class="stack">
+      <Legend/>
+      for board in @listed {
+        <BoardCard board={board} span={Span.around(first.today)}/>
+      }
+    </div>
+  } else {
+    <p class="empty">"No boards have been listed yet."</p>
+  }
   if @is_adding { <NewBoard on.close={@is_adding = false}/> }
 }
 
-view BoardCard(board: Itinerary) {
+view BoardCard(board: Itinerary, span: Span) {
   <article class="card stack board-card">
     <div class="row">
       <h2><a href="/boards/{board.id}">{board.listing.name}</a></h2>
@@ -41,5 +48,6 @@ view BoardCard(board: Itinerary) {
         if not board.line.is_empty() { " · {board.line.size} in line" }
       </p>
     </div>
+    if board.status is not :available | :retired { <Timeline board={board} span={span}/> }
   </article>
 }
