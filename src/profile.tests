@@ -10,7 +10,8 @@ test "a member saves their details, and finds them again" with scenarios, test_t
     tab = joined("Ann").open_tab("/account")
     expect tab.value("Name") == "Ann"
     tab.type("Region", "Asia")
-    tab.type("Time zone", "Asia/Tokyo")
+    tab.type("Time zone", "tok")
+    tab.click("Asia/Tokyo")
     tab.type("Postal address", "1 Chome\nTokyo")
     tab.click("Save details")
     expect tab.is_visible("Your details are saved.")

@@ -13,10 +13,8 @@ view AccountScreen() at "/account" in Shell {
 
   <title>"Your account"</title>
   <h1>"Your account"</h1>
-  <div class="columns top">
-    <div class="wide">
-      <ProfileForm saved={@saved} name={@name} listed={@listed} zones={@zones}/>
-    </div>
+  <div class="with-aside">
+    <ProfileForm saved={@saved} name={@name} listed={@listed} zones={@zones}/>
     <PasswordForm/>
   </div>
 }

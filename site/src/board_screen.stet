@@ -4,7 +4,9 @@ import locale
 import ../../src/account
 import ../../src/boards
 import ../../src/desk
+import ../../src/itinerary { Itinerary }
 import ../../src/logbook { LogPage }
+import ../../src/profile
 import ./ask_form { AskForm }
 import ./board_forms { BoardEditor, RetireButton }
 import ./duty_card { Duties }
@@ -17,6 +19,7 @@ view BoardScreen(id: Text, before: Text? = none) at "/boards/{id}" in Shell {
   live board = await Server.boards.one(id)
   live duties = await Server.desk.mine()
   live log = await Server.logbook.newest(id, before)
+  live saved = await Server.profile.mine()
   live is_steward = await Server.account.is_steward()
   var is_editing = false
 
@@ -35,27 +38,36 @@ view BoardScreen(id: Text, before: Text? = none) at "/boards/{id}" in Shell {
     <p class="description">{@board.listing.description}</p>
   }
   <Duties duties={@duties.filter(duty => duty.board_id == id)}/>
-  <div class="columns top">
-    <div class="wide card stack">
-      <h2>"Journey"</h2>
-      if @board.status is not :available | :retired {
-        <Timeline board={@board} span={Span.whole_journey(@board)}/>
-      }
-      <Stops board={@board}/>
-    </div>
-    <div class="card stack">
-      <h2>"Borrow it"</h2>
-      if @board.borrowing_refusal is some(reason) {
-        <p class="muted">{reason}</p>
-      } else {
-        <AskForm board={@board} key={@board.id}/>
-      }
-    </div>
+  <div class="with-aside">
+    <Journey board={@board}/>
+    <Borrowing board={@board} has_address={@saved is not none}/>
+    <Logbook id={id} log={@log} is_newest={before is none}/>
   </div>
-  <Logbook id={id} log={@log} is_newest={before is none}/>
   if @is_editing {
     <BoardEditor board={@board} on.close={@is_editing = false}/>
   }
+}
+
+view Journey(board: Itinerary) {
+  <div class="card stack">
+    <h2>"Journey"</h2>
+    if board.status is not :available | :retired {
+      <Timeline board={board} span={Span.whole_journey(board)}/>
+    }
+    <Stops board={board}/>
+  </div>
+}
+
+view Borrowing(board: Itinerary, has_address: Bool) {
+  <div class="card stack">
+    <h2>"Borrow it"</h2>
+    if board.borrowing_refusal is some(reason) {
+      <p class="muted">{reason}</p>
+      if not has_address { <a class="button" href="/account">"Add your address"</a> }
+    } else {
+      <AskForm board={board} key={board.id}/>
+    }
+  </div>
 }
 
 view Logbook(id: Text, log: LogPage, is_newest: Bool) {

@@ -43,7 +43,7 @@ view BoardCard(board: Itinerary, span: Span) {
     <div class="row">
       <h2><a href="/boards/{board.id}">{board.listing.name}</a></h2>
       <StatusBadge status={board.status}/>
-      <p class="muted end whereabouts">
+      <p class="muted whereabouts">
         {whereabouts(board)}
         if not board.line.is_empty() { " · {board.line.size} in line" }
       </p>

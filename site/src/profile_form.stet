@@ -1,6 +1,8 @@
 // Where a member lives, and where their parcels go.
 import editing { Draft }
 import locale
+import text_search
+import widgets/combobox
 import widgets/toasts
 import ../../src/profile { Profile }
 import ../../src/regions { ListedRegion }
@@ -33,15 +35,7 @@ pub view ProfileForm(saved: Profile?, name: Text, listed: List<ListedRegion>, zo
       </label>
       <small class="hint">"If yours isn't listed, ask a steward to add it."</small>
     </div>
-    <div>
-      <label>
-        "Time zone"
-        <select value={edit @draft.time_zone} required>
-          for zone in zones { <option value={zone}>{zone}</option> }
-        </select>
-      </label>
-      <small class="hint">"Your working days are counted by your own calendar."</small>
-    </div>
+    <ZoneField zone={edit @draft.time_zone} zones={zones}/>
     <div>
       <label>
         "Postal address"
@@ -53,4 +47,26 @@ pub view ProfileForm(saved: Profile?, name: Text, listed: List<ListedRegion>, zo
     </div>
     <footer><button class="primary">"Save details"</button></footer>
   </form>
+}
+
+view ZoneField(edit zone: Draft<Text>, zones: List<Text>) {
+  live matches = zones.filter(name => text_search.contains(name, @zone.text().replace(" ", "_")))
+
+  <div>
+    <label>
+      "Time zone"
+      <combobox.Combobox
+        text={@zone.text()}
+        options={@matches}
+        mode={:auto_highlight}
+        no_options="Try a large city near you."
+        form-part={edit @zone}
+        on.input={@zone.set(value)}
+        on.pick={@zone.set(value)}
+      >
+        view row(name) { {name} }
+      </combobox.Combobox>
+    </label>
+    <small class="hint">"Your working days are counted by your own calendar."</small>
+  </div>
 }

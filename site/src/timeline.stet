@@ -25,7 +25,7 @@ pub view Timeline(board: Itinerary, span: Span) {
     role="img"
     aria-label="Journey: {stops.map(stop => stop.person).join(", then ")}"
   >
-    for day in span.first..=span.last - 4 if date_of(day).day == 1 {
+    for day in span.first..=span.last - 9 if date_of(day).day == 1 {
       <span class="month" style.left="{span.percent(day - span.first)}%">
         {locale.date(date_of(day), :short_month)}
       </span>
@@ -43,7 +43,7 @@ view StopBars(stop: Stop, span: Span) {
       first={day}
       last={stop.arrives_on}
       class="mail"
-      title="Expected {day_text(stop.arrives_on)}"
+      data-tip="Expected {day_text(stop.arrives_on)}"
     />
   }
   <Bar
@@ -53,7 +53,7 @@ view StopBars(stop: Stop, span: Span) {
     label={if stop.is_mine { "You" } else { stop.person }}
     class="bench"
     class.mine={stop.is_mine}
-    title="{stop.person}, through {day_text(stop.last_day)}"
+    data-tip="{stop.person}, through {day_text(stop.last_day)}"
   />
 }
 
@@ -66,7 +66,7 @@ view Bar(span: Span, first: Day, last: Day, label: Str = "", ...div) {
       style.width="{span.percent(to - from + 1)}%"
       ...
     >
-      {label}
+      <span class="name">{label.cut(' ').0}</span>
     </div>
   }
 }
