@@ -4,6 +4,7 @@
 //
 // Nothing here sets a password or an address, since whoever can do that can sign in as anyone, and
 // read what's private to them. People choose their own passwords, by a link that's mailed to them.
+import fields
 import server/backend { After, Staff, Tx }
 import server/members
 import server/password_reset
@@ -31,17 +32,22 @@ pub data Person {
   key id: Text,
   name: Text,
   email: Text,
+  region: Text?,
   role: Role,
   is_invited: Bool,
   is_disabled: Bool,
   may_change: Bool,
 }
 
+pub Person is fields.Fields
+
 export query list(staff: Staff) -> List<Person> {
+  db = database.state()
   database.members().list().items.map(member => Person {
     id: member.id,
-    name: account.name_of(database.state(), member.id),
+    name: account.name_of(db, member.id),
     email: member.name,
+    region: db.homes.get(member.id).map(home => db.region_name(home.region_id)),
     role: roles.with_rank(member.role),
     is_invited: member.invited,
     is_disabled: member.disabled,

@@ -25,7 +25,9 @@ view ShippingScreen() at "/shipping" in Shell {
       </button>
     }
   </header>
-  <DaysTable listed={@listed} may_edit={@is_steward} on.choose={@editing_id = value}/>
+  <div class="card">
+    <DaysTable listed={@listed} may_edit={@is_steward} on.choose={@editing_id = value}/>
+  </div>
   if @listed.first_where(it => it.id == @editing_id) is some(region) {
     <RegionEditor region={region} listed={@listed} on.close={@editing_id = none}/>
   }
