@@ -40,3 +40,4 @@
 - Retiring a board cancels its line, and takes it off people's desks. Disabling a member cancels their waiting loans.
 - A member can't change region while a board is coming to them. The boards that they hold move with them.
 - No two boards or regions have the same name, and neither is ever deleted.
+- Members are emailed when it's time to pack, when a board is mailed to them or arrives from them, when a request pushes them back, and when a steward cancels their loan or the loan that they're packing for is canceled.

@@ -8,6 +8,7 @@ import ./board { Board }
 import ./loan { Loan, LoanDays }
 import ./loans
 import ./logbook
+import ./notices
 import ./planner
 import ./state { State }
 
@@ -27,9 +28,24 @@ pub fn cancel_all_for(edit db: State, edit tx: Tx, borrower_id: Str) {
 }
 
 pub fn remove_loan(edit db: State, edit tx: Tx, board_id: Str, loan: Loan) {
+  tell_of_canceling(db, edit tx, board_id, loan)
   _ = db.boards.update(board_id, board => board.line.retain(other => other != loan))
   whose = if loan.borrower_id == tx.user_id { "their" } else { "{name_of(db, loan.borrower_id)}'s" }
   logbook.record(edit db, edit tx, board_id, "canceled {whose} loan")
+}
+
+fn tell_of_canceling(db: State, edit tx: Tx, board_id: Str, loan: Loan) {
+  board = access.any_board(db, board_id)
+  if loan.borrower_id != tx.user_id {
+    text = "{name_of(db, tx.user_id)} has canceled it."
+    notices.tell(edit tx, loan.borrower_id, board_id, "Your loan of {board.listing.name}", text)
+  }
+
+  if board.is_being_packed(db.today_for(board, tx.now)) and board.line[0] == loan {
+    text =
+      "{name_of(db, loan.borrower_id)}'s loan has been canceled, so please don't mail it to them."
+    notices.tell(edit tx, board.reporter_id(), board_id, "Hold on to {board.listing.name}", text)
+  }
 }
 
 // Gives the holder more working days, within the same limits as any other request.
@@ -59,7 +75,9 @@ export mutation extend(
     fail calls.invalid(loans.explain(db, board, obstacle), field: "days")
   }
 
-  extended.push_back(planner.delays(before, after))
+  delays = planner.delays(before, after)
+  notices.tell_delayed(edit tx, board_id, board, delays)
+  extended.push_back(delays)
   db.boards.put(board_id, extended)
   logbook.record(edit db, edit tx, board_id, "added {working_days_text(days)}")
 }

@@ -37,6 +37,9 @@ const packing_days = 2
 pub fn Stay.mail_on(self) -> Day { @last_day + 1 }
 pub fn Stay.packing_from(self) -> Day { @mail_on() - packing_days }
 
+// A board that lay idle wasn't due in the mail until someone asked for it.
+pub fn Stay.mail_on_for(self, next: Loan) -> Day { max(@mail_on(), next.asked_on) }
+
 // Adds working days to a loan that's running, or else starts one from tomorrow.
 pub fn Stay.extended(self, days: LoanDays, today: Day) -> Stay {
   since = if @last_day < today { today } else { @since }

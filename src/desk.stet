@@ -85,8 +85,7 @@ fn holding_of(board: Board, stay: Stay, today: Day, next: Stop?, label: Label?) 
   Holding {
     last_day: stay.last_day,
     days_left: stay.week.count_after(today, stay.last_day),
-    // A board that lay idle wasn't due in the mail until someone asked for it.
-    mail_on: max(stay.mail_on(), board.line.first()?.asked_on else stay.mail_on()),
+    mail_on: if board.line.first() is some(loan) { stay.mail_on_for(loan) } else { stay.mail_on() },
     packing_from: stay.packing_from(),
     next,
     label,

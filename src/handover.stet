@@ -7,6 +7,7 @@ import ./account { name_of }
 import ./board { Board }
 import ./loan { Remark }
 import ./logbook
+import ./notices
 import ./state { State }
 
 // What to write on a parcel.
@@ -58,6 +59,8 @@ export mutation mark_sent(
   board.send(stay, db.today_for(board, tx.now), db.shipping(), tracking)
   db.boards.put(board_id, board)
   logbook.record(edit db, edit tx, board_id, "mailed it to {label.person}")
+  text = "{name_of(db, user.id)} has mailed it. Please mark it received when it arrives."
+  notices.tell(edit tx, board.reporter_id(), board_id, "{board.listing.name} is on its way", text)
 }
 
 export mutation set_tracking(
@@ -85,4 +88,6 @@ export mutation mark_received(
   stay = shipment.arrive(db.today_for(board, tx.now), db.region_of(user.id))
   db.boards.put(board_id, Board { ..board, custody: :held(stay) })
   logbook.record(edit db, edit tx, board_id, "received it", condition)
+  text = "{name_of(db, user.id)} has received it. Thank you for sending it on."
+  notices.tell(edit tx, shipment.sender_id, board_id, "{board.listing.name} has arrived", text)
 }

@@ -9,6 +9,7 @@ import ./board { Board }
 import ./journey { Visit }
 import ./loan { Loan, LoanDays, Remark }
 import ./logbook
+import ./notices
 import ./planner { Obstacle, Slot, max_push_back }
 import ./state { State }
 
@@ -66,6 +67,7 @@ export mutation book(
   slot = slots[planner.best(slots) else fail calls.invalid(nowhere)]
   seen.check_unchanged(offer_of(db, board, wish, slot))
 
+  notices.tell_delayed(edit tx, board_id, board, slot.delays)
   board.add_loan(loan, slot)
   db.boards.put(board_id, board)
   logbook.record(edit db, edit tx, board_id, "asked for {working_days_text(wish.days)}", purpose)

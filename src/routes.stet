@@ -9,9 +9,11 @@ import ./desk
 import ./handover
 import ./loans
 import ./logbook
+import ./notices
 import ./people
 import ./profile
 import ./regions
+import ./reminders
 import ./reset
 import ./state { database }
 
@@ -38,6 +40,8 @@ pub fn add(edit router: backend.Router) {
   backend.add_sign_out(edit router, database)
   router.background(() => account_mail.send_codes(database))
   router.background(() => account_mail.send_links(database))
+  router.background(() => notices.send_queued())
+  router.background(() => reminders.run())
 }
 
 // Says who sent each request.

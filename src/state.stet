@@ -27,6 +27,9 @@ pub data Address { lines: AddressLines }
 // A line of a board's logbook. `deed` follows its author's name, as in "received it".
 pub data Entry { at: Moment, author_id: Text, deed: Text, remark: Text = "" }
 
+// What a holder was last reminded of, so that they aren't told the same thing twice.
+pub data Reminder { loan_id: Text, mail_on: Day }
+
 pub type State {
   // By user id. Show these to others, and not email addresses.
   pub names: store.Table<Text, UserName> = store.Table(),
@@ -35,6 +38,7 @@ pub type State {
   pub regions: store.Table<Text, Region> = store.Table(),  // by id
   pub boards: store.Table<Text, Board> = store.Table(),  // by id
   pub logbook: store.Table<(Text, Text), Entry> = store.Table(),  // by board, and then in order
+  pub reminders: store.Table<Text, Reminder> = store.Table(),  // by board
 }
 
 pub State is store.Tables
@@ -60,7 +64,7 @@ pub State is saved_state.Stored {
   // This runs after every change, whichever mutation, job or sign-up made it. If a rule is broken,
   // nothing is saved.
   fn rules(before: State, after: State, edit tx: saved_state.Tx) {
-    State { names, homes, addresses, regions, boards, logbook } = after
+    State { names, homes, addresses, regions, boards, logbook, reminders: _ } = after
     is_steward = tx.role >= Role.steward.rank()
 
     only_own_name = names.all_changes(before.names, (member_id, _, _) => member_id == tx.user_id)

@@ -1,0 +1,68 @@
+// Scenes begin on Monday 1 March 2027.
+import server/scenarios { Checkpoint, checkpoint, kill, last_as_reply, start, wait }
+import ./account { signed_in }
+import ./amendments
+import ./collective { borrow, heron_with_ann, list_board, member, set_up }
+import ./handover { heron_with_bo, label_seen_by, receive }
+import ./main { play }
+
+// Returns the first line of each mail that they've been sent.
+fn inbox(name: Str, since: Checkpoint) -> List<Text> {
+  wait(10s)
+  sent = since.outgoing_calls("MAIL {name}@example.com")
+  List.filled_by(sent.size, i => Text(last_as_reply(sent[..i + 1]).body.lines()[0]))
+}
+
+test "a holder is reminded once, two days before the board is due, even across a restart"
+    with scenarios {
+  play(() => {
+    (heron, _) = heron_with_bo()
+    borrow(member("Cy", "Asia"), heron, 5)
+    since = checkpoint()
+    wait(24h * 5)
+    expect inbox("Bo", since).is_empty()
+    wait(24h)
+    kill()
+    start([])
+    wait(48h)
+    expect inbox("Bo", since)
+      == ["It's due in the mail to Cy on Tuesday 9 March. Their address is here:"]
+  })
+}
+
+test "each end of a shipment hears from the other, whatever the board is called" with scenarios {
+  play(() => {
+    (steward, ann, bo) = (set_up(), member("Ann", "Europe"), member("Bo", "Asia"))
+    id = list_board(steward, each("Heron", "Héron\r\nBcc: x@example.com"), "Ann")
+    borrow(bo, id, 5)
+    since = checkpoint()
+    handover.mail(ann, id)
+    receive(bo, id)
+    expect inbox("Bo", since) == ["Ann has mailed it. Please mark it received when it arrives."]
+    expect inbox("Ann", since) == ["Bo has received it. Thank you for sending it on."]
+  })
+}
+
+test "only those who are pushed back are told so" with scenarios {
+  play(() => {
+    (heron, _) = heron_with_ann()
+    borrow(member("Bo", "Europe"), heron, 2)
+    borrow(member("Cy", "Asia"), heron, 5)
+    (di, since) = (member("Di", "Europe"), checkpoint())
+    borrow(di, heron, 4)
+    expect inbox("Cy", since)[0].contains("ends 7 days later") and inbox("Bo", since).is_empty()
+  })
+}
+
+test "a canceled loan is told to its borrower, and to a holder who is packing for it"
+    with scenarios {
+  play(() => {
+    (heron, ann) = heron_with_ann()
+    borrow(member("Bo", "Europe"), heron, 2)
+    since = checkpoint()
+    signed_in("admin")
+      .send(Server.amendments.cancel(heron, label_seen_by(ann, heron).value.loan_id))
+    expect inbox("Bo", since) == ["Admin has canceled it."]
+    expect inbox("Ann", since) == ["Bo's loan has been canceled, so please don't mail it to them."]
+  })
+}
