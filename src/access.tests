@@ -1,17 +1,20 @@
+import calls { Edit, Seen }
 import server/access_test { Customer }
-import server/scenarios { anonymous }
+import server/scenarios { Reply, TestClient, anonymous }
 import server/two_worlds
 import ./account { joined, signed_in }
-import ./boards
-import ./collective { borrow, heron_with_ann, member }
+import ./amendments
+import ./collective { borrow, list_board, member, set_up, settle }
+import ./handover { heron_with_bo, holding, label_seen_by, mail, receive }
 import ./main { play }
 import ./people { invited }
+import ./profile { Profile }
 
 // This fails if a user can see or change what's another's, or use what's only for stewards. It
 // finds each export by itself.
 test "each route keeps users apart" with scenarios {
   set_time_limit(5m)
-  access_test.run(with_a_board, set_up_users, [
+  access_test.run(with_regions, set_up_users, [
     :shared("/_calls/account/join"),
     :shared("/_calls/reset/*"),
     :shared("/_calls/boards/list"),
@@ -39,6 +42,44 @@ test "only stewards can tell what a member's email address is" with scenarios {
   })
 }
 
+// Cy is next after Bo, who has days to go. Ed is packing another board for Cy, and a steward is
+// behind her.
+test "an address and a tracking number are hidden from all but the person who is mailing"
+    with scenarios {
+  set_time_limit(5m)
+  two_worlds.run(play, worlds => {
+    ((heron, bo), admin) = (heron_with_bo(), signed_in("admin"))
+    (cy, ed) = (member("Cy", "Asia"), member("Ed", "Asia"))
+    settle(admin, "Asia")
+    wren = list_board(admin, "Wren", "Ed")
+    borrow(cy, heron, 5)
+    for borrower in [cy, admin] { borrow(borrower, wren, 5) }
+    _ = worlds.secretly_either(
+      owner: cy,
+      outsiders: [bo, admin],
+      () => readdress_and_mail(cy, ed, wren, "Lantern Lane"),
+      () => readdress_and_mail(cy, ed, wren, "Harbor Road"),
+    )
+  })
+}
+
+fn readdress_and_mail(
+  recipient: TestClient,
+  holder: TestClient,
+  board_id: Str,
+  address: Str,
+) -> Reply {
+  saved = recipient.send(Server.profile.mine())
+  _ = recipient.send(Server.profile.save(Edit.of(saved, saved.map(it => Profile {
+    ..it,
+    address,
+  }))))
+
+  holder.post_call(
+    Server.handover.mark_sent(board_id, label_seen_by(holder, board_id), "To {address}")
+  )
+}
+
 // List what a lower role may use after `except`, so that a route that's added later is refused too.
 const only_for_admins = """
   /_calls/people/* except /_calls/people/list /_calls/people/invite /_calls/people/withdraw
@@ -49,11 +90,12 @@ const only_for_admins = """
 // prints a line to add here, and a release waits for that.
 fn set_up_users(name: Str) -> Customer {
   admin = signed_in("admin")
-  (user, signed_out) = (member(name, "Europe"), joined("old-{name}"))
-  borrow(user, user.send(Server.boards.list())[0].id, 5, "{name}'s driver")
+  member(name, "Europe").send(Server.account.change_password("a-password", "a-password"))
+  (user, signed_out) = (signed_in(name), joined("old-{name}"))
   expect signed_out.post("/_calls/sign_out", "").status() == 204
   ((clerk, _), (leaver, leaver_id)) =
     (invited("clerk-{name}", :steward), invited("left-{name}", :steward))
+  go_through_a_loan(admin, user, name)
   Customer {
     people: [user],
     staff: [copy admin, copy clerk],  // They may see every user's data.
@@ -68,9 +110,26 @@ fn set_up_users(name: Str) -> Customer {
   }
 }
 
-fn with_a_board(scene: fn()) {
+// The test copies these requests, which only work at the right point in a journey.
+fn go_through_a_loan(admin: TestClient, user: TestClient, name: Str) {
+  outgoing = list_board(admin, "From {name}", name)
+  user.send(Server.amendments.extend(outgoing, Seen.of(holding(user, outgoing).last_day), 1))
+  user.send(Server.handover.finish(outgoing, Seen.of(holding(user, outgoing).last_day)))
+  borrow(admin, outgoing, 5)
+  mail(user, outgoing)
+  _ = user.send(Server.handover.set_tracking(outgoing, Edit.of("", "{name}'s parcel")))
+
+  incoming = list_board(admin, "To {name}", "Admin")
+  borrow(user, incoming, 5)
+  user.send(Server.amendments.cancel(incoming, label_seen_by(admin, incoming).value.loan_id))
+  borrow(user, incoming, 5)
+  mail(admin, incoming)
+  receive(user, incoming)
+}
+
+fn with_regions(scene: fn()) {
   play(() => {
-    _ = heron_with_ann()
+    settle(set_up(), "Europe")
     scene()
   })
 }
