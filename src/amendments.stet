@@ -13,29 +13,28 @@ import ./planner
 import ./state { State }
 
 export mutation cancel(user: User, edit db: State, edit tx: Tx, board_id: Text, loan_id: Text) {
-  loan = access.loan_to_cancel(user, access.any_board(db, board_id), loan_id)
-  remove_loan(edit db, edit tx, board_id, loan)
+  board = access.any_board(db, board_id)
+  remove_loan(edit db, edit tx, board_id, board, access.loan_to_cancel(user, board, loan_id))
 }
 
 // Someone who can't sign in could never report a board received.
 pub fn cancel_all_for(edit db: State, edit tx: Tx, borrower_id: Str) {
-  for board_id in db.boards.all().keys() {
-    board = access.any_board(db, board_id)
+  for (board_id, board) in db.boards.all().to_list() {
     if board.line.first_where(it => it.borrower_id == borrower_id) is some(loan) {
-      remove_loan(edit db, edit tx, board_id, loan)
+      remove_loan(edit db, edit tx, board_id, board, loan)
     }
   }
 }
 
-pub fn remove_loan(edit db: State, edit tx: Tx, board_id: Str, loan: Loan) {
-  tell_of_canceling(db, edit tx, board_id, loan)
-  _ = db.boards.update(board_id, board => board.line.retain(other => other != loan))
-  whose = if loan.borrower_id == tx.user_id { "their" } else { "{name_of(db, loan.borrower_id)}'s" }
-  logbook.record(edit db, edit tx, board_id, "canceled {whose} loan")
+fn remove_loan(edit db: State, edit tx: Tx, board_id: Str, board: Board, loan: Loan) {
+  db.boards.put(board_id, Board { ..board, line: board.line.filter(other => other != loan) })
+  announce_canceling(edit db, edit tx, board_id, board, loan)
 }
 
-fn tell_of_canceling(db: State, edit tx: Tx, board_id: Str, loan: Loan) {
-  board = access.any_board(db, board_id)
+// `board` is as it was with the loan still in line.
+pub fn announce_canceling(edit db: State, edit tx: Tx, board_id: Str, board: Board, loan: Loan) {
+  whose = if loan.borrower_id == tx.user_id { "their" } else { "{name_of(db, loan.borrower_id)}'s" }
+  logbook.record(edit db, edit tx, board_id, "canceled {whose} loan")
   if loan.borrower_id != tx.user_id {
     text = "{name_of(db, tx.user_id)} has canceled it."
     notices.tell(edit tx, loan.borrower_id, board_id, "Your loan of {board.listing.name}", text)

@@ -84,8 +84,11 @@ export mutation retire(
   saved = access.any_board(db, id)
   if saved.is_retired { return }
   loan_ids.check_unchanged(saved.line.map(loan => loan.id))
-  for loan in reverse saved.line { amendments.remove_loan(edit db, edit tx, id, loan) }
-  _ = db.boards.update(id, it => { it.is_retired = true })
+  for loan in saved.line {
+    amendments.announce_canceling(edit db, edit tx, id, saved, loan)
+  }
+
+  db.boards.put(id, Board { ..saved, line: [], is_retired: true })
   logbook.record(edit db, edit tx, id, "retired it")
 }
 

@@ -71,23 +71,17 @@ fn Plan.visits_with(self, loan: Loan, place: Size) -> List<Visit> {
 fn Plan.slot(self, loan: Loan, place: Size) -> Slot {
   require place <= @line.size
 
-  // A slot that's offered makes nobody too late, including the person who is asking.
-  claim if result.obstacle is none {
-    every i, other in @line {
-      can_bear(
-        other,
-        @visits()[i].last_day,
-        @visits_with(loan, place)[if i < place { i } else { i + 1 }].last_day,
-      )
-    }
+  spec was = @visits()
+  spec now = @visits_with(loan, place)
+  spec passes_a_parcel = place == 0 and @is_first_fixed and not @line.is_empty()
+  spec is_in_time = if loan.finish_by is some(date) { now[place].last_day <= date }
+  spec suits_others = every i, other in @line {
+    can_bear(other, was[i].last_day, now[if i < place { i } else { i + 1 }].last_day)
   }
 
-  claim if result.obstacle is none and loan.finish_by is some(limit) {
-    @visits_with(loan, place)[place].last_day <= limit
-  }
-
-  // Nobody goes ahead of a parcel that may be addressed.
-  claim if place == 0 and @is_first_fixed and not @line.is_empty() { result.obstacle is not none }
+  // A place is open exactly when it makes nobody too late, and passes no addressed parcel.
+  claim (result.obstacle is none) == (is_in_time and suits_others and not passes_a_parcel)
+  claim result.visit == now[place] and result.added_travel == travel(now) - travel(was)
 
   before = @visits()
   var after = @visits_with(loan, place)

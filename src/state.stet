@@ -75,40 +75,48 @@ pub State is saved_state.Stored {
     tx.guard_rule("only a member says where they live", only_own_details)
 
     by_steward = regions.all_changes(before.regions, (_, _, _) => is_steward)
-    tx.guard_rule("only a steward changes regions and shipping days", by_steward)
+    kept_by_steward = tx.keeps_rule("only a steward changes regions and shipping days", by_steward)
+    proved require kept_by_steward
 
     listed_by_steward = boards.all_changes(before.boards, (_, was, now) => {
       is_steward or (was?.listing == now?.listing and was?.is_retired == now?.is_retired)
     })
 
-    tx.guard_rule("only a steward lists, edits or retires a board", listed_by_steward)
+    kept_listed_by_steward =
+      tx.keeps_rule("only a steward lists, edits or retires a board", listed_by_steward)
+    proved require kept_listed_by_steward
 
     handovers = each_board_edit(
       before,
       after,
       (was, now) => board_rules.is_proper_handover(was, now, tx.user_id),
     )
-    tx.guard_rule("only its holder sends a board, and only its recipient receives it", handovers)
+    kept_handovers =
+      tx.keeps_rule("only its holder sends a board, and only its recipient receives it", handovers)
+    proved require kept_handovers
 
     full_loans = each_board_edit(before, after, (was, now) => {
       board_rules.gives_every_day(was, now, before.today_for(was, tx.now))
     })
 
-    tx.guard_rule("days in transit never count toward a loan", full_loans)
+    kept_full_loans = tx.keeps_rule("days in transit never count toward a loan", full_loans)
+    proved require kept_full_loans
 
     stays = each_board_edit(
       before,
       after,
       (was, now) => board_rules.leaves_stay_alone(was, now, tx.user_id),
     )
-    tx.guard_rule("nobody else shortens a holder's days", stays)
+    kept_stays = tx.keeps_rule("nobody else shortens a holder's days", stays)
+    proved require kept_stays
 
     loans = each_board_edit(
       before,
       after,
       (was, now) => board_rules.keeps_loans(was, now, tx.user_id, is_steward),
     )
-    tx.guard_rule("a new loan never shortens or removes one that's waiting", loans)
+    kept_loans = tx.keeps_rule("a new loan never shortens or removes one that's waiting", loans)
+    proved require kept_loans
 
     addressees = each_board_edit(before, after, (was, now) => {
       board_rules.keeps_addressee(was, now, before.today_for(was, tx.now))
@@ -117,7 +125,8 @@ pub State is saved_state.Stored {
     tx.guard_rule("no new loan goes ahead of a parcel that's being addressed", addressees)
 
     logbook_is_fixed = logbook.all_old_rows(before.logbook, _ => false)
-    tx.guard_rule("the logbook is never changed", logbook_is_fixed)
+    kept_logbook_is_fixed = tx.keeps_rule("the logbook is never changed", logbook_is_fixed)
+    proved require kept_logbook_is_fixed
   }
 
   fn invariants(before: State, after: State, edit checks: saved_state.Checks) {
