@@ -1,9 +1,12 @@
 // Scenes begin on Monday 1 March 2027.
+import calls { Seen }
 import test_tabs { BrowserTab, css }
+import time
 import server/scenarios { TestClient, becomes_true, wait }
 import ./account { joined, signed_in }
 import ./collective { borrow, heron_with_ann, member, set_up }
 import ./handover { heron_with_bo, mail }
+import ./loans { Wish }
 import ./main { play }
 
 fn sentences(tab: BrowserTab) -> List<Text> {
@@ -122,5 +125,18 @@ test "a late parcel shows at both ends, and moves the dates of those in line"
       "1 ahead of you in line",
       "It should reach you on Mon, Mar 15, for 1 working day through Tue, Mar 16.",
     ]
+  })
+}
+
+test "a borrower is warned once a delay puts their date out of reach" with scenarios, test_tabs {
+  play(() => {
+    ((heron, _), bo) = (heron_with_ann(), member("Bo", "Europe"))
+    wish = Wish { days: 2, week: :every_day, finish_by: time.Date.of(2027, 3, 5) }
+    :offered(offer) = bo.send(Server.loans.quote(heron, wish)).answer else panic("it just fits")
+    bo.send(Server.loans.book(heron, Seen.of(offer), ""))
+    warning = "It's running late, so you may not finish by Fri, Mar 5."
+    expect not desk_of(bo).has(warning)
+    wait(24h)
+    expect desk_of(bo).has(warning)
   })
 }

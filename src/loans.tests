@@ -5,6 +5,7 @@ import server/scenarios { kill, start, wait }
 import ./account { joined }
 import ./collective { borrow, heron_with_ann, line_of, member, offer_for }
 import ./main { play }
+import ./boards
 
 test "a member is quoted a place with its dates, and books it" with scenarios, test_tabs {
   play(() => {
@@ -113,5 +114,35 @@ test "a loan is booked once whatever the network does, and outlasts a restart"
     kill()
     start([])
     expect line_of(heron) == ["Bo"]
+  })
+}
+
+test "a quote that changes on the screen isn't booked until it's pressed again"
+    with scenarios, test_tabs {
+  play(() => {
+    (heron, _) = heron_with_ann()
+    (tab, cy) = (member("Bo", "Asia").open_tab("/boards/{heron}"), member("Cy", "Asia"))
+    expect tab.is_visible("After Ann, adding 10 days of travel")
+    tab.hide()
+    borrow(cy, heron, 5)
+    tab.show()
+    tab.click("Book this loan")
+    expect tab.is_visible("After Cy, adding 2 days of travel") and line_of(heron) == ["Cy"]
+    tab.click("Book this loan")
+    expect line_of(heron) == ["Cy", "Bo"]
+  })
+}
+
+test "a line takes 100 loans, and no more" with scenarios {
+  set_time_limit(2m)
+  play(() => {
+    (heron, _) = heron_with_ann()
+    for number in 1..=100 {
+      borrow(member("m{number}", "Asia"), heron, 15)
+      wait(10m)  // The server limits how fast people can join.
+    }
+
+    expect member("Late", "Asia").send(Server.boards.one(heron)).borrowing_refusal
+      == "The line for this board is full."
   })
 }

@@ -105,6 +105,9 @@ view WaitingPart(duty: Duty, waiting: Waiting) {
     <p>
       "It should reach you on {day_text(stop.arrives_on)}, for {working_days_text(stop.days)} through {day_text(stop.last_day)}."
     </p>
+    if stop.finish_by is some(limit) and stop.last_day > limit {
+      <p class="danger">"It's running late, so you may not finish by {day_text(limit)}."</p>
+    }
     <div class="row buttons"><CancelButton board_id={duty.board_id} stop={stop}/></div>
   </Summary>
 }
