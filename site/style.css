@@ -6,7 +6,8 @@
 :root { --copper: light-dark(#b8691f, #e0a358); --font-size: 15px }
 
 body { background: light-dark(#f6f7f3, var(--background)) }
-.shell > header { --muted-foreground: #bcd6ca; background: #0a3f30 }
+.shell > header, .shell > header > nav { --muted-foreground: #bcd6ca; background: #0a3f30 }
+.shell > header [aria-current] svg { color: var(--copper) }
 .shell > header :is([aria-current], nav a:hover, .ghost:hover) { background: #ffffff1f }
 
 .list small { white-space: normal; overflow-wrap: anywhere }
