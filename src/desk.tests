@@ -4,7 +4,7 @@ import test_tabs { BrowserTab, css }
 import time
 import server/scenarios { TestClient, becomes_true, wait }
 import ./account { joined, signed_in }
-import ./collective { borrow, heron_with_ann, member, set_up }
+import ./collective { borrow, heron_with_ann, list_board, member, set_up }
 import ./handover { heron_with_bo, mail }
 import ./loans { Wish }
 import ./main { play }
@@ -138,5 +138,16 @@ test "a borrower is warned once a delay puts their date out of reach" with scena
     expect not desk_of(bo).has(warning)
     wait(24h)
     expect desk_of(bo).has(warning)
+  })
+}
+
+test "a desk puts what's held first, and a board's screen has only its own card"
+    with scenarios, test_tabs {
+  play(() => {
+    ((heron, _), bo) = (heron_with_ann(), member("Bo", "Europe"))
+    _ = list_board(signed_in("admin"), "Wren", "Bo")
+    borrow(bo, heron, 5)
+    expect bo.open_tab("/").texts(css(".duty .board")) == ["Wren", "Heron"]
+    expect bo.open_tab("/boards/{heron}").texts(css(".duty .board")) == ["Heron"]
   })
 }

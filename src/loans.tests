@@ -2,9 +2,11 @@
 import tasks
 import test_tabs { css }
 import server/scenarios { kill, start, wait }
-import ./account { joined }
+import ./account { joined, signed_in }
 import ./collective { borrow, heron_with_ann, line_of, member, offer_for }
+import ./handover { heron_with_bo }
 import ./main { play }
+import ./regions
 import ./boards
 
 test "a member is quoted a place with its dates, and books it" with scenarios, test_tabs {
@@ -144,5 +146,16 @@ test "a line takes 100 loans, and no more" with scenarios {
 
     expect member("Late", "Asia").send(Server.boards.one(heron)).borrowing_refusal
       == "The line for this board is full."
+  })
+}
+
+test "a stop that's a shortcut is shown as saving travel" with scenarios, test_tabs {
+  play(() => {
+    (heron, _) = heron_with_bo()
+    _ = signed_in("admin").send(Server.regions.add("Gulf", 1, 3))
+    borrow(member("Cy", "Asia"), heron, 5)
+    expect member("Di", "Gulf")
+      .open_tab("/boards/{heron}")
+      .is_visible("After Bo, saving 4 days of travel")
   })
 }
