@@ -5,13 +5,14 @@
 - **May a new loan delay an existing one?** The brief only forbids shortening. Least travel alone could keep a distant member waiting forever, so delays are allowed but limited (rule 4).
 - **Does a board go home?** No. It stays with its last borrower until someone else asks, so a journey's travel has no return trip in it.
 - **What about a lost parcel, or a holder who has vanished?** The brief lets nobody else report for them, so a steward can't either. A steward retires the board, and brings it back if it turns up. A parcel that comes back to its sender is still the same shipment, and is mailed again.
+- **What if someone cancels just as their parcel is handed over?** They can cancel until it's marked sent, and the holder is emailed. The page asks holders to mark it sent at the counter, since afterwards that shipment can't be recorded.
 - **Should anyone who joins be able to borrow?** They can, since the collective is open. share/joining.stet can make it by invitation only.
 
 ## Rules that always hold
 1. Days in transit never count toward my promised days. I get all of them after the day on which I report the board received.
 2. A new loan never shortens mine. Only I can give up days that I have with a board, and only I or a steward can cancel my loan while it waits.
 3. My loan goes where it adds the least travel, among the places where it fits.
-4. Other people's requests never push my last day back by more than 30 days in all, nor past the date by which I said that I must finish. Late mail still can.
+4. Other people's requests never push my last day back by more than 30 days in all, nor past the date by which I said that I must finish. Late mail, a late holder or a change of route still can.
 5. A board is always with exactly one holder or in one shipment.
 6. Only its holder can mark a board sent, and only to whoever is next. Only the recipient can mark it received.
 7. While a holder is shown the address to mail a board to, no new loan goes ahead of that person.
