@@ -35,13 +35,14 @@ pub fn leaves_stay_alone(was: Board, now: Board, user_id: Str) -> Bool {
 }
 
 // Each loan that was in line is still there on the same terms, unless the board has been mailed to
-// it, or it has been canceled by its borrower or a steward.
+// it, or it has been canceled by its borrower or a steward. A change that cancels a loan puts
+// nothing in its place.
 pub fn keeps_loans(was: Board, now: Board, user_id: Str, is_steward: Bool) -> Bool {
-  is_shorter = now.line.size < was.line.size
+  only_removes = now.line.all(loan => was.line.has(loan))
   was.line.all(loan => {
     now.line.any(other => has_same_terms(loan, other))
       or (now.custody is :shipped(shipment) and shipment.loan == loan)
-      or (is_shorter and (loan.borrower_id == user_id or is_steward))
+      or (only_removes and (loan.borrower_id == user_id or is_steward))
   })
 }
 

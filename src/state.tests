@@ -57,14 +57,23 @@ fn europe(days: shipping.ShippingDays) -> Region {
   region
 }
 
-// Sam is the only steward.
 fn is_allowed(user_id: Str, make_edit: fn(edit State)) -> Bool {
+  broken_rule(user_id, make_edit) is none
+}
+
+// The rules about a line overlap, so their tests say which one has to refuse an edit.
+fn breaks(rule: Str, user_id: Str, make_edit: fn(edit Board)) -> Bool {
+  broken_rule(user_id, db => { _ = db.boards.update("held", make_edit) }) == rule
+}
+
+// Returns the first rule that the edit breaks. Sam is the only steward.
+fn broken_rule(user_id: Str, make_edit: fn(edit State)) -> Text? {
   before = sample_state()
   role = if user_id == "sam" { Role.steward } else { Role.member }
   var after = copy before, tx = saved_state.fake_tx(user_id, Moment.epoch(), role.rank())
   make_edit(edit after)
   saved_state.run_rules(before, after, edit tx)
-  tx.broken_rule is none
+  (tx.broken_rule?.text()).map(line => copy Str(line))
 }
 
 test "only a steward can set someone else's name" {
@@ -135,6 +144,13 @@ test "a new loan never shortens or removes one that's waiting" {
 test "only its borrower or a steward cancels a loan" {
   expect may_edit(each("cy", "sam"), "held", it => it.line.truncate(1))
   expect not may_edit(each("ann", "bo"), "held", it => it.line.truncate(1))
+}
+
+test "canceling one loan is no cover for changing or replacing another" {
+  rule = "a new loan never shortens or removes one that's waiting"
+  expect may_edit("sam", "held", it => it.line.clear())
+  expect breaks(rule, "sam", it => { it.line = [Loan { ..loan_for("cy"), days: 1 }] })
+  expect breaks(rule, "sam", it => { it.line = [loan_for("sam")] })
 }
 
 test "no new loan goes ahead of a parcel that's being addressed" {
