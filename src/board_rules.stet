@@ -4,6 +4,15 @@ import ../share/calendar { Day }
 import ./board { Board }
 import ./loan { Loan }
 
+// Nobody is in line twice, or for a board that's with them or on its way to them. So a loan leaves
+// the line when the board is mailed to it, and the other rules can know a loan by its borrower.
+pub fn has_one_loan_each(board: Board) -> Bool {
+  (line, reporter_id) = (board.line[..], board.reporter_id())
+  every i in 0..line.size {
+    line[i].borrower_id != reporter_id and every j in 0..i { line[j].borrower_id != line[i].borrower_id }
+  }
+}
+
 // Only the holder sends a board, and only to whoever is next. Only the recipient receives it. It
 // changes hands in no other way.
 pub fn is_proper_handover(was: Board, now: Board, user_id: Str) -> Bool {

@@ -127,14 +127,34 @@ pub State is saved_state.Stored {
     logbook_is_fixed = logbook.all_old_rows(before.logbook, _ => false)
     kept_logbook_is_fixed = tx.keeps_rule("the logbook is never changed", logbook_is_fixed)
     proved require kept_logbook_is_fixed
+
+    if not tx.skips_proof {
+      proved require if before.is_valid() { after.is_valid() }
+    }
   }
 
   fn invariants(before: State, after: State, edit checks: saved_state.Checks) {
     is_complete =
       after.regions.all_changes(before.regions, (_, _, _) => false) or after.has_all_shipping_days()
     checks.guard_rule("there are shipping days between any two regions", is_complete)
+
+    one_loan_each = after.boards.all_changes(before.boards, (_, _, new_board) => {
+      board_rules.has_one_loan_each(new_board else return true)
+    })
+
+    checks.guard_rule("a member has one loan of a board at a time", one_loan_each)
+    proved require if before.is_valid() and checks.have_passed() { after.is_valid() }
   }
 }
+
+// A release doesn't start on rows that aren't valid, and every change keeps them so.
+pub spec fn State.is_valid(self) -> Bool {
+  every id: Text {
+    if @boards.row(id) is some(board) { board_rules.has_one_loan_each(board) }
+  }
+}
+
+pub proof fn new_state_is_valid() { claim State {}.is_valid() }
 
 // Tests each board that was edited, as it was and as it is now. No board may be removed.
 fn each_board_edit(before: State, after: State, is_proper: fn(Board, Board) -> Bool) -> Bool {

@@ -51,6 +51,14 @@ fn may_move(user_id: Str, board_id: Str, custody: Custody) -> Bool {
   may_edit(user_id, board_id, it => { it.custody = custody })
 }
 
+// Mails the board that's held, and takes its recipient out of the line.
+fn may_send(user_id: Str, sender_id: Str, recipient_id: Str) -> Bool {
+  may_edit(user_id, "held", it => {
+    it.custody = shipped(sender_id, recipient_id)
+    it.line.retain(loan => loan.borrower_id != recipient_id)
+  })
+}
+
 fn europe(days: shipping.ShippingDays) -> Region {
   var region = Region { name: "Europe", days_to: Map() }
   region.days_to["eu"] = days
@@ -73,7 +81,7 @@ fn broken_rule(user_id: Str, make_edit: fn(edit State)) -> Text? {
   var after = copy before, tx = saved_state.fake_tx(user_id, Moment.epoch(), role.rank())
   make_edit(edit after)
   saved_state.run_rules(before, after, edit tx)
-  (tx.broken_rule?.text()).map(line => copy Str(line))
+  tx.broken_rule.map(rule => "{rule.text()}")
 }
 
 test "only a steward can set someone else's name" {
@@ -108,14 +116,11 @@ test "only a steward lists, edits or retires a board, and nobody removes one" {
 }
 
 test "only its holder sends a board, and only to whoever is next" {
-  expect may_move("ann", "held", shipped("ann", "bo"))
-  expect not may_move(
-    "ann",
-    "held",
-    each(shipped("ann", "cy"), shipped("cy", "bo"), held_by("bo", 5)),
-  )
+  expect may_send("ann", "ann", "bo")
+  expect not may_send("ann", "ann", "cy") and not may_send("ann", "cy", "bo")
+  expect not may_move("ann", "held", held_by(each("bo", "di"), 5))
   other = each("bo", "sam")
-  expect not may_move(other, "held", shipped(each("ann", other), "bo"))
+  expect not may_send(other, each("ann", other), "bo")
 }
 
 test "only its recipient receives a board, and nobody redirects it" {
@@ -151,6 +156,15 @@ test "canceling one loan is no cover for changing or replacing another" {
   expect may_edit("sam", "held", it => it.line.clear())
   expect breaks(rule, "sam", it => { it.line = [Loan { ..loan_for("cy"), days: 1 }] })
   expect breaks(rule, "sam", it => { it.line = [loan_for("sam")] })
+}
+
+test "a member has one loan of a board at a time" {
+  rule = "a member has one loan of a board at a time"
+  user_id = each("ann", "bo", "cy")
+  expect breaks(rule, user_id, it => it.line.push(Loan { ..loan_for(user_id), id: "second" }))
+  expect breaks(rule, "ann", it => { it.custody = shipped("ann", "bo") })
+  expect not may_edit("bo", "mailed", it => it.line.push(loan_for("bo")))
+  expect may_edit("ann", "mailed", it => it.line.push(loan_for("ann")))
 }
 
 test "no new loan goes ahead of a parcel that's being addressed" {
