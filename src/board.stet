@@ -92,6 +92,13 @@ pub fn Board.add_loan(edit self, take loan: Loan, slot: Slot) {
 }
 
 pub fn Board.push_back(edit self, delays: [Int]) {
+  require delays.size == @line.size
+  claim identical(self, Board { ..old self, line: @line }) and @line.size == old @line.size
+  claim every i, loan in old @line {
+    @line[i] == Loan { ..loan, pushed_back: @line[i].pushed_back }
+      and @line[i].pushed_back == loan.pushed_back + delays[i]
+  }
+
   for i in 0..@line.size { @line[i].pushed_back += delays[i] }
 }
 

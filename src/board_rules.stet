@@ -59,6 +59,32 @@ fn has_same_terms(loan: Loan, other: Loan) -> Bool {
   other == Loan { ..loan, pushed_back: other.pushed_back }
 }
 
+// Nobody who was behind me in line is now ahead of me.
+pub fn keeps_order(was: Board, now: Board) -> Bool {
+  (earlier, later) = (was.line[..], now.line[..])
+  earlier == later or every i in 0..earlier.size {
+    every j in 0..later.size {
+      earlier[i].borrower_id != later[j].borrower_id or every behind in i + 1..earlier.size {
+        every ahead in 0..j { earlier[behind].borrower_id != later[ahead].borrower_id }
+      }
+    }
+  }
+}
+
+fn is_in_line(borrower_id: Str, board: Board) -> Bool {
+  board.line.any(loan => loan.borrower_id == borrower_id)
+}
+
+// Nobody puts someone else in line, not even a steward. A new loan hasn't been pushed back yet.
+pub fn adds_only_own_loan(was: Board, now: Board, user_id: Str) -> Bool {
+  now.line.all(loan => {
+    is_in_line(loan.borrower_id, was) or (loan.borrower_id == user_id and loan.pushed_back == 0)
+  })
+}
+
+// Otherwise a steward could list a board as mailed to anyone, and be shown their address.
+pub fn starts_idle(board: Board) -> Bool { board.custody is :held(_) and board.line.is_empty() }
+
 // While a parcel may be being addressed, no new loan goes ahead of the person that it's for.
 pub fn keeps_addressee(was: Board, now: Board, today: Day) -> Bool {
   not was.is_being_packed(today)

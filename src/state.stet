@@ -118,6 +118,23 @@ pub State is saved_state.Stored {
     kept_loans = tx.keeps_rule("a new loan never shortens or removes one that's waiting", loans)
     proved require kept_loans
 
+    own_loans = each_board_edit(before, after, (was, now) => {
+      board_rules.adds_only_own_loan(was, now, tx.user_id)
+    })
+
+    kept_own_loans = tx.keeps_rule("a member only puts themselves in line", own_loans)
+    proved require kept_own_loans
+
+    new_boards = boards.all_changes(before.boards, (_, was, now) => {
+      was is not none or board_rules.starts_idle(now else return true)
+    })
+
+    kept_new_boards = tx.keeps_rule("a new board has a holder, and nobody in line", new_boards)
+    proved require kept_new_boards
+
+    in_order = each_board_edit(before, after, board_rules.keeps_order)
+    tx.guard_rule("loans in line keep their order", in_order)
+
     addressees = each_board_edit(before, after, (was, now) => {
       board_rules.keeps_addressee(was, now, before.today_for(was, tx.now))
     })
@@ -130,6 +147,7 @@ pub State is saved_state.Stored {
 
     if not tx.skips_proof {
       proved require if before.is_valid() { after.is_valid() }
+      proved require if before.is_valid() { in_order }
     }
   }
 

@@ -160,11 +160,30 @@ test "canceling one loan is no cover for changing or replacing another" {
 
 test "a member has one loan of a board at a time" {
   rule = "a member has one loan of a board at a time"
-  user_id = each("ann", "bo", "cy")
+  user_id = each("ann", "cy")
   expect breaks(rule, user_id, it => it.line.push(Loan { ..loan_for(user_id), id: "second" }))
+  expect not may_edit("bo", "held", it => it.line.push(Loan { ..loan_for("bo"), id: "second" }))
   expect breaks(rule, "ann", it => { it.custody = shipped("ann", "bo") })
   expect not may_edit("bo", "mailed", it => it.line.push(loan_for("bo")))
   expect may_edit("ann", "mailed", it => it.line.push(loan_for("ann")))
+}
+
+test "a member only puts themselves in line" {
+  (rule, user_id) = ("a member only puts themselves in line", each("di", "sam"))
+  expect may_edit(user_id, "held", it => it.line.push(loan_for(user_id)))
+  expect breaks(rule, user_id, it => it.line.push(loan_for("ed")))
+  expect breaks(rule, user_id, it => it.line.push(Loan { ..loan_for(user_id), pushed_back: 30 }))
+}
+
+test "a new board has a holder, and nobody in line" {
+  busy = sample_state().boards.get(each("held", "mailed")) else never
+  expect not is_allowed("sam", db => db.boards.put("new", busy))
+}
+
+test "loans in line keep their order" {
+  (rule, user_id) = ("loans in line keep their order", each("ann", "cy", "di", "sam"))
+  expect breaks(rule, user_id, it => it.line.swap(0, 1))
+  expect breaks(rule, "di", it => { it.line = ["cy", "di", "bo"].map(loan_for) })
 }
 
 test "no new loan goes ahead of a parcel that's being addressed" {
