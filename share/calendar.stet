@@ -16,6 +16,8 @@ pub table Week       | label: Str {
 pub fn weekday(day: Day) -> Int { (day.floor_mod(7) + 3) % 7 }
 
 pub fn Week.has(self, day: Day) -> Bool {
+  claim result == is_working_day(self, day)
+
   match self {
     :monday_to_friday => weekday(day) <= 4
     :sunday_to_thursday => weekday(day) is not 4 | 5
@@ -24,8 +26,43 @@ pub fn Week.has(self, day: Day) -> Bool {
   }
 }
 
-// The definition that the claims use. It counts the working days after `start`, up to and including
-// `end`.
+// The next four are the definitions that the claims use. Day 1 was a Friday.
+pub spec fn is_working_day(week: Week, day: Int) -> Bool {
+  (friday, saturday, sunday) = (1, 2, 3)
+  of_week = day.floor_mod(7)
+  match week {
+    :monday_to_friday => of_week != saturday and of_week != sunday
+    :sunday_to_thursday => of_week != friday and of_week != saturday
+    :weekends => of_week == saturday or of_week == sunday
+    :every_day => true
+  }
+}
+
+pub spec fn next_working_day(week: Week, day: Int) -> Int {
+  opaque
+
+  claim result > day and is_working_day(week, result)
+  claim every skipped in day + 1..result { not is_working_day(week, skipped) }
+
+  for next in day + 1..day + 7 {
+    if is_working_day(week, next) { return next }
+  }
+
+  day + 7
+}
+
+// The last of the `count` working days that follow `start`.
+pub spec fn last_working_day(week: Week, count: Int, start: Int) -> Int {
+  decreases max(0, count)
+
+  if count <= 0 {
+    start
+  } else {
+    next_working_day(week, last_working_day(week, count - 1, start))
+  }
+}
+
+// The number of working days after `start`, up to and including `end`.
 pub spec fn working_days(week: Week, start: Int, end: Int) -> Int {
   decreases max(0, end - start)
 
@@ -53,9 +90,14 @@ pub fn Week.count_after(self, start: Day, end: Day) -> Int {
 pub fn Week.last_of(self, count: Size, start: Day) -> Day {
   claim result >= start + count and working_days(self, start, result) == count
   claim if count > 0 { @has(result) }
+  claim result == last_working_day(self, count, start)
 
   var day = start, found = 0
   while found < count {
+    spec latest = last_working_day(self, found, start)
+
+    invariant latest <= day < next_working_day(self, latest) and (found < count or day == latest)
+
     day += 1
     if @has(day) { found += 1 }
   }

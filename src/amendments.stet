@@ -27,7 +27,7 @@ pub fn cancel_all_for(edit db: State, edit tx: Tx, borrower_id: Str) {
 }
 
 fn remove_loan(edit db: State, edit tx: Tx, board_id: Str, board: Board, loan: Loan) {
-  db.boards.put(board_id, Board { ..board, line: board.line.filter(other => other != loan) })
+  db.boards.put(board_id, board.without(loan))
   announce_canceling(edit db, edit tx, board_id, board, loan)
 }
 

@@ -1,5 +1,6 @@
 // A board, with where it is and who is waiting for it.
 import ../share/calendar { Day, Week }
+import ./board_rules { has_no_repeats, is_in_line, keeps_order }
 import ./journey { Departure, Visit }
 import ./loan { Loan, LoanDays, Remark }
 import ./planner { Plan, Slot }
@@ -86,7 +87,21 @@ pub fn Board.plan(self, today: Day, take shipping: Shipping) -> Plan {
   Plan { start: @departure(today), line: @line, is_first_fixed: @is_being_packed(today), shipping }
 }
 
+// ## Editing the line
+// The proofs of `State.rules` see only the claims of these methods, so those say all that they do.
+
 pub fn Board.add_loan(edit self, take loan: Loan, slot: Slot) {
+  require slot.delays.size == @line.size and slot.place <= @line.size
+  claim identical(self, Board { ..old self, line: @line })
+  claim @line.size == old @line.size + 1 and @line[slot.place] == old loan
+  claim every i, was in old @line {
+    is_pushed_back(was, @line[if i < slot.place { i } else { i + 1 }], slot.delays[i])
+  }
+
+  claim if has_no_repeats(old @line) and not is_in_line(old loan.borrower_id, old self) {
+    has_no_repeats(@line) and keeps_order(old @line, @line)
+  }
+
   @push_back(slot.delays)
   @line.insert(slot.place, loan)
 }
@@ -94,17 +109,35 @@ pub fn Board.add_loan(edit self, take loan: Loan, slot: Slot) {
 pub fn Board.push_back(edit self, delays: [Int]) {
   require delays.size == @line.size
   claim identical(self, Board { ..old self, line: @line }) and @line.size == old @line.size
-  claim every i, loan in old @line {
-    @line[i] == Loan { ..loan, pushed_back: @line[i].pushed_back }
-      and @line[i].pushed_back == loan.pushed_back + delays[i]
-  }
+  claim every i, was in old @line { is_pushed_back(was, @line[i], delays[i]) }
+  claim if has_no_repeats(old @line) { has_no_repeats(@line) and keeps_order(old @line, @line) }
 
   for i in 0..@line.size { @line[i].pushed_back += delays[i] }
+}
+
+pub spec fn is_pushed_back(was: Loan, now: Loan, days: Int) -> Bool {
+  now == Loan { ..was, pushed_back: now.pushed_back } and now.pushed_back == was.pushed_back + days
+}
+
+pub fn Board.without(self, loan: Loan) -> Board {
+  claim identical(result, Board { ..self, line: result.line })
+  claim result.line == @line.filter(other => other != loan)
+  claim if has_no_repeats(@line) {
+    has_no_repeats(result.line) and keeps_order(@line, result.line)
+  }
+
+  Board { ..self, line: @line.filter(other => other != loan) }
 }
 
 // Mails the board to the first person in line.
 pub fn Board.send(edit self, stay: Stay, today: Day, shipping: Shipping, tracking: Remark) {
   require not @line.is_empty()
+  claim identical(self, Board { ..old self, custody: @custody, line: @line })
+  claim @custody is :shipped(sent)
+    and sent.sender_id == stay.holder_id
+    and sent.loan == (old @line)[0]
+  claim @line == (old @line)[1..]
+  claim if has_no_repeats(old @line) { has_no_repeats(@line) and keeps_order(old @line, @line) }
 
   loan = @line.remove(0)
   due_on = today + shipping.days(stay.region_id, loan.region_id)

@@ -7,9 +7,12 @@ import ./loan { Loan }
 // Nobody is in line twice, or for a board that's with them or on its way to them. So a loan leaves
 // the line when the board is mailed to it, and the other rules can know a loan by its borrower.
 pub fn has_one_loan_each(board: Board) -> Bool {
-  (line, reporter_id) = (board.line[..], board.reporter_id())
+  has_no_repeats(board.line) and not is_in_line(board.reporter_id(), board)
+}
+
+pub fn has_no_repeats(line: [Loan]) -> Bool {
   every i in 0..line.size {
-    line[i].borrower_id != reporter_id and every j in 0..i { line[j].borrower_id != line[i].borrower_id }
+    every j in 0..i { line[j].borrower_id != line[i].borrower_id }
   }
 }
 
@@ -60,18 +63,17 @@ fn has_same_terms(loan: Loan, other: Loan) -> Bool {
 }
 
 // Nobody who was behind me in line is now ahead of me.
-pub fn keeps_order(was: Board, now: Board) -> Bool {
-  (earlier, later) = (was.line[..], now.line[..])
-  earlier == later or every i in 0..earlier.size {
-    every j in 0..later.size {
-      earlier[i].borrower_id != later[j].borrower_id or every behind in i + 1..earlier.size {
-        every ahead in 0..j { earlier[behind].borrower_id != later[ahead].borrower_id }
+pub fn keeps_order(was: [Loan], now: [Loan]) -> Bool {
+  now == was or every i in 0..was.size {
+    every j in 0..now.size {
+      was[i].borrower_id != now[j].borrower_id or every behind in i + 1..was.size {
+        every ahead in 0..j { was[behind].borrower_id != now[ahead].borrower_id }
       }
     }
   }
 }
 
-fn is_in_line(borrower_id: Str, board: Board) -> Bool {
+pub fn is_in_line(borrower_id: Str, board: Board) -> Bool {
   board.line.any(loan => loan.borrower_id == borrower_id)
 }
 

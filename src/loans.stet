@@ -63,8 +63,7 @@ export mutation book(
   if refusal(db, user, board, wish, tx.now) is some(reason) { fail calls.invalid(reason) }
 
   loan = Loan { ..loan_for(db, user, board, wish, tx.now), id: tx.new_id(), purpose }
-  slots = db.plan_for(board, tx.now).slots(loan)
-  slot = slots[planner.best(slots) else fail calls.invalid(nowhere)]
+  slot = db.plan_for(board, tx.now).best_slot(loan) else fail calls.invalid(nowhere)
   seen.check_unchanged(offer_of(db, board, wish, slot))
 
   notices.tell_delayed(edit tx, board_id, board, slot.delays)

@@ -1,6 +1,6 @@
 // Finds where a new loan fits into a board's journey with the least added travel. The loans that
 // are already in line keep their order.
-import ./journey { Departure, Visit, forecast }
+import ./journey { Departure, Visit, forecast, is_forecast, last_day, travel_days }
 import ./loan { Loan }
 import ./shipping { Shipping }
 
@@ -23,12 +23,39 @@ pub data Slot {
   obstacle: Obstacle?,
 }
 
-pub fn Plan.visits(self) -> List<Visit> { forecast(@start, @line, @shipping) }
+pub fn Plan.visits(self) -> List<Visit> {
+  claim is_forecast(result, @start, @line, @shipping)
+
+  forecast(@start, @line, @shipping)
+}
+
+// Returns where the loan goes, or none if it fits nowhere.
+pub fn Plan.best_slot(self, loan: Loan) -> Slot? {
+  claim if result is some(slot) {
+    slot.place <= @line.size
+      and @is_best_place(loan, slot.place)
+      and @is_described_by(slot, loan, slot.place)
+  } else {
+    every place in 0..=@line.size { not @fits(loan, place) }
+  }
+
+  // However late or long the line is, someone who has no date of their own isn't turned away.
+  claim if loan.finish_by is none { result is not none }
+
+  prove every i in 0..@line.size { @last_day_with(loan, @line.size, i) == @last_day_of(i) } by {
+    journey.same_stops_same_day(@start, @line_with(loan, @line.size), @line, @shipping, i)
+  }
+
+  prove if loan.finish_by is none { @fits(loan, @line.size) }
+  slots = @slots(loan)
+  slots[try best(slots)]
+}
 
 // Returns a slot before each loan in line, and one at the end.
 pub fn Plan.slots(self, loan: Loan) -> List<Slot> {
   claim result.size == @line.size + 1
   claim every place in 0..result.size { identical(result[place], @slot(loan, place)) }
+  claim every place in 0..result.size { @is_described_by(result[place], loan, place) }
 
   List.filled_by(@line.size + 1, place => @slot(loan, place))
 }
@@ -62,30 +89,23 @@ spec fn is_best(choice: Size?, slots: [Slot]) -> Bool {
 fn Plan.visits_with(self, loan: Loan, place: Size) -> List<Visit> {
   require place <= @line.size
   claim result.size == @line.size + 1
+  claim is_forecast(result, @start, @line_with(loan, place), @shipping)
 
   var line = copy @line
   line.insert(place, loan)
+  prove line == @line_with(loan, place)
   forecast(@start, line, @shipping)
 }
 
 fn Plan.slot(self, loan: Loan, place: Size) -> Slot {
   require place <= @line.size
-
-  spec was = @visits()
-  spec now = @visits_with(loan, place)
-  spec passes_a_parcel = place == 0 and @is_first_fixed and not @line.is_empty()
-  spec is_in_time = if loan.finish_by is some(date) { now[place].last_day <= date }
-  spec suits_others = every i, other in @line {
-    can_bear(other, was[i].last_day, now[if i < place { i } else { i + 1 }].last_day)
-  }
-
-  // A place is open exactly when it makes nobody too late, and passes no addressed parcel.
-  claim (result.obstacle is none) == (is_in_time and suits_others and not passes_a_parcel)
-  claim result.visit == now[place] and result.added_travel == travel(now) - travel(was)
+  claim @is_described_by(result, loan, place)
 
   before = @visits()
   var after = @visits_with(loan, place)
   added_travel = travel(after) - travel(before)
+  proof journey.trips_add_up(before, @start, @line, @shipping)
+  proof journey.trips_add_up(after, @start, @line_with(loan, place), @shipping)
   visit = after.remove(place)
   obstacle: Obstacle? = if place == 0 and @is_first_fixed and not @line.is_empty() {
     :being_mailed
@@ -98,18 +118,19 @@ fn Plan.slot(self, loan: Loan, place: Size) -> Slot {
   Slot { place, added_travel, visit, delays: delays(before, after), obstacle }
 }
 
-fn travel(visits: [Visit]) -> Int { visits.sum(visit => visit.arrives_on - visit.mailed_on) }
+fn travel(visits: [Visit]) -> Int {
+  claim result == journey.days_in_mail(visits)
+
+  visits.sum(visit => visit.arrives_on - visit.mailed_on)
+}
 
 // Returns how many days later each loan ends.
 pub fn delays(before: [Visit], after: [Visit]) -> List<Int> {
   require before.size == after.size
+  claim result.size == before.size
+  claim every i, days in result { days == max(0, after[i].last_day - before[i].last_day) }
 
   List.filled_by(before.size, i => max(0, after[i].last_day - before[i].last_day))
-}
-
-// Whether a request may move this loan's last day from `was` to `now`.
-spec fn can_bear(loan: Loan, was: Int, now: Int) -> Bool {
-  now <= was or (loan.pushed_back + now - was <= 30 and now <= (loan.finish_by else now))
 }
 
 // Returns the first reason why the loans in line can't be moved from `before` to `after`. One that
@@ -127,4 +148,77 @@ pub fn harm_to(line: [Loan], before: [Visit], after: [Visit]) -> Obstacle? {
   }
 
   none
+}
+
+// ## What the planner promises
+// These go only by the loans and the shipping days, and call none of the code above.
+
+// Of the places where the loan fits, none has less travel, and no later one has as little.
+pub spec fn Plan.is_best_place(self, loan: Loan, place: Int) -> Bool {
+  require 0 <= place <= @line.size
+
+  least = @travel_with(loan, place)
+  @fits(loan, place) and every other in 0..=@line.size {
+    if @fits(loan, other) {
+      least < @travel_with(loan, other) or (least == @travel_with(loan, other) and other <= place)
+    }
+  }
+}
+
+// A loan fits where it makes nobody too late, and passes no addressed parcel.
+pub spec fn Plan.fits(self, loan: Loan, place: Int) -> Bool {
+  opaque
+
+  require 0 <= place <= @line.size
+
+  ends_on = last_day(@start, @line_with(loan, place), @shipping, place)
+  passes_a_parcel = place == 0 and @is_first_fixed and not @line.is_empty()
+  not passes_a_parcel and ends_on <= (loan.finish_by else ends_on) and every i, other in @line {
+    can_bear(other, @last_day_of(i), @last_day_with(loan, place, i))
+  }
+}
+
+// Whether a request may move this loan's last day from `was` to `now`.
+pub spec fn can_bear(loan: Loan, was: Int, now: Int) -> Bool {
+  now <= was or (loan.pushed_back + now - was <= 30 and now <= (loan.finish_by else now))
+}
+
+pub spec fn Plan.is_described_by(self, slot: Slot, loan: Loan, place: Int) -> Bool {
+  require 0 <= place <= @line.size
+
+  slot.place == place
+    and (slot.obstacle is none) == @fits(loan, place)
+    and slot.added_travel == @travel_with(loan, place) - travel_days(@start, @line, @shipping)
+    and journey.is_visit(slot.visit, @start, @line_with(loan, place), @shipping, place)
+    and slot.delays.size == @line.size
+    and every i, days in slot.delays {
+      days == max(0, @last_day_with(loan, place, i) - @last_day_of(i))
+    }
+}
+
+pub spec fn Plan.line_with(self, loan: Loan, place: Int) -> [Loan] {
+  require 0 <= place <= @line.size
+
+  @line[..place] + [loan] + @line[place..]
+}
+
+pub spec fn Plan.travel_with(self, loan: Loan, place: Int) -> Int {
+  opaque
+
+  require 0 <= place <= @line.size
+
+  travel_days(@start, @line_with(loan, place), @shipping)
+}
+
+pub spec fn Plan.last_day_of(self, i: Int) -> Int {
+  require 0 <= i < @line.size
+
+  last_day(@start, @line, @shipping, i)
+}
+
+// When the loan that's now at `i` would end, with a new one at `place`.
+pub spec fn Plan.last_day_with(self, loan: Loan, place: Int, i: Int) -> Int {
+  require 0 <= place <= @line.size and 0 <= i < @line.size
+
+  last_day(@start, @line_with(loan, place), @shipping, if i < place { i } else { i + 1 })
 }

@@ -11,5 +11,12 @@ pub data Region { name: RegionName, days_to: Map<Text, ShippingDays> }
 pub data Shipping { regions: Map<Text, Region> }
 
 pub fn Shipping.days(self, from: Str, to: Str) -> ShippingDays {
+  claim result == @listed_days(from, to)
+
   @regions.get(from)?.days_to.get(to) else panic("there are shipping days between any two regions")
+}
+
+// The definition that the claims use. No lane is ever missing, which `State.invariants` checks.
+pub spec fn Shipping.listed_days(self, from: Str, to: Str) -> Int {
+  @regions.get(from)?.days_to.get(to) else 1
 }

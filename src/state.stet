@@ -132,7 +132,9 @@ pub State is saved_state.Stored {
     kept_new_boards = tx.keeps_rule("a new board has a holder, and nobody in line", new_boards)
     proved require kept_new_boards
 
-    in_order = each_board_edit(before, after, board_rules.keeps_order)
+    in_order =
+      each_board_edit(before, after, (was, now) => { board_rules.keeps_order(was.line, now.line) })
+
     tx.guard_rule("loans in line keep their order", in_order)
 
     addressees = each_board_edit(before, after, (was, now) => {
