@@ -5,11 +5,12 @@ import ../share/calendar { Day, working_days_text }
 import ./access
 import ./account { name_of }
 import ./board { Board }
+import ./delay_rules
 import ./loan { Loan, LoanDays }
 import ./loans
 import ./logbook
 import ./notices
-import ./planner
+import ./planner { Plan }
 import ./state { State }
 
 export mutation cancel(user: User, edit db: State, edit tx: Tx, board_id: Text, loan_id: Text) {
@@ -69,7 +70,8 @@ export mutation extend(
   }
 
   var extended = Board { ..board, custody: :held(longer) }
-  (before, after) = (db.plan_for(board, tx.now).visits(), db.plan_for(extended, tx.now).visits())
+  (plan, later) = (db.plan_for(board, tx.now), db.plan_for(extended, tx.now))
+  (before, after) = (plan.visits(), later.visits())
   if planner.harm_to(board.line, before, after) is some(obstacle) {
     fail calls.invalid(loans.explain(db, board, obstacle), field: "days")
   }
@@ -77,6 +79,7 @@ export mutation extend(
   delays = planner.delays(before, after)
   notices.tell_delayed(edit tx, board_id, board, delays)
   extended.push_back(delays)
+  proof delay_rules.extending_is_fair(plan, later, Plan { ..later, line: extended.line })
   db.boards.put(board_id, extended)
   logbook.record(edit db, edit tx, board_id, "added {working_days_text(days)}")
 }

@@ -1,5 +1,5 @@
 // A board, with where it is and who is waiting for it.
-import ../share/calendar { Day, Week }
+import ../share/calendar { Day, Week, last_working_day }
 import ./board_rules { has_no_repeats, is_in_line, keeps_order }
 import ./journey { Departure, Visit }
 import ./loan { Loan, LoanDays, Remark }
@@ -74,6 +74,15 @@ pub fn Board.departure(self, today: Day) -> Departure {
   // Nothing is planned for the past, or for a day that's promised to the holder.
   claim result.day >= today
   claim if @custody is :held(held) { result.day > held.last_day }
+
+  // It leaves its holder or its recipient as soon as that allows.
+  claim (result.region_id, result.day) == match @custody {
+    :held(held) => (held.region_id, max(held.last_day + 1, today))
+    :shipped(sent) => (
+      sent.loan.region_id,
+      last_working_day(sent.loan.week, sent.loan.days, max(sent.due_on, today)) + 1,
+    )
+  }
 
   match @custody {
     :held(stay) => Departure { region_id: stay.region_id, day: max(stay.mail_on(), today) }

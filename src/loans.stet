@@ -6,6 +6,7 @@ import ../share/calendar { Week, working_days_text }
 import ./access
 import ./account { name_of }
 import ./board { Board }
+import ./delay_rules
 import ./journey { Visit }
 import ./loan { Loan, LoanDays, Remark }
 import ./logbook
@@ -63,11 +64,13 @@ export mutation book(
   if refusal(db, user, board, wish, tx.now) is some(reason) { fail calls.invalid(reason) }
 
   loan = Loan { ..loan_for(db, user, board, wish, tx.now), id: tx.new_id(), purpose }
-  slot = db.plan_for(board, tx.now).best_slot(loan) else fail calls.invalid(nowhere)
+  plan = db.plan_for(board, tx.now)
+  slot = plan.best_slot(loan) else fail calls.invalid(nowhere)
   seen.check_unchanged(offer_of(db, board, wish, slot))
 
   notices.tell_delayed(edit tx, board_id, board, slot.delays)
   board.add_loan(loan, slot)
+  proof delay_rules.booking_is_fair(plan, slot, db.plan_for(board, tx.now))
   db.boards.put(board_id, board)
   logbook.record(edit db, edit tx, board_id, "asked for {working_days_text(wish.days)}", purpose)
 }

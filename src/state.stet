@@ -8,6 +8,7 @@ import server/store
 import ../share/calendar { Day }
 import ./board { Board }
 import ./board_rules
+import ./delay_rules
 import ./planner { Plan }
 import ./roles { Role }
 import ./shipping { Region, Shipping }
@@ -137,6 +138,16 @@ pub State is saved_state.Stored {
 
     tx.guard_rule("loans in line keep their order", in_order)
 
+    fair_delays = each_board_edit(before, after, (was, now) => {
+      if delay_rules.is_request(was, now) {
+        delay_rules.pushes_fairly(before.plan_for(was, tx.now), before.plan_for(now, tx.now))
+      } else {
+        delay_rules.keeps_counts(was, now)
+      }
+    })
+
+    tx.guard_rule("each request's delays are counted, and kept within limits", fair_delays)
+
     addressees = each_board_edit(before, after, (was, now) => {
       board_rules.keeps_addressee(was, now, before.today_for(was, tx.now))
     })
@@ -150,6 +161,7 @@ pub State is saved_state.Stored {
     if not tx.skips_proof {
       proved require if before.is_valid() { after.is_valid() }
       proved require if before.is_valid() { in_order }
+      proved require if before.is_valid() { fair_delays }
     }
   }
 

@@ -1,7 +1,7 @@
 // These tests break each rule on purpose. The mutations never do, so nothing else would notice if a
 // rule were weakened or removed.
 import ./board { Custody, Listing, Shipment, Stay }
-import ./loan { Loan }
+import ./loan { Loan, LoanDays }
 
 // It's day 0. Ann holds one board until tomorrow, with Bo and Cy in line, and has mailed Bo
 // another.
@@ -59,6 +59,12 @@ fn may_send(user_id: Str, sender_id: Str, recipient_id: Str) -> Bool {
   })
 }
 
+// Puts a loan between Bo's and Cy's. With its trip, that delays Cy by 3 days more than its own.
+fn pass_cy(edit board: Board, name: Str, days: LoanDays, counted: Int) {
+  board.line[1].pushed_back = counted
+  board.line.insert(1, Loan { ..loan_for(name), days })
+}
+
 fn europe(days: shipping.ShippingDays) -> Region {
   var region = Region { name: "Europe", days_to: Map() }
   region.days_to["eu"] = days
@@ -66,17 +72,16 @@ fn europe(days: shipping.ShippingDays) -> Region {
 }
 
 fn is_allowed(user_id: Str, make_edit: fn(edit State)) -> Bool {
-  broken_rule(user_id, make_edit) is none
+  broken_rule(sample_state(), user_id, make_edit) is none
 }
 
 // The rules about a line overlap, so their tests say which one has to refuse an edit.
 fn breaks(rule: Str, user_id: Str, make_edit: fn(edit Board)) -> Bool {
-  broken_rule(user_id, db => { _ = db.boards.update("held", make_edit) }) == rule
+  broken_rule(sample_state(), user_id, db => { _ = db.boards.update("held", make_edit) }) == rule
 }
 
 // Returns the first rule that the edit breaks. Sam is the only steward.
-fn broken_rule(user_id: Str, make_edit: fn(edit State)) -> Text? {
-  before = sample_state()
+fn broken_rule(before: State, user_id: Str, make_edit: fn(edit State)) -> Text? {
   role = if user_id == "sam" { Role.steward } else { Role.member }
   var after = copy before, tx = saved_state.fake_tx(user_id, Moment.epoch(), role.rank())
   make_edit(edit after)
@@ -141,7 +146,7 @@ test "nobody else shortens a holder's days" {
 
 test "a new loan never shortens or removes one that's waiting" {
   user_id = each("di", "sam")
-  expect may_edit(user_id, "held", it => it.line.insert(1, loan_for(user_id)))
+  expect may_edit(user_id, "held", it => pass_cy(edit it, user_id, 5, 8))
   expect not may_edit(user_id, "held", it => { it.line[1] = loan_for(user_id) })
   expect not may_edit(user_id, "held", it => { it.line[1].days = 4 })
 }
@@ -186,8 +191,51 @@ test "loans in line keep their order" {
   expect breaks(rule, "di", it => { it.line = ["cy", "di", "bo"].map(loan_for) })
 }
 
+const fair_delays = "each request's delays are counted, and kept within limits"
+
+test "a new loan's delay is counted exactly, and is at most 30 days" {
+  expect may_edit("di", "held", it => pass_cy(edit it, "di", 27, 30))
+  (days, counted) = each((28, 31), (28, 30), (60, 63), (60, 0), (5, 0), (5, 7), (5, 9))
+  expect breaks(fair_delays, "di", it => pass_cy(edit it, "di", days, counted))
+}
+
+test "a request goes by earlier delays, and by each borrower's date" {
+  // Cy's last day moves from day 17 to day 25.
+  (so_far, finish_by) = (each(22, 23), each(-5, 24, 25))
+  var before = sample_state()
+  _ = before.boards.update("held", it => {
+    it.line[1] = Loan { ..loan_for("cy"), pushed_back: so_far, finish_by }
+  })
+
+  passing = broken_rule(before, "di", db => {
+    _ = db.boards.update("held", it => pass_cy(edit it, "di", 5, so_far + 8))
+  })
+
+  expect if so_far == 22 and finish_by == 25 { passing is none } else { passing == fair_delays }
+  expect broken_rule(before, "di", db => {
+    _ = db.boards.update("held", it => it.line.push(loan_for("di")))
+  }) is none
+}
+
+test "a holder's extra days count as a request" {
+  (days, counted, is_fair) = each((30, 30, true), (31, 31, false), (31, 30, false), (1, 0, false))
+  expect is_fair == may_edit("ann", "held", it => {
+    it.custody = held_by("ann", 1 + days)
+    it.push_back([counted, counted])
+  })
+}
+
+test "nothing but a request changes the count of a loan's delays" {
+  (user_id, counted) = (each("cy", "di", "sam"), each(-1, 1, 99))
+  expect breaks(fair_delays, user_id, it => { it.line[1].pushed_back = counted })
+}
+
 test "no new loan goes ahead of a parcel that's being addressed" {
   expect not may_edit("di", "held", it => it.line.insert(0, loan_for("di")))
+  expect breaks("no new loan goes ahead of a parcel that's being addressed", "di", it => {
+    it.push_back([8, 8])
+    it.line.insert(0, loan_for("di"))
+  })
 }
 
 test "the logbook is never changed" {

@@ -1,0 +1,94 @@
+// How far other people's requests may push a loan back. `State.rules` asks this of every change. It
+// works the delays out again from the journey, and doesn't take the planner's word for them.
+import ./board { Board, is_pushed_back }
+import ./board_rules { has_no_repeats, is_in_line }
+import ./journey
+import ./loan { Loan }
+import ./planner { Plan, Slot, can_bear }
+
+// A request is a new loan, or more days for the holder.
+pub fn is_request(was: Board, now: Board) -> Bool {
+  is_longer = was.custody is :held(earlier)
+    and now.custody is :held(later)
+    and later.last_day > earlier.last_day
+  is_longer or not now.line.all(loan => is_in_line(loan.borrower_id, was))
+}
+
+// Any other change leaves each loan's count of delays alone.
+pub fn keeps_counts(was: Board, now: Board) -> Bool {
+  now.line.all(loan => {
+    was.line.any(
+      same => same.borrower_id == loan.borrower_id and same.pushed_back == loan.pushed_back
+    )
+  })
+}
+
+// Each loan that a request delays has just that delay added to its count, is still within its 30
+// days, and still ends by its date.
+pub fn pushes_fairly(was: Plan, now: Plan) -> Bool {
+  claim result == is_fair(was, now)
+
+  (before, after) = (was.visits(), now.visits())
+  every i in 0..was.line.size {
+    every j in 0..now.line.size {
+      was.line[i].borrower_id != now.line[j].borrower_id
+        or is_fair_delay(was.line[i], now.line[j], before[i].last_day, after[j].last_day)
+    }
+  }
+}
+
+fn is_fair_delay(was: Loan, now: Loan, ended_on: Int, ends_on: Int) -> Bool {
+  if ends_on <= ended_on { return now.pushed_back == was.pushed_back }
+  now.pushed_back == was.pushed_back + (ends_on - ended_on)
+    and now.pushed_back <= 30
+    and ends_on <= (was.finish_by else ends_on)
+}
+
+pub spec fn is_fair(was: Plan, now: Plan) -> Bool {
+  opaque
+
+  every i, loan in was.line {
+    every j, same in now.line {
+      if same.borrower_id == loan.borrower_id {
+        can_bear(loan, was.last_day_of(i), now.last_day_of(j))
+          and same.pushed_back == loan.pushed_back + max(0, now.last_day_of(j) - was.last_day_of(i))
+      }
+    }
+  }
+}
+
+// ## Why each kind of request is fair
+
+pub proof fn booking_is_fair(was: Plan, slot: Slot, now: Plan) {
+  require slot.place <= was.line.size and slot.obstacle is none
+  require now.line.size == was.line.size + 1
+  require was.is_described_by(slot, now.line[slot.place], slot.place)
+  require now.start == was.start and identical(now.shipping, was.shipping)
+  require every i, other in was.line {
+    is_pushed_back(other, now.line[if i < slot.place { i } else { i + 1 }], slot.delays[i])
+  }
+
+  claim if has_no_repeats(now.line) { is_fair(was, now) }
+
+  line = was.line_with(now.line[slot.place], slot.place)
+  prove every j in 0..now.line.size {
+    now.last_day_of(j) == journey.last_day(was.start, line, was.shipping, j)
+  } by {
+    journey.same_stops_same_day(was.start, now.line, line, was.shipping, j)
+  }
+}
+
+pub proof fn extending_is_fair(was: Plan, later: Plan, now: Plan) {
+  require later.line == was.line and now.line.size == was.line.size
+  require now.start == later.start and identical(now.shipping, later.shipping)
+  require every i, loan in was.line {
+    can_bear(loan, was.last_day_of(i), later.last_day_of(i))
+      and is_pushed_back(loan, now.line[i], max(0, later.last_day_of(i) - was.last_day_of(i)))
+  }
+
+  claim if has_no_repeats(now.line) { is_fair(was, now) }
+
+  prove every j in 0..now.line.size { now.last_day_of(j) == later.last_day_of(j) } by {
+    journey.same_stops_same_day(later.start, now.line, later.line, later.shipping, j)
+  }
+}
