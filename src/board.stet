@@ -62,6 +62,9 @@ pub fn Board.is_coming_to(self, user_id: Str) -> Bool {
 
 // Whether the holder should be getting the board ready for the first person in line.
 pub fn Board.is_being_packed(self, today: Day) -> Bool {
+  // It's due in the mail on the day after the holder's last, and packing begins two days before.
+  claim result == (@custody is :held(held) and @line.size > 0 and today + 2 >= held.last_day + 1)
+
   @custody is :held(stay) and not @line.is_empty() and today >= stay.packing_from()
 }
 
@@ -93,6 +96,9 @@ pub fn Board.departure(self, today: Day) -> Departure {
 }
 
 pub fn Board.plan(self, today: Day, take shipping: Shipping) -> Plan {
+  claim result.start == @departure(today) and result.is_first_fixed == @is_being_packed(today)
+  claim result.line == @line and identical(result.shipping, old shipping)
+
   Plan { start: @departure(today), line: @line, is_first_fixed: @is_being_packed(today), shipping }
 }
 

@@ -3,6 +3,7 @@
 import ../share/calendar { Day }
 import ./board { Board }
 import ./loan { Loan }
+import ./planner { Plan }
 
 // Nobody is in line twice, or for a board that's with them or on its way to them. So a loan leaves
 // the line when the board is mailed to it, and the other rules can know a loan by its borrower.
@@ -82,6 +83,15 @@ pub fn adds_only_own_loan(was: Board, now: Board, user_id: Str) -> Bool {
   now.line.all(loan => {
     is_in_line(loan.borrower_id, was) or (loan.borrower_id == user_id and loan.pushed_back == 0)
   })
+}
+
+// A new loan comes alone, and is saved in the best place that `plan` has for it. Checking this on
+// each change would double the work of booking, so it's only proved.
+pub spec fn adds_least_travel(was: Board, now: Board, plan: Plan) -> Bool {
+  every place, loan in now.line {
+    is_in_line(loan.borrower_id, was)
+      or (now.line.size == plan.line.size + 1 and plan.is_best_place(loan, place))
+  }
 }
 
 // Otherwise a steward could list a board as mailed to anyone, and be shown their address.

@@ -59,6 +59,15 @@ export mutation book(
   seen: Seen<Offer>,
   purpose: Remark,
 ) {
+  // What's saved is what the member asked for, from where they live.
+  claim if succeeds {
+    db.boards.row(board_id) is some(saved) and any booked in saved.line {
+      booked.borrower_id == user.id
+        and db.homes.row(user.id)?.region_id == booked.region_id
+        and is_as_wished(booked, seen.value.wish)
+    }
+  }
+
   var board = access.any_board(db, board_id)
   wish = seen.value.wish
   if refusal(db, user, board, wish, tx.now) is some(reason) { fail calls.invalid(reason) }
@@ -73,6 +82,13 @@ export mutation book(
   proof delay_rules.booking_is_fair(plan, slot, db.plan_for(board, tx.now))
   db.boards.put(board_id, board)
   logbook.record(edit db, edit tx, board_id, "asked for {working_days_text(wish.days)}", purpose)
+}
+
+spec fn is_as_wished(loan: Loan, wish: Wish) -> Bool {
+  loan.days == wish.days and loan.week == wish.week and match wish.finish_by {
+    some(date) => loan.finish_by == some(Int(date.day_number()))
+    none => loan.finish_by is none
+  }
 }
 
 fn refusal(db: State, user: User, board: Board, wish: Wish, now: Moment) -> Text? {

@@ -34,6 +34,7 @@ pub fn Plan.best_slot(self, loan: Loan) -> Slot? {
   claim if result is some(slot) {
     slot.place <= @line.size
       and @is_best_place(loan, slot.place)
+      and slot.obstacle is none
       and @is_described_by(slot, loan, slot.place)
   } else {
     every place in 0..=@line.size { not @fits(loan, place) }
@@ -155,6 +156,8 @@ pub fn harm_to(line: [Loan], before: [Visit], after: [Visit]) -> Obstacle? {
 
 // Of the places where the loan fits, none has less travel, and no later one has as little.
 pub spec fn Plan.is_best_place(self, loan: Loan, place: Int) -> Bool {
+  opaque
+
   require 0 <= place <= @line.size
 
   least = @travel_with(loan, place)

@@ -134,7 +134,7 @@ pub State is saved_state.Stored {
     proved require kept_new_boards
 
     in_order =
-      each_board_edit(before, after, (was, now) => { board_rules.keeps_order(was.line, now.line) })
+      each_board_edit(before, after, (was, now) => board_rules.keeps_order(was.line, now.line))
 
     tx.guard_rule("loans in line keep their order", in_order)
 
@@ -162,6 +162,7 @@ pub State is saved_state.Stored {
       proved require if before.is_valid() { after.is_valid() }
       proved require if before.is_valid() { in_order }
       proved require if before.is_valid() { fair_delays }
+      proved require books_least_travel(before, after, tx.now)
     }
   }
 
@@ -187,6 +188,16 @@ pub spec fn State.is_valid(self) -> Bool {
 }
 
 pub proof fn new_state_is_valid() { claim State {}.is_valid() }
+
+spec fn books_least_travel(before: State, after: State, at: Moment) -> Bool {
+  every id: Text {
+    if before.boards.row(id) is some(was)
+        and after.boards.row(id) is some(now)
+        and before.plan_for(was, at) returns plan {
+      board_rules.adds_least_travel(was, now, plan)
+    }
+  }
+}
 
 // Tests each board that was edited, as it was and as it is now. No board may be removed.
 fn each_board_edit(before: State, after: State, is_proper: fn(Board, Board) -> Bool) -> Bool {
