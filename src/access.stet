@@ -73,9 +73,16 @@ pub fn own_outgoing(user: User, board: Board) -> Shipment {
 
 // Returns the loan that the user is packing this board for or has mailed it to, with its address.
 pub fn addressee(db: State, user: User, board: Board, now: Moment) -> (Loan, Text)? {
+  // A holder has to wait until two days before the board is due in the mail.
   claim if result is some((shown, _)) {
-    (board.custody is :held(held) and held.holder_id == user.id and board.line.first() == shown)
-      or (board.custody is :shipped(sent) and sent.sender_id == user.id and sent.loan == shown)
+    not board.is_retired and match board.custody {
+      :held(held) => {
+        held.holder_id == user.id
+          and board.line.first() == shown
+          and db.today_for(board, now) + 2 >= held.last_day + 1
+      }
+      :shipped(sent) => sent.sender_id == user.id and sent.loan == shown
+    }
   }
 
   if board.is_retired { return none }

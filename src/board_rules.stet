@@ -1,7 +1,7 @@
 // How a board may change. `State.rules` asks these of every change, and no mutation calls them, so
 // a slip in a mutation can't loosen them.
 import ../share/calendar { Day }
-import ./board { Board }
+import ./board { Board, Shipment }
 import ./loan { Loan }
 import ./planner { Plan }
 
@@ -18,7 +18,7 @@ pub fn has_no_repeats(line: [Loan]) -> Bool {
 }
 
 // Only the holder sends a board, and only to whoever is next. Only the recipient receives it. It
-// changes hands in no other way.
+// changes hands in no other way. On the way, its sender may only set the tracking number.
 pub fn is_proper_handover(was: Board, now: Board, user_id: Str) -> Bool {
   match (was.custody, now.custody) {
     (:held(earlier), :held(later)) => later.holder_id == earlier.holder_id
@@ -27,18 +27,27 @@ pub fn is_proper_handover(was: Board, now: Board, user_id: Str) -> Bool {
         and shipment.sender_id == user_id
         and was.line.first() == shipment.loan
     }
-    (:shipped(earlier), :shipped(later)) =>
-      later.sender_id == earlier.sender_id and later.loan == earlier.loan
+    (:shipped(earlier), :shipped(later)) => later
+        == Shipment { ..earlier, tracking: later.tracking }
+      and (user_id == earlier.sender_id or later.tracking == earlier.tracking)
     (:shipped(shipment), :held(stay)) =>
       user_id == shipment.loan.borrower_id and stay.holder_id == user_id
   }
 }
 
-// On the day that a board is received, all of the loan's working days are still to come.
+// A board isn't sent before it's time to pack it, which is when its holder may learn the address.
+pub fn is_sent_when_due(was: Board, now: Board, today: Day) -> Bool {
+  was.custody is :shipped(_) or now.custody is :held(_) or was.is_being_packed(today)
+}
+
+// On the day that a board is received, all of the loan's working days are still to come. There
+// are no more than those, since extra days are a request, which delays others.
 pub fn gives_every_day(was: Board, now: Board, today: Day) -> Bool {
   :shipped(shipment) = was.custody else return true
   :held(stay) = now.custody else return true
-  shipment.loan.week.count_after(today, stay.last_day) >= shipment.loan.days
+  stay.week == shipment.loan.week
+    and stay.week.count_after(today, stay.last_day) == shipment.loan.days
+    and stay.week.has(stay.last_day)
 }
 
 // Nobody but the holder changes their stay.

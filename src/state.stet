@@ -73,7 +73,8 @@ pub State is saved_state.Stored {
 
     only_own_details = homes.all_changes(before.homes, (id, _, _) => id == tx.user_id)
       and addresses.all_changes(before.addresses, (id, _, _) => id == tx.user_id)
-    tx.guard_rule("only a member says where they live", only_own_details)
+    kept_own_details = tx.keeps_rule("only a member says where they live", only_own_details)
+    proved require kept_own_details
 
     by_steward = regions.all_changes(before.regions, (_, _, _) => is_steward)
     kept_by_steward = tx.keeps_rule("only a steward changes regions and shipping days", by_steward)
@@ -95,6 +96,13 @@ pub State is saved_state.Stored {
     kept_handovers =
       tx.keeps_rule("only its holder sends a board, and only its recipient receives it", handovers)
     proved require kept_handovers
+
+    when_due = each_board_edit(before, after, (was, now) => {
+      board_rules.is_sent_when_due(was, now, before.today_for(was, tx.now))
+    })
+
+    kept_when_due = tx.keeps_rule("a board isn't sent before it's time to pack it", when_due)
+    proved require kept_when_due
 
     full_loans = each_board_edit(before, after, (was, now) => {
       board_rules.gives_every_day(was, now, before.today_for(was, tx.now))
@@ -152,7 +160,9 @@ pub State is saved_state.Stored {
       board_rules.keeps_addressee(was, now, before.today_for(was, tx.now))
     })
 
-    tx.guard_rule("no new loan goes ahead of a parcel that's being addressed", addressees)
+    kept_addressees =
+      tx.keeps_rule("no new loan goes ahead of a parcel that's being addressed", addressees)
+    proved require kept_addressees
 
     logbook_is_fixed = logbook.all_old_rows(before.logbook, _ => false)
     kept_logbook_is_fixed = tx.keeps_rule("the logbook is never changed", logbook_is_fixed)

@@ -139,6 +139,32 @@ test "days in transit never count toward a loan" {
   expect not may_move("bo", "mailed", held_by("bo", 4))
 }
 
+test "a recipient takes no more days than their loan has" {
+  expect not may_move("bo", "mailed", held_by("bo", 6))
+  on_weekends = Stay { holder_id: "bo", region_id: "eu", since: 0, last_day: 16, week: :weekends }
+  expect not may_move("bo", "mailed", :held(on_weekends))
+}
+
+test "only its sender edits a shipment, and only its tracking number" {
+  user_id = each("ann", "bo", "sam")
+  :shipped(sent) = shipped("ann", "bo") else never
+  expect may_move(user_id, "mailed", :shipped(Shipment { ..sent, tracking: "X1" }))
+    == (user_id == "ann")
+  expect not may_move(user_id, "mailed", :shipped(Shipment { ..sent, due_on: 99 }))
+}
+
+test "a board isn't sent before it's time to pack it" {
+  var before = sample_state()
+  _ = before.boards.update("held", it => { it.custody = held_by("ann", 2) })
+  sending = broken_rule(before, "ann", db => {
+    _ = db.boards.update("held", it => {
+      (it.custody, it.line) = (shipped("ann", "bo"), [loan_for("cy")])
+    })
+  })
+
+  expect sending == "a board isn't sent before it's time to pack it"
+}
+
 test "nobody else shortens a holder's days" {
   expect may_move("ann", "held", held_by("ann", 0))
   expect not may_move(each("bo", "sam"), "held", held_by("ann", 0))
