@@ -151,6 +151,9 @@ pub fn Board.send(edit self, stay: Stay, today: Day, shipping: Shipping, trackin
   claim @custody is :shipped(sent)
     and sent.sender_id == stay.holder_id
     and sent.loan == (old @line)[0]
+    and sent.sent_on == today
+    and sent.due_on == today + shipping.listed_days(stay.region_id, sent.loan.region_id)
+    and sent.tracking == tracking
   claim @line == (old @line)[1..]
   claim if has_no_repeats(old @line) { has_no_repeats(@line) and keeps_order(old @line, @line) }
 

@@ -40,22 +40,27 @@ table Part.rank(self) -> Int {
   :mailed(_)    => 3
 }
 
+// privacy.stet can follow an address through a list's `map`, but not through a loop.
 export query mine(user: User, db: State, now: Now) -> List<Duty> {
-  var duties = List<Duty>()
-  for row in db.boards.all() {
-    (board_id, board) = (row.key(), row.value())
-    for part in parts_in(db, user, board_id, board, now) {
-      duties.push(Duty {
-        board_id,
-        board_name: board.listing.name,
-        is_retired: board.is_retired,
-        today: db.today_for(board, now),
-        part,
-      })
-    }
-  }
+  in_order(db.boards.all().to_list().map(((id, board)) => duties_for(db, user, id, board, now)))
+}
 
-  duties.sorted_by(duty => duty.part.rank())
+fn in_order(by_board: [List<Duty>]) -> List<Duty> {
+  by_board.flat_map(duties => duties).sorted_by(duty => duty.part.rank())
+}
+
+pub fn duties_for(db: State, user: User, board_id: Str, board: Board, now: Moment) -> List<Duty> {
+  duties_of(parts_in(db, user, board_id, board, now), board_id, board, db.today_for(board, now))
+}
+
+fn duties_of(parts: [Part], board_id: Str, board: Board, today: Day) -> List<Duty> {
+  parts.map(part => Duty {
+    board_id,
+    board_name: board.listing.name,
+    is_retired: board.is_retired,
+    today,
+    part,
+  })
 }
 
 // Someone who has mailed a board may be in line for it again, and so have two parts.

@@ -39,7 +39,15 @@ pub data Itinerary {
 
 pub fn itinerary_of(db: State, user: User, id: Str, board: Board, now: Moment) -> Itinerary {
   today = db.today_for(board, now)
-  visits = db.plan_for(board, now).visits()
+  var line = List<Stop>()
+  for i, visit in db.plan_for(board, now).visits() {
+    loan = board.line[i]
+    line.push(Stop {
+      ..stop_for_loan(db, user, loan, visit),
+      may_cancel: access.may_cancel(user, loan),
+    })
+  }
+
   Itinerary {
     id,
     listing: board.listing,
@@ -49,10 +57,7 @@ pub fn itinerary_of(db: State, user: User, id: Str, board: Board, now: Moment) -
       :held(stay) => stop_for_stay(db, user, stay)
       :shipped(shipment) => stop_for_loan(db, user, shipment.loan, shipment.visit(today))
     },
-    line: List.filled_by(visits.size, i => Stop {
-      ..stop_for_loan(db, user, board.line[i], visits[i]),
-      may_cancel: access.may_cancel(user, board.line[i]),
-    }),
+    line,
     borrowing_refusal: access.borrowing_refusal(db, user, board),
   }
 }

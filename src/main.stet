@@ -13,12 +13,22 @@ import server/http
 import server/private_rows
 import server/saved_state
 import ./access
+import ./desk
+import ./handover
 import ./people
+import ./privacy
+import ./profile
 import ./routes
 import ./state { database }
 
 // No other code can look inside a saved address.
 claim never uses private_rows.read_as except [access.addressee, access.own_address]
+
+// Those two are only reached by the four exports that privacy.stet covers. Nor can other code test
+// a guess at an address, since it can't make one to compare.
+claim never uses access.addressee except [desk.mine, handover.mark_sent]
+claim never uses access.own_address except [profile.mine, profile.save]
+claim never uses private_rows.Private.new except [profile.save]
 
 fn main() {
   system.private_file_modes()  // so that this machine's other users can't read what it saves

@@ -66,3 +66,16 @@ test "a canceled loan is told to its borrower, and to a holder who is packing fo
     expect inbox("Ann", since) == ["Bo's loan has been canceled, so please don't mail it to them."]
   })
 }
+
+// Marking a board sent is the one change that reads another's address and can queue mail.
+test "a shipment's mail goes only to its recipient, and has no postal address" with scenarios {
+  play(() => {
+    (heron, ann) = heron_with_ann()
+    for name in ["Bo", "Cy"] { borrow(member(name, "Europe"), heron, 2) }
+    since = checkpoint()
+    handover.mail(ann, heron)
+    for name in ["Ann", "Cy", "admin"] { expect inbox(name, since).is_empty() }
+    sent = since.outgoing_calls("MAIL Bo@example.com")
+    expect sent.size == 1 and not last_as_reply(sent).contains("Street")
+  })
+}

@@ -3,6 +3,7 @@ import calls { Edit }
 import tzdata
 import server/backend { User }
 import server/private_rows { Private }
+import server/store
 import ./access
 import ./account
 import ./board { Board, Stay }
@@ -28,7 +29,7 @@ export mutation save(user: User, edit db: State, change: Edit<Profile?>) -> Prof
     fail calls.invalid("Choose a time zone.", field: "time_zone")
   }
 
-  if db.homes.get(user.id)?.region_id != region_id { move_boards(edit db, user, region_id) }
+  if db.homes.get(user.id)?.region_id != region_id { move_boards(edit db.boards, user, region_id) }
   db.names.put(user.id, name)
   db.homes.put(user.id, Home { region_id, time_zone })
   db.addresses.put(user.id, Private(user.id, Address { lines: address }))
@@ -37,9 +38,9 @@ export mutation save(user: User, edit db: State, change: Edit<Profile?>) -> Prof
 
 // The boards that a member holds move with them. A loan that's still to come was placed for their
 // old region, so it stops the move.
-fn move_boards(edit db: State, user: User, region_id: Str) {
-  for id in db.boards.all().keys() {
-    board = access.any_board(db, id)
+fn move_boards(edit boards: store.Table<Text, Board>, user: User, region_id: Str) {
+  for id in boards.all().keys() {
+    board = boards.get(id) else never
     if board.is_coming_to(user.id) {
       reason =
         "{board.listing.name} is coming to your old region. Cancel that loan or receive it first."
@@ -47,7 +48,7 @@ fn move_boards(edit db: State, user: User, region_id: Str) {
     }
 
     if board.custody is :held(stay) and stay.holder_id == user.id {
-      db.boards.put(id, Board { ..board, custody: :held(Stay { ..stay, region_id }) })
+      boards.put(id, Board { ..board, custody: :held(Stay { ..stay, region_id }) })
     }
   }
 }
