@@ -1,4 +1,5 @@
 // Scenes begin on Monday 1 March 2027.
+import tasks
 import test_tabs { css }
 import server/scenarios { TestClient, wait }
 import ../share/calendar { march }
@@ -49,6 +50,24 @@ test "a parcel for someone who has canceled isn't marked as sent to the next" wi
     expect ann.send(Server.handover.mark_sent(heron, label, "")) fails e
       and e.code == "changed_elsewhere"
     expect line_of(heron) == ["Cy"]
+  })
+}
+
+test "a loan that's canceled just as it's marked sent is one or the other" with scenarios {
+  play(() => {
+    ((heron, ann), bo) = (heron_with_ann(), member("Bo", "Europe"))
+    for borrower in [bo, member("Cy", "Europe")] { borrow(borrower, heron, 5) }
+    label = label_seen_by(ann, heron)
+    replies = simulate(only: [], () => tasks.map_index(2, i => if i == 0 {
+      ann.post_call(Server.handover.mark_sent(heron, label, ""))
+    } else {
+      bo.post_call(Server.amendments.cancel(heron, label.value.loan_id))
+    }))
+
+    expect replies.count(reply => reply.status() == 200) == 1 and line_of(heron) == ["Cy"]
+    expect replies.all(reply => reply.status() < 500)
+    expect ann.send(Server.boards.one(heron)).current.person
+      == if replies[0].status() == 200 { "Bo" } else { "Ann" }
   })
 }
 
