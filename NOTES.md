@@ -3,6 +3,7 @@
 ## Open questions
 - **What is a working day?** Volunteers' weeks differ, so each request says which days count: Monday to Friday, Sunday to Thursday, weekends, or every day. Holidays aren't known.
 - **May a new loan delay an existing one?** The brief only forbids shortening. Least travel alone could keep a distant member waiting forever, so delays are allowed but limited (rule 4).
+- **Is a change of route a request?** No. If someone cancels a stop that was a shortcut, a holder moves, or a steward changes the shipping days, the loans behind can end later, even past their dates. That isn't refused, and doesn't count toward the 30 days.
 - **Does a board go home?** No. It stays with its last borrower until someone else asks, so a journey's travel has no return trip in it.
 - **What about a lost parcel, or a holder who has vanished?** The brief lets nobody else report for them, so a steward can't either. A steward retires the board, and brings it back if it turns up. A parcel that comes back to its sender is still the same shipment, and is mailed again.
 - **What if someone cancels just as their parcel is handed over?** They can cancel until it's marked sent, and the holder is emailed. The page asks holders to mark it sent at the counter, since afterwards that shipment can't be recorded.
@@ -19,6 +20,8 @@
 8. My postal address is shown only to me, and to someone who is about to mail me a board or has one on its way to me. Being a steward doesn't show it.
 9. Only stewards list boards and regions, and set shipping days.
 10. Nothing in a board's logbook is ever changed or removed.
+11. Loans in line keep their order.
+12. Only I can put myself in line, and I have one loan of a board at a time.
 
 | Who | May see | May do |
 |-|-|-|
@@ -30,8 +33,8 @@
 ## Other rules
 - Shipping days are calendar days, and may differ by direction.
 - A board is due in the mail on the day after its holder's last working day, even if that's a weekend.
-- Loans in line keep their order. Where two places add the same travel, a new loan takes the later one.
-- A member has one loan of a board at a time, up to the longest that its steward allows, which is at most 60 working days. A line holds 100 loans.
+- Where two places add the same travel, a new loan takes the later one.
+- A loan may be as long as its board's steward allows, which is at most 60 working days. A line holds 100 loans.
 - A holder is shown the next address two days before the board is due in the mail, or as soon as they say that they're done. Only then can they mark it sent.
 - "Today" for a board goes by the time zone of its holder, or of its recipient. Reports can't be backdated.
 - A parcel that's late is expected today, and a board that's overdue is planned to leave today.

@@ -6,24 +6,39 @@ A lending planner for scarce prototype boards, which volunteers mail straight to
 
 Open http://127.0.0.1:8081 and sign in. Add regions under Shipping, save your address, and list a board. Anyone can then join, with a code that's mailed to them, which `stet run` prints. Under People, admins appoint stewards, and can demote or disable each other. `stet test` runs the tests. Both commands need Node 22.15 or later.
 
-Start reading at src/board.stet, then src/journey.stet and src/planner.stet. src/state.stet and src/board_rules.stet have the rules for every change, and src/access.stet says who may see and do what. The page is in site/.
+Start reading at src/board.stet, then src/journey.stet and src/planner.stet. src/state.stet, src/board_rules.stet and src/delay_rules.stet have the rules for every change, and src/access.stet says who may see and do what. The page is in site/.
 
 ## What's proved
-For every mutation:
-- A board is with one holder or in one shipment. Only its holder can send it, and only to whoever is next. Only the recipient can receive it.
-- On the day that a board is reported received, all of the loan's working days are still to come.
-- Nobody but its holder can shorten a loan that's running. A waiting loan keeps its days, and only its borrower or a steward can cancel it.
-- Only stewards list, edit or retire boards, or change shipping days. No line of a logbook is changed or removed.
+For every mutation and job, including any that's added later (src/state.stet):
+- A board is with one holder or in one shipment. Only its holder can send it, only to whoever is next, and only once it's time to pack. Only the recipient can receive it. Only the sender can edit a shipment, and only its tracking number.
+- On the day that a board is reported received, exactly the loan's working days are still to come.
+- Nobody but its holder can shorten a loan that's running. A waiting loan keeps its days and its other terms, and only its borrower or a steward can cancel it. A change that cancels a loan can't add or alter another.
+- Loans in line keep their order, and no new one passes a parcel that's being packed.
+- A member can only put themselves in line. Nobody is in line twice, or for a board that's with them or in the mail to them. A new board has a holder and an empty line.
+- A new loan is saved at the place with the fewest shipping days in all, among those where it fits, and a tie goes to the later place. It fits where it keeps its own date, pushes nobody past their date or their 30 days, and passes no parcel that's being packed.
+- When a new loan or a holder's extra days delay a waiting loan, just that delay is added to its count, the count is at most 30, and the loan still ends by its date. Nothing else changes the count. Late mail, a late holder and a change of route aren't limited.
+- Only stewards list, edit or retire boards, or change shipping days. Only a member sets their own region, time zone and address. No line of a logbook is changed or removed.
 
-For the planner:
+All but the least travel are also checked on every change. Rows that an earlier release saved are checked, at the start, for one loan each and for missing shipping days.
+
+For the planner (src/planner.stet and src/journey.stet):
 - A forecast gives each trip its shipping days, and each loan all of its working days after the board arrives.
-- A place is open exactly when it keeps the asker's date, pushes nobody past their date or their 30 days, and passes no parcel that's being packed. Of the open places, it picks the one with the least added travel.
+- It finds a place whenever one fits, and always for a loan that has no date to finish by.
+
+For addresses (src/privacy.stet):
+- The compiler checks that only four exports can look inside an address: the desk, marking a board sent, and reading and saving one's own details.
+- None of their replies or refusals depends on my address, unless the caller is me, has a board in the mail to me, or holds one that goes to me next and is due in the mail within two days. A retired board shows no address.
+- Neither of the two that write copies an address to another table.
+
+These proofs are about calls that return, so they say nothing of panics or timing. They trust Stet's store and its sign-in.
 
 ## What's only tested
-- What those proofs rest on: which weekdays are working days, which day it is in a time zone, when packing begins, and the sum of a journey's travel. The planner is also compared with a slow model.
-- That booking uses the planner's choice, that extra days keep to the same limits, and that delays are added up toward the 30 days.
-- That an address reaches only the person who is mailing to it. The compiler checks that just two functions can read one.
-- That nobody edits another's details, and that no booking passes a parcel that's being packed. These are also checked on every change.
+- What the proofs rest on: which day it is for a board, and reading the saved regions and a board into a plan (`State.today_for` and `State.plan_for`). The rules and the mutations share those.
+- That a fair request is accepted, and that a holder is shown the right address when it's time. A server that refused them all would keep the rules above.
+- That a quote shows the planner's choice. Booking checks on every call that it gives the offer that the member saw. The planner is also compared with a slow model.
+- A board's longest loan, the limit of 100 in line, and that a retired board has no line.
+- That no email has a postal address in it, and who sees tracking numbers and email addresses.
+- That there are shipping days between any two regions, and that only a steward sets another's name. These are also checked on every change.
 - Email, accounts, and everything on the page.
 
 ## Ready-made parts
