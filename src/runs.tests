@@ -1,0 +1,174 @@
+// Four members and a steward take drawn steps with one board. A small model says which of those
+// have to succeed, since the rules' proofs would also pass a server that refused them all.
+import calls { Edit, Seen }
+import server/scenarios { TestClient, wait }
+import ../share/calendar { Week }
+import ./amendments
+import ./boards
+import ./collective { list_board, member, region_id, set_up }
+import ./handover { Label, holding }
+import ./itinerary { Itinerary }
+import ./loans { Wish }
+import ./main { play }
+import ./profile { Profile }
+
+type Who = Int where 0 <= it <= 3
+type Where = Int where 0 <= it <= 2
+type FewDays = Int where 1 <= it <= 3
+
+type Step =
+  | ask(Who, FewDays, Week)
+  | cancel(Who)
+  | add_days(FewDays)
+  | finish
+  | send
+  | receive
+  | next_day
+  | move(Who, Where)
+  | rename(Who, Who)
+  | retire
+  | restore
+
+const names: List<Text> = ["Ann", "Bo", "Cy", "Di"]
+const region_names: List<Text> = ["Europe", "America", "Asia"]
+
+type Run {
+  steward: TestClient,
+  members: List<TestClient>,
+  board_id: Text,
+  reporter: Who = 0,  // the holder, or the recipient
+  is_in_mail: Bool = false,
+  is_retired: Bool = false,
+  promised: List<Int> = [0, 0, 0, 0],  // the days of each member's loan that hasn't begun
+}
+
+test "any run of steps is accepted just when it's fair, and keeps each promise" (steps: List<Step>)
+    with scenarios {
+  set_time_limit(5m)
+  play(() => {
+    steward = set_up()
+    members = List.filled_by(4, who => member(names[who], region_names[who % 3]))
+    var run = Run { board_id: list_board(steward, "Heron", "Ann"), steward, members }
+
+    // A session lasts 30 days, and a step takes at most one.
+    for step in steps[..min(steps.size, 29)] {
+      run.take_step(step)
+      run.check_journey()
+    }
+  })
+}
+
+fn Run.seen_by(self, who: Who) -> Itinerary { @members[who].send(Server.boards.one(@board_id)) }
+
+fn Run.is_in_line(self, who: Who) -> Bool { who != @reporter and @promised[who] > 0 }
+
+fn Run.take_step(edit self, step: Step) {
+  match step {
+    :ask(who, days, week) => @ask(who, days, week)
+    :cancel(who) => @cancel(who)
+    :add_days(days) => @add_days(days)
+    :finish => @finish()
+    :send => @send()
+    :receive => @receive()
+    :next_day => wait(24h)
+    :move(who, place) => @move(who, region_names[place])
+    :rename(who, namesake) => @edit_profile(who, it => { it.name = names[namesake] })
+    :retire => @retire()
+    :restore => {
+      @steward.send(Server.boards.restore(@board_id))
+      @is_retired = false
+    }
+  }
+}
+
+fn Run.check_journey(self) {
+  for who in 0..4 {
+    shown = @seen_by(who)
+    expect shown.current.is_mine == (who == @reporter)
+    expect (shown.current.mailed_on is not none) == @is_in_mail
+    waiting_days = shown.line.filter(stop => stop.is_mine).map(stop => stop.days)
+    expect waiting_days == [@promised[who]].filter(_ => @is_in_line(who))
+  }
+}
+
+fn Run.ask(edit self, who: Who, days: FewDays, week: Week) {
+  answer = @members[who].send(Server.loans.quote(@board_id, Wish { days, week })).answer
+  expect (answer is :refused(_)) == (@is_retired or who == @reporter or @is_in_line(who))
+  :offered(offer) = answer else return
+  @members[who].send(Server.loans.book(@board_id, Seen.of(offer), ""))
+  expect @seen_by(who).line.any(stop => stop.is_mine and stop.last_day == offer.visit.last_day)
+  @promised[who] = days
+}
+
+fn Run.cancel(edit self, who: Who) {
+  stop = @seen_by(who).line.first_where(it => it.is_mine) else return
+  @members[who].send(Server.amendments.cancel(@board_id, stop.id))
+  @promised[who] = 0
+}
+
+// With someone in line this may go past their 30 days, which amendments.tests covers.
+fn Run.add_days(self, days: FewDays) {
+  if @is_in_mail or @is_retired { return }
+  holder = @members[@reporter]
+  was = holding(holder, @board_id)
+  reply = holder.post_call(Server.amendments.extend(@board_id, Seen.of(was.last_day), days))
+  if reply.contains("pushed back by over 30 days") and was.next is not none { return }
+  expect (reply.status() == 200) == (was.days_left + days <= 15)
+  expect holding(holder, @board_id).days_left
+    == was.days_left + if reply.status() == 200 { Int(days) } else { 0 }
+}
+
+fn Run.finish(self) {
+  shown = @seen_by(@reporter)
+  if @is_in_mail or shown.current.last_day < shown.today { return }
+  @members[@reporter].send(Server.handover.finish(@board_id, Seen.of(shown.current.last_day)))
+  expect holding(@members[@reporter], @board_id).days_left == 0
+}
+
+fn Run.send(edit self) {
+  if @is_in_mail { return }
+  shown = @seen_by(@reporter)
+  label = holding(@members[@reporter], @board_id).label
+  expect (label is not none)
+    == (not shown.line.is_empty() and shown.current.last_day - shown.today <= 1)
+
+  shown_label = label else return
+  next = names.find_where(name => shown_label.address == "1 {name} Street") else never
+  expect @seen_by(next).line[0].is_mine
+  @members[@reporter].send(Server.handover.mark_sent(@board_id, Seen.of(shown_label), ""))
+  (@reporter, @is_in_mail) = (next, true)
+}
+
+fn Run.receive(edit self) {
+  if not @is_in_mail { return }
+  @members[@reporter].send(Server.handover.mark_received(@board_id, ""))
+  expect holding(@members[@reporter], @board_id).days_left == @promised[@reporter]
+  (@is_in_mail, @promised[@reporter]) = (false, 0)
+}
+
+fn Run.move(self, who: Who, region: Str) {
+  id = region_id(@steward, region)
+  is_moving = @members[who].send(Server.profile.mine())?.region_id != id
+  if is_moving and @promised[who] > 0 and not @is_retired {
+    expect @edit_profile(who, it => { it.region_id = id }) fails e and e.kind is :invalid
+  } else {
+    @edit_profile(who, it => { it.region_id = id })
+  }
+}
+
+fn Run.edit_profile(self, who: Who, make_edit: fn(edit Profile)) {
+  saved = @members[who].send(Server.profile.mine())
+  var edited = copy saved else never
+  make_edit(edit edited)
+  _ = @members[who].send(Server.profile.save(Edit.of(saved, some(edited))))
+}
+
+fn Run.retire(edit self) {
+  loan_ids = @seen_by(0).line.map(stop => stop.id)
+  @steward.send(Server.boards.retire(@board_id, Seen.of(loan_ids)))
+  for who in 0..4 {
+    if @is_in_line(who) { @promised[who] = 0 }
+  }
+
+  @is_retired = true
+}
