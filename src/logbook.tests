@@ -1,9 +1,11 @@
+import calls { Edit }
 import test_tabs { css }
 import server/scenarios
 import ./amendments
 import ./collective { borrow, heron_with_ann, member }
-import ./handover { label_seen_by }
+import ./handover { heron_with_bo, label_seen_by }
 import ./main { play }
+import ./profile { Profile }
 
 test "older entries go on from where the newest ones end" with scenarios, test_tabs {
   play(() => {
@@ -18,5 +20,19 @@ test "older entries go on from where the newest ones end" with scenarios, test_t
     tab.click("Older entries")
     expect tab.texts(css(".deed"))
       == ["Bo canceled their loan", "Bo asked for 1 working day", "Admin listed it as held by Ann"]
+  })
+}
+
+test "a member who takes another name doesn't change what the logbook says of them" with scenarios {
+  play(() => {
+    (heron, bo) = heron_with_bo()
+    saved = bo.send(Server.profile.mine())
+    _ = bo.send(Server.profile.save(Edit.of(saved, saved.map(it => Profile { ..it, name: "Cy" }))))
+    expect bo.send(Server.logbook.newest(heron, none)).lines.map(line => line.text) == [
+      "Bo received it",
+      "Ann mailed it to Bo",
+      "Bo asked for 5 working days",
+      "Admin listed it as held by Ann",
+    ]
   })
 }
