@@ -9,6 +9,7 @@ import ./collective { list_board, member, region_id, set_up }
 import ./handover { Label, holding }
 import ./itinerary { Itinerary }
 import ./loans { Wish }
+import ./logbook { Line }
 import ./main { play }
 import ./profile { Profile }
 
@@ -52,13 +53,22 @@ test "any run of steps is accepted just when it's fair, and keeps each promise" 
 
     // A session lasts 30 days, and a step takes at most one.
     for step in steps[..min(steps.size, 29)] {
+      written = run.logbook()
       run.take_step(step)
       run.check_journey()
+
+      // Whatever a member has once read in the logbook stays there, word for word.
+      expect run.logbook().reversed()[..written.size] == written.reversed()
     }
   })
 }
 
 fn Run.seen_by(self, who: Who) -> Itinerary { @members[who].send(Server.boards.one(@board_id)) }
+
+fn Run.logbook(self, before: Text? = none) -> List<Line> {
+  page = @members[0].send(Server.logbook.newest(@board_id, before))
+  if page.next is none { page.lines } else { page.lines + @logbook(before: page.next) }
+}
 
 fn Run.is_in_line(self, who: Who) -> Bool { who != @reporter and @promised[who] > 0 }
 
