@@ -19,7 +19,7 @@
 7. While a holder is shown the address to mail a board to, no new loan goes ahead of that person.
 8. My postal address is shown only to me, and to someone who is about to mail me a board or has one on its way to me. Being a steward doesn't show it.
 9. Only stewards list boards and regions, and set shipping days.
-10. Nothing in a board's logbook is ever changed or removed.
+10. Nothing in a board's logbook is ever changed or removed. A line keeps the name that its author had then, unless the first release wrote it, which saved no name.
 11. Loans in line keep their order.
 12. Only I can put myself in line, and I have one loan of a board at a time.
 

@@ -17,7 +17,7 @@ For every mutation and job, including any that's added later (src/state.stet):
 - A member can only put themselves in line. Nobody is in line twice, or for a board that's with them or in the mail to them. A new board has a holder and an empty line.
 - A new loan is saved at the place with the fewest shipping days in all, among those where it fits, and a tie goes to the later place. It fits where it keeps its own date, pushes nobody past their date or their 30 days, and passes no parcel that's being packed.
 - When a new loan or a holder's extra days delay a waiting loan, just that delay is added to its count, the count is at most 30, and the loan still ends by its date. Nothing else changes the count. Late mail, a late holder and a change of route aren't limited.
-- Only stewards list, edit or retire boards, or change shipping days. Only a member sets their own region, time zone and address. No line of a logbook is changed or removed.
+- Only stewards list, edit or retire boards, or change shipping days. Only a member sets their own region, time zone and address. No saved line of a logbook is changed or removed, and each new one has its author's name and the time.
 
 All but the least travel are also checked on every change. Rows that an earlier release saved are checked, at the start, for one loan each and for missing shipping days.
 
@@ -36,6 +36,7 @@ These proofs are about calls that return, so they say nothing of panics or timin
 - What the proofs rest on: which day it is for a board, and reading the saved regions and a board into a plan (`State.today_for` and `State.plan_for`). The rules and the mutations share those.
 - That a fair request is accepted, and that a holder is shown the right address when it's time. A server that refused them all would keep the rules above.
 - That a quote shows the planner's choice. Booking checks on every call that it gives the offer that the member saw. The planner is also compared with a slow model.
+- That the logbook shows each line as it was saved.
 - A board's longest loan, the limit of 100 in line, and that a retired board has no line.
 - That no email has a postal address in it, and who sees tracking numbers and email addresses.
 - That there are shipping days between any two regions, and that only a steward sets another's name. These are also checked on every change.

@@ -4,7 +4,8 @@ import ./account { name_of }
 import ./state { Entry, State }
 
 pub fn record(edit db: State, edit tx: Tx, board_id: Str, deed: Str, remark: Str = "") {
-  entry = Entry { at: tx.now, author_id: tx.user_id, deed, remark }
+  author_name = db.names.get(tx.user_id)
+  entry = Entry { at: tx.now, author_id: tx.user_id, author_name, deed, remark }
   db.logbook.insert((board_id, tx.new_id()), entry)
 }
 
@@ -20,7 +21,7 @@ export query newest(_user: User, db: State, board_id: Text, before: Text?) -> Lo
   page = newest_first.page(before else "", page_size, (key, entry) => Line {
     id: key.1,
     at: entry.at,
-    text: "{name_of(db, entry.author_id)} {entry.deed}",
+    text: "{entry.author_name else name_of(db, entry.author_id)} {entry.deed}",
     remark: entry.remark,
   })
 

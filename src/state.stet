@@ -25,8 +25,15 @@ pub type AddressLines = Text
 
 pub data Address { lines: AddressLines }
 
-// A line of a board's logbook. `deed` follows its author's name, as in "received it".
-pub data Entry { at: Moment, author_id: Text, deed: Text, remark: Text = "" }
+// A line of a board's logbook. `deed` follows its author's name, as in "received it". That's the
+// name that they had then, since they can change it. The first release didn't save it.
+pub data Entry {
+  at: Moment,
+  author_id: Text,
+  deed: Text,
+  remark: Text = "",
+  author_name: UserName? = none,
+}
 
 // What a holder was last reminded of, so that they aren't told the same thing twice.
 pub data Reminder { loan_id: Text, mail_on: Day }
@@ -167,6 +174,16 @@ pub State is saved_state.Stored {
     logbook_is_fixed = logbook.all_old_rows(before.logbook, _ => false)
     kept_logbook_is_fixed = tx.keeps_rule("the logbook is never changed", logbook_is_fixed)
     proved require kept_logbook_is_fixed
+
+    is_signed = logbook.all_changes(before.logbook, (_, _, line) => {
+      line is some(entry)
+        and entry.at == tx.now
+        and entry.author_id == tx.user_id
+        and entry.author_name == before.names.get(tx.user_id)
+    })
+
+    kept_signed = tx.keeps_rule("a line of the logbook says who wrote it, and when", is_signed)
+    proved require kept_signed
 
     if not tx.skips_proof {
       proved require if before.is_valid() { after.is_valid() }

@@ -267,3 +267,19 @@ test "no new loan goes ahead of a parcel that's being addressed" {
 test "the logbook is never changed" {
   expect not is_allowed("sam", db => db.logbook.remove(("held", "1")))
 }
+
+test "a line of the logbook says who wrote it, and when" {
+  var before = sample_state()
+  before.names.put("bo", "Bo")
+  signed = Entry { at: Moment.epoch(), author_id: "bo", author_name: "Bo", deed: "received it" }
+  entry = each(
+    signed,
+    Entry { ..signed, at: Moment.epoch() - 24h },
+    Entry { ..signed, author_id: "cy" },
+    Entry { ..signed, author_name: "Cy" },
+    Entry { ..signed, author_name: none },
+  )
+
+  writing = broken_rule(before, "bo", db => db.logbook.insert(("held", "2"), entry))
+  expect (writing is none) == (entry == signed)
+}
