@@ -1,7 +1,9 @@
 import test_tabs { css }
 import server/scenarios { anonymous }
 import ./account { signed_in }
-import ./collective { borrow, heron_with_ann, line_of, list_board, member, set_up }
+import ./collective {
+  borrow, heron_with_ann, line_of, list_board, member, offer_for, set_up, settle,
+}
 import ./handover { holding, mail, receive }
 import ./main { play }
 
@@ -71,5 +73,18 @@ test "a board that's lost in the mail is retired, and brought back when it turns
     office.click("Bring it back")
     borrow(cy, heron, 5)
     expect holding(bo, heron).days_left == 5 and line_of(heron) == ["Cy"]
+  })
+}
+
+test "a board that's brought back is planned from where its recipient now lives" with scenarios {
+  play(() => {
+    (heron, ann) = heron_with_ann()
+    (bo, cy, steward) = (member("Bo", "Europe"), member("Cy", "Europe"), signed_in("admin"))
+    borrow(bo, heron, 5)
+    mail(ann, heron)
+    steward.send(Server.boards.retire(heron, Seen.of(List<Text>())))
+    settle(bo, "Asia")
+    steward.send(Server.boards.restore(heron))
+    expect offer_for(cy, heron, 5).added_travel == 10
   })
 }
