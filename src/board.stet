@@ -57,7 +57,7 @@ pub fn Board.reporter_id(self) -> Text {
 
 pub fn Board.is_coming_to(self, user_id: Str) -> Bool {
   is_in_mail = @custody is :shipped(shipment) and shipment.loan.borrower_id == user_id
-  not @is_retired and (is_in_mail or @line.any(loan => loan.borrower_id == user_id))
+  (is_in_mail and not @is_retired) or @line.any(loan => loan.borrower_id == user_id)
 }
 
 // Whether the holder should be getting the board ready for the first person in line.

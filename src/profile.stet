@@ -39,6 +39,12 @@ export mutation save(user: User, edit db: State, change: Edit<Profile?>) -> Prof
 // The boards that a member holds move with them. A loan that's still to come was placed for their
 // old region, so it stops the move.
 fn move_boards(edit boards: store.Table<Text, Board>, user: User, region_id: Str) {
+  claim if succeeds {
+    every id: Text {
+      has_moved((old boards).row(id), boards.row(id), user.id, region_id)
+    }
+  }
+
   for id in boards.all().keys() {
     board = boards.get(id) else never
     if board.is_coming_to(user.id) {
@@ -50,5 +56,16 @@ fn move_boards(edit boards: store.Table<Text, Board>, user: User, region_id: Str
     if board.custody is :held(stay) and stay.holder_id == user.id {
       boards.put(id, Board { ..board, custody: :held(Stay { ..stay, region_id }) })
     }
+  }
+}
+
+// What a move does to one board.
+spec fn has_moved(old_board: Board?, new_board: Board?, user_id: Str, region_id: Str) -> Bool {
+  was = old_board else return new_board is none
+  now = new_board else return false
+  not was.is_coming_to(user_id) and match was.custody {
+    :held(stay) if stay.holder_id == user_id =>
+      identical(now, Board { ..was, custody: :held(Stay { ..stay, region_id }) })
+    else => identical(now, was)
   }
 }

@@ -171,6 +171,13 @@ pub State is saved_state.Stored {
       tx.keeps_rule("no new loan goes ahead of a parcel that's being addressed", addressees)
     proved require kept_addressees
 
+    // Editing a board could break this, and so could a member's move.
+    at_home = boards.all_changes(before.boards, (id, _, _) => keeps_to_homes(before, after, id))
+      and (homes.all_changes(before.homes, (_, _, _) => false)
+        or boards.all().keys().all(id => keeps_to_homes(before, after, id)))
+    kept_at_home = tx.keeps_rule("a journey is planned from where its people live", at_home)
+    proved require kept_at_home
+
     logbook_is_fixed = logbook.all_old_rows(before.logbook, _ => false)
     kept_logbook_is_fixed = tx.keeps_rule("the logbook is never changed", logbook_is_fixed)
     proved require kept_logbook_is_fixed
@@ -232,6 +239,27 @@ fn each_board_edit(before: State, after: State, is_proper: fn(Board, Board) -> B
     was = old_board else return true
     new_board is some(now) and is_proper(was, now)
   })
+}
+
+// The first release could save a board with a wrong region, and that mustn't block its reports.
+fn keeps_to_homes(before: State, after: State, board_id: Str) -> Bool {
+  now = after.boards.get(board_id) else return true
+  was_wrong = before.boards.get(board_id) is some(was) and not before.is_planned_from_homes(was)
+  was_wrong or after.is_planned_from_homes(now)
+}
+
+// Someone whose parcel is lost and retired may move, so that one stop isn't held to this.
+fn State.is_planned_from_homes(self, board: Board) -> Bool {
+  is_current_right = match board.custody {
+    :held(stay) => @lives_in(stay.holder_id, stay.region_id)
+    :shipped(sent) => board.is_retired or @lives_in(sent.loan.borrower_id, sent.loan.region_id)
+  }
+
+  is_current_right and board.line.all(loan => @lives_in(loan.borrower_id, loan.region_id))
+}
+
+fn State.lives_in(self, user_id: Str, region_id: Str) -> Bool {
+  @homes.get(user_id)?.region_id == region_id
 }
 
 fn State.has_all_shipping_days(self) -> Bool {

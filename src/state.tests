@@ -8,6 +8,7 @@ import ./loan { Loan, LoanDays }
 fn sample_state() -> State {
   var sample = State {}
   sample.regions.insert("eu", europe(2))
+  for id in ["ann", "bo", "cy", "di", "ed", "sam"] { sample.homes.put(id, home_in("eu")) }
   listing = Listing { name: "Radio", description: "" }
   sample.boards.insert("held", Board {
     listing,
@@ -24,6 +25,8 @@ fn sample_state() -> State {
 
   sample
 }
+
+fn home_in(region_id: Str) -> Home { Home { region_id, time_zone: "UTC" } }
 
 fn loan_for(name: Str) -> Loan {
   Loan { id: name, borrower_id: name, region_id: "eu", days: 5, week: :every_day, asked_on: -9 }
@@ -104,7 +107,7 @@ test "there are shipping days between any two regions" {
 }
 
 test "only a member says where they live" {
-  (home, address) = (Home { region_id: "eu", time_zone: "UTC" }, Address { lines: "Here" })
+  (home, address) = (home_in("asia"), Address { lines: "Here" })
   user_id = each("di", "bo", "sam")
   expect is_allowed(user_id, db => db.homes.put("di", home)) == (user_id == "di")
   expect is_allowed(user_id, db => db.addresses.put("di", Private("di", address)))
@@ -262,6 +265,24 @@ test "no new loan goes ahead of a parcel that's being addressed" {
     it.push_back([8, 8])
     it.line.insert(0, loan_for("di"))
   })
+}
+
+test "a journey is planned from where its people live" {
+  rule = "a journey is planned from where its people live"
+  abroad = Stay { holder_id: "ann", region_id: "asia", since: -3, last_day: 1, week: :every_day }
+  expect breaks(rule, "ann", it => { it.custody = :held(abroad) })
+
+  user_id = each("ann", "bo", "cy")
+  moving = broken_rule(sample_state(), user_id, db => db.homes.put(user_id, home_in("asia")))
+  expect moving == rule
+
+  var before = sample_state()
+  before.homes.put("di", home_in("asia"))
+  asking = broken_rule(before, "di", db => {
+    _ = db.boards.update("held", it => it.line.push(loan_for("di")))
+  })
+
+  expect asking == rule
 }
 
 test "the logbook is never changed" {
