@@ -42,6 +42,6 @@
 - A holder can add days, while they have no more than the board's longest loan ahead of them. That counts as a request under rule 4.
 - A delay still counts toward the 30 days if the loan that caused it is canceled. A loan can't be canceled once the board is mailed.
 - Retiring a board cancels its line, and takes it off people's desks. Disabling a member cancels their waiting loans.
-- A member can't change region while a board is coming to them. The boards that they hold move with them.
+- A member can't change region while a board is coming to them. The boards that they hold move with them. A retired board in the mail doesn't stop a move, and if it's brought back, its journey goes on from their new region.
 - No two boards or regions have the same name, and neither is ever deleted.
 - Members are emailed when it's time to pack, when a board is mailed to them or arrives from them, when a request pushes them back, and when a steward cancels their loan or the loan that they're packing for is canceled.

@@ -10,11 +10,12 @@ Start reading at src/board.stet, then src/journey.stet and src/planner.stet. src
 
 ## What's proved
 For every mutation and job, including any that's added later (src/state.stet):
-- A board is with one holder or in one shipment. Only its holder can send it, only to whoever is next, and only once it's time to pack. Only the recipient can receive it. Only the sender can edit a shipment, and only its tracking number.
+- A board is with one holder or in one shipment. Only its holder can send it, only to whoever is next, and only once it's time to pack. Only the recipient can receive it. Only the sender can edit a shipment, and only its tracking number, except that one that's brought back from retirement follows its recipient's region.
 - On the day that a board is reported received, exactly the loan's working days are still to come.
 - Nobody but its holder can shorten a loan that's running. A waiting loan keeps its days and its other terms, and only its borrower or a steward can cancel it. A change that cancels a loan can't add or alter another.
 - Loans in line keep their order, and no new one passes a parcel that's being packed.
 - A member can only put themselves in line. Nobody is in line twice, or for a board that's with them or in the mail to them. A new board has a holder and an empty line.
+- A journey is planned from the regions where its holder or recipient and its borrowers live. A board that the first release left with a wrong region isn't held to that until it's right again.
 - A new loan is saved at the place with the fewest shipping days in all, among those where it fits, and a tie goes to the later place. It fits where it keeps its own date, pushes nobody past their date or their 30 days, and passes no parcel that's being packed.
 - When a new loan or a holder's extra days delay a waiting loan, just that delay is added to its count, the count is at most 30, and the loan still ends by its date. Nothing else changes the count. Late mail, a late holder and a change of route aren't limited.
 - Only stewards list, edit or retire boards, or change shipping days. Only a member sets their own region, time zone and address. No saved line of a logbook is changed or removed, and each new one has its author's name and the time.

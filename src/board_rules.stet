@@ -18,7 +18,8 @@ pub fn has_no_repeats(line: [Loan]) -> Bool {
 }
 
 // Only the holder sends a board, and only to whoever is next. Only the recipient receives it. It
-// changes hands in no other way. On the way, its sender may only set the tracking number.
+// changes hands in no other way. On the way, its sender may only set the tracking number, and the
+// loan's region only changes as a retired board is brought back.
 pub fn is_proper_handover(was: Board, now: Board, user_id: Str) -> Bool {
   match (was.custody, now.custody) {
     (:held(earlier), :held(later)) => later.holder_id == earlier.holder_id
@@ -27,9 +28,12 @@ pub fn is_proper_handover(was: Board, now: Board, user_id: Str) -> Bool {
         and shipment.sender_id == user_id
         and was.line.first() == shipment.loan
     }
-    (:shipped(earlier), :shipped(later)) => later
-        == Shipment { ..earlier, tracking: later.tracking }
-      and (user_id == earlier.sender_id or later.tracking == earlier.tracking)
+    (:shipped(earlier), :shipped(later)) => {
+      loan = Loan { ..earlier.loan, region_id: later.loan.region_id }
+      later == Shipment { ..earlier, loan, tracking: later.tracking }
+        and (later.tracking == earlier.tracking or user_id == earlier.sender_id)
+        and (loan == earlier.loan or (was.is_retired and not now.is_retired))
+    }
     (:shipped(shipment), :held(stay)) =>
       user_id == shipment.loan.borrower_id and stay.holder_id == user_id
   }

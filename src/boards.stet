@@ -93,9 +93,15 @@ export mutation retire(
 }
 
 export mutation restore(_: Staff, edit db: State, edit tx: Tx, id: Text) {
-  saved = access.any_board(db, id)
-  if not saved.is_retired { return }
-  db.boards.put(id, Board { ..saved, is_retired: false })
+  var board = access.any_board(db, id)
+  if not board.is_retired { return }
+
+  // Its recipient may have moved while it was lost.
+  if edit board.custody is :shipped(shipment) {
+    shipment.loan.region_id = db.region_of(shipment.loan.borrower_id)
+  }
+
+  db.boards.put(id, Board { ..board, is_retired: false })
   logbook.record(edit db, edit tx, id, "brought it back")
 }
 

@@ -285,6 +285,21 @@ test "a journey is planned from where its people live" {
   expect asking == rule
 }
 
+test "a parcel's region only changes as it's brought back, and only to its recipient's" {
+  var before = sample_state()
+  before.homes.put("bo", home_in("asia"))
+  _ = before.boards.update("mailed", it => { it.is_retired = true })
+  (region_id, is_retired) = (each("eu", "asia", "us"), each(false, true))
+  editing = broken_rule(before, "sam", db => {
+    _ = db.boards.update("mailed", it => {
+      if edit it.custody is :shipped(sent) { sent.loan.region_id = region_id }
+      it.is_retired = is_retired
+    })
+  })
+
+  expect (editing is none) == (region_id == if is_retired { "eu" } else { "asia" })
+}
+
 test "the logbook is never changed" {
   expect not is_allowed("sam", db => db.logbook.remove(("held", "1")))
 }
