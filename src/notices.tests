@@ -79,3 +79,16 @@ test "a shipment's mail goes only to its recipient, and has no postal address" w
     expect sent.size == 1 and not last_as_reply(sent).contains("Street")
   })
 }
+
+test "a member who keeps asking and canceling can't flood the holder with mail" with scenarios {
+  play(() => {
+    ((heron, ann), bo) = (heron_with_ann(), member("Bo", "Europe"))
+    since = checkpoint()
+    for _ in 0..50 {
+      borrow(bo, heron, 5) catch _ { break }
+      bo.send(Server.amendments.cancel(heron, label_seen_by(ann, heron).value.loan_id))
+    }
+
+    expect inbox("Ann", since).size == 20
+  })
+}
