@@ -1,0 +1,60 @@
+import calls { Seen }
+import server/scenarios { TestClient, checkpoint, wait }
+import ./amendments
+import ./boards
+import ./collective { heron_with_ann, member }
+import ./handover { holding }
+import ./loans { Wish }
+import ./logbook
+import ./main { play }
+
+// All that a member can do to a board and that leaves a trace.
+type Deed = ask | cancel | add_days | finish | send | receive
+
+fn attempt(client: TestClient, board_id: Str, deed: Deed) {
+  shown = client.send(Server.boards.one(board_id))
+  last_day = Seen.of(shown.current.last_day)
+  reply = match deed {
+    :ask => {
+      quote = client.send(Server.loans.quote(board_id, Wish { days: 1, week: :every_day }))
+      :offered(offer) = quote.answer else return
+      client.post_call(Server.loans.book(board_id, Seen.of(offer), ""))
+    }
+    :cancel => {
+      stop = shown.line.first_where(it => it.is_mine) else return
+      client.post_call(Server.amendments.cancel(board_id, stop.id))
+    }
+    :add_days => client.post_call(Server.amendments.extend(board_id, last_day, 1))
+    :finish => client.post_call(Server.handover.finish(board_id, last_day))
+    :send => {
+      if not shown.current.is_mine or shown.current.mailed_on is not none { return }
+      label = holding(client, board_id).label else return
+      client.post_call(Server.handover.mark_sent(board_id, Seen.of(label), ""))
+    }
+    :receive => client.post_call(Server.handover.mark_received(board_id, ""))
+  }
+
+  expect reply.status() < 500
+}
+
+test "however two members repeat themselves in a day, the logbook and the mail soon stop" (
+  round: List<Deed>,
+) with scenarios {
+  set_time_limit(5m)
+  play(() => {
+    ((heron, ann), bo) = (heron_with_ann(), member("Bo", "Europe"))
+    for _ in 0..50 {
+      (written, since) = (ann.send(Server.logbook.newest(heron, none)), checkpoint())
+      for deed in round[..min(round.size, 4)] {
+        for client in [ann, bo] { attempt(client, heron, deed) }
+      }
+
+      wait(10s)
+      is_quiet =
+        ["Ann", "Bo"].all(name => since.outgoing_calls("MAIL {name}@example.com").is_empty())
+      if is_quiet and ann.send(Server.logbook.newest(heron, none)) == written { return }
+    }
+
+    panic("they could go on forever")
+  })
+}
