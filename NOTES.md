@@ -35,6 +35,7 @@
 - A board is due in the mail on the day after its holder's last working day, even if that's a weekend.
 - Where two places add the same travel, a new loan takes the later one.
 - A loan may be as long as its board's steward allows, which is at most 60 working days. A line holds 100 loans.
+- A member may make 20 requests for one board, for loans or for more days, in the 24 hours from the first. Canceling and reporting are never limited.
 - A holder is shown the next address two days before the board is due in the mail, or as soon as they say that they're done. Only then can they mark it sent.
 - "Today" for a board goes by the time zone of its holder, or of its recipient. Reports can't be backdated.
 - A parcel that's late is expected today, and a board that's overdue is planned to leave today.

@@ -40,7 +40,7 @@ These proofs are about calls that return, so they say nothing of panics or timin
 - That the logbook shows each line as it was saved.
 - A board's longest loan, the limit of 100 in line, and that a retired board has no line.
 - That no email has a postal address in it, and who sees tracking numbers and email addresses.
-- That there are shipping days between any two regions, and that only a steward sets another's name. These are also checked on every change.
+- That there are shipping days between any two regions, that only a steward sets another's name, and the limit of 20 requests in a day. These are also checked on every change.
 - Email, accounts, and everything on the page.
 
 ## Ready-made parts

@@ -1,9 +1,11 @@
 import calls { Seen }
+import test_tabs
 import server/scenarios { TestClient, checkpoint, wait }
+import ./account { signed_in }
 import ./amendments
 import ./boards
-import ./collective { heron_with_ann, member }
-import ./handover { holding }
+import ./collective { borrow, heron_with_ann, line_of, list_board, member }
+import ./handover { holding, mail, receive }
 import ./loans { Wish }
 import ./logbook
 import ./main { play }
@@ -56,5 +58,49 @@ test "however two members repeat themselves in a day, the logbook and the mail s
     }
 
     panic("they could go on forever")
+  })
+}
+
+test "the limit is one member's for one board, and ends after a day" with scenarios, test_tabs {
+  play(() => {
+    (heron, _) = heron_with_ann()
+    (bo, wren) = (member("Bo", "Europe"), list_board(signed_in("admin"), "Wren", "Ann"))
+    for _ in 0..20 {
+      for deed in [Deed.ask, :cancel] { attempt(bo, heron, deed) }
+    }
+
+    wait(23h)
+    tab = bo.open_tab("/boards/{heron}")
+    tab.click("Book this loan")
+    expect tab.is_visible(
+      "That's too many requests for this board in one day. Please try again tomorrow."
+    )
+
+    tab.close()
+    borrow(bo, wren, 5)
+    borrow(member("Cy", "Europe"), heron, 5)
+    wait(1h)
+    borrow(bo, heron, 5)
+    expect line_of(heron) == ["Cy", "Bo"]
+  })
+}
+
+test "a member who has reached the limit can still report on the board" with scenarios {
+  play(() => {
+    ((heron, ann), bo) = (heron_with_ann(), member("Bo", "Europe"))
+    for _ in 0..19 {
+      for deed in [Deed.ask, :cancel] { attempt(bo, heron, deed) }
+    }
+
+    borrow(bo, heron, 5)
+    mail(ann, heron)
+    receive(bo, heron)
+    last_day = Seen.of(holding(bo, heron).last_day)
+    expect bo.send(Server.amendments.extend(heron, last_day, 1)) fails e
+      and e.message.contains("too many requests")
+
+    borrow(ann, heron, 5)
+    bo.send(Server.handover.finish(heron, last_day))
+    mail(bo, heron)
   })
 }

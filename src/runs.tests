@@ -41,6 +41,7 @@ type Run {
   is_in_mail: Bool = false,
   is_retired: Bool = false,
   promised: List<Int> = [0, 0, 0, 0],  // the days of each member's loan that hasn't begun
+  requests_today: List<Int> = [0, 0, 0, 0],
 }
 
 test "any run of steps is accepted just when it's fair, and keeps each promise" (steps: List<Step>)
@@ -80,7 +81,10 @@ fn Run.take_step(edit self, step: Step) {
     :finish => @finish()
     :send => @send()
     :receive => @receive()
-    :next_day => wait(24h)
+    :next_day => {
+      wait(24h)
+      @requests_today.fill(0)
+    }
     :move(who, place) => @move(who, region_names[place])
     :rename(who, namesake) => @edit_profile(who, it => { it.name = names[namesake] })
     :retire => @retire()
@@ -105,7 +109,10 @@ fn Run.ask(edit self, who: Who, days: FewDays, week: Week) {
   answer = @members[who].send(Server.loans.quote(@board_id, Wish { days, week })).answer
   expect (answer is :refused(_)) == (@is_retired or who == @reporter or @is_in_line(who))
   :offered(offer) = answer else return
-  @members[who].send(Server.loans.book(@board_id, Seen.of(offer), ""))
+  reply = @members[who].post_call(Server.loans.book(@board_id, Seen.of(offer), ""))
+  expect (reply.status() == 200) == (@requests_today[who] < 20)
+  if reply.status() != 200 { return }
+  @requests_today[who] += 1
   expect @seen_by(who).line.any(stop => stop.is_mine and stop.last_day == offer.visit.last_day)
   @promised[who] = days
 }
@@ -117,13 +124,14 @@ fn Run.cancel(edit self, who: Who) {
 }
 
 // With someone in line this may go past their 30 days, which amendments.tests covers.
-fn Run.add_days(self, days: FewDays) {
+fn Run.add_days(edit self, days: FewDays) {
   if @is_in_mail or @is_retired { return }
   holder = @members[@reporter]
   was = holding(holder, @board_id)
   reply = holder.post_call(Server.amendments.extend(@board_id, Seen.of(was.last_day), days))
   if reply.contains("pushed back by over 30 days") and was.next is not none { return }
-  expect (reply.status() == 200) == (was.days_left + days <= 15)
+  expect (reply.status() == 200) == (was.days_left + days <= 15 and @requests_today[@reporter] < 20)
+  if reply.status() == 200 { @requests_today[@reporter] += 1 }
   expect holding(holder, @board_id).days_left
     == was.days_left + if reply.status() == 200 { Int(days) } else { 0 }
 }

@@ -10,6 +10,7 @@ import ./board { Board }
 import ./board_rules
 import ./delay_rules
 import ./planner { Plan }
+import ./requests { Tally }
 import ./roles { Role }
 import ./shipping { Region, Shipping }
 
@@ -47,6 +48,7 @@ pub type State {
   pub boards: store.Table<Text, Board> = store.Table(),  // by id
   pub logbook: store.Table<(Text, Text), Entry> = store.Table(),  // by board, and then in order
   pub reminders: store.Table<Text, Reminder> = store.Table(),  // by board
+  pub tallies: store.Table<(Text, Text), Tally> = store.Table(),  // by board and member
 }
 
 pub State is store.Tables
@@ -69,10 +71,27 @@ pub State is saved_state.Stored {
   keeps_jobs = true
   staff_role = Role.steward.rank()  // The lowest rank for an export that takes `Staff`.
 
+  // Requests are counted here, so that no mutation can forget to.
+  fn add_to_change(before: State, edit after: State, edit tx: saved_state.Tx) {
+    var asked_for = List<Text>()
+    _ = after.boards.all_changes(before.boards, (id, old_board, new_board) => {
+      if old_board is some(was) and new_board is some(now) and delay_rules.is_request(was, now) {
+        asked_for.push(id)
+      }
+
+      true
+    })
+
+    for id in asked_for {
+      key = (id, copy tx.user_id)
+      after.tallies.put(key, requests.with_one_more(after.tallies.get(key), tx.now))
+    }
+  }
+
   // This runs after every change, whichever mutation, job or sign-up made it. If a rule is broken,
   // nothing is saved.
   fn rules(before: State, after: State, edit tx: saved_state.Tx) {
-    State { names, homes, addresses, regions, boards, logbook, reminders: _ } = after
+    State { names, homes, addresses, regions, boards, logbook, reminders: _, tallies } = after
     is_steward = tx.role >= Role.steward.rank()
 
     only_own_name = names.all_changes(before.names, (member_id, _, _) => member_id == tx.user_id)
@@ -191,6 +210,12 @@ pub State is saved_state.Stored {
 
     kept_signed = tx.keeps_rule("a line of the logbook says who wrote it, and when", is_signed)
     proved require kept_signed
+
+    tx.guard_rule(
+      "a member makes only so many requests for a board in a day",
+      tallies.all_new_values(before.tallies, it => it.count, it => it <= requests.max_per_day),
+      message: "That's too many requests for this board in one day. Please try again tomorrow.",
+    )
 
     if not tx.skips_proof {
       proved require if before.is_valid() { after.is_valid() }

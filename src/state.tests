@@ -300,6 +300,17 @@ test "a parcel's region only changes as it's brought back, and only to its recip
   expect (editing is none) == (region_id == if is_retired { "eu" } else { "asia" })
 }
 
+test "a member makes only so many requests for a board in a day" {
+  (count, hours_ago) = (each(19, 20), each(23, 24))
+  var before = sample_state()
+  before.tallies.put(("held", "di"), Tally { since: Moment.epoch() - 1h * hours_ago, count })
+  asking = broken_rule(before, "di", db => {
+    _ = db.boards.update("held", it => it.line.push(loan_for("di")))
+  })
+
+  expect (asking is none) == (count == 19 or hours_ago == 24)
+}
+
 test "the logbook is never changed" {
   expect not is_allowed("sam", db => db.logbook.remove(("held", "1")))
 }
