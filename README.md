@@ -27,7 +27,7 @@ For the planner (src/planner.stet and src/journey.stet):
 - It finds a place whenever one fits, and always for a loan that has no date to finish by.
 
 For addresses (src/privacy.stet):
-- The compiler checks that only four exports can look inside an address: the desk, marking a board sent, and reading and saving one's own details.
+- The compiler checks that only four exports can look inside an address: the desk, marking a board sent, and reading and saving one's own details. It also checks that no export in another file calls them. That none in their own three files does is only known by reading.
 - None of their replies or refusals depends on my address, unless the caller is me, has a board in the mail to me, or holds one that goes to me next and is due in the mail within two days. A retired board shows no address.
 - Neither of the two that write copies an address to another table.
 

@@ -30,6 +30,12 @@ claim never uses access.addressee except [desk.mine, handover.mark_sent]
 claim never uses access.own_address except [profile.mine, profile.save]
 claim never uses private_rows.Private.new except [profile.save]
 
+// Nor can another file call one of those four, and show or save the address that it returns.
+claim never uses desk.mine except [desk.add_routes]
+claim never uses handover.mark_sent except [handover.add_routes]
+claim never uses profile.mine except [profile.add_routes]
+claim never uses profile.save except [profile.add_routes]
+
 fn main() {
   system.private_file_modes()  // so that this machine's other users can't read what it saves
   host = settings.host("HOST") else "127.0.0.1"
