@@ -119,3 +119,14 @@ test "someone who is disabled loses their places in line" with scenarios {
     expect line_of(heron) == ["Cy"]
   })
 }
+
+test "a holder's screen that's out of date neither adds days nor gives them up" with scenarios {
+  play(() => {
+    (heron, bo) = heron_with_bo()
+    extend_by(bo, heron, 1)
+    stale = Seen.of(march(8))
+    expect bo.send(Server.amendments.extend(heron, stale, 1)) fails e
+      and e.code == "changed_elsewhere"
+    expect bo.send(Server.handover.finish(heron, stale)) fails e and e.code == "changed_elsewhere"
+  })
+}

@@ -6,6 +6,7 @@ import ./collective {
 }
 import ./handover { holding, mail, receive }
 import ./main { play }
+import ./people { invited }
 
 test "a steward lists a board and edits it, and members see who has it" with scenarios, test_tabs {
   play(() => {
@@ -86,5 +87,16 @@ test "a board that's brought back is planned from where its recipient now lives"
     settle(bo, "Asia")
     steward.send(Server.boards.restore(heron))
     expect offer_for(cy, heron, 5).added_travel == 10
+  })
+}
+
+test "a board isn't listed as held by someone who has been disabled" with scenarios {
+  play(() => {
+    (steward, (bo, bo_id)) = (set_up(), invited("bo"))
+    settle(bo, "Asia")
+    steward.send(Server.people.set_disabled(bo_id, true))
+    expect steward.send(Server.boards.keepers()).is_empty()
+    expect steward.send(Server.boards.add(Listing { name: "Wren", description: "" }, bo_id)) fails e
+      and e.message == "Their account has been disabled."
   })
 }

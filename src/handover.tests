@@ -133,3 +133,15 @@ test "a board is sent once, even if the server crashes or its disk fails" with s
     expect shown.status is :in_transit and shown.current.person == "Bo" and shown.line.size == 1
   })
 }
+
+test "a parcel is dated by the day that it's sent, and not the day that it was due" with scenarios {
+  play(() => {
+    (heron, bo) = heron_with_bo()
+    borrow(member("Cy", "America"), heron, 5)
+    day = each(7, 12)
+    wait(24h * (day - 1))
+    mail(bo, heron)
+    parcel = bo.send(Server.boards.one(heron)).current
+    expect parcel.mailed_on == march(day) and parcel.arrives_on == march(day + 7)
+  })
+}

@@ -1,9 +1,11 @@
 // Scenes begin on Monday 1 March 2027.
+import calls { Seen }
 import server/scenarios { Checkpoint, checkpoint, kill, last_as_reply, start, wait }
 import ./account { signed_in }
 import ./amendments
+import ./boards
 import ./collective { borrow, heron_with_ann, list_board, member, set_up }
-import ./handover { heron_with_bo, label_seen_by, receive }
+import ./handover { heron_with_bo, holding, label_seen_by, receive }
 import ./main { play }
 
 // Returns the first line of each mail that they've been sent.
@@ -90,5 +92,29 @@ test "a member who keeps asking and canceling can't flood the holder with mail" 
     }
 
     expect inbox("Ann", since).size == 20
+  })
+}
+
+test "those in line are told when a holder adds days" with scenarios {
+  play(() => {
+    (heron, bo) = heron_with_bo()
+    borrow(member("Cy", "Europe"), heron, 5)
+    since = checkpoint()
+    bo.send(Server.amendments.extend(heron, Seen.of(holding(bo, heron).last_day), 5))
+    expect inbox("Cy", since)[0].contains("ends 7 days later")
+  })
+}
+
+test "retiring a board cancels only the loans that the steward saw, and tells their borrowers"
+    with scenarios {
+  play(() => {
+    ((heron, _), steward) = (heron_with_ann(), signed_in("admin"))
+    borrow(member("Bo", "Europe"), heron, 5)
+    expect steward.send(Server.boards.retire(heron, Seen.of(List<Text>()))) fails e
+      and e.code == "changed_elsewhere"
+
+    (line, since) = (steward.send(Server.boards.one(heron)).line, checkpoint())
+    steward.send(Server.boards.retire(heron, Seen.of(line.map(stop => stop.id))))
+    expect inbox("Bo", since) == ["Admin has canceled it."]
   })
 }
