@@ -35,7 +35,8 @@ These proofs are about calls that return, so they say nothing of panics or timin
 
 ## What's only tested
 - What the proofs rest on: which day it is for a board, and reading the saved regions and a board into a plan (`State.today_for` and `State.plan_for`). The rules and the mutations share those.
-- That a fair request is accepted, and that a holder is shown the right address when it's time. A server that refused them all would keep the rules above.
+- That a fair request is accepted, and that a holder is shown the right address when it's time. A server that refused them all would keep the rules above, so src/runs.tests compares drawn runs of calls with a model.
+- A parcel's dates, which `Board.send` is proved to work out from the day that it's given.
 - That a quote shows the planner's choice. Booking checks on every call that it gives the offer that the member saw. The planner is also compared with a slow model.
 - That the logbook shows each line as it was saved.
 - A board's longest loan, the limit of 100 in line, and that a retired board has no line.
