@@ -1,6 +1,7 @@
 // Changing a loan after it's booked.
 import calls { Seen }
 import server/backend { Tx, User }
+import server/store
 import ../share/calendar { Day, working_days_text }
 import ./access
 import ./account { name_of }
@@ -15,21 +16,39 @@ import ./state { State }
 
 export mutation cancel(user: User, edit db: State, edit tx: Tx, board_id: Text, loan_id: Text) {
   board = access.any_board(db, board_id)
-  remove_loan(edit db, edit tx, board_id, board, access.loan_to_cancel(user, board, loan_id))
+  loan = access.loan_to_cancel(user, board, loan_id)
+  db.boards.put(board_id, board.without(loan))
+  announce_canceling(edit db, edit tx, board_id, board, loan)
 }
 
 // Someone who can't sign in could never report a board received.
 pub fn cancel_all_for(edit db: State, edit tx: Tx, borrower_id: Str) {
   for (board_id, board) in db.boards.all().to_list() {
-    if board.line.first_where(it => it.borrower_id == borrower_id) is some(loan) {
-      remove_loan(edit db, edit tx, board_id, board, loan)
+    if board.loan_of(borrower_id) is some(loan) {
+      announce_canceling(edit db, edit tx, board_id, board, loan)
     }
+  }
+
+  remove_loans(edit db.boards, borrower_id)
+}
+
+// The claim spares the proofs of `State.rules` this loop.
+fn remove_loans(edit boards: store.Table<Text, Board>, borrower_id: Str) {
+  claim every id: Text {
+    has_lost_loan((old boards).row(id), boards.row(id), borrower_id)
+  }
+
+  for id in boards.all().keys() {
+    board = boards.get(id) else never
+    if board.loan_of(borrower_id) is some(loan) { boards.put(id, board.without(loan)) }
   }
 }
 
-fn remove_loan(edit db: State, edit tx: Tx, board_id: Str, board: Board, loan: Loan) {
-  db.boards.put(board_id, board.without(loan))
-  announce_canceling(edit db, edit tx, board_id, board, loan)
+spec fn has_lost_loan(old_board: Board?, new_board: Board?, borrower_id: Str) -> Bool {
+  was = old_board else return new_board is none
+  now = new_board else return false
+  loan = was.loan_of(borrower_id) else return identical(now, was)
+  identical(now, was.without(loan))
 }
 
 // `board` is as it was with the loan still in line.

@@ -55,6 +55,10 @@ pub fn Board.reporter_id(self) -> Text {
   }
 }
 
+pub fn Board.loan_of(self, borrower_id: Str) -> Loan? {
+  @line.first_where(loan => loan.borrower_id == borrower_id)
+}
+
 pub fn Board.is_coming_to(self, user_id: Str) -> Bool {
   is_in_mail = @custody is :shipped(shipment) and shipment.loan.borrower_id == user_id
   (is_in_mail and not @is_retired) or @line.any(loan => loan.borrower_id == user_id)
