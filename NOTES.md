@@ -21,7 +21,7 @@
 5. A board is always with exactly one holder or in one shipment.
 6. Only its holder can mark a board sent, and only to whoever is next. Only the recipient can mark it received.
 7. While a holder is shown the address to mail a board to, no new loan goes ahead of that person.
-8. My postal address is shown only to me, and to someone who is about to mail me a board or has one on its way to me. Being a steward doesn't show it by itself.
+8. My postal address is shown only to me, and to someone who is about to mail me a board or has one on its way to me. Being a steward doesn't show it.
 9. Only stewards list boards and regions, and set shipping days.
 10. Nothing in a board's logbook is ever changed or removed. A line keeps the name that its author had then, unless the first release wrote it, which saved no name.
 11. Loans in line keep their order.
