@@ -2,16 +2,8 @@
 
 ## Open questions
 - **Should a canceled request give back the delay that it caused?** It doesn't. Canceling and asking again is the only way to change a waiting loan, so a member who does that once can use up a distant member's 30 days, though nobody's dates have moved. The next neighbor is then sent behind them, with more travel, and told that they "would be pushed back by over 30 days". The other way is to take the days that a loan regains off its count.
-- **May a date to finish by jump the line?** It may, since a loan takes any place that keeps its date, even one with more travel. Nobody checks the date, so a member can name an early one to go ahead of others, within their 30 days. The other way is to refuse the request unless the place with the least travel keeps the date.
-- **May a steward cancel loans of a board that they hold?** They may, and each time they're shown the next borrower's address, so they can read the whole line's. Each cancellation is in the logbook, and is emailed. The other way is to need a second steward.
-- **May two members have the same name?** They may, so one can pass as another in a line or a logbook, and a steward who lists a board may be unable to tell them apart. The other way is to refuse a name that's taken.
-- **What is a working day?** Volunteers' weeks differ, so each request says which days count: Monday to Friday, Sunday to Thursday, weekends, or every day. Holidays aren't known.
-- **May a new loan delay an existing one?** The brief only forbids shortening. Least travel alone could keep a distant member waiting forever, so delays are allowed but limited (rule 4).
-- **Is a change of route a request?** No. If someone cancels a stop that was a shortcut, a holder moves, or a steward changes the shipping days, the loans behind can end later, even past their dates. That isn't refused or emailed, and doesn't count toward the 30 days. A desk only warns once a date is out of reach.
-- **Does a board go home?** No. It stays with its last borrower until someone else asks, so a journey's travel has no return trip in it.
 - **What about a lost parcel, or a holder who has vanished?** The brief lets nobody else report for them, so a steward can't either. A steward retires the board, and brings it back if it turns up. Until it's retired, members are still quoted dates for it, even if its holder has been disabled. A parcel that comes back to its sender is still the same shipment, and is mailed again.
 - **What if someone cancels just as their parcel is handed over?** They can cancel until it's marked sent, and the holder is emailed. The page asks holders to mark it sent at the counter, since afterwards that shipment can't be recorded.
-- **Should anyone who joins be able to borrow?** They can, since the collective is open. share/joining.stet can make it by invitation only.
 
 ## Rules that always hold
 1. Days in transit never count toward my promised days. I get all of them after the day on which I report the board received.
@@ -21,7 +13,7 @@
 5. A board is always with exactly one holder or in one shipment.
 6. Only its holder can mark a board sent, and only to whoever is next. Only the recipient can mark it received.
 7. While a holder is shown the address to mail a board to, no new loan goes ahead of that person.
-8. My postal address is shown only to me, and to someone who is about to mail me a board or has one on its way to me. Being a steward doesn't show it.
+8. My postal address is shown only to me, and to someone who is about to mail me a board or has one on its way to me. Being a steward doesn't show it. But a steward who holds a board may cancel its loans, with no second steward, and that shows them the next address, as it would any holder.
 9. Only stewards list boards and regions, and set shipping days.
 10. Nothing in a board's logbook is ever changed or removed. A line keeps the name that its author had then, unless the first release wrote it, which saved no name.
 11. Loans in line keep their order.
@@ -35,6 +27,12 @@
 | An admin | The same | Also give roles, and demote or disable other admins |
 
 ## Other rules
+- Anyone may join, and then borrow.
+- Two members may have the same name. A steward who chooses who has a new board sees each person's email address too.
+- Each request says which days are working days: Monday to Friday, Sunday to Thursday, weekends, or every day. Holidays aren't known.
+- A date to finish by may jump the line, within other people's limits, even to a place with more travel. Nobody checks the date.
+- A change of route isn't a request. If someone cancels a stop that was a shortcut, a holder moves, or a steward changes the shipping days, the loans behind can end later, even past their dates. That isn't refused, and doesn't count toward the 30 days.
+- A board has no trip home. It stays with its last borrower until someone else asks.
 - Shipping days are calendar days, and may differ by direction.
 - A board is due in the mail on the day after its holder's last working day, even if that's a weekend.
 - Where two places add the same travel, a new loan takes the later one.
