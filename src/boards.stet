@@ -20,9 +20,9 @@ export query one(user: User, db: State, now: Now, id: Text) -> Itinerary {
   itinerary_of(db, user, id, access.any_board(db, id), now)
 }
 
-pub data Keeper { key id: Text, name: Text, region: Text }
+pub data Keeper { key id: Text, name: Text, email: Text, region: Text }
 
-// The people who could have a new board to begin with.
+// The people who could have a new board to begin with. Two of them may have the same name.
 export query keepers(_: Staff) -> List<Keeper> {
   db = database.state()
   database.members().list().items.filter(member => not member.disabled).filter_map(member => {
@@ -30,6 +30,7 @@ export query keepers(_: Staff) -> List<Keeper> {
     some(Keeper {
       id: member.id,
       name: name_of(db, member.id),
+      email: member.name,
       region: db.region_name(home.region_id),
     })
   })

@@ -7,6 +7,7 @@ import ./collective {
 import ./handover { holding, mail, receive }
 import ./main { play }
 import ./people { invited }
+import ./profile { Profile }
 
 test "a steward lists a board and edits it, and members see who has it" with scenarios, test_tabs {
   play(() => {
@@ -14,7 +15,7 @@ test "a steward lists a board and edits it, and members see who has it" with sce
     expect office.is_visible("No boards have been listed yet.")
     office.click("List a board")
     office.type("Name", "Heron")
-    office.type("Who has it now", "Ann (Asia)")
+    office.type("Who has it now", "Ann (Asia), Ann@example.com")
     office.click("List it")
     expect office.texts(css(".deed")) == ["Admin listed it as held by Ann"]
     office.click("Edit")
@@ -26,6 +27,33 @@ test "a steward lists a board and edits it, and members see who has it" with sce
     expect not tab.is_visible("List a board")
     tab.click("Heron B")
     expect not tab.is_visible("Edit")
+  })
+}
+
+test "only a steward can tell two members of one name apart by their email addresses"
+    with scenarios, test_tabs {
+  play(() => {
+    (steward, first, second) = (set_up(), member("Bo", "Europe"), member("Bob", "Europe"))
+    saved = second.send(Server.profile.mine())
+    _ = second.send(Server.profile.save(Edit.of(saved, saved.map(it => Profile {
+      ..it,
+      name: "Bo",
+    }))))
+
+    office = steward.open_tab("/boards")
+    office.click("List a board")
+    expect office.texts(css("option")).sorted()
+      == ["Bo (Europe), Bo@example.com", "Bo (Europe), Bob@example.com", "Choose…"]
+    office.type("Name", "Heron")
+    office.type("Who has it now", "Bo (Europe), Bob@example.com")
+    office.click("List it")
+    [heron] = second.send(Server.boards.list()) else panic("there's one board")
+    expect heron.current.is_mine
+
+    cy = member("Cy", "Europe")
+    borrow(first, heron.id, 5)
+    expect cy.send(Server.boards.keepers()) fails e and e.kind is :forbidden
+    expect not cy.open_tab("/boards/{heron.id}").screen().contains("@example.com")
   })
 }
 

@@ -34,7 +34,7 @@ pub view NewBoard(on.close) {
           <select name="holder_id" required>
             <option value="">"Choose…"</option>
             for keeper in @keepers else [] {
-              <option value={keeper.id}>"{keeper.name} ({keeper.region})"</option>
+              <option value={keeper.id}>"{keeper.name} ({keeper.region}), {keeper.email}"</option>
             }
           </select>
         </label>
