@@ -10,7 +10,7 @@ import ./handover { heron_with_bo, holding, label_seen_by, mail }
 import ./main { play }
 import ./people { invited }
 
-fn extend_by(holder: TestClient, board_id: Str, days: LoanDays) {
+pub fn extend_by(holder: TestClient, board_id: Str, days: LoanDays) {
   holder.send(Server.amendments.extend(board_id, Seen.of(holding(holder, board_id).last_day), days))
 }
 

@@ -1,10 +1,14 @@
 // A small collective, which most scenes start from.
 import calls { Edit, Seen }
-import server/scenarios { TestClient }
+import json { Json }
+import server/scenarios { TestClient, stored_rows }
+import ../share/calendar { Day }
 import ./account { joined, signed_in }
+import ./amendments
 import ./board { Listing }
 import ./boards
 import ./loans { Offer, Wish }
+import ./people { id_of }
 import ./profile { Profile }
 import ./regions
 
@@ -69,4 +73,29 @@ pub fn borrow(client: TestClient, board_id: Str, days: Int, purpose: Str = "") {
 // Returns the names of the people in line.
 pub fn line_of(board_id: Str) -> List<Text> {
   signed_in("admin").send(Server.boards.one(board_id)).line.map(stop => stop.person)
+}
+
+// The page isn't sent a loan's count of delays, so this reads it from the store.
+data SavedBoard { line: List<SavedLoan> }
+data SavedLoan { pushed_back: Int }
+
+SavedBoard is Json
+SavedLoan is Json
+
+// Returns the last day of the client's waiting loan, and its count of delays.
+pub fn end_and_count(client: TestClient, board_id: Str) -> (Day, Int) {
+  line = client.send(Server.boards.one(board_id)).line
+  place = line.find_where(stop => stop.is_mine) else panic("they aren't in line")
+  row = stored_rows("boards").first_where(it => it.key == board_id) else panic("it isn't saved")
+  (line[place].last_day, json.decode<SavedBoard>(row.value).line[place].pushed_back)
+}
+
+pub fn cancel_own(client: TestClient, board_id: Str) {
+  stop = client.send(Server.boards.one(board_id)).line.first_where(it => it.is_mine)
+  client.send(Server.amendments.cancel(board_id, stop?.id else panic("they aren't in line")))
+}
+
+pub fn set_disabled(name: Str, is_disabled: Bool) {
+  steward = signed_in("admin")
+  steward.send(Server.people.set_disabled(id_of(steward, name), is_disabled))
 }

@@ -1,0 +1,76 @@
+// Scenes begin on Monday 1 March 2027.
+import calls { Seen }
+import server/scenarios { wait }
+import ../share/calendar { march }
+import ./account { signed_in }
+import ./amendments { extend_by }
+import ./boards
+import ./collective {
+  borrow, cancel_own, end_and_count, heron_with_ann, member, offer_for, set_disabled,
+}
+import ./handover { mail, receive }
+import ./main { play }
+
+fn april(day: Int) -> Int { march(31 + day) }
+
+type Canceling = by_borrower | by_steward | by_disabling
+
+test "a canceled request gives back its delay, whoever cancels it" with scenarios {
+  play(() => {
+    (heron, _) = heron_with_ann()
+    (bo, cy, di) = (member("Bo", "Europe"), member("Cy", "Asia"), member("Di", "Europe"))
+    borrow(bo, heron, 2)
+    borrow(cy, heron, 5)
+    expect end_and_count(cy, heron) == (march(23), 0)
+    borrow(di, heron, 15)
+    expect end_and_count(cy, heron) == (april(16), 24)
+
+    match each(Canceling.by_borrower, :by_steward, :by_disabling) {
+      :by_borrower => cancel_own(di, heron)
+      :by_steward => {
+        loan_id = di.send(Server.boards.one(heron)).line[1].id
+        signed_in("admin").send(Server.amendments.cancel(heron, loan_id))
+      }
+      :by_disabling => {
+        set_disabled("Di", true)
+        set_disabled("Di", false)
+      }
+    }
+
+    again = offer_for(signed_in("Di"), heron, 15)
+    expect (again.after, again.added_travel, again.visit.last_day) == ("Bo", 2, march(29))
+    expect end_and_count(cy, heron) == (march(23), 0)
+  })
+}
+
+test "days are given back by a loan that didn't cause the delay, but never past zero"
+    with scenarios {
+  play(() => {
+    (heron, _) = heron_with_ann()
+    (bo, cy) = (member("Bo", "Europe"), member("Cy", "Asia"))
+    borrow(bo, heron, 15)
+    borrow(cy, heron, 5)
+    expect end_and_count(cy, heron) == (april(9), 0)
+    borrow(member("Di", "Europe"), heron, 4)
+    expect end_and_count(cy, heron) == (april(19), 10)
+    cancel_own(bo, heron)
+    expect end_and_count(cy, heron) == (march(26), 0)
+  })
+}
+
+test "a holder who says that they're done gives back the days that they added" with scenarios {
+  play(() => {
+    (heron, ann) = heron_with_ann()
+    (bo, cy) = (member("Bo", "Europe"), member("Cy", "Asia"))
+    borrow(bo, heron, 2)
+    borrow(cy, heron, 5)
+    mail(ann, heron)
+    wait(48h)
+    receive(bo, heron)
+    expect end_and_count(cy, heron) == (march(23), 0)
+    extend_by(bo, heron, 10)
+    expect end_and_count(cy, heron) == (april(6), 14)
+    bo.send(Server.handover.finish(heron, Seen.of(march(19))))
+    expect end_and_count(cy, heron) == (march(19), 0)
+  })
+}
