@@ -64,7 +64,7 @@ pub fn leaves_stay_alone(was: Board, now: Board, user_id: Str) -> Bool {
 // it, or it has been canceled by its borrower or a steward. A change that cancels a loan puts
 // nothing in its place.
 pub fn keeps_loans(was: Board, now: Board, user_id: Str, is_steward: Bool) -> Bool {
-  only_removes = now.line.all(loan => was.line.has(loan))
+  only_removes = now.line.all(loan => was.line.any(other => has_same_terms(other, loan)))
   was.line.all(loan => {
     now.line.any(other => has_same_terms(loan, other))
       or (now.custody is :shipped(shipment) and shipment.loan == loan)

@@ -1,5 +1,6 @@
-// How far other people's requests may push a loan back. `State.rules` asks this of every change. It
-// works the delays out again from the journey, and doesn't take the planner's word for them.
+// How far other people's requests may push a loan back, and when it gets days back. `State.rules`
+// asks this of every change. It works the days out again from the journey, and doesn't take the
+// planner's word for them.
 import ./board { Board, is_pushed_back }
 import ./board_rules { has_no_repeats, is_in_line }
 import ./journey
@@ -12,6 +13,17 @@ pub fn is_request(was: Board, now: Board) -> Bool {
     and now.custody is :held(later)
     and later.last_day > earlier.last_day
   is_longer or not now.line.all(loan => is_in_line(loan.borrower_id, was))
+}
+
+// Days are freed when a loan is canceled, or the holder is done early. Mailing a board takes a loan
+// out of line too, but frees none.
+pub fn frees_days(was: Board, now: Board) -> Bool {
+  is_shorter = was.custody is :held(earlier)
+    and now.custody is :held(later)
+    and later.last_day < earlier.last_day
+  is_shorter or not was.line.all(loan => {
+    is_in_line(loan.borrower_id, now) or loan.borrower_id == now.reporter_id()
+  })
 }
 
 // Any other change leaves each loan's count of delays alone.
@@ -52,6 +64,34 @@ pub spec fn is_fair(was: Plan, now: Plan) -> Bool {
       if same.borrower_id == loan.borrower_id {
         can_bear(loan, was.last_day_of(i), now.last_day_of(j))
           and same.pushed_back == loan.pushed_back + max(0, now.last_day_of(j) - was.last_day_of(i))
+      }
+    }
+  }
+}
+
+// Each loan that ends sooner has that many days taken off its count, down to zero. One that ends
+// later has none added.
+pub fn gives_days_back(was: Plan, now: Plan) -> Bool {
+  claim result == is_repaid(was, now)
+
+  (before, after) = (was.visits(), now.visits())
+  every i in 0..was.line.size {
+    every j in 0..now.line.size {
+      was.line[i].borrower_id != now.line[j].borrower_id
+        or now.line[j].pushed_back
+          == max(0, was.line[i].pushed_back - max(0, before[i].last_day - after[j].last_day))
+    }
+  }
+}
+
+pub spec fn is_repaid(was: Plan, now: Plan) -> Bool {
+  opaque
+
+  every i, loan in was.line {
+    every j, same in now.line {
+      if same.borrower_id == loan.borrower_id {
+        same.pushed_back
+          == max(0, loan.pushed_back - max(0, was.last_day_of(i) - now.last_day_of(j)))
       }
     }
   }

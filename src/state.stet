@@ -175,12 +175,14 @@ pub State is saved_state.Stored {
     fair_delays = each_board_edit(before, after, (was, now) => {
       if delay_rules.is_request(was, now) {
         delay_rules.pushes_fairly(before.plan_for(was, tx.now), before.plan_for(now, tx.now))
+      } else if delay_rules.frees_days(was, now) {
+        delay_rules.gives_days_back(before.plan_for(was, tx.now), before.plan_for(now, tx.now))
       } else {
         delay_rules.keeps_counts(was, now)
       }
     })
 
-    tx.guard_rule("each request's delays are counted, and kept within limits", fair_delays)
+    tx.guard_rule("delays are counted, kept within limits, and given back", fair_delays)
 
     addressees = each_board_edit(before, after, (was, now) => {
       board_rules.keeps_addressee(was, now, before.today_for(was, tx.now))

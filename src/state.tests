@@ -220,7 +220,7 @@ test "loans in line keep their order" {
   expect breaks(rule, "di", it => { it.line = ["cy", "di", "bo"].map(loan_for) })
 }
 
-const fair_delays = "each request's delays are counted, and kept within limits"
+const fair_delays = "delays are counted, kept within limits, and given back"
 
 test "a new loan's delay is counted exactly, and is at most 30 days" {
   expect may_edit("di", "held", it => pass_cy(edit it, "di", 27, 30))
@@ -254,7 +254,42 @@ test "a holder's extra days count as a request" {
   })
 }
 
-test "nothing but a request changes the count of a loan's delays" {
+// Returns the first rule that the edit breaks, if Cy's count of delays goes from `was` to `now`.
+fn recount_cy(user_id: Str, was: Int, now: Int, make_edit: fn(edit Board)) -> Text? {
+  var before = sample_state()
+  _ = before.boards.update("held", it => { it.line[1].pushed_back = was })
+  broken_rule(before, user_id, db => {
+    _ = db.boards.update("held", it => {
+      it.line[1].pushed_back = now
+      make_edit(edit it)
+    })
+  })
+}
+
+test "a cancellation gives back just the days that a loan gains, down to zero" {
+  // Without Bo, Cy ends 8 days sooner.
+  ((was, right), error) = (each((20, 12), (8, 0), (3, 0)), each(0, -1, 1, -5, 8))
+  canceling = recount_cy(each("bo", "sam"), was, right + error, it => { _ = it.line.remove(0) })
+  expect if error == 0 { canceling is none } else { canceling == fair_delays }
+}
+
+test "a holder who is done early gives back just the days that a loan gains" {
+  counted = each(17, 18, 19, 20)
+  finishing = recount_cy("ann", 20, counted, it => { it.custody = held_by("ann", -1) })
+  expect if counted == 18 { finishing is none } else { finishing == fair_delays }
+}
+
+test "mailing a board early gives no days back" {
+  counted = each(13, 20)
+  sending = recount_cy("ann", 20, counted, it => {
+    it.custody = shipped("ann", "bo")
+    _ = it.line.remove(0)
+  })
+
+  expect if counted == 20 { sending is none } else { sending == fair_delays }
+}
+
+test "nothing else changes the count of a loan's delays" {
   (user_id, counted) = (each("cy", "di", "sam"), each(-1, 1, 99))
   expect breaks(fair_delays, user_id, it => { it.line[1].pushed_back = counted })
 }
