@@ -1,7 +1,6 @@
 # Notes
 
 ## Open questions
-- **Should a canceled request give back the delay that it caused?** It doesn't. Canceling and asking again is the only way to change a waiting loan, so a member who does that once can use up a distant member's 30 days, though nobody's dates have moved. The next neighbor is then sent behind them, with more travel, and told that they "would be pushed back by over 30 days". The other way is to take the days that a loan regains off its count.
 - **What about a lost parcel, or a holder who has vanished?** The brief lets nobody else report for them, so a steward can't either. A steward retires the board, and brings it back if it turns up. Until it's retired, members are still quoted dates for it, even if its holder has been disabled. A parcel that comes back to its sender is still the same shipment, and is mailed again.
 - **What if someone cancels just as their parcel is handed over?** They can cancel until it's marked sent, and the holder is emailed. The page asks holders to mark it sent at the counter, since afterwards that shipment can't be recorded.
 
@@ -9,7 +8,7 @@
 1. Days in transit never count toward my promised days. I get all of them after the day on which I report the board received.
 2. A new loan never shortens mine. Only I can give up days that I have with a board, and only I or a steward can cancel my loan while it waits.
 3. My loan goes where it adds the least travel, among the places where it fits.
-4. Other people's requests never push my last day back by more than 30 days in all, nor past the date by which I said that I must finish. Late mail, a late holder or a change of route still can.
+4. Other people's requests never leave my last day more than 30 days later, after the days given back, nor past the date by which I said that I must finish. Late mail, a late holder or a change of route still can. When any cancellation, or a holder's saying that they're done, brings my last day forward, that many days come off my count of delays, down to zero. A cancellation that makes me end later adds nothing, and mail, moves and new shipping days leave the count alone.
 5. A board is always with exactly one holder or in one shipment.
 6. Only its holder can mark a board sent, and only to whoever is next. Only the recipient can mark it received.
 7. While a holder is shown the address to mail a board to, no new loan goes ahead of that person.
@@ -18,6 +17,7 @@
 10. Nothing in a board's logbook is ever changed or removed. A line keeps the name that its author had then, unless the first release wrote it, which saved no name.
 11. Loans in line keep their order.
 12. Only I can put myself in line, and I have one loan of a board at a time.
+13. If someone books and at once cancels, the next request is placed as if they had never asked.
 
 | Who | May see | May do |
 |-|-|-|

@@ -12,12 +12,12 @@ Start reading at src/board.stet, then src/journey.stet and src/planner.stet. src
 For every mutation and job, including any that's added later (src/state.stet):
 - A board is with one holder or in one shipment. Only its holder can send it, only to whoever is next, and only once it's time to pack. Only the recipient can receive it. Only the sender can edit a shipment, and only its tracking number, except that one that's brought back from retirement follows its recipient's region.
 - On the day that a board is reported received, exactly the loan's working days are still to come.
-- Nobody but its holder can shorten a loan that's running. A waiting loan keeps its days and its other terms, and only its borrower or a steward can cancel it. A change that cancels a loan can't add or alter another.
+- Nobody but its holder can shorten a loan that's running. A waiting loan keeps its days and its other terms, and only its borrower or a steward can cancel it. A change that cancels a loan can't add another, or alter another's terms.
 - Loans in line keep their order, and no new one passes a parcel that's being packed.
 - A member can only put themselves in line. Nobody is in line twice, or for a board that's with them or in the mail to them. A new board has a holder and an empty line.
 - A journey is planned from the regions where its holder or recipient and its borrowers live. A board that the first release left with a wrong region isn't held to that until it's right again.
 - A new loan is saved at the place with the fewest shipping days in all, among those where it fits, and a tie goes to the later place. It fits where it keeps its own date, pushes nobody past their date or their 30 days, and passes no parcel that's being packed.
-- When a new loan or a holder's extra days delay a waiting loan, just that delay is added to its count, the count is at most 30, and the loan still ends by its date. Nothing else changes the count. Late mail, a late holder and a change of route aren't limited.
+- When a new loan or a holder's extra days delay a waiting loan, just that delay is added to its count, the count is at most 30, and the loan still ends by its date. When a cancellation or a holder's finishing early brings it forward, just those days come off its count, down to zero. Nothing else changes the count. Late mail, a late holder and a change of route aren't limited.
 - Only stewards list, edit or retire boards, or change shipping days. Only a member sets their own region, time zone and address. No saved line of a logbook is changed or removed, and each new one has its author's name and the time.
 
 All but the least travel are also checked on every change. Rows that an earlier release saved are checked, at the start, for one loan each and for missing shipping days.
@@ -36,6 +36,7 @@ These proofs are about calls that return, so they say nothing of panics or timin
 ## What's only tested
 - What the proofs rest on: which day it is for a board, and reading the saved regions and a board into a plan (`State.today_for` and `State.plan_for`). The rules and the mutations share those.
 - That a fair request is accepted, and that a holder is shown the right address when it's time. A server that refused them all would keep the rules above, so src/runs.tests compares drawn runs of calls with a model.
+- That booking and at once canceling leaves a board just as it was, which is tried on drawn lines and shipping days.
 - A parcel's dates, which `Board.send` is proved to work out from the day that it's given.
 - That a quote shows the planner's choice. Booking checks on every call that it gives the offer that the member saw. The planner is also compared with a slow model.
 - That the logbook shows each line as it was saved.

@@ -6,6 +6,7 @@ import ../share/calendar { Day, working_days_text }
 import ./access
 import ./account { name_of }
 import ./board { Board }
+import ./board_rules { has_no_repeats, has_one_loan_each, has_same_terms, is_in_line, keeps_order }
 import ./delay_rules
 import ./loan { Loan, LoanDays }
 import ./loans
@@ -17,38 +18,80 @@ import ./state { State }
 export mutation cancel(user: User, edit db: State, edit tx: Tx, board_id: Text, loan_id: Text) {
   board = access.any_board(db, board_id)
   loan = access.loan_to_cancel(user, board, loan_id)
-  db.boards.put(board_id, board.without(loan))
+  db.boards.put(board_id, after_canceling(db, board, loan, tx.now))
   announce_canceling(edit db, edit tx, board_id, board, loan)
+}
+
+fn after_canceling(db: State, board: Board, loan: Loan, now: Moment) -> Board {
+  require board.line.has(loan)
+  claim is_canceled(db, board, result, loan, now)
+
+  db.with_days_given_back(board, board.without(loan), now)
+}
+
+// What canceling `loan` does to a board, as the proofs of `State.rules` need to know it.
+spec fn is_canceled(db: State, was: Board, now: Board, loan: Loan, at: Moment) -> Bool {
+  opaque
+
+  identical(now, Board { ..was, line: now.line })
+    and now.line.size < was.line.size
+    and now.line.all(kept => was.line.any(same => has_same_terms(same, kept)))
+    and was.line.all(other => other == loan or now.line.any(kept => has_same_terms(other, kept)))
+    and not delay_rules.is_request(was, now)
+    and if has_one_loan_each(was) {
+      has_no_repeats(now.line)
+        and keeps_order(was.line, now.line)
+        and not is_in_line(loan.borrower_id, now)
+        and delay_rules.frees_days(was, now)
+        and delay_rules.is_repaid(db.plan_for(was, at), db.plan_for(now, at))
+    }
 }
 
 // Someone who can't sign in could never report a board received.
 pub fn cancel_all_for(edit db: State, edit tx: Tx, borrower_id: Str) {
-  for (board_id, board) in db.boards.all().to_list() {
+  before = copy db
+  remove_loans(edit db.boards, before, borrower_id, tx.now)
+  for (board_id, board) in before.boards.all().to_list() {
     if board.loan_of(borrower_id) is some(loan) {
       announce_canceling(edit db, edit tx, board_id, board, loan)
     }
   }
-
-  remove_loans(edit db.boards, borrower_id)
 }
 
 // The claim spares the proofs of `State.rules` this loop.
-fn remove_loans(edit boards: store.Table<Text, Board>, borrower_id: Str) {
+fn remove_loans(edit boards: store.Table<Text, Board>, db: State, borrower_id: Str, at: Moment) {
   claim every id: Text {
-    has_lost_loan((old boards).row(id), boards.row(id), borrower_id)
+    has_lost_loan(db, (old boards).row(id), boards.row(id), borrower_id, at)
   }
 
-  for id in boards.all().keys() {
+  ids = boards.all().keys()
+  for done, id in ids {
+    invariant every other: Text {
+      if ids[..done].has(other) {
+        has_lost_loan(db, (old boards).row(other), boards.row(other), borrower_id, at)
+      } else {
+        identical(boards.row(other), (old boards).row(other))
+      }
+    }
+
     board = boards.get(id) else never
-    if board.loan_of(borrower_id) is some(loan) { boards.put(id, board.without(loan)) }
+    if board.loan_of(borrower_id) is some(loan) {
+      boards.put(id, after_canceling(db, board, loan, at))
+    }
   }
 }
 
-spec fn has_lost_loan(old_board: Board?, new_board: Board?, borrower_id: Str) -> Bool {
+spec fn has_lost_loan(
+  db: State,
+  old_board: Board?,
+  new_board: Board?,
+  borrower_id: Str,
+  at: Moment,
+) -> Bool {
   was = old_board else return new_board is none
   now = new_board else return false
   loan = was.loan_of(borrower_id) else return identical(now, was)
-  identical(now, was.without(loan))
+  is_canceled(db, was, now, loan, at)
 }
 
 // `board` is as it was with the loan still in line.

@@ -2,13 +2,16 @@
 import tasks
 import test_tabs { css }
 import server/scenarios { TestClient, wait }
-import ../share/calendar { march }
+import ../share/calendar { Week, march }
 import ./account { signed_in }
+import ./board { Listing, Stay }
 import ./boards
 import ./collective { borrow, heron_with_ann, line_of, member, settle }
 import ./handover { heron_with_bo, holding, label_seen_by, mail }
+import ./journey { loan_in, region_ids, shipping_of }
 import ./main { play }
 import ./people { invited }
+import ./shipping { ShippingDays }
 
 pub fn extend_by(holder: TestClient, board_id: Str, days: LoanDays) {
   holder.send(Server.amendments.extend(board_id, Seen.of(holding(holder, board_id).last_day), days))
@@ -129,4 +132,46 @@ test "a holder's screen that's out of date neither adds days nor gives them up" 
       and e.code == "changed_elsewhere"
     expect bo.send(Server.handover.finish(heron, stale)) fails e and e.code == "changed_elsewhere"
   })
+}
+
+type RegionIndex = Int where 0 <= it <= 2
+type Count = Int where 0 <= it <= 30
+
+data DrawnLoan { region: RegionIndex, days: LoanDays, week: Week, pushed_back: Count }
+
+fn DrawnLoan.loan(self, borrower_id: Str) -> Loan {
+  Loan {
+    ..loan_in(region_ids[@region], @days),
+    borrower_id,
+    week: @week,
+    pushed_back: @pushed_back,
+  }
+}
+
+// A quote goes only by the board, so the next request is then placed as if they had never asked.
+test "booking any place and at once canceling leaves a board just as it was" (
+  waiting: List<DrawnLoan>,
+  asked: DrawnLoan,
+  days: [[ShippingDays; 3]; 3],
+) {
+  var db = State {}
+  for id, region in shipping_of(days).regions { db.regions.insert(id, region) }
+  board = Board {
+    listing: Listing { name: "Heron", description: "" },
+    custody: :held(Stay {
+      holder_id: "ann",
+      region_id: "eu",
+      since: 0,
+      last_day: 5,
+      week: :every_day,
+    }),
+    line: List.filled_by(min(waiting.size, 8), i => waiting[i].loan("{i}")),
+  }
+
+  (loan, now) = (Loan { ..asked.loan("di"), pushed_back: 0 }, Moment.epoch())
+  for slot in db.plan_for(board, now).slots(loan) {
+    var booked = copy board
+    booked.add_loan(loan, slot)
+    expect after_canceling(db, booked, loan, now) == board
+  }
 }

@@ -138,6 +138,23 @@ pub spec fn is_pushed_back(was: Loan, now: Loan, days: Int) -> Bool {
   now == Loan { ..was, pushed_back: now.pushed_back } and now.pushed_back == was.pushed_back + days
 }
 
+// Takes `days` off each loan's count of delays, as far as zero.
+pub fn Board.give_back(edit self, days: [Int]) {
+  require days.size == @line.size
+  claim identical(self, Board { ..old self, line: @line }) and @line.size == old @line.size
+  claim every i, was in old @line { is_given_back(was, @line[i], days[i]) }
+  claim if has_no_repeats(old @line) { has_no_repeats(@line) and keeps_order(old @line, @line) }
+
+  for i in 0..@line.size {
+    @line[i].pushed_back = max(0, @line[i].pushed_back - days[i])
+  }
+}
+
+pub spec fn is_given_back(was: Loan, now: Loan, days: Int) -> Bool {
+  now == Loan { ..was, pushed_back: now.pushed_back }
+    and now.pushed_back == max(0, was.pushed_back - days)
+}
+
 pub fn Board.without(self, loan: Loan) -> Board {
   claim identical(result, Board { ..self, line: result.line })
   claim result.line == @line.filter(other => other != loan)

@@ -72,7 +72,7 @@ pub fn keeps_loans(was: Board, now: Board, user_id: Str, is_steward: Bool) -> Bo
   })
 }
 
-fn has_same_terms(loan: Loan, other: Loan) -> Bool {
+pub fn has_same_terms(loan: Loan, other: Loan) -> Bool {
   other == Loan { ..loan, pushed_back: other.pushed_back }
 }
 

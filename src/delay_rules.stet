@@ -1,7 +1,7 @@
 // How far other people's requests may push a loan back, and when it gets days back. `State.rules`
 // asks this of every change. It works the days out again from the journey, and doesn't take the
 // planner's word for them.
-import ./board { Board, is_pushed_back }
+import ./board { Board, is_given_back, is_pushed_back }
 import ./board_rules { has_no_repeats, is_in_line }
 import ./journey
 import ./loan { Loan }
@@ -97,7 +97,7 @@ pub spec fn is_repaid(was: Plan, now: Plan) -> Bool {
   }
 }
 
-// ## Why each kind of request is fair
+// ## Why each kind of change is fair
 
 pub proof fn booking_is_fair(was: Plan, slot: Slot, now: Plan) {
   require slot.place <= was.line.size and slot.obstacle is none
@@ -130,5 +130,21 @@ pub proof fn extending_is_fair(was: Plan, later: Plan, now: Plan) {
 
   prove every j in 0..now.line.size { now.last_day_of(j) == later.last_day_of(j) } by {
     journey.same_stops_same_day(later.start, now.line, later.line, later.shipping, j)
+  }
+}
+
+pub proof fn freeing_repays(was: Plan, sooner: Plan, gains: [Int], now: Plan) {
+  require gains.size == sooner.line.size and now.line.size == sooner.line.size
+  require now.start == sooner.start and identical(now.shipping, sooner.shipping)
+  require every j, loan in sooner.line {
+    is_given_back(loan, now.line[j], gains[j]) and any i, same in was.line {
+      same == loan and gains[j] == max(0, was.last_day_of(i) - sooner.last_day_of(j))
+    }
+  }
+
+  claim if has_no_repeats(was.line) { is_repaid(was, now) }
+
+  prove every j in 0..now.line.size { now.last_day_of(j) == sooner.last_day_of(j) } by {
+    journey.same_stops_same_day(sooner.start, now.line, sooner.line, sooner.shipping, j)
   }
 }

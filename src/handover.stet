@@ -33,7 +33,8 @@ export mutation finish(
   if stay.last_day < today { fail calls.invalid("Your days with it are already over.") }
 
   stay.last_day = today - 1
-  db.boards.put(board_id, Board { ..board, custody: :held(stay) })
+  finished = Board { ..board, custody: :held(stay) }
+  db.boards.put(board_id, db.with_days_given_back(board, finished, tx.now))
   logbook.record(edit db, edit tx, board_id, "finished with it")
 }
 

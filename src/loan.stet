@@ -14,5 +14,6 @@ pub data Loan {
   asked_on: Day,
   finish_by: Day? = none,
   purpose: Remark = "",
-  pushed_back: Int = 0,  // The days by which other people's requests have delayed it, in all.
+  // The days by which others' requests have delayed it, less those given back.
+  pushed_back: Int = 0,
 }

@@ -95,8 +95,9 @@ export mutation set_disabled(
   is_disabled: Bool,
 ) {
   if is_disabled {
-    members.disable(edit tx, id, members.as_staff(staff), database)
+    // If `disable` refuses, the canceling isn't saved. The rules are only proved in this order.
     amendments.cancel_all_for(edit db, edit tx, id)
+    members.disable(edit tx, id, members.as_staff(staff), database)
   } else {
     members.enable(edit tx, id, members.as_staff(staff), database)
   }

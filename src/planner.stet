@@ -134,6 +134,23 @@ pub fn delays(before: [Visit], after: [Visit]) -> List<Int> {
   List.filled_by(before.size, i => max(0, after[i].last_day - before[i].last_day))
 }
 
+// Returns how many days sooner each loan ends than it did in `was`, which may have had more in
+// line.
+pub fn Plan.gains_since(self, was: Plan) -> List<Int> {
+  claim result.size == @line.size
+  claim every j, loan in @line {
+    any i, same in was.line {
+      same == loan and result[j] == max(0, was.last_day_of(i) - @last_day_of(j))
+    }
+  }
+
+  (before, after) = (was.visits(), @visits())
+  List.filled_by(@line.size, j => {
+    i = was.line.find(@line[j]) else panic("a new loan has no days to gain")
+    max(0, before[i].last_day - after[j].last_day)
+  })
+}
+
 // Returns the first reason why the loans in line can't be moved from `before` to `after`. One that
 // slow mail has already made late is no obstacle, unless it would be made later still.
 pub fn harm_to(line: [Loan], before: [Visit], after: [Visit]) -> Obstacle? {

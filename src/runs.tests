@@ -2,10 +2,10 @@
 // have to succeed, since the rules' proofs would also pass a server that refused them all.
 import calls { Edit, Seen }
 import server/scenarios { TestClient, wait }
-import ../share/calendar { Week }
+import ../share/calendar { Day, Week }
 import ./amendments
 import ./boards
-import ./collective { list_board, member, region_id, set_up }
+import ./collective { end_and_count, list_board, member, region_id, set_up }
 import ./handover { Label, holding }
 import ./itinerary { Itinerary }
 import ./loans { Wish }
@@ -42,6 +42,7 @@ type Run {
   is_retired: Bool = false,
   promised: List<Int> = [0, 0, 0, 0],  // the days of each member's loan that hasn't begun
   requests_today: List<Int> = [0, 0, 0, 0],
+  waiting: List<(Day, Int)?> = [none, none, none, none],  // each last day, and count of delays
 }
 
 test "any run of steps is accepted just when it's fair, and keeps each promise" (steps: List<Step>)
@@ -57,6 +58,7 @@ test "any run of steps is accepted just when it's fair, and keeps each promise" 
       written = run.logbook()
       run.take_step(step)
       run.check_journey()
+      run.check_counts(step)
 
       // Whatever a member has once read in the logbook stays there, word for word.
       expect run.logbook().reversed()[..written.size] == written.reversed()
@@ -102,6 +104,28 @@ fn Run.check_journey(self) {
     expect (shown.current.mailed_on is not none) == @is_in_mail
     waiting_days = shown.line.filter(stop => stop.is_mine).map(stop => stop.days)
     expect waiting_days == [@promised[who]].filter(_ => @is_in_line(who))
+  }
+}
+
+// A request adds the days that a loan loses, and a cancellation or a finish takes off those it
+// gains.
+fn Run.check_counts(edit self, step: Step) {
+  for who in 0..4 {
+    if not @is_in_line(who) {
+      @waiting[who] = none
+      continue
+    }
+
+    (ends_on, count) = end_and_count(@members[who], @board_id)
+    (ended_on, counted) = @waiting[who] else (ends_on, 0)
+    expect count <= 30
+      and count == match step {
+        :ask(_, _, _) | :add_days(_) if ends_on > ended_on => counted + (ends_on - ended_on)
+        :cancel(_) | :finish if ends_on < ended_on => max(0, counted - (ended_on - ends_on))
+        else => counted
+      }
+
+    @waiting[who] = some((ends_on, count))
   }
 }
 

@@ -9,6 +9,7 @@ import ../share/calendar { Day }
 import ./board { Board }
 import ./board_rules
 import ./delay_rules
+import ./loan { Loan }
 import ./planner { Plan }
 import ./requests { Tally }
 import ./roles { Role }
@@ -316,6 +317,31 @@ pub fn State.region_name(self, id: Str) -> Text {
 
 pub fn State.plan_for(self, board: Board, now: Moment) -> Plan {
   board.plan(@today_for(board, now), @shipping())
+}
+
+// `freed` is `was` with a loan canceled, or with its holder done. Returns it with the days that
+// each loan gains taken off its count of delays.
+pub fn State.with_days_given_back(self, was: Board, freed: Board, now: Moment) -> Board {
+  claim identical(result, Board { ..freed, line: result.line })
+  claim result.line.size == freed.line.size and every i, loan in freed.line {
+    result.line[i] == Loan { ..loan, pushed_back: result.line[i].pushed_back }
+  }
+
+  claim if board_rules.has_no_repeats(freed.line)
+      and board_rules.keeps_order(was.line, freed.line) {
+    board_rules.has_no_repeats(result.line) and board_rules.keeps_order(was.line, result.line)
+  }
+
+  claim if board_rules.has_no_repeats(was.line) {
+    delay_rules.is_repaid(@plan_for(was, now), @plan_for(result, now))
+  }
+
+  (plan, sooner) = (@plan_for(was, now), @plan_for(freed, now))
+  gains = sooner.gains_since(plan)
+  var board = copy freed
+  board.give_back(gains)
+  proof delay_rules.freeing_repays(plan, sooner, gains, @plan_for(board, now))
+  board
 }
 
 pub fn State.region_of(self, borrower_id: Str) -> Text {

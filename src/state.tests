@@ -1,7 +1,7 @@
 // These tests break each rule on purpose. The mutations never do, so nothing else would notice if a
 // rule were weakened or removed.
 import ./board { Custody, Listing, Shipment, Stay }
-import ./loan { Loan, LoanDays }
+import ./loan { LoanDays }
 
 // It's day 0. Ann holds one board until tomorrow, with Bo and Cy in line, and has mailed Bo
 // another.
