@@ -2,7 +2,7 @@
 import calls { Edit, Seen }
 import json { Json }
 import server/scenarios { TestClient, stored_rows }
-import ../share/calendar { Day }
+import ../share/calendar { Day, date_of }
 import ./account { joined, signed_in }
 import ./amendments
 import ./board { Listing }
@@ -10,7 +10,8 @@ import ./boards
 import ./loans { Offer, Wish }
 import ./people { id_of }
 import ./profile { Profile }
-import ./regions
+import ./regions { Details, Lane }
+import ./shipping { ShippingDays }
 
 // Adds three regions, and returns a steward. Mail takes 2 days within each region, 7 between Europe
 // and America, and 10 to or from Asia.
@@ -68,6 +69,20 @@ pub fn offer_for(client: TestClient, board_id: Str, days: Int) -> Offer {
 // Books a loan whose working days are Monday to Friday.
 pub fn borrow(client: TestClient, board_id: Str, days: Int, purpose: Str = "") {
   client.send(Server.loans.book(board_id, Seen.of(offer_for(client, board_id, days)), purpose))
+}
+
+pub fn borrow_by(client: TestClient, board_id: Str, days: Int, finish_by: Day) {
+  wish = Wish { days, week: :monday_to_friday, finish_by: date_of(finish_by) }
+  :offered(offer) = client.send(Server.loans.quote(board_id, wish)).answer else panic("it's too soon")
+  client.send(Server.loans.book(board_id, Seen.of(offer), ""))
+}
+
+// Sets the shipping days between two regions, both ways.
+pub fn set_trip(steward: TestClient, from: Str, to: Str, days: ShippingDays) {
+  (id, to_id) = (region_id(steward, from), region_id(steward, to))
+  saved = steward.send(Server.regions.list()).first_where(it => it.id == id)?.details else never
+  lanes = [Lane { region_id: to_id, days_there: days, days_back: days }]
+  _ = steward.send(Server.regions.update(id, Edit.of(saved, Details { ..saved, lanes })))
 }
 
 // Returns the names of the people in line.

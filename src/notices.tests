@@ -9,7 +9,7 @@ import ./handover { heron_with_bo, holding, label_seen_by, receive }
 import ./main { play }
 
 // Returns the first line of each mail that they've been sent.
-fn inbox(name: Str, since: Checkpoint) -> List<Text> {
+pub fn inbox(name: Str, since: Checkpoint) -> List<Text> {
   wait(10s)
   sent = since.outgoing_calls("MAIL {name}@example.com")
   List.filled_by(sent.size, i => Text(last_as_reply(sent[..i + 1]).body.lines()[0]))
