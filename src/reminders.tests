@@ -1,13 +1,17 @@
 // Scenes begin on Monday 1 March 2027, at 09:00 UTC.
+import zone
 import server/scenarios { Checkpoint, TestClient, checkpoint, kill, start, wait }
-import ../share/calendar { march }
+import ../share/calendar { Day, date_of, march }
 import ./account { signed_in }
+import ./boards
 import ./collective {
-  borrow, borrow_by, cancel_own, end_and_count, heron_with_ann, line_of, member, set_trip,
+  borrow, borrow_by, cancel_own, end_and_count, heron_with_ann, line_of, member, offer_for,
+  set_trip, settle,
 }
 import ./handover { mail }
 import ./main { play }
 import ./notices { inbox }
+import ./shipping { ShippingDays }
 
 fn warnings(name: Str, since: Checkpoint) -> List<Text> {
   inbox(name, since).filter(text => text.contains("finish by"))
@@ -78,5 +82,63 @@ test "a loan that goes late in line is told so, even if it's mailed a moment lat
     mail(ann, heron)
     wait(119m)
     expect warnings("Cy", since) == [warning("Monday 22 March", "Friday 26 March")]
+  })
+}
+
+type Who = Int where 0 <= it <= 2
+type Spare = Int where 0 <= it <= 4
+
+// Whatever can move a loan's last day without anyone's asking for a loan, and a restart.
+type Event = next_day | cancel(Who) | reroute(ShippingDays) | holder_moves | send | restart
+
+fn day_text(day: Day) -> Text { zone.format("%A %-d %B", date_of(day).start_of_day()) }
+
+test "whatever makes a loan late, it's told once, within two hours, and no other loan is" (
+  spare_days: [Spare; 3],
+  events: List<Event>,
+) with scenarios {
+  set_time_limit(5m)
+  play(() => {
+    ((heron, ann), steward) = (heron_with_ann(), signed_in("admin"))
+    names = ["Bo", "Cy", "Di"]
+    members = [member("Bo", "Europe"), member("Cy", "America"), member("Di", "Asia")]
+    for who, client in members {
+      borrow_by(client, heron, 3, offer_for(client, heron, 3).visit.last_day + spare_days[who])
+    }
+
+    since = checkpoint()
+    var told: List<List<Text>> = [[], [], []], is_sent = false
+
+    // Seven of these fit in the first day, so dates only move as an event begins.
+    for event in events[..min(events.size, 7)] {
+      line = line_of(heron)
+      match event {
+        :next_day => wait(24h - Duration.from_ms(Clock.now().ms() % 24h.ms()))
+        :cancel(who) => if line.has(names[who]) { cancel_own(members[who], heron) }
+        :reroute(days) => set_trip(steward, "Europe", "America", days)
+        :holder_moves => settle(ann, "Asia")
+        :send => if not is_sent and not line.is_empty() {
+          mail(ann, heron)
+          is_sent = true
+        }
+        :restart => {
+          kill()
+          start([])
+        }
+      }
+
+      wait(119m)
+      shown = steward.send(Server.boards.one(heron)).line
+      for who, name in names {
+        if shown.first_where(it => it.person == name) is some(stop)
+            and stop.finish_by is some(date)
+            and stop.last_day > date
+            and told[who].is_empty() {
+          told[who].push(warning(day_text(date), day_text(stop.last_day)))
+        }
+
+        expect warnings(name, since) == told[who]
+      }
+    }
   })
 }
