@@ -1,6 +1,7 @@
 # Notes
 
 ## Open questions
+- **Should a late parcel's own recipient be told that they'll miss their date?** They aren't, since the email is for loans in line, and theirs left the line when it was mailed. Their desk says that the parcel is late, and those behind them are emailed.
 - **What about a lost parcel, or a holder who has vanished?** The brief lets nobody else report for them, so a steward can't either. A steward retires the board, and brings it back if it turns up. Until it's retired, members are still quoted dates for it, even if its holder has been disabled. A parcel that comes back to its sender is still the same shipment, and is mailed again.
 - **What if someone cancels just as their parcel is handed over?** They can cancel until it's marked sent, and the holder is emailed. The page asks holders to mark it sent at the counter, since afterwards that shipment can't be recorded.
 
@@ -48,3 +49,4 @@
 - A member can't change region while a board is coming to them. The boards that they hold move with them. A retired board in the mail doesn't stop a move, and if it's brought back, its journey goes on from their new region.
 - No two boards or regions have the same name, and neither is ever deleted.
 - Members are emailed when it's time to pack, when a board is mailed to them or arrives from them, when a request pushes them back, and when a steward cancels their loan or the loan that they're packing for is canceled.
+- When a loan in line comes to end after its date to finish by, for any reason, its borrower is emailed within two hours, with that date and the last day now expected. Ending on the date is in time. A loan gets one such email at most, and keeps its place. Lines are looked at on the hour, so a date that's back in reach by then brings none.

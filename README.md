@@ -1,6 +1,6 @@
 # Prototype Post
 
-A lending planner for scarce prototype boards, which volunteers mail straight to one another. A member asks for some working days with a board, and is quoted the place in its journey that adds the least travel. Their desk then says who is next, where to mail it and when, and they get an email when it's time. [NOTES.md](NOTES.md) has the rules and the open questions.
+A lending planner for scarce prototype boards, which volunteers mail straight to one another. A member asks for some working days with a board, and is quoted the place in its journey that adds the least travel. Their desk then says who is next, where to mail it and when, and they get an email when it's time, or if they'll miss their date to finish by. [NOTES.md](NOTES.md) has the rules and the open questions.
 
     ADMIN_EMAIL=you@example.com ADMIN_PASSWORD=… stet run --watch
 
@@ -43,6 +43,7 @@ These proofs are about calls that return, so they say nothing of panics or timin
 - A board's longest loan, the limit of 100 in line, and that a retired board has no line.
 - That no email has a postal address in it, and who sees tracking numbers and email addresses.
 - That there are shipping days between any two regions, that only a steward sets another's name, and the limit of 20 requests in a day. These are also checked on every change.
+- That a loan in line is emailed once, within two hours, when it comes to end after its date. Like any mail, that one can arrive twice if the server dies just as the relay takes it.
 - Email, accounts, and everything on the page.
 
 ## Ready-made parts

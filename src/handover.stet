@@ -8,6 +8,7 @@ import ./board { Board }
 import ./loan { Remark }
 import ./logbook
 import ./notices
+import ./reminders
 import ./state { State }
 
 // What to write on a parcel.
@@ -62,6 +63,11 @@ export mutation mark_sent(
   logbook.record(edit db, edit tx, board_id, "mailed it to {label.person}")
   text = "{name_of(db, user.id)} has mailed it. Please mark it received when it arrives."
   notices.tell(edit tx, board.reporter_id(), board_id, "{board.listing.name} is on its way", text)
+
+  // The loan may have gone late since the last hourly look at the line, which it has now left.
+  :shipped(sent) = board.custody else never
+  last_day = sent.visit(sent.sent_on).last_day
+  reminders.warn_if_late(edit db, edit tx, board_id, board, sent.loan, last_day)
 }
 
 export mutation set_tracking(

@@ -1,13 +1,15 @@
-// Tells each holder when it's time to pack a board.
+// Tells each holder when it's time to pack a board, and each borrower who will miss their date.
 import zone
 import server/backend { Tx }
 import server/jobs
-import ../share/calendar { date_of }
+import ../share/calendar { Day, date_of }
 import ./account { name_of }
+import ./board { Board }
+import ./loan { Loan }
 import ./notices
 import ./state { Reminder, State, database }
 
-pub fn run() {
+pub fn watch_holders() {
   jobs.every(database, "packing reminders", 1h, remind_holders)
 }
 
@@ -29,3 +31,37 @@ fn remind_holder(edit db: State, edit tx: Tx, board_id: Str) {
   notices.tell(edit tx, stay.holder_id, board_id, "Time to pack {board.listing.name}", text)
   db.reminders.put(board_id, reminder)
 }
+
+// ## Dates to finish by
+// A loan can go late while nobody does anything, so this looks at the lines and not at the changes.
+
+pub fn watch_lines() { jobs.every(database, "late loans", 1h, warn_borrowers) }
+
+fn warn_borrowers(edit db: State, edit tx: Tx) {
+  for (board_id, board) in db.boards.all().to_list() {
+    // A plan copies all the shipping days, so none is made for a line that can't need it.
+    if board.line.all(loan => loan.finish_by is none or db.warnings.has(loan.id)) { continue }
+    for i, visit in db.plan_for(board, tx.now).visits() {
+      warn_if_late(edit db, edit tx, board_id, board, board.line[i], visit.last_day)
+    }
+  }
+}
+
+pub fn warn_if_late(
+  edit db: State,
+  edit tx: Tx,
+  board_id: Str,
+  board: Board,
+  loan: Loan,
+  last_day: Day,
+) {
+  finish_by = loan.finish_by else return
+  if last_day <= finish_by or db.warnings.has(loan.id) { return }
+
+  text = "You asked to finish by {long_date(finish_by)}, but your last day is now expected on {long_date(last_day)}. Your loan keeps its place."
+  notices.tell(edit tx, loan.borrower_id, board_id, "{board.listing.name} is running late", text)
+  db.warnings.insert(loan.id, tx.now)
+}
+
+// A long line can run for years.
+fn long_date(day: Day) -> Text { zone.format("%A %-d %B %Y", date_of(day).start_of_day()) }

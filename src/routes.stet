@@ -41,7 +41,8 @@ pub fn add(edit router: backend.Router) {
   router.background(() => account_mail.send_codes(database))
   router.background(() => account_mail.send_links(database))
   router.background(() => notices.send_queued())
-  router.background(() => reminders.run())
+  router.background(() => reminders.watch_holders())
+  router.background(() => reminders.watch_lines())
 }
 
 // Says who sent each request.

@@ -50,6 +50,9 @@ pub type State {
   pub logbook: store.Table<(Text, Text), Entry> = store.Table(),  // by board, and then in order
   pub reminders: store.Table<Text, Reminder> = store.Table(),  // by board
   pub tallies: store.Table<(Text, Text), Tally> = store.Table(),  // by board and member
+
+  // By loan id, when its borrower was told that they'd miss their date to finish by.
+  pub warnings: store.Table<Text, Moment> = store.Table(),
 }
 
 pub State is store.Tables
@@ -92,7 +95,8 @@ pub State is saved_state.Stored {
   // This runs after every change, whichever mutation, job or sign-up made it. If a rule is broken,
   // nothing is saved.
   fn rules(before: State, after: State, edit tx: saved_state.Tx) {
-    State { names, homes, addresses, regions, boards, logbook, reminders: _, tallies } = after
+    State { names, homes, addresses, regions, boards, logbook, reminders: _, tallies, warnings } =
+      after
     is_steward = tx.role >= Role.steward.rank()
 
     only_own_name = names.all_changes(before.names, (member_id, _, _) => member_id == tx.user_id)
@@ -213,6 +217,9 @@ pub State is saved_state.Stored {
 
     kept_signed = tx.keeps_rule("a line of the logbook says who wrote it, and when", is_signed)
     proved require kept_signed
+
+    stays_warned = warnings.all_old_rows(before.warnings, _ => false)
+    tx.guard_rule("a warning that a loan is late is never forgotten", stays_warned)
 
     tx.guard_rule(
       "a member makes only so many requests for a board in a day",

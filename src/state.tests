@@ -365,3 +365,10 @@ test "a line of the logbook says who wrote it, and when" {
   writing = broken_rule(before, "bo", db => db.logbook.insert(("held", "2"), entry))
   expect (writing is none) == (entry == signed)
 }
+
+test "a warning that a loan is late is never forgotten" {
+  var before = sample_state()
+  before.warnings.put("bo", Moment.epoch())
+  expect broken_rule(before, "", db => db.warnings.put("cy", Moment.epoch())) is none
+  expect broken_rule(before, "", db => db.warnings.remove("bo")) is not none
+}
