@@ -1,10 +1,12 @@
 import test_tabs { css }
-import server/scenarios { anonymous }
+import server/scenarios { anonymous, becomes_true }
 import ./account { signed_in }
 import ./collective {
-  borrow, heron_with_ann, line_of, list_board, member, offer_for, set_up, settle,
+  borrow, heron_with_ann, line_of, list_board, member, offer_for, set_disabled, set_up, settle,
 }
+import ./desk { desk_of }
 import ./handover { holding, mail, receive }
+import ./loans { Wish }
 import ./main { play }
 import ./people { invited }
 import ./profile { Profile }
@@ -126,5 +128,53 @@ test "a board isn't listed as held by someone who has been disabled" with scenar
     expect steward.send(Server.boards.keepers()).is_empty()
     expect steward.send(Server.boards.add(Listing { name: "Wren", description: "" }, bo_id)) fails e
       and e.message == "Their account has been disabled."
+  })
+}
+
+const held_up_text = "This board is held up, and needs a steward."
+
+test "a board whose holder is disabled is held up until they're enabled" with scenarios, test_tabs {
+  play(() => {
+    ((heron, _), bo, di) = (heron_with_ann(), member("Bo", "Europe"), member("Di", "Europe"))
+    borrow(bo, heron, 5)
+    offer = offer_for(di, heron, 5)
+    booking = Server.loans.book(heron, Seen.of(offer), "")
+    set_disabled("Ann", true)
+
+    expect di.send(booking) fails e and e.message == held_up_text
+    expect di.send(Server.loans.quote(heron, offer.wish)).answer == :refused(held_up_text)
+    tab = di.open_tab("/boards/{heron}")
+    expect tab.is_visible(held_up_text) and not tab.is_visible("Book this loan")
+    expect di.open_tab("/boards").is_visible("Held up")
+    expect desk_of(bo)
+      == ["You're next", held_up_text, "You keep your place, and your 5 working days."]
+    expect line_of(heron) == ["Bo"]
+
+    set_disabled("Ann", false)
+    expect becomes_true(15s, () => tab.is_visible("Book this loan"))
+    expect not desk_of(bo).has(held_up_text)
+    di.send(booking)
+    expect line_of(heron) == ["Bo", "Di"]
+  })
+}
+
+test "a parcel is held up by its recipient and not its sender, and its line may still cancel"
+    with scenarios, test_tabs {
+  play(() => {
+    (heron, ann) = heron_with_ann()
+    (bo, cy, di) = (member("Bo", "Europe"), member("Cy", "Asia"), member("Di", "Europe"))
+    borrow(bo, heron, 5)
+    mail(ann, heron)
+    set_disabled("Ann", true)
+    borrow(cy, heron, 5)
+
+    set_disabled("Bo", true)
+    wish = Wish { days: 5, week: :monday_to_friday }
+    expect di.send(Server.loans.quote(heron, wish)).answer == :refused(held_up_text)
+    tab = cy.open_tab("/")
+    expect tab.is_visible(held_up_text)
+    tab.click("Cancel my loan")
+    tab.click("Cancel the loan")
+    expect line_of(heron).is_empty()
   })
 }
