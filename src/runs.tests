@@ -3,9 +3,10 @@
 import calls { Edit, Seen }
 import server/scenarios { TestClient, wait }
 import ../share/calendar { Day, Week }
+import ./account { signed_in }
 import ./amendments
 import ./boards
-import ./collective { end_and_count, list_board, member, region_id, set_up }
+import ./collective { end_and_count, list_board, member, region_id, set_disabled, set_up }
 import ./handover { Label, holding }
 import ./itinerary { Itinerary }
 import ./loans { Wish }
@@ -27,6 +28,7 @@ type Step =
   | next_day
   | move(Who, Where)
   | rename(Who, Who)
+  | disable_for_a_while(Who)
   | retire
   | restore
 
@@ -75,6 +77,8 @@ fn Run.logbook(self, before: Text? = none) -> List<Line> {
 
 fn Run.is_in_line(self, who: Who) -> Bool { who != @reporter and @promised[who] > 0 }
 
+fn Run.may_ask(self, who: Who) -> Bool { not (@is_retired or who == @reporter or @is_in_line(who)) }
+
 fn Run.take_step(edit self, step: Step) {
   match step {
     :ask(who, days, week) => @ask(who, days, week)
@@ -89,6 +93,7 @@ fn Run.take_step(edit self, step: Step) {
     }
     :move(who, place) => @move(who, region_names[place])
     :rename(who, namesake) => @edit_profile(who, it => { it.name = names[namesake] })
+    :disable_for_a_while(who) => @disable_for_a_while(who)
     :retire => @retire()
     :restore => {
       @steward.send(Server.boards.restore(@board_id))
@@ -121,7 +126,8 @@ fn Run.check_counts(edit self, step: Step) {
     expect count <= 30
       and count == match step {
         :ask(_, _, _) | :add_days(_) if ends_on > ended_on => counted + (ends_on - ended_on)
-        :cancel(_) | :finish if ends_on < ended_on => max(0, counted - (ended_on - ends_on))
+        :cancel(_) | :disable_for_a_while(_) | :finish if ends_on < ended_on =>
+          max(0, counted - (ended_on - ends_on))
         else => counted
       }
 
@@ -131,7 +137,7 @@ fn Run.check_counts(edit self, step: Step) {
 
 fn Run.ask(edit self, who: Who, days: FewDays, week: Week) {
   answer = @members[who].send(Server.loans.quote(@board_id, Wish { days, week })).answer
-  expect (answer is :refused(_)) == (@is_retired or who == @reporter or @is_in_line(who))
+  expect (answer is :offered(_)) == @may_ask(who)
   :offered(offer) = answer else return
   reply = @members[who].post_call(Server.loans.book(@board_id, Seen.of(offer), ""))
   expect (reply.status() == 200) == (@requests_today[who] < 20)
@@ -203,6 +209,21 @@ fn Run.edit_profile(self, who: Who, make_edit: fn(edit Profile)) {
   var edited = copy saved else never
   make_edit(edit edited)
   _ = @members[who].send(Server.profile.save(Edit.of(saved, some(edited))))
+}
+
+// Meanwhile the others are only quoted dates if the board can still move.
+fn Run.disable_for_a_while(edit self, who: Who) {
+  set_disabled(names[who], true)
+  if @is_in_line(who) { @promised[who] = 0 }
+  for other in 0..4 {
+    if other == who { continue }
+    answer =
+      @members[other].send(Server.loans.quote(@board_id, Wish { days: 1, week: :every_day })).answer
+    expect (answer is :refused(_)) == (who == @reporter or not @may_ask(other))
+  }
+
+  set_disabled(names[who], false)
+  @members[who] = signed_in(names[who])
 }
 
 fn Run.retire(edit self) {

@@ -1,7 +1,7 @@
 // What the server saves, and the rules that it follows. Rows are held in memory, and each change is
 // synced to a log on disk before the reply is sent.
 import tzdata
-import server/members
+import server/members { Members }
 import server/private_rows { Private }
 import server/saved_state
 import server/store
@@ -165,6 +165,14 @@ pub State is saved_state.Stored {
     kept_own_loans = tx.keeps_rule("a member only puts themselves in line", own_loans)
     proved require kept_own_loans
 
+    can_move = each_board_edit(before, after, (was, now) => {
+      not is_held_up(was, tx.members)
+        or now.line.all(loan => board_rules.is_in_line(loan.borrower_id, was))
+    })
+
+    kept_can_move = tx.keeps_rule("nobody joins the line for a board that's held up", can_move)
+    proved require kept_can_move
+
     new_boards = boards.all_changes(before.boards, (_, was, now) => {
       was is not none or board_rules.starts_idle(now else return true)
     })
@@ -266,6 +274,11 @@ spec fn books_least_travel(before: State, after: State, at: Moment) -> Bool {
       board_rules.adds_least_travel(was, now, plan)
     }
   }
+}
+
+// Only its holder or its recipient can report on a board, and they can't while they're disabled.
+pub fn is_held_up(board: Board, accounts: Members) -> Bool {
+  accounts.get(board.reporter_id())?.disabled == true
 }
 
 // Tests each board that was edited, as it was and as it is now. No board may be removed.

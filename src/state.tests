@@ -209,6 +209,22 @@ test "a member only puts themselves in line" {
   expect breaks(rule, user_id, it => it.line.push(Loan { ..loan_for(user_id), pushed_back: 30 }))
 }
 
+test "nobody joins the line for a board that's held up" {
+  var before = sample_state(), tx = saved_state.fake_tx("di", Moment.epoch())
+  ann = members.add_account(edit tx, "ann", members.no_password(), database).to_member()
+  is_disabled = each(false, true)
+  if is_disabled {
+    members.disable(edit tx, ann.id, members.allowed_by_app(), database)
+  }
+
+  _ = before.boards.update("held", it => { it.custody = held_by(ann.id, 1) })
+
+  var after = copy before
+  _ = after.boards.update("held", it => it.line.push(loan_for("di")))
+  saved_state.run_rules(before, after, edit tx)
+  expect (tx.broken_rule is not none) == is_disabled
+}
+
 test "a new board has a holder, and nobody in line" {
   busy = sample_state().boards.get(each("held", "mailed")) else never
   expect not is_allowed("sam", db => db.boards.put("new", busy))
