@@ -2,7 +2,7 @@
 
 ## Open questions
 - **Should a late parcel's own recipient be told that they'll miss their date?** They aren't, since the email is for loans in line, and theirs left the line when it was mailed. Their desk says that the parcel is late, and those behind them are emailed.
-- **What about a lost parcel, or a holder who has vanished?** The brief lets nobody else report for them, so a steward can't either. A steward retires the board, and brings it back if it turns up. Until it's retired, members are still quoted dates for it, even if its holder has been disabled. A parcel that comes back to its sender is still the same shipment, and is mailed again.
+- **What about a lost parcel, or a holder who has vanished?** The brief lets nobody else report for them, so a steward can't either. A steward retires the board, and brings it back if it turns up. Until it's retired, or its holder or recipient is disabled, members are still quoted dates for it. A parcel that comes back to its sender is still the same shipment, and is mailed again.
 - **What if someone cancels just as their parcel is handed over?** They can cancel until it's marked sent, and the holder is emailed. The page asks holders to mark it sent at the counter, since afterwards that shipment can't be recorded.
 
 ## Rules that always hold
@@ -19,6 +19,7 @@
 11. Loans in line keep their order.
 12. Only I can put myself in line, and I have one loan of a board at a time.
 13. If someone books and at once cancels, the next request is placed as if they had never asked.
+14. A board is held up while its holder or recipient is disabled, and I'm neither quoted nor booked a loan of it. A disabled sender, whose parcel is in the mail, holds nothing up.
 
 | Who | May see | May do |
 |-|-|-|
@@ -45,6 +46,7 @@
 - Only a parcel's sender and recipient see its tracking number.
 - A holder can add days, while they have no more than the board's longest loan ahead of them. That counts as a request under rule 4.
 - A loan can't be canceled once the board is mailed.
+- A held-up board's page, and the desks of those in line, say that it needs a steward. They keep their places, and may cancel. The desk gives no dates, and the journey says not to count on its own. Enabling the member ends this.
 - Retiring a board cancels its line, and takes it off people's desks. Disabling a member cancels their waiting loans.
 - A member can't change region while a board is coming to them. The boards that they hold move with them. A retired board in the mail doesn't stop a move, and if it's brought back, its journey goes on from their new region.
 - No two boards or regions have the same name, and neither is ever deleted.

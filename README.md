@@ -15,6 +15,7 @@ For every mutation and job, including any that's added later (src/state.stet):
 - Nobody but its holder can shorten a loan that's running. A waiting loan keeps its days and its other terms, and only its borrower or a steward can cancel it. A change that cancels a loan can't add another, or alter another's terms.
 - Loans in line keep their order, and no new one passes a parcel that's being packed.
 - A member can only put themselves in line. Nobody is in line twice, or for a board that's with them or in the mail to them. A new board has a holder and an empty line.
+- Nobody joins the line for a board whose holder or recipient is disabled. That quotes are refused too, and what the page says, are only tested.
 - A journey is planned from the regions where its holder or recipient and its borrowers live. A board that the first release left with a wrong region isn't held to that until it's right again.
 - A new loan is saved at the place with the fewest shipping days in all, among those where it fits, and a tie goes to the later place. It fits where it keeps its own date, pushes nobody past their date or their 30 days, and passes no parcel that's being packed.
 - When a new loan or a holder's extra days delay a waiting loan, just that delay is added to its count, the count is at most 30, and the loan still ends by its date. When a cancellation or a holder's finishing early brings it forward, just those days come off its count, down to zero. Nothing else changes the count. Late mail, a late holder and a change of route aren't limited.

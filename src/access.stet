@@ -2,11 +2,13 @@
 // themselves.
 import calls
 import server/backend { User }
+import server/members { Members }
 import server/private_rows
+import ../share/held_up { held_up_text }
 import ./board { Board, Shipment, Stay }
 import ./loan { Loan }
 import ./roles { Role }
-import ./state { State }
+import ./state { State, is_held_up }
 
 // Every member may see every board.
 pub fn any_board(db: State, id: Str) -> Board {
@@ -17,8 +19,9 @@ pub fn any_board(db: State, id: Str) -> Board {
 const max_line_size = 100
 
 // Returns why the user may not get in line for a board, or none if they may.
-pub fn borrowing_refusal(db: State, user: User, board: Board) -> Text? {
+pub fn borrowing_refusal(db: State, accounts: Members, user: User, board: Board) -> Text? {
   if board.is_retired { return "This board has been retired." }
+  if is_held_up(board, accounts) { return held_up_text }
   if not db.homes.has(user.id) { return "Add your address to your account first." }
   if board.reporter_id() == user.id {
     return "It's with you, or on its way. You can ask again once you've mailed it on."

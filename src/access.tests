@@ -17,6 +17,7 @@ test "each route keeps users apart" with scenarios {
   access_test.run(with_regions, set_up_users, [
     :shared("/_calls/account/join"),
     :shared("/_calls/reset/*"),
+    :shared("/_calls/boards/held_up_ids"),
     :shared("/_calls/boards/list"),
     :shared("/_calls/boards/one"),
     :shared("/_calls/loans/quote"),
@@ -101,7 +102,7 @@ fn set_up_users(name: Str) -> Customer {
     staff: [copy admin, copy clerk],  // They may see every user's data.
     staff_only: [
       "/_calls/people/*",
-      "/_calls/boards/* except /_calls/boards/list /_calls/boards/one",
+      "/_calls/boards/* except /_calls/boards/list /_calls/boards/one /_calls/boards/held_up_ids",
       "/_calls/regions/add",
       "/_calls/regions/update",
     ],

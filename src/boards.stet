@@ -2,22 +2,36 @@
 import calls { Edit, Seen }
 import unicode
 import server/backend { Now, Staff, Tx, User }
+import server/http
 import ./access
 import ./account { name_of }
 import ./amendments
 import ./board { Board, Listing, Stay }
 import ./itinerary { Itinerary, itinerary_of }
 import ./logbook
-import ./state { State, database }
+import ./state { State, database, is_held_up }
 
 // Retired boards come last.
-export query list(user: User, db: State, now: Now) -> List<Itinerary> {
-  all = db.boards.all().map(row => itinerary_of(db, user, row.key(), row.value(), now))
-  all.sorted_by(it => it.status is :retired)
+export query list(request: http.Request, user: User, now: Now) -> List<Itinerary> {
+  accounts = database.members()
+  database.read(request, db => {
+    all = db.boards.all().map(row => itinerary_of(db, accounts, user, row.key(), row.value(), now))
+    all.sorted_by(it => it.status is :retired)
+  })
 }
 
-export query one(user: User, db: State, now: Now, id: Text) -> Itinerary {
-  itinerary_of(db, user, id, access.any_board(db, id), now)
+export query one(request: http.Request, user: User, now: Now, id: Text) -> Itinerary {
+  accounts = database.members()
+  database.read(request, db => itinerary_of(db, accounts, user, id, access.any_board(db, id), now))
+}
+
+// For the desk. `desk.mine` can't say, since privacy.stet needs it to take `db`, and a query that
+// does can't read the accounts.
+export query held_up_ids(request: http.Request, _user: User) -> List<Text> {
+  accounts = database.members()
+  database.read(request, db => {
+    db.boards.all().to_list().filter(((_, board)) => is_held_up(board, accounts)).map(row => row.0)
+  })
 }
 
 pub data Keeper { key id: Text, name: Text, email: Text, region: Text }

@@ -73,7 +73,8 @@ pub fn borrow(client: TestClient, board_id: Str, days: Int, purpose: Str = "") {
 
 pub fn borrow_by(client: TestClient, board_id: Str, days: Int, finish_by: Day) {
   wish = Wish { days, week: :monday_to_friday, finish_by: date_of(finish_by) }
-  :offered(offer) = client.send(Server.loans.quote(board_id, wish)).answer else panic("it's too soon")
+  :offered(offer) =
+    client.send(Server.loans.quote(board_id, wish)).answer else panic("it's too soon")
   client.send(Server.loans.book(board_id, Seen.of(offer), ""))
 }
 

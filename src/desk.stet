@@ -4,7 +4,7 @@ import ../share/calendar { Day }
 import ./account { name_of }
 import ./board { Board, Shipment, Stay }
 import ./handover { Label, label_for }
-import ./itinerary { Stop, itinerary_of }
+import ./itinerary { Stop, stops_in_line }
 import ./loan { Remark }
 import ./state { State }
 
@@ -50,7 +50,7 @@ fn in_order(by_board: [List<Duty>]) -> List<Duty> {
 }
 
 pub fn duties_for(db: State, user: User, board_id: Str, board: Board, now: Moment) -> List<Duty> {
-  duties_of(parts_in(db, user, board_id, board, now), board_id, board, db.today_for(board, now))
+  duties_of(parts_in(db, user, board, now), board_id, board, db.today_for(board, now))
 }
 
 fn duties_of(parts: [Part], board_id: Str, board: Board, today: Day) -> List<Duty> {
@@ -64,13 +64,13 @@ fn duties_of(parts: [Part], board_id: Str, board: Board, today: Day) -> List<Dut
 }
 
 // Someone who has mailed a board may be in line for it again, and so have two parts.
-fn parts_in(db: State, user: User, board_id: Str, board: Board, now: Moment) -> List<Part> {
-  shown = itinerary_of(db, user, board_id, board, now)
+fn parts_in(db: State, user: User, board: Board, now: Moment) -> List<Part> {
+  line = stops_in_line(db, user, board, now)
   label = label_for(db, user, board, now)
   var parts = List<Part>()
   match board.custody {
     :held(stay) if stay.holder_id == user.id => {
-      parts.push(:holding(holding_of(board, stay, shown.today, shown.line.first(), label)))
+      parts.push(:holding(holding_of(board, stay, db.today_for(board, now), line.first(), label)))
     }
     :shipped(shipment) if shipment.loan.borrower_id == user.id =>
       parts.push(:expecting(parcel_of(db, shipment, none)))
@@ -79,7 +79,7 @@ fn parts_in(db: State, user: User, board_id: Str, board: Board, now: Moment) -> 
     else => {}
   }
 
-  for ahead, stop in shown.line {
+  for ahead, stop in line {
     if stop.is_mine { parts.push(:waiting(Waiting { stop, ahead })) }
   }
 

@@ -1,14 +1,22 @@
 // A board's journey, as the page shows it to any member.
 import server/backend { User }
+import server/members { Members }
 import ../share/calendar { Day, Week }
 import ./access
 import ./account { name_of }
 import ./board { Board, Listing, Stay }
 import ./journey { Visit }
 import ./loan { Loan }
-import ./state { State }
+import ./state { State, is_held_up }
 
-pub type Status = available | on_loan | to_be_mailed | in_transit | late_in_transit | retired
+pub type Status =
+  | available
+  | on_loan
+  | to_be_mailed
+  | in_transit
+  | late_in_transit
+  | held_up
+  | retired
 
 // Someone who has the board, or is going to. `mailed_on` is none for the person who has it.
 pub data Stop {
@@ -37,8 +45,30 @@ pub data Itinerary {
   borrowing_refusal: Text?,
 }
 
-pub fn itinerary_of(db: State, user: User, id: Str, board: Board, now: Moment) -> Itinerary {
+pub fn itinerary_of(
+  db: State,
+  accounts: Members,
+  user: User,
+  id: Str,
+  board: Board,
+  now: Moment,
+) -> Itinerary {
   today = db.today_for(board, now)
+  Itinerary {
+    id,
+    listing: board.listing,
+    status: status_of(board, accounts, today),
+    today,
+    current: match board.custody {
+      :held(stay) => stop_for_stay(db, user, stay)
+      :shipped(shipment) => stop_for_loan(db, user, shipment.loan, shipment.visit(today))
+    },
+    line: stops_in_line(db, user, board, now),
+    borrowing_refusal: access.borrowing_refusal(db, accounts, user, board),
+  }
+}
+
+pub fn stops_in_line(db: State, user: User, board: Board, now: Moment) -> List<Stop> {
   var line = List<Stop>()
   for i, visit in db.plan_for(board, now).visits() {
     loan = board.line[i]
@@ -48,22 +78,12 @@ pub fn itinerary_of(db: State, user: User, id: Str, board: Board, now: Moment) -
     })
   }
 
-  Itinerary {
-    id,
-    listing: board.listing,
-    status: status_of(board, today),
-    today,
-    current: match board.custody {
-      :held(stay) => stop_for_stay(db, user, stay)
-      :shipped(shipment) => stop_for_loan(db, user, shipment.loan, shipment.visit(today))
-    },
-    line,
-    borrowing_refusal: access.borrowing_refusal(db, user, board),
-  }
+  line
 }
 
-fn status_of(board: Board, today: Day) -> Status {
+fn status_of(board: Board, accounts: Members, today: Day) -> Status {
   if board.is_retired { return :retired }
+  if is_held_up(board, accounts) { return :held_up }
   match board.custody {
     :shipped(shipment) => if today > shipment.due_on { :late_in_transit } else { :in_transit }
     :held(stay) if today <= stay.last_day => :on_loan

@@ -2,6 +2,8 @@
 import calls { Seen }
 import time
 import server/backend { Now, Tx, User }
+import server/http
+import server/members { Members }
 import ../share/calendar { Week, working_days_text }
 import ./access
 import ./account { name_of }
@@ -12,7 +14,7 @@ import ./loan { Loan, LoanDays, Remark }
 import ./logbook
 import ./notices
 import ./planner { Obstacle, Slot, max_push_back }
-import ./state { State }
+import ./state { State, database }
 
 pub data Wish { days: LoanDays, week: Week, finish_by: time.Date? = none }
 pub data Delay { person: Text, days: Int }
@@ -28,9 +30,27 @@ pub data Quote { answer: Answer, weighed: List<Weighed> = [] }
 
 const nowhere = "No place in the journey lets you finish by then. Try a later date, or fewer days."
 
-export query quote(user: User, db: State, now: Now, board_id: Text, wish: Wish) -> Quote {
+export query quote(
+  request: http.Request,
+  user: User,
+  now: Now,
+  board_id: Text,
+  wish: Wish,
+) -> Quote {
+  accounts = database.members()
+  database.read(request, db => quote_for(db, accounts, user, board_id, wish, now))
+}
+
+fn quote_for(
+  db: State,
+  accounts: Members,
+  user: User,
+  board_id: Str,
+  wish: Wish,
+  now: Moment,
+) -> Quote {
   board = access.any_board(db, board_id)
-  if refusal(db, user, board, wish, now) is some(reason) {
+  if refusal(db, accounts, user, board, wish, now) is some(reason) {
     return Quote { answer: :refused(reason) }
   }
 
@@ -70,7 +90,9 @@ export mutation book(
 
   var board = access.any_board(db, board_id)
   wish = seen.value.wish
-  if refusal(db, user, board, wish, tx.now) is some(reason) { fail calls.invalid(reason) }
+  if refusal(db, tx.members, user, board, wish, tx.now) is some(reason) {
+    fail calls.invalid(reason)
+  }
 
   loan = Loan { ..loan_for(db, user, board, wish, tx.now), id: tx.new_id(), purpose }
   plan = db.plan_for(board, tx.now)
@@ -91,8 +113,15 @@ spec fn is_as_wished(loan: Loan, wish: Wish) -> Bool {
   }
 }
 
-fn refusal(db: State, user: User, board: Board, wish: Wish, now: Moment) -> Text? {
-  if access.borrowing_refusal(db, user, board) is some(reason) { return reason }
+fn refusal(
+  db: State,
+  accounts: Members,
+  user: User,
+  board: Board,
+  wish: Wish,
+  now: Moment,
+) -> Text? {
+  if access.borrowing_refusal(db, accounts, user, board) is some(reason) { return reason }
   if wish.days > board.listing.longest_loan {
     return "This board is lent for up to {working_days_text(board.listing.longest_loan)}."
   }

@@ -37,7 +37,10 @@ view BoardScreen(id: Text, before: Text? = none) at "/boards/{id}" in Shell {
   if not @board.listing.description.is_blank() {
     <p class="description">{@board.listing.description}</p>
   }
-  <Duties duties={@duties.filter(duty => duty.board_id == id)}/>
+  <Duties
+    duties={@duties.filter(duty => duty.board_id == id)}
+    held_up={if @board.status is :held_up { [id] } else { [] }}
+  />
   <div class="with-aside">
     <Journey board={@board}/>
     <Borrowing board={@board} has_address={@saved is not none}/>
@@ -51,6 +54,9 @@ view BoardScreen(id: Text, before: Text? = none) at "/boards/{id}" in Shell {
 view Journey(board: Itinerary) {
   <div class="card stack">
     <h2>"Journey"</h2>
+    if board.status is :held_up and not board.line.is_empty() {
+      <p class="alert warning">"Don't count on these dates while it's held up."</p>
+    }
     if board.status is not :available | :retired {
       <Timeline board={board} span={Span.whole_journey(board)}/>
     }

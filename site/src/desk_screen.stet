@@ -1,5 +1,6 @@
 // The first screen, which says what a member should do next.
 import ../../src/account
+import ../../src/boards
 import ../../src/desk
 import ../../src/profile
 import ../../src/regions
@@ -8,6 +9,7 @@ import ./layout { Shell }
 
 view DeskScreen() at "/" in Shell {
   live all_duties = await Server.desk.mine()
+  live held_up = await Server.boards.held_up_ids()
   live saved = await Server.profile.mine()
   live listed = await Server.regions.list()
   live is_steward = await Server.account.is_steward()
@@ -24,7 +26,7 @@ view DeskScreen() at "/" in Shell {
       is_steward={@is_steward}
     />
   } else {
-    <div class="stack"><Duties duties={@duties}/></div>
+    <div class="stack"><Duties duties={@duties} held_up={@held_up}/></div>
   }
 }
 

@@ -1,20 +1,26 @@
 // A member's part in one board's journey, and what they can do about it.
 import icons { Icon }
 import ../../share/calendar { Day, days_text, working_days_text }
+import ../../share/held_up { held_up_text }
 import ../../src/desk { Duty, Holding, Parcel, Waiting }
 import ./amendment_forms { CancelButton, ExtendButton }
 import ./handover_forms { FinishButton, ReceiveButton, SendButton, TrackingButton }
 import ./mailing_label { MailingLabel }
 import ./words { day_text }
 
-pub view Duties(duties: List<Duty>) {
+// `held_up` has the ids of the boards that can't move.
+pub view Duties(duties: List<Duty>, held_up: List<Text>) {
   for duty in duties key (duty.board_id, duty.part is :waiting(_)) {
     <article class="card duty" aria-label={duty.board_name}>
       match duty.part {
         :holding(holding) => <HoldingPart duty={duty} holding={holding}/>
         :expecting(parcel) => <ExpectingPart duty={duty} parcel={parcel}/>
         :mailed(parcel) => <MailedPart duty={duty} parcel={parcel}/>
-        :waiting(waiting) => <WaitingPart duty={duty} waiting={waiting}/>
+        :waiting(waiting) => <WaitingPart
+          duty={duty}
+          waiting={waiting}
+          is_held_up={held_up.has(duty.board_id)}
+        />
       }
     </article>
   }
@@ -96,15 +102,20 @@ fn due_text(parcel: Parcel, today: Day) -> Text {
   "It's expected on {day_text(parcel.due_on)}."
 }
 
-view WaitingPart(duty: Duty, waiting: Waiting) {
+view WaitingPart(duty: Duty, waiting: Waiting, is_held_up: Bool) {
   stop = waiting.stop
   headline = if waiting.ahead == 0 { "You're next" } else { "{waiting.ahead} ahead of you in line" }
 
   <span class="emblem quiet"><Icon name={icons.hourglass}/></span>
   <Summary duty={duty} headline={headline}>
-    <p>
-      "It should reach you on {day_text(stop.arrives_on)}, for {working_days_text(stop.days)} through {day_text(stop.last_day)}."
-    </p>
+    if is_held_up {
+      <p class="danger">{held_up_text}</p>
+      <p>"You keep your place, and your {working_days_text(stop.days)}."</p>
+    } else {
+      <p>
+        "It should reach you on {day_text(stop.arrives_on)}, for {working_days_text(stop.days)} through {day_text(stop.last_day)}."
+      </p>
+    }
     if stop.finish_by is some(limit) and stop.last_day > limit {
       <p class="danger">"It's running late, so you may not finish by {day_text(limit)}."</p>
     }

@@ -24,6 +24,7 @@ table label_and_tone(status: Status) -> (Literal, Literal) {
   :to_be_mailed    => ("To be mailed", "warning")
   :in_transit      => ("In the mail", "warning")
   :late_in_transit => ("Late in the mail", "danger")
+  :held_up         => ("Held up", "danger")
   :retired         => ("Retired", "")
 }
 

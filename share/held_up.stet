@@ -1,0 +1,2 @@
+// What the server and the page both say of a board whose holder or recipient has been disabled.
+pub const held_up_text = "This board is held up, and needs a steward."
