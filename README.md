@@ -28,11 +28,14 @@ For the planner (src/planner.stet and src/journey.stet):
 - It finds a place whenever one fits, and always for a loan that has no date to finish by.
 
 For addresses (src/privacy.stet):
-- The compiler checks that only four exports can look inside an address: the desk, marking a board sent, and reading and saving one's own details. It also checks that no export in another file calls them. That none in their own three files does is only known by reading.
+- The compiler checks that only four exports can look inside an address: the desk, marking a board sent, and reading and saving one's own details. It also checks that no export in another file calls them, and that each other export in their own three files reads no address, by any route. That takes a claim on each such export, and src/privacy.tests fails if one is added without it.
 - None of their replies or refusals depends on my address, unless the caller is me, has a board in the mail to me, or holds one that goes to me next and is due in the mail within two days. A retired board shows no address.
 - Neither of the two that write copies an address to another table.
 
-These proofs are about calls that return, so they say nothing of panics or timing. They trust Stet's store and its sign-in.
+These proofs are about calls that return, so they say nothing of panics or timing. They trust Stet's store and its sign-in. For addresses, they also leave out:
+- Whether every export beside a reader has its claim. The test finds those by reading the three files' text, and knows of no other file, so a reader that's added elsewhere has to be added to it.
+- What the four readers put in an email or the server's log. The email is tested, and the log isn't.
+- What the page or a person does with an address that they're rightly shown, such as typing it into a remark.
 
 ## What's only tested
 - What the proofs rest on: which day it is for a board, and reading the saved regions and a board into a plan (`State.today_for` and `State.plan_for`). The rules and the mutations share those.

@@ -1,6 +1,7 @@
 // What borrowers report as a board passes from one to the next.
 import calls { Edit, Seen }
 import server/backend { Tx, User }
+import server/private_rows
 import ../share/calendar { Day }
 import ./access
 import ./account { name_of }
@@ -27,6 +28,8 @@ export mutation finish(
   board_id: Text,
   last_day: Seen<Day>,
 ) {
+  claim never uses private_rows.read_as
+
   board = access.any_board(db, board_id)
   var stay = access.own_stay(user, board)
   last_day.check_unchanged(stay.last_day)
@@ -76,6 +79,8 @@ export mutation set_tracking(
   board_id: Text,
   change: Edit<Remark>,
 ) -> Remark {
+  claim never uses private_rows.read_as
+
   board = access.any_board(db, board_id)
   var shipment = access.own_outgoing(user, board)
   shipment.tracking = change.over(shipment.tracking)
@@ -90,6 +95,8 @@ export mutation mark_received(
   board_id: Text,
   condition: Remark,
 ) {
+  claim never uses private_rows.read_as
+
   board = access.any_board(db, board_id)
   shipment = access.own_incoming(user, board)
   stay = shipment.arrive(db.today_for(board, tx.now), db.region_of(user.id))

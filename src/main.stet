@@ -31,6 +31,7 @@ claim never uses access.own_address except [profile.mine, profile.save]
 claim never uses private_rows.Private.new except [profile.save]
 
 // Nor can another file call one of those four, and show or save the address that it returns.
+// These let off the other exports in the same files, so privacy.tests watches those.
 claim never uses desk.mine except [desk.add_routes]
 claim never uses handover.mark_sent except [handover.add_routes]
 claim never uses profile.mine except [profile.add_routes]

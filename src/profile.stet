@@ -19,7 +19,11 @@ fn saved_profile(db: State, user: User) -> Profile? {
   Profile { name: account.name_of(db, user.id), region_id, time_zone, address }
 }
 
-export query time_zones(_user: User) -> List<Text> { tzdata.names() }
+export query time_zones(_user: User) -> List<Text> {
+  claim never uses private_rows.read_as
+
+  tzdata.names()
+}
 
 export mutation save(user: User, edit db: State, change: Edit<Profile?>) -> Profile? {
   profile = change.over(saved_profile(db, user)) else fail calls.invalid("Fill in your details.")
