@@ -1,6 +1,7 @@
 # Notes
 
 ## Open questions
+- **Should days that a canceled shortcut cost be regained before any are given back?** They aren't, as rule 4 says, so a count can fall further than the last day has. In src/delay_rules.tests, two members book ahead of Cy and cancel, the shortcut first. Cy's last day is back where it was, but their count has gone from 4 to 0. Two members who kept doing that could make room for more than 30 days of real delay. It needs shipping days with a shortcut, and it never lets a request pass a date to finish by. The other way is to remember those days for each loan, and give back only what it gains beyond them.
 - **Should a late parcel's own recipient be told that they'll miss their date?** They aren't, since the email is for loans in line, and theirs left the line when it was mailed. Their desk says that the parcel is late, and those behind them are emailed.
 - **What about a lost parcel, or a holder who has vanished?** The brief lets nobody else report for them, so a steward can't either. A steward retires the board, and brings it back if it turns up. Until it's retired, or its holder or recipient is disabled, members are still quoted dates for it. A parcel that comes back to its sender is still the same shipment, and is mailed again.
 - **What if someone cancels just as their parcel is handed over?** They can cancel until it's marked sent, and the holder is emailed. The page asks holders to mark it sent at the counter, since afterwards that shipment can't be recorded.

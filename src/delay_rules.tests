@@ -6,7 +6,8 @@ import ./account { signed_in }
 import ./amendments { extend_by }
 import ./boards
 import ./collective {
-  borrow, cancel_own, end_and_count, heron_with_ann, member, offer_for, set_disabled,
+  borrow, borrow_by, cancel_own, end_and_count, heron_with_ann, member, offer_for, set_disabled,
+  set_trip,
 }
 import ./handover { mail, receive }
 import ./main { play }
@@ -71,6 +72,28 @@ test "a holder who says that they're done gives back the days that they added" w
     extend_by(bo, heron, 10)
     expect end_and_count(cy, heron) == (april(6), 14)
     bo.send(Server.handover.finish(heron, Seen.of(march(19))))
+    expect end_and_count(cy, heron) == (march(19), 0)
+  })
+}
+
+// NOTES.md asks the owner about this, since Cy is left 4 days late with none of them counted.
+test "a canceled shortcut adds nothing, and a later cancellation gives back all that's gained"
+    with scenarios {
+  play(() => {
+    ((heron, _), steward) = (heron_with_ann(), signed_in("admin"))
+    for region in ["Europe", "Asia"] { set_trip(steward, "America", region, 1) }
+    (cy, di, ed) = (member("Cy", "Europe"), member("Di", "America"), member("Ed", "Asia"))
+    borrow(member("Bo", "Europe"), heron, 2)
+    borrow(cy, heron, 5)
+    borrow_by(member("Flo", "Europe"), heron, 1, march(9))
+    expect end_and_count(cy, heron) == (march(19), 4)
+
+    borrow_by(di, heron, 1, march(13))
+    borrow_by(ed, heron, 1, march(17))
+    expect end_and_count(cy, heron) == (april(2), 18)
+    cancel_own(di, heron)
+    expect end_and_count(cy, heron) == (april(9), 18)
+    cancel_own(ed, heron)
     expect end_and_count(cy, heron) == (march(19), 0)
   })
 }
