@@ -144,6 +144,7 @@ pub proof fn freeing_repays(was: Plan, sooner: Plan, gains: [Int], now: Plan) {
 
   claim if has_no_repeats(was.line) { is_repaid(was, now) }
 
+  // Lowering a count moves no date.
   prove every j in 0..now.line.size { now.last_day_of(j) == sooner.last_day_of(j) } by {
     journey.same_stops_same_day(sooner.start, now.line, sooner.line, sooner.shipping, j)
   }
