@@ -38,7 +38,7 @@ These proofs are about calls that return, so they say nothing of panics or timin
 - What the page or a person does with an address that they're rightly shown, such as typing it into a remark.
 
 ## What's only tested
-- What the proofs rest on: which day it is for a board, and reading the saved regions and a board into a plan (`State.today_for` and `State.plan_for`). The rules and the mutations share those.
+- What the proofs rest on: which day it is for a board, reading the saved regions and a board into a plan, and whether a board is held up (`State.today_for`, `State.plan_for` and `is_held_up`). The rules and the mutations share those.
 - That a fair request is accepted, and that a holder is shown the right address when it's time. A server that refused them all would keep the rules above, so src/runs.tests compares drawn runs of calls with a model.
 - That booking and at once canceling leaves a board just as it was, which is tried on drawn lines and shipping days.
 - A parcel's dates, which `Board.send` is proved to work out from the day that it's given.
