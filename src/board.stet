@@ -1,5 +1,6 @@
 // A board, with where it is and who is waiting for it.
 import ../share/calendar { Day, Week, last_working_day }
+import ../share/lateness { Lateness }
 import ./board_rules { has_no_repeats, is_in_line, keeps_order }
 import ./journey { Departure, Visit }
 import ./loan { Loan, LoanDays, Remark }
@@ -70,6 +71,23 @@ pub fn Board.is_being_packed(self, today: Day) -> Bool {
   claim result == (@custody is :held(held) and @line.size > 0 and today + 2 >= held.last_day + 1)
 
   @custody is :held(stay) and not @line.is_empty() and today >= stay.packing_from()
+}
+
+// Returns none unless the day to mail it, or the day that it's expected, has passed.
+pub fn Board.lateness(self, today: Day) -> Lateness? {
+  // A holder isn't behind while nobody is waiting, nor before their own days are over.
+  claim if result is some(behind) and @custody is :held(held) {
+    @line.size > 0 and 0 < behind.days < today - held.last_day
+  }
+
+  if @is_retired { return none }
+  due_on = match @custody {
+    :held(stay) => stay.mail_on_for(try @line.first())
+    :shipped(shipment) => shipment.due_on
+  }
+
+  if today <= due_on { return none }
+  Lateness { due_on, days: today - due_on, is_in_mail: @custody is :shipped(_) }
 }
 
 // A parcel that's late is expected today, so the delay moves its loan and doesn't eat into it.

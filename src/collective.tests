@@ -1,8 +1,8 @@
 // A small collective, which most scenes start from.
 import calls { Edit, Seen }
 import json { Json }
-import server/scenarios { TestClient, stored_rows }
-import ../share/calendar { Day, date_of }
+import server/scenarios { TestClient, stored_rows, wait }
+import ../share/calendar { Day, date_of, march }
 import ./account { joined, signed_in }
 import ./amendments
 import ./board { Listing }
@@ -60,6 +60,33 @@ pub fn heron_with_ann() -> (Text, TestClient) {
   (list_board(steward, "Heron", "Ann"), ann)
 }
 
+// Sam is a steward who has saved no address.
+pub data Cast {
+  heron: Text,
+  ann: TestClient,
+  bo: TestClient,
+  cy: TestClient,
+  di: TestClient,
+  sam: TestClient,
+}
+
+// Ann holds Heron, and is due to mail it today. Bo, Di and Cy are in line, ending on 10 March,
+// 17 March and 2 April. Cy lives in Asia, and has been pushed back by 7 days.
+pub fn heron_with_line(bo_finishes_by: Day? = none) -> Cast {
+  ((heron, ann), sam) = (heron_with_ann(), joined("Sam"))
+  appoint("Sam")
+  (bo, cy, di) = (member("Bo", "Europe"), member("Cy", "Asia"), member("Di", "Europe"))
+  if bo_finishes_by is some(day) { borrow_by(bo, heron, 5, day) } else { borrow(bo, heron, 5) }
+  borrow(cy, heron, 5)
+  borrow(di, heron, 3)
+  Cast { heron, ann, bo, cy, di, sam }
+}
+
+// Waits until `time` after midnight UTC on that day of March.
+pub fn wait_until(day: Int, time: Duration = 2h) {
+  wait(date_of(march(day)).start_of_day() + time - Clock.now())
+}
+
 pub fn offer_for(client: TestClient, board_id: Str, days: Int) -> Offer {
   quote = client.send(Server.loans.quote(board_id, Wish { days, week: :monday_to_friday }))
   :offered(offer) = quote.answer else panic("nothing was offered")
@@ -111,7 +138,17 @@ pub fn cancel_own(client: TestClient, board_id: Str) {
   client.send(Server.amendments.cancel(board_id, stop?.id else panic("they aren't in line")))
 }
 
+pub fn appoint(name: Str) {
+  admin = signed_in("admin")
+  admin.send(Server.people.set_role(id_of(admin, name), :steward))
+}
+
 pub fn set_disabled(name: Str, is_disabled: Bool) {
   steward = signed_in("admin")
   steward.send(Server.people.set_disabled(id_of(steward, name), is_disabled))
+}
+
+pub fn retire(steward: TestClient, board_id: Str) {
+  loan_ids = steward.send(Server.boards.one(board_id)).line.map(stop => stop.id)
+  steward.send(Server.boards.retire(board_id, Seen.of(loan_ids)))
 }

@@ -1,6 +1,7 @@
 // A member's own part in each board's journey.
 import server/backend { Now, User }
 import ../share/calendar { Day }
+import ../share/lateness { Lateness }
 import ./account { name_of }
 import ./board { Board, Shipment, Stay }
 import ./handover { Label, label_for }
@@ -28,7 +29,7 @@ pub data Parcel {
   label: Label?,
 }
 
-pub data Waiting { stop: Stop, ahead: Int }
+pub data Waiting { stop: Stop, ahead: Int, lateness: Lateness? }
 pub type Part = holding(Holding) | expecting(Parcel) | mailed(Parcel) | waiting(Waiting)
 pub data Duty { board_id: Text, board_name: Text, is_retired: Bool, today: Day, part: Part }
 
@@ -67,10 +68,11 @@ fn duties_of(parts: [Part], board_id: Str, board: Board, today: Day) -> List<Dut
 fn parts_in(db: State, user: User, board: Board, now: Moment) -> List<Part> {
   line = stops_in_line(db, user, board, now)
   label = label_for(db, user, board, now)
+  today = db.today_for(board, now)
   var parts = List<Part>()
   match board.custody {
     :held(stay) if stay.holder_id == user.id => {
-      parts.push(:holding(holding_of(board, stay, db.today_for(board, now), line.first(), label)))
+      parts.push(:holding(holding_of(board, stay, today, line.first(), label)))
     }
     :shipped(shipment) if shipment.loan.borrower_id == user.id =>
       parts.push(:expecting(parcel_of(db, shipment, none)))
@@ -79,8 +81,9 @@ fn parts_in(db: State, user: User, board: Board, now: Moment) -> List<Part> {
     else => {}
   }
 
+  lateness = board.lateness(today)
   for ahead, stop in line {
-    if stop.is_mine { parts.push(:waiting(Waiting { stop, ahead })) }
+    if stop.is_mine { parts.push(:waiting(Waiting { stop, ahead, lateness })) }
   }
 
   parts

@@ -124,6 +124,7 @@ test "a late parcel shows at both ends, and moves the dates of those in line"
     expect desk_of(others[2]) == [
       "1 ahead of you in line",
       "It should reach you on Mon, Mar 15, for 1 working day through Tue, Mar 16.",
+      "The board is 3 days late.",
     ]
   })
 }

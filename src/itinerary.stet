@@ -2,6 +2,7 @@
 import server/backend { User }
 import server/members { Members }
 import ../share/calendar { Day, Week }
+import ../share/lateness { Lateness }
 import ./access
 import ./account { name_of }
 import ./board { Board, Listing, Stay }
@@ -39,6 +40,7 @@ pub data Itinerary {
   key id: Text,
   listing: Listing,
   status: Status,
+  lateness: Lateness?,
   today: Day,
   current: Stop,
   line: List<Stop>,
@@ -58,6 +60,7 @@ pub fn itinerary_of(
     id,
     listing: board.listing,
     status: status_of(board, accounts, today),
+    lateness: board.lateness(today),
     today,
     current: match board.custody {
       :held(stay) => stop_for_stay(db, user, stay)

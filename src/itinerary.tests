@@ -1,7 +1,10 @@
 import test_tabs { css }
-import server/scenarios
-import ./collective { borrow, member }
-import ./handover { heron_with_bo }
+import server/scenarios { TestClient }
+import ./collective {
+  Cast, borrow, cancel_own, heron_with_ann, heron_with_line, member, retire, wait_until,
+}
+import ./desk { desk_of }
+import ./handover { heron_with_bo, mail }
 import ./main { play }
 
 // The strip has 100 days, and today, 1 March, is the eleventh. So a day is 1% of it.
@@ -20,5 +23,57 @@ test "the timeline draws each loan and trip over its own days" with scenarios, t
     expect tab.attribute(css(".bar", text: "Bo"), "style") == "left: 11%; width: 7%;"
     expect tab.attribute(css(".bar.mail"), "style") == "left: 18%; width: 11%;"
     expect tab.attribute(css(".bar.mine"), "style") == "left: 29%; width: 5%;"
+  })
+}
+
+// Returns a board's badges, which are the same on its page and in the list of boards.
+pub fn badges(client: TestClient, board_id: Str) -> List<Text> {
+  tab = client.open_tab("/boards/{board_id}")
+  shown = tab.texts(css("hgroup .badge"))
+  tab.visit("/boards")
+  expect tab.texts(css(".board-card .badge")) == shown
+  tab.close()
+  shown
+}
+
+test "a board is overdue from the day after it's due in the mail" with scenarios, test_tabs {
+  play(() => {
+    Cast { heron, cy, .. } = heron_with_line()
+    wait_until(1, time: 23h)
+    expect badges(cy, heron) == ["To be mailed"] and desk_of(cy).size == 2
+    wait_until(2, time: 1m)
+    expect badges(cy, heron) == ["To be mailed", "1 day overdue"]
+    expect desk_of(cy).last() == "The board is 1 day overdue."
+  })
+}
+
+test "a board is only overdue from when the next in line asked for it" with scenarios, test_tabs {
+  play(() => {
+    ((heron, _), bo, di) = (heron_with_ann(), member("Bo", "Europe"), member("Di", "Europe"))
+    wait_until(5)
+    expect badges(bo, heron) == ["Available"]
+    borrow(bo, heron, 5)
+    wait_until(7)
+    borrow(di, heron, 5)
+    wait_until(10)
+    expect badges(bo, heron) == ["To be mailed", "5 days overdue"]
+    cancel_own(bo, heron)
+    expect badges(bo, heron) == ["To be mailed", "3 days overdue"]
+    cancel_own(di, heron)
+    expect badges(bo, heron) == ["Available"]
+  })
+}
+
+test "a parcel is late from the day after it's expected, until it's retired"
+    with scenarios, test_tabs {
+  play(() => {
+    Cast { heron, ann, cy, sam, .. } = heron_with_line()
+    mail(ann, heron)
+    wait_until(3)
+    expect badges(cy, heron) == ["In the mail"]
+    wait_until(6)
+    expect badges(cy, heron) == ["Late in the mail", "3 days late"]
+    retire(sam, heron)
+    expect badges(cy, heron) == ["Retired"]
   })
 }

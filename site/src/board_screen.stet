@@ -13,7 +13,7 @@ import ./duty_card { Duties }
 import ./layout { Shell }
 import ./stops { Stops }
 import ./timeline { Span, Timeline }
-import ./words { StatusBadge, whereabouts }
+import ./words { StatusBadges, whereabouts }
 
 view BoardScreen(id: Text, before: Text? = none) at "/boards/{id}" in Shell {
   live board = await Server.boards.one(id)
@@ -27,7 +27,7 @@ view BoardScreen(id: Text, before: Text? = none) at "/boards/{id}" in Shell {
   <header>
     <hgroup>
       <h1>{@board.listing.name}</h1>
-      <p class="row"><StatusBadge status={@board.status}/><span>{whereabouts(@board)}</span></p>
+      <p class="row"><StatusBadges board={@board}/><span>{whereabouts(@board)}</span></p>
     </hgroup>
     if @is_steward {
       <button on.click={@is_editing = true}><Icon name={icons.pencil}/>"Edit"</button>

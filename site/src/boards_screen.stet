@@ -6,7 +6,7 @@ import ../../src/itinerary { Itinerary }
 import ./board_forms { NewBoard }
 import ./layout { Shell }
 import ./timeline { Legend, Span, Timeline }
-import ./words { StatusBadge, whereabouts }
+import ./words { StatusBadges, whereabouts }
 
 view BoardsScreen() at "/boards" in Shell {
   live listed = await Server.boards.list()
@@ -42,7 +42,7 @@ view BoardCard(board: Itinerary, span: Span) {
   <article class="card stack board-card">
     <div class="row">
       <h2><a href="/boards/{board.id}">{board.listing.name}</a></h2>
-      <StatusBadge status={board.status}/>
+      <StatusBadges board={board}/>
       <p class="muted whereabouts">
         {whereabouts(board)}
         if not board.line.is_empty() { " · {board.line.size} in line" }

@@ -116,6 +116,9 @@ view WaitingPart(duty: Duty, waiting: Waiting, is_held_up: Bool) {
         "It should reach you on {day_text(stop.arrives_on)}, for {working_days_text(stop.days)} through {day_text(stop.last_day)}."
       </p>
     }
+    if waiting.lateness is some(lateness) {
+      <p class="danger">"The board is {lateness.text()}."</p>
+    }
     if stop.finish_by is some(limit) and stop.last_day > limit {
       <p class="danger">"It's running late, so you may not finish by {day_text(limit)}."</p>
     }

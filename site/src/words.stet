@@ -28,8 +28,9 @@ table label_and_tone(status: Status) -> (Literal, Literal) {
   :retired         => ("Retired", "")
 }
 
-pub view StatusBadge(status: Status) {
-  (label, tone) = label_and_tone(status)
+pub view StatusBadges(board: Itinerary) {
+  (label, tone) = label_and_tone(board.status)
 
   <span class="badge {tone}">{label}</span>
+  if board.lateness is some(lateness) { <span class="badge danger">{lateness.text()}</span> }
 }
