@@ -56,6 +56,14 @@ pub fn Board.reporter_id(self) -> Text {
   }
 }
 
+// Returns the holder, or else the sender and the recipient.
+pub fn Board.keeper_ids(self) -> List<Text> {
+  match @custody {
+    :held(stay) => [stay.holder_id]
+    :shipped(shipment) => [shipment.sender_id, shipment.loan.borrower_id]
+  }
+}
+
 pub fn Board.loan_of(self, borrower_id: Str) -> Loan? {
   @line.first_where(loan => loan.borrower_id == borrower_id)
 }

@@ -27,6 +27,13 @@ pub fn tell(edit tx: Tx, user_id: Str, board_id: Str, subject: Str, text: Str) {
   Notices {}.add(edit tx, user_id, Notice { user_id, board_id, subject, text })
 }
 
+// Tells each of them once, apart from whoever is making this change.
+pub fn tell_each(edit tx: Tx, user_ids: [Text], board_id: Str, subject: Str, text: Str) {
+  for user_id in Set.of(user_ids) {
+    if user_id != tx.user_id { tell(edit tx, user_id, board_id, subject, text) }
+  }
+}
+
 // `delays` has a number of days for each loan in the board's line.
 pub fn tell_delayed(edit tx: Tx, board_id: Str, board: Board, delays: [Int]) {
   for i, days in delays {

@@ -5,6 +5,7 @@ import ./account
 import ./account_mail
 import ./amendments
 import ./boards
+import ./chasing
 import ./desk
 import ./handover
 import ./loans
@@ -43,6 +44,7 @@ pub fn add(edit router: backend.Router) {
   router.background(() => notices.send_queued())
   router.background(() => reminders.watch_holders())
   router.background(() => reminders.watch_lines())
+  router.background(() => chasing.watch_boards())
 }
 
 // Says who sent each request.

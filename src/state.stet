@@ -53,6 +53,10 @@ pub type State {
 
   // By loan id, when its borrower was told that they'd miss their date to finish by.
   pub warnings: store.Table<Text, Moment> = store.Table(),
+
+  // By board and the day that it was due, the last of days 3, 10 and so on that it was chased for.
+  // Cancellations can move that day and move it back, so earlier ones are kept too.
+  pub chases: store.Table<(Text, Day), Int> = store.Table(),
 }
 
 pub State is store.Tables
@@ -95,8 +99,19 @@ pub State is saved_state.Stored {
   // This runs after every change, whichever mutation, job or sign-up made it. If a rule is broken,
   // nothing is saved.
   fn rules(before: State, after: State, edit tx: saved_state.Tx) {
-    State { names, homes, addresses, regions, boards, logbook, reminders: _, tallies, warnings } =
-      after
+    State {
+      names,
+      homes,
+      addresses,
+      regions,
+      boards,
+      logbook,
+      reminders: _,
+      tallies,
+      warnings,
+      chases,
+    } = after
+
     is_steward = tx.role >= Role.steward.rank()
 
     only_own_name = names.all_changes(before.names, (member_id, _, _) => member_id == tx.user_id)
@@ -228,6 +243,13 @@ pub State is saved_state.Stored {
 
     stays_warned = warnings.all_old_rows(before.warnings, _ => false)
     tx.guard_rule("a warning that a loan is late is never forgotten", stays_warned)
+
+    stays_chased = chases.all_changes(before.chases, (_, was, now) => {
+      last = was else return true
+      now is some(day) and day >= last
+    })
+
+    tx.guard_rule("a chase is never forgotten", stays_chased)
 
     tx.guard_rule(
       "a member makes only so many requests for a board in a day",

@@ -388,3 +388,11 @@ test "a warning that a loan is late is never forgotten" {
   expect broken_rule(before, "", db => db.warnings.put("cy", Moment.epoch())) is none
   expect broken_rule(before, "", db => db.warnings.remove("bo")) is not none
 }
+
+test "a chase is never forgotten" {
+  var before = sample_state()
+  before.chases.put(("held", 2), 10)
+  expect broken_rule(before, "", db => db.chases.put(("held", 2), 17)) is none
+  expect broken_rule(before, "", db => db.chases.put(("held", 2), 3)) is not none
+  expect broken_rule(before, "", db => db.chases.remove(("held", 2))) is not none
+}
