@@ -105,6 +105,7 @@ fn set_up_users(name: Str) -> Customer {
       "/_calls/boards/* except /_calls/boards/list /_calls/boards/one /_calls/boards/held_up_ids",
       "/_calls/regions/add",
       "/_calls/regions/update",
+      "/_calls/stuck/list",
     ],
     refused: [(signed_out, "/_calls/account/my_name"), (clerk, only_for_admins)],
     leavers: [(leaver, admin.new_call(Server.people.set_disabled(leaver_id, true)))],

@@ -17,6 +17,7 @@ import ./regions
 import ./reminders
 import ./reset
 import ./state { database }
+import ./stuck
 
 // To keep one user from filling the server, add `calls_per_tenant` (`stet doc OVERLOAD`).
 pub fn config() -> http.Config {
@@ -38,6 +39,7 @@ pub fn add(edit router: backend.Router) {
   profile.add_routes(edit router)
   regions.add_routes(edit router)
   reset.add_routes(edit router)
+  stuck.add_routes(edit router)
   backend.add_sign_out(edit router, database)
   router.background(() => account_mail.send_codes(database))
   router.background(() => account_mail.send_links(database))

@@ -6,6 +6,7 @@ import ../../src/profile
 import ../../src/regions
 import ./duty_card { Duties }
 import ./layout { Shell }
+import ./stuck_boards { StuckBoards }
 
 view DeskScreen() at "/" in Shell {
   live all_duties = await Server.desk.mine()
@@ -28,6 +29,7 @@ view DeskScreen() at "/" in Shell {
   } else {
     <div class="stack"><Duties duties={@duties} held_up={@held_up}/></div>
   }
+  if @is_steward and not @listed.is_empty() { <StuckBoards/> }
 }
 
 view FirstStep(has_regions: Bool, has_address: Bool, is_steward: Bool) {
