@@ -4,7 +4,7 @@ import calls
 import server/backend { User }
 import server/members { Members }
 import server/private_rows
-import ../share/held_up { held_up_text }
+import ../share/held_up { held_up_text, missing_text }
 import ./board { Board, Shipment, Stay }
 import ./loan { Loan }
 import ./roles { Role }
@@ -21,6 +21,7 @@ const max_line_size = 100
 // Returns why the user may not get in line for a board, or none if they may.
 pub fn borrowing_refusal(db: State, accounts: Members, user: User, board: Board) -> Text? {
   if board.is_retired { return "This board has been retired." }
+  if board.is_missing { return missing_text }
   if is_held_up(board, accounts) { return held_up_text }
   if not db.homes.has(user.id) { return "Add your address to your account first." }
   if board.reporter_id() == user.id {

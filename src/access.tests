@@ -7,6 +7,7 @@ import ./amendments
 import ./collective { borrow, list_board, member, set_up, settle }
 import ./handover { heron_with_bo, holding, label_seen_by, mail, receive }
 import ./main { play }
+import ./missing { lose }
 import ./people { invited }
 import ./profile { Profile }
 
@@ -103,6 +104,7 @@ fn set_up_users(name: Str) -> Customer {
     staff_only: [
       "/_calls/people/*",
       "/_calls/boards/* except /_calls/boards/list /_calls/boards/one /_calls/boards/held_up_ids",
+      "/_calls/missing/*",
       "/_calls/regions/add",
       "/_calls/regions/update",
       "/_calls/stuck/list",
@@ -118,6 +120,8 @@ fn go_through_a_loan(admin: TestClient, user: TestClient, name: Str) {
   user.send(Server.amendments.extend(outgoing, Seen.of(holding(user, outgoing).last_day), 1))
   user.send(Server.handover.finish(outgoing, Seen.of(holding(user, outgoing).last_day)))
   borrow(admin, outgoing, 5)
+  lose(admin, outgoing)
+  admin.send(Server.missing.mark_found(outgoing))
   mail(user, outgoing)
   _ = user.send(Server.handover.set_tracking(outgoing, Edit.of("", "{name}'s parcel")))
 

@@ -3,6 +3,7 @@ import calls { Seen }
 import server/backend { Tx, User }
 import server/store
 import ../share/calendar { Day, working_days_text }
+import ../share/held_up { missing_text }
 import ./access
 import ./account { name_of }
 import ./board { Board }
@@ -123,6 +124,7 @@ export mutation extend(
   stay = access.own_stay(user, board)
   last_day.check_unchanged(stay.last_day)
   if board.is_retired { fail calls.invalid("This board has been retired.") }
+  if board.is_missing { fail calls.invalid(missing_text) }
 
   today = db.today_for(board, tx.now)
   longer = stay.extended(days, today)

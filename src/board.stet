@@ -31,6 +31,7 @@ pub data Board {
   custody: Custody,
   line: List<Loan> = [],
   is_retired: Bool = false,
+  is_missing: Bool = false,
 }
 
 // A holder gets the next address this many days before the board is due in the mail.
@@ -194,7 +195,7 @@ pub fn Board.without(self, loan: Loan) -> Board {
 // Mails the board to the first person in line.
 pub fn Board.send(edit self, stay: Stay, today: Day, shipping: Shipping, tracking: Remark) {
   require not @line.is_empty()
-  claim identical(self, Board { ..old self, custody: @custody, line: @line })
+  claim identical(self, Board { ..old self, custody: @custody, line: @line, is_missing: false })
   claim @custody is :shipped(sent)
     and sent.sender_id == stay.holder_id
     and sent.loan == (old @line)[0]
@@ -204,6 +205,7 @@ pub fn Board.send(edit self, stay: Stay, today: Day, shipping: Shipping, trackin
   claim @line == (old @line)[1..]
   claim if has_no_repeats(old @line) { has_no_repeats(@line) and keeps_order(old @line, @line) }
 
+  @is_missing = false
   loan = @line.remove(0)
   due_on = today + shipping.days(stay.region_id, loan.region_id)
   @custody =

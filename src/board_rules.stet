@@ -107,6 +107,29 @@ pub spec fn adds_least_travel(was: Board, now: Board, plan: Plan) -> Bool {
   }
 }
 
+fn changes_hands(was: Board, now: Board) -> Bool {
+  (was.custody is :held(_)) != (now.custody is :held(_))
+}
+
+// A board isn't missing once it changes hands or is retired. Otherwise only a steward says whether
+// it is, and a retired one can't go missing.
+pub fn is_properly_marked(was: Board, now: Board, is_steward: Bool) -> Bool {
+  if changes_hands(was, now) or (now.is_retired and not was.is_retired) { return not now.is_missing }
+  now.is_missing == was.is_missing or (is_steward and not now.is_retired)
+}
+
+// Marking a board missing or found touches nobody's loan, and meanwhile its holder can't add days.
+pub fn keeps_days_while_missing(was: Board, now: Board) -> Bool {
+  if now.is_missing != was.is_missing {
+    return (now.custody == was.custody and now.line == was.line)
+      or (was.is_missing and (changes_hands(was, now) or now.is_retired))
+  }
+
+  :held(earlier) = was.custody else return true
+  :held(later) = now.custody else return true
+  not was.is_missing or later.last_day <= earlier.last_day
+}
+
 // Otherwise a steward could list a board as mailed to anyone, and be shown their address.
 pub fn starts_idle(board: Board) -> Bool { board.custody is :held(_) and board.line.is_empty() }
 

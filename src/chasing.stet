@@ -26,6 +26,7 @@ fn latest_chase(days_behind: Int) -> Int? {
 
 fn chase_boards(edit db: State, edit tx: Tx) {
   for (board_id, board) in db.boards.all().to_list() {
+    if board.is_missing { continue }
     lateness = board.lateness(db.today_for(board, tx.now)) else continue
     day = latest_chase(lateness.days) else continue
     key = (copy board_id, lateness.due_on)

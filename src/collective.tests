@@ -8,6 +8,7 @@ import ./amendments
 import ./board { Listing }
 import ./boards
 import ./loans { Offer, Wish }
+import ./logbook
 import ./people { id_of }
 import ./profile { Profile }
 import ./regions { Details, Lane }
@@ -151,4 +152,10 @@ pub fn set_disabled(name: Str, is_disabled: Bool) {
 pub fn retire(steward: TestClient, board_id: Str) {
   loan_ids = steward.send(Server.boards.one(board_id)).line.map(stop => stop.id)
   steward.send(Server.boards.retire(board_id, Seen.of(loan_ids)))
+}
+
+// Returns the newest lines of a board's logbook, oldest first.
+pub fn last_deeds(board_id: Str, count: Size) -> List<Text> {
+  lines = signed_in("admin").send(Server.logbook.newest(board_id, none)).lines
+  lines[..count].reversed().map(line => line.text)
 }

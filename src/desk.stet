@@ -31,7 +31,7 @@ pub data Parcel {
 
 pub data Waiting { stop: Stop, ahead: Int, lateness: Lateness? }
 pub type Part = holding(Holding) | expecting(Parcel) | mailed(Parcel) | waiting(Waiting)
-pub data Duty { board_id: Text, board_name: Text, is_retired: Bool, today: Day, part: Part }
+pub data Duty { board_id: Text, board_name: Text, is_retired: Bool, is_missing: Bool, today: Day, part: Part }
 
 // What a member can act on comes first.
 table Part.rank(self) -> Int {
@@ -59,6 +59,7 @@ fn duties_of(parts: [Part], board_id: Str, board: Board, today: Day) -> List<Dut
     board_id,
     board_name: board.listing.name,
     is_retired: board.is_retired,
+    is_missing: board.is_missing,
     today,
     part,
   })

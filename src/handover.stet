@@ -8,6 +8,7 @@ import ./account { name_of }
 import ./board { Board }
 import ./loan { Remark }
 import ./logbook
+import ./missing
 import ./notices
 import ./reminders
 import ./state { State }
@@ -61,6 +62,7 @@ export mutation mark_sent(
   )
   seen.check_unchanged(label)
 
+  missing.announce_if_found(edit db, edit tx, board_id, board)
   board.send(stay, db.today_for(board, tx.now), db.shipping(), tracking)
   db.boards.put(board_id, board)
   logbook.record(edit db, edit tx, board_id, "mailed it to {label.person}")
@@ -100,7 +102,8 @@ export mutation mark_received(
   board = access.any_board(db, board_id)
   shipment = access.own_incoming(user, board)
   stay = shipment.arrive(db.today_for(board, tx.now), db.region_of(user.id))
-  db.boards.put(board_id, Board { ..board, custody: :held(stay) })
+  missing.announce_if_found(edit db, edit tx, board_id, board)
+  db.boards.put(board_id, Board { ..board, custody: :held(stay), is_missing: false })
   logbook.record(edit db, edit tx, board_id, "received it", condition)
   text = "{name_of(db, user.id)} has received it. Thank you for sending it on."
   notices.tell(edit tx, shipment.sender_id, board_id, "{board.listing.name} has arrived", text)

@@ -17,6 +17,7 @@ pub type Status =
   | in_transit
   | late_in_transit
   | held_up
+  | missing
   | retired
 
 // Someone who has the board, or is going to. `mailed_on` is none for the person who has it.
@@ -86,6 +87,7 @@ pub fn stops_in_line(db: State, user: User, board: Board, now: Moment) -> List<S
 
 fn status_of(board: Board, accounts: Members, today: Day) -> Status {
   if board.is_retired { return :retired }
+  if board.is_missing { return :missing }
   if is_held_up(board, accounts) { return :held_up }
   match board.custody {
     :shipped(shipment) => if today > shipment.due_on { :late_in_transit } else { :in_transit }

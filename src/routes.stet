@@ -10,6 +10,7 @@ import ./desk
 import ./handover
 import ./loans
 import ./logbook
+import ./missing
 import ./notices
 import ./people
 import ./profile
@@ -35,6 +36,7 @@ pub fn add(edit router: backend.Router) {
   handover.add_routes(edit router)
   loans.add_routes(edit router)
   logbook.add_routes(edit router)
+  missing.add_routes(edit router)
   people.add_routes(edit router)
   profile.add_routes(edit router)
   regions.add_routes(edit router)

@@ -188,6 +188,22 @@ pub State is saved_state.Stored {
     kept_can_move = tx.keeps_rule("nobody joins the line for a board that's held up", can_move)
     proved require kept_can_move
 
+    missing_marks = each_board_edit(
+      before,
+      after,
+      (was, now) => board_rules.is_properly_marked(was, now, is_steward),
+    )
+    kept_missing_marks = tx.keeps_rule(
+      "a board is missing from when a steward says so until it's found",
+      missing_marks,
+    )
+    proved require kept_missing_marks
+
+    missing_days = each_board_edit(before, after, board_rules.keeps_days_while_missing)
+    kept_missing_days =
+      tx.keeps_rule("a missing board costs nobody a day or a place, and adds none", missing_days)
+    proved require kept_missing_days
+
     new_boards = boards.all_changes(before.boards, (_, was, now) => {
       was is not none or board_rules.starts_idle(now else return true)
     })
@@ -298,9 +314,13 @@ spec fn books_least_travel(before: State, after: State, at: Moment) -> Bool {
   }
 }
 
-// Only its holder or its recipient can report on a board, and they can't while they're disabled.
+// Only its holder or its recipient can move a board on, and they can't while they're disabled.
 pub fn is_held_up(board: Board, accounts: Members) -> Bool {
-  accounts.get(board.reporter_id())?.disabled == true
+  board.is_missing or is_disabled(accounts, board.reporter_id())
+}
+
+pub fn is_disabled(accounts: Members, user_id: Str) -> Bool {
+  accounts.get(user_id)?.disabled == true
 }
 
 // Tests each board that was edited, as it was and as it is now. No board may be removed.

@@ -225,6 +225,49 @@ test "nobody joins the line for a board that's held up" {
   expect (tx.broken_rule is not none) == is_disabled
 }
 
+// Returns the first rule that the edit breaks, if the board is missing to begin with.
+fn while_missing(user_id: Str, board_id: Str, make_edit: fn(edit Board)) -> Text? {
+  var before = sample_state()
+  _ = before.boards.update(board_id, it => { it.is_missing = true })
+  broken_rule(before, user_id, db => { _ = db.boards.update(board_id, make_edit) })
+}
+
+const missing_marks = "a board is missing from when a steward says so until it's found"
+
+test "only a steward marks a board missing or found, and not a retired one" {
+  (user_id, board_id) = (each("ann", "bo", "sam"), each("held", "mailed"))
+  expect may_edit(user_id, board_id, it => { it.is_missing = true }) == (user_id == "sam")
+  finding = while_missing(user_id, board_id, it => { it.is_missing = false })
+  expect if user_id == "sam" { finding is none } else { finding == missing_marks }
+  expect not may_edit("sam", board_id, it => { (it.is_missing, it.is_retired) = (true, true) })
+}
+
+test "a board isn't missing once it's received or retired" {
+  is_missing = each(false, true)
+  receiving = while_missing("bo", "mailed", it => {
+    (it.custody, it.is_missing) = (held_by("bo", 5), is_missing)
+  })
+
+  retiring =
+    while_missing("sam", "mailed", it => { (it.is_retired, it.is_missing) = (true, is_missing) })
+  for broken in [receiving, retiring] {
+    expect if is_missing { broken == missing_marks } else { broken is none }
+  }
+}
+
+test "a missing board costs nobody a day or a place, and adds none" {
+  rule = "a missing board costs nobody a day or a place, and adds none"
+  expect breaks(rule, "sam", it => { (it.is_missing, it.line) = (true, [loan_for("bo")]) })
+  expect while_missing("sam", "held", it => { (it.is_missing, it.line) = (false, []) }) == rule
+  expect while_missing("ann", "held", it => {
+    it.custody = held_by("ann", 2)
+    it.push_back([1, 1])
+  }) == rule
+
+  expect while_missing("di", "held", it => it.line.push(loan_for("di")))
+    == "nobody joins the line for a board that's held up"
+}
+
 test "a new board has a holder, and nobody in line" {
   busy = sample_state().boards.get(each("held", "mailed")) else never
   expect not is_allowed("sam", db => db.boards.put("new", busy))

@@ -7,7 +7,7 @@ import server/members { Members }
 import ./account { name_of }
 import ./board { Board }
 import ./chasing { first_chase }
-import ./state { State, database, is_held_up }
+import ./state { State, database, is_disabled }
 
 // `part` is "Holder", "Sender" or "Recipient".
 pub data Contact { key part: Text, name: Text, email: Text }
@@ -31,7 +31,8 @@ export query list(request: http.Request, _: Staff, now: Now) -> List<StuckBoard>
 fn if_stuck(db: State, accounts: Members, id: Str, board: Board, now: Moment) -> StuckBoard? {
   if board.is_retired { return none }
   var reasons = List<Text>()
-  if is_held_up(board, accounts) {
+  if board.is_missing { reasons.push("Missing") }
+  if is_disabled(accounts, board.reporter_id()) {
     reasons.push("Held up, since {name_of(db, board.reporter_id())} is disabled")
   }
 

@@ -7,6 +7,7 @@ import ./collective {
 }
 import ./handover { mail }
 import ./main { play }
+import ./missing { lose }
 
 // Returns each board's name, and then its reasons and its people, as a steward's desk has them.
 pub fn stuck_list(steward: TestClient) -> List<Text> {
@@ -29,12 +30,14 @@ test "a board is on a steward's desk from its third day overdue" with scenarios,
 
 test "a board that's held up is listed at once, with every reason" with scenarios, test_tabs {
   play(() => {
-    sam = heron_with_line().sam
+    Cast { heron, sam, .. } = heron_with_line()
     set_disabled("Ann", true)
     rest: List<Text> = ["Held up, since Ann is disabled", "Holder: Ann, Ann@example.com"]
     expect stuck_list(sam) == ["Heron"] + rest
     wait_until(2)
     expect stuck_list(sam) == ["Heron", "1 day overdue"] + rest
+    lose(sam, heron)
+    expect stuck_list(sam) == ["Heron", "1 day overdue", "Missing"] + rest
   })
 }
 
@@ -47,8 +50,7 @@ test "the list has the most days first and ties by name, and is only for steward
     [wren, kite, avocet] = ["Wren", "Kite", each("Avocet", "avocet")].map(
       name => list_board(sam, name, "Ann")
     ) else never
-    _ = list_board(sam, "Tern", "Ed")
-    set_disabled("Ed", true)
+    lose(sam, list_board(sam, "Tern", "Ed"))
 
     borrow(bo, wren, 5)
     mail(ann, wren, tracking: "RR123")
@@ -65,7 +67,7 @@ test "the list has the most days first and ties by name, and is only for steward
     others = [sam.send(Server.boards.one(avocet)).listing.name, "4 days late"]
       + parcel
       + ["Heron", "4 days overdue", "Holder: Ann, Ann@example.com"]
-      + ["Tern", "Held up, since Ed is disabled", "Holder: Ed, Ed@example.com"]
+      + ["Tern", "Missing", "Holder: Ed, Ed@example.com"]
     expect stuck_list(sam) == ["Wren", "9 days late"] + parcel + others
     retire(sam, wren)
     expect stuck_list(sam) == others

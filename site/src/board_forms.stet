@@ -5,6 +5,7 @@ import router
 import widgets/dialog
 import ../../src/boards
 import ../../src/itinerary { Itinerary }
+import ../../src/missing { Whereabouts }
 import ./layout { Field, FormButtons, FormDialog }
 
 pub view NewBoard(on.close) {
@@ -70,6 +71,42 @@ pub view BoardEditor(board: Itinerary, on.close) {
         required
       />
       <FormButtons accept="Save" on.cancel={on.close()}/>
+    </form>
+  </FormDialog>
+}
+
+pub view MissingButton(board: Itinerary) {
+  var is_open = false
+
+  if board.status is :missing {
+    <button on.click={await Server.missing.mark_found(board.id)}>"Mark found"</button>
+  } else {
+    <button on.click={@is_open = true}>"Mark missing"</button>
+  }
+  if @is_open { <MissingForm board={board} on.close={@is_open = false}/> }
+}
+
+view MissingForm(board: Itinerary, on.close) {
+  live decision = calls.deciding_on(Whereabouts {
+    person: board.current.person,
+    is_in_mail: board.current.mailed_on is not none,
+  })
+
+  <FormDialog title="Mark {board.listing.name} missing" on.close={on.close()}>
+    <form
+      on.submit={
+        await Server.missing.mark_missing(board.id, @decision.seen, form)
+        on.close()
+      }
+    >
+      <Field
+        label="Remark"
+        hint="Every member can read this in the logbook, so leave out addresses and tracking numbers."
+        name="remark"
+        autofocus
+      />
+      <p class="muted">"Everyone in line keeps their place, and nobody can ask for it until it's found."</p>
+      <FormButtons accept="Mark as missing" on.cancel={on.close()}/>
     </form>
   </FormDialog>
 }

@@ -8,7 +8,7 @@ import ../../src/itinerary { Itinerary }
 import ../../src/logbook { LogPage }
 import ../../src/profile
 import ./ask_form { AskForm }
-import ./board_forms { BoardEditor, RetireButton }
+import ./board_forms { BoardEditor, MissingButton, RetireButton }
 import ./duty_card { Duties }
 import ./layout { Shell }
 import ./stops { Stops }
@@ -31,6 +31,7 @@ view BoardScreen(id: Text, before: Text? = none) at "/boards/{id}" in Shell {
     </hgroup>
     if @is_steward {
       <button on.click={@is_editing = true}><Icon name={icons.pencil}/>"Edit"</button>
+      if @board.status is not :retired { <MissingButton board={@board}/> }
       <RetireButton board={@board}/>
     }
   </header>
@@ -39,7 +40,7 @@ view BoardScreen(id: Text, before: Text? = none) at "/boards/{id}" in Shell {
   }
   <Duties
     duties={@duties.filter(duty => duty.board_id == id)}
-    held_up={if @board.status is :held_up { [id] } else { [] }}
+    held_up={if @board.status is :held_up | :missing { [id] } else { [] }}
   />
   <div class="with-aside">
     <Journey board={@board}/>
@@ -54,8 +55,9 @@ view BoardScreen(id: Text, before: Text? = none) at "/boards/{id}" in Shell {
 view Journey(board: Itinerary) {
   <div class="card stack">
     <h2>"Journey"</h2>
-    if board.status is :held_up and not board.line.is_empty() {
-      <p class="alert warning">"Don't count on these dates while it's held up."</p>
+    if board.status is :held_up | :missing and not board.line.is_empty() {
+      reason = if board.status is :missing { "missing" } else { "held up" }
+      <p class="alert warning">"Don't count on these dates while it's {reason}."</p>
     }
     if board.status is not :available | :retired {
       <Timeline board={board} span={Span.whole_journey(board)}/>

@@ -1,7 +1,7 @@
 // A member's part in one board's journey, and what they can do about it.
 import icons { Icon }
 import ../../share/calendar { Day, days_text, working_days_text }
-import ../../share/held_up { held_up_text }
+import ../../share/held_up { held_up_text, missing_text }
 import ../../src/desk { Duty, Holding, Parcel, Waiting }
 import ./amendment_forms { CancelButton, ExtendButton }
 import ./handover_forms { FinishButton, ReceiveButton, SendButton, TrackingButton }
@@ -30,6 +30,7 @@ view Summary(duty: Duty, headline: Str, children: view()) {
   <div class="summary">
     <a class="board" href="/boards/{duty.board_id}">{duty.board_name}</a>
     <h2>{headline}</h2>
+    if duty.is_missing { <p class="danger">{missing_text}</p> }
     children()
   </div>
 }
@@ -56,7 +57,7 @@ view HoldingPart(duty: Duty, holding: Holding) {
       if holding.label is some(label) {
         <SendButton duty={duty} holding={holding} label={label}/>
       }
-      if not duty.is_retired { <ExtendButton duty={duty} holding={holding}/> }
+      if not duty.is_retired and not duty.is_missing { <ExtendButton duty={duty} holding={holding}/> }
       if holding.last_day >= duty.today { <FinishButton duty={duty} holding={holding}/> }
     </div>
   </Summary>
@@ -109,7 +110,7 @@ view WaitingPart(duty: Duty, waiting: Waiting, is_held_up: Bool) {
   <span class="emblem quiet"><Icon name={icons.hourglass}/></span>
   <Summary duty={duty} headline={headline}>
     if is_held_up {
-      <p class="danger">{held_up_text}</p>
+      if not duty.is_missing { <p class="danger">{held_up_text}</p> }
       <p>"You keep your place, and your {working_days_text(stop.days)}."</p>
     } else {
       <p>

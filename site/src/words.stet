@@ -25,6 +25,7 @@ table label_and_tone(status: Status) -> (Literal, Literal) {
   :in_transit      => ("In the mail", "warning")
   :late_in_transit => ("Late in the mail", "danger")
   :held_up         => ("Held up", "danger")
+  :missing         => ("Missing", "danger")
   :retired         => ("Retired", "")
 }
 

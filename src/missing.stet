@@ -1,0 +1,54 @@
+// A board that nobody can find. Unlike one that's retired, it keeps its line.
+import calls { Seen }
+import server/backend { Staff, Tx }
+import ./access
+import ./account { name_of }
+import ./board { Board }
+import ./loan { Remark }
+import ./logbook
+import ./notices
+import ./state { State }
+
+// Who has a board, or whom it's on its way to. If that has changed, it has just turned up.
+pub data Whereabouts { person: Text, is_in_mail: Bool }
+
+export mutation mark_missing(
+  _: Staff,
+  edit db: State,
+  edit tx: Tx,
+  board_id: Text,
+  seen: Seen<Whereabouts>,
+  remark: Remark,
+) {
+  board = access.any_board(db, board_id)
+  if board.is_retired { fail calls.invalid("This board has been retired.") }
+  if board.is_missing { fail calls.invalid("It has already been marked missing.") }
+  seen.check_unchanged(Whereabouts {
+    person: name_of(db, board.reporter_id()),
+    is_in_mail: board.custody is :shipped(_),
+  })
+
+  db.boards.put(board_id, Board { ..board, is_missing: true })
+  logbook.record(edit db, edit tx, board_id, "marked it missing", remark)
+  text = "{name_of(db, tx.user_id)} has marked it missing. Everyone in line keeps their place."
+  tell_everyone(edit tx, board_id, board, "{board.listing.name} is missing", text)
+}
+
+export mutation mark_found(_: Staff, edit db: State, edit tx: Tx, board_id: Text) {
+  board = access.any_board(db, board_id)
+  db.boards.put(board_id, Board { ..board, is_missing: false })
+  announce_if_found(edit db, edit tx, board_id, board)
+}
+
+// Call this whenever a board changes hands, with the board as it was before.
+pub fn announce_if_found(edit db: State, edit tx: Tx, board_id: Str, was: Board) {
+  if not was.is_missing { return }
+  logbook.record(edit db, edit tx, board_id, "marked it found")
+  text = "It has been found."
+  tell_everyone(edit tx, board_id, was, "{was.listing.name} has been found", text)
+}
+
+fn tell_everyone(edit tx: Tx, board_id: Str, board: Board, subject: Str, text: Str) {
+  user_ids = board.keeper_ids() + board.line.map(loan => loan.borrower_id)
+  notices.tell_each(edit tx, user_ids, board_id, subject, text)
+}
