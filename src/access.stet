@@ -28,6 +28,12 @@ pub fn borrowing_refusal(db: State, accounts: Members, user: User, board: Board)
     return "It's with you, or on its way. You can ask again once you've mailed it on."
   }
 
+  if board.custody is :shipped(shipment)
+      and shipment.is_said_back
+      and shipment.sender_id == user.id {
+    return "You've said that it's back with you, so please wait for an answer."
+  }
+
   if board.line.any(loan => loan.borrower_id == user.id) {
     return "You're already in line for this board."
   }
@@ -71,6 +77,38 @@ pub fn own_incoming(user: User, board: Board) -> Shipment {
 pub fn own_outgoing(user: User, board: Board) -> Shipment {
   if board.custody is :shipped(shipment) and shipment.sender_id == user.id { return shipment }
   fail calls.forbidden("This board isn't in the mail from you.")
+}
+
+// ## Returns
+
+pub fn parcel_to_take_back(user: User, board: Board) -> Shipment {
+  shipment = own_outgoing(user, board)
+  if board.is_retired { fail calls.invalid("This board has been retired.") }
+
+  // They'd come to hold a board that they're waiting for.
+  if board.is_coming_to(user.id) {
+    fail calls.invalid("You're in line for this board, so cancel that loan first.")
+  }
+
+  if shipment.is_said_back {
+    fail calls.invalid("You've already said so. Please wait for an answer.")
+  }
+
+  shipment
+}
+
+pub fn may_answer(user: User, shipment: Shipment) -> Bool {
+  user.id != shipment.sender_id
+    and (user.id == shipment.loan.borrower_id or user.role >= Role.steward.rank())
+}
+
+pub fn parcel_to_answer_for(user: User, board: Board) -> Shipment {
+  if board.custody is :shipped(shipment) and shipment.is_said_back {
+    if may_answer(user, shipment) { return shipment }
+    fail calls.forbidden("Only its recipient, or a steward who didn't send it, can answer.")
+  }
+
+  fail calls.invalid("Nobody is waiting for an answer about this board.")
 }
 
 // ## Addresses

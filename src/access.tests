@@ -10,6 +10,7 @@ import ./main { play }
 import ./missing { lose }
 import ./people { invited }
 import ./profile { Profile }
+import ./returns { decline_as, say_back_as }
 
 // This fails if a user can see or change what's another's, or use what's only for stewards. It
 // finds each export by itself.
@@ -124,12 +125,15 @@ fn go_through_a_loan(admin: TestClient, user: TestClient, name: Str) {
   admin.send(Server.missing.mark_found(outgoing))
   mail(user, outgoing)
   _ = user.send(Server.handover.set_tracking(outgoing, Edit.of("", "{name}'s parcel")))
+  say_back_as(user, outgoing)
 
   incoming = list_board(admin, "To {name}", "Admin")
   borrow(user, incoming, 5)
   user.send(Server.amendments.cancel(incoming, label_seen_by(admin, incoming).value.loan_id))
   borrow(user, incoming, 5)
   mail(admin, incoming)
+  say_back_as(admin, incoming)
+  decline_as(user, incoming)
   receive(user, incoming)
 }
 

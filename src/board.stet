@@ -19,8 +19,9 @@ pub data Listing { name: BoardName, description: Description, longest_loan: Loan
 // After that they look after it until someone is next.
 pub data Stay { holder_id: Text, region_id: Text, since: Day, last_day: Day, week: Week }
 
-// A board on its way to the borrower of `loan`.
-pub data Shipment { sender_id: Text, loan: Loan, sent_on: Day, due_on: Day, tracking: Remark }
+// A board on its way to the borrower of `loan`. `is_said_back` is true from when its sender says that
+// it's back with them, until someone answers.
+pub data Shipment { sender_id: Text, loan: Loan, sent_on: Day, due_on: Day, tracking: Remark, is_said_back: Bool = false }
 
 // A board has exactly one of these, so it can't be in two places, or in none.
 pub type Custody = held(Stay) | shipped(Shipment)
@@ -72,6 +73,11 @@ pub fn Board.loan_of(self, borrower_id: Str) -> Loan? {
 pub fn Board.is_coming_to(self, user_id: Str) -> Bool {
   is_in_mail = @custody is :shipped(shipment) and shipment.loan.borrower_id == user_id
   (is_in_mail and not @is_retired) or @line.any(loan => loan.borrower_id == user_id)
+}
+
+pub fn Board.without_question(self) -> Board {
+  :shipped(shipment) = @custody else return self
+  Board { ..self, custody: :shipped(Shipment { ..shipment, is_said_back: false }) }
 }
 
 // Whether the holder should be getting the board ready for the first person in line.
@@ -202,6 +208,7 @@ pub fn Board.send(edit self, stay: Stay, today: Day, shipping: Shipping, trackin
     and sent.sent_on == today
     and sent.due_on == today + shipping.listed_days(stay.region_id, sent.loan.region_id)
     and sent.tracking == tracking
+    and not sent.is_said_back
   claim @line == (old @line)[1..]
   claim if has_no_repeats(old @line) { has_no_repeats(@line) and keeps_order(old @line, @line) }
 

@@ -7,7 +7,12 @@ import ./planner { Plan }
 
 // Nobody is in line twice, or for a board that's with them or on its way to them. So a loan leaves
 // the line when the board is mailed to it, and the other rules can know a loan by its borrower.
+// Nor has a sender who says that it's back with them any loan of it, which a return would cost them.
 pub fn has_one_loan_each(board: Board) -> Bool {
+  if board.custody is :shipped(sent) and sent.is_said_back {
+    if is_in_line(sent.sender_id, board) or sent.sender_id == sent.loan.borrower_id { return false }
+  }
+
   has_no_repeats(board.line) and not is_in_line(board.reporter_id(), board)
 }
 
@@ -19,7 +24,8 @@ pub fn has_no_repeats(line: [Loan]) -> Bool {
 
 // Only the holder sends a board, and only to whoever is next. Only the recipient receives it. It
 // changes hands in no other way. On the way, its sender may only set the tracking number, and the
-// loan's region only changes as a retired board is brought back.
+// loan's region only changes as a retired board is brought back. `is_properly_asked` covers
+// `is_said_back`.
 pub fn is_proper_handover(was: Board, now: Board, user_id: Str) -> Bool {
   match (was.custody, now.custody) {
     (:held(earlier), :held(later)) => later.holder_id == earlier.holder_id
@@ -30,13 +36,30 @@ pub fn is_proper_handover(was: Board, now: Board, user_id: Str) -> Bool {
     }
     (:shipped(earlier), :shipped(later)) => {
       loan = Loan { ..earlier.loan, region_id: later.loan.region_id }
-      later == Shipment { ..earlier, loan, tracking: later.tracking }
+      later == Shipment { ..earlier, loan, tracking: later.tracking, is_said_back: later.is_said_back }
         and (later.tracking == earlier.tracking or user_id == earlier.sender_id)
         and (loan == earlier.loan or (was.is_retired and not now.is_retired))
     }
     (:shipped(shipment), :held(stay)) =>
       user_id == shipment.loan.borrower_id and stay.holder_id == user_id
   }
+}
+
+// Only its sender says that a parcel is back, and not of a retired one. Retiring it drops the
+// question, and otherwise it takes a second person to decline.
+pub fn is_properly_asked(was: Board, now: Board, user_id: Str, is_steward: Bool) -> Bool {
+  :shipped(later) = now.custody else return true
+  :shipped(earlier) = was.custody else return not later.is_said_back
+  if now.is_retired and not was.is_retired { return not later.is_said_back }
+  match (earlier.is_said_back, later.is_said_back) {
+    (false, true) => user_id == earlier.sender_id and not now.is_retired
+    (true, false) => is_second_person(earlier, user_id, is_steward)
+    else => true
+  }
+}
+
+fn is_second_person(shipment: Shipment, user_id: Str, is_steward: Bool) -> Bool {
+  user_id != shipment.sender_id and (user_id == shipment.loan.borrower_id or is_steward)
 }
 
 // A board isn't sent before it's time to pack it, which is when its holder may learn the address.

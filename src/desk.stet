@@ -102,6 +102,6 @@ fn holding_of(board: Board, stay: Stay, today: Day, next: Stop?, label: Label?) 
 }
 
 fn parcel_of(db: State, shipment: Shipment, label: Label?) -> Parcel {
-  Shipment { sender_id, loan, sent_on, due_on, tracking } = shipment
+  Shipment { sender_id, loan, sent_on, due_on, tracking, .. } = shipment
   Parcel { sender: name_of(db, sender_id), sent_on, due_on, tracking, days: loan.days, label }
 }

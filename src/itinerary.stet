@@ -8,6 +8,7 @@ import ./account { name_of }
 import ./board { Board, Listing, Stay }
 import ./journey { Visit }
 import ./loan { Loan }
+import ./returns { Question, question_about }
 import ./state { State, is_held_up }
 
 pub type Status =
@@ -46,6 +47,8 @@ pub data Itinerary {
   current: Stop,
   line: List<Stop>,
   borrowing_refusal: Text?,
+  question: Question?,
+  may_answer: Bool,
 }
 
 pub fn itinerary_of(
@@ -69,6 +72,8 @@ pub fn itinerary_of(
     },
     line: stops_in_line(db, user, board, now),
     borrowing_refusal: access.borrowing_refusal(db, accounts, user, board),
+    question: if board.custody is :shipped(shipment) { question_about(db, shipment) } else { none },
+    may_answer: board.custody is :shipped(shipment) and access.may_answer(user, shipment),
   }
 }
 

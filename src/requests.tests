@@ -9,9 +9,11 @@ import ./handover { holding, mail, receive }
 import ./loans { Wish }
 import ./logbook
 import ./main { play }
+import ./returns
 
-// All that a member can do to a board and that leaves a trace.
-type Deed = ask | cancel | add_days | finish | send | receive
+// All that a member can do to a board and that leaves a trace, apart from answering about a return.
+// That lets its sender say so again without limit, which is an open question in NOTES.md.
+type Deed = ask | cancel | add_days | finish | send | receive | say_back
 
 fn attempt(client: TestClient, board_id: Str, deed: Deed) {
   shown = client.send(Server.boards.one(board_id))
@@ -34,6 +36,7 @@ fn attempt(client: TestClient, board_id: Str, deed: Deed) {
       client.post_call(Server.handover.mark_sent(board_id, Seen.of(label), ""))
     }
     :receive => client.post_call(Server.handover.mark_received(board_id, ""))
+    :say_back => client.post_call(Server.returns.say_back(board_id))
   }
 
   expect reply.status() < 500

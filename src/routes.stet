@@ -17,6 +17,7 @@ import ./profile
 import ./regions
 import ./reminders
 import ./reset
+import ./returns
 import ./state { database }
 import ./stuck
 
@@ -41,6 +42,7 @@ pub fn add(edit router: backend.Router) {
   profile.add_routes(edit router)
   regions.add_routes(edit router)
   reset.add_routes(edit router)
+  returns.add_routes(edit router)
   stuck.add_routes(edit router)
   backend.add_sign_out(edit router, database)
   router.background(() => account_mail.send_codes(database))

@@ -143,6 +143,16 @@ pub State is saved_state.Stored {
       tx.keeps_rule("only its holder sends a board, and only its recipient receives it", handovers)
     proved require kept_handovers
 
+    questions = each_board_edit(before, after, (was, now) => {
+      board_rules.is_properly_asked(was, now, tx.user_id, is_steward)
+    })
+
+    kept_questions = tx.keeps_rule(
+      "only its sender says that a parcel is back, and someone else answers",
+      questions,
+    )
+    proved require kept_questions
+
     when_due = each_board_edit(before, after, (was, now) => {
       board_rules.is_sent_when_due(was, now, before.today_for(was, tx.now))
     })

@@ -156,6 +156,46 @@ test "only its sender edits a shipment, and only its tracking number" {
   expect not may_move(user_id, "mailed", :shipped(Shipment { ..sent, due_on: 99 }))
 }
 
+fn say_back(edit board: Board, is_said_back: Bool) {
+  if edit board.custody is :shipped(sent) { sent.is_said_back = is_said_back }
+}
+
+// Returns the first rule that the edit breaks, once `sender_id` has said that Bo's parcel is back.
+// Cy is in line for it, and has been pushed back by 7 days.
+fn once_said_back(sender_id: Str, user_id: Str, make_edit: fn(edit Board)) -> Text? {
+  var before = sample_state()
+  _ = before.boards.update("mailed", it => {
+    (it.custody, it.line) = (shipped(sender_id, "bo"), [Loan { ..loan_for("cy"), pushed_back: 7 }])
+    say_back(edit it, true)
+  })
+
+  broken_rule(before, user_id, db => { _ = db.boards.update("mailed", make_edit) })
+}
+
+test "only its sender says that a parcel is back, and someone else answers" {
+  user_id = each("ann", "bo", "di", "sam")
+  expect may_edit(user_id, "mailed", it => say_back(edit it, true)) == (user_id == "ann")
+  expect (once_said_back("ann", user_id, it => say_back(edit it, false)) is none)
+    == (user_id is "bo" | "sam")
+  expect once_said_back("sam", "sam", it => say_back(edit it, false)) is not none
+}
+
+test "retiring a board drops the question about its return" {
+  is_said_back = each(false, true)
+  retiring = once_said_back("ann", "sam", it => {
+    (it.is_retired, it.line) = (true, [])
+    say_back(edit it, is_said_back)
+  })
+
+  expect (retiring is none) == not is_said_back
+}
+
+test "a sender who awaits an answer isn't in line" {
+  expect once_said_back("ann", "di", it => it.line.push(loan_for("di"))) is none
+  expect once_said_back("ann", "ann", it => it.line.push(loan_for("ann")))
+    == "a member has one loan of a board at a time"
+}
+
 test "a board isn't sent before it's time to pack it" {
   var before = sample_state()
   _ = before.boards.update("held", it => { it.custody = held_by("ann", 2) })

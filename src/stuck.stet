@@ -36,6 +36,10 @@ fn if_stuck(db: State, accounts: Members, id: Str, board: Board, now: Moment) ->
     reasons.push("Held up, since {name_of(db, board.reporter_id())} is disabled")
   }
 
+  if board.custody is :shipped(shipment) and shipment.is_said_back {
+    reasons.push("Awaits an answer about a return")
+  }
+
   lateness = board.lateness(db.today_for(board, now))
   days = lateness?.days else 0
   if days < first_chase and reasons.is_empty() { return none }

@@ -1,0 +1,67 @@
+// A parcel that comes back to its sender, or never left. It takes two people to say so.
+import calls { Seen }
+import server/backend { Tx, User }
+import ../share/calendar { Day }
+import ./access
+import ./account { name_of }
+import ./board { Board, Shipment }
+import ./logbook
+import ./notices
+import ./state { State }
+
+// The parcel that its sender says is back with them.
+pub data Question { loan_id: Text, sender: Text, recipient: Text, sent_on: Day }
+
+pub fn question_about(db: State, shipment: Shipment) -> Question? {
+  if not shipment.is_said_back { return none }
+  Question {
+    loan_id: shipment.loan.id,
+    sender: name_of(db, shipment.sender_id),
+    recipient: name_of(db, shipment.loan.borrower_id),
+    sent_on: shipment.sent_on,
+  }
+}
+
+export mutation say_back(user: User, edit db: State, edit tx: Tx, board_id: Text) {
+  board = access.any_board(db, board_id)
+  shipment = access.parcel_to_take_back(user, board)
+  db.boards.put(board_id, Board {
+    ..board,
+    custody: :shipped(Shipment { ..shipment, is_said_back: true }),
+  })
+
+  logbook.record(edit db, edit tx, board_id, "said that it's back with them")
+  text =
+    "{name_of(db, user.id)} says that it's back with them, or never left. Please agree or decline."
+  notices.tell(
+    edit tx,
+    board.reporter_id(),
+    board_id,
+    "Is {board.listing.name} back with its sender?",
+    text,
+  )
+}
+
+export mutation decline(
+  user: User,
+  edit db: State,
+  edit tx: Tx,
+  board_id: Text,
+  seen: Seen<Question>,
+) {
+  board = access.any_board(db, board_id)
+  shipment = access.parcel_to_answer_for(user, board)
+  seen.check_unchanged(question_about(db, shipment) else never)
+  db.boards.put(board_id, board.without_question())
+
+  deed = "declined its return to {seen.value.sender}"
+  logbook.record(edit db, edit tx, board_id, deed)
+  text = "{name_of(db, user.id)} {deed}, so it still counts as in the mail."
+  notices.tell_each(
+    edit tx,
+    board.keeper_ids(),
+    board_id,
+    "{board.listing.name} is still in the mail",
+    text,
+  )
+}
