@@ -10,7 +10,7 @@ import ./main { play }
 import ./missing { lose }
 import ./people { invited }
 import ./profile { Profile }
-import ./returns { decline_as, say_back_as }
+import ./returns { agree_as, decline_as, say_back_as }
 
 // This fails if a user can see or change what's another's, or use what's only for stewards. It
 // finds each export by itself.
@@ -134,6 +134,9 @@ fn go_through_a_loan(admin: TestClient, user: TestClient, name: Str) {
   mail(admin, incoming)
   say_back_as(admin, incoming)
   decline_as(user, incoming)
+  say_back_as(admin, incoming)
+  agree_as(user, incoming)
+  mail(admin, incoming)
   receive(user, incoming)
 }
 

@@ -38,6 +38,11 @@ pub data Board {
 // A holder gets the next address this many days before the board is due in the mail.
 const packing_days = 2
 
+// The holder has no working days, so the board is free at once.
+pub fn Stay.idle(holder_id: Str, region_id: Str, today: Day) -> Stay {
+  Stay { holder_id, region_id, since: today, last_day: today - 1, week: :monday_to_friday }
+}
+
 pub fn Stay.mail_on(self) -> Day { @last_day + 1 }
 pub fn Stay.packing_from(self) -> Day { @mail_on() - packing_days }
 
@@ -217,6 +222,23 @@ pub fn Board.send(edit self, stay: Stay, today: Day, shipping: Shipping, trackin
   due_on = today + shipping.days(stay.region_id, loan.region_id)
   @custody =
     :shipped(Shipment { sender_id: stay.holder_id, loan, sent_on: today, due_on, tracking })
+}
+
+// Gives a parcel back to its sender. Its loan goes to the head of the line, unless that has ended.
+pub fn Board.take_back(edit self, stay: Stay, loan: Loan?) {
+  claim identical(self, Board { ..old self, custody: :held(stay), line: @line, is_missing: false })
+  claim if loan is some(first) {
+    @line.size == old @line.size + 1 and @line[0] == first and @line[1..] == old @line
+  } else {
+    @line == old @line
+  }
+
+  claim if has_no_repeats(old @line) and not (loan is some(first) and is_in_line(first.borrower_id, old self)) {
+    has_no_repeats(@line) and keeps_order(old @line, @line)
+  }
+
+  (@custody, @is_missing) = (:held(stay), false)
+  if loan is some(first) { @line.insert(0, first) }
 }
 
 // A loan's days are counted from its arrival, however long the mail took.

@@ -23,10 +23,10 @@ pub fn has_no_repeats(line: [Loan]) -> Bool {
 }
 
 // Only the holder sends a board, and only to whoever is next. Only the recipient receives it. It
-// changes hands in no other way. On the way, its sender may only set the tracking number, and the
-// loan's region only changes as a retired board is brought back. `is_properly_asked` covers
-// `is_said_back`.
-pub fn is_proper_handover(was: Board, now: Board, user_id: Str) -> Bool {
+// returns to its sender only when they've said so and a second person agrees, and changes hands in
+// no other way. On the way, its sender may only set the tracking number, and the loan's region only
+// changes as a retired board is brought back. `is_properly_asked` covers `is_said_back`.
+pub fn is_proper_handover(was: Board, now: Board, user_id: Str, is_steward: Bool) -> Bool {
   match (was.custody, now.custody) {
     (:held(earlier), :held(later)) => later.holder_id == earlier.holder_id
     (:held(stay), :shipped(shipment)) => {
@@ -39,6 +39,11 @@ pub fn is_proper_handover(was: Board, now: Board, user_id: Str) -> Bool {
       later == Shipment { ..earlier, loan, tracking: later.tracking, is_said_back: later.is_said_back }
         and (later.tracking == earlier.tracking or user_id == earlier.sender_id)
         and (loan == earlier.loan or (was.is_retired and not now.is_retired))
+    }
+    (:shipped(shipment), :held(stay)) if is_return(was, now) => {
+      stay.holder_id == shipment.sender_id
+        and shipment.is_said_back
+        and is_second_person(shipment, user_id, is_steward)
     }
     (:shipped(shipment), :held(stay)) =>
       user_id == shipment.loan.borrower_id and stay.holder_id == user_id
@@ -62,6 +67,24 @@ fn is_second_person(shipment: Shipment, user_id: Str, is_steward: Bool) -> Bool 
   user_id != shipment.sender_id and (user_id == shipment.loan.borrower_id or is_steward)
 }
 
+// A parcel has come to rest with someone other than its recipient.
+pub fn is_return(was: Board, now: Board) -> Bool {
+  was.custody is :shipped(sent) and now.custody is :held(stay) and stay.holder_id != sent.loan.borrower_id
+}
+
+// A return gives the sender no days. The loan goes back to the head of the line just as it was,
+// unless its borrower is disabled, and the rest of the line is untouched. `today` is the sender's.
+// The rules about receipts and about new loans leave a return to this one.
+pub fn is_fair_return(was: Board, now: Board, today: Day, is_borrower_disabled: Bool) -> Bool {
+  :shipped(sent) = was.custody else return false
+  :held(stay) = now.custody else return false
+  stay.since == today and stay.mail_on() == today and if is_borrower_disabled {
+    now.line == was.line
+  } else {
+    now.line.first() == sent.loan and now.line[1..] == was.line
+  }
+}
+
 // A board isn't sent before it's time to pack it, which is when its holder may learn the address.
 pub fn is_sent_when_due(was: Board, now: Board, today: Day) -> Bool {
   was.custody is :shipped(_) or now.custody is :held(_) or was.is_being_packed(today)
@@ -72,6 +95,7 @@ pub fn is_sent_when_due(was: Board, now: Board, today: Day) -> Bool {
 pub fn gives_every_day(was: Board, now: Board, today: Day) -> Bool {
   :shipped(shipment) = was.custody else return true
   :held(stay) = now.custody else return true
+  if is_return(was, now) { return true }
   stay.week == shipment.loan.week
     and stay.week.count_after(today, stay.last_day) == shipment.loan.days
     and stay.week.has(stay.last_day)
@@ -116,7 +140,7 @@ pub fn is_in_line(borrower_id: Str, board: Board) -> Bool {
 
 // Nobody puts someone else in line, not even a steward. A new loan hasn't been pushed back yet.
 pub fn adds_only_own_loan(was: Board, now: Board, user_id: Str) -> Bool {
-  now.line.all(loan => {
+  is_return(was, now) or now.line.all(loan => {
     is_in_line(loan.borrower_id, was) or (loan.borrower_id == user_id and loan.pushed_back == 0)
   })
 }
@@ -124,7 +148,7 @@ pub fn adds_only_own_loan(was: Board, now: Board, user_id: Str) -> Bool {
 // A new loan comes alone, and is saved in the best place that `plan` has for it. Checking this on
 // each change would double the work of booking, so it's only proved.
 pub spec fn adds_least_travel(was: Board, now: Board, plan: Plan) -> Bool {
-  every place, loan in now.line {
+  is_return(was, now) or every place, loan in now.line {
     is_in_line(loan.borrower_id, was)
       or (now.line.size == plan.line.size + 1 and plan.is_best_place(loan, place))
   }

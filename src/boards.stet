@@ -65,16 +65,7 @@ export mutation add(
     fail calls.invalid("Their account has been disabled.", field: "holder_id")
   }
 
-  // The first holder has no working days, so the board is free at once.
-  today = db.today_at_home(holder_id, tx.now)
-  stay = Stay {
-    holder_id,
-    region_id: home.region_id,
-    since: today,
-    last_day: today - 1,
-    week: :monday_to_friday,
-  }
-
+  stay = Stay.idle(holder_id, home.region_id, db.today_at_home(holder_id, tx.now))
   db.boards.insert(id, Board { listing, custody: :held(stay) })
   logbook.record(edit db, edit tx, id, "listed it as held by {name_of(db, holder_id)}")
   id

@@ -2,17 +2,17 @@
 // asks this of every change. It works the days out again from the journey, and doesn't take the
 // planner's word for them.
 import ./board { Board, is_given_back, is_pushed_back }
-import ./board_rules { has_no_repeats, is_in_line }
+import ./board_rules { has_no_repeats, is_in_line, is_return }
 import ./journey
 import ./loan { Loan }
 import ./planner { Plan, Slot, can_bear }
 
-// A request is a new loan, or more days for the holder.
+// A request is a new loan, or more days for the holder. A loan that a return puts back isn't new.
 pub fn is_request(was: Board, now: Board) -> Bool {
   is_longer = was.custody is :held(earlier)
     and now.custody is :held(later)
     and later.last_day > earlier.last_day
-  is_longer or not now.line.all(loan => is_in_line(loan.borrower_id, was))
+  is_longer or not (is_return(was, now) or now.line.all(loan => is_in_line(loan.borrower_id, was)))
 }
 
 // Days are freed when a loan is canceled, or the holder is done early. Mailing a board takes a loan

@@ -4,10 +4,11 @@ import server/backend { Tx, User }
 import ../share/calendar { Day }
 import ./access
 import ./account { name_of }
-import ./board { Board, Shipment }
+import ./board { Board, Shipment, Stay }
 import ./logbook
+import ./missing
 import ./notices
-import ./state { State }
+import ./state { State, is_disabled }
 
 // The parcel that its sender says is back with them.
 pub data Question { loan_id: Text, sender: Text, recipient: Text, sent_on: Day }
@@ -64,4 +65,37 @@ export mutation decline(
     "{board.listing.name} is still in the mail",
     text,
   )
+}
+
+export mutation agree(
+  user: User,
+  edit db: State,
+  edit tx: Tx,
+  board_id: Text,
+  seen: Seen<Question>,
+) {
+  var board = access.any_board(db, board_id)
+  shipment = access.parcel_to_answer_for(user, board)
+  seen.check_unchanged(question_about(db, shipment) else never)
+
+  // Someone who can't sign in could never report the board received.
+  loan_ends = is_disabled(tx.members, shipment.loan.borrower_id)
+  Question { sender, recipient, .. } = seen.value
+  outcome = if loan_ends { "{recipient}'s loan has ended" } else { "{recipient} is next again" }
+  deed = "agreed that it's back with {sender}, so {outcome}"
+  missing.announce_if_found(edit db, edit tx, board_id, board)
+  logbook.record(edit db, edit tx, board_id, deed)
+  text = "{name_of(db, user.id)} {deed}."
+  notices.tell_each(
+    edit tx,
+    board.keeper_ids(),
+    board_id,
+    "{board.listing.name} is back with its sender",
+    text,
+  )
+
+  sender_id = shipment.sender_id
+  stay = Stay.idle(sender_id, db.region_of(sender_id), db.today_at_home(sender_id, tx.now))
+  board.take_back(stay, if loan_ends { none } else { some(shipment.loan) })
+  db.boards.put(board_id, board)
 }

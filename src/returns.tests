@@ -1,16 +1,17 @@
 // Scenes begin on Monday 1 March 2027, at 09:00 UTC.
+import tasks
 import test_tabs
 import server/scenarios { TestClient, checkpoint }
 import ../share/calendar { march }
 import ./boards
 import ./collective {
-  Cast, appoint, borrow, cancel_own, heron_with_line, last_deeds, member, offer_for, retire,
-  wait_until,
+  Cast, appoint, borrow, cancel_own, end_and_count, line_of, set_disabled, settle, heron_with_ann,
+  heron_with_line, last_deeds, member, offer_for, retire, wait_until,
 }
 import ./handover { holding, mail, receive }
 import ./loans
 import ./main { play }
-import ./missing { told }
+import ./missing { found, lose, told }
 import ./stuck { stuck_list }
 
 pub fn say_back_as(sender: TestClient, board_id: Str) {
@@ -25,6 +26,10 @@ fn question_seen_by(client: TestClient, board_id: Str) -> Seen<Question> {
 
 pub fn decline_as(client: TestClient, board_id: Str) {
   client.send(Server.returns.decline(board_id, question_seen_by(client, board_id)))
+}
+
+pub fn agree_as(client: TestClient, board_id: Str) {
+  client.send(Server.returns.agree(board_id, question_seen_by(client, board_id)))
 }
 
 // Ann mails Heron to Bo on 1 March, and it's now the 15th.
@@ -66,10 +71,12 @@ test "only its recipient, or a steward who isn't its sender, answers" with scena
   play(() => {
     Cast { heron, ann, di, sam, .. } = heron_in_the_mail()
     expect decline_as(sam, heron) fails e and e.message == no_question
+    expect agree_as(sam, heron) fails e and e.message == no_question
     say_back_as(ann, heron)
     if each(false, true) { appoint("Ann") }
     for other in [ann, di] {
       expect decline_as(other, heron) fails e and e.kind is :forbidden
+      expect agree_as(other, heron) fails e and e.kind is :forbidden
     }
   })
 }
@@ -95,6 +102,7 @@ test "marking a parcel received drops the question" with scenarios {
     say_back_as(ann, heron)
     receive(bo, heron)
     expect holding(bo, heron).last_day == march(22)
+    expect agree_as(sam, heron) fails e and e.message == no_question
     expect decline_as(sam, heron) fails e and e.message == no_question
   })
 }
@@ -127,5 +135,139 @@ test "retiring a board drops the question, and it can't be asked until it's brou
     sam.send(Server.boards.restore(heron))
     expect decline_as(bo, heron) fails e and e.message == no_question
     say_back_as(ann, heron)
+  })
+}
+
+test "on agreement the sender holds it again, and the line goes on as it was"
+    with scenarios, test_tabs {
+  play(() => {
+    Cast { heron, ann, bo, cy, di, sam } = heron_in_the_mail()
+    say_back_as(ann, heron)
+    since = checkpoint()
+    agree_as(bo, heron)
+    deed = "Bo agreed that it's back with Ann, so Bo is next again"
+    expect told("{deed}.", since) == ["Ann"] and last_deeds(heron, 1) == [deed]
+
+    stay = holding(ann, heron)
+    expect stay.days_left == 0
+      and stay.mail_on == march(15)
+      and stay.label?.address == "1 Bo Street"
+    expect line_of(heron) == ["Bo", "Di", "Cy"] and stuck_list(sam).is_empty()
+    expect [bo, di, cy].map(client => end_and_count(client, heron))
+      == [(march(24), 0), (march(31), 0), (march(31 + 16), 7)]
+
+    mail(ann, heron)
+    wait_until(18)
+    receive(bo, heron)
+    expect holding(bo, heron).last_day == march(25)
+  })
+}
+
+test "a return ends the loan of a borrower who is disabled" with scenarios {
+  play(() => {
+    Cast { heron, ann, cy, di, sam, .. } = heron_in_the_mail()
+    set_disabled("Bo", true)
+    expect ann.send(Server.boards.one(heron)).status is :held_up
+    say_back_as(ann, heron)
+    since = checkpoint()
+    agree_as(sam, heron)
+    expect told("Sam agreed that it's back with Ann, so Bo's loan has ended.", since) == ["Ann"]
+    expect ann.send(Server.boards.one(heron)).status is :to_be_mailed
+    expect line_of(heron) == ["Di", "Cy"] and holding(ann, heron).label?.address == "1 Di Street"
+    expect [di, cy].map(client => end_and_count(client, heron))
+      == [(march(22), 0), (march(31 + 9), 7)]
+  })
+}
+
+test "a returned board is where its sender now lives, and goes by their calendar" with scenarios {
+  play(() => {
+    Cast { heron, ann, bo, .. } = heron_in_the_mail()
+    say_back_as(ann, heron)
+    settle(ann, "Asia", time_zone: "Pacific/Auckland")
+    wait_until(15, time: 12h)
+    agree_as(bo, heron)
+    shown = bo.send(Server.boards.one(heron))
+    expect shown.current.region == "Asia" and shown.line[0].arrives_on == march(26)
+    expect holding(ann, heron).mail_on == march(16) and shown.lateness is none
+  })
+}
+
+test "a missing parcel is found by a return, and not by its sender's word" with scenarios {
+  play(() => {
+    Cast { heron, ann, sam, .. } = heron_in_the_mail()
+    lose(sam, heron)
+    since = checkpoint()
+    say_back_as(ann, heron)
+    decline_as(sam, heron)
+    say_back_as(ann, heron)
+    expect ann.send(Server.boards.one(heron)).status is :missing
+    agree_as(sam, heron)
+    expect ann.send(Server.boards.one(heron)).status is :to_be_mailed
+    expect told(found, since) == ["Ann", "Bo", "Cy", "Di"]
+    expect told("Sam agreed that it's back with Ann, so Bo is next again.", since) == ["Ann", "Bo"]
+  })
+}
+
+test "a return isn't a request, so it's open to a borrower who has made their 20" with scenarios {
+  play(() => {
+    ((heron, ann), bo) = (heron_with_ann(), member("Bo", "Europe"))
+    for _ in 0..19 {
+      borrow(bo, heron, 5)
+      cancel_own(bo, heron)
+    }
+
+    borrow(bo, heron, 5)
+    mail(ann, heron)
+    say_back_as(ann, heron)
+    agree_as(bo, heron)
+    expect line_of(heron) == ["Bo"]
+  })
+}
+
+test "a returned loan goes to the head of a full line" with scenarios {
+  set_time_limit(2m)
+  play(() => {
+    Cast { heron, ann, bo, .. } = heron_with_line()
+    mail(ann, heron)
+    for i in 2..100 { borrow(member("m{i}", "Asia"), heron, 1) }
+    full = line_of(heron)
+    say_back_as(ann, heron)
+    agree_as(bo, heron)
+    expect full.size == 100 and line_of(heron) == ["Bo"] + full
+    expect member("Ed", "Asia").send(Server.boards.one(heron)).borrowing_refusal
+      == "The line for this board is full."
+  })
+}
+
+test "an answer about one parcel isn't taken for the next" with scenarios {
+  play(() => {
+    Cast { heron, ann, bo, sam, .. } = heron_in_the_mail()
+    say_back_as(ann, heron)
+    seen = question_seen_by(sam, heron)
+    agree_as(bo, heron)
+    mail(ann, heron)
+    say_back_as(ann, heron)
+    expect sam.send(Server.returns.agree(heron, seen)) fails e and e.code == "changed_elsewhere"
+    expect sam.send(Server.returns.decline(heron, seen)) fails e and e.code == "changed_elsewhere"
+  })
+}
+
+test "if a parcel is received just as two people agree to its return, only one of them counts"
+    with scenarios {
+  play(() => {
+    Cast { heron, ann, bo, sam, .. } = heron_with_line()
+    mail(ann, heron)
+    say_back_as(ann, heron)
+    agreeing = Server.returns.agree(heron, question_seen_by(sam, heron))
+    statuses = simulate(only: [], () => tasks.map_index(3, who => match who {
+      0 => bo.post_call(Server.handover.mark_received(heron, "")).status()
+      1 => bo.post_call(agreeing).status()
+      else => sam.post_call(agreeing).status()
+    }))
+
+    shown = sam.send(Server.boards.one(heron))
+    expect statuses.count(status => status == 200) == 1 and statuses.all(status => status < 500)
+    expect (shown.current.person, shown.line.size)
+      == if statuses[0] == 200 { ("Bo", 2) } else { ("Ann", 3) }
   })
 }

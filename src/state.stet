@@ -137,10 +137,12 @@ pub State is saved_state.Stored {
     handovers = each_board_edit(
       before,
       after,
-      (was, now) => board_rules.is_proper_handover(was, now, tx.user_id),
+      (was, now) => board_rules.is_proper_handover(was, now, tx.user_id, is_steward),
     )
-    kept_handovers =
-      tx.keeps_rule("only its holder sends a board, and only its recipient receives it", handovers)
+    kept_handovers = tx.keeps_rule(
+      "only its holder sends a board, only its recipient receives it, and a return takes two",
+      handovers,
+    )
     proved require kept_handovers
 
     questions = each_board_edit(before, after, (was, now) => {
@@ -152,6 +154,19 @@ pub State is saved_state.Stored {
       questions,
     )
     proved require kept_questions
+
+    fair_returns = each_board_edit(before, after, (was, now) => {
+      not board_rules.is_return(was, now)
+        or board_rules.is_fair_return(
+          was,
+          now,
+          before.today_for(now, tx.now),
+          is_disabled(tx.members, was.reporter_id()),
+        )
+    })
+
+    kept_fair_returns = tx.keeps_rule("a return costs nobody a day or a place", fair_returns)
+    proved require kept_fair_returns
 
     when_due = each_board_edit(before, after, (was, now) => {
       board_rules.is_sent_when_due(was, now, before.today_for(was, tx.now))
@@ -192,6 +207,7 @@ pub State is saved_state.Stored {
 
     can_move = each_board_edit(before, after, (was, now) => {
       not is_held_up(was, tx.members)
+        or board_rules.is_return(was, now)
         or now.line.all(loan => board_rules.is_in_line(loan.borrower_id, was))
     })
 
@@ -232,7 +248,7 @@ pub State is saved_state.Stored {
       } else if delay_rules.frees_days(was, now) {
         delay_rules.gives_days_back(before.plan_for(was, tx.now), before.plan_for(now, tx.now))
       } else {
-        delay_rules.keeps_counts(was, now)
+        board_rules.is_return(was, now) or delay_rules.keeps_counts(was, now)
       }
     })
 

@@ -180,6 +180,38 @@ test "only its sender says that a parcel is back, and someone else answers" {
   expect once_said_back("sam", "sam", it => say_back(edit it, false)) is not none
 }
 
+// Puts Bo's loan back, and leaves the board with `holder_id`, who has no days.
+fn take_back(edit board: Board, holder_id: Str) {
+  board.custody = :held(Stay.idle(holder_id, "eu", 0))
+  board.line.insert(0, loan_for("bo"))
+}
+
+test "a parcel returns only to its sender, once they've said so and a second person agrees" {
+  (sender_id, user_id) = (each("ann", "sam"), each("ann", "bo", "cy", "sam"))
+  expect (once_said_back(sender_id, user_id, it => take_back(edit it, sender_id)) is none)
+    == (user_id is "bo" | "sam" and user_id != sender_id)
+  expect once_said_back(sender_id, user_id, it => take_back(edit it, "di")) is not none
+  expect not may_edit(user_id, "mailed", it => take_back(edit it, "ann"))
+}
+
+test "a return costs nobody a day or a place" {
+  slip = each(0..7)
+  returning = once_said_back("ann", each("bo", "sam"), it => {
+    take_back(edit it, "ann")
+    match slip {
+      0 => { _ = it.line.remove(0) }
+      1 => it.line.truncate(1)
+      2 => it.line.swap(0, 1)
+      3 => it.line[0].days = 4
+      4 => it.line[1].pushed_back = 0
+      5 => it.line.push(loan_for("sam"))
+      else => it.custody = :held(Stay { ..Stay.idle("ann", "eu", 0), last_day: 1 })
+    }
+  })
+
+  expect returning == "a return costs nobody a day or a place"
+}
+
 test "retiring a board drops the question about its return" {
   is_said_back = each(false, true)
   retiring = once_said_back("ann", "sam", it => {
