@@ -7,6 +7,7 @@ import ./board { Board, Shipment, Stay }
 import ./handover { Label, label_for }
 import ./itinerary { Stop, stops_in_line }
 import ./loan { Remark }
+import ./returns { Question, question_about }
 import ./state { State }
 
 // `days_left` doesn't count today. `label` is there once it's time to pack the board.
@@ -27,6 +28,7 @@ pub data Parcel {
   tracking: Remark,
   days: Int,
   label: Label?,
+  question: Question?,
 }
 
 pub data Waiting { stop: Stop, ahead: Int, lateness: Lateness? }
@@ -103,5 +105,5 @@ fn holding_of(board: Board, stay: Stay, today: Day, next: Stop?, label: Label?) 
 
 fn parcel_of(db: State, shipment: Shipment, label: Label?) -> Parcel {
   Shipment { sender_id, loan, sent_on, due_on, tracking, .. } = shipment
-  Parcel { sender: name_of(db, sender_id), sent_on, due_on, tracking, days: loan.days, label }
+  Parcel { sender: name_of(db, sender_id), sent_on, due_on, tracking, days: loan.days, label, question: question_about(db, shipment) }
 }

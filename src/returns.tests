@@ -1,13 +1,14 @@
 // Scenes begin on Monday 1 March 2027, at 09:00 UTC.
 import tasks
 import test_tabs
-import server/scenarios { TestClient, checkpoint }
+import server/scenarios { TestClient, becomes_true, checkpoint }
 import ../share/calendar { march }
 import ./boards
 import ./collective {
   Cast, appoint, borrow, cancel_own, end_and_count, line_of, set_disabled, settle, heron_with_ann,
   heron_with_line, last_deeds, member, offer_for, retire, wait_until,
 }
+import ./desk { desk_of }
 import ./handover { holding, mail, receive }
 import ./loans
 import ./main { play }
@@ -269,5 +270,43 @@ test "if a parcel is received just as two people agree to its return, only one o
     expect statuses.count(status => status == 200) == 1 and statuses.all(status => status < 500)
     expect (shown.current.person, shown.line.size)
       == if statuses[0] == 200 { ("Bo", 2) } else { ("Ann", 3) }
+  })
+}
+
+test "a sender asks from their desk, a recipient answers from theirs, and a steward from the board's page"
+    with scenarios, test_tabs {
+  play(() => {
+    Cast { heron, ann, bo, di, sam, .. } = heron_in_the_mail()
+    (sender, recipient) = (ann.open_tab("/"), bo.open_tab("/"))
+    question = "Ann says that it's back with them, or never left. That awaits an answer."
+    sender.click("It's back with me")
+    sender.click("Ask them to agree")
+    expect sender.is_visible("You've said that it's back with you, and that awaits an answer.")
+    expect not sender.is_visible("It's back with me")
+    expect becomes_true(15s, () => recipient.is_visible(question))
+    recipient.click("Decline")
+    expect not recipient.is_visible(question) and recipient.is_visible("On its way to you")
+
+    say_back_as(ann, heron)
+    appoint("Ann")
+    for (client, may_answer) in [(ann, false), (di, false), (bo, true), (sam, true)] {
+      tab = client.open_tab("/boards/{heron}")
+      expect tab.is_visible(question) and tab.count("Agree") == if may_answer { 1 } else { 0 }
+      tab.close()
+    }
+
+    tab = each(bo, sam).open_tab("/boards/{heron}")
+    tab.click("Agree")
+    tab.click("Return it")
+    expect tab.is_visible("With Ann in Europe") and not tab.is_visible(question)
+    expect desk_of(ann) == [
+      "Mail it today",
+      "Bo in Europe is next. It's due in the mail on Mon, Mar 15.",
+      "1 Bo Street",
+    ]
+    expect desk_of(bo) == [
+      "You're next",
+      "It should reach you on Wed, Mar 17, for 5 working days through Wed, Mar 24.",
+    ]
   })
 }

@@ -11,6 +11,7 @@ import ./ask_form { AskForm }
 import ./board_forms { BoardEditor, MissingButton, RetireButton }
 import ./duty_card { Duties }
 import ./layout { Shell }
+import ./return_forms { ReturnQuestion }
 import ./stops { Stops }
 import ./timeline { Span, Timeline }
 import ./words { StatusBadges, whereabouts }
@@ -37,6 +38,10 @@ view BoardScreen(id: Text, before: Text? = none) at "/boards/{id}" in Shell {
   </header>
   if not @board.listing.description.is_blank() {
     <p class="description">{@board.listing.description}</p>
+  }
+  // A recipient has the question on their card.
+  if @board.question is some(question) and not @board.current.is_mine {
+    <ReturnQuestion board_id={id} question={question} may_answer={@board.may_answer}/>
   }
   <Duties
     duties={@duties.filter(duty => duty.board_id == id)}

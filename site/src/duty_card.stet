@@ -6,6 +6,7 @@ import ../../src/desk { Duty, Holding, Parcel, Waiting }
 import ./amendment_forms { CancelButton, ExtendButton }
 import ./handover_forms { FinishButton, ReceiveButton, SendButton, TrackingButton }
 import ./mailing_label { MailingLabel }
+import ./return_forms { ReturnQuestion, SayBackButton }
 import ./words { day_text }
 
 // `held_up` has the ids of the boards that can't move.
@@ -80,6 +81,9 @@ view ExpectingPart(duty: Duty, parcel: Parcel) {
     <p>"{parcel.sender} mailed it on {day_text(parcel.sent_on)}. {due_text(parcel, duty.today)}"</p>
     <Tracking parcel={parcel}/>
     <p class="muted">"You get {working_days_text(parcel.days)} after the day that it arrives."</p>
+    if parcel.question is some(question) {
+      <ReturnQuestion board_id={duty.board_id} question={question} may_answer={true}/>
+    }
     <div class="row buttons"><ReceiveButton duty={duty}/></div>
   </Summary>
 }
@@ -89,7 +93,13 @@ view MailedPart(duty: Duty, parcel: Parcel) {
   <Summary duty={duty} headline="In the mail from you">
     <p>"You mailed it on {day_text(parcel.sent_on)}. {due_text(parcel, duty.today)}"</p>
     <Tracking parcel={parcel}/>
-    <div class="row buttons"><TrackingButton duty={duty} parcel={parcel}/></div>
+    if parcel.question is not none {
+      <p>"You've said that it's back with you, and that awaits an answer."</p>
+    }
+    <div class="row buttons">
+      <TrackingButton duty={duty} parcel={parcel}/>
+      if parcel.question is none and not duty.is_retired { <SayBackButton duty={duty}/> }
+    </div>
   </Summary>
   if parcel.label is some(label) { <MailingLabel label={label}/> }
 }

@@ -34,7 +34,7 @@ pub view SendButton(duty: Duty, holding: Holding, label: Label) {
         if holding.days_left > 0 {
           <p class="alert warning">"You'd be giving up {working_days_text(holding.days_left)}."</p>
         }
-        <p class="muted">"Do this just as you hand the parcel over. It can't be undone."</p>
+        <p class="muted">"Do this just as you hand the parcel over. You can't undo it alone."</p>
         <FormButtons accept="Mark as sent" on.cancel={@is_open = false}/>
       </form>
     </FormDialog>
