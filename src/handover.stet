@@ -107,4 +107,7 @@ export mutation mark_received(
   logbook.record(edit db, edit tx, board_id, "received it", condition)
   text = "{name_of(db, user.id)} has received it. Thank you for sending it on."
   notices.tell(edit tx, shipment.sender_id, board_id, "{board.listing.name} has arrived", text)
+
+  // The loan may have gone late since the last hourly look at the parcel.
+  reminders.warn_recipient(edit db, edit tx, board_id, board)
 }

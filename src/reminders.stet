@@ -7,7 +7,7 @@ import ./account { name_of }
 import ./board { Board }
 import ./loan { Loan }
 import ./notices
-import ./state { Reminder, State, database }
+import ./state { Reminder, State, database, is_disabled }
 
 pub fn watch_holders() {
   jobs.every(database, "packing reminders", 1h, remind_holders)
@@ -39,12 +39,22 @@ pub fn watch_lines() { jobs.every(database, "late loans", 1h, warn_borrowers) }
 
 fn warn_borrowers(edit db: State, edit tx: Tx) {
   for (board_id, board) in db.boards.all().to_list() {
+    warn_recipient(edit db, edit tx, board_id, board)
+
     // A plan copies all the shipping days, so none is made for a line that can't need it.
     if board.line.all(loan => loan.finish_by is none or db.warnings.has(loan.id)) { continue }
     for i, visit in db.plan_for(board, tx.now).visits() {
       warn_if_late(edit db, edit tx, board_id, board, board.line[i], visit.last_day)
     }
   }
+}
+
+// A loan only gets one warning, so it isn't spent on someone whose mail would be dropped.
+pub fn warn_recipient(edit db: State, edit tx: Tx, board_id: Str, board: Board) {
+  :shipped(shipment) = board.custody else return
+  if board.is_retired or is_disabled(tx.members, shipment.loan.borrower_id) { return }
+  last_day = shipment.visit(db.today_for(board, tx.now)).last_day
+  warn_if_late(edit db, edit tx, board_id, board, shipment.loan, last_day)
 }
 
 pub fn warn_if_late(

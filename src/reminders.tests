@@ -6,11 +6,12 @@ import ./account { signed_in }
 import ./boards
 import ./collective {
   borrow, borrow_by, cancel_own, end_and_count, heron_with_ann, line_of, member, offer_for,
-  set_trip, settle,
+  set_trip, settle, Cast, heron_with_line, retire, set_disabled, wait_until,
 }
-import ./handover { mail }
+import ./handover { mail, receive }
 import ./main { play }
 import ./notices { inbox }
+import ./returns { agree_as, say_back_as }
 import ./shipping { ShippingDays }
 
 fn warnings(name: Str, since: Checkpoint) -> List<Text> {
@@ -85,6 +86,56 @@ test "a loan that goes late in line is told so, even if it's mailed a moment lat
   })
 }
 
+test "a late parcel's recipient is told once, even if it's returned and mailed again"
+    with scenarios {
+  play(() => {
+    Cast { heron, ann, bo, .. } = heron_with_line(bo_finishes_by: march(12))
+    mail(ann, heron)
+    since = checkpoint()
+    wait_until(7, time: 23h + 58m)
+    expect warnings("Bo", since).is_empty()
+    wait_until(8, time: 119m)
+    told = [warning("Friday 12 March", "Monday 15 March")]
+    expect warnings("Bo", since) == told
+
+    wait_until(15)
+    say_back_as(ann, heron)
+    agree_as(bo, heron)
+    wait_until(16)
+    mail(ann, heron)
+    wait_until(25)
+    receive(bo, heron)
+    expect warnings("Bo", since) == told
+  })
+}
+
+test "a parcel that goes late is told so, even if it's received a moment later" with scenarios {
+  play(() => {
+    Cast { heron, ann, bo, .. } = heron_with_line(bo_finishes_by: march(12))
+    settle(bo, "Europe", time_zone: "Asia/Kolkata")
+    mail(ann, heron)
+    since = checkpoint()
+    wait_until(7, time: 18h + 40m)  // That's ten past midnight for Bo.
+    receive(bo, heron)
+    expect warnings("Bo", since) == [warning("Friday 12 March", "Monday 15 March")]
+  })
+}
+
+test "a recipient isn't told while they're disabled or the parcel is retired, but afterwards"
+    with scenarios {
+  play(() => {
+    Cast { heron, ann, sam, .. } = heron_with_line(bo_finishes_by: march(12))
+    mail(ann, heron)
+    (is_retired, since) = (each(false, true), checkpoint())
+    if is_retired { retire(sam, heron) } else { set_disabled("Bo", true) }
+    wait_until(9)
+    expect warnings("Bo", since).is_empty()
+    if is_retired { sam.send(Server.boards.restore(heron)) } else { set_disabled("Bo", false) }
+    wait(119m)
+    expect warnings("Bo", since) == [warning("Friday 12 March", "Tuesday 16 March")]
+  })
+}
+
 type Who = Int where 0 <= it <= 2
 type Spare = Int where 0 <= it <= 4
 
@@ -128,7 +179,8 @@ test "whatever makes a loan late, it's told once, within two hours, and no other
       }
 
       wait(119m)
-      shown = steward.send(Server.boards.one(heron)).line
+      board = steward.send(Server.boards.one(heron))
+      shown = [board.current] + board.line
       for who, name in names {
         if shown.first_where(it => it.person == name) is some(stop)
             and stop.finish_by is some(date)
