@@ -26,6 +26,19 @@ test "the timeline draws each loan and trip over its own days" with scenarios, t
   })
 }
 
+test "the timeline names the current month once, on any day of it" with scenarios, test_tabs {
+  play(() => {
+    Cast { heron, cy, .. } = heron_with_line()
+    (day, left) = each((10, 1), (11, 0), (12, 0), (30, 0))
+    wait_until(day)
+    tab = cy.open_tab("/boards")
+    expect tab.texts(css(".month"))[..2] == ["Mar", "Apr"]
+    expect tab.attribute(css(".month", text: "Mar"), "style") == "left: {left}%;"
+    tab.visit("/boards/{heron}")
+    expect tab.texts(css(".month"))[..2] == ["Mar", "Apr"]
+  })
+}
+
 // Returns a board's badges, which are the same on its page and in the list of boards.
 pub fn badges(client: TestClient, board_id: Str) -> List<Text> {
   tab = client.open_tab("/boards/{board_id}")

@@ -17,6 +17,14 @@ pub fn Span.whole_journey(board: Itinerary) -> Span {
 
 fn Span.percent(self, days: Int) -> F64 { F64(days * 100) / F64(@last - @first + 1) }
 
+// Returns the days at which to name a month. If this month began before the strip does, it's named
+// at the left edge, and on a long strip any name that would run into it is left out.
+fn Span.month_starts(self, today: Day) -> List<Day> {
+  firsts = List.filled_by(@last - @first - 8, i => @first + i).filter(day => date_of(day).day == 1)
+  if today - date_of(today).day + 1 >= @first { return firsts }
+  [@first] + firsts.filter(day => @percent(day - @first) >= 8.0)
+}
+
 pub view Timeline(board: Itinerary, span: Span) {
   stops = [board.current] + board.line
 
@@ -25,7 +33,7 @@ pub view Timeline(board: Itinerary, span: Span) {
     role="img"
     aria-label="Journey: {stops.map(stop => stop.person).join(", then ")}"
   >
-    for day in span.first..=span.last - 9 if date_of(day).day == 1 {
+    for day in span.month_starts(board.today) {
       <span class="month" style.left="{span.percent(day - span.first)}%">
         {locale.date(date_of(day), :short_month)}
       </span>
