@@ -19,9 +19,16 @@ pub data Listing { name: BoardName, description: Description, longest_loan: Loan
 // After that they look after it until someone is next.
 pub data Stay { holder_id: Text, region_id: Text, since: Day, last_day: Day, week: Week }
 
-// A board on its way to the borrower of `loan`. `is_said_back` is true from when its sender says that
-// it's back with them, until someone answers.
-pub data Shipment { sender_id: Text, loan: Loan, sent_on: Day, due_on: Day, tracking: Remark, is_said_back: Bool = false }
+// A board on its way to the borrower of `loan`. `is_said_back` is true from when its sender says
+// that it's back with them, until someone answers.
+pub data Shipment {
+  sender_id: Text,
+  loan: Loan,
+  sent_on: Day,
+  due_on: Day,
+  tracking: Remark,
+  is_said_back: Bool = false,
+}
 
 // A board has exactly one of these, so it can't be in two places, or in none.
 pub type Custody = held(Stay) | shipped(Shipment)
@@ -233,7 +240,8 @@ pub fn Board.take_back(edit self, stay: Stay, loan: Loan?) {
     @line == old @line
   }
 
-  claim if has_no_repeats(old @line) and not (loan is some(first) and is_in_line(first.borrower_id, old self)) {
+  claim if has_no_repeats(old @line)
+      and not (loan is some(first) and is_in_line(first.borrower_id, old self)) {
     has_no_repeats(@line) and keeps_order(old @line, @line)
   }
 

@@ -7,7 +7,8 @@ import ./planner { Plan }
 
 // Nobody is in line twice, or for a board that's with them or on its way to them. So a loan leaves
 // the line when the board is mailed to it, and the other rules can know a loan by its borrower.
-// Nor has a sender who says that it's back with them any loan of it, which a return would cost them.
+// Nor has a sender who says that it's back with them any loan of it, which a return would cost
+// them.
 pub fn has_one_loan_each(board: Board) -> Bool {
   if board.custody is :shipped(sent) and sent.is_said_back {
     if is_in_line(sent.sender_id, board) or sent.sender_id == sent.loan.borrower_id { return false }
@@ -36,7 +37,12 @@ pub fn is_proper_handover(was: Board, now: Board, user_id: Str, is_steward: Bool
     }
     (:shipped(earlier), :shipped(later)) => {
       loan = Loan { ..earlier.loan, region_id: later.loan.region_id }
-      later == Shipment { ..earlier, loan, tracking: later.tracking, is_said_back: later.is_said_back }
+      later == Shipment {
+        ..earlier,
+        loan,
+        tracking: later.tracking,
+        is_said_back: later.is_said_back,
+      }
         and (later.tracking == earlier.tracking or user_id == earlier.sender_id)
         and (loan == earlier.loan or (was.is_retired and not now.is_retired))
     }
@@ -69,7 +75,9 @@ fn is_second_person(shipment: Shipment, user_id: Str, is_steward: Bool) -> Bool 
 
 // A parcel has come to rest with someone other than its recipient.
 pub fn is_return(was: Board, now: Board) -> Bool {
-  was.custody is :shipped(sent) and now.custody is :held(stay) and stay.holder_id != sent.loan.borrower_id
+  was.custody is :shipped(sent)
+    and now.custody is :held(stay)
+    and stay.holder_id != sent.loan.borrower_id
 }
 
 // A return gives the sender no days. The loan goes back to the head of the line just as it was,
@@ -78,11 +86,13 @@ pub fn is_return(was: Board, now: Board) -> Bool {
 pub fn is_fair_return(was: Board, now: Board, today: Day, is_borrower_disabled: Bool) -> Bool {
   :shipped(sent) = was.custody else return false
   :held(stay) = now.custody else return false
-  stay.since == today and stay.mail_on() == today and if is_borrower_disabled {
-    now.line == was.line
-  } else {
-    now.line.first() == sent.loan and now.line[1..] == was.line
-  }
+  stay.since == today
+    and stay.mail_on() == today
+    and if is_borrower_disabled {
+      now.line == was.line
+    } else {
+      now.line.first() == sent.loan and now.line[1..] == was.line
+    }
 }
 
 // A board isn't sent before it's time to pack it, which is when its holder may learn the address.
@@ -161,7 +171,10 @@ fn changes_hands(was: Board, now: Board) -> Bool {
 // A board isn't missing once it changes hands or is retired. Otherwise only a steward says whether
 // it is, and a retired one can't go missing.
 pub fn is_properly_marked(was: Board, now: Board, is_steward: Bool) -> Bool {
-  if changes_hands(was, now) or (now.is_retired and not was.is_retired) { return not now.is_missing }
+  if changes_hands(was, now) or (now.is_retired and not was.is_retired) {
+    return not now.is_missing
+  }
+
   now.is_missing == was.is_missing or (is_steward and not now.is_retired)
 }
 

@@ -94,7 +94,13 @@ export mutation retire(
     amendments.announce_canceling(edit db, edit tx, id, saved, loan)
   }
 
-  db.boards.put(id, Board { ..saved.without_question(), line: [], is_retired: true, is_missing: false })
+  db.boards.put(id, Board {
+    ..saved.without_question(),
+    line: [],
+    is_retired: true,
+    is_missing: false,
+  })
+
   logbook.record(edit db, edit tx, id, "retired it")
 }
 

@@ -33,7 +33,15 @@ pub data Parcel {
 
 pub data Waiting { stop: Stop, ahead: Int, lateness: Lateness? }
 pub type Part = holding(Holding) | expecting(Parcel) | mailed(Parcel) | waiting(Waiting)
-pub data Duty { board_id: Text, board_name: Text, is_retired: Bool, is_missing: Bool, today: Day, part: Part }
+
+pub data Duty {
+  board_id: Text,
+  board_name: Text,
+  is_retired: Bool,
+  is_missing: Bool,
+  today: Day,
+  part: Part,
+}
 
 // What a member can act on comes first.
 table Part.rank(self) -> Int {
@@ -105,5 +113,13 @@ fn holding_of(board: Board, stay: Stay, today: Day, next: Stop?, label: Label?) 
 
 fn parcel_of(db: State, shipment: Shipment, label: Label?) -> Parcel {
   Shipment { sender_id, loan, sent_on, due_on, tracking, .. } = shipment
-  Parcel { sender: name_of(db, sender_id), sent_on, due_on, tracking, days: loan.days, label, question: question_about(db, shipment) }
+  Parcel {
+    sender: name_of(db, sender_id),
+    sent_on,
+    due_on,
+    tracking,
+    days: loan.days,
+    label,
+    question: question_about(db, shipment),
+  }
 }

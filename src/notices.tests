@@ -1,12 +1,17 @@
 // Scenes begin on Monday 1 March 2027.
 import calls { Seen }
+import test_tabs
 import server/scenarios { Checkpoint, checkpoint, kill, last_as_reply, start, wait }
 import ./account { signed_in }
 import ./amendments
 import ./boards
-import ./collective { borrow, heron_with_ann, list_board, member, set_up }
+import ./collective {
+  Cast, borrow, heron_with_ann, heron_with_line, list_board, member, set_up, wait_until,
+}
 import ./handover { heron_with_bo, holding, label_seen_by, receive }
 import ./main { play }
+import ./missing { lose }
+import ./returns { agree_as, decline_as, say_back_as }
 
 // Returns the first line of each mail that they've been sent.
 pub fn inbox(name: Str, since: Checkpoint) -> List<Text> {
@@ -81,6 +86,38 @@ test "a shipment's mail goes only to its recipient, and has no postal address" w
     expect sent.size == 1 and not last_as_reply(sent).contains("Street")
   })
 }
+
+test "a parcel that's chased, lost and returned gives nobody an address or its tracking number"
+    with scenarios, test_tabs {
+  set_time_limit(2m)
+  play(() => {
+    (Cast { heron, ann, bo, di, sam, .. }, since) = (heron_with_line(), checkpoint())
+    handover.mail(ann, heron, tracking: "RR123")
+    wait_until(13)
+    lose(sam, heron)
+    say_back_as(ann, heron)
+    decline_as(bo, heron)
+    say_back_as(ann, heron)
+    for is_returned in [false, true] {
+      if is_returned { agree_as(sam, heron) }
+      for client in [di, sam] {
+        for path in ["/", "/boards", "/boards/{heron}"] {
+          tab = client.open_tab(path)
+          expect tab.screen().contains("Heron") or (is_returned and path == "/")
+          expect not has_secret(tab.screen())
+          tab.close()
+        }
+      }
+    }
+
+    wait(2h)
+    sent = since.outgoing_calls("MAIL")
+    expect sent.size > 15
+    for count in 1..=sent.size { expect not has_secret(last_as_reply(sent[..count]).body) }
+  })
+}
+
+fn has_secret(text: Str) -> Bool { text.contains("Street") or text.contains("RR123") }
 
 test "a member who keeps asking and canceling can't flood the holder with mail" with scenarios {
   play(() => {

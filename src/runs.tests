@@ -1,6 +1,6 @@
 // Four members and a steward take drawn steps with one board. A small model says which of those
 // have to succeed, since the rules' proofs would also pass a server that refused them all.
-import calls { Edit, Seen }
+import calls { CallError, Edit, Seen }
 import server/scenarios { TestClient, wait }
 import ../share/calendar { Day, Week }
 import ./account { signed_in }
@@ -12,7 +12,9 @@ import ./itinerary { Itinerary }
 import ./loans { Wish }
 import ./logbook { Line }
 import ./main { play }
+import ./missing { lose }
 import ./profile { Profile }
+import ./returns { agree_as, decline_as, say_back_as }
 
 type Who = Int where 0 <= it <= 3
 type Where = Int where 0 <= it <= 2
@@ -31,6 +33,11 @@ type Step =
   | disable_for_a_while(Who)
   | retire
   | restore
+  | lose
+  | find
+  | say_back
+  | answer(Who, is_agreed: Bool)
+  | send_and_take_back  // since those three steps are seldom drawn in order
 
 const names: List<Text> = ["Ann", "Bo", "Cy", "Di"]
 const region_names: List<Text> = ["Europe", "America", "Asia"]
@@ -42,6 +49,9 @@ type Run {
   reporter: Who = 0,  // the holder, or the recipient
   is_in_mail: Bool = false,
   is_retired: Bool = false,
+  is_missing: Bool = false,
+  sender: Who = 0,
+  awaits_answer: Bool = false,
   promised: List<Int> = [0, 0, 0, 0],  // the days of each member's loan that hasn't begun
   requests_today: List<Int> = [0, 0, 0, 0],
   waiting: List<(Day, Int)?> = [none, none, none, none],  // each last day, and count of delays
@@ -77,7 +87,10 @@ fn Run.logbook(self, before: Text? = none) -> List<Line> {
 
 fn Run.is_in_line(self, who: Who) -> Bool { who != @reporter and @promised[who] > 0 }
 
-fn Run.may_ask(self, who: Who) -> Bool { not (@is_retired or who == @reporter or @is_in_line(who)) }
+fn Run.may_ask(self, who: Who) -> Bool {
+  if @is_retired or @is_missing or (@awaits_answer and who == @sender) { return false }
+  who != @reporter and not @is_in_line(who)
+}
 
 fn Run.take_step(edit self, step: Step) {
   match step {
@@ -99,6 +112,21 @@ fn Run.take_step(edit self, step: Step) {
       @steward.send(Server.boards.restore(@board_id))
       @is_retired = false
     }
+    :lose => {
+      expect is_accepted(() => lose(@steward, @board_id)) == not (@is_retired or @is_missing)
+      @is_missing = not @is_retired
+    }
+    :find => {
+      @steward.send(Server.missing.mark_found(@board_id))
+      @is_missing = false
+    }
+    :say_back => @say_back()
+    :answer(who, is_agreed) => @answer(who, is_agreed)
+    :send_and_take_back => {
+      @send()
+      @say_back()
+      @answer(@reporter, true)
+    }
   }
 }
 
@@ -107,6 +135,8 @@ fn Run.check_journey(self) {
     shown = @seen_by(who)
     expect shown.current.is_mine == (who == @reporter)
     expect (shown.current.mailed_on is not none) == @is_in_mail
+    expect (shown.status is :missing) == @is_missing
+    expect (shown.question is not none) == @awaits_answer
     waiting_days = shown.line.filter(stop => stop.is_mine).map(stop => stop.days)
     expect waiting_days == [@promised[who]].filter(_ => @is_in_line(who))
   }
@@ -117,7 +147,8 @@ fn Run.check_journey(self) {
 fn Run.check_counts(edit self, step: Step) {
   for who in 0..4 {
     if not @is_in_line(who) {
-      @waiting[who] = none
+      // A loan that's in the mail may come back, with its count.
+      if @promised[who] == 0 { @waiting[who] = none }
       continue
     }
 
@@ -160,7 +191,8 @@ fn Run.add_days(edit self, days: FewDays) {
   was = holding(holder, @board_id)
   reply = holder.post_call(Server.amendments.extend(@board_id, Seen.of(was.last_day), days))
   if reply.contains("pushed back by over 30 days") and was.next is not none { return }
-  expect (reply.status() == 200) == (was.days_left + days <= 15 and @requests_today[@reporter] < 20)
+  expect (reply.status() == 200)
+    == (not @is_missing and was.days_left + days <= 15 and @requests_today[@reporter] < 20)
   if reply.status() == 200 { @requests_today[@reporter] += 1 }
   expect holding(holder, @board_id).days_left
     == was.days_left + if reply.status() == 200 { Int(days) } else { 0 }
@@ -184,7 +216,7 @@ fn Run.send(edit self) {
   next = names.find_where(name => shown_label.address == "1 {name} Street") else never
   expect @seen_by(next).line[0].is_mine
   @members[@reporter].send(Server.handover.mark_sent(@board_id, Seen.of(shown_label), ""))
-  (@reporter, @is_in_mail) = (next, true)
+  (@sender, @reporter, @is_in_mail, @is_missing) = (@reporter, next, true, false)
 }
 
 fn Run.receive(edit self) {
@@ -192,6 +224,40 @@ fn Run.receive(edit self) {
   @members[@reporter].send(Server.handover.mark_received(@board_id, ""))
   expect holding(@members[@reporter], @board_id).days_left == @promised[@reporter]
   (@is_in_mail, @promised[@reporter]) = (false, 0)
+  (@is_missing, @awaits_answer) = (false, false)
+}
+
+// A broken rule would also stop a call, but not with one of these refusals.
+fn is_accepted(call: fn() fails CallError) -> Bool {
+  call() catch e {
+    expect e.kind is :invalid | :forbidden
+    return false
+  }
+
+  true
+}
+
+fn Run.say_back(edit self) {
+  is_fair = @is_in_mail and not (@is_retired or @is_in_line(@sender) or @awaits_answer)
+  expect is_accepted(() => say_back_as(@members[@sender], @board_id)) == is_fair
+  if is_fair { @awaits_answer = true }
+}
+
+fn Run.answer(edit self, who: Who, is_agreed: Bool) {
+  (was, client) = (@seen_by(who), copy @members[who])
+  is_fair = @awaits_answer and who == @reporter
+  expect is_fair == is_accepted(() => {
+    if is_agreed { agree_as(client, @board_id) } else { decline_as(client, @board_id) }
+  })
+
+  if not is_fair { return }
+  @awaits_answer = false
+  if not is_agreed { return }
+
+  (@reporter, @is_in_mail, @is_missing) = (@sender, false, false)
+  expect @seen_by(who).line.map(stop => stop.id) == ([was.current] + was.line).map(stop => stop.id)
+  stay = holding(@members[@sender], @board_id)
+  expect stay.days_left == 0 and stay.mail_on == was.today
 }
 
 fn Run.move(self, who: Who, region: Str) {
@@ -233,5 +299,5 @@ fn Run.retire(edit self) {
     if @is_in_line(who) { @promised[who] = 0 }
   }
 
-  @is_retired = true
+  (@is_retired, @is_missing, @awaits_answer) = (true, false, false)
 }

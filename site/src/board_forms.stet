@@ -105,7 +105,9 @@ view MissingForm(board: Itinerary, on.close) {
         name="remark"
         autofocus
       />
-      <p class="muted">"Everyone in line keeps their place, and nobody can ask for it until it's found."</p>
+      <p class="muted">
+        "Everyone in line keeps their place, and nobody can ask for it until it's found."
+      </p>
       <FormButtons accept="Mark as missing" on.cancel={on.close()}/>
     </form>
   </FormDialog>

@@ -39,6 +39,7 @@ view BoardScreen(id: Text, before: Text? = none) at "/boards/{id}" in Shell {
   if not @board.listing.description.is_blank() {
     <p class="description">{@board.listing.description}</p>
   }
+
   // A recipient has the question on their card.
   if @board.question is some(question) and not @board.current.is_mine {
     <ReturnQuestion board_id={id} question={question} may_answer={@board.may_answer}/>

@@ -58,7 +58,9 @@ view HoldingPart(duty: Duty, holding: Holding) {
       if holding.label is some(label) {
         <SendButton duty={duty} holding={holding} label={label}/>
       }
-      if not duty.is_retired and not duty.is_missing { <ExtendButton duty={duty} holding={holding}/> }
+      if not duty.is_retired and not duty.is_missing {
+        <ExtendButton duty={duty} holding={holding}/>
+      }
       if holding.last_day >= duty.today { <FinishButton duty={duty} holding={holding}/> }
     </div>
   </Summary>

@@ -19,8 +19,12 @@ pub view StuckBoards() {
       view cell(board, field) {
         match field {
           "name" => <a href="/boards/{board.id}">{board.name}</a>
-          "reasons" => <div>for i, reason in board.reasons key i { <p>{reason}</p> }</div>
-          else => <div>for person in board.people { <Person person={person}/> }</div>
+          "reasons" => <div>
+            for i, reason in board.reasons key i { <p>{reason}</p> }
+          </div>
+          else => <div>
+            for person in board.people { <Person person={person}/> }
+          </div>
         }
       }
     </data_table.Table>
