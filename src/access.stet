@@ -103,7 +103,7 @@ pub fn may_answer(user: User, shipment: Shipment) -> Bool {
 }
 
 pub fn parcel_to_answer_for(user: User, board: Board) -> Shipment {
-  if board.custody is :shipped(shipment) and shipment.is_said_back {
+  if board.custody is :shipped(shipment) and shipment.is_said_back and not board.is_retired {
     if may_answer(user, shipment) { return shipment }
     fail calls.forbidden("Only its recipient, or a steward who didn't send it, can answer.")
   }

@@ -162,6 +162,10 @@ pub fn Board.add_loan(edit self, take loan: Loan, slot: Slot) {
     is_pushed_back(was, @line[if i < slot.place { i } else { i + 1 }], slot.delays[i])
   }
 
+  claim every id: Text {
+    if is_in_line(id, self) { is_in_line(id, old self) or id == old loan.borrower_id }
+  }
+
   claim if has_no_repeats(old @line) and not is_in_line(old loan.borrower_id, old self) {
     has_no_repeats(@line) and keeps_order(old @line, @line)
   }
@@ -232,21 +236,24 @@ pub fn Board.send(edit self, stay: Stay, today: Day, shipping: Shipping, trackin
 }
 
 // Gives a parcel back to its sender. Its loan goes to the head of the line, unless that has ended.
-pub fn Board.take_back(edit self, stay: Stay, loan: Loan?) {
-  claim identical(self, Board { ..old self, custody: :held(stay), line: @line, is_missing: false })
-  claim if loan is some(first) {
-    @line.size == old @line.size + 1 and @line[0] == first and @line[1..] == old @line
-  } else {
-    @line == old @line
+pub fn Board.taken_back(self, stay: Stay, loan: Loan?) -> Board {
+  claim identical(result, Board {
+    ..self,
+    custody: :held(stay),
+    line: result.line,
+    is_missing: false,
+  })
+
+  claim if loan is some(first) { result.line == [first] + @line } else { result.line == @line }
+  claim @line.all(other => result.line.has(other))
+  claim if has_no_repeats(@line)
+      and not (loan is some(first) and is_in_line(first.borrower_id, self)) {
+    has_no_repeats(result.line) and keeps_order(@line, result.line)
   }
 
-  claim if has_no_repeats(old @line)
-      and not (loan is some(first) and is_in_line(first.borrower_id, old self)) {
-    has_no_repeats(@line) and keeps_order(old @line, @line)
-  }
-
-  (@custody, @is_missing) = (:held(stay), false)
-  if loan is some(first) { @line.insert(0, first) }
+  var line = copy @line
+  if loan is some(first) { line.insert(0, first) }
+  Board { ..self, custody: :held(stay), line, is_missing: false }
 }
 
 // A loan's days are counted from its arrival, however long the mail took.

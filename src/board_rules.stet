@@ -10,8 +10,8 @@ import ./planner { Plan }
 // Nor has a sender who says that it's back with them any loan of it, which a return would cost
 // them.
 pub fn has_one_loan_each(board: Board) -> Bool {
-  if board.custody is :shipped(sent) and sent.is_said_back {
-    if is_in_line(sent.sender_id, board) or sent.sender_id == sent.loan.borrower_id { return false }
+  if board.custody is :shipped(sent) and sent.is_said_back and is_in_line(sent.sender_id, board) {
+    return false
   }
 
   has_no_repeats(board.line) and not is_in_line(board.reporter_id(), board)
@@ -175,7 +175,7 @@ pub fn is_properly_marked(was: Board, now: Board, is_steward: Bool) -> Bool {
     return not now.is_missing
   }
 
-  now.is_missing == was.is_missing or (is_steward and not now.is_retired)
+  now.is_missing == was.is_missing or (is_steward and not (now.is_missing and now.is_retired))
 }
 
 // Marking a board missing or found touches nobody's loan, and meanwhile its holder can't add days.
@@ -198,4 +198,42 @@ pub fn keeps_addressee(was: Board, now: Board, today: Day) -> Bool {
   not was.is_being_packed(today)
     or now.line.size < was.line.size
     or now.line.first()?.id == was.line.first()?.id
+}
+
+// ## What those rules keep from happening
+
+// Nobody can both ask about a return and settle it, not even a steward. If either step moves the
+// board, it's to its recipient.
+pub proof fn nobody_takes_a_parcel_back_alone(
+  first: Board,
+  second: Board,
+  third: Board,
+  user_id: Str,
+  is_steward: Bool,
+) {
+  require is_proper_handover(first, second, user_id, is_steward)
+  require is_properly_asked(first, second, user_id, is_steward)
+  require is_proper_handover(second, third, user_id, is_steward)
+  claim if first.custody is :shipped(sent) and not sent.is_said_back {
+    second.reporter_id() == sent.loan.borrower_id
+      and (second.custody is :held(_) or third.reporter_id() == sent.loan.borrower_id)
+  }
+}
+
+// Whoever was waiting keeps all their days, and has nobody ahead of them who wasn't before.
+pub proof fn a_return_leaves_nobody_worse_off(
+  was: Board,
+  now: Board,
+  today: Day,
+  is_borrower_disabled: Bool,
+) {
+  require is_fair_return(was, now, today, is_borrower_disabled)
+  claim is_borrower_disabled or now.line[0].borrower_id == was.reporter_id()
+  claim every place, loan in was.line {
+    any new_place, same in now.line {
+      same == loan and every i in 0..new_place {
+        now.line[i].borrower_id == was.reporter_id() or was.line[..place].has(now.line[i])
+      }
+    }
+  }
 }

@@ -62,10 +62,11 @@ export mutation mark_sent(
   )
   seen.check_unchanged(label)
 
-  missing.announce_if_found(edit db, edit tx, board_id, board)
+  was = copy board
   board.send(stay, db.today_for(board, tx.now), db.shipping(), tracking)
   db.boards.put(board_id, board)
   logbook.record(edit db, edit tx, board_id, "mailed it to {label.person}")
+  missing.announce_if_found(edit db, edit tx, board_id, was)
   text = "{name_of(db, user.id)} has mailed it. Please mark it received when it arrives."
   notices.tell(edit tx, board.reporter_id(), board_id, "{board.listing.name} is on its way", text)
 
@@ -102,9 +103,9 @@ export mutation mark_received(
   board = access.any_board(db, board_id)
   shipment = access.own_incoming(user, board)
   stay = shipment.arrive(db.today_for(board, tx.now), db.region_of(user.id))
-  missing.announce_if_found(edit db, edit tx, board_id, board)
   db.boards.put(board_id, Board { ..board, custody: :held(stay), is_missing: false })
   logbook.record(edit db, edit tx, board_id, "received it", condition)
+  missing.announce_if_found(edit db, edit tx, board_id, board)
   text = "{name_of(db, user.id)} has received it. Thank you for sending it on."
   notices.tell(edit tx, shipment.sender_id, board_id, "{board.listing.name} has arrived", text)
 

@@ -1,12 +1,24 @@
 // What has happened to each board.
 import server/backend { Tx, User }
+import server/store
 import ./account { name_of }
-import ./state { Entry, State }
+import ./state { Entry, State, UserName }
 
 pub fn record(edit db: State, edit tx: Tx, board_id: Str, deed: Str, remark: Str = "") {
-  author_name = db.names.get(tx.user_id)
+  write(edit db.logbook, edit tx, db.names.get(tx.user_id), board_id, deed, remark)
+}
+
+// This isn't given the addresses, so privacy.stet's proofs needn't look inside it.
+fn write(
+  edit logbook: store.Table<(Text, Text), Entry>,
+  edit tx: Tx,
+  author_name: UserName?,
+  board_id: Str,
+  deed: Str,
+  remark: Str,
+) {
   entry = Entry { at: tx.now, author_id: tx.user_id, author_name, deed, remark }
-  db.logbook.insert((board_id, tx.new_id()), entry)
+  logbook.insert((board_id, tx.new_id()), entry)
 }
 
 pub data Line { key id: Text, at: Moment, text: Text, remark: Text }

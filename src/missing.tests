@@ -62,7 +62,7 @@ test "a parcel is marked missing, and is found when it's received" with scenario
     for name in ["Ann", "Bo", "Sam"] { expect chases(name, since).is_empty() }
     receive(bo, heron)
     expect holding(bo, heron).last_day == march(29) and told(found, since) == ["Ann", "Cy", "Di"]
-    expect last_deeds(heron, 3) == ["Sam marked it missing", "Bo marked it found", "Bo received it"]
+    expect last_deeds(heron, 3) == ["Sam marked it missing", "Bo received it", "Bo marked it found"]
     expect end_and_count(di, heron) == (march(31 + 6), 0)
     expect end_and_count(cy, heron) == (march(31 + 23), 7)
     borrow(ed, heron, 1)

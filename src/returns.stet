@@ -74,28 +74,38 @@ export mutation agree(
   board_id: Text,
   seen: Seen<Question>,
 ) {
-  var board = access.any_board(db, board_id)
+  board = access.any_board(db, board_id)
   shipment = access.parcel_to_answer_for(user, board)
   seen.check_unchanged(question_about(db, shipment) else never)
+  Shipment { sender_id, loan, .. } = shipment
+  if sender_id == loan.borrower_id { panic("nobody is in line for a board that they hold") }
 
   // Someone who can't sign in could never report the board received.
-  loan_ends = is_disabled(tx.members, shipment.loan.borrower_id)
-  Question { sender, recipient, .. } = seen.value
+  loan_ends = is_disabled(tx.members, loan.borrower_id)
+  stay = Stay.idle(sender_id, db.region_of(sender_id), db.today_at_home(sender_id, tx.now))
+  db.boards.put(board_id, board.taken_back(stay, if loan_ends { none } else { some(loan) }))
+  announce_agreeing(edit db, edit tx, board_id, board, seen.value, loan_ends)
+  missing.announce_if_found(edit db, edit tx, board_id, board)
+}
+
+fn announce_agreeing(
+  edit db: State,
+  edit tx: Tx,
+  board_id: Str,
+  was: Board,
+  question: Question,
+  loan_ends: Bool,
+) {
+  Question { sender, recipient, .. } = question
   outcome = if loan_ends { "{recipient}'s loan has ended" } else { "{recipient} is next again" }
   deed = "agreed that it's back with {sender}, so {outcome}"
-  missing.announce_if_found(edit db, edit tx, board_id, board)
   logbook.record(edit db, edit tx, board_id, deed)
-  text = "{name_of(db, user.id)} {deed}."
+  subject = "{was.listing.name} is back with its sender"
   notices.tell_each(
     edit tx,
-    board.keeper_ids(),
+    was.keeper_ids(),
     board_id,
-    "{board.listing.name} is back with its sender",
-    text,
+    subject,
+    "{name_of(db, tx.user_id)} {deed}.",
   )
-
-  sender_id = shipment.sender_id
-  stay = Stay.idle(sender_id, db.region_of(sender_id), db.today_at_home(sender_id, tx.now))
-  board.take_back(stay, if loan_ends { none } else { some(shipment.loan) })
-  db.boards.put(board_id, board)
 }
