@@ -57,7 +57,7 @@
 - A missing board is held up, but the pages say that it's missing, and its holder can't add days. It's found when it's marked sent or received, when it's returned, or when a steward says so. Its holder, or sender and recipient, and everyone in line are emailed when it goes missing and when it's found, except whoever acted.
 - A parcel's sender may say that it's back with them, or never left, unless the board is retired, they're in its line, or they already await an answer. The recipient is emailed. Until the answer it's still in the mail, and the sender can't book it. Marking it received drops the question.
 - The recipient, or a steward who isn't the sender, agrees or declines. Sender and recipient are emailed, except whoever answered. After a decline the sender may say it again.
-- On agreement the sender holds the board where they now live, with no working days, and it's due in the mail today by their calendar. The loan goes back to the head of the line with all its terms, or ends if its borrower is disabled. That's neither a receipt nor a request, and no count of delays changes. Any days that the sender then adds are Monday to Friday, as a first holder's are.
+- On agreement the sender holds the board where they now live, with no working days, and it's due in the mail today by their calendar. The loan goes back to the head of the line with all its terms, or ends if its borrower is disabled. That's neither a receipt nor a request, and no count of delays changes. Any days that the sender then adds are Monday to Friday, as a first holder's are. As with any holder, it isn't due before the date on which the next in line asked, which is tomorrow if they've only just asked by a calendar that's ahead.
 - The logbook records going missing, being found in any way, and each step of a return.
 - Retiring a board cancels its line, clears "missing" and an unanswered return, and takes it off people's desks. Disabling a member cancels their waiting loans.
 - A member can't change region while a board is coming to them. The boards that they hold move with them. A retired board in the mail doesn't stop a move, and if it's brought back, its journey goes on from their new region.
