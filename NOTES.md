@@ -1,14 +1,13 @@
 # Notes
 
 ## Open questions
-- **Should returns be limited?** They aren't, since the ticket lets a sender say again that a parcel is back, and reporting is never limited. One member can't repeat it alone. But a sender and a recipient who keep asking and answering can fill a board's logbook, and each other's inboxes, without end. Counting each saying among the sender's 20 requests a day would stop that.
-- **Should a holder's days stop while their board is missing?** They don't. Marking it missing or found leaves their last day where it was, so days pass meanwhile, and they can ask for more once it's found. Stopping the clock would delay everyone in line, and the ticket doesn't say how that would count under rule 4.
+- **May a waiting borrower's extra days push others past their 30 days, or their dates to finish by?** They may not. The ticket doesn't list that among its refusals, but rule 4 promises it to everyone in line, so those days are refused too, with the name of whoever can't wait. Allowing them would take an exception to rule 4.
 
 ## Rules that always hold
 1. Days in transit never count toward my promised days. I get all of them after the day on which I report the board received.
 2. A new loan never shortens mine. Only I can give up days that I have with a board, and only I or a steward can cancel my loan while it waits.
 3. My loan goes where it adds the least travel, among the places where it fits.
-4. Other people's requests never leave my last day more than 30 days later, after the days given back, nor past the date by which I said that I must finish. Late mail, a late holder or a change of route still can. When any cancellation, or a holder's saying that they're done, brings my last day forward, that many days come off my count of delays, down to zero. A cancellation that makes me end later adds nothing, and mail, returns, moves and new shipping days leave the count alone.
+4. Other people's requests never leave my last day more than 30 days later, after the days given back, nor past the date by which I said that I must finish. Late mail, a late holder or a change of route still can. When any cancellation, someone else's taking fewer days, or a holder's saying that they're done, brings my last day forward, that many days come off my count of delays, down to zero. A cancellation that makes me end later adds nothing, and mail, returns, moves, new shipping days and changes to my own days leave the count alone.
 5. A board is always with exactly one holder or in one shipment.
 6. Only its holder can mark a board sent, and only to whoever is next. Only the recipient can mark it received. A return is the only other way for it to change hands.
 7. While a holder is shown the address to mail a board to, no new loan goes ahead of that person.
@@ -18,15 +17,17 @@
 11. Loans in line keep their order.
 12. Only I can put myself in line, though a return puts my loan back there. I have one loan of a board at a time.
 13. If someone books and at once cancels, the next request is placed as if they had never asked.
-14. A board is held up while it's missing, or its holder or recipient is disabled, and I'm neither quoted nor booked a loan of it. A disabled sender, whose parcel is in the mail, holds nothing up.
+14. A board is held up while it's missing, or its holder or recipient is disabled, and I'm neither quoted nor booked a loan of it, nor given more days in its line. A disabled sender, whose parcel is in the mail, holds nothing up.
 15. A parcel returns to its sender only when they've said so and a second person, its recipient or a steward, has agreed.
 16. While I'm enabled, no return or missing board costs me a working day, or my place in line.
 17. Chases, the stewards' list, missing boards and returns show a postal address or a tracking number to nobody new, on any page or in any email.
+18. Only I can change my waiting loan's days, and doing so changes nobody's place in line, or anyone else's number of days.
+19. When the board reaches me, I get exactly the days that I last saved.
 
 | Who | May see | May do |
 |-|-|-|
 | A visitor | Nothing | Join and sign in |
-| A member | Every board, its journey and its logbook, the shipping days, and borrowers' names and regions | Set their own details, ask for and cancel their own loans, report on the boards that they hold, expect or have mailed, and answer about a return of their parcel |
+| A member | Every board, its journey and its logbook, the shipping days, and borrowers' names and regions | Set their own details, ask for and cancel their own loans, change their days while they wait, report on the boards that they hold, expect or have mailed, and answer about a return of their parcel |
 | A steward | Also everyone's email address, and the list of stuck boards | Also list, edit and retire boards, mark them missing or found, answer about a return unless they're its sender, edit regions, cancel any waiting loan, and invite and disable members |
 | An admin | The same | Also give roles, and demote or disable other admins |
 
@@ -41,7 +42,7 @@
 - A board is due in the mail on the day after its holder's last working day, even if that's a weekend.
 - Where two places add the same travel, a new loan takes the later one.
 - A loan may be as long as its board's steward allows, which is at most 60 working days. Nobody joins a line of 100 loans, though a return can make it 101.
-- A member may make 20 requests for one board, for loans or for more days, in the 24 hours from the first. Canceling and reporting are never limited.
+- A member may make 20 requests for one board, for loans or for more days, in the 24 hours from the first. Canceling, taking fewer days and reporting are never limited. Nor are returns, since repeating one takes two people.
 - A holder is shown the next address two days before the board is due in the mail, or as soon as they say that they're done. Only then can they mark it sent.
 - "Today" for a board goes by the time zone of its holder, or of its recipient. Reports can't be backdated.
 - A parcel that's late is expected today, and a board that's overdue is planned to leave today.
@@ -51,10 +52,15 @@
 - A steward's desk lists each unretired board that's 3 or more days overdue or late, held up, or awaiting an answer about a return. It gives the reasons, and the name and email address of the holder, or the sender and recipient. The most days come first, even if they're under 3, and ties go by name, whatever its case.
 - Only a parcel's sender and recipient see its tracking number.
 - A holder can add days, while they have no more than the board's longest loan ahead of them. That counts as a request under rule 4.
-- A loan can't be canceled once the board is mailed.
-- A held-up board's page, and the desks of those in line, say that it needs a steward. They keep their places, and may cancel. The desk gives no dates, and the journey says not to count on its own. Enabling the member ends this.
+- A borrower in line can change their number of working days, from their desk or the board's page. The loan keeps its other terms, and the logbook records both numbers. The same number changes nothing, and isn't an error.
+- Fewer days, down to 1, are always accepted, even if that's still over the board's longest loan. Nobody is emailed.
+- More days go up to the board's longest loan, and are a request under rule 4, so whoever then ends later is emailed. They're also refused if the borrower would end after their own date to finish by, even if they already do.
+- If the number was changed elsewhere while its form was open, the borrower is shown that, and asked which to keep.
+- A loan can't be canceled, or its days changed, once the board is mailed. After a return it can again.
+- A held-up board's page, and the desks of those in line, say that it needs a steward. They keep their places, and may cancel or take fewer days. The desk gives no dates, and the journey says not to count on its own. Enabling the member ends this.
 - Nobody reports for a holder who has vanished. A steward marks the board missing, unless it's retired or already missing. Their remark may be blank, and goes only in the logbook.
 - A missing board is held up, but the pages say that it's missing, and its holder can't add days. It's found when it's marked sent or received, when it's returned, or when a steward says so. Its holder, or sender and recipient, and everyone in line are emailed when it goes missing and when it's found, except whoever acted.
+- A holder's days go on passing while their board is missing. The mark itself takes none away. If nobody is in line, they're told to let a steward know if they have it.
 - A parcel's sender may say that it's back with them, or never left, unless the board is retired, they're in its line, or they already await an answer. The recipient is emailed. Until the answer it's still in the mail, and the sender can't book it. Marking it received drops the question.
 - The recipient, or a steward who isn't the sender, agrees or declines. Sender and recipient are emailed, except whoever answered. After a decline the sender may say it again.
 - On agreement the sender holds the board where they now live, with no working days, and it's due in the mail today by their calendar. The loan goes back to the head of the line with all its terms, or ends if its borrower is disabled. That's neither a receipt nor a request, and no count of delays changes. Any days that the sender then adds are Monday to Friday, as a first holder's are. As with any holder, it isn't due before the date on which the next in line asked, which is tomorrow if they've only just asked by a calendar that's ahead.
