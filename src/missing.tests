@@ -2,12 +2,13 @@
 import test_tabs
 import server/scenarios { Checkpoint, TestClient, checkpoint }
 import ../share/calendar { march }
+import ./account { signed_in }
 import ./amendments
 import ./boards
 import ./chasing { chases }
 import ./collective {
-  Cast, appoint, borrow, end_and_count, heron_with_line, last_deeds, line_of, member, retire,
-  wait_until,
+  Cast, appoint, borrow, end_and_count, heron_with_ann, heron_with_line, last_deeds, line_of,
+  member, retire, wait_until,
 }
 import ./desk { desk_of }
 import ./handover { holding, mail, receive }
@@ -88,6 +89,18 @@ test "the holder of a missing board can't add days, but can finish and mail it"
     mail(bo, heron)
     expect bo.send(Server.boards.one(heron)).status is :in_transit
     expect told(found, since) == ["Cy", "Di"]
+  })
+}
+
+test "the idle holder of a missing board is told to let a steward know if they have it"
+    with scenarios, test_tabs {
+  play(() => {
+    ((heron, ann), steward) = (heron_with_ann(), signed_in("admin"))
+    lose(steward, heron)
+    expect desk_of(ann)[1..]
+      == ["This board is missing.", "If you have it, please let a steward know."]
+    steward.send(Server.missing.mark_found(heron))
+    expect desk_of(ann)[1..] == ["Nobody is in line, so keep it safe until someone asks."]
   })
 }
 

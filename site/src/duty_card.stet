@@ -51,6 +51,8 @@ view HoldingPart(duty: Duty, holding: Holding) {
           "You'll get their address on {day_text(holding.packing_from)}, or as soon as you're done."
         </p>
       }
+    } else if duty.is_missing {
+      <p>"If you have it, please let a steward know."</p>
     } else {
       <p>"Nobody is in line, so keep it safe until someone asks."</p>
     }
