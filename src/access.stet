@@ -46,15 +46,25 @@ pub fn may_cancel(user: User, loan: Loan) -> Bool {
   loan.borrower_id == user.id or user.role >= Role.steward.rank()
 }
 
+const not_in_line = "That loan is no longer in line. It was canceled, or the board has been mailed."
+
 pub fn loan_to_cancel(user: User, board: Board, id: Str) -> Loan {
-  loan = board.line.first_where(it => it.id == id) else fail calls.invalid(
-    "That loan is no longer in line. It was canceled, or the board has been mailed."
-  )
+  loan = board.line.first_where(it => it.id == id) else fail calls.invalid(not_in_line)
   if not may_cancel(user, loan) {
     fail calls.forbidden("Only its borrower or a steward can cancel a loan.")
   }
 
   loan
+}
+
+// Returns where the user's own loan is in line. Not even a steward may change another's days.
+pub fn own_place(user: User, board: Board, loan_id: Str) -> Size {
+  place = board.line.find_where(it => it.id == loan_id) else fail calls.invalid(not_in_line)
+  if board.line[place].borrower_id != user.id {
+    fail calls.forbidden("Only its borrower can change a loan's days.")
+  }
+
+  place
 }
 
 pub fn own_stay(user: User, board: Board) -> Stay {

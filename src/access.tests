@@ -3,7 +3,7 @@ import server/access_test { Customer }
 import server/scenarios { Reply, TestClient, anonymous }
 import server/two_worlds
 import ./account { joined, signed_in }
-import ./amendments
+import ./amendments { change_to }
 import ./collective { borrow, list_board, member, set_up, settle }
 import ./handover { heron_with_bo, holding, label_seen_by, mail, receive }
 import ./main { play }
@@ -131,6 +131,7 @@ fn go_through_a_loan(admin: TestClient, user: TestClient, name: Str) {
   borrow(user, incoming, 5)
   user.send(Server.amendments.cancel(incoming, label_seen_by(admin, incoming).value.loan_id))
   borrow(user, incoming, 5)
+  change_to(user, incoming, 4)
   mail(admin, incoming)
   say_back_as(admin, incoming)
   decline_as(user, incoming)

@@ -1,5 +1,5 @@
 // Changing a loan after it's booked.
-import calls { Seen }
+import calls { Edit, Seen }
 import server/backend { Tx, User }
 import server/store
 import ../share/calendar { Day, working_days_text }
@@ -146,4 +146,25 @@ export mutation extend(
   proof delay_rules.extending_is_fair(plan, later, Plan { ..later, line: extended.line })
   db.boards.put(board_id, extended)
   logbook.record(edit db, edit tx, board_id, "added {working_days_text(days)}")
+}
+
+// Changes the working days of the user's own loan, which keeps its place in line.
+export mutation change_days(
+  user: User,
+  edit db: State,
+  edit tx: Tx,
+  board_id: Text,
+  loan_id: Text,
+  change: Edit<LoanDays>,
+) -> LoanDays {
+  board = access.any_board(db, board_id)
+  place = access.own_place(user, board, loan_id)
+  had = board.line[place].days
+  days = change.over(had)
+  if days == had { return days }
+  if days > had { fail calls.invalid("You can't add days while you wait.") }
+
+  db.boards.put(board_id, db.with_days_given_back(board, board.with_days(place, days), tx.now))
+  logbook.record(edit db, edit tx, board_id, "went from {working_days_text(had)} to {days}")
+  days
 }

@@ -1,16 +1,21 @@
 // Scenes begin on Monday 1 March 2027.
 import tasks
 import test_tabs { css }
-import server/scenarios { TestClient, wait }
-import ../share/calendar { Week, march }
+import server/scenarios { Checkpoint, TestClient, checkpoint, wait }
+import ../share/calendar { Day, Week, march }
 import ./account { signed_in }
 import ./board { Listing, Stay }
 import ./boards
-import ./collective { borrow, heron_with_ann, line_of, member, settle }
+import ./collective {
+  Cast, borrow, cancel_own, end_and_count, heron_with_ann, heron_with_line, last_deeds, line_of,
+  member, settle,
+}
 import ./handover { heron_with_bo, holding, label_seen_by, mail }
 import ./journey { loan_in, region_ids, shipping_of }
 import ./main { play }
+import ./notices { inbox }
 import ./people { invited }
+import ./returns { agree_as, say_back_as }
 import ./shipping { ShippingDays }
 
 pub fn extend_by(holder: TestClient, board_id: Str, days: LoanDays) {
@@ -174,4 +179,78 @@ test "booking any place and at once canceling leaves a board just as it was" (
     booked.add_loan(loan, slot)
     expect after_canceling(db, booked, loan, now) == board
   }
+}
+
+// ## Changing a waiting loan's days
+
+pub fn change_to(borrower: TestClient, board_id: Str, days: LoanDays) {
+  stop = borrower.send(Server.boards.one(board_id)).line.first_where(it => it.is_mine)
+    else panic("they aren't in line")
+  saved = borrower.send(Server.amendments.change_days(board_id, stop.id, Edit.of(stop.days, days)))
+  expect saved == days
+}
+
+fn april(day: Int) -> Day { march(31 + day) }
+
+// Returns the last days of Bo, Di and Cy, who have to be in that order.
+fn last_days(board_id: Str) -> List<Day> {
+  expect line_of(board_id) == ["Bo", "Di", "Cy"]
+  signed_in("admin").send(Server.boards.one(board_id)).line.map(stop => stop.last_day)
+}
+
+// Returns the mail that anyone has been sent, each after its recipient's name.
+fn all_mail(since: Checkpoint) -> List<Text> {
+  names: List<Text> = ["Ann", "Bo", "Cy", "Di", "Sam", "admin"]
+  names.flat_map(name => inbox(name, since).map(text => "{name}: {text}"))
+}
+
+test "fewer days bring the line forward, and nobody is emailed" with scenarios {
+  play(() => {
+    Cast { heron, ann, bo, cy, .. } = heron_with_line()
+    wait(10s)
+    since = checkpoint()
+    change_to(bo, heron, 2)
+    expect last_days(heron) == [march(5), march(11), march(29)]
+    expect end_and_count(cy, heron) == (march(29), 3)
+    expect all_mail(since).is_empty() and label_seen_by(ann, heron).value.address == "1 Bo Street"
+    expect last_deeds(heron, 1) == ["Bo went from 5 working days to 2"]
+  })
+}
+
+test "a loan that a return has put back can change its days" with scenarios {
+  play(() => {
+    Cast { heron, ann, bo, .. } = heron_with_line()
+    mail(ann, heron)
+    say_back_as(ann, heron)
+    agree_as(bo, heron)
+    change_to(bo, heron, 2)
+    expect last_days(heron) == [march(5), march(11), march(29)]
+  })
+}
+
+test "only its borrower changes a loan's days, and only while it's in line" with scenarios {
+  play(() => {
+    Cast { heron, ann, bo, di, sam, .. } = heron_with_line()
+    loan_id = di.send(Server.boards.one(heron)).line[1].id
+    changing = Server.amendments.change_days(heron, loan_id, Edit.of(3, each(2, 3, 4)))
+    for other in [ann, bo, sam] { expect other.send(changing) fails e and e.kind is :forbidden }
+    expect last_days(heron) == [march(10), march(17), april(2)]
+    cancel_own(di, heron)
+    expect di.send(changing) fails e and e.message.contains("no longer in line")
+
+    // Her new loan isn't the one that she was looking at.
+    borrow(di, heron, 3)
+    expect di.send(changing) fails e and e.message.contains("no longer in line")
+  })
+}
+
+test "a change of days that comes late doesn't undo a newer one" with scenarios {
+  play(() => {
+    Cast { heron, bo, .. } = heron_with_line()
+    loan_id = bo.send(Server.boards.one(heron)).line[0].id
+    change_to(bo, heron, 4)
+    expect bo.send(Server.amendments.change_days(heron, loan_id, Edit.of(5, 2))) fails e
+      and e.code == "changed_elsewhere"
+    expect bo.send(Server.boards.one(heron)).line[0].days == 4
+  })
 }

@@ -214,6 +214,22 @@ pub fn Board.without(self, loan: Loan) -> Board {
   Board { ..self, line: @line.filter(other => other != loan) }
 }
 
+pub fn Board.with_days(self, place: Size, days: LoanDays) -> Board {
+  require place < @line.size
+  claim identical(result, Board { ..self, line: result.line }) and result.line.size == @line.size
+  claim every i, was in @line {
+    result.line[i] == if i == place { Loan { ..was, days } } else { was }
+  }
+
+  claim if has_no_repeats(@line) {
+    has_no_repeats(result.line) and keeps_order(@line, result.line)
+  }
+
+  var board = copy self
+  board.line[place].days = days
+  board
+}
+
 // Mails the board to the first person in line.
 pub fn Board.send(edit self, stay: Stay, today: Day, shipping: Shipping, tracking: Remark) {
   require not @line.is_empty()

@@ -118,15 +118,24 @@ pub fn leaves_stay_alone(was: Board, now: Board, user_id: Str) -> Bool {
 }
 
 // Each loan that was in line is still there on the same terms, unless the board has been mailed to
-// it, or it has been canceled by its borrower or a steward. A change that cancels a loan puts
-// nothing in its place.
+// it, it has been canceled by its borrower or a steward, or its borrower has changed its days. A
+// change that cancels a loan puts nothing in its place.
 pub fn keeps_loans(was: Board, now: Board, user_id: Str, is_steward: Bool) -> Bool {
+  if changes_only_own_days(was, now, user_id) { return true }
   only_removes = now.line.all(loan => was.line.any(other => has_same_terms(other, loan)))
   was.line.all(loan => {
     now.line.any(other => has_same_terms(loan, other))
       or (now.custody is :shipped(shipment) and shipment.loan == loan)
       or (only_removes and (loan.borrower_id == user_id or is_steward))
   })
+}
+
+// The board stays where it is, and so does each loan, with all its terms but the user's own days.
+fn changes_only_own_days(was: Board, now: Board, user_id: Str) -> Bool {
+  now.custody == was.custody and now.line.size == was.line.size and every i, loan in was.line {
+    days = if loan.borrower_id == user_id { now.line[i].days } else { loan.days }
+    has_same_terms(Loan { ..loan, days }, now.line[i])
+  }
 }
 
 pub fn has_same_terms(loan: Loan, other: Loan) -> Bool {
@@ -146,6 +155,11 @@ pub fn keeps_order(was: [Loan], now: [Loan]) -> Bool {
 
 pub fn is_in_line(borrower_id: Str, board: Board) -> Bool {
   board.line.any(loan => loan.borrower_id == borrower_id)
+}
+
+// Whether this loan's borrower is in the board's line for at least as many days.
+pub fn is_in_line_as_long(loan: Loan, board: Board) -> Bool {
+  board.line.any(same => same.borrower_id == loan.borrower_id and same.days >= loan.days)
 }
 
 // Nobody puts someone else in line, not even a steward. A new loan hasn't been pushed back yet.

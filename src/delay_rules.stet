@@ -2,7 +2,7 @@
 // asks this of every change. It works the days out again from the journey, and doesn't take the
 // planner's word for them.
 import ./board { Board, is_given_back, is_pushed_back }
-import ./board_rules { has_no_repeats, is_in_line, is_return }
+import ./board_rules { has_no_repeats, is_in_line, is_in_line_as_long, is_return }
 import ./journey
 import ./loan { Loan }
 import ./planner { Plan, Slot, can_bear }
@@ -15,14 +15,14 @@ pub fn is_request(was: Board, now: Board) -> Bool {
   is_longer or not (is_return(was, now) or now.line.all(loan => is_in_line(loan.borrower_id, was)))
 }
 
-// Days are freed when a loan is canceled, or the holder is done early. Mailing a board takes a loan
-// out of line too, but frees none.
+// Days are freed when a loan is canceled or shortened, or the holder is done early. Mailing a board
+// takes a loan out of line too, but frees none.
 pub fn frees_days(was: Board, now: Board) -> Bool {
   is_shorter = was.custody is :held(earlier)
     and now.custody is :held(later)
     and later.last_day < earlier.last_day
   is_shorter or not was.line.all(loan => {
-    is_in_line(loan.borrower_id, now) or loan.borrower_id == now.reporter_id()
+    is_in_line_as_long(loan, now) or loan.borrower_id == now.reporter_id()
   })
 }
 
@@ -70,7 +70,7 @@ pub spec fn is_fair(was: Plan, now: Plan) -> Bool {
 }
 
 // Each loan that ends sooner has that many days taken off its count, down to zero. One that ends
-// later has none added.
+// later has none added, and one whose own days have changed keeps its count.
 pub fn gives_days_back(was: Plan, now: Plan) -> Bool {
   claim result == is_repaid(was, now)
 
@@ -78,10 +78,14 @@ pub fn gives_days_back(was: Plan, now: Plan) -> Bool {
   every i in 0..was.line.size {
     every j in 0..now.line.size {
       was.line[i].borrower_id != now.line[j].borrower_id
-        or now.line[j].pushed_back
-          == max(0, was.line[i].pushed_back - max(0, before[i].last_day - after[j].last_day))
+        or is_fair_gain(was.line[i], now.line[j], before[i].last_day, after[j].last_day)
     }
   }
+}
+
+fn is_fair_gain(was: Loan, now: Loan, ended_on: Int, ends_on: Int) -> Bool {
+  gain = if now.days == was.days { max(0, ended_on - ends_on) } else { 0 }
+  now.pushed_back == max(0, was.pushed_back - gain)
 }
 
 pub spec fn is_repaid(was: Plan, now: Plan) -> Bool {
@@ -90,8 +94,7 @@ pub spec fn is_repaid(was: Plan, now: Plan) -> Bool {
   every i, loan in was.line {
     every j, same in now.line {
       if same.borrower_id == loan.borrower_id {
-        same.pushed_back
-          == max(0, loan.pushed_back - max(0, was.last_day_of(i) - now.last_day_of(j)))
+        same.pushed_back == max(0, loan.pushed_back - now.gain_of(j, was, i))
       }
     }
   }
@@ -138,7 +141,7 @@ pub proof fn freeing_repays(was: Plan, sooner: Plan, gains: [Int], now: Plan) {
   require now.start == sooner.start and identical(now.shipping, sooner.shipping)
   require every j, loan in sooner.line {
     is_given_back(loan, now.line[j], gains[j]) and any i, same in was.line {
-      same == loan and gains[j] == max(0, was.last_day_of(i) - sooner.last_day_of(j))
+      same == Loan { ..loan, days: same.days } and gains[j] == sooner.gain_of(j, was, i)
     }
   }
 

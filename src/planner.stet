@@ -135,19 +135,20 @@ pub fn delays(before: [Visit], after: [Visit]) -> List<Int> {
 }
 
 // Returns how many days sooner each loan ends than it did in `was`, which may have had more in
-// line.
+// line. The days that a borrower gives up are no gain to them.
 pub fn Plan.gains_since(self, was: Plan) -> List<Int> {
   claim result.size == @line.size
   claim every j, loan in @line {
     any i, same in was.line {
-      same == loan and result[j] == max(0, was.last_day_of(i) - @last_day_of(j))
+      same == Loan { ..loan, days: same.days } and result[j] == @gain_of(j, was, i)
     }
   }
 
   (before, after) = (was.visits(), @visits())
   List.filled_by(@line.size, j => {
-    i = was.line.find(@line[j]) else panic("a new loan has no days to gain")
-    max(0, before[i].last_day - after[j].last_day)
+    i = was.line.find_where(same => same == Loan { ..@line[j], days: same.days })
+      else panic("a new loan has no days to gain")
+    if was.line[i].days == @line[j].days { max(0, before[i].last_day - after[j].last_day) } else { 0 }
   })
 }
 
@@ -234,6 +235,13 @@ pub spec fn Plan.last_day_of(self, i: Int) -> Int {
   require 0 <= i < @line.size
 
   last_day(@start, @line, @shipping, i)
+}
+
+// How many days sooner others have let the loan at `j` end, which was at `i` in `was`.
+pub spec fn Plan.gain_of(self, j: Int, was: Plan, i: Int) -> Int {
+  require 0 <= j < @line.size and 0 <= i < was.line.size
+
+  if @line[j].days == was.line[i].days { max(0, was.last_day_of(i) - @last_day_of(j)) } else { 0 }
 }
 
 // When the loan that's now at `i` would end, with a new one at `place`.

@@ -407,8 +407,8 @@ pub fn State.plan_for(self, board: Board, now: Moment) -> Plan {
   board.plan(@today_for(board, now), @shipping())
 }
 
-// `freed` is `was` with a loan canceled, or with its holder done. Returns it with the days that
-// each loan gains taken off its count of delays.
+// `freed` is `was` with a loan canceled or shortened, or with its holder done. Returns it with the
+// days that each loan gains taken off its count of delays.
 pub fn State.with_days_given_back(self, was: Board, freed: Board, now: Moment) -> Board {
   claim identical(result, Board { ..freed, line: result.line })
   claim result.line.size == freed.line.size and every i, loan in freed.line {

@@ -252,6 +252,27 @@ test "a new loan never shortens or removes one that's waiting" {
   expect not may_edit(user_id, "held", it => { it.line[1].days = 4 })
 }
 
+test "only its borrower changes a waiting loan's days" {
+  user_id = each("ann", "bo", "cy", "sam")
+  expect may_edit(user_id, "held", it => { it.line[1].days = 4 }) == (user_id == "cy")
+}
+
+test "changing one's own days is no cover for any other change" {
+  slip = each(0..7)
+  expect breaks("a new loan never shortens or removes one that's waiting", "cy", it => {
+    it.line[1].days = 4
+    match slip {
+      0 => it.line.swap(0, 1)
+      1 => it.line[0].days = 4
+      2 => { _ = it.line.remove(0) }
+      3 => it.line[1].week = :weekends
+      4 => it.line[1].finish_by = 99
+      5 => it.line[1].id = "another"
+      else => it.line.push(loan_for("di"))
+    }
+  })
+}
+
 test "only its borrower or a steward cancels a loan" {
   expect may_edit(each("cy", "sam"), "held", it => it.line.truncate(1))
   expect not may_edit(each("ann", "bo"), "held", it => it.line.truncate(1))
@@ -408,6 +429,14 @@ test "a holder who is done early gives back just the days that a loan gains" {
   counted = each(17, 18, 19, 20)
   finishing = recount_cy("ann", 20, counted, it => { it.custody = held_by("ann", -1) })
   expect if counted == 18 { finishing is none } else { finishing == fair_delays }
+}
+
+test "fewer days are given back to the loans behind, and not to their own borrower" {
+  counted = each(17, 18, 19, 20)
+  by_bo = recount_cy("bo", 20, counted, it => { it.line[0].days = 3 })
+  expect if counted == 18 { by_bo is none } else { by_bo == fair_delays }
+  by_cy = recount_cy("cy", 20, counted, it => { it.line[1].days = 3 })
+  expect if counted == 20 { by_cy is none } else { by_cy == fair_delays }
 }
 
 test "mailing a board early gives no days back" {
