@@ -162,9 +162,46 @@ export mutation change_days(
   had = board.line[place].days
   days = change.over(had)
   if days == had { return days }
-  if days > had { fail calls.invalid("You can't add days while you wait.") }
 
-  db.boards.put(board_id, db.with_days_given_back(board, board.with_days(place, days), tx.now))
+  changed = if days < had {
+    db.with_days_given_back(board, board.with_days(place, days), tx.now)
+  } else {
+    with_more_days(db, edit tx, board_id, board, place, days)
+  }
+
+  db.boards.put(board_id, changed)
   logbook.record(edit db, edit tx, board_id, "went from {working_days_text(had)} to {days}")
   days
+}
+
+// More days are a request, so they have its limits, and whoever they delay is told.
+fn with_more_days(
+  db: State,
+  edit tx: Tx,
+  board_id: Str,
+  board: Board,
+  place: Size,
+  days: LoanDays,
+) -> Board {
+  if access.held_up_refusal(board, tx.members) is some(reason) { fail calls.invalid(reason) }
+  if loans.length_refusal(board, days) is some(reason) { fail calls.invalid(reason) }
+
+  var longer = board.with_days(place, days)
+  (plan, later) = (db.plan_for(board, tx.now), db.plan_for(longer, tx.now))
+  before = plan.visits()
+  var after = later.visits()
+  if board.line[place].finish_by is some(limit) and after[place].last_day > limit {
+    fail calls.invalid("You'd miss your date to finish by.")
+  }
+
+  // A borrower's own extra days are no delay to them.
+  after[place] = before[place]
+  if planner.harm_to(board.line, before, after) is some(obstacle) {
+    fail calls.invalid(loans.explain(db, board, obstacle))
+  }
+
+  delays = planner.delays(before, after)
+  notices.tell_delayed(edit tx, board_id, board, delays)
+  longer.push_back(delays)
+  longer
 }

@@ -7,12 +7,13 @@ import ./account { signed_in }
 import ./board { Listing, Stay }
 import ./boards
 import ./collective {
-  Cast, borrow, cancel_own, end_and_count, heron_with_ann, heron_with_line, last_deeds, line_of,
-  member, settle,
+  Cast, borrow, borrow_by, cancel_own, end_and_count, heron_with_ann, heron_with_line, last_deeds,
+  line_of, member, set_disabled, settle, wait_until,
 }
-import ./handover { heron_with_bo, holding, label_seen_by, mail }
+import ./handover { heron_with_bo, holding, label_seen_by, mail, receive }
 import ./journey { loan_in, region_ids, shipping_of }
 import ./main { play }
+import ./missing { lose }
 import ./notices { inbox }
 import ./people { invited }
 import ./returns { agree_as, say_back_as }
@@ -252,5 +253,119 @@ test "a change of days that comes late doesn't undo a newer one" with scenarios 
     expect bo.send(Server.amendments.change_days(heron, loan_id, Edit.of(5, 2))) fails e
       and e.code == "changed_elsewhere"
     expect bo.send(Server.boards.one(heron)).line[0].days == 4
+  })
+}
+
+const ends_4_days_later = "Cy: To fit in another request, your loan now ends 4 days later. You keep all of your working days."
+
+test "more days move the line back, and the same number changes nothing" with scenarios {
+  play(() => {
+    Cast { heron, cy, di, .. } = heron_with_line()
+    wait(10s)
+    since = checkpoint()
+    for _ in 0..2 {
+      change_to(di, heron, 5)
+      expect last_days(heron) == [march(10), march(19), april(6)]
+      expect all_mail(since) == [ends_4_days_later]
+      expect last_deeds(heron, 2)
+        == ["Di asked for 3 working days", "Di went from 3 working days to 5"]
+    }
+
+    expect end_and_count(di, heron).1 == 0 and end_and_count(cy, heron).1 == 7 + 4
+  })
+}
+
+test "more days go up to the longest loan, and fewer may stay over it" with scenarios {
+  play(() => {
+    Cast { heron, cy, sam, .. } = heron_with_line()
+    expect change_to(cy, heron, 16) fails e
+      and e.message == "This board is lent for up to 15 working days."
+    change_to(cy, heron, 15)
+    expect last_days(heron) == [march(10), march(17), april(16)]
+
+    listing = sam.send(Server.boards.one(heron)).listing
+    _ = sam.send(Server.boards.update(heron, Edit.of(listing, Listing {
+      ..listing,
+      longest_loan: 10,
+    })))
+
+    for _ in 0..2 { change_to(cy, heron, 12) }
+    expect change_to(cy, heron, 13) fails e
+      and e.message == "This board is lent for up to 10 working days."
+    expect end_and_count(cy, heron) == (april(13), 7)
+  })
+}
+
+test "a borrower can't pass their own date, and gets the days that they last saved" with scenarios {
+  play(() => {
+    Cast { heron, ann, bo, .. } = heron_with_line(bo_finishes_by: march(12))
+    expect change_to(bo, heron, 8) fails e and e.message == "You'd miss your date to finish by."
+    change_to(bo, heron, 7)
+    expect last_days(heron) == [march(12), march(18), april(5)]
+
+    loan_id = label_seen_by(ann, heron).value.loan_id
+    mail(ann, heron)
+    expect bo.send(Server.amendments.change_days(heron, loan_id, Edit.of(7, 6))) fails e
+      and e.message.contains("the board has been mailed")
+    wait_until(3)
+    receive(bo, heron)
+    expect holding(bo, heron).last_day == march(12)
+  })
+}
+
+test "a borrower who is already late can take fewer days, though not more" with scenarios {
+  play(() => {
+    Cast { heron, bo, .. } = heron_with_line(bo_finishes_by: march(12))
+    wait_until(15)
+    change_to(bo, heron, 3)
+    expect change_to(bo, heron, 4) fails e and e.message == "You'd miss your date to finish by."
+    expect end_and_count(bo, heron) == (march(22), 0)
+  })
+}
+
+test "more days can't push someone behind past their 30 days" with scenarios {
+  play(() => {
+    Cast { heron, bo, cy, di, .. } = heron_with_line()
+    change_to(di, heron, 15)
+    change_to(bo, heron, 7)
+    expect end_and_count(cy, heron) == (april(23), 28)
+    wait(10s)
+    since = checkpoint()
+    expect change_to(bo, heron, 8) fails e
+      and e.message == "Cy would be pushed back by over 30 days in all."
+    expect end_and_count(cy, heron) == (april(23), 28) and all_mail(since).is_empty()
+
+    // Her own extra days aren't held to that.
+    change_to(cy, heron, 15)
+    expect end_and_count(cy, heron) == (april(30 + 7), 28)
+  })
+}
+
+test "more days can't push someone behind past their date" with scenarios {
+  play(() => {
+    ((heron, _), bo, di) = (heron_with_ann(), member("Bo", "Europe"), member("Di", "Europe"))
+    borrow(bo, heron, 5)
+    borrow_by(di, heron, 3, march(18))
+    change_to(bo, heron, 7)
+    expect change_to(bo, heron, 8) fails e and e.message == "Di wouldn't finish in time."
+    expect end_and_count(di, heron) == (march(18), 1)
+  })
+}
+
+test "while a board is held up, a borrower can take fewer days but not more" with scenarios {
+  play(() => {
+    (Cast { heron, di, sam, .. }, is_missing) = (heron_with_line(), each(true, false))
+    if is_missing { lose(sam, heron) } else { set_disabled("Ann", true) }
+    expect change_to(di, heron, 4) fails e
+      and e.message
+        == if is_missing {
+          "This board is missing."
+        } else {
+          "This board is held up, and needs a steward."
+        }
+
+    for days in [3, 2] { change_to(di, heron, days) }
+    if is_missing { sam.send(Server.missing.mark_found(heron)) } else { set_disabled("Ann", false) }
+    expect last_days(heron) == [march(10), march(16), april(2)]
   })
 }

@@ -2,17 +2,18 @@
 // asks this of every change. It works the days out again from the journey, and doesn't take the
 // planner's word for them.
 import ./board { Board, is_given_back, is_pushed_back }
-import ./board_rules { has_no_repeats, is_in_line, is_in_line_as_long, is_return }
+import ./board_rules { has_no_repeats, is_in_line_as_long, is_return }
 import ./journey
 import ./loan { Loan }
 import ./planner { Plan, Slot, can_bear }
 
-// A request is a new loan, or more days for the holder. A loan that a return puts back isn't new.
+// A request is a new loan, or more days for the holder or for someone in line. A loan that a return
+// puts back isn't new.
 pub fn is_request(was: Board, now: Board) -> Bool {
   is_longer = was.custody is :held(earlier)
     and now.custody is :held(later)
     and later.last_day > earlier.last_day
-  is_longer or not (is_return(was, now) or now.line.all(loan => is_in_line(loan.borrower_id, was)))
+  is_longer or not (is_return(was, now) or now.line.all(loan => is_in_line_as_long(loan, was)))
 }
 
 // Days are freed when a loan is canceled or shortened, or the holder is done early. Mailing a board
@@ -36,7 +37,8 @@ pub fn keeps_counts(was: Board, now: Board) -> Bool {
 }
 
 // Each loan that a request delays has just that delay added to its count, is still within its 30
-// days, and still ends by its date.
+// days, and still ends by its date. One that has itself been given days keeps its count, and ends
+// by its date too.
 pub fn pushes_fairly(was: Plan, now: Plan) -> Bool {
   claim result == is_fair(was, now)
 
@@ -50,6 +52,10 @@ pub fn pushes_fairly(was: Plan, now: Plan) -> Bool {
 }
 
 fn is_fair_delay(was: Loan, now: Loan, ended_on: Int, ends_on: Int) -> Bool {
+  if now.days != was.days {
+    return now.pushed_back == was.pushed_back and ends_on <= (was.finish_by else ends_on)
+  }
+
   if ends_on <= ended_on { return now.pushed_back == was.pushed_back }
   now.pushed_back == was.pushed_back + (ends_on - ended_on)
     and now.pushed_back <= 30
@@ -62,8 +68,13 @@ pub spec fn is_fair(was: Plan, now: Plan) -> Bool {
   every i, loan in was.line {
     every j, same in now.line {
       if same.borrower_id == loan.borrower_id {
-        can_bear(loan, was.last_day_of(i), now.last_day_of(j))
-          and same.pushed_back == loan.pushed_back + max(0, now.last_day_of(j) - was.last_day_of(i))
+        (ended_on, ends_on) = (was.last_day_of(i), now.last_day_of(j))
+        if same.days == loan.days {
+          can_bear(loan, ended_on, ends_on)
+            and same.pushed_back == loan.pushed_back + max(0, ends_on - ended_on)
+        } else {
+          same.pushed_back == loan.pushed_back and ends_on <= (loan.finish_by else ends_on)
+        }
       }
     }
   }

@@ -122,15 +122,17 @@ fn refusal(
   now: Moment,
 ) -> Text? {
   if access.borrowing_refusal(db, accounts, user, board) is some(reason) { return reason }
-  if wish.days > board.listing.longest_loan {
-    return "This board is lent for up to {working_days_text(board.listing.longest_loan)}."
-  }
-
+  if length_refusal(board, wish.days) is some(reason) { return reason }
   if wish.finish_by is some(date) and date.day_number() < db.today_at_home(user.id, now) {
     return "That date has already passed."
   }
 
   none
+}
+
+pub fn length_refusal(board: Board, days: LoanDays) -> Text? {
+  if days <= board.listing.longest_loan { return none }
+  "This board is lent for up to {working_days_text(board.listing.longest_loan)}."
 }
 
 // A loan gets its id when it's booked.

@@ -1,19 +1,20 @@
-import calls { Seen }
+import calls { Edit, Seen }
 import test_tabs
 import server/scenarios { TestClient, checkpoint, wait }
 import ./account { signed_in }
-import ./amendments
+import ./amendments { change_to }
 import ./boards
-import ./collective { borrow, heron_with_ann, line_of, list_board, member }
+import ./collective { Cast, borrow, heron_with_ann, heron_with_line, line_of, list_board, member }
 import ./handover { holding, mail, receive }
+import ./loan { LoanDays }
 import ./loans { Wish }
 import ./logbook
 import ./main { play }
 import ./returns
 
 // All that a member can do to a board and that leaves a trace, apart from answering about a return.
-// That lets its sender say so again without limit, which is an open question in NOTES.md.
-type Deed = ask | cancel | add_days | finish | send | receive | say_back
+// That lets its sender say so again without limit, since it takes two people.
+type Deed = ask | cancel | change_days | add_days | finish | send | receive | say_back
 
 fn attempt(client: TestClient, board_id: Str, deed: Deed) {
   shown = client.send(Server.boards.one(board_id))
@@ -27,6 +28,11 @@ fn attempt(client: TestClient, board_id: Str, deed: Deed) {
     :cancel => {
       stop = shown.line.first_where(it => it.is_mine) else return
       client.post_call(Server.amendments.cancel(board_id, stop.id))
+    }
+    :change_days => {
+      stop = shown.line.first_where(it => it.is_mine) else return
+      change = Edit<LoanDays>.of(stop.days, 3 - stop.days)  // from 1 to 2, or back
+      client.post_call(Server.amendments.change_days(board_id, stop.id, change))
     }
     :add_days => client.post_call(Server.amendments.extend(board_id, last_day, 1))
     :finish => client.post_call(Server.handover.finish(board_id, last_day))
@@ -105,5 +111,18 @@ test "a member who has reached the limit can still report on the board" with sce
     borrow(ann, heron, 5)
     bo.send(Server.handover.finish(heron, last_day))
     mail(bo, heron)
+  })
+}
+
+test "more days for a waiting loan are a request, and fewer or the same aren't" with scenarios {
+  play(() => {
+    Cast { heron, cy, .. } = heron_with_line()
+    for _ in 0..19 {
+      for days in [6, 6, 5] { change_to(cy, heron, days) }
+    }
+
+    expect change_to(cy, heron, 6) fails e and e.message.contains("too many requests")
+    expect cy.send(Server.boards.one(heron)).line[2].days == 5
+    for days in [5, 4] { change_to(cy, heron, days) }
   })
 }

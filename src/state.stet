@@ -208,10 +208,11 @@ pub State is saved_state.Stored {
     can_move = each_board_edit(before, after, (was, now) => {
       not is_held_up(was, tx.members)
         or board_rules.is_return(was, now)
-        or now.line.all(loan => board_rules.is_in_line(loan.borrower_id, was))
+        or now.line.all(loan => board_rules.is_in_line_as_long(loan, was))
     })
 
-    kept_can_move = tx.keeps_rule("nobody joins the line for a board that's held up", can_move)
+    kept_can_move =
+      tx.keeps_rule("nobody joins a held-up board's line, or adds days in it", can_move)
     proved require kept_can_move
 
     missing_marks = each_board_edit(

@@ -253,8 +253,8 @@ test "a new loan never shortens or removes one that's waiting" {
 }
 
 test "only its borrower changes a waiting loan's days" {
-  user_id = each("ann", "bo", "cy", "sam")
-  expect may_edit(user_id, "held", it => { it.line[1].days = 4 }) == (user_id == "cy")
+  (user_id, days) = (each("ann", "bo", "cy", "sam"), each(4, 6))
+  expect may_edit(user_id, "held", it => { it.line[1].days = days }) == (user_id == "cy")
 }
 
 test "changing one's own days is no cover for any other change" {
@@ -325,6 +325,7 @@ fn while_missing(user_id: Str, board_id: Str, make_edit: fn(edit Board)) -> Text
   broken_rule(before, user_id, db => { _ = db.boards.update(board_id, make_edit) })
 }
 
+const held_up = "nobody joins a held-up board's line, or adds days in it"
 const missing_marks = "a board is missing from when a steward says so until it's found"
 
 test "only a steward marks a board missing or found, and not a retired one" {
@@ -357,8 +358,9 @@ test "a missing board costs nobody a day or a place, and adds none" {
     it.push_back([1, 1])
   }) == rule
 
-  expect while_missing("di", "held", it => it.line.push(loan_for("di")))
-    == "nobody joins the line for a board that's held up"
+  expect while_missing("di", "held", it => it.line.push(loan_for("di"))) == held_up
+  expect while_missing("cy", "held", it => { it.line[1].days = 6 }) == held_up
+  expect while_missing("cy", "held", it => { it.line[1].days = 4 }) is none
 }
 
 test "a new board has a holder, and nobody in line" {
@@ -404,6 +406,30 @@ test "a holder's extra days count as a request" {
     it.custody = held_by("ann", 1 + days)
     it.push_back([counted, counted])
   })
+}
+
+test "a waiting loan's extra days count as a delay to those behind, and not to itself" {
+  (days, own, counted) = (each(30, 31), each(0, 30), each(0, 30, 31))
+  adding = broken_rule(sample_state(), "bo", db => {
+    _ = db.boards.update("held", it => {
+      it.line[0].days = 5 + days
+      it.push_back([own, counted])
+    })
+  })
+
+  expect if (days, own, counted) == (30, 0, 30) { adding is none } else { adding == fair_delays }
+}
+
+test "a waiting loan's extra days go by its own date, and by those behind" {
+  // Bo's last day moves from day 9 to day 10, and Cy's from 17 to 18.
+  (place, finish_by, is_fair) = each((0, 9, false), (0, 10, true), (1, 17, false), (1, 18, true))
+  var before = sample_state()
+  _ = before.boards.update("held", it => { it.line[place].finish_by = finish_by })
+  adding = broken_rule(before, "bo", db => {
+    _ = db.boards.update("held", it => { (it.line[0].days, it.line[1].pushed_back) = (6, 1) })
+  })
+
+  expect if is_fair { adding is none } else { adding == fair_delays }
 }
 
 // Returns the first rule that the edit breaks, if Cy's count of delays goes from `was` to `now`.
