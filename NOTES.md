@@ -55,7 +55,7 @@
 - A borrower in line can change their number of working days, from their desk or the board's page. The loan keeps its other terms, and the logbook records both numbers. The same number changes nothing, and isn't an error.
 - Fewer days, down to 1, are always accepted, even if that's still over the board's longest loan. Nobody is emailed.
 - More days go up to the board's longest loan, and are a request under rule 4, so whoever then ends later is emailed. They're also refused if the borrower would end after their own date to finish by, even if they already do.
-- If the number was changed elsewhere while its form was open, the borrower is shown that, and asked which to keep.
+- A change of days that arrives late, or from a page that hasn't yet shown a newer one, is refused, so that it can't undo that. The borrower can then save it again.
 - A loan can't be canceled, or its days changed, once the board is mailed. After a return it can again.
 - A held-up board's page, and the desks of those in line, say that it needs a steward. They keep their places, and may cancel or take fewer days. The desk gives no dates, and the journey says not to count on its own. Enabling the member ends this.
 - Nobody reports for a holder who has vanished. A steward marks the board missing, unless it's retired or already missing. Their remark may be blank, and goes only in the logbook.

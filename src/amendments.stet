@@ -1,5 +1,5 @@
 // Changing a loan after it's booked.
-import calls { Edit, Seen }
+import calls { Seen }
 import server/backend { Tx, User }
 import server/store
 import ../share/calendar { Day, working_days_text }
@@ -155,13 +155,16 @@ export mutation change_days(
   edit tx: Tx,
   board_id: Text,
   loan_id: Text,
-  change: Edit<LoanDays>,
-) -> LoanDays {
+  seen: Seen<Int>,
+  days: LoanDays,
+) {
   board = access.any_board(db, board_id)
   place = access.own_place(user, board, loan_id)
   had = board.line[place].days
-  days = change.over(had)
-  if days == had { return days }
+  if days == had { return }
+
+  // Otherwise a save that arrives late could undo a newer one.
+  seen.check_unchanged(had)
 
   changed = if days < had {
     db.with_days_given_back(board, board.with_days(place, days), tx.now)
@@ -171,7 +174,6 @@ export mutation change_days(
 
   db.boards.put(board_id, changed)
   logbook.record(edit db, edit tx, board_id, "went from {working_days_text(had)} to {days}")
-  days
 }
 
 // More days are a request, so they have its limits, and whoever they delay is told.

@@ -1,7 +1,8 @@
 // Scenes begin on Monday 1 March 2027.
+import calls { Edit }
 import tasks
-import test_tabs { css }
-import server/scenarios { Checkpoint, TestClient, checkpoint, wait }
+import test_tabs { BrowserTab, css }
+import server/scenarios { Checkpoint, TestClient, becomes_true, checkpoint, wait }
 import ../share/calendar { Day, Week, march }
 import ./account { signed_in }
 import ./board { Listing, Stay }
@@ -187,8 +188,13 @@ test "booking any place and at once canceling leaves a board just as it was" (
 pub fn change_to(borrower: TestClient, board_id: Str, days: LoanDays) {
   stop = borrower.send(Server.boards.one(board_id)).line.first_where(it => it.is_mine)
     else panic("they aren't in line")
-  saved = borrower.send(Server.amendments.change_days(board_id, stop.id, Edit.of(stop.days, days)))
-  expect saved == days
+  borrower.send(Server.amendments.change_days(board_id, stop.id, Seen.of(stop.days), days))
+}
+
+fn save_days(tab: BrowserTab, days: Int) {
+  tab.click("Change my days")
+  tab.type("Working days", "{days}")
+  tab.click("Save")
 }
 
 fn april(day: Int) -> Day { march(31 + day) }
@@ -205,12 +211,18 @@ fn all_mail(since: Checkpoint) -> List<Text> {
   names.flat_map(name => inbox(name, since).map(text => "{name}: {text}"))
 }
 
-test "fewer days bring the line forward, and nobody is emailed" with scenarios {
+test "fewer days bring the line forward, and nobody is emailed" with scenarios, test_tabs {
   play(() => {
     Cast { heron, ann, bo, cy, .. } = heron_with_line()
     wait(10s)
-    since = checkpoint()
-    change_to(bo, heron, 2)
+    (since, tab) = (checkpoint(), bo.open_tab("/boards/{heron}"))
+    save_days(tab, 2)
+    expect tab.texts(css(".dates"))[1..] == [
+      "2 working days, through Fri, Mar 5",
+      "3 working days, through Thu, Mar 11",
+      "5 working days, through Mon, Mar 29",
+    ]
+
     expect last_days(heron) == [march(5), march(11), march(29)]
     expect end_and_count(cy, heron) == (march(29), 3)
     expect all_mail(since).is_empty() and label_seen_by(ann, heron).value.address == "1 Bo Street"
@@ -233,7 +245,7 @@ test "only its borrower changes a loan's days, and only while it's in line" with
   play(() => {
     Cast { heron, ann, bo, di, sam, .. } = heron_with_line()
     loan_id = di.send(Server.boards.one(heron)).line[1].id
-    changing = Server.amendments.change_days(heron, loan_id, Edit.of(3, each(2, 3, 4)))
+    changing = Server.amendments.change_days(heron, loan_id, Seen.of(3), each(2, 3, 4))
     for other in [ann, bo, sam] { expect other.send(changing) fails e and e.kind is :forbidden }
     expect last_days(heron) == [march(10), march(17), april(2)]
     cancel_own(di, heron)
@@ -250,21 +262,26 @@ test "a change of days that comes late doesn't undo a newer one" with scenarios 
     Cast { heron, bo, .. } = heron_with_line()
     loan_id = bo.send(Server.boards.one(heron)).line[0].id
     change_to(bo, heron, 4)
-    expect bo.send(Server.amendments.change_days(heron, loan_id, Edit.of(5, 2))) fails e
+    expect bo.send(Server.amendments.change_days(heron, loan_id, Seen.of(5), 2)) fails e
       and e.code == "changed_elsewhere"
+    bo.send(Server.amendments.change_days(heron, loan_id, Seen.of(5), 4))  // the same, so no error
     expect bo.send(Server.boards.one(heron)).line[0].days == 4
   })
 }
 
 const ends_4_days_later = "Cy: To fit in another request, your loan now ends 4 days later. You keep all of your working days."
 
-test "more days move the line back, and the same number changes nothing" with scenarios {
+test "more days move the line back, and the same number changes nothing" with scenarios, test_tabs {
   play(() => {
     Cast { heron, cy, di, .. } = heron_with_line()
     wait(10s)
-    since = checkpoint()
+    (since, tab) = (checkpoint(), di.open_tab("/"))
     for _ in 0..2 {
-      change_to(di, heron, 5)
+      save_days(tab, 5)
+      expect not tab.is_visible("Save")
+      expect tab.is_visible(
+        "It should reach you on Sat, Mar 13, for 5 working days through Fri, Mar 19."
+      )
       expect last_days(heron) == [march(10), march(19), april(6)]
       expect all_mail(since) == [ends_4_days_later]
       expect last_deeds(heron, 2)
@@ -305,7 +322,7 @@ test "a borrower can't pass their own date, and gets the days that they last sav
 
     loan_id = label_seen_by(ann, heron).value.loan_id
     mail(ann, heron)
-    expect bo.send(Server.amendments.change_days(heron, loan_id, Edit.of(7, 6))) fails e
+    expect bo.send(Server.amendments.change_days(heron, loan_id, Seen.of(7), 6)) fails e
       and e.message.contains("the board has been mailed")
     wait_until(3)
     receive(bo, heron)
@@ -367,5 +384,51 @@ test "while a board is held up, a borrower can take fewer days but not more" wit
     for days in [3, 2] { change_to(di, heron, days) }
     if is_missing { sam.send(Server.missing.mark_found(heron)) } else { set_disabled("Ann", false) }
     expect last_days(heron) == [march(10), march(16), april(2)]
+  })
+}
+
+test "the page says why days are refused, and nothing changes" with scenarios, test_tabs {
+  play(() => {
+    Cast { heron, cy, .. } = heron_with_line()
+    (days, reason) = each(
+      (0, "Enter from 1 to 60 working days."),
+      (16, "This board is lent for up to 15 working days."),
+    )
+
+    tab = cy.open_tab("/")
+    save_days(tab, days)
+    expect tab.is_visible(reason) and last_days(heron) == [march(10), march(17), april(2)]
+    expect last_deeds(heron, 1) == ["Di asked for 3 working days"]
+  })
+}
+
+test "a member is only offered a way to change their own days, until it's mailed"
+    with scenarios, test_tabs {
+  play(() => {
+    Cast { heron, ann, bo, sam, .. } = heron_with_line()
+    path = each("/", "/boards/{heron}")
+    for other in [ann, sam] { expect not other.open_tab(path).is_visible("Change my days") }
+    tab = bo.open_tab(path)
+    expect tab.count("Change my days") == 1
+    tab.click("Change my days")
+    expect tab.value("Working days") == "5"
+    mail(ann, heron)
+    expect becomes_true(10s, () => tab.is_visible("On its way to you"))
+    expect not tab.is_visible("Change my days") and not tab.is_visible("Save")
+  })
+}
+
+test "a form that was open during another change still saves what's typed"
+    with scenarios, test_tabs {
+  play(() => {
+    (Cast { heron, di, .. }, elsewhere) = (heron_with_line(), each(4, 5))
+    tab = di.open_tab("/")
+    tab.click("Change my days")
+    tab.type("Working days", "5")
+    change_to(di, heron, elsewhere)
+    expect becomes_true(10s, () => tab.screen().contains("for {elsewhere} working days"))
+    tab.click("Save")
+    expect not tab.is_visible("Save")
+    expect last_days(heron) == [march(10), march(19), april(6)]
   })
 }

@@ -1,4 +1,4 @@
-import calls { Edit, Seen }
+import calls { Seen }
 import test_tabs
 import server/scenarios { TestClient, checkpoint, wait }
 import ./account { signed_in }
@@ -6,7 +6,6 @@ import ./amendments { change_to }
 import ./boards
 import ./collective { Cast, borrow, heron_with_ann, heron_with_line, line_of, list_board, member }
 import ./handover { holding, mail, receive }
-import ./loan { LoanDays }
 import ./loans { Wish }
 import ./logbook
 import ./main { play }
@@ -31,8 +30,8 @@ fn attempt(client: TestClient, board_id: Str, deed: Deed) {
     }
     :change_days => {
       stop = shown.line.first_where(it => it.is_mine) else return
-      change = Edit<LoanDays>.of(stop.days, 3 - stop.days)  // from 1 to 2, or back
-      client.post_call(Server.amendments.change_days(board_id, stop.id, change))
+      days = if stop.days == 1 { 2 } else { 1 }
+      client.post_call(Server.amendments.change_days(board_id, stop.id, Seen.of(stop.days), days))
     }
     :add_days => client.post_call(Server.amendments.extend(board_id, last_day, 1))
     :finish => client.post_call(Server.handover.finish(board_id, last_day))

@@ -1,4 +1,4 @@
-// Canceling a loan, and making one longer.
+// Canceling a loan, and changing its length.
 import calls
 import widgets/dialog
 import ../../src/amendments
@@ -30,6 +30,34 @@ pub view CancelButton(board_id: Text, stop: Stop, ...button) {
   >
     if stop.is_mine { "Cancel my loan" } else { "Cancel" }
   </button>
+}
+
+// This doesn't use `deciding_on`, which would stop even the number that's already saved. Only the
+// borrower can have changed it, and what they type here means the same whatever it was.
+pub view ChangeDaysButton(duty: Duty, stop: Stop) {
+  var is_open = false
+
+  <button on.click={@is_open = true}>"Change my days"</button>
+  if @is_open {
+    <FormDialog title="Your days with {duty.board_name}" on.close={@is_open = false}>
+      <form
+        on.submit={
+          await Server.amendments.change_days(duty.board_id, stop.id, calls.Seen.of(stop.days), form)
+          @is_open = false
+        }
+      >
+        <Field
+          label="Working days"
+          hint="You keep your place. You can always take fewer, but more have to fit the journey."
+          name="days"
+          type="number"
+          value="{stop.days}"
+          required
+        />
+        <FormButtons accept="Save" on.cancel={@is_open = false}/>
+      </form>
+    </FormDialog>
+  }
 }
 
 pub view ExtendButton(duty: Duty, holding: Holding) {

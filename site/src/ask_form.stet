@@ -80,7 +80,7 @@ view Offered(board_id: Text, offer: Offer, purpose: Text) {
     "Book this loan"
   </button>
   <small class="muted">
-    "Dates can move with the mail and with other requests. Your number of days can't."
+    "Dates can move with the mail and with other requests. Only you can change your number of days."
   </small>
 }
 

@@ -3,7 +3,7 @@ import icons { Icon }
 import ../../share/calendar { Day, days_text, working_days_text }
 import ../../share/held_up { held_up_text, missing_text }
 import ../../src/desk { Duty, Holding, Parcel, Waiting }
-import ./amendment_forms { CancelButton, ExtendButton }
+import ./amendment_forms { CancelButton, ChangeDaysButton, ExtendButton }
 import ./handover_forms { FinishButton, ReceiveButton, SendButton, TrackingButton }
 import ./mailing_label { MailingLabel }
 import ./return_forms { ReturnQuestion, SayBackButton }
@@ -137,6 +137,9 @@ view WaitingPart(duty: Duty, waiting: Waiting, is_held_up: Bool) {
     if stop.finish_by is some(limit) and stop.last_day > limit {
       <p class="danger">"It's running late, so you may not finish by {day_text(limit)}."</p>
     }
-    <div class="row buttons"><CancelButton board_id={duty.board_id} stop={stop}/></div>
+    <div class="row buttons">
+      <ChangeDaysButton duty={duty} stop={stop}/>
+      <CancelButton board_id={duty.board_id} stop={stop}/>
+    </div>
   </Summary>
 }
