@@ -2,7 +2,7 @@
 import calls { Edit }
 import tasks
 import test_tabs { BrowserTab, css }
-import server/scenarios { Checkpoint, TestClient, becomes_true, checkpoint, wait }
+import server/scenarios { Checkpoint, Reply, TestClient, becomes_true, checkpoint, wait }
 import ../share/calendar { Day, Week, march }
 import ./account { signed_in }
 import ./board { Listing, Stay }
@@ -12,6 +12,7 @@ import ./collective {
   line_of, member, set_disabled, settle, wait_until,
 }
 import ./handover { heron_with_bo, holding, label_seen_by, mail, receive }
+import ./itinerary { Stop }
 import ./journey { loan_in, region_ids, shipping_of }
 import ./main { play }
 import ./missing { lose }
@@ -430,5 +431,40 @@ test "a form that was open during another change still saves what's typed"
     tab.click("Save")
     expect not tab.is_visible("Save")
     expect last_days(heron) == [march(10), march(19), april(6)]
+  })
+}
+
+fn post_change(borrower: TestClient, board_id: Str, stop: Stop, days: LoanDays) -> Reply {
+  borrower.post_call(Server.amendments.change_days(board_id, stop.id, Seen.of(stop.days), days))
+}
+
+test "days that are changed just as the board is mailed are either refused or given"
+    with scenarios {
+  play(() => {
+    (Cast { heron, ann, bo, .. }, days) = (heron_with_line(), each(2, 7))
+    (label, stop) = (label_seen_by(ann, heron), bo.send(Server.boards.one(heron)).line[0])
+    replies = simulate(only: [], () => tasks.map_index(2, i => if i == 0 {
+      ann.post_call(Server.handover.mark_sent(heron, label, ""))
+    } else {
+      post_change(bo, heron, stop, days)
+    }))
+
+    expect replies[0].status() == 200 and replies[1].status() is 200 | 400
+    receive(bo, heron)
+    expect holding(bo, heron).days_left == if replies[1].status() == 200 { days } else { 5 }
+  })
+}
+
+test "two borrowers who add days at once can't together push a third too far" with scenarios {
+  play(() => {
+    Cast { heron, bo, cy, di, .. } = heron_with_line()
+    (borrowers, line) = ([bo, di], cy.send(Server.boards.one(heron)).line)
+    replies = simulate(only: [], () => {
+      tasks.map_index(2, i => post_change(borrowers[i], heron, line[i], 15))
+    })
+
+    expect replies.map(reply => reply.status()).sorted() == [200, 400]
+    expect end_and_count(cy, heron)
+      == if replies[0].status() == 200 { (april(16), 21) } else { (april(20), 25) }
   })
 }

@@ -23,6 +23,7 @@ type FewDays = Int where 1 <= it <= 3
 type Step =
   | ask(Who, FewDays, Week)
   | cancel(Who)
+  | change_days(Who, FewDays)
   | add_days(FewDays)
   | finish
   | send
@@ -96,6 +97,7 @@ fn Run.take_step(edit self, step: Step) {
   match step {
     :ask(who, days, week) => @ask(who, days, week)
     :cancel(who) => @cancel(who)
+    :change_days(who, days) => @change_days(who, days)
     :add_days(days) => @add_days(days)
     :finish => @finish()
     :send => @send()
@@ -142,8 +144,8 @@ fn Run.check_journey(self) {
   }
 }
 
-// A request adds the days that a loan loses, and a cancellation or a finish takes off those it
-// gains.
+// Another's request adds the days that a loan loses. A cancellation, another's fewer days or a
+// finish takes off those it gains.
 fn Run.check_counts(edit self, step: Step) {
   for who in 0..4 {
     if not @is_in_line(who) {
@@ -156,6 +158,7 @@ fn Run.check_counts(edit self, step: Step) {
     (ended_on, counted) = @waiting[who] else (ends_on, 0)
     expect count <= 30
       and count == match step {
+        :change_days(changer, _) if changer != who => max(0, counted + (ends_on - ended_on))
         :ask(_, _, _) | :add_days(_) if ends_on > ended_on => counted + (ends_on - ended_on)
         :cancel(_) | :disable_for_a_while(_) | :finish if ends_on < ended_on =>
           max(0, counted - (ended_on - ends_on))
@@ -182,6 +185,20 @@ fn Run.cancel(edit self, who: Who) {
   stop = @seen_by(who).line.first_where(it => it.is_mine) else return
   @members[who].send(Server.amendments.cancel(@board_id, stop.id))
   @promised[who] = 0
+}
+
+// With someone behind, more days may go past their 30, which amendments.tests covers.
+fn Run.change_days(edit self, who: Who, days: FewDays) {
+  line = @seen_by(who).line
+  stop = line.first_where(it => it.is_mine) else return
+  changing = Server.amendments.change_days(@board_id, stop.id, Seen.of(stop.days), days)
+  (reply, is_more) = (@members[who].post_call(changing), days > @promised[who])
+  expect @seen_by(who).line.map(it => it.id) == line.map(it => it.id)
+  if reply.contains("pushed back by over 30 days") and is_more and line.last() != stop { return }
+  expect (reply.status() == 200) == (not is_more or (not @is_missing and @requests_today[who] < 20))
+  if reply.status() != 200 { return }
+  if is_more { @requests_today[who] += 1 }
+  @promised[who] = days
 }
 
 // With someone in line this may go past their 30 days, which amendments.tests covers.
