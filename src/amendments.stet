@@ -7,14 +7,16 @@ import ../share/held_up { missing_text }
 import ./access
 import ./account { name_of }
 import ./board { Board }
-import ./board_rules { has_no_repeats, has_one_loan_each, has_same_terms, is_in_line, keeps_order }
+import ./board_rules {
+  has_no_repeats, has_one_loan_each, has_same_terms, is_in_line, is_in_line_as_long, keeps_order,
+}
 import ./delay_rules
 import ./loan { Loan, LoanDays }
 import ./loans
 import ./logbook
 import ./notices
 import ./planner { Plan }
-import ./state { State }
+import ./state { State, is_held_up }
 
 export mutation cancel(user: User, edit db: State, edit tx: Tx, board_id: Text, loan_id: Text) {
   board = access.any_board(db, board_id)
@@ -158,6 +160,13 @@ export mutation change_days(
   seen: Seen<Int>,
   days: LoanDays,
 ) {
+  // What's saved is the number that the borrower gave.
+  claim if succeeds {
+    db.boards.row(board_id) is some(saved) and any own in saved.line {
+      own.id == loan_id and own.borrower_id == user.id and own.days == days
+    }
+  }
+
   board = access.any_board(db, board_id)
   place = access.own_place(user, board, loan_id)
   had = board.line[place].days
@@ -167,13 +176,24 @@ export mutation change_days(
   seen.check_unchanged(had)
 
   changed = if days < had {
-    db.with_days_given_back(board, board.with_days(place, days), tx.now)
+    with_fewer_days(db, board, place, days, tx.now)
   } else {
     with_more_days(db, edit tx, board_id, board, place, days)
   }
 
   db.boards.put(board_id, changed)
   logbook.record(edit db, edit tx, board_id, "went from {working_days_text(had)} to {days}")
+}
+
+fn with_fewer_days(db: State, board: Board, place: Size, days: LoanDays, now: Moment) -> Board {
+  require place < board.line.size and days < board.line[place].days
+  claim has_new_days(board, result, place, days) and not delay_rules.is_request(board, result)
+  claim if has_one_loan_each(board) {
+    delay_rules.frees_days(board, result)
+      and delay_rules.is_repaid(db.plan_for(board, now), db.plan_for(result, now))
+  }
+
+  db.with_days_given_back(board, board.with_days(place, days), now)
 }
 
 // More days are a request, so they have its limits, and whoever they delay is told.
@@ -185,6 +205,16 @@ fn with_more_days(
   place: Size,
   days: LoanDays,
 ) -> Board {
+  require place < board.line.size and days > board.line[place].days
+  claim if succeeds {
+    has_new_days(board, result, place, days) and not is_held_up(board, old tx.members)
+  }
+
+  claim if succeeds and has_one_loan_each(board) {
+    delay_rules.is_request(board, result)
+      and delay_rules.is_fair(db.plan_for(board, old tx.now), db.plan_for(result, old tx.now))
+  }
+
   if access.held_up_refusal(board, tx.members) is some(reason) { fail calls.invalid(reason) }
   if loans.length_refusal(board, days) is some(reason) { fail calls.invalid(reason) }
 
@@ -205,5 +235,18 @@ fn with_more_days(
   delays = planner.delays(before, after)
   notices.tell_delayed(edit tx, board_id, board, delays)
   longer.push_back(delays)
+  proof delay_rules.lengthening_is_fair(plan, later, place, Plan { ..later, line: longer.line })
+  prove if has_no_repeats(board.line) { not is_in_line_as_long(longer.line[place], board) }
   longer
+}
+
+// What changing the days at `place` does to a board, as the proofs of `State.rules` need to know
+// it.
+spec fn has_new_days(was: Board, now: Board, place: Size, days: LoanDays) -> Bool {
+  identical(now, Board { ..was, line: now.line })
+    and now.line.size == was.line.size
+    and (every i, loan in was.line {
+      has_same_terms(if i == place { Loan { ..loan, days } } else { loan }, now.line[i])
+    })
+    and if has_one_loan_each(was) { has_no_repeats(now.line) and keeps_order(was.line, now.line) }
 }

@@ -133,8 +133,9 @@ pub fn keeps_loans(was: Board, now: Board, user_id: Str, is_steward: Bool) -> Bo
 // The board stays where it is, and so does each loan, with all its terms but the user's own days.
 fn changes_only_own_days(was: Board, now: Board, user_id: Str) -> Bool {
   now.custody == was.custody and now.line.size == was.line.size and every i, loan in was.line {
-    days = if loan.borrower_id == user_id { now.line[i].days } else { loan.days }
-    has_same_terms(Loan { ..loan, days }, now.line[i])
+    same = now.line[i]
+    same == Loan { ..loan, days: same.days, pushed_back: same.pushed_back }
+      and (same.days == loan.days or loan.borrower_id == user_id)
   }
 }
 
@@ -249,5 +250,44 @@ pub proof fn a_return_leaves_nobody_worse_off(
         now.line[i].borrower_id == was.reporter_id() or was.line[..place].has(now.line[i])
       }
     }
+  }
+}
+
+// If my days differ after a change, then I made it, and everyone else has their place and days.
+pub proof fn only_i_change_my_days(
+  was: Board,
+  now: Board,
+  old_place: Size,
+  new_place: Size,
+  user_id: Str,
+  is_steward: Bool,
+) {
+  require has_one_loan_each(was) and has_one_loan_each(now)
+  require keeps_loans(was, now, user_id, is_steward)
+  require old_place < was.line.size and new_place < now.line.size
+
+  spec mine = was.line[old_place]
+  spec same = now.line[new_place]
+  claim if same.borrower_id == mine.borrower_id and same.days != mine.days {
+    user_id == mine.borrower_id and now.line.size == was.line.size and every i, loan in was.line {
+      now.line[i].id == loan.id and (i == old_place or now.line[i].days == loan.days)
+    }
+  }
+}
+
+// The days that my loan has as it leaves the line are the days that I get, however long it's in the
+// mail.
+pub proof fn i_get_the_days_that_were_saved(
+  waiting: Board,
+  mailed: Board,
+  received: Board,
+  holder_id: Str,
+  today: Day,
+) {
+  require waiting.custody is :held(_) and mailed.custody is :shipped(_)
+  require is_proper_handover(waiting, mailed, holder_id, false)
+  require gives_every_day(mailed, received, today)
+  claim if received.custody is :held(stay) and stay.holder_id == waiting.line[0].borrower_id {
+    stay.week.count_after(today, stay.last_day) == waiting.line[0].days
   }
 }

@@ -147,6 +147,31 @@ pub proof fn extending_is_fair(was: Plan, later: Plan, now: Plan) {
   }
 }
 
+// `later` has more days for the loan at `place`.
+pub proof fn lengthening_is_fair(was: Plan, later: Plan, place: Size, now: Plan) {
+  require later.line.size == was.line.size and now.line.size == was.line.size
+  require now.start == later.start and identical(now.shipping, later.shipping)
+  require every i, loan in was.line {
+    (ended_on, ends_on) = (was.last_day_of(i), later.last_day_of(i))
+    if i == place {
+      later.line[i] == Loan { ..loan, days: later.line[i].days }
+        and later.line[i].days > loan.days
+        and now.line[i] == later.line[i]
+        and ends_on <= (loan.finish_by else ends_on)
+    } else {
+      later.line[i] == loan
+        and can_bear(loan, ended_on, ends_on)
+        and is_pushed_back(loan, now.line[i], max(0, ends_on - ended_on))
+    }
+  }
+
+  claim if has_no_repeats(now.line) { is_fair(was, now) }
+
+  prove every j in 0..now.line.size { now.last_day_of(j) == later.last_day_of(j) } by {
+    journey.same_stops_same_day(later.start, now.line, later.line, later.shipping, j)
+  }
+}
+
 pub proof fn freeing_repays(was: Plan, sooner: Plan, gains: [Int], now: Plan) {
   require gains.size == sooner.line.size and now.line.size == sooner.line.size
   require now.start == sooner.start and identical(now.shipping, sooner.shipping)

@@ -148,7 +148,11 @@ pub fn Plan.gains_since(self, was: Plan) -> List<Int> {
   List.filled_by(@line.size, j => {
     i = was.line.find_where(same => same == Loan { ..@line[j], days: same.days })
       else panic("a new loan has no days to gain")
-    if was.line[i].days == @line[j].days { max(0, before[i].last_day - after[j].last_day) } else { 0 }
+    if was.line[i].days == @line[j].days {
+      max(0, before[i].last_day - after[j].last_day)
+    } else {
+      0
+    }
   })
 }
 

@@ -32,8 +32,7 @@ pub view CancelButton(board_id: Text, stop: Stop, ...button) {
   </button>
 }
 
-// This doesn't use `deciding_on`, which would stop even the number that's already saved. Only the
-// borrower can have changed it, and what they type here means the same whatever it was.
+// This doesn't use `deciding_on`, which would stop even the number that's already saved.
 pub view ChangeDaysButton(duty: Duty, stop: Stop) {
   var is_open = false
 
@@ -42,7 +41,13 @@ pub view ChangeDaysButton(duty: Duty, stop: Stop) {
     <FormDialog title="Your days with {duty.board_name}" on.close={@is_open = false}>
       <form
         on.submit={
-          await Server.amendments.change_days(duty.board_id, stop.id, calls.Seen.of(stop.days), form)
+          await Server.amendments.change_days(
+            duty.board_id,
+            stop.id,
+            // allow(unchecked-edit): only they can change it, and what they type replaces it
+            calls.Seen.of(stop.days),
+            form,
+          )
           @is_open = false
         }
       >
