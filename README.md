@@ -1,6 +1,6 @@
 # Prototype Post
 
-A lending planner for scarce prototype boards, which volunteers mail straight to one another. A member asks for some working days with a board, and is quoted the place in its journey that adds the least travel. Their desk then says who is next, where to mail it and when, and they get an email when it's time, or if they'll miss their date to finish by. A board that's overdue or late is chased by email, and listed on the stewards' desks. A steward can mark it missing, and a parcel that comes back can be returned to its sender, and either way the line is kept. [NOTES.md](NOTES.md) has the rules and the open questions.
+A lending planner for scarce prototype boards, which volunteers mail straight to one another. A member asks for some working days with a board, and is quoted the place in its journey that adds the least travel. They can change that number of days until it's mailed to them, and keep their place. Their desk says who is next, where to mail it and when, and they get an email when it's time, or if they'll miss their date to finish by. A board that's overdue or late is chased by email, and listed on the stewards' desks. A steward can mark it missing, and a parcel that comes back can be returned to its sender, and either way the line is kept. [NOTES.md](NOTES.md) has the rules and the open questions.
 
     ADMIN_EMAIL=you@example.com ADMIN_PASSWORD=… stet run --watch
 
@@ -9,7 +9,7 @@ Open http://127.0.0.1:8081 and sign in. Add regions under Shipping, save your ad
 Start reading at src/board.stet, then src/journey.stet and src/planner.stet. src/state.stet, src/board_rules.stet and src/delay_rules.stet have the rules for every change, and src/access.stet says who may see and do what. The page is in site/.
 
 ## Two limits
-- **A canceled shortcut can make room for more than 30 days of delay.** Canceling a stop that was a shortcut can make a loan end later, and adds nothing to its count of delays. A later cancellation still gives back all that the loan gains, so its count can fall further than its last day has. Two members who kept doing that could delay someone by more than 30 days. It needs shipping days with a shortcut, and it never lets a request pass a date to finish by.
+- **A canceled shortcut can make room for more than 30 days of delay.** Canceling a stop that was a shortcut can make a loan end later, and adds nothing to its count of delays. A later cancellation, or a loan ahead that takes fewer days, still gives back all that the loan gains, so its count can fall further than its last day has. Two members who kept doing that could delay someone by more than 30 days. It needs shipping days with a shortcut, and it never lets a request pass a date to finish by.
 - **A borrower can cancel while their parcel is at the counter.** They may cancel until it's marked sent, and the holder is emailed. After that the shipment can't be recorded, so the page asks holders to mark it sent just as they hand it over.
 
 ## What's proved
@@ -18,14 +18,14 @@ For every mutation and job, including any that's added later (src/state.stet):
 - The only other way for a board to change hands is a return to its sender. They have to have said that it's back, and someone else has to agree, who is its recipient or a steward. Only such a person can decline. Retiring the board drops the question, and it can't be asked of a retired one. A sender who awaits an answer isn't in line.
 - After a return the sender has no working days, and the day after their last is today by their calendar. The loan is at the head of the line just as it was, unless its borrower is disabled, when it's gone. The rest of the line is untouched, with its counts of delays.
 - Only a steward marks a board missing, and not a retired one. It stays so until a steward says that it's found, or it changes hands or is retired, and each of those ends it. Marking it missing or found changes no loan, no place in line and no holder's last day, though the holder's days go on passing. Meanwhile they can't add any.
-- On the day that a board is reported received, exactly the loan's working days are still to come.
-- Nobody but its holder can shorten a loan that's running. A waiting loan keeps its days and its other terms, and only its borrower or a steward can cancel it. A change that cancels a loan can't add another, or alter another's terms.
+- A loan is mailed with the days that it had in line, and on the day that the board is reported received, exactly those are still to come. A change of days that succeeds has saved the number that was given (src/amendments.stet).
+- Nobody but its holder can shorten a loan that's running. Only its borrower can change a waiting loan's days, and that changes nobody's place, none of its other terms, and nobody else's days. Otherwise it keeps all its terms, and only its borrower or a steward can cancel it. A change that cancels a loan can't add another, or alter another's terms.
 - Loans in line keep their order, and no new one passes a parcel that's being packed.
 - Apart from a return, a member can only put themselves in line. Nobody is in line twice, or for a board that's with them or in the mail to them. A new board has a holder and an empty line.
-- Nobody joins the line for a board that's missing, or whose holder or recipient is disabled, though a return puts its loan back. That quotes are refused too, and what the page says, are only tested.
+- Nobody joins the line for a board that's missing, or whose holder or recipient is disabled, or adds days in that line, though a return puts its loan back. That quotes are refused too, and what the page says, are only tested.
 - A journey is planned from the regions where its holder or recipient and its borrowers live. A board that the first release left with a wrong region isn't held to that until it's right again.
 - A new loan is saved at the place with the fewest shipping days in all, among those where it fits, and a tie goes to the later place. It fits where it keeps its own date, pushes nobody past their date or their 30 days, and passes no parcel that's being packed.
-- When a new loan or a holder's extra days delay a waiting loan, just that delay is added to its count, the count is at most 30, and the loan still ends by its date. When a cancellation or a holder's finishing early brings it forward, just those days come off its count, down to zero. Nothing else changes the count. Late mail, a late holder and a change of route aren't limited.
+- When a new loan, or someone else's extra days as holder or in line, delay a waiting loan, just that delay is added to its count, the count is at most 30, and the loan still ends by its date. When a cancellation, another borrower's taking fewer days or a holder's finishing early brings it forward, just those days come off its count, down to zero. Nothing else changes the count, not even a change to its own days. A waiting loan that's given more days then ends by its own date. Late mail, a late holder and a change of route aren't limited.
 - Only stewards list, edit or retire boards, or change shipping days. Only a member sets their own region, time zone and address. No saved line of a logbook is changed or removed, and each new one has its author's name and the time.
 
 All but the least travel are also checked on every change. Rows that an earlier release saved are checked, at the start, for one loan each and for gaps in the shipping days.
@@ -50,11 +50,12 @@ These proofs are about calls that return, so they say nothing of panics or timin
 
 ## What's only tested
 - What the proofs rest on: which day it is for a board, reading the saved regions and a board into a plan, and whether a board is held up or a member is disabled (`State.today_for`, `State.plan_for`, `is_held_up` and `is_disabled`). The rules and the mutations share those.
-- That a fair request, return or mark of "missing" is accepted, and that a holder is shown the right address when it's time. A server that refused them all would keep the rules above, so src/runs.tests compares drawn runs of calls with a model.
+- That a fair request, change of days, return or mark of "missing" is accepted, and that a holder is shown the right address when it's time. A server that refused them all would keep the rules above, so src/runs.tests compares drawn runs of calls with a model.
 - That booking and at once canceling leaves a board just as it was, which is tried on drawn lines and shipping days.
 - A parcel's dates, which `Board.send` is proved to work out from the day that it's given.
 - That a quote shows the planner's choice. Booking checks on every call that it gives the offer that the member saw. The planner is also compared with a slow model.
-- That the logbook shows each line as it was saved, and records going missing, being found and each step of a return.
+- That the logbook shows each line as it was saved, and records each change of days, going missing, being found and each step of a return.
+- That saving the same number of days changes nothing, and that a save that comes late doesn't undo a newer one.
 - A board's longest loan, the limit of 100 in line, and that a retired board has no line.
 - That no email has a postal address or a tracking number in it, and who sees tracking numbers and email addresses.
 - That there are shipping days between any two regions, that only a steward sets another's name, and the limit of 20 requests in a day. These are also checked on every change.
