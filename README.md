@@ -9,43 +9,64 @@ Open http://127.0.0.1:8081 and sign in. Add regions under Shipping, save your ad
 Start reading at src/board.stet, then src/journey.stet and src/planner.stet. src/state.stet, src/board_rules.stet and src/delay_rules.stet have the rules for every change, and src/access.stet says who may see and do what. The page is in site/.
 
 ## Two limits
-- **A canceled shortcut can make room for more than 30 days of delay.** Canceling a stop that was a shortcut can make a loan end later, and adds nothing to its count of delays. A later cancellation, or a loan ahead that takes fewer days, still gives back all that the loan gains, so its count can fall further than its last day has. Two members who kept doing that could delay someone by more than 30 days. It needs shipping days with a shortcut, and it never lets a request pass a date to finish by.
+- **A canceled shortcut can make room for more than 30 days of delay.** The 30 days are a limit on a loan's *count of delays*: the days that others' requests have added, less those given back. A stop is a shortcut if mailing the board through it is quicker than mailing it direct. Canceling one makes the loans behind end later, and adds nothing to their counts. So one member who keeps booking a shortcut, taking fewer days and canceling can wear a count down, and other requests can then delay that loan by more than 30 days in all. It never lets a request pass a date to finish by.
 - **A borrower can cancel while their parcel is at the counter.** They may cancel until it's marked sent, and the holder is emailed. After that the shipment can't be recorded, so the page asks holders to mark it sent just as they hand it over.
 
 ## What's proved
-For every mutation and job, including any that's added later (src/state.stet):
-- A board is with one holder or in one shipment. Only its holder can send it, only to whoever is next, and only once it's time to pack. Only the recipient can receive it. Apart from asking and answering about a return, only the sender can edit a shipment, and only its tracking number, except that one that's brought back from retirement follows its recipient's region.
-- The only other way for a board to change hands is a return to its sender. They have to have said that it's back, and someone else has to agree, who is its recipient or a steward. Only such a person can decline. Retiring the board drops the question, and it can't be asked of a retired one. A sender who awaits an answer isn't in line.
-- After a return the sender has no working days, and the day after their last is today by their calendar. The loan is at the head of the line just as it was, unless its borrower is disabled, when it's gone. The rest of the line is untouched, with its counts of delays.
-- Only a steward marks a board missing, and not a retired one. It stays so until a steward says that it's found, or it changes hands or is retired, and each of those ends it. Marking it missing or found changes no loan, no place in line and no holder's last day, though the holder's days go on passing. Meanwhile they can't add any.
-- A loan is mailed with the days that it had in line, and on the day that the board is reported received, exactly those are still to come. A change of days that succeeds has saved the number that was given (src/amendments.stet).
-- Nobody but its holder can shorten a loan that's running. Only its borrower can change a waiting loan's days, and that changes nobody's place, none of its other terms, and nobody else's days. Otherwise it keeps all its terms, and only its borrower or a steward can cancel it. A change that cancels a loan can't add another, or alter another's terms.
-- Loans in line keep their order, and no new one passes a parcel that's being packed.
-- Apart from a return, a member can only put themselves in line. Nobody is in line twice, or for a board that's with them or in the mail to them. A new board has a holder and an empty line.
-- Nobody joins the line for a board that's missing, or whose holder or recipient is disabled, or adds days in that line, though a return puts its loan back. That quotes are refused too, and what the page says, are only tested.
-- A journey is planned from the regions where its holder or recipient and its borrowers live. A board that the first release left with a wrong region isn't held to that until it's right again.
-- A new loan is saved at the place with the fewest shipping days in all, among those where it fits, and a tie goes to the later place. It fits where it keeps its own date, pushes nobody past their date or their 30 days, and passes no parcel that's being packed.
-- When a new loan, or someone else's extra days as holder or in line, delay a waiting loan, just that delay is added to its count, the count is at most 30, and the loan still ends by its date. When a cancellation, another borrower's taking fewer days or a holder's finishing early brings it forward, just those days come off its count, down to zero. Nothing else changes the count, not even a change to its own days. A waiting loan that's given more days then ends by its own date. Late mail, a late holder and a change of route aren't limited.
-- Only stewards list, edit or retire boards, or change shipping days. Only a member sets their own region, time zone and address. No saved line of a logbook is changed or removed, and each new one has its author's name and the time.
+These proofs are about what the server saves and replies. They don't cover the page, so they can't show that what's saved is what you typed. [REVIEWS.md](REVIEWS.md) has the known bugs. They say nothing of panics or timing, and they trust Stet's store and its sign-in. A waiting loan's dates are forecasts, so late mail, a late holder or a change of route can move them past the limits below.
 
-All but the least travel are also checked on every change. Rows that an earlier release saved are checked, at the start, for one loan each and for gaps in the shipping days.
+The first five lists hold for every change that's saved, even by code that's added later (src/state.stet).
 
-For the planner (src/planner.stet and src/journey.stet):
+**Who has a board**
+- A board is with one holder or in one shipment. A new one has a holder, and nobody in line.
+- Only its holder can send it, only to whoever is next, and only once it's time to pack. Only the recipient can receive it. The only other way for it to change hands is a return.
+- Only its sender can change a parcel's tracking number. Its recipient, their days and its dates can't be edited.
+
+**Returns and missing boards**
+- A parcel returns to its sender only when they've said that it's back and a second person agrees. That's its recipient or a steward, and nobody else can decline either.
+- A sender can't ask for a return while they're in that board's line, or join the line while they await the answer. They can't ask about a retired board, and retiring one drops the question.
+- A return gives the sender no working days, and the board is free to mail that day. The loan goes back to the head of the line just as it was, or ends if its borrower is disabled. The other loans keep their terms and their order.
+- Only a steward marks a board missing, and not a retired one. It's missing until a steward says that it's found, or it changes hands or is retired.
+- Marking it missing or found changes no loan, no place in line and no holder's last day. The holder's days go on passing, and they can't add any.
+- While a board is missing, or its holder or recipient is disabled, nobody joins its line or adds days in it. A return still puts its loan back.
+
+**Your days**
+- When you report a board received, you get exactly the working days that your loan had when it was mailed, all after that day. Nobody else can then shorten them.
+- Only you can change your waiting loan's days. That changes nobody's place, none of your other terms, and nobody else's days.
+- Nobody can change its other terms, and only you or a steward can cancel it.
+
+**Your place in line**
+- Only you can put yourself in line, apart from a return. You're never in line twice, or for a board that's with you or on its way to you.
+- Loans in line keep their order, and no new one goes ahead of a loan that's being packed for.
+- A new loan goes where the journey has the fewest shipping days, among the places where it fits. A tie goes to the later place. It fits where it ends by its own date to finish by, passes no loan that's being packed for, and takes nobody past their date or their 30 days.
+- If someone's new loan or extra days delay you, you still end by your date to finish by. The delay is added to your count of delays, which can't pass 30. That count can be lower than your real delay, as "Two limits" explains.
+- If a cancellation, someone else's taking fewer days or a holder's finishing early brings you forward, those days come off your count, down to zero. Nothing else changes it.
+- You're only given more days in line if you'd still end by your own date.
+- A journey is planned from the regions where its holder or recipient and its borrowers live. A board that the first release saved with a wrong region is exempt until that's put right.
+
+**Who may change what**
+- Only stewards list, edit or retire boards, or change shipping days.
+- Nobody else can set your region, time zone or address.
+- No line of a logbook is ever changed or removed, and each new one has its author's name and the time.
+
+The server also checks those on every change, all but the least travel. As it starts, it checks that nobody has two loans of one board, and that no shipping days are missing.
+
+**Booking and planning** (src/loans.stet, src/amendments.stet, src/planner.stet and src/journey.stet)
+- A booking saves the days, the working week and the date to finish by that the server was sent, and a change of days saves the number that it was sent. That isn't a proof that you get the days that you saved *last*, since an older save can arrive after a newer one.
 - A forecast gives each trip its shipping days, and each loan all of its working days after the board arrives.
-- It finds a place whenever one fits, and always for a loan that has no date to finish by.
+- The planner finds a place whenever one fits, and always for a loan that has no date to finish by.
 
-For chasing (src/board.stet and src/chasing.stet):
-- A holder is never overdue while nobody is in line, or before the day after their last has passed.
-- The chase that's due is the latest of days 3, 10, 17 and so on that a board has reached. Counting those days and sending the mail are only tested.
+**Chasing** (src/board.stet and src/chasing.stet)
+- A holder is never overdue while nobody is in line, or until the day after their last working day has passed.
+- Given how many days a board is behind, the chase that's due is the latest of days 3, 10, 17 and so on.
 
-For addresses (src/privacy.stet):
-- The compiler checks that only four exports can look inside an address: the desk, marking a board sent, and reading and saving one's own details. It also checks that no export in another file calls them, and that each other export in their own three files reads no address, by any route. That takes a claim on each such export, and src/privacy.tests fails if one is added without it.
-- None of their replies or refusals depends on my address, unless the caller is me, has a board in the mail to me, or holds one that goes to me next and is due in the mail within two days. A retired board shows no address.
-- Neither of the two that write copies an address to another table.
+**Your postal address** (src/privacy.stet)
+- Only four of the server's calls can read an address: the desk, marking a board sent, and reading and saving your own details. None of them copies it to another table.
+- They give yours away only to you, to someone who has a board in the mail to you, and to a holder when you're next and the board is due in the mail within two days, or overdue. A retired board shows no address.
 
-These proofs are about calls that return, so they say nothing of panics or timing. They trust Stet's store and its sign-in. For addresses, they also leave out:
-- Whether every export beside a reader has its claim. The test finds those by reading the three files' text, and knows of no other file, so a reader that's added elsewhere has to be added to it.
-- What the four readers put in an email or the server's log. The email is tested, and the log isn't.
+A holder can bring that day forward by saying that they're done, and a steward who holds a board can cancel loans until you're next. The proofs about addresses also leave out:
+- A new call in the same file as one of the four. It has to claim that it reads no address, and only a test, src/privacy.tests, looks for that claim. The test knows of just those three files, so add any other that comes to read an address.
+- What the four put in an email or the server's log. The email is tested, and the log isn't.
 - What the page or a person does with an address that they're rightly shown, such as typing it into a remark.
 
 ## What's only tested
@@ -53,9 +74,9 @@ These proofs are about calls that return, so they say nothing of panics or timin
 - That a fair request, change of days, return or mark of "missing" is accepted, and that a holder is shown the right address when it's time. A server that refused them all would keep the rules above, so src/runs.tests compares drawn runs of calls with a model.
 - That booking and at once canceling leaves a board just as it was, which is tried on drawn lines and shipping days.
 - A parcel's dates, which `Board.send` is proved to work out from the day that it's given.
-- That a quote shows the planner's choice. Booking checks on every call that it gives the offer that the member saw. The planner is also compared with a slow model.
+- That a quote shows the planner's choice, and is refused while the board is held up. Booking checks on every call that it gives the offer that the member saw. The planner is also compared with a slow model.
 - That the logbook shows each line as it was saved, and records each change of days, going missing, being found and each step of a return.
-- That saving the same number of days changes nothing, and that a save that comes late doesn't undo a newer one.
+- That saving the same number of days changes nothing, and that a late save is refused if the loan's days are no longer what its page showed. If they're the same again, it's accepted, and undoes the newer one.
 - A board's longest loan, the limit of 100 in line, and that a retired board has no line.
 - That no email has a postal address or a tracking number in it, and who sees tracking numbers and email addresses.
 - That there are shipping days between any two regions, that only a steward sets another's name, and the limit of 20 requests in a day. These are also checked on every change.
