@@ -32,3 +32,38 @@ README.md or NOTES.md names each of these gaps. I tried them, and each could hur
 3. **Days that are given up can't always be had back.** Bo goes from 15 days to 5, and Di books 3 to finish by 18 March. Bo is then refused 8. The ticket doesn't list that refusal, and it's the open question in NOTES.md.
 4. **A steward who holds a board can read the address of everyone in its line,** by canceling their loans in turn. Ann, made a steward, read all three. Rule 8 allows it. Is that still wanted?
 5. **Anyone who joins can fill the server's memory.** One account's 20,000 saves of its profile took 5 seconds, and took the server from 30 MB to 90 MB. README.md says how to lower the limit. Should it be lower as shipped?
+
+## 8 January 2027, a second look, at 1b881ff
+The code hasn't changed since the review above, so its two bugs are still there. The examples begin as they do there, and Sam is a steward.
+
+### What I tried
+- **Upgrades of the built server,** killed with mail still queued, from the data of two earlier releases (e19ba33 and 70449fe). Then returns and changes of days on those loans.
+- **Its data:** a journal cut short, a folder reached through a link, a missing disk, two servers on one folder, and a new ADMIN_EMAIL.
+- **Mail:** a relay that's down for minutes or for days, a holder who is disabled for a while, and an address that isn't ASCII.
+- **Accounts:** joining over an invitation, withdrawing, disabling and repeating one, and a session that ends with a form open.
+- **The page:** a label that changes while its dialog is open, reload and Back with a request typed, a tab left open over midnight, five browser languages, long names on a phone, and 1,500 random steps.
+
+I couldn't try out/backup or `stet deploy docker`, which need tools that this machine lacks. I found the two small bugs below, both in email, and nothing that lost a saved change, showed an address against rule 8, or panicked.
+
+### Bugs
+**1. After the mail relay has been down for a few minutes, an old email comes after the one that took it back.**
+- **Input:** Bo books 5 days at 09:00. The relay is down from 09:55 to 10:10. Bo cancels at 10:11, which leaves nobody in line.
+- **Right answer:** Ann's last email says not to mail it to Bo. NOTES.md has her told when the loan that she's packing for is canceled, and no owner would then want her told to pack for it.
+- **What it did:** she got "Bo's loan has been canceled, so please don't mail it to them", and after it "It's due in the mail to Bo on Monday 1 March". Nothing followed in the next two days. The page was right all along.
+- That was in a scene. On the built server, I took the relay down for 150 seconds, marked Heron missing as that began, and marked it found just after it ended. Ann and all three in line got "Heron has been found", and 31 to 100 seconds later "Heron is missing". The stale email had the later Date too, so a mailbox shows it as the newest.
+
+**2. A holder who is disabled and enabled again is never told that it's time to pack.**
+- **Input:** Bo books 5 days, and Ann mails it and he receives it on 1 March. Cy books 5 days, so it's due in the mail on 9 March. A steward disables Bo on 6 March, and enables him on the 8th.
+- **Right answer:** he gets "Time to pack Heron" once he's enabled, while there's still a day to do it. NOTES.md says that members are emailed when it's time to pack, with no exception, and a warning about a date does wait until its member is enabled.
+- **What it did:** his first email came on 12 March, and said that the board was 3 days overdue. If he isn't disabled, he gets the reminder. Seen in a scene.
+
+### For the owner to decide
+I tried each of these. They're within the rules as written, and each could hurt a user.
+
+1. **A holder can keep a board for as long as they like, and never be chased.** With Bo, Di and Cy in line, Ann adds 1 day and at once says that she's done. That makes the board due today, however overdue it was, and gives back the delay that it counted. Done once, it took a board that was 12 days overdue off the stewards' list. Done every second day until 30 April, it left Bo ending on 7 May, 58 days late, with a count of 0. Nobody was chased, Sam got no email, and Bo got 25 that each said that he'd end later. Should the days overdue outlast that?
+2. **A canceled shortcut can cost someone their date to finish by, after another request has used the days that it saved.** Let mail take 1 day between America and each other region. Bo books 5 days, and Cy 5 to finish by 26 March. Ed in America books 1, which brings her to the 24th. Di books 1, and now fits ahead of her. Ed cancels, and Cy ends on 2 April, and is emailed that. NOTES.md calls this a change of route, but without Di's request she'd still end on the 26th. README.md says that a shortcut "never lets a request pass a date to finish by", which only holds at the moment of the request. Should rule 4 cover it?
+3. **A holder isn't told when the next address changes.** Ann is shown Bo's address, and he then corrects it. She gets no email, and can mark it sent from a newly opened page with no warning, though that shows the new address. If he changes it once it's mailed, her card says "Deliver to" the new one, where the parcel isn't going. Should she be emailed, as she is for a cancellation?
+4. **Email that can't be sent for three days is dropped for good.** Bo is to finish by 10 March, Ann doesn't mail it, and the relay is down from 1 to 5 March. His one warning never comes, even once the relay is back. Only the server's log says so, and neither README.md nor NOTES.md gives that limit. Should such mail be kept?
+5. **A sender who has booked the board again has to give up their place to say that it's back.** Ann mails it to Bo, and joins the line. "It's back with me" is then refused until she cancels. NOTES.md says so, but rule 16 says that no return costs anyone their place. Which is meant?
+6. **Anyone can jump the line by making up a date.** Ann mails it to Bo, with Di and Cy in line. Ed in Asia books 3 days to finish by 24 March, and goes first. Di ends 21 days later, on 7 April. Is it still wanted that nobody checks the date?
+7. **A wrong region that the first release saved outlasts a return.** In that release, Bo moved from Europe to Asia while his parcel was retired, and it was brought back. After the upgrade it was returned and mailed again, and was still given 2 days and not 10. Di's dates were 8 days too early until he received it. Does any such data exist?
