@@ -1,9 +1,10 @@
 // Scenes begin on Monday 1 March 2027.
 import tasks
-import test_tabs { css }
+import test_tabs { BrowserTab, css }
 import server/scenarios { kill, start, wait }
+import ../share/calendar { march }
 import ./account { joined, signed_in }
-import ./collective { borrow, heron_with_ann, line_of, member, offer_for }
+import ./collective { borrow, end_and_count, heron_with_ann, line_of, member, offer_for }
 import ./handover { heron_with_bo }
 import ./main { play }
 import ./regions
@@ -157,5 +158,51 @@ test "a stop that's a shortcut is shown as saving travel" with scenarios, test_t
     expect member("Di", "Gulf")
       .open_tab("/boards/{heron}")
       .is_visible("After Bo, saving 4 days of travel")
+  })
+}
+
+// ## Typing a date to finish by
+// `tab.type` sets a whole date at once, so these press its keys as a person would.
+
+const date_field = "Must finish by (optional)"
+const unfinished = "That date is unfinished, or doesn't exist. Please correct it or clear it."
+const bad_year = "The year needs four digits. Please correct the date or clear it."
+
+fn press_keys(tab: BrowserTab, keys: Str) {
+  for key in keys.chars { tab.press("{key}") }
+}
+
+test "a mistyped date can't be booked until it's corrected or cleared" with scenarios, test_tabs {
+  set_time_limit(2m)
+  play(() => {
+    (heron, _) = heron_with_ann()
+    borrow(member("Bo", "Europe"), heron, 5)
+    cy = member("Cy", "Asia")
+    (keys, problem) = each(("033127", bad_year), ("0331", unfinished), ("033120277", bad_year))
+    tab = cy.open_tab("/boards/{heron}")
+    tab.focus(date_field)
+    press_keys(tab, keys)
+    expect not tab.is_visible("Book this loan") and tab.is_visible(problem)
+    tab.click("What for (optional)")
+    expect not tab.is_visible("Book this loan") and tab.is_visible(problem)
+
+    is_corrected = each(true, false)
+    if is_corrected {
+      tab.focus(date_field)
+      press_keys(tab, "03312027")
+    } else {
+      tab.click("Clear the date")
+    }
+
+    tab.click("Book this loan")
+    expect end_and_count(cy, heron).0 == march(26)
+    di = member("Di", "Europe")
+    borrow(di, heron, 10)
+    if is_corrected {
+      expect line_of(heron) == ["Bo", "Cy", "Di"] and end_and_count(cy, heron).0 == march(26)
+      expect end_and_count(di, heron).0 == march(31 + 20)
+    } else {
+      expect line_of(heron) == ["Bo", "Di", "Cy"] and end_and_count(cy, heron).0 == march(31 + 13)
+    }
   })
 }
