@@ -1,10 +1,12 @@
 // Scenes begin on Monday 1 March 2027.
 import tasks
 import test_tabs { BrowserTab, css }
-import server/scenarios { kill, start, wait }
-import ../share/calendar { march }
+import server/scenarios { becomes_true, kill, start, wait }
+import ../share/calendar { date_of, march }
 import ./account { joined, signed_in }
-import ./collective { borrow, end_and_count, heron_with_ann, line_of, member, offer_for }
+import ./collective {
+  borrow, cancel_own, end_and_count, heron_with_ann, line_of, member, offer_for,
+}
 import ./handover { heron_with_bo }
 import ./main { play }
 import ./regions
@@ -203,6 +205,42 @@ test "a mistyped date can't be booked until it's corrected or cleared" with scen
       expect end_and_count(di, heron).0 == march(31 + 20)
     } else {
       expect line_of(heron) == ["Bo", "Di", "Cy"] and end_and_count(cy, heron).0 == march(31 + 13)
+    }
+  })
+}
+
+// Types over the month, the day or the year. A blank text erases it.
+fn retype(tab: BrowserTab, part: Size, text: Str) {
+  tab.focus("I work on it")
+  for _ in 0..=part { tab.press("tab") }
+  if text.is_empty() { tab.press("backspace") } else { press_keys(tab, text) }
+}
+
+test "whatever is typed, a loan is only offered and booked with the date that the field shows"
+    with scenarios, test_tabs {
+  set_time_limit(5m)
+  play(() => {
+    ((heron, _), bo) = (heron_with_ann(), member("Bo", "Europe"))
+    (month, day) = (each("03", "04", ""), each("30", "31", ""))
+    tab = bo.open_tab("/boards/{heron}")
+    var shown: List<Text> = ["", "", ""]
+    for year in ["27", "20277", "", "2027"] {
+      for part, text in [month, day, year] {
+        if shown[part] == text { continue }
+        retype(tab, part, text)
+        shown[part] = text
+        meant = time.Date.parse("{shown[2]}-{shown[0]}-{shown[1]}")
+        is_right = meant is not none or shown.all(it => it.is_empty())
+        expect tab.is_visible("Book this loan") == is_right
+        expect tab.screen().contains("Please correct") == not is_right
+        if not is_right { continue }
+
+        tab.click("Book this loan")
+        expect bo.send(Server.boards.one(heron)).line[0].finish_by.map(date_of) == meant
+        cancel_own(bo, heron)
+        expect becomes_true(10s, () => tab.is_visible("Book this loan"))
+        shown.fill("")
+      }
     }
   })
 }
