@@ -35,6 +35,7 @@
 - Anyone may join, and then borrow.
 - Two members may have the same name. A steward who chooses who has a new board sees each person's email address too.
 - Each request says which days are working days: Monday to Friday, Sunday to Thursday, weekends, or every day. Holidays aren't known.
+- While a date to finish by is half typed, doesn't exist, or has a year of other than four digits, no loan is offered or booked. The page says what's wrong, and the member may correct it or clear it.
 - A date to finish by may jump the line, within other people's limits, even to a place with more travel. Nobody checks the date.
 - A change of route isn't a request. If someone cancels a stop that was a shortcut, a holder moves, or a steward changes the shipping days, the loans behind can end later, even past their dates. That isn't refused, and doesn't count toward the 30 days.
 - A board has no trip home. It stays with its last borrower until someone else asks.

@@ -196,6 +196,7 @@ test "a mistyped date can't be booked until it's corrected or cleared" with scen
       tab.click("Clear the date")
     }
 
+    expect not tab.screen().contains("Please")
     tab.click("Book this loan")
     expect end_and_count(cy, heron).0 == march(26)
     di = member("Di", "Europe")
