@@ -7,6 +7,7 @@ import ../share/calendar { Day, Week, march }
 import ./account { signed_in }
 import ./board { Listing, Stay }
 import ./boards
+import ./chasing { chases }
 import ./collective {
   Cast, borrow, borrow_by, cancel_own, end_and_count, heron_with_ann, heron_with_line, last_deeds,
   line_of, member, set_disabled, settle, wait_until,
@@ -20,6 +21,7 @@ import ./notices { inbox }
 import ./people { invited }
 import ./returns { agree_as, say_back_as }
 import ./shipping { ShippingDays }
+import ./stuck { stuck_list }
 
 pub fn extend_by(holder: TestClient, board_id: Str, days: LoanDays) {
   holder.send(Server.amendments.extend(board_id, Seen.of(holding(holder, board_id).last_day), days))
@@ -139,6 +141,60 @@ test "a holder's screen that's out of date neither adds days nor gives them up" 
     expect bo.send(Server.amendments.extend(heron, stale, 1)) fails e
       and e.code == "changed_elsewhere"
     expect bo.send(Server.handover.finish(heron, stale)) fails e and e.code == "changed_elsewhere"
+  })
+}
+
+test "a holder can't add days while the board is overdue, and is still chased"
+    with scenarios, test_tabs {
+  play(() => {
+    Cast { heron, ann, bo, sam, .. } = heron_with_line()
+    for (day, behind) in [(2, "1 day"), (13, "12 days")] {
+      wait_until(day, time: 9h)
+      wait(1m)
+      since = checkpoint()
+      expect extend_by(ann, heron, 1) fails e
+        and e.message == "This board is {behind} overdue, so you can't add days. Please mail it."
+      expect all_mail(since).is_empty() and last_deeds(heron, 1) == ["Di asked for 3 working days"]
+      tab = ann.open_tab("/")
+      expect tab.is_visible("I'm mailing it") and not tab.is_visible("Ask for more days")
+      tab.close()
+    }
+
+    expect stuck_list(sam)[..2] == ["Heron", "12 days overdue"]
+    expect end_and_count(bo, heron) == (march(22), 0)
+    later = checkpoint()
+    wait_until(18)
+    for name in ["Ann", "Sam"] {
+      expect chases(name, later) == ["Ann has yet to mark it sent, and it's 17 days overdue."]
+    }
+  })
+}
+
+test "a holder can add days on the mailing day itself, even after a return"
+    with scenarios, test_tabs {
+  play(() => {
+    Cast { heron, ann, bo, .. } = heron_with_line()
+    tab = ann.open_tab("/")
+    tab.click("Ask for more days")
+    tab.type("Extra working days", "1")
+    tab.click("Add days")
+    expect end_and_count(bo, heron) == (march(12), 2)
+    tab.click("I'm done")
+    tab.click("End my loan")
+    expect end_and_count(bo, heron) == (march(10), 0)
+    tab.close()
+
+    mail(ann, heron)
+    wait_until(15)
+    say_back_as(ann, heron)
+    agree_as(bo, heron)
+    if each(false, true) {
+      wait_until(16)
+      expect extend_by(ann, heron, 1) fails e and e.message.contains("1 day overdue")
+    } else {
+      extend_by(ann, heron, 1)
+      expect holding(ann, heron).mail_on == march(17)
+    }
   })
 }
 
