@@ -1,7 +1,7 @@
 // How a board may change. `State.rules` asks these of every change, and no mutation calls them, so
 // a slip in a mutation can't loosen them.
 import ../share/calendar { Day }
-import ./board { Board, Shipment }
+import ./board { Board, Shipment, Stay }
 import ./loan { Loan }
 import ./planner { Plan }
 
@@ -115,6 +115,19 @@ pub fn gives_every_day(was: Board, now: Board, today: Day) -> Bool {
 pub fn leaves_stay_alone(was: Board, now: Board, user_id: Str) -> Bool {
   :held(stay) = was.custody else return true
   stay.holder_id == user_id or now.custody == was.custody
+}
+
+// Whatever becomes of its holder's days, a board that they still have is no less overdue.
+pub fn stays_as_overdue(was: Board, now: Board, today: Day) -> Bool {
+  :held(earlier) = was.custody else return true
+  :held(later) = now.custody else return true
+  next = was.line.first() else return true
+  days_overdue(later, next, today) >= days_overdue(earlier, next, today)
+}
+
+// This doesn't call `Board.lateness`, or a mistake there would change the rule along with the code.
+fn days_overdue(stay: Stay, next: Loan, today: Day) -> Int {
+  max(0, today - max(stay.last_day + 1, next.asked_on))
 }
 
 // Each loan that was in line is still there on the same terms, unless the board has been mailed to

@@ -208,8 +208,9 @@ fn Run.add_days(edit self, days: FewDays) {
   was = holding(holder, @board_id)
   reply = holder.post_call(Server.amendments.extend(@board_id, Seen.of(was.last_day), days))
   if reply.contains("pushed back by over 30 days") and was.next is not none { return }
-  expect (reply.status() == 200)
-    == (not @is_missing and was.days_left + days <= 15 and @requests_today[@reporter] < 20)
+  is_overdue = was.next is not none and was.mail_on < @seen_by(@reporter).today
+  is_within_limits = was.days_left + days <= 15 and @requests_today[@reporter] < 20
+  expect (reply.status() == 200) == (not @is_missing and not is_overdue and is_within_limits)
   if reply.status() == 200 { @requests_today[@reporter] += 1 }
   expect holding(holder, @board_id).days_left
     == was.days_left + if reply.status() == 200 { Int(days) } else { 0 }

@@ -190,6 +190,14 @@ pub State is saved_state.Stored {
     kept_stays = tx.keeps_rule("nobody else shortens a holder's days", stays)
     proved require kept_stays
 
+    overdue_days = each_board_edit(before, after, (was, now) => {
+      board_rules.stays_as_overdue(was, now, before.today_for(was, tx.now))
+    })
+
+    kept_overdue_days =
+      tx.keeps_rule("no change to a holder's days makes a board less overdue", overdue_days)
+    proved require kept_overdue_days
+
     loans = each_board_edit(
       before,
       after,

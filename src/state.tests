@@ -245,6 +245,30 @@ test "nobody else shortens a holder's days" {
   expect not may_move(each("bo", "sam"), "held", held_by("ann", 0))
 }
 
+test "no change to a holder's days makes a board less overdue" {
+  // With a last day of -1 it's due in the mail today, and with -4 it's 3 days overdue.
+  ((was, now), is_wanted) =
+    (each((-4, -3), (-4, -1), (-4, 1), (-2, -1), (-1, 1)), each(true, false))
+  var before = sample_state()
+  _ = before.boards.update("held", it => {
+    it.custody = held_by("ann", was)
+    if not is_wanted { it.line.clear() }
+  })
+
+  adding = broken_rule(before, "ann", db => {
+    _ = db.boards.update("held", it => {
+      it.custody = held_by("ann", now)
+      it.push_back(it.line.map(_ => max(0, now + 1)))
+    })
+  })
+
+  expect if is_wanted and was < -1 {
+    adding == "no change to a holder's days makes a board less overdue"
+  } else {
+    adding is none
+  }
+}
+
 test "a new loan never shortens or removes one that's waiting" {
   user_id = each("di", "sam")
   expect may_edit(user_id, "held", it => pass_cy(edit it, user_id, 5, 8))
