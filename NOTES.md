@@ -23,6 +23,7 @@
 17. Chases, the stewards' list, missing boards and returns show a postal address or a tracking number to nobody new, on any page or in any email.
 18. Only I can change my waiting loan's days, and doing so changes nobody's place in line, or anyone else's number of days.
 19. When the board reaches me, I get exactly the days that I last saved.
+20. Neither adding days nor saying that I'm done makes a board less overdue.
 
 | Who | May see | May do |
 |-|-|-|
@@ -52,7 +53,7 @@
 - If a cancellation changes the mailing day on a holder's desk, the days overdue and the chases go by the new one.
 - A steward's desk lists each unretired board that's 3 or more days overdue or late, held up, or awaiting an answer about a return. It gives the reasons, and the name and email address of the holder, or the sender and recipient. The most days come first, even if they're under 3, and ties go by name, whatever its case.
 - Only a parcel's sender and recipient see its tracking number.
-- A holder can add days, while they have no more than the board's longest loan ahead of them. That counts as a request under rule 4.
+- A holder can add days, while they have no more than the board's longest loan ahead of them. That counts as a request under rule 4. While the board is overdue, the desk doesn't offer it and it's refused. On the mailing day itself it isn't yet overdue.
 - A borrower in line can change their number of working days, from their desk or the board's page. The loan keeps its other terms, and the logbook records both numbers. The same number changes nothing, and isn't an error.
 - Fewer days, down to 1, are always accepted, even if that's still over the board's longest loan. Nobody is emailed.
 - More days go up to the board's longest loan, and are a request under rule 4, so whoever then ends later is emailed. They're also refused if the borrower would end after their own date to finish by, even if they already do.

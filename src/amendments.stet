@@ -129,6 +129,10 @@ export mutation extend(
   if board.is_missing { fail calls.invalid(missing_text) }
 
   today = db.today_for(board, tx.now)
+  if board.lateness(today) is some(behind) {
+    fail calls.invalid("This board is {behind.text()}, so you can't add days. Please mail it.")
+  }
+
   longer = stay.extended(days, today)
   if longer.week.count_after(today, longer.last_day) > board.listing.longest_loan {
     limit = working_days_text(board.listing.longest_loan)

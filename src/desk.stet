@@ -15,6 +15,7 @@ pub data Holding {
   last_day: Day,
   days_left: Int,
   mail_on: Day,
+  is_overdue: Bool,
   packing_from: Day,
   next: Stop?,
   label: Label?,
@@ -105,6 +106,7 @@ fn holding_of(board: Board, stay: Stay, today: Day, next: Stop?, label: Label?) 
     last_day: stay.last_day,
     days_left: stay.week.count_after(today, stay.last_day),
     mail_on: if board.line.first() is some(loan) { stay.mail_on_for(loan) } else { stay.mail_on() },
+    is_overdue: board.lateness(today) is not none,
     packing_from: stay.packing_from(),
     next,
     label,

@@ -60,7 +60,7 @@ view HoldingPart(duty: Duty, holding: Holding) {
       if holding.label is some(label) {
         <SendButton duty={duty} holding={holding} label={label}/>
       }
-      if not duty.is_retired and not duty.is_missing {
+      if not duty.is_retired and not duty.is_missing and not holding.is_overdue {
         <ExtendButton duty={duty} holding={holding}/>
       }
       if holding.last_day >= duty.today { <FinishButton duty={duty} holding={holding}/> }
