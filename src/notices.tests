@@ -1,12 +1,14 @@
 // Scenes begin on Monday 1 March 2027.
 import calls { Seen }
 import test_tabs
-import server/scenarios { Checkpoint, checkpoint, kill, last_as_reply, start, wait }
+import server/scenarios {
+  Behavior, Checkpoint, checkpoint, kill, last_as_reply, set_peer, set_peer_behavior, start, wait,
+}
 import ./account { signed_in }
-import ./amendments
+import ./amendments { extend_by }
 import ./boards
 import ./collective {
-  Cast, borrow, heron_with_ann, heron_with_line, list_board, member, set_up, wait_until,
+  Cast, borrow, cancel_own, heron_with_ann, heron_with_line, list_board, member, set_up, wait_until,
 }
 import ./handover { heron_with_bo, holding, label_seen_by, receive }
 import ./main { play }
@@ -153,5 +155,63 @@ test "retiring a board cancels only the loans that the steward saw, and tells th
     (line, since) = (steward.send(Server.boards.one(heron)).line, checkpoint())
     steward.send(Server.boards.retire(heron, Seen.of(line.map(stop => stop.id))))
     expect inbox("Bo", since) == ["Admin has canceled it."]
+  })
+}
+
+// ## The order of a member's mail
+
+fn subjects(name: Str, since: Checkpoint) -> List<Text> {
+  since.outgoing_calls("MAIL {name}@example.com").map(sent => sent.header("subject"))
+}
+
+// The relay takes everyone else's mail. A status of 450 puts this off, and 550 is final.
+fn refuse_mail_to(name: Str, status: Int) {
+  refusal = Behavior { response: :status(status), path: "{name}@example.com" }
+  set_peer_behavior("smtp", refusal, optional: true)
+}
+
+test "after an outage, a holder's last email is the one that says not to mail it" with scenarios {
+  play(() => {
+    ((heron, ann), bo) = (heron_with_ann(), member("Bo", "Europe"))
+    borrow(bo, heron, 5)
+    since = checkpoint()
+    wait_until(1, time: 9h + 55m)
+    set_peer("smtp", :down)
+    wait_until(1, time: 10h + 10m)
+    set_peer("smtp", :ok)
+    wait(1m)
+    cancel_own(bo, heron)
+    wait(48h)
+    expect subjects("Ann", since) == ["Time to pack Heron", "Hold on to Heron"]
+    extend_by(ann, heron, 2)
+    expect holding(ann, heron).days_left == 2
+  })
+}
+
+test "after an outage, nobody is told that a board is missing once they know that it's found"
+    with scenarios {
+  play(() => {
+    (Cast { heron, sam, .. }, since) = (heron_with_line(), checkpoint())
+    (restarts, status_for_di) = (each(false, true), each(250, 450, 550))
+    wait_until(1, time: 9h + 55m)
+    set_peer("smtp", :down)
+    wait(1m)
+    lose(sam, heron)
+    wait_until(1, time: 10h + 5m)
+    if restarts {
+      kill()
+      start([])
+    }
+
+    wait_until(1, time: 10h + 10m)
+    set_peer("smtp", :ok)
+    if status_for_di != 250 { refuse_mail_to("Di", status_for_di) }
+    wait(1m)
+    sam.send(Server.missing.mark_found(heron))
+    wait(15m)
+    told: List<Text> = ["Heron is missing", "Heron has been found"]
+    expect subjects("Ann", since) == [told[0], "Time to pack Heron", told[1]]
+    for name in ["Bo", "Cy"] { expect subjects(name, since) == told }
+    expect subjects("Di", since) == told.filter(_ => status_for_di == 250)
   })
 }
