@@ -1,6 +1,7 @@
 // Changing a loan after it's booked.
 import calls { Seen }
 import server/backend { Tx, User }
+import server/members { Members }
 import server/store
 import ../share/calendar { Day, working_days_text }
 import ../share/held_up { missing_text }
@@ -103,13 +104,15 @@ pub fn announce_canceling(edit db: State, edit tx: Tx, board_id: Str, board: Boa
   logbook.record(edit db, edit tx, board_id, "canceled {whose} loan")
   if loan.borrower_id != tx.user_id {
     text = "{name_of(db, tx.user_id)} has canceled it."
-    notices.tell(edit tx, loan.borrower_id, board_id, "Your loan of {board.listing.name}", text)
+    subject = "Your loan of {board.listing.name}"
+    notices.tell(edit db.outbox, edit tx, loan.borrower_id, board_id, subject, text)
   }
 
   if board.is_being_packed(db.today_for(board, tx.now)) and board.line[0] == loan {
     text =
       "{name_of(db, loan.borrower_id)}'s loan has been canceled, so please don't mail it to them."
-    notices.tell(edit tx, board.reporter_id(), board_id, "Hold on to {board.listing.name}", text)
+    subject = "Hold on to {board.listing.name}"
+    notices.tell(edit db.outbox, edit tx, board.reporter_id(), board_id, subject, text)
   }
 }
 
@@ -147,7 +150,7 @@ export mutation extend(
   }
 
   delays = planner.delays(before, after)
-  notices.tell_delayed(edit tx, board_id, board, delays)
+  notices.tell_delayed(edit db.outbox, edit tx, board_id, board, delays)
   extended.push_back(delays)
   proof delay_rules.extending_is_fair(plan, later, Plan { ..later, line: extended.line })
   db.boards.put(board_id, extended)
@@ -182,7 +185,9 @@ export mutation change_days(
   changed = if days < had {
     with_fewer_days(db, board, place, days, tx.now)
   } else {
-    with_more_days(db, edit tx, board_id, board, place, days)
+    (longer, delays) = with_more_days(db, tx.members, board, place, days, tx.now)
+    notices.tell_delayed(edit db.outbox, edit tx, board_id, board, delays)
+    longer
   }
 
   db.boards.put(board_id, changed)
@@ -200,30 +205,30 @@ fn with_fewer_days(db: State, board: Board, place: Size, days: LoanDays, now: Mo
   db.with_days_given_back(board, board.with_days(place, days), now)
 }
 
-// More days are a request, so they have its limits, and whoever they delay is told.
+// More days are a request, so they have its limits. Also returns the delay to each loan.
 fn with_more_days(
   db: State,
-  edit tx: Tx,
-  board_id: Str,
+  accounts: Members,
   board: Board,
   place: Size,
   days: LoanDays,
-) -> Board {
+  now: Moment,
+) -> (Board, List<Int>) {
   require place < board.line.size and days > board.line[place].days
   claim if succeeds {
-    has_new_days(board, result, place, days) and not is_held_up(board, old tx.members)
+    has_new_days(board, result.0, place, days) and not is_held_up(board, accounts)
   }
 
   claim if succeeds and has_one_loan_each(board) {
-    delay_rules.is_request(board, result)
-      and delay_rules.is_fair(db.plan_for(board, old tx.now), db.plan_for(result, old tx.now))
+    delay_rules.is_request(board, result.0)
+      and delay_rules.is_fair(db.plan_for(board, now), db.plan_for(result.0, now))
   }
 
-  if access.held_up_refusal(board, tx.members) is some(reason) { fail calls.invalid(reason) }
+  if access.held_up_refusal(board, accounts) is some(reason) { fail calls.invalid(reason) }
   if loans.length_refusal(board, days) is some(reason) { fail calls.invalid(reason) }
 
   var longer = board.with_days(place, days)
-  (plan, later) = (db.plan_for(board, tx.now), db.plan_for(longer, tx.now))
+  (plan, later) = (db.plan_for(board, now), db.plan_for(longer, now))
   before = plan.visits()
   var after = later.visits()
   if board.line[place].finish_by is some(limit) and after[place].last_day > limit {
@@ -237,11 +242,10 @@ fn with_more_days(
   }
 
   delays = planner.delays(before, after)
-  notices.tell_delayed(edit tx, board_id, board, delays)
   longer.push_back(delays)
   proof delay_rules.lengthening_is_fair(plan, later, place, Plan { ..later, line: longer.line })
   prove if has_no_repeats(board.line) { not is_in_line_as_long(longer.line[place], board) }
-  longer
+  (longer, delays)
 }
 
 // What changing the days at `place` does to a board, as the proofs of `State.rules` need to know

@@ -33,12 +33,12 @@ fn chase_boards(edit db: State, edit tx: Tx) {
     if db.chases.get(key) is some(last) and last >= day { continue }
 
     db.chases.put(key, day)
-    send_chase(db, edit tx, board_id, board, lateness, day >= first_chase_of_stewards)
+    send_chase(edit db, edit tx, board_id, board, lateness, day >= first_chase_of_stewards)
   }
 }
 
 fn send_chase(
-  db: State,
+  edit db: State,
   edit tx: Tx,
   board_id: Str,
   board: Board,
@@ -57,5 +57,6 @@ fn send_chase(
     :shipped(shipment) => "{reporter} has yet to receive it from {name_of(db, shipment.sender_id)}, and it's {lateness.text()}."
   }
 
-  notices.tell_each(edit tx, user_ids, board_id, "{board.listing.name} is {lateness.text()}", text)
+  subject = "{board.listing.name} is {lateness.text()}"
+  notices.tell_each(edit db.outbox, edit tx, user_ids, board_id, subject, text)
 }

@@ -68,7 +68,8 @@ export mutation mark_sent(
   logbook.record(edit db, edit tx, board_id, "mailed it to {label.person}")
   missing.announce_if_found(edit db, edit tx, board_id, was)
   text = "{name_of(db, user.id)} has mailed it. Please mark it received when it arrives."
-  notices.tell(edit tx, board.reporter_id(), board_id, "{board.listing.name} is on its way", text)
+  subject = "{board.listing.name} is on its way"
+  notices.tell(edit db.outbox, edit tx, board.reporter_id(), board_id, subject, text)
 
   // The loan may have gone late since the last hourly look at the line, which it has now left.
   :shipped(sent) = board.custody else never
@@ -107,7 +108,8 @@ export mutation mark_received(
   logbook.record(edit db, edit tx, board_id, "received it", condition)
   missing.announce_if_found(edit db, edit tx, board_id, board)
   text = "{name_of(db, user.id)} has received it. Thank you for sending it on."
-  notices.tell(edit tx, shipment.sender_id, board_id, "{board.listing.name} has arrived", text)
+  subject = "{board.listing.name} has arrived"
+  notices.tell(edit db.outbox, edit tx, shipment.sender_id, board_id, subject, text)
 
   // The loan may have gone late since the last hourly look at the parcel.
   reminders.warn_recipient(edit db, edit tx, board_id, board)

@@ -99,7 +99,7 @@ export mutation book(
   slot = plan.best_slot(loan) else fail calls.invalid(nowhere)
   seen.check_unchanged(offer_of(db, board, wish, slot))
 
-  notices.tell_delayed(edit tx, board_id, board, slot.delays)
+  notices.tell_delayed(edit db.outbox, edit tx, board_id, board, slot.delays)
   board.add_loan(loan, slot)
   proof delay_rules.booking_is_fair(plan, slot, db.plan_for(board, tx.now))
   db.boards.put(board_id, board)

@@ -15,6 +15,7 @@ import server/saved_state
 import ./access
 import ./desk
 import ./handover
+import ./notices
 import ./people
 import ./privacy
 import ./profile
@@ -47,6 +48,7 @@ fn main() {
     // After a deploy, a returning visitor then downloads only what has changed in the scripts.
     earlier_pages.remember(edit page, database.upload_folder().path)
     people.add_first_admin()
+    notices.line_up_old_mail()
 
     // Up to four cores serve requests. They share what's provided above, and each has its own
     // copy of anything that's created inside this call (stet doc SERVICE.cores).

@@ -31,7 +31,7 @@ export mutation mark_missing(
   db.boards.put(board_id, Board { ..board, is_missing: true })
   logbook.record(edit db, edit tx, board_id, "marked it missing", remark)
   text = "{name_of(db, tx.user_id)} has marked it missing. Everyone in line keeps their place."
-  tell_everyone(edit tx, board_id, board, "{board.listing.name} is missing", text)
+  tell_everyone(edit db, edit tx, board_id, board, "{board.listing.name} is missing", text)
 }
 
 export mutation mark_found(_: Staff, edit db: State, edit tx: Tx, board_id: Text) {
@@ -45,10 +45,17 @@ pub fn announce_if_found(edit db: State, edit tx: Tx, board_id: Str, was: Board)
   if not was.is_missing { return }
   logbook.record(edit db, edit tx, board_id, "marked it found")
   text = "It has been found."
-  tell_everyone(edit tx, board_id, was, "{was.listing.name} has been found", text)
+  tell_everyone(edit db, edit tx, board_id, was, "{was.listing.name} has been found", text)
 }
 
-fn tell_everyone(edit tx: Tx, board_id: Str, board: Board, subject: Str, text: Str) {
+fn tell_everyone(
+  edit db: State,
+  edit tx: Tx,
+  board_id: Str,
+  board: Board,
+  subject: Str,
+  text: Str,
+) {
   user_ids = board.keeper_ids() + board.line.map(loan => loan.borrower_id)
-  notices.tell_each(edit tx, user_ids, board_id, subject, text)
+  notices.tell_each(edit db.outbox, edit tx, user_ids, board_id, subject, text)
 }

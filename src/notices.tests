@@ -1,6 +1,7 @@
 // Scenes begin on Monday 1 March 2027.
 import calls { Edit, Seen }
 import test_tabs
+import server/saved_state
 import server/scenarios {
   Behavior, Checkpoint, TestClient, checkpoint, kill, last_as_reply, set_peer, set_peer_behavior,
   start, wait,
@@ -218,7 +219,7 @@ test "after an outage, nobody is told that a board is missing once they know tha
   })
 }
 
-type Relay = working | slow | down | putting_off_di | refusing_di
+type Relay = working | slow | hanging | down | putting_off_di | refusing_di
 type Minutes = Int where 0 <= it <= 12
 type Event = news(is_of_heron: Bool) | relay(Relay) | pause(Minutes) | restart
 
@@ -227,6 +228,7 @@ fn set_relay(relay: Relay) {
   match relay {
     :working => {}
     :slow => set_peer("smtp", :slow(5s), optional: true)
+    :hanging => set_peer("smtp", :stall, optional: true)
     :down => set_peer("smtp", :down, optional: true)
     :putting_off_di => refuse_mail_to("Di", 450)
     :refusing_di => refuse_mail_to("Di", 550)
@@ -295,13 +297,29 @@ test "an email that can't be sent is dropped after three days, and holds up no o
   set_time_limit(2m)
   play(() => {
     (Cast { heron, sam, .. }, since) = (heron_with_line(), checkpoint())
-    set_relay(each(Relay.down, :putting_off_di))
+    relay = each(Relay.down, :hanging, :putting_off_di)
+    set_relay(relay)
     for number in 1..=3 { send_news(sam, heron, number) }
     wait_until(3)
     send_news(sam, heron, 4)
     wait_until(4, time: 10h)
     set_relay(:working)
     wait(15m)
-    expect news_heard("Di", since) == [4]
+
+    // A relay that hangs has taken each email, and just never says so.
+    expect news_heard("Di", since) == [1, 2, 3, 4].filter(it => it == 4 or relay is :hanging)
   })
+}
+
+test "mail that an earlier release had queued is lined up, oldest first" {
+  var db = State {}, tx = saved_state.fake_tx("", Moment.epoch())
+  for subject in ["1", "2", "3"] {
+    Notices {}.add(edit tx, "ann", Notice { user_id: "ann", board_id: "", subject, text: "" })
+  }
+
+  for _ in 0..2 {
+    line_up_queued(edit db.outbox, edit tx, "ann")
+    expect Notices {}.count_for(tx, "ann") == 1
+    expect db.outbox.all().values().map(notice => notice.subject) == ["2", "3"]
+  }
 }

@@ -28,7 +28,8 @@ fn remind_holder(edit db: State, edit tx: Tx, board_id: Str) {
 
   day = zone.format("%A %-d %B", date_of(reminder.mail_on).start_of_day())
   text = "It's due in the mail to {name_of(db, next.borrower_id)} on {day}. Their address is here:"
-  notices.tell(edit tx, stay.holder_id, board_id, "Time to pack {board.listing.name}", text)
+  subject = "Time to pack {board.listing.name}"
+  notices.tell(edit db.outbox, edit tx, stay.holder_id, board_id, subject, text)
   db.reminders.put(board_id, reminder)
 }
 
@@ -69,7 +70,8 @@ pub fn warn_if_late(
   if last_day <= finish_by or db.warnings.has(loan.id) { return }
 
   text = "You asked to finish by {long_date(finish_by)}, but your last day is now expected on {long_date(last_day)}. Your loan keeps its place."
-  notices.tell(edit tx, loan.borrower_id, board_id, "{board.listing.name} is running late", text)
+  subject = "{board.listing.name} is running late"
+  notices.tell(edit db.outbox, edit tx, loan.borrower_id, board_id, subject, text)
   db.warnings.insert(loan.id, tx.now)
 }
 

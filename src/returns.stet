@@ -34,13 +34,8 @@ export mutation say_back(user: User, edit db: State, edit tx: Tx, board_id: Text
   logbook.record(edit db, edit tx, board_id, "said that it's back with them")
   text =
     "{name_of(db, user.id)} says that it's back with them, or never left. Please agree or decline."
-  notices.tell(
-    edit tx,
-    board.reporter_id(),
-    board_id,
-    "Is {board.listing.name} back with its sender?",
-    text,
-  )
+  subject = "Is {board.listing.name} back with its sender?"
+  notices.tell(edit db.outbox, edit tx, board.reporter_id(), board_id, subject, text)
 }
 
 export mutation decline(
@@ -58,13 +53,8 @@ export mutation decline(
   deed = "declined its return to {seen.value.sender}"
   logbook.record(edit db, edit tx, board_id, deed)
   text = "{name_of(db, user.id)} {deed}, so it still counts as in the mail."
-  notices.tell_each(
-    edit tx,
-    board.keeper_ids(),
-    board_id,
-    "{board.listing.name} is still in the mail",
-    text,
-  )
+  subject = "{board.listing.name} is still in the mail"
+  notices.tell_each(edit db.outbox, edit tx, board.keeper_ids(), board_id, subject, text)
 }
 
 export mutation agree(
@@ -102,6 +92,7 @@ fn announce_agreeing(
   logbook.record(edit db, edit tx, board_id, deed)
   subject = "{was.listing.name} is back with its sender"
   notices.tell_each(
+    edit db.outbox,
     edit tx,
     was.keeper_ids(),
     board_id,

@@ -10,6 +10,7 @@ import ./board { Board }
 import ./board_rules
 import ./delay_rules
 import ./loan { Loan }
+import ./notices { Outbox }
 import ./planner { Plan }
 import ./requests { Tally }
 import ./roles { Role }
@@ -57,6 +58,8 @@ pub type State {
   // By board and the day that it was due, the last of days 3, 10 and so on that it was chased for.
   // Cancellations can move that day and move it back, so earlier ones are kept too.
   pub chases: store.Table<(Text, Day), Int> = store.Table(),
+
+  pub outbox: Outbox = store.Table(),
 }
 
 pub State is store.Tables
@@ -110,6 +113,7 @@ pub State is saved_state.Stored {
       tallies,
       warnings,
       chases,
+      outbox: _,
     } = after
 
     is_steward = tx.role >= Role.steward.rank()
