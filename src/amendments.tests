@@ -326,6 +326,73 @@ test "a change of days that comes late doesn't undo a newer one" with scenarios 
   })
 }
 
+const not_saved = "That didn't go through, since your days were saved from another page. Please check them and try again."
+
+// Bo saves 2 days on a phone that's offline, and then each of `numbers` on a laptop. Returns the
+// phone, once it has reconnected.
+fn save_on_two_devices(bo: TestClient, numbers: [Int]) -> BrowserTab {
+  (phone, laptop) = (bo.open_tab("/", browser: "phone"), bo.open_tab("/"))
+  phone.set_network(:offline)
+  save_days(phone, 2)
+  for days in numbers { save_days(laptop, days) }
+  expect not laptop.is_visible("Save")
+  phone.set_network(:ok)
+  wait(30s)
+  phone
+}
+
+test "a late change of days is refused, even once the number is back to what its page showed"
+    with scenarios, test_tabs {
+  play(() => {
+    Cast { heron, ann, bo, .. } = heron_with_line()
+    phone = save_on_two_devices(bo, [7, 5])
+    expect last_deeds(heron, 3) == [
+      "Di asked for 3 working days",
+      "Bo went from 5 working days to 7",
+      "Bo went from 7 working days to 5",
+    ]
+
+    expect phone.screen().contains(not_saved)
+    mail(ann, heron)
+    wait_until(3)
+    receive(bo, heron)
+    expect holding(bo, heron).last_day == march(10)
+  })
+}
+
+test "saving the same number stops a late change of days, which can then be saved again"
+    with scenarios, test_tabs {
+  play(() => {
+    Cast { heron, bo, .. } = heron_with_line()
+    phone = save_on_two_devices(bo, [5])
+    expect last_deeds(heron, 1) == ["Di asked for 3 working days"]
+    expect phone.screen().contains(not_saved)
+    phone.click("Save")
+    expect not phone.is_visible("Save") and last_days(heron) == [march(5), march(11), march(29)]
+  })
+}
+
+test "a holder's extra days that come late don't undo their saying that they're done"
+    with scenarios, test_tabs {
+  play(() => {
+    Cast { heron, ann, .. } = heron_with_line()
+    phone = ann.open_tab("/", browser: "phone")
+    phone.set_network(:offline)
+    phone.click("Ask for more days")
+    phone.click("Add days")
+
+    laptop = ann.open_tab("/")
+    for button in ["Ask for more days", "Add days", "I'm done", "End my loan"] {
+      laptop.click(button)
+    }
+
+    phone.set_network(:ok)
+    wait(30s)
+    expect last_deeds(heron, 2) == ["Ann added 2 working days", "Ann finished with it"]
+    expect holding(ann, heron).days_left == 0 and phone.screen().contains(not_saved)
+  })
+}
+
 const ends_4_days_later = "Cy: To fit in another request, your loan now ends 4 days later. You keep all of your working days."
 
 test "more days move the line back, and the same number changes nothing" with scenarios, test_tabs {
