@@ -12,7 +12,7 @@ import ./collective {
   Cast, borrow, borrow_by, cancel_own, end_and_count, heron_with_ann, heron_with_line, last_deeds,
   line_of, member, set_disabled, settle, wait_until,
 }
-import ./handover { heron_with_bo, holding, label_seen_by, mail, receive }
+import ./handover { days_seen_by, heron_with_bo, holding, label_seen_by, mail, receive }
 import ./itinerary { Stop }
 import ./journey { loan_in, region_ids, shipping_of }
 import ./main { play }
@@ -589,5 +589,80 @@ test "two borrowers who add days at once can't together push a third too far" wi
     expect replies.map(reply => reply.status()).sorted() == [200, 400]
     expect end_and_count(cy, heron)
       == if replies[0].status() == 200 { (april(16), 21) } else { (april(20), 25) }
+  })
+}
+
+// ## Pages that are out of date
+
+type Page = Int where 0 <= it <= 2
+type FewDays = Int where 1 <= it <= 3
+
+// A page hears what has been saved so far, or it saves some days, going by what it last heard.
+type Turn = hear(Page) | save(Page, FewDays)
+
+test "a different number is accepted from just those pages that have heard of the latest save" (
+  turns: List<Turn>,
+) with scenarios {
+  set_time_limit(2m)
+  play(() => {
+    ((heron, _), bo) = (heron_with_ann(), member("Bo", "Europe"))
+    borrow(bo, heron, 2)
+    var shown = List.filled(3, bo.send(Server.boards.one(heron)).line[0])
+    var has_heard = [true; 3], last_saved: FewDays = 2
+
+    // He may only ask for more days 19 times.
+    for turn in turns[..min(turns.size, 19)] {
+      match turn {
+        :hear(page) => {
+          shown[page] = bo.send(Server.boards.one(heron)).line[0]
+          has_heard[page] = true
+        }
+        :save(page, days) => {
+          reply = post_change(bo, heron, shown[page], days)
+          if has_heard[page] or days == last_saved {
+            expect reply.status() == 200
+            (has_heard, last_saved) = ([false; 3], days)
+          } else {
+            expect reply.contains("changed_elsewhere")
+          }
+        }
+      }
+
+      expect bo.send(Server.boards.one(heron)).line[0].days == last_saved
+    }
+  })
+}
+
+// Here saving 1 day stands for adding one, and any other number for saying that she's done.
+test "a holder's days are changed from just those pages that have heard of the latest change" (
+  turns: List<Turn>,
+) with scenarios {
+  set_time_limit(2m)
+  play(() => {
+    (heron, ann) = heron_with_ann()
+    var shown = List.filled(3, days_seen_by(ann, heron))
+    var has_heard = [true; 3], days_left = 0
+    for turn in turns[..min(turns.size, 15)] {
+      match turn {
+        :hear(page) => (shown[page], has_heard[page]) = (days_seen_by(ann, heron), true)
+        :save(page, days) => {
+          reply = if days == 1 {
+            ann.post_call(Server.amendments.extend(heron, shown[page], 1))
+          } else {
+            ann.post_call(Server.handover.finish(heron, shown[page]))
+          }
+
+          expect reply.contains("changed_elsewhere") == not has_heard[page]
+          if has_heard[page] and (days == 1 or days_left > 0) {
+            (has_heard, days_left) = ([false; 3], if days == 1 { days_left + 1 } else { 0 })
+
+            // A page hears of its own save.
+            (shown[page], has_heard[page]) = (days_seen_by(ann, heron), true)
+          }
+        }
+      }
+
+      expect holding(ann, heron).days_left == days_left
+    }
   })
 }

@@ -18,6 +18,11 @@ pub fn label_seen_by(client: TestClient, board_id: Str) -> Seen<Label> {
   Seen.of(holding(client, board_id).label else panic("it isn't time to pack"))
 }
 
+// What a page would send with a change to the holder's days.
+pub fn days_seen_by(client: TestClient, board_id: Str) -> Seen<Day> {
+  Seen.of(client.send(Server.boards.one(board_id)).current.last_day)
+}
+
 pub fn mail(holder: TestClient, board_id: Str, tracking: Str = "") {
   holder.send(Server.handover.mark_sent(board_id, label_seen_by(holder, board_id), tracking))
 }
