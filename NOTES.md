@@ -22,7 +22,7 @@
 16. While I'm enabled, no return or missing board costs me a working day, or my place in line.
 17. Chases, the stewards' list, missing boards and returns show a postal address or a tracking number to nobody new, on any page or in any email.
 18. Only I can change my waiting loan's days, and doing so changes nobody's place in line, or anyone else's number of days.
-19. When the board reaches me, I get exactly the days that I last saved.
+19. My loan has the date that I typed and the days that I last saved, or I'm told that it was refused. When the board reaches me, I get exactly those days.
 20. Neither adding days nor saying that I'm done makes a board less overdue.
 21. No email about a board is sent to me after a newer one.
 
@@ -55,10 +55,10 @@
 - A steward's desk lists each unretired board that's 3 or more days overdue or late, held up, or awaiting an answer about a return. It gives the reasons, and the name and email address of the holder, or the sender and recipient. The most days come first, even if they're under 3, and ties go by name, whatever its case.
 - Only a parcel's sender and recipient see its tracking number.
 - A holder can add days, while they have no more than the board's longest loan ahead of them. That counts as a request under rule 4. While the board is overdue, the desk doesn't offer it and it's refused. On the mailing day itself it isn't yet overdue.
-- A borrower in line can change their number of working days, from their desk or the board's page. The loan keeps its other terms, and the logbook records both numbers. The same number changes nothing, and isn't an error.
+- A borrower in line can change their number of working days, from their desk or the board's page. The loan keeps its other terms, and the logbook records both numbers. The same number isn't an error, and adds no line to the logbook.
 - Fewer days, down to 1, are always accepted, even if that's still over the board's longest loan. Nobody is emailed.
 - More days go up to the board's longest loan, and are a request under rule 4, so whoever then ends later is emailed. They're also refused if the borrower would end after their own date to finish by, even if they already do.
-- A change of days that arrives late, or from a page that hasn't yet shown a newer one, is refused, so that it can't undo that. The borrower can then save it again.
+- A different number of days is refused from a page that hasn't yet heard of the borrower's latest save, even if that was of the number that they already had. They can then save it again. So are a holder's extra days, and their saying that they're done, from a page that hasn't heard of their latest change.
 - A loan can't be canceled, or its days changed, once the board is mailed. After a return it can again.
 - A held-up board's page, and the desks of those in line, say that it needs a steward. They keep their places, and may cancel or take fewer days. The desk gives no dates, and the journey says not to count on its own. Enabling the member ends this.
 - Nobody reports for a holder who has vanished. A steward marks the board missing, unless it's retired or already missing. Their remark may be blank, and goes only in the logbook.

@@ -5,7 +5,7 @@ import server/two_worlds
 import ./account { joined, signed_in }
 import ./amendments { change_to }
 import ./collective { borrow, list_board, member, set_up, settle }
-import ./handover { heron_with_bo, holding, label_seen_by, mail, receive }
+import ./handover { days_seen_by, heron_with_bo, holding, label_seen_by, mail, receive }
 import ./main { play }
 import ./missing { lose }
 import ./people { invited }
@@ -46,11 +46,11 @@ test "only stewards can tell what a member's email address is" with scenarios {
 }
 
 // Cy is next after Bo, who has days to go. Ed is packing another board for Cy, and a steward is
-// behind her.
+// behind her. Bo is meant to be shown her address if he says that he's done.
 test "an address and a tracking number are hidden from all but the person who is mailing"
     with scenarios {
   set_time_limit(5m)
-  two_worlds.run(play, worlds => {
+  two_worlds.run(play, except: ["POST /_calls/handover/finish"], worlds => {
     ((heron, bo), admin) = (heron_with_bo(), signed_in("admin"))
     (cy, ed) = (member("Cy", "Asia"), member("Ed", "Asia"))
     settle(admin, "Asia")
@@ -118,8 +118,8 @@ fn set_up_users(name: Str) -> Customer {
 // The test copies these requests, which only work at the right point in a journey.
 fn go_through_a_loan(admin: TestClient, user: TestClient, name: Str) {
   outgoing = list_board(admin, "From {name}", name)
-  user.send(Server.amendments.extend(outgoing, Seen.of(holding(user, outgoing).last_day), 1))
-  user.send(Server.handover.finish(outgoing, Seen.of(holding(user, outgoing).last_day)))
+  user.send(Server.amendments.extend(outgoing, days_seen_by(user, outgoing), 1))
+  user.send(Server.handover.finish(outgoing, days_seen_by(user, outgoing)))
   borrow(admin, outgoing, 5)
   lose(admin, outgoing)
   admin.send(Server.missing.mark_found(outgoing))

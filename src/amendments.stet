@@ -3,11 +3,11 @@ import calls { Seen }
 import server/backend { Tx, User }
 import server/members { Members }
 import server/store
-import ../share/calendar { Day, working_days_text }
+import ../share/calendar { working_days_text }
 import ../share/held_up { missing_text }
 import ./access
 import ./account { name_of }
-import ./board { Board }
+import ./board { Board, Revision }
 import ./board_rules {
   has_no_repeats, has_one_loan_each, has_same_terms, is_in_line, is_in_line_as_long, keeps_order,
 }
@@ -116,18 +116,20 @@ pub fn announce_canceling(edit db: State, edit tx: Tx, board_id: Str, board: Boa
   }
 }
 
+pub const saved_elsewhere = "That didn't go through, since your days were saved from another page. Please check them and try again."
+
 // Gives the holder more working days, within the same limits as any other request.
 export mutation extend(
   user: User,
   edit db: State,
   edit tx: Tx,
   board_id: Text,
-  last_day: Seen<Day>,
+  seen: Seen<Revision>,
   days: LoanDays,
 ) {
   board = access.any_board(db, board_id)
   stay = access.own_stay(user, board)
-  last_day.check_unchanged(stay.last_day)
+  seen.check_unchanged(stay.revision(), message: saved_elsewhere)
   if board.is_retired { fail calls.invalid("This board has been retired.") }
   if board.is_missing { fail calls.invalid(missing_text) }
 
@@ -157,7 +159,8 @@ export mutation extend(
   logbook.record(edit db, edit tx, board_id, "added {working_days_text(days)}")
 }
 
-// Changes the working days of the user's own loan, which keeps its place in line.
+// Changes the working days of the user's own loan, which keeps its place in line. `seen` is the
+// count of its saves that the page has heard of.
 export mutation change_days(
   user: User,
   edit db: State,
@@ -174,13 +177,28 @@ export mutation change_days(
     }
   }
 
+  // A save that arrives late can't undo a newer one, whatever number that had.
+  claim if succeeds {
+    (old db).boards.row(board_id) is some(was)
+      and db.boards.row(board_id) is some(saved)
+      and any i, own in was.line {
+        own.id == loan_id
+          and saved.line[i].saves == own.saves + 1
+          and (saved.line[i].days == own.days or seen.value == own.saves)
+      }
+  }
+
   board = access.any_board(db, board_id)
   place = access.own_place(user, board, loan_id)
   had = board.line[place].days
-  if days == had { return }
 
-  // Otherwise a save that arrives late could undo a newer one.
-  seen.check_unchanged(had)
+  // The same number is no error, but it still counts as the latest save.
+  if days == had {
+    db.boards.put(board_id, board.with_days(place, days))
+    return
+  }
+
+  seen.check_unchanged(board.line[place].saves, message: saved_elsewhere)
 
   changed = if days < had {
     with_fewer_days(db, board, place, days, tx.now)
@@ -254,7 +272,12 @@ spec fn has_new_days(was: Board, now: Board, place: Size, days: LoanDays) -> Boo
   identical(now, Board { ..was, line: now.line })
     and now.line.size == was.line.size
     and (every i, loan in was.line {
-      has_same_terms(if i == place { Loan { ..loan, days } } else { loan }, now.line[i])
+      saves = now.line[i].saves
+      if i == place {
+        has_same_terms(Loan { ..loan, days, saves }, now.line[i]) and saves == loan.saves + 1
+      } else {
+        has_same_terms(loan, now.line[i])
+      }
     })
     and if has_one_loan_each(was) { has_no_repeats(now.line) and keeps_order(was.line, now.line) }
 }

@@ -24,7 +24,7 @@ import ./shipping { ShippingDays }
 import ./stuck { stuck_list }
 
 pub fn extend_by(holder: TestClient, board_id: Str, days: LoanDays) {
-  holder.send(Server.amendments.extend(board_id, Seen.of(holding(holder, board_id).last_day), days))
+  holder.send(Server.amendments.extend(board_id, days_seen_by(holder, board_id), days))
 }
 
 test "a borrower or a steward cancels a loan, and those behind move up" with scenarios, test_tabs {
@@ -111,7 +111,7 @@ test "a holder can't keep someone waiting by adding days again and again" with s
   play(() => {
     ((heron, bo), cy) = (heron_with_bo(), member("Cy", "Europe"))
     borrow(cy, heron, 5)
-    expect cy.send(Server.amendments.extend(heron, Seen.of(march(8)), 1)) fails e
+    expect cy.send(Server.amendments.extend(heron, days_seen_by(cy, heron), 1)) fails e
       and e.kind is :forbidden
     for _ in 0..2 {
       extend_by(bo, heron, 10)
@@ -136,8 +136,8 @@ test "someone who is disabled loses their places in line" with scenarios {
 test "a holder's screen that's out of date neither adds days nor gives them up" with scenarios {
   play(() => {
     (heron, bo) = heron_with_bo()
+    stale = days_seen_by(bo, heron)
     extend_by(bo, heron, 1)
-    stale = Seen.of(march(8))
     expect bo.send(Server.amendments.extend(heron, stale, 1)) fails e
       and e.code == "changed_elsewhere"
     expect bo.send(Server.handover.finish(heron, stale)) fails e and e.code == "changed_elsewhere"
@@ -245,7 +245,7 @@ test "booking any place and at once canceling leaves a board just as it was" (
 pub fn change_to(borrower: TestClient, board_id: Str, days: LoanDays) {
   stop = borrower.send(Server.boards.one(board_id)).line.first_where(it => it.is_mine)
     else panic("they aren't in line")
-  borrower.send(Server.amendments.change_days(board_id, stop.id, Seen.of(stop.days), days))
+  borrower.send(Server.amendments.change_days(board_id, stop.id, Seen.of(stop.saves), days))
 }
 
 fn save_days(tab: BrowserTab, days: Int) {
@@ -302,7 +302,7 @@ test "only its borrower changes a loan's days, and only while it's in line" with
   play(() => {
     Cast { heron, ann, bo, di, sam, .. } = heron_with_line()
     loan_id = di.send(Server.boards.one(heron)).line[1].id
-    changing = Server.amendments.change_days(heron, loan_id, Seen.of(3), each(2, 3, 4))
+    changing = Server.amendments.change_days(heron, loan_id, Seen.of(0), each(2, 3, 4))
     for other in [ann, bo, sam] { expect other.send(changing) fails e and e.kind is :forbidden }
     expect last_days(heron) == [march(10), march(17), april(2)]
     cancel_own(di, heron)
@@ -319,9 +319,9 @@ test "a change of days that comes late doesn't undo a newer one" with scenarios 
     Cast { heron, bo, .. } = heron_with_line()
     loan_id = bo.send(Server.boards.one(heron)).line[0].id
     change_to(bo, heron, 4)
-    expect bo.send(Server.amendments.change_days(heron, loan_id, Seen.of(5), 2)) fails e
+    expect bo.send(Server.amendments.change_days(heron, loan_id, Seen.of(0), 2)) fails e
       and e.code == "changed_elsewhere"
-    bo.send(Server.amendments.change_days(heron, loan_id, Seen.of(5), 4))  // the same, so no error
+    bo.send(Server.amendments.change_days(heron, loan_id, Seen.of(0), 4))  // the same, so no error
     expect bo.send(Server.boards.one(heron)).line[0].days == 4
   })
 }
@@ -446,7 +446,7 @@ test "a borrower can't pass their own date, and gets the days that they last sav
 
     loan_id = label_seen_by(ann, heron).value.loan_id
     mail(ann, heron)
-    expect bo.send(Server.amendments.change_days(heron, loan_id, Seen.of(7), 6)) fails e
+    expect bo.send(Server.amendments.change_days(heron, loan_id, Seen.of(1), 6)) fails e
       and e.message.contains("the board has been mailed")
     wait_until(3)
     receive(bo, heron)
@@ -558,7 +558,7 @@ test "a form that was open during another change still saves what's typed"
 }
 
 fn post_change(borrower: TestClient, board_id: Str, stop: Stop, days: LoanDays) -> Reply {
-  borrower.post_call(Server.amendments.change_days(board_id, stop.id, Seen.of(stop.days), days))
+  borrower.post_call(Server.amendments.change_days(board_id, stop.id, Seen.of(stop.saves), days))
 }
 
 test "days that are changed just as the board is mailed are either refused or given"

@@ -16,8 +16,18 @@ pub type Description = Text where it.char_count() <= 1_000, "Keep this to 1,000 
 pub data Listing { name: BoardName, description: Description, longest_loan: LoanDays = 15 }
 
 // A board's time with one holder. Their working days come after `since`, and end with `last_day`.
-// After that they look after it until someone is next.
-pub data Stay { holder_id: Text, region_id: Text, since: Day, last_day: Day, week: Week }
+// After that they look after it until someone is next. `saves` counts their changes to those days.
+pub data Stay {
+  holder_id: Text,
+  region_id: Text,
+  since: Day,
+  last_day: Day,
+  week: Week,
+  saves: Int = 0,
+}
+
+// What a page has to have heard of before it can change a holder's days.
+pub data Revision { last_day: Day, saves: Int }
 
 // A board on its way to the borrower of `loan`. `is_said_back` is true from when its sender says
 // that it's back with them, until someone answers.
@@ -50,6 +60,7 @@ pub fn Stay.idle(holder_id: Str, region_id: Str, today: Day) -> Stay {
   Stay { holder_id, region_id, since: today, last_day: today - 1, week: :monday_to_friday }
 }
 
+pub fn Stay.revision(self) -> Revision { Revision { last_day: @last_day, saves: @saves } }
 pub fn Stay.mail_on(self) -> Day { @last_day + 1 }
 pub fn Stay.packing_from(self) -> Day { @mail_on() - packing_days }
 
@@ -59,7 +70,7 @@ pub fn Stay.mail_on_for(self, next: Loan) -> Day { max(@mail_on(), next.asked_on
 // Adds working days to a loan that's running, or else starts one from tomorrow.
 pub fn Stay.extended(self, days: LoanDays, today: Day) -> Stay {
   since = if @last_day < today { today } else { @since }
-  Stay { ..self, since, last_day: @week.last_of(days, max(@last_day, today)) }
+  Stay { ..self, since, last_day: @week.last_of(days, max(@last_day, today)), saves: @saves + 1 }
 }
 
 // Returns the holder, or else the recipient. That's who reports on the board next.
@@ -218,7 +229,12 @@ pub fn Board.with_days(self, place: Size, days: LoanDays) -> Board {
   require place < @line.size
   claim identical(result, Board { ..self, line: result.line }) and result.line.size == @line.size
   claim every i, was in @line {
-    result.line[i] == if i == place { Loan { ..was, days } } else { was }
+    saves = result.line[i].saves
+    if i == place {
+      result.line[i] == Loan { ..was, days, saves } and saves == was.saves + 1
+    } else {
+      result.line[i] == was
+    }
   }
 
   claim if has_no_repeats(@line) {
@@ -227,6 +243,7 @@ pub fn Board.with_days(self, place: Size, days: LoanDays) -> Board {
 
   var board = copy self
   board.line[place].days = days
+  board.line[place].saves += 1
   board
 }
 

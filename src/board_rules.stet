@@ -144,11 +144,13 @@ pub fn keeps_loans(was: Board, now: Board, user_id: Str, is_steward: Bool) -> Bo
 }
 
 // The board stays where it is, and so does each loan, with all its terms but the user's own days.
+// Saving those is counted, so that a late save can be told from a new one.
 fn changes_only_own_days(was: Board, now: Board, user_id: Str) -> Bool {
   now.custody == was.custody and now.line.size == was.line.size and every i, loan in was.line {
     same = now.line[i]
-    same == Loan { ..loan, days: same.days, pushed_back: same.pushed_back }
-      and (same.days == loan.days or loan.borrower_id == user_id)
+    is_saved_by_user = loan.borrower_id == user_id and same.saves == loan.saves + 1
+    same == Loan { ..loan, days: same.days, saves: same.saves, pushed_back: same.pushed_back }
+      and (is_saved_by_user or (same.days == loan.days and same.saves == loan.saves))
   }
 }
 

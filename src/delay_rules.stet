@@ -154,7 +154,7 @@ pub proof fn lengthening_is_fair(was: Plan, later: Plan, place: Size, now: Plan)
   require every i, loan in was.line {
     (ended_on, ends_on) = (was.last_day_of(i), later.last_day_of(i))
     if i == place {
-      later.line[i] == Loan { ..loan, days: later.line[i].days }
+      later.line[i] == Loan { ..loan, days: later.line[i].days, saves: later.line[i].saves }
         and later.line[i].days > loan.days
         and now.line[i] == later.line[i]
         and ends_on <= (loan.finish_by else ends_on)
@@ -177,7 +177,8 @@ pub proof fn freeing_repays(was: Plan, sooner: Plan, gains: [Int], now: Plan) {
   require now.start == sooner.start and identical(now.shipping, sooner.shipping)
   require every j, loan in sooner.line {
     is_given_back(loan, now.line[j], gains[j]) and any i, same in was.line {
-      same == Loan { ..loan, days: same.days } and gains[j] == sooner.gain_of(j, was, i)
+      same == Loan { ..loan, days: same.days, saves: same.saves }
+        and gains[j] == sooner.gain_of(j, was, i)
     }
   }
 

@@ -9,7 +9,7 @@ import ./collective {
   borrow, borrow_by, cancel_own, end_and_count, heron_with_ann, member, offer_for, set_disabled,
   set_trip,
 }
-import ./handover { mail, receive }
+import ./handover { days_seen_by, mail, receive }
 import ./main { play }
 
 fn april(day: Int) -> Int { march(31 + day) }
@@ -71,7 +71,7 @@ test "a holder who says that they're done gives back the days that they added" w
     expect end_and_count(cy, heron) == (march(23), 0)
     extend_by(bo, heron, 10)
     expect end_and_count(cy, heron) == (april(6), 14)
-    bo.send(Server.handover.finish(heron, Seen.of(march(19))))
+    bo.send(Server.handover.finish(heron, days_seen_by(bo, heron)))
     expect end_and_count(cy, heron) == (march(19), 0)
   })
 }

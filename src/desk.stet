@@ -3,7 +3,7 @@ import server/backend { Now, User }
 import ../share/calendar { Day }
 import ../share/lateness { Lateness }
 import ./account { name_of }
-import ./board { Board, Shipment, Stay }
+import ./board { Board, Revision, Shipment, Stay }
 import ./handover { Label, label_for }
 import ./itinerary { Stop, stops_in_line }
 import ./loan { Remark }
@@ -13,6 +13,7 @@ import ./state { State }
 // `days_left` doesn't count today. `label` is there once it's time to pack the board.
 pub data Holding {
   last_day: Day,
+  revision: Revision,
   days_left: Int,
   mail_on: Day,
   is_overdue: Bool,
@@ -104,6 +105,7 @@ fn parts_in(db: State, user: User, board: Board, now: Moment) -> List<Part> {
 fn holding_of(board: Board, stay: Stay, today: Day, next: Stop?, label: Label?) -> Holding {
   Holding {
     last_day: stay.last_day,
+    revision: stay.revision(),
     days_left: stay.week.count_after(today, stay.last_day),
     mail_on: if board.line.first() is some(loan) { stay.mail_on_for(loan) } else { stay.mail_on() },
     is_overdue: board.lateness(today) is not none,

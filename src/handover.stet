@@ -2,10 +2,10 @@
 import calls { Edit, Seen }
 import server/backend { Tx, User }
 import server/private_rows
-import ../share/calendar { Day }
 import ./access
 import ./account { name_of }
-import ./board { Board }
+import ./amendments { saved_elsewhere }
+import ./board { Board, Revision }
 import ./loan { Remark }
 import ./logbook
 import ./missing
@@ -27,17 +27,18 @@ export mutation finish(
   edit db: State,
   edit tx: Tx,
   board_id: Text,
-  last_day: Seen<Day>,
+  seen: Seen<Revision>,
 ) {
   claim never uses private_rows.read_as
 
   board = access.any_board(db, board_id)
   var stay = access.own_stay(user, board)
-  last_day.check_unchanged(stay.last_day)
+  seen.check_unchanged(stay.revision(), message: saved_elsewhere)
   today = db.today_for(board, tx.now)
   if stay.last_day < today { fail calls.invalid("Your days with it are already over.") }
 
   stay.last_day = today - 1
+  stay.saves += 1
   finished = Board { ..board, custody: :held(stay) }
   db.boards.put(board_id, db.with_days_given_back(board, finished, tx.now))
   logbook.record(edit db, edit tx, board_id, "finished with it")

@@ -6,6 +6,7 @@ import ./account { signed_in }
 import ./boards
 import ./collective { borrow, heron_with_ann, line_of, member }
 import ./desk { Holding }
+import ./itinerary { Stop }
 import ./main { play }
 
 pub fn holding(client: TestClient, board_id: Str) -> Holding {
@@ -19,8 +20,9 @@ pub fn label_seen_by(client: TestClient, board_id: Str) -> Seen<Label> {
 }
 
 // What a page would send with a change to the holder's days.
-pub fn days_seen_by(client: TestClient, board_id: Str) -> Seen<Day> {
-  Seen.of(client.send(Server.boards.one(board_id)).current.last_day)
+pub fn days_seen_by(client: TestClient, board_id: Str) -> Seen<Revision> {
+  Stop { last_day, saves, .. } = client.send(Server.boards.one(board_id)).current
+  Seen.of(Revision { last_day, saves })
 }
 
 pub fn mail(holder: TestClient, board_id: Str, tracking: Str = "") {
@@ -102,7 +104,7 @@ test "a holder can send a board early, once they've said that they're done" with
     expect bo.send(Server.handover.mark_sent(heron, guess, "")) fails e
       and e.message.contains("isn't due in the mail yet")
 
-    finishing = Server.handover.finish(heron, Seen.of(march(8)))
+    finishing = Server.handover.finish(heron, days_seen_by(bo, heron))
     expect cy.send(finishing) fails e and e.kind is :forbidden
     bo.send(finishing)
     expect bo.send(Server.handover.mark_sent(heron, guess, "")) fails e

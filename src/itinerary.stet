@@ -31,6 +31,7 @@ pub data Stop {
   arrives_on: Day,
   last_day: Day,
   days: Int,
+  saves: Int,
   week: Week,
   finish_by: Day? = none,
   purpose: Text = "",
@@ -111,6 +112,7 @@ fn stop_for_stay(db: State, user: User, stay: Stay) -> Stop {
     arrives_on: stay.since,
     last_day: stay.last_day,
     days: stay.week.count_after(stay.since, stay.last_day),
+    saves: stay.saves,
     week: stay.week,
   }
 }
@@ -125,6 +127,7 @@ fn stop_for_loan(db: State, user: User, loan: Loan, visit: Visit) -> Stop {
     arrives_on: visit.arrives_on,
     last_day: visit.last_day,
     days: loan.days,
+    saves: loan.saves,
     week: loan.week,
     finish_by: loan.finish_by,
     purpose: loan.purpose,

@@ -16,4 +16,7 @@ pub data Loan {
   purpose: Remark = "",
   // The days by which others' requests have delayed it, less those given back.
   pushed_back: Int = 0,
+  // How often its borrower has saved its days. The days can go back to an earlier number, so only
+  // this shows whether a page has heard of the latest save.
+  saves: Int = 0,
 }

@@ -11,7 +11,7 @@ import ./collective {
   member, retire, wait_until,
 }
 import ./desk { desk_of }
-import ./handover { holding, mail, receive }
+import ./handover { days_seen_by, holding, mail, receive }
 import ./itinerary { badges }
 import ./loans { Wish }
 import ./main { play }
@@ -81,10 +81,10 @@ test "the holder of a missing board can't add days, but can finish and mail it"
     expect told(lost, since) == ["Bo", "Cy", "Di"] and holding(bo, heron).days_left == 5
     tab = bo.open_tab("/")
     expect tab.is_visible("This board is missing.") and not tab.is_visible("Ask for more days")
-    expect bo.send(Server.amendments.extend(heron, Seen.of(march(8)), 1)) fails e
+    expect bo.send(Server.amendments.extend(heron, days_seen_by(bo, heron), 1)) fails e
       and e.message == "This board is missing."
 
-    bo.send(Server.handover.finish(heron, Seen.of(march(8))))
+    bo.send(Server.handover.finish(heron, days_seen_by(bo, heron)))
     expect bo.send(Server.boards.one(heron)).status is :missing
     mail(bo, heron)
     expect bo.send(Server.boards.one(heron)).status is :in_transit

@@ -13,7 +13,7 @@ import ./boards
 import ./collective {
   Cast, borrow, cancel_own, heron_with_ann, heron_with_line, list_board, member, set_up, wait_until,
 }
-import ./handover { heron_with_bo, holding, label_seen_by, receive }
+import ./handover { days_seen_by, heron_with_bo, holding, label_seen_by, receive }
 import ./main { play }
 import ./missing { lose }
 import ./returns { agree_as, decline_as, say_back_as }
@@ -142,7 +142,7 @@ test "those in line are told when a holder adds days" with scenarios {
     (heron, bo) = heron_with_bo()
     borrow(member("Cy", "Europe"), heron, 5)
     since = checkpoint()
-    bo.send(Server.amendments.extend(heron, Seen.of(holding(bo, heron).last_day), 5))
+    bo.send(Server.amendments.extend(heron, days_seen_by(bo, heron), 5))
     expect inbox("Cy", since)[0].contains("ends 7 days later")
   })
 }

@@ -140,13 +140,14 @@ pub fn Plan.gains_since(self, was: Plan) -> List<Int> {
   claim result.size == @line.size
   claim every j, loan in @line {
     any i, same in was.line {
-      same == Loan { ..loan, days: same.days } and result[j] == @gain_of(j, was, i)
+      same == Loan { ..loan, days: same.days, saves: same.saves }
+        and result[j] == @gain_of(j, was, i)
     }
   }
 
   (before, after) = (was.visits(), @visits())
   List.filled_by(@line.size, j => {
-    i = was.line.find_where(same => same == Loan { ..@line[j], days: same.days })
+    i = was.line.find_where(same => same == Loan { ..@line[j], days: same.days, saves: same.saves })
       else panic("a new loan has no days to gain")
     if was.line[i].days == @line[j].days {
       max(0, before[i].last_day - after[j].last_day)

@@ -5,7 +5,7 @@ import ./account { signed_in }
 import ./amendments { change_to }
 import ./boards
 import ./collective { Cast, borrow, heron_with_ann, heron_with_line, line_of, list_board, member }
-import ./handover { holding, mail, receive }
+import ./handover { days_seen_by, holding, mail, receive }
 import ./loans { Wish }
 import ./logbook
 import ./main { play }
@@ -17,7 +17,7 @@ type Deed = ask | cancel | change_days | add_days | finish | send | receive | sa
 
 fn attempt(client: TestClient, board_id: Str, deed: Deed) {
   shown = client.send(Server.boards.one(board_id))
-  last_day = Seen.of(shown.current.last_day)
+  seen = days_seen_by(client, board_id)
   reply = match deed {
     :ask => {
       quote = client.send(Server.loans.quote(board_id, Wish { days: 1, week: :every_day }))
@@ -31,10 +31,10 @@ fn attempt(client: TestClient, board_id: Str, deed: Deed) {
     :change_days => {
       stop = shown.line.first_where(it => it.is_mine) else return
       days = if stop.days == 1 { 2 } else { 1 }
-      client.post_call(Server.amendments.change_days(board_id, stop.id, Seen.of(stop.days), days))
+      client.post_call(Server.amendments.change_days(board_id, stop.id, Seen.of(stop.saves), days))
     }
-    :add_days => client.post_call(Server.amendments.extend(board_id, last_day, 1))
-    :finish => client.post_call(Server.handover.finish(board_id, last_day))
+    :add_days => client.post_call(Server.amendments.extend(board_id, seen, 1))
+    :finish => client.post_call(Server.handover.finish(board_id, seen))
     :send => {
       if not shown.current.is_mine or shown.current.mailed_on is not none { return }
       label = holding(client, board_id).label else return
@@ -103,12 +103,12 @@ test "a member who has reached the limit can still report on the board" with sce
     borrow(bo, heron, 5)
     mail(ann, heron)
     receive(bo, heron)
-    last_day = Seen.of(holding(bo, heron).last_day)
-    expect bo.send(Server.amendments.extend(heron, last_day, 1)) fails e
+    seen = days_seen_by(bo, heron)
+    expect bo.send(Server.amendments.extend(heron, seen, 1)) fails e
       and e.message.contains("too many requests")
 
     borrow(ann, heron, 5)
-    bo.send(Server.handover.finish(heron, last_day))
+    bo.send(Server.handover.finish(heron, seen))
     mail(bo, heron)
   })
 }

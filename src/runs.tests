@@ -7,7 +7,7 @@ import ./account { signed_in }
 import ./amendments
 import ./boards
 import ./collective { end_and_count, list_board, member, region_id, set_disabled, set_up }
-import ./handover { Label, holding }
+import ./handover { days_seen_by, Label, holding }
 import ./itinerary { Itinerary }
 import ./loans { Wish }
 import ./logbook { Line }
@@ -191,7 +191,7 @@ fn Run.cancel(edit self, who: Who) {
 fn Run.change_days(edit self, who: Who, days: FewDays) {
   line = @seen_by(who).line
   stop = line.first_where(it => it.is_mine) else return
-  changing = Server.amendments.change_days(@board_id, stop.id, Seen.of(stop.days), days)
+  changing = Server.amendments.change_days(@board_id, stop.id, Seen.of(stop.saves), days)
   (reply, is_more) = (@members[who].post_call(changing), days > @promised[who])
   expect @seen_by(who).line.map(it => it.id) == line.map(it => it.id)
   if reply.contains("pushed back by over 30 days") and is_more and line.last() != stop { return }
@@ -206,7 +206,7 @@ fn Run.add_days(edit self, days: FewDays) {
   if @is_in_mail or @is_retired { return }
   holder = @members[@reporter]
   was = holding(holder, @board_id)
-  reply = holder.post_call(Server.amendments.extend(@board_id, Seen.of(was.last_day), days))
+  reply = holder.post_call(Server.amendments.extend(@board_id, Seen.of(was.revision), days))
   if reply.contains("pushed back by over 30 days") and was.next is not none { return }
   is_overdue = was.next is not none and was.mail_on < @seen_by(@reporter).today
   is_within_limits = was.days_left + days <= 15 and @requests_today[@reporter] < 20
@@ -219,7 +219,9 @@ fn Run.add_days(edit self, days: FewDays) {
 fn Run.finish(self) {
   shown = @seen_by(@reporter)
   if @is_in_mail or shown.current.last_day < shown.today { return }
-  @members[@reporter].send(Server.handover.finish(@board_id, Seen.of(shown.current.last_day)))
+  @members[@reporter].send(
+    Server.handover.finish(@board_id, days_seen_by(@members[@reporter], @board_id))
+  )
   expect holding(@members[@reporter], @board_id).days_left == 0
 }
 

@@ -202,7 +202,7 @@ test "a return costs nobody a day or a place" {
       0 => { _ = it.line.remove(0) }
       1 => it.line.truncate(1)
       2 => it.line.swap(0, 1)
-      3 => it.line[0].days = 4
+      3 => it = it.with_days(0, 4)
       4 => it.line[1].pushed_back = 0
       5 => it.line.push(loan_for("sam"))
       else => it.custody = :held(Stay { ..Stay.idle("ann", "eu", 0), last_day: 1 })
@@ -273,21 +273,27 @@ test "a new loan never shortens or removes one that's waiting" {
   user_id = each("di", "sam")
   expect may_edit(user_id, "held", it => pass_cy(edit it, user_id, 5, 8))
   expect not may_edit(user_id, "held", it => { it.line[1] = loan_for(user_id) })
-  expect not may_edit(user_id, "held", it => { it.line[1].days = 4 })
+  expect not may_edit(user_id, "held", it => { it = it.with_days(1, 4) })
 }
 
 test "only its borrower changes a waiting loan's days" {
   (user_id, days) = (each("ann", "bo", "cy", "sam"), each(4, 6))
-  expect may_edit(user_id, "held", it => { it.line[1].days = days }) == (user_id == "cy")
+  expect may_edit(user_id, "held", it => { it = it.with_days(1, days) }) == (user_id == "cy")
+}
+
+test "a change of days is counted as one save, and only its borrower's saves count" {
+  (user_id, days, saves) = (each("cy", "sam"), each(4, 5), each(-1, 0, 1, 2))
+  saving = may_edit(user_id, "held", it => { it.line[1] = Loan { ..it.line[1], days, saves } })
+  expect saving == ((user_id, saves) == ("cy", 1) or (days, saves) == (5, 0))
 }
 
 test "changing one's own days is no cover for any other change" {
   slip = each(0..7)
   expect breaks("a new loan never shortens or removes one that's waiting", "cy", it => {
-    it.line[1].days = 4
+    it = it.with_days(1, 4)
     match slip {
       0 => it.line.swap(0, 1)
-      1 => it.line[0].days = 4
+      1 => it = it.with_days(0, 4)
       2 => { _ = it.line.remove(0) }
       3 => it.line[1].week = :weekends
       4 => it.line[1].finish_by = 99
@@ -383,8 +389,8 @@ test "a missing board costs nobody a day or a place, and adds none" {
   }) == rule
 
   expect while_missing("di", "held", it => it.line.push(loan_for("di"))) == held_up
-  expect while_missing("cy", "held", it => { it.line[1].days = 6 }) == held_up
-  expect while_missing("cy", "held", it => { it.line[1].days = 4 }) is none
+  expect while_missing("cy", "held", it => { it = it.with_days(1, 6) }) == held_up
+  expect while_missing("cy", "held", it => { it = it.with_days(1, 4) }) is none
 }
 
 test "a new board has a holder, and nobody in line" {
@@ -436,7 +442,7 @@ test "a waiting loan's extra days count as a delay to those behind, and not to i
   (days, own, counted) = (each(30, 31), each(0, 30), each(0, 30, 31))
   adding = broken_rule(sample_state(), "bo", db => {
     _ = db.boards.update("held", it => {
-      it.line[0].days = 5 + days
+      it = it.with_days(0, 5 + days)
       it.push_back([own, counted])
     })
   })
@@ -450,7 +456,10 @@ test "a waiting loan's extra days go by its own date, and by those behind" {
   var before = sample_state()
   _ = before.boards.update("held", it => { it.line[place].finish_by = finish_by })
   adding = broken_rule(before, "bo", db => {
-    _ = db.boards.update("held", it => { (it.line[0].days, it.line[1].pushed_back) = (6, 1) })
+    _ = db.boards.update("held", it => {
+      it = it.with_days(0, 6)
+      it.line[1].pushed_back = 1
+    })
   })
 
   expect if is_fair { adding is none } else { adding == fair_delays }
@@ -483,9 +492,9 @@ test "a holder who is done early gives back just the days that a loan gains" {
 
 test "fewer days are given back to the loans behind, and not to their own borrower" {
   counted = each(17, 18, 19, 20)
-  by_bo = recount_cy("bo", 20, counted, it => { it.line[0].days = 3 })
+  by_bo = recount_cy("bo", 20, counted, it => { it = it.with_days(0, 3) })
   expect if counted == 18 { by_bo is none } else { by_bo == fair_delays }
-  by_cy = recount_cy("cy", 20, counted, it => { it.line[1].days = 3 })
+  by_cy = recount_cy("cy", 20, counted, it => { it = it.with_days(1, 3) })
   expect if counted == 20 { by_cy is none } else { by_cy == fair_delays }
 }
 

@@ -45,7 +45,7 @@ pub view ChangeDaysButton(duty: Duty, stop: Stop) {
             duty.board_id,
             stop.id,
             // allow(unchecked-edit): only they can change it, and what they type replaces it
-            calls.Seen.of(stop.days),
+            calls.Seen.of(stop.saves),
             form,
           )
           @is_open = false
@@ -66,7 +66,7 @@ pub view ChangeDaysButton(duty: Duty, stop: Stop) {
 }
 
 pub view ExtendButton(duty: Duty, holding: Holding) {
-  live decision = calls.deciding_on(holding.last_day)
+  live decision = calls.deciding_on(holding.revision)
   var is_open = false
 
   <button on.click={@is_open = true}>"Ask for more days"</button>

@@ -67,7 +67,7 @@ pub view ReceiveButton(duty: Duty) {
 }
 
 pub view FinishButton(duty: Duty, holding: Holding) {
-  live decision = calls.deciding_on(holding.last_day)
+  live decision = calls.deciding_on(holding.revision)
 
   <button
     on.click={
