@@ -1,12 +1,12 @@
 // Scenes begin on Monday 1 March 2027, at 09:00 UTC.
 import zone
-import server/scenarios { Checkpoint, TestClient, checkpoint, kill, start, wait }
+import server/scenarios { Checkpoint, TestClient, checkpoint, kill, set_peer, start, wait }
 import ../share/calendar { Day, date_of, march }
 import ./account { signed_in }
 import ./boards
 import ./collective {
-  borrow, borrow_by, cancel_own, end_and_count, heron_with_ann, line_of, member, offer_for,
-  set_trip, settle, Cast, heron_with_line, retire, set_disabled, wait_until,
+  borrow, borrow_by, cancel_own, end_and_count, heron_with_ann, line_of, list_board, member,
+  offer_for, set_trip, settle, Cast, heron_with_line, retire, set_disabled, wait_until,
 }
 import ./handover { mail, receive }
 import ./main { play }
@@ -192,5 +192,59 @@ test "whatever makes a loan late, it's told once, within two hours, and no other
         expect warnings(name, since) == told[who]
       }
     }
+  })
+}
+
+// ## Members who are disabled for a while
+
+const reminder = "It's due in the mail to Di on Thursday 11 March. Their address is here:"
+
+// Bo has to pack Heron for Di from 9 March. On that day a parcel to him also comes to miss his
+// date.
+fn bo_with_two_boards() {
+  Cast { heron, ann, bo, sam, .. } = heron_with_line()
+  wren = list_board(sam, "Wren", "Ann")
+  borrow_by(bo, wren, 5, march(15))
+  for board_id in [heron, wren] { mail(ann, board_id) }
+  wait_until(3)
+  receive(bo, heron)
+}
+
+fn reminders(since: Checkpoint) -> List<Text> {
+  inbox("Bo", since).filter(text => text.contains("due in the mail"))
+}
+
+test "a holder who is enabled again is told to pack, unless they already have been" with scenarios {
+  play(() => {
+    bo_with_two_boards()
+    (since, day) = (checkpoint(), each(7, 10))
+    wait_until(day, time: 8h)
+    set_disabled("Bo", true)
+    wait_until(10, time: 9h + 10m)
+    expect reminders(since) == [Text(reminder)].filter(_ => day == 10)
+    set_disabled("Bo", false)
+    wait(119m)
+    expect reminders(since) == [reminder]
+    wait_until(15)
+    expect reminders(since) == [reminder]
+  })
+}
+
+test "a reminder or a warning that's still queued as its member is disabled isn't lost"
+    with scenarios {
+  play(() => {
+    bo_with_two_boards()
+    wait_until(8, time: 23h)
+    since = checkpoint()
+    set_peer("smtp", :down)
+    wait_until(9)
+    set_disabled("Bo", true)
+    set_peer("smtp", :ok)
+    wait_until(9, time: 9h + 10m)
+    expect inbox("Bo", since).is_empty()
+    set_disabled("Bo", false)
+    wait(119m)
+    expect warnings("Bo", since) == [warning("Monday 15 March", "Tuesday 16 March")]
+    expect reminders(since) == [reminder]
   })
 }
