@@ -248,3 +248,49 @@ test "a reminder or a warning that's still queued as its member is disabled isn'
     expect reminders(since) == [reminder]
   })
 }
+
+type Change = switch_account | switch_relay | next_hour | restart
+
+test "however a member is disabled and enabled, they get each one-time email once, and soon" (
+  changes: List<Change>,
+) with scenarios {
+  set_time_limit(5m)
+  play(() => {
+    bo_with_two_boards()
+    wait_until(8, time: 23h + 10m)
+    since = checkpoint()
+    var is_disabled = false, is_down = false, hours_in_reach = 0
+
+    // Whatever is drawn, he ends up enabled, with the relay working.
+    var steps = List.filled_by(min(changes.size, 20), i => changes[i])
+    for undone in [Change.switch_account, :switch_relay] {
+      if steps.count(it => it == undone) % 2 == 1 { steps.push(undone) }
+    }
+
+    for change in steps + [Change.next_hour, :next_hour] {
+      match change {
+        :switch_account => {
+          is_disabled = not is_disabled
+          set_disabled("Bo", is_disabled)
+        }
+        :switch_relay => {
+          is_down = not is_down
+          set_peer("smtp", if is_down { :down } else { :ok }, optional: true)
+        }
+        :next_hour => {
+          wait(1h)
+          hours_in_reach += 1
+        }
+        :restart => {
+          kill()
+          start([])
+        }
+      }
+
+      if is_disabled or is_down { hours_in_reach = 0 }
+      for told in [reminders(since), warnings("Bo", since)] {
+        expect told.size == 1 or (told.is_empty() and hours_in_reach < 2)
+      }
+    }
+  })
+}
