@@ -72,6 +72,7 @@
 - A member can't change region while a board is coming to them. The boards that they hold move with them. A retired board in the mail doesn't stop a move, and if it's brought back, its journey goes on from their new region.
 - No two boards or regions have the same name, and neither is ever deleted.
 - Members are emailed when it's time to pack, when a board is mailed to them or arrives from them, when a request pushes them back, and when a steward cancels their loan or the loan that they're packing for is canceled.
+- A disabled member gets no email about boards. A holder who is enabled again is told to pack within two hours, if they still have the board to mail and haven't had that reminder.
 - Each member's emails about boards go one at a time, in the order in which things happened. One that the relay refuses for good, or that still can't be sent three days after it happened, is dropped, and their next one goes. Nobody else's mail waits for it.
 - A board's timeline always names the current month.
 - When a loan that's in line or in the mail comes to end after its date to finish by, for any reason, its borrower is emailed within two hours, with that date and the last day now expected. Ending on the date is in time. A loan gets one such email at most, and keeps its place. Lines are looked at on the hour, so a date that's back in reach by then brings none. A retired parcel brings none either, and a disabled recipient's waits until they're enabled.

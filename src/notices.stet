@@ -13,13 +13,14 @@ import ./board { Board }
 import ./mail_settings { Mailer }
 import ./state { State, database }
 
-// Earlier releases saved no `told_at`.
+// Earlier releases saved no `told_at`. `once_key` is from `tell_once`.
 pub data Notice {
   user_id: Text,
   board_id: Text,
   subject: Text,
   text: Text,
   told_at: Moment? = none,
+  once_key: Text? = none,
 }
 
 pub Notice is Json { is_saved = true }
@@ -45,6 +46,22 @@ pub fn tell(
   text: Str,
 ) {
   line_up(edit outbox, edit tx, Notice { user_id, board_id, subject, text, told_at: tx.now })
+}
+
+// For an email that a member is only told once. If they're disabled before it has gone, `key` is put
+// in `db.withheld`, until it's told again.
+pub fn tell_once(
+  edit db: State,
+  edit tx: Tx,
+  key: Str,
+  user_id: Str,
+  board_id: Str,
+  subject: Str,
+  text: Str,
+) {
+  db.withheld.remove(key)
+  notice = Notice { user_id, board_id, subject, text, told_at: tx.now, once_key: key }
+  line_up(edit db.outbox, edit tx, notice)
 }
 
 fn line_up(edit outbox: Outbox, edit tx: Tx, notice: Notice) {
@@ -90,6 +107,9 @@ pub fn tell_delayed(edit outbox: Outbox, edit tx: Tx, board_id: Str, board: Boar
 // Mail that can't be sent for this long is dropped, including the time that it waits for its turn.
 const longest_wait = 72h
 
+// A disabled member's mail is withheld.
+type Outcome = sent | dropped | withheld
+
 // Sends the queued mail until the server stops. account_mail logs what's wrong with the settings.
 pub fn send_queued() {
   (mailer, site_url) = (mail_settings.mailer(), mail_settings.site_url()) catch _ { return }
@@ -102,23 +122,24 @@ pub fn send_queued() {
     database,
     :one_peer,
     job => send(mailer, site_url, job),
-    queue_next,
+    end_turn,
     options: options,
   )
 }
 
-fn queue_next(edit db: State, edit tx: Tx, ended: Notice, _: ()) {
-  for (key, next) in db.outbox.all().under(ended.user_id).limit(1).to_list() {
-    db.outbox.remove(key)
+fn end_turn(edit db: State, edit tx: Tx, ended: Notice, outcome: Outcome) {
+  if outcome is :withheld and ended.once_key is some(key) { db.withheld.put(key, tx.now) }
+  for (place, next) in db.outbox.all().under(ended.user_id).limit(1).to_list() {
+    db.outbox.remove(place)
     Notices {}.add(edit tx, next.user_id, next)
   }
 }
 
 // If this fails, it's called again later.
-fn send(mailer: Mailer, site_url: Href, job: jobs.Job<Notice>) {
-  Notice { user_id, board_id, subject, text, told_at } = job.value
-  member = database.members().get(user_id) else return
-  if member.disabled { return }
+fn send(mailer: Mailer, site_url: Href, job: jobs.Job<Notice>) -> Outcome {
+  Notice { user_id, board_id, subject, text, told_at, .. } = job.value
+  member = database.members().get(user_id) else return :dropped
+  if member.disabled { return :withheld }
   if job.earlier_tries > 0 and Clock.now() - (told_at else job.added_at) >= longest_wait {
     return log_dropped(user_id, "it couldn't be sent for three days")
   }
@@ -136,10 +157,12 @@ fn send(mailer: Mailer, site_url: Href, job: jobs.Job<Notice>) {
   verdict = mail.try_send_smtp(mailer.relay, job.idempotency_key, message)
   if verdict is :give_up(refusal, _) { return log_dropped(user_id, "{refusal}") }
   jobs.require_sent(verdict)
+  :sent
 }
 
-fn log_dropped(user_id: Str, reason: LogLine) {
+fn log_dropped(user_id: Str, reason: LogLine) -> Outcome {
   logging.error("an email to member {user_id} was dropped: {reason}")
+  :dropped
 }
 
 // ## Mail from earlier releases

@@ -21,15 +21,17 @@ fn remind_holder(edit db: State, edit tx: Tx, board_id: Str) {
   board = db.boards.get(board_id) else return
   :held(stay) = board.custody else return
   if not board.is_being_packed(db.today_for(board, tx.now)) { return }
+  if is_disabled(tx.members, stay.holder_id) { return }
 
   next = board.line[0]
   reminder = Reminder { loan_id: next.id, mail_on: stay.mail_on_for(next) }
-  if db.reminders.get(board_id) == reminder { return }
+  key = "pack for {next.id} by {reminder.mail_on}"
+  if db.reminders.get(board_id) == reminder and not db.withheld.has(key) { return }
 
   day = zone.format("%A %-d %B", date_of(reminder.mail_on).start_of_day())
   text = "It's due in the mail to {name_of(db, next.borrower_id)} on {day}. Their address is here:"
   subject = "Time to pack {board.listing.name}"
-  notices.tell(edit db.outbox, edit tx, stay.holder_id, board_id, subject, text)
+  notices.tell_once(edit db, edit tx, key, stay.holder_id, board_id, subject, text)
   db.reminders.put(board_id, reminder)
 }
 
@@ -43,14 +45,14 @@ fn warn_borrowers(edit db: State, edit tx: Tx) {
     warn_recipient(edit db, edit tx, board_id, board)
 
     // A plan copies all the shipping days, so none is made for a line that can't need it.
-    if board.line.all(loan => loan.finish_by is none or db.warnings.has(loan.id)) { continue }
+    if board.line.all(loan => loan.finish_by is none or is_warned(db, loan)) { continue }
     for i, visit in db.plan_for(board, tx.now).visits() {
       warn_if_late(edit db, edit tx, board_id, board, board.line[i], visit.last_day)
     }
   }
 }
 
-// A loan only gets one warning, so it isn't spent on someone whose mail would be dropped.
+// A disabled recipient's warning waits until they're enabled.
 pub fn warn_recipient(edit db: State, edit tx: Tx, board_id: Str, board: Board) {
   :shipped(shipment) = board.custody else return
   if board.is_retired or is_disabled(tx.members, shipment.loan.borrower_id) { return }
@@ -67,12 +69,16 @@ pub fn warn_if_late(
   last_day: Day,
 ) {
   finish_by = loan.finish_by else return
-  if last_day <= finish_by or db.warnings.has(loan.id) { return }
+  if last_day <= finish_by or is_warned(db, loan) { return }
 
   text = "You asked to finish by {long_date(finish_by)}, but your last day is now expected on {long_date(last_day)}. Your loan keeps its place."
   subject = "{board.listing.name} is running late"
-  notices.tell(edit db.outbox, edit tx, loan.borrower_id, board_id, subject, text)
-  db.warnings.insert(loan.id, tx.now)
+  notices.tell_once(edit db, edit tx, loan.id, loan.borrower_id, board_id, subject, text)
+  if not db.warnings.has(loan.id) { db.warnings.insert(loan.id, tx.now) }
+}
+
+fn is_warned(db: State, loan: Loan) -> Bool {
+  db.warnings.has(loan.id) and not db.withheld.has(loan.id)
 }
 
 // A long line can run for years.

@@ -60,6 +60,10 @@ pub type State {
   pub chases: store.Table<(Text, Day), Int> = store.Table(),
 
   pub outbox: Outbox = store.Table(),
+
+  // The reminders and warnings that are still owed, since their members were disabled before they
+  // had gone. Each has the key that `notices.tell_once` was given, and when it was withheld.
+  pub withheld: store.Table<Text, Moment> = store.Table(),
 }
 
 pub State is store.Tables
@@ -114,6 +118,7 @@ pub State is saved_state.Stored {
       warnings,
       chases,
       outbox: _,
+      withheld: _,
     } = after
 
     is_steward = tx.role >= Role.steward.rank()
