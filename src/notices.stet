@@ -48,10 +48,10 @@ pub fn tell(
   line_up(edit outbox, edit tx, Notice { user_id, board_id, subject, text, told_at: tx.now })
 }
 
-// For an email that a member is only told once. If they're disabled before it has gone, `key` is put
-// in `db.withheld`, until it's told again.
+// For an email that a member is only told once. If they're disabled before it has gone, `key` is
+// put in `State.withheld`. Remove it from there when you tell them again.
 pub fn tell_once(
-  edit db: State,
+  edit outbox: Outbox,
   edit tx: Tx,
   key: Str,
   user_id: Str,
@@ -59,9 +59,8 @@ pub fn tell_once(
   subject: Str,
   text: Str,
 ) {
-  db.withheld.remove(key)
   notice = Notice { user_id, board_id, subject, text, told_at: tx.now, once_key: key }
-  line_up(edit db.outbox, edit tx, notice)
+  line_up(edit outbox, edit tx, notice)
 }
 
 fn line_up(edit outbox: Outbox, edit tx: Tx, notice: Notice) {

@@ -134,7 +134,7 @@ pub fn sending_hides_address(
 }
 
 // ## No change copies an address to another table
-// These don't cover the email that's queued, which notices.tests looks at.
+// These don't cover the email that's queued or in the outbox, which notices.tests looks at.
 
 pub fn sending_copies_no_address(
   edit db: State,
@@ -162,7 +162,9 @@ pub fn sending_copies_no_address(
 
   prove identical(db.boards, other.boards)
   prove identical(db.logbook, other.logbook)
-  proof_only(differ_only_in_addresses(db, other))
+  prove identical(db.warnings, other.warnings)
+  prove identical(db.withheld, other.withheld)
+  proof_only(identical(other, State { ..db, addresses: other.addresses, outbox: other.outbox }))
 }
 
 pub fn saving_copies_no_address(

@@ -31,8 +31,9 @@ fn remind_holder(edit db: State, edit tx: Tx, board_id: Str) {
   day = zone.format("%A %-d %B", date_of(reminder.mail_on).start_of_day())
   text = "It's due in the mail to {name_of(db, next.borrower_id)} on {day}. Their address is here:"
   subject = "Time to pack {board.listing.name}"
-  notices.tell_once(edit db, edit tx, key, stay.holder_id, board_id, subject, text)
+  notices.tell_once(edit db.outbox, edit tx, key, stay.holder_id, board_id, subject, text)
   db.reminders.put(board_id, reminder)
+  db.withheld.remove(key)
 }
 
 // ## Dates to finish by
@@ -73,8 +74,9 @@ pub fn warn_if_late(
 
   text = "You asked to finish by {long_date(finish_by)}, but your last day is now expected on {long_date(last_day)}. Your loan keeps its place."
   subject = "{board.listing.name} is running late"
-  notices.tell_once(edit db, edit tx, loan.id, loan.borrower_id, board_id, subject, text)
+  notices.tell_once(edit db.outbox, edit tx, loan.id, loan.borrower_id, board_id, subject, text)
   if not db.warnings.has(loan.id) { db.warnings.insert(loan.id, tx.now) }
+  db.withheld.remove(loan.id)
 }
 
 fn is_warned(db: State, loan: Loan) -> Bool {
