@@ -1,7 +1,7 @@
 # Notes
 
 ## Open questions
-- **May a waiting borrower's extra days push others past their 30 days, or their dates to finish by?** They may not. The ticket doesn't list that among its refusals, but rule 4 promises it to everyone in line, so those days are refused too, with the name of whoever can't wait. Allowing them would take an exception to rule 4.
+- **Should a holder's own time zone be able to make a board less overdue?** It still can, since "today" goes by their zone. One who is a day overdue can choose a zone where it's still the mailing day, and then add days, which count as a delay like any others.
 
 ## Rules that always hold
 1. Days in transit never count toward my promised days. I get all of them after the day on which I report the board received.
@@ -19,7 +19,7 @@
 13. If someone books and at once cancels, the next request is placed as if they had never asked.
 14. A board is held up while it's missing, or its holder or recipient is disabled, and I'm neither quoted nor booked a loan of it, nor given more days in its line. A disabled sender, whose parcel is in the mail, holds nothing up.
 15. A parcel returns to its sender only when they've said so and a second person, its recipient or a steward, has agreed.
-16. While I'm enabled, no return or missing board costs me a working day, or my place in line.
+16. While I'm enabled, no return or missing board costs me a working day, or my place in line. The exception is a sender who is in line, who has to cancel before asking for a return.
 17. Chases, the stewards' list, missing boards and returns show a postal address or a tracking number to nobody new, on any page or in any email.
 18. Only I can change my waiting loan's days, and doing so changes nobody's place in line, or anyone else's number of days.
 19. My loan has the date that I typed and the days that I last saved, or I'm told that it was refused. When the board reaches me, I get exactly those days.
@@ -57,7 +57,7 @@
 - A holder can add days, while they have no more than the board's longest loan ahead of them. That counts as a request under rule 4. While the board is overdue, the desk doesn't offer it and it's refused. On the mailing day itself it isn't yet overdue.
 - A borrower in line can change their number of working days, from their desk or the board's page. The loan keeps its other terms, and the logbook records both numbers. The same number isn't an error, and adds no line to the logbook.
 - Fewer days, down to 1, are always accepted, even if that's still over the board's longest loan. Nobody is emailed.
-- More days go up to the board's longest loan, and are a request under rule 4, so whoever then ends later is emailed. They're also refused if the borrower would end after their own date to finish by, even if they already do.
+- More days go up to the board's longest loan, and are a request under rule 4, so they never push anyone past their 30 days or their date, and whoever then ends later is emailed. They're also refused if the borrower would end after their own date to finish by, even if they already do.
 - A different number of days is refused from a page that hasn't yet heard of the borrower's latest save, even if that was of the number that they already had. They can then save it again. So are a holder's extra days, and their saying that they're done, from a page that hasn't heard of their latest change.
 - A loan can't be canceled, or its days changed, once the board is mailed. After a return it can again.
 - A held-up board's page, and the desks of those in line, say that it needs a steward. They keep their places, and may cancel or take fewer days. The desk gives no dates, and the journey says not to count on its own. Enabling the member ends this.

@@ -1,6 +1,6 @@
 # Prototype Post
 
-A lending planner for scarce prototype boards, which volunteers mail straight to one another. A member asks for some working days with a board, and is quoted the place in its journey that adds the least travel. They can change that number of days until it's mailed to them, and keep their place. Their desk says who is next, where to mail it and when, and they get an email when it's time, or if they'll miss their date to finish by. A board that's overdue or late is chased by email, and listed on the stewards' desks. A steward can mark it missing, and a parcel that comes back can be returned to its sender, and either way the line is kept. [NOTES.md](NOTES.md) has the rules and the open questions.
+A lending planner for scarce prototype boards, which volunteers mail straight to one another. A member asks for some working days with a board, and is quoted the place in its journey that adds the least travel. They can change that number of days until it's mailed to them, and keep their place. Their desk says who is next, where to mail it and when, and they get an email when it's time, or if they'll miss their date to finish by. A board that's overdue or late is chased by email, and listed on the stewards' desks. A steward can mark it missing, and a parcel that comes back can be returned to its sender, and either way the line is kept. [NOTES.md](NOTES.md) has the rules and the open questions, and [REVIEWS.md](REVIEWS.md) has past reviews.
 
     ADMIN_EMAIL=you@example.com ADMIN_PASSWORD=… stet run --watch
 
@@ -8,12 +8,15 @@ Open http://127.0.0.1:8081 and sign in. Add regions under Shipping, save your ad
 
 Start reading at src/board.stet, then src/journey.stet and src/planner.stet. src/state.stet, src/board_rules.stet and src/delay_rules.stet have the rules for every change, and src/access.stet says who may see and do what. The page is in site/.
 
-## Two limits
-- **A canceled shortcut can make room for more than 30 days of delay.** The 30 days are a limit on a loan's *count of delays*: the days that others' requests have added, less those given back. A stop is a shortcut if mailing the board through it is quicker than mailing it direct. Canceling one makes the loans behind end later, and adds nothing to their counts. So one member who keeps booking a shortcut, taking fewer days and canceling can wear a count down, and other requests can then delay that loan by more than 30 days in all. It never lets a request pass a date to finish by.
+## Limits
+- **A canceled shortcut can make room for more than 30 days of delay.** The 30 days are a limit on a loan's *count of delays*: the days that others' requests have added, less those given back. A stop is a shortcut if mailing the board through it is quicker than mailing it direct. Canceling one makes the loans behind end later, and adds nothing to their counts. So one member who keeps booking a shortcut, taking fewer days and canceling can wear a count down, and other requests can then delay that loan by more than 30 days in all.
+- **A canceled shortcut can cost someone their date to finish by,** once another request has used the days that it saved.
 - **A borrower can cancel while their parcel is at the counter.** They may cancel until it's marked sent, and the holder is emailed. After that the shipment can't be recorded, so the page asks holders to mark it sent just as they hand it over.
+- **A holder isn't emailed when the next address changes,** and a mailed parcel's card shows the address as it is now.
+- **Email that can't be sent for three days is dropped.** Only the server's log says so. Until then, that member's later emails wait behind it.
 
 ## What's proved
-These proofs are about what the server saves and replies. They don't cover the page, so they can't show that what's saved is what you typed. [REVIEWS.md](REVIEWS.md) has the known bugs. They say nothing of panics or timing, and they trust Stet's store and its sign-in. A waiting loan's dates are forecasts, so late mail, a late holder or a change of route can move them past the limits below.
+These proofs are about what the server saves and replies. They don't cover the page, so they can't show that what's saved is what you typed. They say nothing of panics or timing, and they trust Stet's store and its sign-in. A waiting loan's dates are forecasts, so late mail, a late holder or a change of route can move them past the limits below.
 
 The first five lists hold for every change that's saved, even by code that's added later (src/state.stet).
 
@@ -32,6 +35,7 @@ The first five lists hold for every change that's saved, even by code that's add
 
 **Your days**
 - When you report a board received, you get exactly the working days that your loan had when it was mailed, all after that day. Nobody else can then shorten them.
+- No change to a holder's days, such as adding some or saying that they're done, makes the board less overdue.
 - Only you can change your waiting loan's days. That changes nobody's place, none of your other terms, and nobody else's days.
 - Nobody can change its other terms, and only you or a steward can cancel it.
 
@@ -39,7 +43,7 @@ The first five lists hold for every change that's saved, even by code that's add
 - Only you can put yourself in line, apart from a return. You're never in line twice, or for a board that's with you or on its way to you.
 - Loans in line keep their order, and no new one goes ahead of a loan that's being packed for.
 - A new loan goes where the journey has the fewest shipping days, among the places where it fits. A tie goes to the later place. It fits where it ends by its own date to finish by, passes no loan that's being packed for, and takes nobody past their date or their 30 days.
-- If someone's new loan or extra days delay you, you still end by your date to finish by. The delay is added to your count of delays, which can't pass 30. That count can be lower than your real delay, as "Two limits" explains.
+- If someone's new loan or extra days delay you, you still end by your date to finish by. The delay is added to your count of delays, which can't pass 30. That count can be lower than your real delay, as "Limits" explains.
 - If a cancellation, someone else's taking fewer days or a holder's finishing early brings you forward, those days come off your count, down to zero. Nothing else changes it.
 - You're only given more days in line if you'd still end by your own date.
 - A journey is planned from the regions where its holder or recipient and its borrowers live. A board that the first release saved with a wrong region is exempt until that's put right.
@@ -52,7 +56,8 @@ The first five lists hold for every change that's saved, even by code that's add
 The server also checks those on every change, all but the least travel. As it starts, it checks that nobody has two loans of one board, and that no shipping days are missing.
 
 **Booking and planning** (src/loans.stet, src/amendments.stet, src/planner.stet and src/journey.stet)
-- A booking saves the days, the working week and the date to finish by that the server was sent, and a change of days saves the number that it was sent. That isn't a proof that you get the days that you saved *last*, since an older save can arrive after a newer one.
+- A booking saves the days, the working week and the date to finish by that the server was sent, and a change of days saves the number that it was sent.
+- Every accepted save of a waiting loan's days is counted, even of the same number, and one that comes with an earlier count never changes the days. That the page sends the count that it had when you pressed Save is only tested.
 - A forecast gives each trip its shipping days, and each loan all of its working days after the board arrives.
 - The planner finds a place whenever one fits, and always for a loan that has no date to finish by.
 
@@ -61,7 +66,7 @@ The server also checks those on every change, all but the least travel. As it st
 - Given how many days a board is behind, the chase that's due is the latest of days 3, 10, 17 and so on.
 
 **Your postal address** (src/privacy.stet)
-- Only four of the server's calls can read an address: the desk, marking a board sent, and reading and saving your own details. None of them copies it to another table.
+- Only four of the server's calls can read an address: the desk, marking a board sent, and reading and saving your own details. None of them copies it to another table, leaving aside the outbox of email.
 - They give yours away only to you, to someone who has a board in the mail to you, and to a holder when you're next and the board is due in the mail within two days, or overdue. A retired board shows no address.
 
 A holder can bring that day forward by saying that they're done, and a steward who holds a board can cancel loans until you're next. The proofs about addresses also leave out:
@@ -76,13 +81,15 @@ A holder can bring that day forward by saying that they're done, and a steward w
 - A parcel's dates, which `Board.send` is proved to work out from the day that it's given.
 - That a quote shows the planner's choice, and is refused while the board is held up. Booking checks on every call that it gives the offer that the member saw. The planner is also compared with a slow model.
 - That the logbook shows each line as it was saved, and records each change of days, going missing, being found and each step of a return.
-- That saving the same number of days changes nothing, and that a late save is refused if the loan's days are no longer what its page showed. If they're the same again, it's accepted, and undoes the newer one.
+- That saving the same number of days is no error and adds no line to the logbook, and that a holder's late change of days is refused. Both are tried on drawn saves from pages that are out of date.
+- That no loan is offered or booked while its date is half typed or mistyped, which is tried with real keys in Chromium.
 - A board's longest loan, the limit of 100 in line, and that a retired board has no line.
 - That no email has a postal address or a tracking number in it, and who sees tracking numbers and email addresses.
 - That there are shipping days between any two regions, that only a steward sets another's name, and the limit of 20 requests in a day. These are also checked on every change.
 - By how many days a board is overdue or late, and what's on the stewards' list and in which order.
 - That a loan in line or in the mail is emailed once, within two hours, when it comes to end after its date, and that each chase goes once to the right people. Like any mail, those can arrive twice if the server dies just as the relay takes them.
-- Email, accounts, and everything on the page.
+- That each member's emails about boards are sent in order, and that a reminder to pack or a warning about a date waits for a disabled member. Those are tried on drawn outages, refusals and restarts.
+- The rest of email, accounts, and everything on the page.
 
 ## Ready-made parts
 The page uses Stet's look, data_table, dialog, menus, toasts, tooltips, combobox, avatar and icons. It leaves out sortable, since the planner orders a line and people don't, and tabs, since a quote is best read beside its journey. There's no part for a timeline, so that's drawn by hand.
