@@ -1,6 +1,6 @@
 # Prototype Post
 
-A lending planner for scarce prototype boards, which volunteers mail straight to one another. A member asks for some working days with a board, and is quoted the place in its journey that adds the least travel. They can change that number of days until it's mailed to them, and keep their place. Their desk says who is next, where to mail it and when, and they get an email when it's time, or if they'll miss their date to finish by. A board that's overdue or late is chased by email, and listed on the stewards' desks. A steward can mark it missing, and a parcel that comes back can be returned to its sender, and either way the line is kept. [NOTES.md](NOTES.md) has the rules and the open questions, and [REVIEWS.md](REVIEWS.md) has past reviews.
+A lending planner for scarce prototype boards, which volunteers mail straight to one another. A member asks for some working days with a board, and is quoted the place in its journey that adds the least travel. They can change that number of days until it's mailed to them, and keep their place. Their desk says who is next, where to mail it and when, and they get an email when it's time, or if they'll miss their date to finish by. A board that's overdue or late is chased by email, and listed on the stewards' desks. A steward can mark it missing, and a parcel that comes back can be returned to its sender, and either way the line is kept. [NOTES.md](NOTES.md) has the rules.
 
     ADMIN_EMAIL=you@example.com ADMIN_PASSWORD=… stet run --watch
 
@@ -9,11 +9,22 @@ Open http://127.0.0.1:8081 and sign in. Add regions under Shipping, save your ad
 Start reading at src/board.stet, then src/journey.stet and src/planner.stet. src/state.stet, src/board_rules.stet and src/delay_rules.stet have the rules for every change, and src/access.stet says who may see and do what. The page is in site/.
 
 ## Limits
-- **A canceled shortcut can make room for more than 30 days of delay.** The 30 days are a limit on a loan's *count of delays*: the days that others' requests have added, less those given back. A stop is a shortcut if mailing the board through it is quicker than mailing it direct. Canceling one makes the loans behind end later, and adds nothing to their counts. So one member who keeps booking a shortcut, taking fewer days and canceling can wear a count down, and other requests can then delay that loan by more than 30 days in all.
-- **A canceled shortcut can cost someone their date to finish by,** once another request has used the days that it saved.
-- **A borrower can cancel while their parcel is at the counter.** They may cancel until it's marked sent, and the holder is emailed. After that the shipment can't be recorded, so the page asks holders to mark it sent just as they hand it over.
-- **A holder isn't emailed when the next address changes,** and a mailed parcel's card shows the address as it is now.
-- **Email that can't be sent for three days is dropped.** Only the server's log says so. Until then, that member's later emails wait behind it.
+**Dates and places in line**
+- A waiting loan's dates are forecasts. Late mail, a late holder, a holder's move or new shipping days can make it end later by any amount, even past its date to finish by. None of those is refused, or counts toward the 30 days by which other people's requests may delay it.
+- The same goes for a canceled *shortcut*, which is a stop that made the journey quicker than mailing direct. So a member who keeps booking one, taking fewer days and canceling can make room for more than 30 days of delay. A canceled shortcut can also cost someone their date, once another request has used the days that it saved.
+- Days that you give up can't always be had back, since someone else may have booked them.
+- Nobody checks a date to finish by, so a member can jump the line by making one up, within other people's limits, even to a place with more travel.
+- A holder's time zone can make a board less overdue. One who is a day overdue can choose a zone where it's still the mailing day, and then add days, which count as a delay.
+- If the first release saved a parcel with its recipient's old region, it's planned from there until they receive it, even after a return.
+
+**Parcels and addresses**
+- A borrower can cancel until their parcel is marked sent, even while it's at the counter. The shipment then can't be recorded, and the board is shown with the wrong person, so holders should mark it sent just as they hand it over.
+- A holder isn't emailed when the next address changes, and a mailed parcel's card shows the address as it is now.
+- A steward who holds a board can read the address of everyone in its line, by canceling their loans in turn.
+
+**Saves and email**
+- Only changes of days are checked by counting saves. A late save of any other form can still pass if its value was changed and changed back.
+- Email that can't be sent for three days is dropped, and only the server's log says so. Until then, that member's later emails wait behind it. An email can come twice if the server dies just as the relay takes it.
 
 ## What's proved
 These proofs are about what the server saves and replies. They don't cover the page, so they can't show that what's saved is what you typed. They say nothing of panics or timing, and they trust Stet's store and its sign-in. A waiting loan's dates are forecasts, so late mail, a late holder or a change of route can move them past the limits below.
