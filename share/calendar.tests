@@ -1,7 +1,4 @@
-// Returns a day of March 2027, which begins on a Monday. Days past the 31st run on into April.
-pub fn march(day: Int) -> Day { 20_877 + day }
-
-expect "{date_of(march(1))}" == "2027-03-01"
+import ../src/helpers/dates { march }
 
 test "each kind of week skips its own days off" {
   wednesday = march(3)

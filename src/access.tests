@@ -1,14 +1,15 @@
-import calls { Edit, Seen }
+import calls { Edit }
 import server/access_test { Customer }
 import server/scenarios { Reply, TestClient, anonymous }
 import server/two_worlds
-import ./account { joined, signed_in }
+import ./account
 import ./amendments { change_to }
 import ./collective { borrow, list_board, member, set_up, settle }
-import ./handover { days_seen_by, heron_with_bo, holding, label_seen_by, mail, receive }
+import ./handover { days_seen_by, heron_with_bo, label_seen_by, mail, receive }
+import ./helpers/accounts { invited, joined, signed_in }
 import ./main { play }
 import ./missing { lose }
-import ./people { invited }
+import ./people
 import ./profile { Profile }
 import ./returns { agree_as, decline_as, say_back_as }
 

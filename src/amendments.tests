@@ -2,23 +2,23 @@
 import calls { Edit }
 import tasks
 import test_tabs { BrowserTab, css }
-import server/scenarios { Checkpoint, Reply, TestClient, becomes_true, checkpoint, wait }
-import ../share/calendar { Day, Week, march }
-import ./account { signed_in }
+import server/scenarios { Reply, TestClient, becomes_true, checkpoint, wait }
+import ../share/calendar { Day, Week }
 import ./board { Listing, Stay }
 import ./boards
-import ./chasing { chases }
 import ./collective {
   Cast, borrow, borrow_by, cancel_own, end_and_count, heron_with_ann, heron_with_line, last_deeds,
-  line_of, member, set_disabled, settle, wait_until,
+  line_of, member, settle,
 }
 import ./handover { days_seen_by, heron_with_bo, holding, label_seen_by, mail, receive }
+import ./helpers/accounts { invited, set_disabled, signed_in }
+import ./helpers/dates { april, march, may, wait_until }
+import ./helpers/inboxes { all_mail, chases }
 import ./itinerary { Stop }
 import ./journey { loan_in, region_ids, shipping_of }
 import ./main { play }
 import ./missing { lose }
-import ./notices { inbox }
-import ./people { invited }
+import ./people
 import ./returns { agree_as, say_back_as }
 import ./shipping { ShippingDays }
 import ./stuck { stuck_list }
@@ -254,18 +254,10 @@ fn save_days(tab: BrowserTab, days: Int) {
   tab.click("Save")
 }
 
-fn april(day: Int) -> Day { march(31 + day) }
-
 // Returns the last days of Bo, Di and Cy, who have to be in that order.
 fn last_days(board_id: Str) -> List<Day> {
   expect line_of(board_id) == ["Bo", "Di", "Cy"]
   signed_in("admin").send(Server.boards.one(board_id)).line.map(stop => stop.last_day)
-}
-
-// Returns the mail that anyone has been sent, each after its recipient's name.
-fn all_mail(since: Checkpoint) -> List<Text> {
-  names: List<Text> = ["Ann", "Bo", "Cy", "Di", "Sam", "admin"]
-  names.flat_map(name => inbox(name, since).map(text => "{name}: {text}"))
 }
 
 test "fewer days bring the line forward, and nobody is emailed" with scenarios, test_tabs {
@@ -393,7 +385,8 @@ test "a holder's extra days that come late don't undo their saying that they're 
   })
 }
 
-const ends_4_days_later = "Cy: To fit in another request, your loan now ends 4 days later. You keep all of your working days."
+const ends_4_days_later =
+  "To fit in another request, your loan now ends 4 days later. You keep all of your working days."
 
 test "more days move the line back, and the same number changes nothing" with scenarios, test_tabs {
   play(() => {
@@ -407,7 +400,7 @@ test "more days move the line back, and the same number changes nothing" with sc
         "It should reach you on Sat, Mar 13, for 5 working days through Fri, Mar 19."
       )
       expect last_days(heron) == [march(10), march(19), april(6)]
-      expect all_mail(since) == [ends_4_days_later]
+      expect all_mail(since) == [("Cy", ends_4_days_later)]
       expect last_deeds(heron, 2)
         == ["Di asked for 3 working days", "Di went from 3 working days to 5"]
     }
@@ -478,7 +471,7 @@ test "more days can't push someone behind past their 30 days" with scenarios {
 
     // Her own extra days aren't held to that.
     change_to(cy, heron, 15)
-    expect end_and_count(cy, heron) == (april(30 + 7), 28)
+    expect end_and_count(cy, heron) == (may(7), 28)
   })
 }
 

@@ -1,14 +1,14 @@
 import test_tabs { css }
 import server/scenarios { anonymous, becomes_true }
-import ./account { signed_in }
 import ./collective {
-  borrow, heron_with_ann, line_of, list_board, member, offer_for, set_disabled, set_up, settle,
+  borrow, heron_with_ann, line_of, list_board, member, offer_for, set_up, settle,
 }
 import ./desk { desk_of }
 import ./handover { holding, mail, receive }
+import ./helpers/accounts { invited, set_disabled, signed_in }
 import ./loans { Wish }
 import ./main { play }
-import ./people { invited }
+import ./people
 import ./profile { Profile }
 
 test "a steward lists a board and edits it, and members see who has it" with scenarios, test_tabs {

@@ -1,16 +1,13 @@
 // Scenes begin on Monday 1 March 2027, at 09:00 UTC.
-import server/scenarios { Checkpoint, checkpoint, kill, start }
+import server/scenarios { checkpoint, kill, start }
 import ./collective {
-  Cast, appoint, borrow, cancel_own, heron_with_ann, heron_with_line, member, retire, set_disabled,
-  settle, wait_until,
+  Cast, borrow, cancel_own, heron_with_ann, heron_with_line, member, retire, settle,
 }
 import ./handover { mail }
+import ./helpers/accounts { appoint, set_disabled }
+import ./helpers/dates { wait_until }
+import ./helpers/inboxes { chases, inbox }
 import ./main { play }
-import ./notices { inbox }
-
-pub fn chases(name: Str, since: Checkpoint) -> List<Text> {
-  inbox(name, since).filter(text => text.contains("has yet to"))
-}
 
 fn overdue(days: Int) -> Text { "Ann has yet to mark it sent, and it's {days} days overdue." }
 

@@ -1,15 +1,15 @@
 // A small collective, which most scenes start from.
 import calls { Edit, Seen }
 import json { Json }
-import server/scenarios { TestClient, stored_rows, wait }
-import ../share/calendar { Day, date_of, march }
-import ./account { joined, signed_in }
+import server/scenarios { TestClient, stored_rows }
+import ../share/calendar { Day, date_of }
+import ./account
 import ./amendments
 import ./board { Listing }
 import ./boards
+import ./helpers/accounts { appoint, joined, signed_in }
 import ./loans { Offer, Wish }
 import ./logbook
-import ./people { id_of }
 import ./profile { Profile }
 import ./regions { Details, Lane }
 import ./shipping { ShippingDays }
@@ -83,11 +83,6 @@ pub fn heron_with_line(bo_finishes_by: Day? = none) -> Cast {
   Cast { heron, ann, bo, cy, di, sam }
 }
 
-// Waits until `time` after midnight UTC on that day of March.
-pub fn wait_until(day: Int, time: Duration = 2h) {
-  wait(date_of(march(day)).start_of_day() + time - Clock.now())
-}
-
 pub fn offer_for(client: TestClient, board_id: Str, days: Int) -> Offer {
   quote = client.send(Server.loans.quote(board_id, Wish { days, week: :monday_to_friday }))
   :offered(offer) = quote.answer else panic("nothing was offered")
@@ -137,16 +132,6 @@ pub fn end_and_count(client: TestClient, board_id: Str) -> (Day, Int) {
 pub fn cancel_own(client: TestClient, board_id: Str) {
   stop = client.send(Server.boards.one(board_id)).line.first_where(it => it.is_mine)
   client.send(Server.amendments.cancel(board_id, stop?.id else panic("they aren't in line")))
-}
-
-pub fn appoint(name: Str) {
-  admin = signed_in("admin")
-  admin.send(Server.people.set_role(id_of(admin, name), :steward))
-}
-
-pub fn set_disabled(name: Str, is_disabled: Bool) {
-  steward = signed_in("admin")
-  steward.send(Server.people.set_disabled(id_of(steward, name), is_disabled))
 }
 
 pub fn retire(steward: TestClient, board_id: Str) {

@@ -1,18 +1,15 @@
 // Scenes begin on Monday 1 March 2027.
-import calls { Seen }
+import calls
 import server/scenarios { wait }
-import ../share/calendar { march }
-import ./account { signed_in }
 import ./amendments { extend_by }
 import ./boards
 import ./collective {
-  borrow, borrow_by, cancel_own, end_and_count, heron_with_ann, member, offer_for, set_disabled,
-  set_trip,
+  borrow, borrow_by, cancel_own, end_and_count, heron_with_ann, member, offer_for, set_trip,
 }
 import ./handover { days_seen_by, mail, receive }
+import ./helpers/accounts { set_disabled, signed_in }
+import ./helpers/dates { april, march }
 import ./main { play }
-
-fn april(day: Int) -> Int { march(31 + day) }
 
 type Canceling = by_borrower | by_steward | by_disabling
 

@@ -3,9 +3,9 @@ import calls { Seen }
 import test_tabs { BrowserTab, css }
 import time
 import server/scenarios { TestClient, becomes_true, wait }
-import ./account { joined, signed_in }
 import ./collective { borrow, heron_with_ann, list_board, member, set_up }
 import ./handover { heron_with_bo, mail }
+import ./helpers/accounts { joined, signed_in }
 import ./loans { Wish }
 import ./main { play }
 

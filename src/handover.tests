@@ -1,11 +1,11 @@
 // Scenes begin on Monday 1 March 2027, at 09:00 UTC.
 import tasks
 import server/scenarios { TestClient, wait }
-import ../share/calendar { march }
-import ./account { signed_in }
 import ./boards
 import ./collective { borrow, heron_with_ann, line_of, member }
 import ./desk { Holding }
+import ./helpers/accounts { signed_in }
+import ./helpers/dates { march }
 import ./itinerary { Stop }
 import ./main { play }
 

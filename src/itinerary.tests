@@ -1,10 +1,9 @@
 import test_tabs { css }
 import server/scenarios { TestClient }
-import ./collective {
-  Cast, borrow, cancel_own, heron_with_ann, heron_with_line, member, retire, wait_until,
-}
+import ./collective { Cast, borrow, cancel_own, heron_with_ann, heron_with_line, member, retire }
 import ./desk { desk_of }
 import ./handover { heron_with_bo, mail }
+import ./helpers/dates { wait_until }
 import ./main { play }
 
 // The strip has 100 days, and today, 1 March, is the eleventh. So a day is 1% of it.

@@ -1,4 +1,4 @@
-import ../share/calendar { march }
+import ./helpers/dates { march }
 import ./loan { LoanDays }
 import ./shipping { Region, ShippingDays }
 

@@ -2,15 +2,16 @@
 import tasks
 import test_tabs { BrowserTab, css }
 import server/scenarios { becomes_true, kill, start, wait }
-import ../share/calendar { date_of, march }
-import ./account { joined, signed_in }
+import ../share/calendar { date_of }
+import ./boards
 import ./collective {
   borrow, cancel_own, end_and_count, heron_with_ann, line_of, member, offer_for,
 }
 import ./handover { heron_with_bo }
+import ./helpers/accounts { joined, signed_in }
+import ./helpers/dates { april, march }
 import ./main { play }
 import ./regions
-import ./boards
 
 test "a member is quoted a place with its dates, and books it" with scenarios, test_tabs {
   play(() => {
@@ -203,9 +204,9 @@ test "a mistyped date can't be booked until it's corrected or cleared" with scen
     borrow(di, heron, 10)
     if is_corrected {
       expect line_of(heron) == ["Bo", "Cy", "Di"] and end_and_count(cy, heron).0 == march(26)
-      expect end_and_count(di, heron).0 == march(31 + 20)
+      expect end_and_count(di, heron).0 == april(20)
     } else {
-      expect line_of(heron) == ["Bo", "Di", "Cy"] and end_and_count(cy, heron).0 == march(31 + 13)
+      expect line_of(heron) == ["Bo", "Di", "Cy"] and end_and_count(cy, heron).0 == april(13)
     }
   })
 }

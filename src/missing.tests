@@ -1,21 +1,19 @@
 // Scenes begin on Monday 1 March 2027, at 09:00 UTC.
 import test_tabs
-import server/scenarios { Checkpoint, TestClient, checkpoint }
-import ../share/calendar { march }
-import ./account { signed_in }
+import server/scenarios { TestClient, checkpoint }
 import ./amendments
 import ./boards
-import ./chasing { chases }
 import ./collective {
-  Cast, appoint, borrow, end_and_count, heron_with_ann, heron_with_line, last_deeds, line_of,
-  member, retire, wait_until,
+  Cast, borrow, end_and_count, heron_with_ann, heron_with_line, last_deeds, line_of, member, retire,
 }
 import ./desk { desk_of }
 import ./handover { days_seen_by, holding, mail, receive }
+import ./helpers/accounts { appoint, signed_in }
+import ./helpers/dates { april, march, wait_until }
+import ./helpers/inboxes { chases, found_text, told }
 import ./itinerary { badges }
 import ./loans { Wish }
 import ./main { play }
-import ./notices { inbox }
 
 pub fn lose(steward: TestClient, board_id: Str) {
   stop = steward.send(Server.boards.one(board_id)).current
@@ -23,14 +21,7 @@ pub fn lose(steward: TestClient, board_id: Str) {
   steward.send(Server.missing.mark_missing(board_id, seen, ""))
 }
 
-// Returns who has been sent that mail, once for each copy.
-pub fn told(text: Str, since: Checkpoint) -> List<Text> {
-  names: List<Text> = ["Ann", "Bo", "Cy", "Di", "Sam", "admin"]
-  names.flat_map(name => inbox(name, since).filter(it => it == text).map(_ => name))
-}
-
 const lost = "Sam has marked it missing. Everyone in line keeps their place."
-pub const found = "It has been found."
 
 test "a parcel is marked missing, and is found when it's received" with scenarios, test_tabs {
   play(() => {
@@ -62,10 +53,11 @@ test "a parcel is marked missing, and is found when it's received" with scenario
     wait_until(22)
     for name in ["Ann", "Bo", "Sam"] { expect chases(name, since).is_empty() }
     receive(bo, heron)
-    expect holding(bo, heron).last_day == march(29) and told(found, since) == ["Ann", "Cy", "Di"]
+    expect holding(bo, heron).last_day == march(29)
+      and told(found_text, since) == ["Ann", "Cy", "Di"]
     expect last_deeds(heron, 3) == ["Sam marked it missing", "Bo received it", "Bo marked it found"]
-    expect end_and_count(di, heron) == (march(31 + 6), 0)
-    expect end_and_count(cy, heron) == (march(31 + 23), 7)
+    expect end_and_count(di, heron) == (april(6), 0)
+    expect end_and_count(cy, heron) == (april(23), 7)
     borrow(ed, heron, 1)
   })
 }
@@ -88,7 +80,7 @@ test "the holder of a missing board can't add days, but can finish and mail it"
     expect bo.send(Server.boards.one(heron)).status is :missing
     mail(bo, heron)
     expect bo.send(Server.boards.one(heron)).status is :in_transit
-    expect told(found, since) == ["Cy", "Di"]
+    expect told(found_text, since) == ["Cy", "Di"]
   })
 }
 
@@ -115,7 +107,8 @@ test "a steward says that it's found, and one chase makes up for those that were
     expect di.send(Server.missing.mark_found(heron)) fails e and e.kind is :forbidden
     sam.open_tab("/boards/{heron}").click("Mark found")
     sam.send(Server.missing.mark_found(heron))
-    expect told(found, since) == ["Ann", "Bo", "Cy", "Di"] and line_of(heron) == ["Bo", "Di", "Cy"]
+    expect told(found_text, since) == ["Ann", "Bo", "Cy", "Di"]
+      and line_of(heron) == ["Bo", "Di", "Cy"]
     expect last_deeds(heron, 2) == ["Sam marked it missing", "Sam marked it found"]
     wait_until(13)
     expect chases("Ann", since) == ["Ann has yet to mark it sent, and it's 11 days overdue."]
@@ -154,6 +147,7 @@ test "retiring a missing board clears the mark, and doesn't call it found" with 
     retire(sam, heron)
     expect lose(sam, heron) fails e and e.message == "This board has been retired."
     sam.send(Server.boards.restore(heron))
-    expect sam.send(Server.boards.one(heron)).status is :available and told(found, since).is_empty()
+    expect sam.send(Server.boards.one(heron)).status is :available
+      and told(found_text, since).is_empty()
   })
 }

@@ -6,24 +6,19 @@ import server/scenarios {
   Behavior, Checkpoint, TestClient, checkpoint, kill, last_as_reply, set_peer, set_peer_behavior,
   start, wait,
 }
-import ./account { signed_in }
 import ./amendments { extend_by }
 import ./board { Listing }
 import ./boards
 import ./collective {
-  Cast, borrow, cancel_own, heron_with_ann, heron_with_line, list_board, member, set_up, wait_until,
+  Cast, borrow, cancel_own, heron_with_ann, heron_with_line, list_board, member, set_up,
 }
 import ./handover { days_seen_by, heron_with_bo, holding, label_seen_by, receive }
+import ./helpers/accounts { signed_in }
+import ./helpers/dates { wait_until }
+import ./helpers/inboxes { inbox }
 import ./main { play }
 import ./missing { lose }
 import ./returns { agree_as, decline_as, say_back_as }
-
-// Returns the first line of each mail that they've been sent.
-pub fn inbox(name: Str, since: Checkpoint) -> List<Text> {
-  wait(10s)
-  sent = since.outgoing_calls("MAIL {name}@example.com")
-  List.filled_by(sent.size, i => Text(last_as_reply(sent[..i + 1]).body.lines()[0]))
-}
 
 test "a holder is reminded once, two days before the board is due, even across a restart"
     with scenarios {

@@ -1,7 +1,7 @@
 import test_tabs
 import server/scenarios
-import ./account { joined }
 import ./collective { borrow, heron_with_ann, member, offer_for, region_id, set_up, settle }
+import ./helpers/accounts { joined }
 import ./main { play }
 
 test "a member saves their details, and finds them again" with scenarios, test_tabs {

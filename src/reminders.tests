@@ -1,26 +1,19 @@
 // Scenes begin on Monday 1 March 2027, at 09:00 UTC.
 import zone
 import server/scenarios { Checkpoint, TestClient, checkpoint, kill, set_peer, start, wait }
-import ../share/calendar { Day, date_of, march }
-import ./account { signed_in }
+import ../share/calendar { Day, date_of }
 import ./boards
 import ./collective {
   borrow, borrow_by, cancel_own, end_and_count, heron_with_ann, line_of, list_board, member,
-  offer_for, set_trip, settle, Cast, heron_with_line, retire, set_disabled, wait_until,
+  offer_for, set_trip, settle, Cast, heron_with_line, retire,
 }
 import ./handover { mail, receive }
+import ./helpers/accounts { set_disabled, signed_in }
+import ./helpers/dates { april, march, wait_until }
+import ./helpers/inboxes { inbox, warning, warnings }
 import ./main { play }
-import ./notices { inbox }
 import ./returns { agree_as, say_back_as }
 import ./shipping { ShippingDays }
-
-fn warnings(name: Str, since: Checkpoint) -> List<Text> {
-  inbox(name, since).filter(text => text.contains("finish by"))
-}
-
-fn warning(finish_by: Str, last_day: Str) -> Text {
-  "You asked to finish by {finish_by} 2027, but your last day is now expected on {last_day} 2027. Your loan keeps its place."
-}
 
 test "a borrower is told once that a late holder will make them miss their date" with scenarios {
   play(() => {
@@ -60,7 +53,7 @@ test "a borrower is told once that a canceled shortcut will make them miss their
     expect end_and_count(cy, heron) == (march(19), 0)
     since = checkpoint()
     cancel_own(di, heron)
-    expect end_and_count(cy, heron) == (march(31 + 2), 0)
+    expect end_and_count(cy, heron) == (april(2), 0)
     wait(119m)
     told = [warning("Monday 22 March", "Friday 2 April")]
     expect inbox("Cy", since) == told

@@ -1,11 +1,11 @@
 import calls { Seen }
 import test_tabs
 import server/scenarios { TestClient, checkpoint, wait }
-import ./account { signed_in }
 import ./amendments { change_to }
 import ./boards
 import ./collective { Cast, borrow, heron_with_ann, heron_with_line, line_of, list_board, member }
 import ./handover { days_seen_by, holding, mail, receive }
+import ./helpers/accounts { signed_in }
 import ./loans { Wish }
 import ./logbook
 import ./main { play }

@@ -2,17 +2,19 @@
 import tasks
 import test_tabs
 import server/scenarios { TestClient, becomes_true, checkpoint }
-import ../share/calendar { march }
 import ./boards
 import ./collective {
-  Cast, appoint, borrow, cancel_own, end_and_count, line_of, set_disabled, settle, heron_with_ann,
-  heron_with_line, last_deeds, member, offer_for, retire, wait_until,
+  Cast, borrow, cancel_own, end_and_count, line_of, settle, heron_with_ann, heron_with_line,
+  last_deeds, member, offer_for, retire,
 }
 import ./desk { desk_of }
 import ./handover { holding, mail, receive }
+import ./helpers/accounts { appoint, set_disabled }
+import ./helpers/dates { april, march, wait_until }
+import ./helpers/inboxes { found_text, told }
 import ./loans
 import ./main { play }
-import ./missing { found, lose, told }
+import ./missing { lose }
 import ./stuck { stuck_list }
 
 pub fn say_back_as(sender: TestClient, board_id: Str) {
@@ -155,7 +157,7 @@ test "on agreement the sender holds it again, and the line goes on as it was"
       and stay.label?.address == "1 Bo Street"
     expect line_of(heron) == ["Bo", "Di", "Cy"] and stuck_list(sam).is_empty()
     expect [bo, di, cy].map(client => end_and_count(client, heron))
-      == [(march(24), 0), (march(31), 0), (march(31 + 16), 7)]
+      == [(march(24), 0), (march(31), 0), (april(16), 7)]
 
     mail(ann, heron)
     wait_until(18)
@@ -175,8 +177,7 @@ test "a return ends the loan of a borrower who is disabled" with scenarios {
     expect told("Sam agreed that it's back with Ann, so Bo's loan has ended.", since) == ["Ann"]
     expect ann.send(Server.boards.one(heron)).status is :to_be_mailed
     expect line_of(heron) == ["Di", "Cy"] and holding(ann, heron).label?.address == "1 Di Street"
-    expect [di, cy].map(client => end_and_count(client, heron))
-      == [(march(22), 0), (march(31 + 9), 7)]
+    expect [di, cy].map(client => end_and_count(client, heron)) == [(march(22), 0), (april(9), 7)]
   })
 }
 
@@ -204,7 +205,7 @@ test "a missing parcel is found by a return, and not by its sender's word" with 
     expect ann.send(Server.boards.one(heron)).status is :missing
     agree_as(sam, heron)
     expect ann.send(Server.boards.one(heron)).status is :to_be_mailed
-    expect told(found, since) == ["Ann", "Bo", "Cy", "Di"]
+    expect told(found_text, since) == ["Ann", "Bo", "Cy", "Di"]
     expect told("Sam agreed that it's back with Ann, so Bo is next again.", since) == ["Ann", "Bo"]
   })
 }

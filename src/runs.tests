@@ -3,11 +3,11 @@
 import calls { CallError, Edit, Seen }
 import server/scenarios { TestClient, wait }
 import ../share/calendar { Day, Week }
-import ./account { signed_in }
 import ./amendments
 import ./boards
-import ./collective { end_and_count, list_board, member, region_id, set_disabled, set_up }
-import ./handover { days_seen_by, Label, holding }
+import ./collective { end_and_count, list_board, member, region_id, set_up }
+import ./handover { days_seen_by, holding }
+import ./helpers/accounts { set_disabled, signed_in }
 import ./itinerary { Itinerary }
 import ./loans { Wish }
 import ./logbook { Line }

@@ -2,10 +2,10 @@
 import test_tabs { css }
 import server/scenarios { TestClient }
 import ./boards
-import ./collective {
-  Cast, borrow, cancel_own, heron_with_line, list_board, member, retire, set_disabled, wait_until,
-}
+import ./collective { Cast, borrow, cancel_own, heron_with_line, list_board, member, retire }
 import ./handover { mail }
+import ./helpers/accounts { set_disabled }
+import ./helpers/dates { wait_until }
 import ./main { play }
 import ./missing { lose }
 
