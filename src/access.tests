@@ -3,15 +3,17 @@ import server/access_test { Customer }
 import server/scenarios { Reply, TestClient, anonymous }
 import server/two_worlds
 import ./account
-import ./amendments { change_to }
-import ./collective { borrow, list_board, member, set_up, settle }
-import ./handover { days_seen_by, heron_with_bo, label_seen_by, mail, receive }
+import ./amendments
+import ./handover
 import ./helpers/accounts { invited, joined, signed_in }
+import ./helpers/collective { edit_profile, heron_with_bo, list_board, member, set_up, settle }
+import ./helpers/deeds {
+  agree_as, borrow, change_to, decline_as, extend_by, finish_as, lose, mail, receive, say_back_as,
+}
+import ./helpers/shown { label_seen_by }
 import ./main { play }
-import ./missing { lose }
+import ./missing
 import ./people
-import ./profile { Profile }
-import ./returns { agree_as, decline_as, say_back_as }
 
 // This fails if a user can see or change what's another's, or use what's only for stewards. It
 // finds each export by itself.
@@ -73,12 +75,7 @@ fn readdress_and_mail(
   board_id: Str,
   address: Str,
 ) -> Reply {
-  saved = recipient.send(Server.profile.mine())
-  _ = recipient.send(Server.profile.save(Edit.of(saved, saved.map(it => Profile {
-    ..it,
-    address,
-  }))))
-
+  edit_profile(recipient, it => { it.address = address })
   holder.post_call(
     Server.handover.mark_sent(board_id, label_seen_by(holder, board_id), "To {address}")
   )
@@ -119,8 +116,8 @@ fn set_up_users(name: Str) -> Customer {
 // The test copies these requests, which only work at the right point in a journey.
 fn go_through_a_loan(admin: TestClient, user: TestClient, name: Str) {
   outgoing = list_board(admin, "From {name}", name)
-  user.send(Server.amendments.extend(outgoing, days_seen_by(user, outgoing), 1))
-  user.send(Server.handover.finish(outgoing, days_seen_by(user, outgoing)))
+  extend_by(user, outgoing, 1)
+  finish_as(user, outgoing)
   borrow(admin, outgoing, 5)
   lose(admin, outgoing)
   admin.send(Server.missing.mark_found(outgoing))

@@ -6,26 +6,23 @@ import server/scenarios { Reply, TestClient, becomes_true, checkpoint, wait }
 import ../share/calendar { Day, Week }
 import ./board { Listing, Stay }
 import ./boards
-import ./collective {
-  Cast, borrow, borrow_by, cancel_own, end_and_count, heron_with_ann, heron_with_line, last_deeds,
-  line_of, member, settle,
-}
-import ./handover { days_seen_by, heron_with_bo, holding, label_seen_by, mail, receive }
+import ./handover
 import ./helpers/accounts { invited, set_disabled, signed_in }
+import ./helpers/collective { Cast, heron_with_ann, heron_with_bo, heron_with_line, member, settle }
 import ./helpers/dates { april, march, may, wait_until }
-import ./helpers/inboxes { all_mail, chases }
-import ./itinerary { Stop }
-import ./journey { loan_in, region_ids, shipping_of }
-import ./main { play }
-import ./missing { lose }
-import ./people
-import ./returns { agree_as, say_back_as }
-import ./shipping { ShippingDays }
-import ./stuck { stuck_list }
-
-pub fn extend_by(holder: TestClient, board_id: Str, days: LoanDays) {
-  holder.send(Server.amendments.extend(board_id, days_seen_by(holder, board_id), days))
+import ./helpers/deeds {
+  agree_as, borrow, borrow_by, cancel_own, change_to, extend_by, lose, mail, receive, say_back_as,
 }
+import ./helpers/inboxes { all_mail, chases }
+import ./helpers/journeys { loan_in, region_ids, shipping_of }
+import ./helpers/shown {
+  days_seen_by, end_and_count, holding, label_seen_by, last_deeds, line_of, stuck_list,
+}
+import ./itinerary { Stop }
+import ./main { play }
+import ./missing
+import ./people
+import ./shipping { ShippingDays }
 
 test "a borrower or a steward cancels a loan, and those behind move up" with scenarios, test_tabs {
   play(() => {
@@ -111,8 +108,7 @@ test "a holder can't keep someone waiting by adding days again and again" with s
   play(() => {
     ((heron, bo), cy) = (heron_with_bo(), member("Cy", "Europe"))
     borrow(cy, heron, 5)
-    expect cy.send(Server.amendments.extend(heron, days_seen_by(cy, heron), 1)) fails e
-      and e.kind is :forbidden
+    expect extend_by(cy, heron, 1) fails e and e.kind is :forbidden
     for _ in 0..2 {
       extend_by(bo, heron, 10)
       wait(24h * 14)
@@ -241,12 +237,6 @@ test "booking any place and at once canceling leaves a board just as it was" (
 }
 
 // ## Changing a waiting loan's days
-
-pub fn change_to(borrower: TestClient, board_id: Str, days: LoanDays) {
-  stop = borrower.send(Server.boards.one(board_id)).line.first_where(it => it.is_mine)
-    else panic("they aren't in line")
-  borrower.send(Server.amendments.change_days(board_id, stop.id, Seen.of(stop.saves), days))
-}
 
 fn save_days(tab: BrowserTab, days: Int) {
   tab.click("Change my days")

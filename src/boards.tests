@@ -1,15 +1,12 @@
 import test_tabs { css }
 import server/scenarios { anonymous, becomes_true }
-import ./collective {
-  borrow, heron_with_ann, line_of, list_board, member, offer_for, set_up, settle,
-}
-import ./desk { desk_of }
-import ./handover { holding, mail, receive }
 import ./helpers/accounts { invited, set_disabled, signed_in }
+import ./helpers/collective { edit_profile, heron_with_ann, list_board, member, set_up, settle }
+import ./helpers/deeds { borrow, mail, receive }
+import ./helpers/shown { desk_of, holding, line_of, offer_for }
 import ./loans { Wish }
 import ./main { play }
 import ./people
-import ./profile { Profile }
 
 test "a steward lists a board and edits it, and members see who has it" with scenarios, test_tabs {
   play(() => {
@@ -36,11 +33,7 @@ test "only a steward can tell two members of one name apart by their email addre
     with scenarios, test_tabs {
   play(() => {
     (steward, first, second) = (set_up(), member("Bo", "Europe"), member("Bob", "Europe"))
-    saved = second.send(Server.profile.mine())
-    _ = second.send(Server.profile.save(Edit.of(saved, saved.map(it => Profile {
-      ..it,
-      name: "Bo",
-    }))))
+    edit_profile(second, it => { it.name = "Bo" })
 
     office = steward.open_tab("/boards")
     office.click("List a board")

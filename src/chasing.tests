@@ -1,11 +1,9 @@
 // Scenes begin on Monday 1 March 2027, at 09:00 UTC.
 import server/scenarios { checkpoint, kill, start }
-import ./collective {
-  Cast, borrow, cancel_own, heron_with_ann, heron_with_line, member, retire, settle,
-}
-import ./handover { mail }
 import ./helpers/accounts { appoint, set_disabled }
+import ./helpers/collective { Cast, heron_with_ann, heron_with_line, member, settle }
 import ./helpers/dates { wait_until }
+import ./helpers/deeds { borrow, cancel_own, mail, retire }
 import ./helpers/inboxes { chases, inbox }
 import ./main { play }
 

@@ -1,14 +1,13 @@
 // Scenes begin on Monday 1 March 2027.
 import calls
 import server/scenarios { wait }
-import ./amendments { extend_by }
+import ./amendments
 import ./boards
-import ./collective {
-  borrow, borrow_by, cancel_own, end_and_count, heron_with_ann, member, offer_for, set_trip,
-}
-import ./handover { days_seen_by, mail, receive }
 import ./helpers/accounts { set_disabled, signed_in }
+import ./helpers/collective { heron_with_ann, member, set_trip }
 import ./helpers/dates { april, march }
+import ./helpers/deeds { borrow, borrow_by, cancel_own, extend_by, finish_as, mail, receive }
+import ./helpers/shown { end_and_count, offer_for }
 import ./main { play }
 
 type Canceling = by_borrower | by_steward | by_disabling
@@ -68,7 +67,7 @@ test "a holder who says that they're done gives back the days that they added" w
     expect end_and_count(cy, heron) == (march(23), 0)
     extend_by(bo, heron, 10)
     expect end_and_count(cy, heron) == (april(6), 14)
-    bo.send(Server.handover.finish(heron, days_seen_by(bo, heron)))
+    finish_as(bo, heron)
     expect end_and_count(cy, heron) == (march(19), 0)
   })
 }

@@ -1,24 +1,14 @@
 // Scenes begin on Monday 1 March 2027.
 import calls { Seen }
-import test_tabs { BrowserTab, css }
+import test_tabs { css }
 import time
-import server/scenarios { TestClient, becomes_true, wait }
-import ./collective { borrow, heron_with_ann, list_board, member, set_up }
-import ./handover { heron_with_bo, mail }
+import server/scenarios { becomes_true, wait }
 import ./helpers/accounts { joined, signed_in }
+import ./helpers/collective { heron_with_ann, heron_with_bo, list_board, member, set_up }
+import ./helpers/deeds { borrow, mail }
+import ./helpers/shown { desk_of, sentences }
 import ./loans { Wish }
 import ./main { play }
-
-fn sentences(tab: BrowserTab) -> List<Text> {
-  tab.texts(css(".summary > h2, .summary > p, .duty .lines"))
-}
-
-pub fn desk_of(client: TestClient) -> List<Text> {
-  tab = client.open_tab("/")
-  shown = sentences(tab)
-  tab.close()
-  shown
-}
 
 test "an empty desk leads to the next thing to set up" with scenarios, test_tabs {
   play(() => {

@@ -1,47 +1,13 @@
 // Scenes begin on Monday 1 March 2027, at 09:00 UTC.
 import tasks
-import server/scenarios { TestClient, wait }
+import server/scenarios { wait }
 import ./boards
-import ./collective { borrow, heron_with_ann, line_of, member }
-import ./desk { Holding }
 import ./helpers/accounts { signed_in }
+import ./helpers/collective { heron_with_ann, heron_with_bo, member }
 import ./helpers/dates { march }
-import ./itinerary { Stop }
+import ./helpers/deeds { borrow, mail, receive }
+import ./helpers/shown { days_seen_by, holding, label_seen_by, line_of }
 import ./main { play }
-
-pub fn holding(client: TestClient, board_id: Str) -> Holding {
-  duty = client.send(Server.desk.mine()).first_where(it => it.board_id == board_id)
-  some(:holding(found)) = duty?.part else panic("they don't hold it")
-  found
-}
-
-pub fn label_seen_by(client: TestClient, board_id: Str) -> Seen<Label> {
-  Seen.of(holding(client, board_id).label else panic("it isn't time to pack"))
-}
-
-// What a page would send with a change to the holder's days.
-pub fn days_seen_by(client: TestClient, board_id: Str) -> Seen<Revision> {
-  Stop { last_day, saves, .. } = client.send(Server.boards.one(board_id)).current
-  Seen.of(Revision { last_day, saves })
-}
-
-pub fn mail(holder: TestClient, board_id: Str, tracking: Str = "") {
-  holder.send(Server.handover.mark_sent(board_id, label_seen_by(holder, board_id), tracking))
-}
-
-pub fn receive(recipient: TestClient, board_id: Str) {
-  recipient.send(Server.handover.mark_received(board_id, ""))
-}
-
-// Ann lends Heron to Bo, who gets it at once. His five days run through Monday the 8th.
-pub fn heron_with_bo() -> (Text, TestClient) {
-  (heron, ann) = heron_with_ann()
-  bo = member("Bo", "Europe")
-  borrow(bo, heron, 5)
-  mail(ann, heron)
-  receive(bo, heron)
-  (heron, bo)
-}
 
 test "a parcel that's a week late costs nobody a working day" with scenarios {
   play(() => {

@@ -1,9 +1,9 @@
 import test_tabs { css }
-import server/scenarios { TestClient }
-import ./collective { Cast, borrow, cancel_own, heron_with_ann, heron_with_line, member, retire }
-import ./desk { desk_of }
-import ./handover { heron_with_bo, mail }
+import server/scenarios
+import ./helpers/collective { Cast, heron_with_ann, heron_with_bo, heron_with_line, member }
 import ./helpers/dates { wait_until }
+import ./helpers/deeds { borrow, cancel_own, mail, retire }
+import ./helpers/shown { badges, desk_of }
 import ./main { play }
 
 // The strip has 100 days, and today, 1 March, is the eleventh. So a day is 1% of it.
@@ -36,16 +36,6 @@ test "the timeline names the current month once, on any day of it" with scenario
     tab.visit("/boards/{heron}")
     expect tab.texts(css(".month"))[..2] == ["Mar", "Apr"]
   })
-}
-
-// Returns a board's badges, which are the same on its page and in the list of boards.
-pub fn badges(client: TestClient, board_id: Str) -> List<Text> {
-  tab = client.open_tab("/boards/{board_id}")
-  shown = tab.texts(css("hgroup .badge"))
-  tab.visit("/boards")
-  expect tab.texts(css(".board-card .badge")) == shown
-  tab.close()
-  shown
 }
 
 test "a board is overdue from the day after it's due in the mail" with scenarios, test_tabs {

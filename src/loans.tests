@@ -4,12 +4,11 @@ import test_tabs { BrowserTab, css }
 import server/scenarios { becomes_true, kill, start, wait }
 import ../share/calendar { date_of }
 import ./boards
-import ./collective {
-  borrow, cancel_own, end_and_count, heron_with_ann, line_of, member, offer_for,
-}
-import ./handover { heron_with_bo }
 import ./helpers/accounts { joined, signed_in }
+import ./helpers/collective { heron_with_ann, heron_with_bo, member }
 import ./helpers/dates { april, march }
+import ./helpers/deeds { borrow, cancel_own }
+import ./helpers/shown { end_and_count, line_of, offer_for }
 import ./main { play }
 import ./regions
 

@@ -1,11 +1,11 @@
-import calls { Edit }
+import calls
 import test_tabs { css }
 import server/scenarios
 import ./amendments
-import ./collective { borrow, heron_with_ann, member }
-import ./handover { heron_with_bo, label_seen_by }
+import ./helpers/collective { edit_profile, heron_with_ann, heron_with_bo, member }
+import ./helpers/deeds { borrow }
+import ./helpers/shown { label_seen_by }
 import ./main { play }
-import ./profile { Profile }
 
 test "older entries go on from where the newest ones end" with scenarios, test_tabs {
   play(() => {
@@ -26,8 +26,7 @@ test "older entries go on from where the newest ones end" with scenarios, test_t
 test "a member who takes another name doesn't change what the logbook says of them" with scenarios {
   play(() => {
     (heron, bo) = heron_with_bo()
-    saved = bo.send(Server.profile.mine())
-    _ = bo.send(Server.profile.save(Edit.of(saved, saved.map(it => Profile { ..it, name: "Cy" }))))
+    edit_profile(bo, it => { it.name = "Cy" })
     expect bo.send(Server.logbook.newest(heron, none)).lines.map(line => line.text) == [
       "Bo received it",
       "Ann mailed it to Bo",

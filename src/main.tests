@@ -1,8 +1,9 @@
-// Scenes run the real main on a simulated network, disk and clock. loans.tests has examples.
+// Scenes run the real main on a simulated network, disk and clock. Their helpers are in helpers/,
+// all but this one, since only this file can see `main`.
 import server/scenarios
-import ./account  // so that stet eval has it
+import ./helpers/accounts { joined }  // so that stet eval has it
 
-// Starts the server and runs a scene. Put any settings that the server needs here, as in "LIMIT=5".
+// Starts the server, with an admin and a mail relay, and runs a scene.
 pub fn play(scene: fn()) {
   settings: [Str] = [
     "ADMIN_EMAIL=admin@example.com",

@@ -1,25 +1,15 @@
 // Scenes begin on Monday 1 March 2027, at 09:00 UTC.
 import test_tabs
-import server/scenarios { TestClient, checkpoint }
-import ./amendments
+import server/scenarios { checkpoint }
 import ./boards
-import ./collective {
-  Cast, borrow, end_and_count, heron_with_ann, heron_with_line, last_deeds, line_of, member, retire,
-}
-import ./desk { desk_of }
-import ./handover { days_seen_by, holding, mail, receive }
 import ./helpers/accounts { appoint, signed_in }
+import ./helpers/collective { Cast, heron_with_ann, heron_with_line, member }
 import ./helpers/dates { april, march, wait_until }
+import ./helpers/deeds { borrow, extend_by, finish_as, lose, mail, receive, retire }
 import ./helpers/inboxes { chases, found_text, told }
-import ./itinerary { badges }
+import ./helpers/shown { badges, desk_of, end_and_count, holding, last_deeds, line_of }
 import ./loans { Wish }
 import ./main { play }
-
-pub fn lose(steward: TestClient, board_id: Str) {
-  stop = steward.send(Server.boards.one(board_id)).current
-  seen = Seen.of(Whereabouts { person: stop.person, is_in_mail: stop.mailed_on is not none })
-  steward.send(Server.missing.mark_missing(board_id, seen, ""))
-}
 
 const lost = "Sam has marked it missing. Everyone in line keeps their place."
 
@@ -73,10 +63,9 @@ test "the holder of a missing board can't add days, but can finish and mail it"
     expect told(lost, since) == ["Bo", "Cy", "Di"] and holding(bo, heron).days_left == 5
     tab = bo.open_tab("/")
     expect tab.is_visible("This board is missing.") and not tab.is_visible("Ask for more days")
-    expect bo.send(Server.amendments.extend(heron, days_seen_by(bo, heron), 1)) fails e
-      and e.message == "This board is missing."
+    expect extend_by(bo, heron, 1) fails e and e.message == "This board is missing."
 
-    bo.send(Server.handover.finish(heron, days_seen_by(bo, heron)))
+    finish_as(bo, heron)
     expect bo.send(Server.boards.one(heron)).status is :missing
     mail(bo, heron)
     expect bo.send(Server.boards.one(heron)).status is :in_transit

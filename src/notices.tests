@@ -6,19 +6,21 @@ import server/scenarios {
   Behavior, Checkpoint, TestClient, checkpoint, kill, last_as_reply, set_peer, set_peer_behavior,
   start, wait,
 }
-import ./amendments { extend_by }
+import ./amendments
 import ./board { Listing }
 import ./boards
-import ./collective {
-  Cast, borrow, cancel_own, heron_with_ann, heron_with_line, list_board, member, set_up,
-}
-import ./handover { days_seen_by, heron_with_bo, holding, label_seen_by, receive }
 import ./helpers/accounts { signed_in }
+import ./helpers/collective {
+  Cast, heron_with_ann, heron_with_bo, heron_with_line, list_board, member, set_up,
+}
 import ./helpers/dates { wait_until }
+import ./helpers/deeds {
+  agree_as, borrow, cancel_own, decline_as, extend_by, lose, mail, receive, say_back_as,
+}
 import ./helpers/inboxes { inbox }
+import ./helpers/shown { holding, label_seen_by }
 import ./main { play }
-import ./missing { lose }
-import ./returns { agree_as, decline_as, say_back_as }
+import ./missing
 
 test "a holder is reminded once, two days before the board is due, even across a restart"
     with scenarios {
@@ -43,7 +45,7 @@ test "each end of a shipment hears from the other, whatever the board is called"
     id = list_board(steward, each("Heron", "Héron\r\nBcc: x@example.com"), "Ann")
     borrow(bo, id, 5)
     since = checkpoint()
-    handover.mail(ann, id)
+    mail(ann, id)
     receive(bo, id)
     expect inbox("Bo", since) == ["Ann has mailed it. Please mark it received when it arrives."]
     expect inbox("Ann", since) == ["Bo has received it. Thank you for sending it on."]
@@ -80,7 +82,7 @@ test "a shipment's mail goes only to its recipient, and has no postal address" w
     (heron, ann) = heron_with_ann()
     for name in ["Bo", "Cy"] { borrow(member(name, "Europe"), heron, 2) }
     since = checkpoint()
-    handover.mail(ann, heron)
+    mail(ann, heron)
     for name in ["Ann", "Cy", "admin"] { expect inbox(name, since).is_empty() }
     sent = since.outgoing_calls("MAIL Bo@example.com")
     expect sent.size == 1 and not last_as_reply(sent).contains("Street")
@@ -92,7 +94,7 @@ test "a parcel that's chased, lost and returned gives nobody an address or its t
   set_time_limit(2m)
   play(() => {
     (Cast { heron, ann, bo, di, sam, .. }, since) = (heron_with_line(), checkpoint())
-    handover.mail(ann, heron, tracking: "RR123")
+    mail(ann, heron, tracking: "RR123")
     wait_until(13)
     lose(sam, heron)
     say_back_as(ann, heron)
@@ -137,7 +139,7 @@ test "those in line are told when a holder adds days" with scenarios {
     (heron, bo) = heron_with_bo()
     borrow(member("Cy", "Europe"), heron, 5)
     since = checkpoint()
-    bo.send(Server.amendments.extend(heron, days_seen_by(bo, heron), 5))
+    extend_by(bo, heron, 5)
     expect inbox("Cy", since)[0].contains("ends 7 days later")
   })
 }

@@ -1,7 +1,9 @@
 import test_tabs
 import server/scenarios
-import ./collective { borrow, heron_with_ann, member, offer_for, region_id, set_up, settle }
 import ./helpers/accounts { joined }
+import ./helpers/collective { heron_with_ann, member, region_id, set_up, settle }
+import ./helpers/deeds { borrow }
+import ./helpers/shown { offer_for }
 import ./main { play }
 
 test "a member saves their details, and finds them again" with scenarios, test_tabs {

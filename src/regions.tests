@@ -1,7 +1,7 @@
 import test_tabs { BrowserTab, css }
 import server/scenarios
-import ./collective { set_up }
 import ./helpers/accounts { joined, signed_in }
+import ./helpers/collective { set_up }
 import ./main { play }
 
 fn add_by_form(tab: BrowserTab, name: Str, within: Int, abroad: Int) {

@@ -3,16 +3,17 @@ import zone
 import server/scenarios { Checkpoint, TestClient, checkpoint, kill, set_peer, start, wait }
 import ../share/calendar { Day, date_of }
 import ./boards
-import ./collective {
-  borrow, borrow_by, cancel_own, end_and_count, heron_with_ann, line_of, list_board, member,
-  offer_for, set_trip, settle, Cast, heron_with_line, retire,
-}
-import ./handover { mail, receive }
 import ./helpers/accounts { set_disabled, signed_in }
+import ./helpers/collective {
+  Cast, heron_with_ann, heron_with_line, list_board, member, set_trip, settle,
+}
 import ./helpers/dates { april, march, wait_until }
+import ./helpers/deeds {
+  agree_as, borrow, borrow_by, cancel_own, mail, receive, retire, say_back_as,
+}
 import ./helpers/inboxes { inbox, warning, warnings }
+import ./helpers/shown { end_and_count, line_of, offer_for }
 import ./main { play }
-import ./returns { agree_as, say_back_as }
 import ./shipping { ShippingDays }
 
 test "a borrower is told once that a late holder will make them miss their date" with scenarios {

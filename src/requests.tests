@@ -1,11 +1,13 @@
 import calls { Seen }
 import test_tabs
 import server/scenarios { TestClient, checkpoint, wait }
-import ./amendments { change_to }
+import ./amendments
 import ./boards
-import ./collective { Cast, borrow, heron_with_ann, heron_with_line, line_of, list_board, member }
-import ./handover { days_seen_by, holding, mail, receive }
+import ./handover
 import ./helpers/accounts { signed_in }
+import ./helpers/collective { Cast, heron_with_ann, heron_with_line, list_board, member }
+import ./helpers/deeds { borrow, change_to, mail, receive }
+import ./helpers/shown { days_seen_by, holding, line_of }
 import ./loans { Wish }
 import ./logbook
 import ./main { play }

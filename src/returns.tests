@@ -1,39 +1,21 @@
 // Scenes begin on Monday 1 March 2027, at 09:00 UTC.
 import tasks
 import test_tabs
-import server/scenarios { TestClient, becomes_true, checkpoint }
+import server/scenarios { becomes_true, checkpoint }
 import ./boards
-import ./collective {
-  Cast, borrow, cancel_own, end_and_count, line_of, settle, heron_with_ann, heron_with_line,
-  last_deeds, member, offer_for, retire,
-}
-import ./desk { desk_of }
-import ./handover { holding, mail, receive }
+import ./handover
 import ./helpers/accounts { appoint, set_disabled }
+import ./helpers/collective { Cast, heron_with_ann, heron_with_line, member, settle }
 import ./helpers/dates { april, march, wait_until }
+import ./helpers/deeds {
+  agree_as, borrow, cancel_own, decline_as, lose, mail, receive, retire, say_back_as,
+}
 import ./helpers/inboxes { found_text, told }
+import ./helpers/shown {
+  desk_of, end_and_count, holding, last_deeds, line_of, offer_for, question_seen_by, stuck_list,
+}
 import ./loans
 import ./main { play }
-import ./missing { lose }
-import ./stuck { stuck_list }
-
-pub fn say_back_as(sender: TestClient, board_id: Str) {
-  sender.send(Server.returns.say_back(board_id))
-}
-
-// If there's no question, this makes one up, as a caller could.
-fn question_seen_by(client: TestClient, board_id: Str) -> Seen<Question> {
-  made_up = Question { loan_id: "", sender: "Ann", recipient: "Bo", sent_on: march(1) }
-  Seen.of(client.send(Server.boards.one(board_id)).question else made_up)
-}
-
-pub fn decline_as(client: TestClient, board_id: Str) {
-  client.send(Server.returns.decline(board_id, question_seen_by(client, board_id)))
-}
-
-pub fn agree_as(client: TestClient, board_id: Str) {
-  client.send(Server.returns.agree(board_id, question_seen_by(client, board_id)))
-}
 
 // Ann mails Heron to Bo on 1 March, and it's now the 15th.
 fn heron_in_the_mail() -> Cast {

@@ -1,20 +1,21 @@
 // Four members and a steward take drawn steps with one board. A small model says which of those
 // have to succeed, since the rules' proofs would also pass a server that refused them all.
-import calls { CallError, Edit, Seen }
+import calls { CallError, Seen }
 import server/scenarios { TestClient, wait }
 import ../share/calendar { Day, Week }
 import ./amendments
 import ./boards
-import ./collective { end_and_count, list_board, member, region_id, set_up }
-import ./handover { days_seen_by, holding }
+import ./handover
 import ./helpers/accounts { set_disabled, signed_in }
+import ./helpers/collective { edit_profile, list_board, member, region_id, set_up }
+import ./helpers/deeds { agree_as, decline_as, finish_as, lose, say_back_as }
+import ./helpers/shown { end_and_count, holding }
 import ./itinerary { Itinerary }
 import ./loans { Wish }
 import ./logbook { Line }
 import ./main { play }
-import ./missing { lose }
-import ./profile { Profile }
-import ./returns { agree_as, decline_as, say_back_as }
+import ./missing
+import ./profile
 
 type Who = Int where 0 <= it <= 3
 type Where = Int where 0 <= it <= 2
@@ -107,7 +108,7 @@ fn Run.take_step(edit self, step: Step) {
       @requests_today.fill(0)
     }
     :move(who, place) => @move(who, region_names[place])
-    :rename(who, namesake) => @edit_profile(who, it => { it.name = names[namesake] })
+    :rename(who, namesake) => edit_profile(@members[who], it => { it.name = names[namesake] })
     :disable_for_a_while(who) => @disable_for_a_while(who)
     :retire => @retire()
     :restore => {
@@ -219,9 +220,7 @@ fn Run.add_days(edit self, days: FewDays) {
 fn Run.finish(self) {
   shown = @seen_by(@reporter)
   if @is_in_mail or shown.current.last_day < shown.today { return }
-  @members[@reporter].send(
-    Server.handover.finish(@board_id, days_seen_by(@members[@reporter], @board_id))
-  )
+  finish_as(@members[@reporter], @board_id)
   expect holding(@members[@reporter], @board_id).days_left == 0
 }
 
@@ -284,17 +283,10 @@ fn Run.move(self, who: Who, region: Str) {
   id = region_id(@steward, region)
   is_moving = @members[who].send(Server.profile.mine())?.region_id != id
   if is_moving and @promised[who] > 0 and not @is_retired {
-    expect @edit_profile(who, it => { it.region_id = id }) fails e and e.kind is :invalid
+    expect edit_profile(@members[who], it => { it.region_id = id }) fails e and e.kind is :invalid
   } else {
-    @edit_profile(who, it => { it.region_id = id })
+    edit_profile(@members[who], it => { it.region_id = id })
   }
-}
-
-fn Run.edit_profile(self, who: Who, make_edit: fn(edit Profile)) {
-  saved = @members[who].send(Server.profile.mine())
-  var edited = copy saved else never
-  make_edit(edit edited)
-  _ = @members[who].send(Server.profile.save(Edit.of(saved, some(edited))))
 }
 
 // Meanwhile the others are only quoted dates if the board can still move.

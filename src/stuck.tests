@@ -1,22 +1,13 @@
 // Scenes begin on Monday 1 March 2027, at 09:00 UTC.
-import test_tabs { css }
-import server/scenarios { TestClient }
+import test_tabs
+import server/scenarios
 import ./boards
-import ./collective { Cast, borrow, cancel_own, heron_with_line, list_board, member, retire }
-import ./handover { mail }
 import ./helpers/accounts { set_disabled }
+import ./helpers/collective { Cast, heron_with_line, list_board, member }
 import ./helpers/dates { wait_until }
+import ./helpers/deeds { borrow, cancel_own, lose, mail, retire }
+import ./helpers/shown { stuck_list }
 import ./main { play }
-import ./missing { lose }
-
-// Returns each board's name, and then its reasons and its people, as a steward's desk has them.
-pub fn stuck_list(steward: TestClient) -> List<Text> {
-  tab = steward.open_tab("/")
-  shown = tab.texts(css(".stuck td a, .stuck td div > p"))
-  expect not tab.screen().contains("Street") and not tab.screen().contains("RR123")
-  tab.close()
-  shown
-}
 
 test "a board is on a steward's desk from its third day overdue" with scenarios, test_tabs {
   play(() => {
