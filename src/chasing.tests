@@ -1,4 +1,3 @@
-// Scenes begin on Monday 1 March 2027, at 09:00 UTC.
 import server/scenarios { checkpoint, kill, start }
 import ./helpers/accounts { appoint, set_disabled }
 import ./helpers/collective { Cast, heron_with_ann, heron_with_line, member, settle }

@@ -1,5 +1,3 @@
-// Scenes begin on Monday 1 March 2027.
-import calls
 import server/scenarios { wait }
 import ./amendments
 import ./boards

@@ -1,4 +1,3 @@
-// Scenes begin on Monday 1 March 2027.
 import calls { Seen }
 import test_tabs { css }
 import time

@@ -1,6 +1,5 @@
 import ./helpers/dates { march }
 import ./helpers/journeys { loan_in, usual_shipping }
-import ./loan
 
 test "each trip comes between two loans, and takes the days for its own direction" {
   line = [Loan { ..loan_in("us", 5), week: :monday_to_friday }, loan_in("eu", 2)]

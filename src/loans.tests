@@ -1,4 +1,3 @@
-// Scenes begin on Monday 1 March 2027.
 import tasks
 import test_tabs { BrowserTab, css }
 import server/scenarios { becomes_true, kill, start, wait }

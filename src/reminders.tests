@@ -1,4 +1,3 @@
-// Scenes begin on Monday 1 March 2027, at 09:00 UTC.
 import zone
 import server/scenarios { Checkpoint, TestClient, checkpoint, kill, set_peer, start, wait }
 import ../share/calendar { Day, date_of }

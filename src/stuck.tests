@@ -1,4 +1,3 @@
-// Scenes begin on Monday 1 March 2027, at 09:00 UTC.
 import test_tabs
 import server/scenarios
 import ./boards

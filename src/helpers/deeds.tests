@@ -1,10 +1,12 @@
-// What people do to a board, by the calls that their pages would make.
+// What people do to a board, mostly by the calls that their pages would make.
 import calls { Seen }
-import server/scenarios { TestClient }
+import test_tabs { BrowserTab }
+import server/scenarios { Reply, TestClient }
 import ../../share/calendar { Day, date_of }
 import ../amendments
 import ../boards
 import ../handover
+import ../itinerary { Stop }
 import ../loan { LoanDays }
 import ../loans { Wish }
 import ../missing { Whereabouts }
@@ -32,6 +34,17 @@ pub fn change_to(borrower: TestClient, board_id: Str, days: LoanDays) {
   stop = borrower.send(Server.boards.one(board_id)).line.first_where(it => it.is_mine)
     else panic("they aren't in line")
   borrower.send(Server.amendments.change_days(board_id, stop.id, Seen.of(stop.saves), days))
+}
+
+// `stop` is the loan as their page last heard of it.
+pub fn post_change(borrower: TestClient, board_id: Str, stop: Stop, days: LoanDays) -> Reply {
+  borrower.post_call(Server.amendments.change_days(board_id, stop.id, Seen.of(stop.saves), days))
+}
+
+pub fn save_days_by_form(tab: BrowserTab, days: Int) {
+  tab.click("Change my days")
+  tab.type("Working days", "{days}")
+  tab.click("Save")
 }
 
 pub fn extend_by(holder: TestClient, board_id: Str, days: LoanDays) {

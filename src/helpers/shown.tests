@@ -26,6 +26,12 @@ pub fn line_of(board_id: Str) -> List<Text> {
   signed_in("admin").send(Server.boards.one(board_id)).line.map(stop => stop.person)
 }
 
+// Returns the last days of Bo, Di and Cy, who have to be in that order.
+pub fn last_days(board_id: Str) -> List<Day> {
+  expect line_of(board_id) == ["Bo", "Di", "Cy"]
+  signed_in("admin").send(Server.boards.one(board_id)).line.map(stop => stop.last_day)
+}
+
 // The page isn't sent a loan's count of delays, so `end_and_count` reads it from the store.
 data SavedBoard is Json { line: List<SavedLoan> }
 data SavedLoan is Json { pushed_back: Int }
