@@ -7,9 +7,7 @@ import ./amendments
 import ./handover
 import ./helpers/accounts { invited, joined, signed_in }
 import ./helpers/collective { edit_profile, heron_with_bo, list_board, member, set_up, settle }
-import ./helpers/deeds {
-  agree_as, borrow, change_to, decline_as, extend_by, finish_as, lose, mail, receive, say_back_as,
-}
+import ./helpers/deeds { agree_as, borrow, change_to, decline_as, extend_by, finish_as, lose, mail, receive, say_back_as }
 import ./helpers/shown { label_seen_by }
 import ./main { play }
 import ./missing

@@ -7,11 +7,11 @@ import ../share/calendar { Week }
 import ./board { Listing, Stay }
 import ./boards
 import ./handover
-import ./helpers/accounts { invited, signed_in }
-import ./helpers/collective { heron_with_ann, member, settle }
+import ./helpers/accounts { appoint, invited, signed_in }
+import ./helpers/collective { Cast, heron_with_ann, heron_with_line, member, settle }
 import ./helpers/deeds { borrow, mail }
 import ./helpers/journeys { loan_in, region_ids, shipping_of }
-import ./helpers/shown { label_seen_by, line_of }
+import ./helpers/shown { desk_of, label_seen_by, line_of }
 import ./main { play }
 import ./people
 import ./shipping { ShippingDays }
@@ -80,6 +80,18 @@ test "someone who is disabled loses their places in line" with scenarios {
     for borrower in [bo, member("Cy", "Asia")] { borrow(borrower, heron, 5) }
     signed_in("admin").send(Server.people.set_disabled(bo_id, true))
     expect line_of(heron) == ["Cy"]
+  })
+}
+
+test "a steward who holds a board is shown each address in its line, by canceling the loans in turn"
+    with scenarios, test_tabs {
+  play(() => {
+    Cast { heron, ann, .. } = heron_with_line()
+    appoint("Ann")
+    for name in ["Bo", "Di", "Cy"] {
+      expect desk_of(ann).last() == "1 {name} Street"
+      ann.send(Server.amendments.cancel(heron, label_seen_by(ann, heron).value.loan_id))
+    }
   })
 }
 

@@ -1,11 +1,12 @@
-import server/scenarios { wait }
+import server/scenarios { checkpoint, wait }
 import ./amendments
 import ./boards
 import ./helpers/accounts { set_disabled, signed_in }
 import ./helpers/collective { heron_with_ann, member, set_trip }
 import ./helpers/dates { april, march }
 import ./helpers/deeds { borrow, borrow_by, cancel_own, extend_by, finish_as, mail, receive }
-import ./helpers/shown { end_and_count, offer_for }
+import ./helpers/inboxes { warning, warnings }
+import ./helpers/shown { end_and_count, line_of, offer_for }
 import ./main { play }
 
 type Canceling = by_borrower | by_steward | by_disabling
@@ -70,7 +71,7 @@ test "a holder who says that they're done gives back the days that they added" w
   })
 }
 
-// NOTES.md asks the owner about this, since Cy is left 4 days late with none of them counted.
+// Cy's count is cleared, though Flo's request still has her ending 4 days later than she would.
 test "a canceled shortcut adds nothing, and a later cancellation gives back all that's gained"
     with scenarios {
   play(() => {
@@ -89,5 +90,23 @@ test "a canceled shortcut adds nothing, and a later cancellation gives back all 
     expect end_and_count(cy, heron) == (april(9), 18)
     cancel_own(ed, heron)
     expect end_and_count(cy, heron) == (march(19), 0)
+  })
+}
+
+test "a canceled shortcut can cost someone their date, once another has used the days it saved"
+    with scenarios {
+  play(() => {
+    ((heron, _), steward) = (heron_with_ann(), signed_in("admin"))
+    for region in ["Europe", "Asia"] { set_trip(steward, "America", region, 1) }
+    (cy, ed, since) = (member("Cy", "Asia"), member("Ed", "America"), checkpoint())
+    borrow(member("Bo", "Europe"), heron, 5)
+    borrow_by(cy, heron, 5, march(26))
+    borrow(ed, heron, 1)
+    expect end_and_count(cy, heron).0 == march(24)
+    borrow(member("Di", "Europe"), heron, 1)
+    cancel_own(ed, heron)
+    expect line_of(heron) == ["Bo", "Di", "Cy"] and end_and_count(cy, heron) == (april(2), 2)
+    wait(48h)
+    expect warnings("Cy", since) == [warning("Friday 26 March", "Friday 2 April")]
   })
 }

@@ -2,11 +2,12 @@
 import test_tabs
 import server/scenarios { checkpoint, wait }
 import ./boards
-import ./helpers/collective { Cast, heron_with_ann, heron_with_bo, heron_with_line, member }
-import ./helpers/dates { march, wait_until }
-import ./helpers/deeds { agree_as, borrow, extend_by, mail, say_back_as }
+import ./helpers/collective { Cast, edit_profile, heron_with_ann, heron_with_bo, heron_with_line, member }
+import ./helpers/dates { april, march, wait_until }
+import ./helpers/deeds { agree_as, book, borrow, extend_by, mail, receive, say_back_as }
 import ./helpers/inboxes { all_mail, chases }
 import ./helpers/shown { end_and_count, holding, last_deeds, stuck_list }
+import ./loans { Wish }
 import ./main { play }
 
 test "a holder adds days, up to the board's longest loan" with scenarios, test_tabs {
@@ -98,5 +99,33 @@ test "a holder can add days on the mailing day itself, even after a return"
       extend_by(ann, heron, 1)
       expect holding(ann, heron).mail_on == march(17)
     }
+  })
+}
+
+test "a holder who is a day overdue can add days from a zone where it's still the mailing day"
+    with scenarios {
+  play(() => {
+    Cast { heron, ann, bo, cy, di, .. } = heron_with_line()
+    wait_until(2, time: 9h + 10m)
+    expect extend_by(ann, heron, 1) fails e and e.message.contains("1 day overdue")
+    edit_profile(ann, it => { it.time_zone = "Pacific/Honolulu" })
+    extend_by(ann, heron, 1)
+    expect holding(ann, heron).mail_on == march(3)
+    expect [bo, di, cy].map(client => end_and_count(client, heron))
+      == [(march(12), 2), (march(18), 1), (april(5), 10)]
+  })
+}
+
+test "a holder's extra days go by the working week of their loan" with scenarios {
+  play(() => {
+    ((heron, ann), bo) = (heron_with_ann(), member("Bo", "Europe"))
+    book(bo, heron, Wish { days: 2, week: :sunday_to_thursday })
+    expect end_and_count(bo, heron).0 == march(7)
+    mail(ann, heron)
+    wait_until(3)
+    receive(bo, heron)
+    expect holding(bo, heron).last_day == march(7)
+    extend_by(bo, heron, 5)
+    expect holding(bo, heron).last_day == march(14)
   })
 }

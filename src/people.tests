@@ -1,6 +1,6 @@
 import test_tabs
-import server/scenarios { anonymous, checkpoint }
-import ./helpers/accounts { id_of, invited, mailed_code, signed_in }
+import server/scenarios { anonymous, checkpoint, wait }
+import ./helpers/accounts { appoint, id_of, invited, joined, mailed_code, signed_in }
 import ./main { play }
 import ./people
 import ./reset
@@ -46,5 +46,26 @@ test "an admin can disable another, even the first, but not themselves" with sce
     ann.send(Server.people.set_disabled(id_of(ann, "admin"), true))
     expect first.send(Server.people.list()) fails e and e.kind is :signed_out
     expect ann.send(Server.people.set_disabled(ann_id, true)) fails e and e.kind is :forbidden
+  })
+}
+
+test "withdrawing an invitation ends its link and frees its address, but an account stays"
+    with scenarios {
+  play(() => {
+    (sam, _) = (joined("Sam"), joined("Bo"))
+    appoint("Sam")
+    since = checkpoint()
+    sam.send(Server.people.invite("Ed", "ed@example.com", :member))
+    code = mailed_code("ed", since)
+    sam.send(Server.people.withdraw(id_of(sam, "ed")))
+    expect anonymous().send(Server.reset.set_password(code, "a-password")) fails e
+      and e.message == "This link has been used or has expired."
+    expect sam.send(Server.people.withdraw(id_of(sam, "Bo"))) fails e
+      and e.message == "That account may be in use, so it can't be withdrawn."
+    expect sam.send(Server.people.list()).map(it => it.name).sorted() == ["Admin", "Bo", "Sam"]
+
+    wait(15m)
+    expect joined("ed").send(Server.account.my_name()) == "ed"
+    expect signed_in("Bo").send(Server.account.my_name()) == "Bo"
   })
 }

@@ -1,7 +1,10 @@
 import test_tabs { BrowserTab, css }
-import server/scenarios
+import server/scenarios { checkpoint, wait }
 import ./helpers/accounts { joined, signed_in }
-import ./helpers/collective { set_up }
+import ./helpers/collective { Cast, heron_with_line, set_trip, set_up }
+import ./helpers/dates { march, may }
+import ./helpers/inboxes { inbox }
+import ./helpers/shown { end_and_count, last_days }
 import ./main { play }
 
 fn add_by_form(tab: BrowserTab, name: Str, within: Int, abroad: Int) {
@@ -61,5 +64,17 @@ test "a member can't add or edit a region" with scenarios, test_tabs {
     ListedRegion { id, details } = copy ann.send(Server.regions.list())[0]
     expect ann.send(Server.regions.update(id, Edit.of(details, details))) fails e
       and e.kind is :forbidden
+  })
+}
+
+test "slower mail makes a loan end later, which isn't refused, counted or emailed" with scenarios {
+  play(() => {
+    Cast { heron, cy, sam, .. } = heron_with_line()
+    wait(10s)
+    since = checkpoint()
+    set_trip(sam, "Europe", "Asia", 45)
+    expect last_days(heron) == [march(10), march(17), may(7)]
+    wait(2h)
+    expect end_and_count(cy, heron).1 == 7 and inbox("Cy", since).is_empty()
   })
 }

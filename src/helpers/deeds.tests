@@ -19,9 +19,12 @@ pub fn borrow(client: TestClient, board_id: Str, days: Int, purpose: Str = "") {
 }
 
 pub fn borrow_by(client: TestClient, board_id: Str, days: Int, finish_by: Day) {
-  wish = Wish { days, week: :monday_to_friday, finish_by: date_of(finish_by) }
-  :offered(offer) =
-    client.send(Server.loans.quote(board_id, wish)).answer else panic("it's too soon")
+  book(client, board_id, Wish { days, week: :monday_to_friday, finish_by: date_of(finish_by) })
+}
+
+pub fn book(client: TestClient, board_id: Str, wish: Wish) {
+  quote = client.send(Server.loans.quote(board_id, wish))
+  :offered(offer) = quote.answer else panic("nothing was offered")
   client.send(Server.loans.book(board_id, Seen.of(offer), ""))
 }
 
