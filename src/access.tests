@@ -7,7 +7,9 @@ import ./amendments
 import ./handover
 import ./helpers/accounts { invited, joined, signed_in }
 import ./helpers/collective { edit_profile, heron_with_bo, list_board, member, set_up, settle }
-import ./helpers/deeds { agree_as, borrow, change_to, decline_as, extend_by, finish_as, lose, mail, receive, say_back_as }
+import ./helpers/deeds {
+  agree_as, borrow, change_to, decline_as, extend_by, finish_as, lose, mail, receive, say_back_as,
+}
 import ./helpers/shown { label_seen_by }
 import ./main { play }
 import ./missing
@@ -46,25 +48,45 @@ test "only stewards can tell what a member's email address is" with scenarios {
   })
 }
 
-// Cy is next after Bo, who has days to go. Ed is packing another board for Cy, and a steward is
-// behind her. Bo is meant to be shown her address if he says that he's done.
+// Cy is next after Bo, who is meant to be shown her address if he says that he's done. So that call
+// is left to the next test.
 test "an address and a tracking number are hidden from all but the person who is mailing"
     with scenarios {
   set_time_limit(5m)
   two_worlds.run(play, except: ["POST /_calls/handover/finish"], worlds => {
-    ((heron, bo), admin) = (heron_with_bo(), signed_in("admin"))
-    (cy, ed) = (member("Cy", "Asia"), member("Ed", "Asia"))
-    settle(admin, "Asia")
-    wren = list_board(admin, "Wren", "Ed")
-    borrow(cy, heron, 5)
-    for borrower in [cy, admin] { borrow(borrower, wren, 5) }
-    _ = worlds.secretly_either(
-      owner: cy,
-      outsiders: [bo, admin],
-      () => readdress_and_mail(cy, ed, wren, "Lantern Lane"),
-      () => readdress_and_mail(cy, ed, wren, "Harbor Road"),
-    )
+    (heron, bo) = heron_with_bo()
+    mail_cy_a_secret(edit worlds, heron, bo)
   })
+}
+
+// Di is next, so being done only shows Bo her address, which is no secret here. He says so in the
+// scene, so that all the reads come after it.
+test "a holder who is done learns no address but the next one, and no tracking number"
+    with scenarios {
+  set_time_limit(5m)
+  two_worlds.run(play, worlds => {
+    (heron, bo) = heron_with_bo()
+    borrow(member("Di", "Europe"), heron, 5)
+    mail_cy_a_secret(edit worlds, heron, bo)
+    finish_as(bo, heron)
+    expect label_seen_by(bo, heron).value.address == "1 Di Street"
+  })
+}
+
+// Cy joins the line for Heron, with which Bo has days to go. Ed is packing another board for her,
+// and a steward is behind her. The worlds differ in her address, and in that parcel's tracking.
+fn mail_cy_a_secret(edit worlds: two_worlds.Worlds, heron: Str, bo: TestClient) {
+  (admin, cy, ed) = (signed_in("admin"), member("Cy", "Asia"), member("Ed", "Asia"))
+  settle(admin, "Asia")
+  wren = list_board(admin, "Wren", "Ed")
+  borrow(cy, heron, 5)
+  for borrower in [cy, admin] { borrow(borrower, wren, 5) }
+  _ = worlds.secretly_either(
+    owner: cy,
+    outsiders: [bo, admin],
+    () => readdress_and_mail(cy, ed, wren, "Lantern Lane"),
+    () => readdress_and_mail(cy, ed, wren, "Harbor Road"),
+  )
 }
 
 fn readdress_and_mail(

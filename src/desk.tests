@@ -5,7 +5,6 @@ import server/scenarios { becomes_true, wait }
 import ./helpers/accounts { joined, signed_in }
 import ./helpers/collective { heron_with_ann, heron_with_bo, list_board, member, set_up }
 import ./helpers/deeds { borrow, mail }
-import ./helpers/inboxes { warning }
 import ./helpers/shown { desk_of, sentences }
 import ./loans { Wish }
 import ./main { play }

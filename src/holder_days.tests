@@ -2,7 +2,9 @@
 import test_tabs
 import server/scenarios { checkpoint, wait }
 import ./boards
-import ./helpers/collective { Cast, edit_profile, heron_with_ann, heron_with_bo, heron_with_line, member }
+import ./helpers/collective {
+  Cast, edit_profile, heron_with_ann, heron_with_bo, heron_with_line, member,
+}
 import ./helpers/dates { april, march, wait_until }
 import ./helpers/deeds { agree_as, book, borrow, extend_by, mail, receive, say_back_as }
 import ./helpers/inboxes { all_mail, chases }

@@ -7,7 +7,9 @@ import ./boards
 import ./handover
 import ./helpers/collective { Cast, heron_with_ann, heron_with_bo, heron_with_line, member }
 import ./helpers/dates { april, march, wait_until }
-import ./helpers/deeds { borrow, change_to, extend_by, mail, post_change, receive, save_days_by_form }
+import ./helpers/deeds {
+  borrow, change_to, extend_by, mail, post_change, receive, save_days_by_form,
+}
 import ./helpers/shown { days_seen_by, holding, last_days, last_deeds }
 import ./main { play }
 

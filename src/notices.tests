@@ -1,14 +1,21 @@
 import calls { Edit, Seen }
 import test_tabs
 import server/saved_state
-import server/scenarios { Behavior, Checkpoint, TestClient, checkpoint, kill, last_as_reply, set_peer, set_peer_behavior, start, wait }
+import server/scenarios {
+  Behavior, Checkpoint, TestClient, checkpoint, kill, last_as_reply, set_peer, set_peer_behavior,
+  start, wait,
+}
 import ./amendments
 import ./board { Listing }
 import ./boards
 import ./helpers/accounts { signed_in }
-import ./helpers/collective { Cast, heron_with_ann, heron_with_bo, heron_with_line, list_board, member, set_up }
+import ./helpers/collective {
+  Cast, heron_with_ann, heron_with_bo, heron_with_line, list_board, member, set_up,
+}
 import ./helpers/dates { wait_until }
-import ./helpers/deeds { agree_as, borrow, cancel_own, decline_as, extend_by, lose, mail, receive, say_back_as }
+import ./helpers/deeds {
+  agree_as, borrow, cancel_own, decline_as, extend_by, lose, mail, receive, say_back_as,
+}
 import ./helpers/inboxes { inbox }
 import ./helpers/shown { holding, label_seen_by }
 import ./main { play }

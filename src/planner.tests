@@ -1,7 +1,5 @@
 import ../share/calendar { Day, Week, date_of }
-import ./helpers/deeds { mail }
 import ./helpers/journeys { loan_in, region_ids, shipping_of, usual_shipping }
-import ./helpers/shown { last_days }
 import ./shipping { ShippingDays }
 
 // The board is free in Europe on day 0.

@@ -1,7 +1,9 @@
 import test_tabs
 import server/scenarios { checkpoint, wait }
 import ./helpers/accounts { joined }
-import ./helpers/collective { Cast, edit_profile, heron_with_ann, heron_with_line, member, region_id, set_up, settle }
+import ./helpers/collective {
+  Cast, edit_profile, heron_with_ann, heron_with_line, member, region_id, set_up, settle,
+}
 import ./helpers/dates { wait_until }
 import ./helpers/deeds { borrow, mail }
 import ./helpers/inboxes { inbox }

@@ -3,9 +3,13 @@ import server/scenarios { Checkpoint, TestClient, checkpoint, kill, set_peer, st
 import ../share/calendar { Day, date_of }
 import ./boards
 import ./helpers/accounts { set_disabled, signed_in }
-import ./helpers/collective { Cast, heron_with_ann, heron_with_line, list_board, member, set_trip, settle }
+import ./helpers/collective {
+  Cast, heron_with_ann, heron_with_line, list_board, member, set_trip, settle,
+}
 import ./helpers/dates { april, march, wait_until }
-import ./helpers/deeds { agree_as, borrow, borrow_by, cancel_own, mail, receive, retire, say_back_as }
+import ./helpers/deeds {
+  agree_as, borrow, borrow_by, cancel_own, mail, receive, retire, say_back_as,
+}
 import ./helpers/inboxes { inbox, warning, warnings }
 import ./helpers/shown { end_and_count, line_of, offer_for }
 import ./main { play }

@@ -6,9 +6,13 @@ import ./handover
 import ./helpers/accounts { appoint, set_disabled }
 import ./helpers/collective { Cast, heron_with_ann, heron_with_line, member, settle }
 import ./helpers/dates { april, march, wait_until }
-import ./helpers/deeds { agree_as, borrow, cancel_own, decline_as, lose, mail, receive, retire, say_back_as }
+import ./helpers/deeds {
+  agree_as, borrow, cancel_own, decline_as, lose, mail, receive, retire, say_back_as,
+}
 import ./helpers/inboxes { found_text, told }
-import ./helpers/shown { desk_of, end_and_count, holding, last_deeds, line_of, offer_for, question_seen_by, stuck_list }
+import ./helpers/shown {
+  desk_of, end_and_count, holding, last_deeds, line_of, offer_for, question_seen_by, stuck_list,
+}
 import ./loans
 import ./main { play }
 

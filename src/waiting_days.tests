@@ -10,7 +10,10 @@ import ./handover
 import ./helpers/accounts { set_disabled }
 import ./helpers/collective { Cast, heron_with_ann, heron_with_line, member }
 import ./helpers/dates { april, march, may, wait_until }
-import ./helpers/deeds { agree_as, borrow, borrow_by, cancel_own, change_to, lose, mail, post_change, receive, save_days_by_form, say_back_as }
+import ./helpers/deeds {
+  agree_as, borrow, borrow_by, cancel_own, change_to, lose, mail, post_change, receive,
+  save_days_by_form, say_back_as,
+}
 import ./helpers/inboxes { all_mail }
 import ./helpers/shown { end_and_count, holding, label_seen_by, last_days, last_deeds }
 import ./main { play }
