@@ -46,22 +46,6 @@ fn shipped(sender_id: Str, recipient_id: Str) -> Custody {
   })
 }
 
-fn may_edit(user_id: Str, board_id: Str, make_edit: fn(edit Board)) -> Bool {
-  is_allowed(user_id, db => { _ = db.boards.update(board_id, make_edit) })
-}
-
-fn may_move(user_id: Str, board_id: Str, custody: Custody) -> Bool {
-  may_edit(user_id, board_id, it => { it.custody = custody })
-}
-
-// Mails the board that's held, and takes its recipient out of the line.
-fn may_send(user_id: Str, sender_id: Str, recipient_id: Str) -> Bool {
-  may_edit(user_id, "held", it => {
-    it.custody = shipped(sender_id, recipient_id)
-    it.line.retain(loan => loan.borrower_id != recipient_id)
-  })
-}
-
 // Puts a loan between Bo's and Cy's. With its trip, that delays Cy by 3 days more than its own.
 fn pass_cy(edit board: Board, name: Str, days: LoanDays, counted: Int) {
   board.line[1].pushed_back = counted
@@ -74,15 +58,6 @@ fn europe(days: shipping.ShippingDays) -> Region {
   region
 }
 
-fn is_allowed(user_id: Str, make_edit: fn(edit State)) -> Bool {
-  broken_rule(sample_state(), user_id, make_edit) is none
-}
-
-// The rules about a line overlap, so their tests say which one has to refuse an edit.
-fn breaks(rule: Str, user_id: Str, make_edit: fn(edit Board)) -> Bool {
-  broken_rule(sample_state(), user_id, db => { _ = db.boards.update("held", make_edit) }) == rule
-}
-
 // Returns the first rule that the edit breaks. Sam is the only steward.
 fn broken_rule(before: State, user_id: Str, make_edit: fn(edit State)) -> Text? {
   role = if user_id == "sam" { Role.steward } else { Role.member }
@@ -90,6 +65,38 @@ fn broken_rule(before: State, user_id: Str, make_edit: fn(edit State)) -> Text? 
   make_edit(edit after)
   saved_state.run_rules(before, after, edit tx)
   tx.broken_rule.map(rule => "{rule.text()}")
+}
+
+fn is_allowed(user_id: Str, make_edit: fn(edit State)) -> Bool {
+  broken_rule(sample_state(), user_id, make_edit) is none
+}
+
+// One board of the sample, to try edits on.
+type Trial { db: State, board_id: Text }
+
+fn held() -> Trial { Trial { db: sample_state(), board_id: "held" } }
+fn mailed() -> Trial { Trial { db: sample_state(), board_id: "mailed" } }
+
+// Alters the board beforehand, where no rule sees it.
+fn Trial.given(self, alter: fn(edit Board)) -> Trial {
+  var altered = copy self
+  _ = altered.db.boards.update(@board_id, alter)
+  altered
+}
+
+// Some rules overlap, so their tests say which one has to refuse an edit.
+fn Trial.rule_against(self, user_id: Str, make_edit: fn(edit Board)) -> Text? {
+  broken_rule(@db, user_id, db => { _ = db.boards.update(@board_id, make_edit) })
+}
+
+fn Trial.allows(self, user_id: Str, make_edit: fn(edit Board)) -> Bool {
+  @rule_against(user_id, make_edit) is none
+}
+
+// Mails the board, and takes its recipient out of the line.
+fn send(edit board: Board, sender_id: Str, recipient_id: Str) {
+  board.custody = shipped(sender_id, recipient_id)
+  board.line.retain(loan => loan.borrower_id != recipient_id)
 }
 
 test "only a steward can set someone else's name" {
@@ -118,66 +125,63 @@ test "only a steward lists, edits or retires a board, and nobody removes one" {
   user_id = each("ann", "sam")
   new = Board { listing: Listing { name: "New", description: "" }, custody: held_by("ann", 0) }
   expect is_allowed(user_id, db => db.boards.put("new", new)) == (user_id == "sam")
-  expect may_edit(user_id, "held", it => { it.listing.longest_loan = 60 }) == (user_id == "sam")
-  expect may_edit(user_id, "mailed", it => { it.is_retired = true }) == (user_id == "sam")
+  expect held().allows(user_id, it => { it.listing.longest_loan = 60 }) == (user_id == "sam")
+  expect mailed().allows(user_id, it => { it.is_retired = true }) == (user_id == "sam")
   expect not is_allowed(user_id, db => db.boards.remove("held"))
 }
 
 test "only its holder sends a board, and only to whoever is next" {
-  expect may_send("ann", "ann", "bo")
-  expect not may_send("ann", "ann", "cy") and not may_send("ann", "cy", "bo")
-  expect not may_move("ann", "held", held_by(each("bo", "di"), 5))
+  expect held().allows("ann", it => send(edit it, "ann", "bo"))
+  expect not held().allows("ann", it => send(edit it, "ann", "cy"))
+  expect not held().allows("ann", it => send(edit it, "cy", "bo"))
+  expect not held().allows("ann", it => { it.custody = held_by(each("bo", "di"), 5) })
   other = each("bo", "sam")
-  expect not may_send(other, each("ann", other), "bo")
+  expect not held().allows(other, it => send(edit it, each("ann", other), "bo"))
 }
 
 test "only its recipient receives a board, and nobody redirects it" {
-  expect may_move("bo", "mailed", held_by("bo", 5))
+  expect mailed().allows("bo", it => { it.custody = held_by("bo", 5) })
   other = each("ann", "sam")
-  expect not may_move(other, "mailed", held_by(each("bo", other), 5))
-  expect not may_move(other, "mailed", shipped("ann", "cy"))
+  expect not mailed().allows(other, it => { it.custody = held_by(each("bo", other), 5) })
+  expect not mailed().allows(other, it => { it.custody = shipped("ann", "cy") })
 }
 
 test "days in transit never count toward a loan" {
-  expect not may_move("bo", "mailed", held_by("bo", 4))
+  expect not mailed().allows("bo", it => { it.custody = held_by("bo", 4) })
 }
 
 test "a recipient takes no more days than their loan has" {
-  expect not may_move("bo", "mailed", held_by("bo", 6))
+  expect not mailed().allows("bo", it => { it.custody = held_by("bo", 6) })
   on_weekends = Stay { holder_id: "bo", region_id: "eu", since: 0, last_day: 16, week: :weekends }
-  expect not may_move("bo", "mailed", :held(on_weekends))
+  expect not mailed().allows("bo", it => { it.custody = :held(on_weekends) })
 }
 
 test "only its sender edits a shipment, and only its tracking number" {
   user_id = each("ann", "bo", "sam")
   :shipped(sent) = shipped("ann", "bo") else never
-  expect may_move(user_id, "mailed", :shipped(Shipment { ..sent, tracking: "X1" }))
-    == (user_id == "ann")
-  expect not may_move(user_id, "mailed", :shipped(Shipment { ..sent, due_on: 99 }))
+  (tracked, redated) = (Shipment { ..sent, tracking: "X1" }, Shipment { ..sent, due_on: 99 })
+  expect mailed().allows(user_id, it => { it.custody = :shipped(tracked) }) == (user_id == "ann")
+  expect not mailed().allows(user_id, it => { it.custody = :shipped(redated) })
 }
 
 fn say_back(edit board: Board, is_said_back: Bool) {
   if edit board.custody is :shipped(sent) { sent.is_said_back = is_said_back }
 }
 
-// Returns the first rule that the edit breaks, once `sender_id` has said that Bo's parcel is back.
-// Cy is in line for it, and has been pushed back by 7 days.
-fn once_said_back(sender_id: Str, user_id: Str, make_edit: fn(edit Board)) -> Text? {
-  var before = sample_state()
-  _ = before.boards.update("mailed", it => {
+// The sender has said that Bo's parcel is back. Cy is in line, and has been pushed back by 7 days.
+fn said_back_by(sender_id: Str) -> Trial {
+  mailed().given(it => {
     (it.custody, it.line) = (shipped(sender_id, "bo"), [Loan { ..loan_for("cy"), pushed_back: 7 }])
     say_back(edit it, true)
   })
-
-  broken_rule(before, user_id, db => { _ = db.boards.update("mailed", make_edit) })
 }
 
 test "only its sender says that a parcel is back, and someone else answers" {
   user_id = each("ann", "bo", "di", "sam")
-  expect may_edit(user_id, "mailed", it => say_back(edit it, true)) == (user_id == "ann")
-  expect (once_said_back("ann", user_id, it => say_back(edit it, false)) is none)
+  expect mailed().allows(user_id, it => say_back(edit it, true)) == (user_id == "ann")
+  expect said_back_by("ann").allows(user_id, it => say_back(edit it, false))
     == (user_id is "bo" | "sam")
-  expect once_said_back("sam", "sam", it => say_back(edit it, false)) is not none
+  expect not said_back_by("sam").allows("sam", it => say_back(edit it, false))
 }
 
 // Puts Bo's loan back, and leaves the board with `holder_id`, who has no days.
@@ -188,15 +192,15 @@ fn take_back(edit board: Board, holder_id: Str) {
 
 test "a parcel returns only to its sender, once they've said so and a second person agrees" {
   (sender_id, user_id) = (each("ann", "sam"), each("ann", "bo", "cy", "sam"))
-  expect (once_said_back(sender_id, user_id, it => take_back(edit it, sender_id)) is none)
+  expect said_back_by(sender_id).allows(user_id, it => take_back(edit it, sender_id))
     == (user_id is "bo" | "sam" and user_id != sender_id)
-  expect once_said_back(sender_id, user_id, it => take_back(edit it, "di")) is not none
-  expect not may_edit(user_id, "mailed", it => take_back(edit it, "ann"))
+  expect not said_back_by(sender_id).allows(user_id, it => take_back(edit it, "di"))
+  expect not mailed().allows(user_id, it => take_back(edit it, "ann"))
 }
 
 test "a return costs nobody a day or a place" {
   slip = each(0..7)
-  returning = once_said_back("ann", each("bo", "sam"), it => {
+  returning = said_back_by("ann").rule_against(each("bo", "sam"), it => {
     take_back(edit it, "ann")
     match slip {
       0 => { _ = it.line.remove(0) }
@@ -214,7 +218,7 @@ test "a return costs nobody a day or a place" {
 
 test "retiring a board drops the question about its return" {
   is_said_back = each(false, true)
-  retiring = once_said_back("ann", "sam", it => {
+  retiring = said_back_by("ann").rule_against("sam", it => {
     (it.is_retired, it.line) = (true, [])
     say_back(edit it, is_said_back)
   })
@@ -223,43 +227,34 @@ test "retiring a board drops the question about its return" {
 }
 
 test "a sender who awaits an answer isn't in line" {
-  expect once_said_back("ann", "di", it => it.line.push(loan_for("di"))) is none
-  expect once_said_back("ann", "ann", it => it.line.push(loan_for("ann")))
+  expect said_back_by("ann").allows("di", it => it.line.push(loan_for("di")))
+  expect said_back_by("ann").rule_against("ann", it => it.line.push(loan_for("ann")))
     == "a member has one loan of a board at a time"
 }
 
 test "a board isn't sent before it's time to pack it" {
-  var before = sample_state()
-  _ = before.boards.update("held", it => { it.custody = held_by("ann", 2) })
-  sending = broken_rule(before, "ann", db => {
-    _ = db.boards.update("held", it => {
-      (it.custody, it.line) = (shipped("ann", "bo"), [loan_for("cy")])
-    })
-  })
-
-  expect sending == "a board isn't sent before it's time to pack it"
+  early = held().given(it => { it.custody = held_by("ann", 2) })
+  expect early.rule_against("ann", it => send(edit it, "ann", "bo"))
+    == "a board isn't sent before it's time to pack it"
 }
 
 test "nobody else shortens a holder's days" {
-  expect may_move("ann", "held", held_by("ann", 0))
-  expect not may_move(each("bo", "sam"), "held", held_by("ann", 0))
+  expect held().allows("ann", it => { it.custody = held_by("ann", 0) })
+  expect not held().allows(each("bo", "sam"), it => { it.custody = held_by("ann", 0) })
 }
 
 test "no change to a holder's days makes a board less overdue" {
   // With a last day of -1 it's due in the mail today, and with -4 it's 3 days overdue.
   ((was, now), is_wanted) =
     (each((-4, -3), (-4, -1), (-4, 1), (-2, -1), (-1, 1)), each(true, false))
-  var before = sample_state()
-  _ = before.boards.update("held", it => {
+  trial = held().given(it => {
     it.custody = held_by("ann", was)
     if not is_wanted { it.line.clear() }
   })
 
-  adding = broken_rule(before, "ann", db => {
-    _ = db.boards.update("held", it => {
-      it.custody = held_by("ann", now)
-      it.push_back(it.line.map(_ => max(0, now + 1)))
-    })
+  adding = trial.rule_against("ann", it => {
+    it.custody = held_by("ann", now)
+    it.push_back(it.line.map(_ => max(0, now + 1)))
   })
 
   expect if is_wanted and was < -1 {
@@ -271,25 +266,25 @@ test "no change to a holder's days makes a board less overdue" {
 
 test "a new loan never shortens or removes one that's waiting" {
   user_id = each("di", "sam")
-  expect may_edit(user_id, "held", it => pass_cy(edit it, user_id, 5, 8))
-  expect not may_edit(user_id, "held", it => { it.line[1] = loan_for(user_id) })
-  expect not may_edit(user_id, "held", it => { it = it.with_days(1, 4) })
+  expect held().allows(user_id, it => pass_cy(edit it, user_id, 5, 8))
+  expect not held().allows(user_id, it => { it.line[1] = loan_for(user_id) })
+  expect not held().allows(user_id, it => { it = it.with_days(1, 4) })
 }
 
 test "only its borrower changes a waiting loan's days" {
   (user_id, days) = (each("ann", "bo", "cy", "sam"), each(4, 6))
-  expect may_edit(user_id, "held", it => { it = it.with_days(1, days) }) == (user_id == "cy")
+  expect held().allows(user_id, it => { it = it.with_days(1, days) }) == (user_id == "cy")
 }
 
 test "a change of days is counted as one save, and only its borrower's saves count" {
   (user_id, days, saves) = (each("cy", "sam"), each(4, 5), each(-1, 0, 1, 2))
-  saving = may_edit(user_id, "held", it => { it.line[1] = Loan { ..it.line[1], days, saves } })
+  saving = held().allows(user_id, it => { it.line[1] = Loan { ..it.line[1], days, saves } })
   expect saving == ((user_id, saves) == ("cy", 1) or (days, saves) == (5, 0))
 }
 
 test "changing one's own days is no cover for any other change" {
   slip = each(0..7)
-  expect breaks("a new loan never shortens or removes one that's waiting", "cy", it => {
+  expect held().rule_against("cy", it => {
     it = it.with_days(1, 4)
     match slip {
       0 => it.line.swap(0, 1)
@@ -300,36 +295,39 @@ test "changing one's own days is no cover for any other change" {
       5 => it.line[1].id = "another"
       else => it.line.push(loan_for("di"))
     }
-  })
+  }) == "a new loan never shortens or removes one that's waiting"
 }
 
 test "only its borrower or a steward cancels a loan" {
-  expect may_edit(each("cy", "sam"), "held", it => it.line.truncate(1))
-  expect not may_edit(each("ann", "bo"), "held", it => it.line.truncate(1))
+  expect held().allows(each("cy", "sam"), it => it.line.truncate(1))
+  expect not held().allows(each("ann", "bo"), it => it.line.truncate(1))
 }
 
 test "canceling one loan is no cover for changing or replacing another" {
   rule = "a new loan never shortens or removes one that's waiting"
-  expect may_edit("sam", "held", it => it.line.clear())
-  expect breaks(rule, "sam", it => { it.line = [Loan { ..loan_for("cy"), days: 1 }] })
-  expect breaks(rule, "sam", it => { it.line = [loan_for("sam")] })
+  expect held().allows("sam", it => it.line.clear())
+  expect held().rule_against("sam", it => { it.line = [Loan { ..loan_for("cy"), days: 1 }] })
+    == rule
+  expect held().rule_against("sam", it => { it.line = [loan_for("sam")] }) == rule
 }
 
 test "a member has one loan of a board at a time" {
   rule = "a member has one loan of a board at a time"
   user_id = each("ann", "cy")
-  expect breaks(rule, user_id, it => it.line.push(Loan { ..loan_for(user_id), id: "second" }))
-  expect not may_edit("bo", "held", it => it.line.push(Loan { ..loan_for("bo"), id: "second" }))
-  expect breaks(rule, "ann", it => { it.custody = shipped("ann", "bo") })
-  expect not may_edit("bo", "mailed", it => it.line.push(loan_for("bo")))
-  expect may_edit("ann", "mailed", it => it.line.push(loan_for("ann")))
+  second = Loan { ..loan_for(user_id), id: "second" }
+  expect held().rule_against(user_id, it => it.line.push(second)) == rule
+  expect not held().allows("bo", it => it.line.push(Loan { ..loan_for("bo"), id: "second" }))
+  expect held().rule_against("ann", it => { it.custody = shipped("ann", "bo") }) == rule
+  expect not mailed().allows("bo", it => it.line.push(loan_for("bo")))
+  expect mailed().allows("ann", it => it.line.push(loan_for("ann")))
 }
 
 test "a member only puts themselves in line" {
   (rule, user_id) = ("a member only puts themselves in line", each("di", "sam"))
-  expect may_edit(user_id, "held", it => it.line.push(loan_for(user_id)))
-  expect breaks(rule, user_id, it => it.line.push(loan_for("ed")))
-  expect breaks(rule, user_id, it => it.line.push(Loan { ..loan_for(user_id), pushed_back: 30 }))
+  expect held().allows(user_id, it => it.line.push(loan_for(user_id)))
+  expect held().rule_against(user_id, it => it.line.push(loan_for("ed"))) == rule
+  delayed = Loan { ..loan_for(user_id), pushed_back: 30 }
+  expect held().rule_against(user_id, it => it.line.push(delayed)) == rule
 }
 
 test "nobody joins the line for a board that's held up" {
@@ -348,32 +346,25 @@ test "nobody joins the line for a board that's held up" {
   expect (tx.broken_rule is not none) == is_disabled
 }
 
-// Returns the first rule that the edit breaks, if the board is missing to begin with.
-fn while_missing(user_id: Str, board_id: Str, make_edit: fn(edit Board)) -> Text? {
-  var before = sample_state()
-  _ = before.boards.update(board_id, it => { it.is_missing = true })
-  broken_rule(before, user_id, db => { _ = db.boards.update(board_id, make_edit) })
-}
+fn lose(edit board: Board) { board.is_missing = true }
 
 const held_up = "nobody joins a held-up board's line, or adds days in it"
 const missing_marks = "a board is missing from when a steward says so until it's found"
 
 test "only a steward marks a board missing or found, and not a retired one" {
-  (user_id, board_id) = (each("ann", "bo", "sam"), each("held", "mailed"))
-  expect may_edit(user_id, board_id, it => { it.is_missing = true }) == (user_id == "sam")
-  finding = while_missing(user_id, board_id, it => { it.is_missing = false })
+  (user_id, trial) = (each("ann", "bo", "sam"), each(held(), mailed()))
+  expect trial.allows(user_id, lose) == (user_id == "sam")
+  finding = trial.given(lose).rule_against(user_id, it => { it.is_missing = false })
   expect if user_id == "sam" { finding is none } else { finding == missing_marks }
-  expect not may_edit("sam", board_id, it => { (it.is_missing, it.is_retired) = (true, true) })
+  expect not trial.allows("sam", it => { (it.is_missing, it.is_retired) = (true, true) })
 }
 
 test "a board isn't missing once it's received or retired" {
-  is_missing = each(false, true)
-  receiving = while_missing("bo", "mailed", it => {
-    (it.custody, it.is_missing) = (held_by("bo", 5), is_missing)
-  })
+  (is_missing, lost) = (each(false, true), mailed().given(lose))
+  receiving =
+    lost.rule_against("bo", it => { (it.custody, it.is_missing) = (held_by("bo", 5), is_missing) })
 
-  retiring =
-    while_missing("sam", "mailed", it => { (it.is_retired, it.is_missing) = (true, is_missing) })
+  retiring = lost.rule_against("sam", it => { (it.is_retired, it.is_missing) = (true, is_missing) })
   for broken in [receiving, retiring] {
     expect if is_missing { broken == missing_marks } else { broken is none }
   }
@@ -381,16 +372,18 @@ test "a board isn't missing once it's received or retired" {
 
 test "a missing board costs nobody a day or a place, and adds none" {
   rule = "a missing board costs nobody a day or a place, and adds none"
-  expect breaks(rule, "sam", it => { (it.is_missing, it.line) = (true, [loan_for("bo")]) })
-  expect while_missing("sam", "held", it => { (it.is_missing, it.line) = (false, []) }) == rule
-  expect while_missing("ann", "held", it => {
+  lost = held().given(lose)
+  expect held().rule_against("sam", it => { (it.is_missing, it.line) = (true, [loan_for("bo")]) })
+    == rule
+  expect lost.rule_against("sam", it => { (it.is_missing, it.line) = (false, []) }) == rule
+  expect lost.rule_against("ann", it => {
     it.custody = held_by("ann", 2)
     it.push_back([1, 1])
   }) == rule
 
-  expect while_missing("di", "held", it => it.line.push(loan_for("di"))) == held_up
-  expect while_missing("cy", "held", it => { it = it.with_days(1, 6) }) == held_up
-  expect while_missing("cy", "held", it => { it = it.with_days(1, 4) }) is none
+  expect lost.rule_against("di", it => it.line.push(loan_for("di"))) == held_up
+  expect lost.rule_against("cy", it => { it = it.with_days(1, 6) }) == held_up
+  expect lost.allows("cy", it => { it = it.with_days(1, 4) })
 }
 
 test "a new board has a holder, and nobody in line" {
@@ -400,39 +393,33 @@ test "a new board has a holder, and nobody in line" {
 
 test "loans in line keep their order" {
   (rule, user_id) = ("loans in line keep their order", each("ann", "cy", "di", "sam"))
-  expect breaks(rule, user_id, it => it.line.swap(0, 1))
-  expect breaks(rule, "di", it => { it.line = ["cy", "di", "bo"].map(loan_for) })
+  expect held().rule_against(user_id, it => it.line.swap(0, 1)) == rule
+  expect held().rule_against("di", it => { it.line = ["cy", "di", "bo"].map(loan_for) }) == rule
 }
 
 const fair_delays = "delays are counted, kept within limits, and given back"
 
 test "a new loan's delay is counted exactly, and is at most 30 days" {
-  expect may_edit("di", "held", it => pass_cy(edit it, "di", 27, 30))
+  expect held().allows("di", it => pass_cy(edit it, "di", 27, 30))
   (days, counted) = each((28, 31), (28, 30), (60, 63), (60, 0), (5, 0), (5, 7), (5, 9))
-  expect breaks(fair_delays, "di", it => pass_cy(edit it, "di", days, counted))
+  expect held().rule_against("di", it => pass_cy(edit it, "di", days, counted)) == fair_delays
 }
 
 test "a request goes by earlier delays, and by each borrower's date" {
   // Cy's last day moves from day 17 to day 25.
   (so_far, finish_by) = (each(22, 23), each(-5, 24, 25))
-  var before = sample_state()
-  _ = before.boards.update("held", it => {
+  trial = held().given(it => {
     it.line[1] = Loan { ..loan_for("cy"), pushed_back: so_far, finish_by }
   })
 
-  passing = broken_rule(before, "di", db => {
-    _ = db.boards.update("held", it => pass_cy(edit it, "di", 5, so_far + 8))
-  })
-
+  passing = trial.rule_against("di", it => pass_cy(edit it, "di", 5, so_far + 8))
   expect if so_far == 22 and finish_by == 25 { passing is none } else { passing == fair_delays }
-  expect broken_rule(before, "di", db => {
-    _ = db.boards.update("held", it => it.line.push(loan_for("di")))
-  }) is none
+  expect trial.allows("di", it => it.line.push(loan_for("di")))
 }
 
 test "a holder's extra days count as a request" {
   (days, counted, is_fair) = each((30, 30, true), (31, 31, false), (31, 30, false), (1, 0, false))
-  expect is_fair == may_edit("ann", "held", it => {
+  expect is_fair == held().allows("ann", it => {
     it.custody = held_by("ann", 1 + days)
     it.push_back([counted, counted])
   })
@@ -440,11 +427,9 @@ test "a holder's extra days count as a request" {
 
 test "a waiting loan's extra days count as a delay to those behind, and not to itself" {
   (days, own, counted) = (each(30, 31), each(0, 30), each(0, 30, 31))
-  adding = broken_rule(sample_state(), "bo", db => {
-    _ = db.boards.update("held", it => {
-      it = it.with_days(0, 5 + days)
-      it.push_back([own, counted])
-    })
+  adding = held().rule_against("bo", it => {
+    it = it.with_days(0, 5 + days)
+    it.push_back([own, counted])
   })
 
   expect if (days, own, counted) == (30, 0, 30) { adding is none } else { adding == fair_delays }
@@ -453,56 +438,53 @@ test "a waiting loan's extra days count as a delay to those behind, and not to i
 test "a waiting loan's extra days go by its own date, and by those behind" {
   // Bo's last day moves from day 9 to day 10, and Cy's from 17 to 18.
   (place, finish_by, is_fair) = each((0, 9, false), (0, 10, true), (1, 17, false), (1, 18, true))
-  var before = sample_state()
-  _ = before.boards.update("held", it => { it.line[place].finish_by = finish_by })
-  adding = broken_rule(before, "bo", db => {
-    _ = db.boards.update("held", it => {
-      it = it.with_days(0, 6)
-      it.line[1].pushed_back = 1
-    })
+  trial = held().given(it => { it.line[place].finish_by = finish_by })
+  adding = trial.rule_against("bo", it => {
+    it = it.with_days(0, 6)
+    it.line[1].pushed_back = 1
   })
 
   expect if is_fair { adding is none } else { adding == fair_delays }
 }
 
-// Returns the first rule that the edit breaks, if Cy's count of delays goes from `was` to `now`.
-fn recount_cy(user_id: Str, was: Int, now: Int, make_edit: fn(edit Board)) -> Text? {
-  var before = sample_state()
-  _ = before.boards.update("held", it => { it.line[1].pushed_back = was })
-  broken_rule(before, user_id, db => {
-    _ = db.boards.update("held", it => {
-      it.line[1].pushed_back = now
-      make_edit(edit it)
-    })
-  })
+fn with_cy_pushed_back(days: Int) -> Trial {
+  held().given(it => { it.line[1].pushed_back = days })
 }
 
 test "a cancellation gives back just the days that a loan gains, down to zero" {
   // Without Bo, Cy ends 8 days sooner.
   ((was, right), error) = (each((20, 12), (8, 0), (3, 0)), each(0, -1, 1, -5, 8))
-  canceling = recount_cy(each("bo", "sam"), was, right + error, it => { _ = it.line.remove(0) })
+  canceling = with_cy_pushed_back(was).rule_against(each("bo", "sam"), it => {
+    it.line = [Loan { ..it.line[1], pushed_back: right + error }]
+  })
+
   expect if error == 0 { canceling is none } else { canceling == fair_delays }
 }
 
 test "a holder who is done early gives back just the days that a loan gains" {
   counted = each(17, 18, 19, 20)
-  finishing = recount_cy("ann", 20, counted, it => { it.custody = held_by("ann", -1) })
+  finishing = with_cy_pushed_back(20).rule_against("ann", it => {
+    (it.custody, it.line[1].pushed_back) = (held_by("ann", -1), counted)
+  })
+
   expect if counted == 18 { finishing is none } else { finishing == fair_delays }
 }
 
 test "fewer days are given back to the loans behind, and not to their own borrower" {
-  counted = each(17, 18, 19, 20)
-  by_bo = recount_cy("bo", 20, counted, it => { it = it.with_days(0, 3) })
-  expect if counted == 18 { by_bo is none } else { by_bo == fair_delays }
-  by_cy = recount_cy("cy", 20, counted, it => { it = it.with_days(1, 3) })
-  expect if counted == 20 { by_cy is none } else { by_cy == fair_delays }
+  ((user_id, place, right), counted) = (each(("bo", 0, 18), ("cy", 1, 20)), each(17, 18, 19, 20))
+  shortening = with_cy_pushed_back(20).rule_against(user_id, it => {
+    it = it.with_days(place, 3)
+    it.line[1].pushed_back = counted
+  })
+
+  expect if counted == right { shortening is none } else { shortening == fair_delays }
 }
 
 test "mailing a board early gives no days back" {
   counted = each(13, 20)
-  sending = recount_cy("ann", 20, counted, it => {
-    it.custody = shipped("ann", "bo")
-    _ = it.line.remove(0)
+  sending = with_cy_pushed_back(20).rule_against("ann", it => {
+    send(edit it, "ann", "bo")
+    it.line[0].pushed_back = counted
   })
 
   expect if counted == 20 { sending is none } else { sending == fair_delays }
@@ -510,45 +492,39 @@ test "mailing a board early gives no days back" {
 
 test "nothing else changes the count of a loan's delays" {
   (user_id, counted) = (each("cy", "di", "sam"), each(-1, 1, 99))
-  expect breaks(fair_delays, user_id, it => { it.line[1].pushed_back = counted })
+  expect held().rule_against(user_id, it => { it.line[1].pushed_back = counted }) == fair_delays
 }
 
 test "no new loan goes ahead of a parcel that's being addressed" {
-  expect not may_edit("di", "held", it => it.line.insert(0, loan_for("di")))
-  expect breaks("no new loan goes ahead of a parcel that's being addressed", "di", it => {
+  expect not held().allows("di", it => it.line.insert(0, loan_for("di")))
+  expect held().rule_against("di", it => {
     it.push_back([8, 8])
     it.line.insert(0, loan_for("di"))
-  })
+  }) == "no new loan goes ahead of a parcel that's being addressed"
 }
 
 test "a journey is planned from where its people live" {
   rule = "a journey is planned from where its people live"
   abroad = Stay { holder_id: "ann", region_id: "asia", since: -3, last_day: 1, week: :every_day }
-  expect breaks(rule, "ann", it => { it.custody = :held(abroad) })
+  expect held().rule_against("ann", it => { it.custody = :held(abroad) }) == rule
 
   user_id = each("ann", "bo", "cy")
   moving = broken_rule(sample_state(), user_id, db => db.homes.put(user_id, home_in("asia")))
   expect moving == rule
 
-  var before = sample_state()
-  before.homes.put("di", home_in("asia"))
-  asking = broken_rule(before, "di", db => {
-    _ = db.boards.update("held", it => it.line.push(loan_for("di")))
-  })
-
+  var trial = held()
+  trial.db.homes.put("di", home_in("asia"))
+  asking = trial.rule_against("di", it => it.line.push(loan_for("di")))
   expect asking == rule
 }
 
 test "a parcel's region only changes as it's brought back, and only to its recipient's" {
-  var before = sample_state()
-  before.homes.put("bo", home_in("asia"))
-  _ = before.boards.update("mailed", it => { it.is_retired = true })
+  var trial = mailed().given(it => { it.is_retired = true })
+  trial.db.homes.put("bo", home_in("asia"))
   (region_id, is_retired) = (each("eu", "asia", "us"), each(false, true))
-  editing = broken_rule(before, "sam", db => {
-    _ = db.boards.update("mailed", it => {
-      if edit it.custody is :shipped(sent) { sent.loan.region_id = region_id }
-      it.is_retired = is_retired
-    })
+  editing = trial.rule_against("sam", it => {
+    if edit it.custody is :shipped(sent) { sent.loan.region_id = region_id }
+    it.is_retired = is_retired
   })
 
   expect (editing is none) == (region_id == if is_retired { "eu" } else { "asia" })
@@ -556,12 +532,9 @@ test "a parcel's region only changes as it's brought back, and only to its recip
 
 test "a member makes only so many requests for a board in a day" {
   (count, hours_ago) = (each(19, 20), each(23, 24))
-  var before = sample_state()
-  before.tallies.put(("held", "di"), Tally { since: Moment.epoch() - 1h * hours_ago, count })
-  asking = broken_rule(before, "di", db => {
-    _ = db.boards.update("held", it => it.line.push(loan_for("di")))
-  })
-
+  var trial = held()
+  trial.db.tallies.put(("held", "di"), Tally { since: Moment.epoch() - 1h * hours_ago, count })
+  asking = trial.rule_against("di", it => it.line.push(loan_for("di")))
   expect (asking is none) == (count == 19 or hours_ago == 24)
 }
 
