@@ -264,6 +264,8 @@ test "no change to a holder's days makes a board less overdue" {
   }
 }
 
+const keeps_terms = "a waiting loan keeps its terms, unless its borrower changes its days or they or a steward cancel it"
+
 test "a new loan never shortens or removes one that's waiting" {
   user_id = each("di", "sam")
   expect held().allows(user_id, it => pass_cy(edit it, user_id, 5, 8))
@@ -295,7 +297,7 @@ test "changing one's own days is no cover for any other change" {
       5 => it.line[1].id = "another"
       else => it.line.push(loan_for("di"))
     }
-  }) == "a new loan never shortens or removes one that's waiting"
+  }) == keeps_terms
 }
 
 test "only its borrower or a steward cancels a loan" {
@@ -304,7 +306,7 @@ test "only its borrower or a steward cancels a loan" {
 }
 
 test "canceling one loan is no cover for changing or replacing another" {
-  rule = "a new loan never shortens or removes one that's waiting"
+  rule = keeps_terms
   expect held().allows("sam", it => it.line.clear())
   expect held().rule_against("sam", it => { it.line = [Loan { ..loan_for("cy"), days: 1 }] })
     == rule
