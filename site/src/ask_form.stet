@@ -1,51 +1,19 @@
 // Asking for a board. The quote follows what's typed, and nothing is saved until it's accepted.
-import browser
 import calls
-import time
 import widgets/toasts
 import ../../share/calendar { Week, days_text }
 import ../../src/itinerary { Itinerary }
 import ../../src/loan { LoanDays }
 import ../../src/loans { Offer, Weighed, Wish }
+import ./date_field { DateField, TypedDate }
 import ./layout { Field }
 import ./words { day_text }
-
-// What a date field holds. It may be left blank, which mustn't be confused with a mistake.
-type DateEntry = given(time.Date?) | wrong(problem: Text)
-
-// A browser gives no text for a date that's unfinished.
-fn date_entry(text: Str, is_unfinished: Bool) -> DateEntry {
-  if is_unfinished {
-    return :wrong("That date is unfinished, or doesn't exist. Please correct it or clear it.")
-  }
-
-  if text.is_empty() { return :given(none) }
-  if time.Date.parse(text) is some(date) and date.year >= 1_000 { return :given(some(date)) }
-  :wrong("The year needs four digits. Please correct the date or clear it.")
-}
 
 pub view AskForm(board: Itinerary) {
   var days: Int? = min(5, board.listing.longest_loan)
   var week = Week.monday_to_friday
-  var date_text = ""
-  var is_date_unfinished = false
-  var times_cleared = 0
+  var finish_by = TypedDate {}
   var purpose = ""
-  live finish_by = date_entry(@date_text, @is_date_unfinished)
-
-  // There's no `input` event as a date goes from blank to unfinished, or back.
-  fn watch_date(input: HTMLInputElement) {
-    input.on_input(_ => @is_date_unfinished = input.validity.bad_input)
-    input.on_keyup(_ => @is_date_unfinished = input.validity.bad_input)
-    input.on_blur(_ => @is_date_unfinished = input.validity.bad_input)
-  }
-
-  // Only a new field is sure to be rid of an unfinished date.
-  fn clear_date() {
-    @date_text = ""
-    @is_date_unfinished = false
-    @times_cleared += 1
-  }
 
   <div class="pair">
     <Field
@@ -62,24 +30,10 @@ pub view AskForm(board: Itinerary) {
       </select>
     </label>
   </div>
-
-  // Outside a form, an unfinished date also gets a notice, which stays after it's been corrected.
-  <form on.submit={}>
-    <Field
-      label="Must finish by (optional)"
-      type="date"
-      key={@times_cleared}
-      value={edit @date_text}
-      on.mount={watch_date(element)}
-    />
-    if @finish_by is :wrong(problem) {
-      <p class="alert warning" role="status">{problem}</p>
-      <button type="button" on.click={clear_date()}>"Clear the date"</button>
-    }
-  </form>
+  <DateField label="Must finish by (optional)" typed={edit @finish_by}/>
   <Field label="What for (optional)" maxlength="300" value={edit @purpose}/>
   if LoanDays.of(@days else 0) is some(count) {
-    if @finish_by is :given(date) {
+    if @finish_by.entry() is :given(date) {
       <Quoted
         board_id={board.id}
         wish={Wish { days: count, week: @week, finish_by: date }}
