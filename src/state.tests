@@ -1,5 +1,5 @@
 // These tests break each rule on purpose. The mutations never do, so nothing else would notice if a
-// rule were weakened or removed.
+// rule were weakened or removed. They go by the subjects of state_rules.stet.
 import ./board { Custody, Listing, Shipment, Stay }
 import ./loan { LoanDays }
 
@@ -99,10 +99,7 @@ fn send(edit board: Board, sender_id: Str, recipient_id: Str) {
   board.line.retain(loan => loan.borrower_id != recipient_id)
 }
 
-test "only a steward can set someone else's name" {
-  expect is_allowed(each("ann", "sam"), db => db.names.put("ann", "Ann"))
-  expect not is_allowed("bo", db => db.names.put("ann", "Ann"))
-}
+// ## Who may change what
 
 test "only a steward changes regions and shipping days" {
   expect is_allowed("sam", db => db.regions.put("eu", europe(3)))
@@ -113,6 +110,15 @@ test "there are shipping days between any two regions" {
   expect not is_allowed("sam", db => db.regions.put("asia", europe(3)))
 }
 
+test "only a steward lists, edits or retires a board, and nobody removes one" {
+  user_id = each("ann", "sam")
+  new = Board { listing: Listing { name: "New", description: "" }, custody: held_by("ann", 0) }
+  expect is_allowed(user_id, db => db.boards.put("new", new)) == (user_id == "sam")
+  expect held().allows(user_id, it => { it.listing.longest_loan = 60 }) == (user_id == "sam")
+  expect mailed().allows(user_id, it => { it.is_retired = true }) == (user_id == "sam")
+  expect not is_allowed(user_id, db => db.boards.remove("held"))
+}
+
 test "only a member says where they live" {
   (home, address) = (home_in("asia"), Address { lines: "Here" })
   user_id = each("di", "bo", "sam")
@@ -121,13 +127,16 @@ test "only a member says where they live" {
     == (user_id == "di")
 }
 
-test "only a steward lists, edits or retires a board, and nobody removes one" {
-  user_id = each("ann", "sam")
-  new = Board { listing: Listing { name: "New", description: "" }, custody: held_by("ann", 0) }
-  expect is_allowed(user_id, db => db.boards.put("new", new)) == (user_id == "sam")
-  expect held().allows(user_id, it => { it.listing.longest_loan = 60 }) == (user_id == "sam")
-  expect mailed().allows(user_id, it => { it.is_retired = true }) == (user_id == "sam")
-  expect not is_allowed(user_id, db => db.boards.remove("held"))
+test "only a steward can set someone else's name" {
+  expect is_allowed(each("ann", "sam"), db => db.names.put("ann", "Ann"))
+  expect not is_allowed("bo", db => db.names.put("ann", "Ann"))
+}
+
+// ## Who has a board
+
+test "a new board has a holder, and nobody in line" {
+  busy = sample_state().boards.get(each("held", "mailed")) else never
+  expect not is_allowed("sam", db => db.boards.put("new", busy))
 }
 
 test "only its holder sends a board, and only to whoever is next" {
@@ -146,16 +155,6 @@ test "only its recipient receives a board, and nobody redirects it" {
   expect not mailed().allows(other, it => { it.custody = shipped("ann", "cy") })
 }
 
-test "days in transit never count toward a loan" {
-  expect not mailed().allows("bo", it => { it.custody = held_by("bo", 4) })
-}
-
-test "a recipient takes no more days than their loan has" {
-  expect not mailed().allows("bo", it => { it.custody = held_by("bo", 6) })
-  on_weekends = Stay { holder_id: "bo", region_id: "eu", since: 0, last_day: 16, week: :weekends }
-  expect not mailed().allows("bo", it => { it.custody = :held(on_weekends) })
-}
-
 test "only its sender edits a shipment, and only its tracking number" {
   user_id = each("ann", "bo", "sam")
   :shipped(sent) = shipped("ann", "bo") else never
@@ -163,6 +162,14 @@ test "only its sender edits a shipment, and only its tracking number" {
   expect mailed().allows(user_id, it => { it.custody = :shipped(tracked) }) == (user_id == "ann")
   expect not mailed().allows(user_id, it => { it.custody = :shipped(redated) })
 }
+
+test "a board isn't sent before it's time to pack it" {
+  early = held().given(it => { it.custody = held_by("ann", 2) })
+  expect early.rule_against("ann", it => send(edit it, "ann", "bo"))
+    == "a board isn't sent before it's time to pack it"
+}
+
+// ## Returns
 
 fn say_back(edit board: Board, is_said_back: Bool) {
   if edit board.custody is :shipped(sent) { sent.is_said_back = is_said_back }
@@ -232,10 +239,16 @@ test "a sender who awaits an answer isn't in line" {
     == "a member has one loan of a board at a time"
 }
 
-test "a board isn't sent before it's time to pack it" {
-  early = held().given(it => { it.custody = held_by("ann", 2) })
-  expect early.rule_against("ann", it => send(edit it, "ann", "bo"))
-    == "a board isn't sent before it's time to pack it"
+// ## Your days
+
+test "days in transit never count toward a loan" {
+  expect not mailed().allows("bo", it => { it.custody = held_by("bo", 4) })
+}
+
+test "a recipient takes no more days than their loan has" {
+  expect not mailed().allows("bo", it => { it.custody = held_by("bo", 6) })
+  on_weekends = Stay { holder_id: "bo", region_id: "eu", since: 0, last_day: 16, week: :weekends }
+  expect not mailed().allows("bo", it => { it.custody = :held(on_weekends) })
 }
 
 test "nobody else shortens a holder's days" {
@@ -313,24 +326,12 @@ test "canceling one loan is no cover for changing or replacing another" {
   expect held().rule_against("sam", it => { it.line = [loan_for("sam")] }) == rule
 }
 
-test "a member has one loan of a board at a time" {
-  rule = "a member has one loan of a board at a time"
-  user_id = each("ann", "cy")
-  second = Loan { ..loan_for(user_id), id: "second" }
-  expect held().rule_against(user_id, it => it.line.push(second)) == rule
-  expect not held().allows("bo", it => it.line.push(Loan { ..loan_for("bo"), id: "second" }))
-  expect held().rule_against("ann", it => { it.custody = shipped("ann", "bo") }) == rule
-  expect not mailed().allows("bo", it => it.line.push(loan_for("bo")))
-  expect mailed().allows("ann", it => it.line.push(loan_for("ann")))
-}
+// ## Held-up boards
 
-test "a member only puts themselves in line" {
-  (rule, user_id) = ("a member only puts themselves in line", each("di", "sam"))
-  expect held().allows(user_id, it => it.line.push(loan_for(user_id)))
-  expect held().rule_against(user_id, it => it.line.push(loan_for("ed"))) == rule
-  delayed = Loan { ..loan_for(user_id), pushed_back: 30 }
-  expect held().rule_against(user_id, it => it.line.push(delayed)) == rule
-}
+fn lose(edit board: Board) { board.is_missing = true }
+
+const held_up = "nobody joins a held-up board's line, or adds days in it"
+const missing_marks = "a board is missing from when a steward says so until it's found"
 
 test "nobody joins the line for a board that's held up" {
   var before = sample_state(), tx = saved_state.fake_tx("di", Moment.epoch())
@@ -347,11 +348,6 @@ test "nobody joins the line for a board that's held up" {
   saved_state.run_rules(before, after, edit tx)
   expect (tx.broken_rule is not none) == is_disabled
 }
-
-fn lose(edit board: Board) { board.is_missing = true }
-
-const held_up = "nobody joins a held-up board's line, or adds days in it"
-const missing_marks = "a board is missing from when a steward says so until it's found"
 
 test "only a steward marks a board missing or found, and not a retired one" {
   (user_id, trial) = (each("ann", "bo", "sam"), each(held(), mailed()))
@@ -388,9 +384,25 @@ test "a missing board costs nobody a day or a place, and adds none" {
   expect lost.allows("cy", it => { it = it.with_days(1, 4) })
 }
 
-test "a new board has a holder, and nobody in line" {
-  busy = sample_state().boards.get(each("held", "mailed")) else never
-  expect not is_allowed("sam", db => db.boards.put("new", busy))
+// ## Your place in line
+
+test "a member has one loan of a board at a time" {
+  rule = "a member has one loan of a board at a time"
+  user_id = each("ann", "cy")
+  second = Loan { ..loan_for(user_id), id: "second" }
+  expect held().rule_against(user_id, it => it.line.push(second)) == rule
+  expect not held().allows("bo", it => it.line.push(Loan { ..loan_for("bo"), id: "second" }))
+  expect held().rule_against("ann", it => { it.custody = shipped("ann", "bo") }) == rule
+  expect not mailed().allows("bo", it => it.line.push(loan_for("bo")))
+  expect mailed().allows("ann", it => it.line.push(loan_for("ann")))
+}
+
+test "a member only puts themselves in line" {
+  (rule, user_id) = ("a member only puts themselves in line", each("di", "sam"))
+  expect held().allows(user_id, it => it.line.push(loan_for(user_id)))
+  expect held().rule_against(user_id, it => it.line.push(loan_for("ed"))) == rule
+  delayed = Loan { ..loan_for(user_id), pushed_back: 30 }
+  expect held().rule_against(user_id, it => it.line.push(delayed)) == rule
 }
 
 test "loans in line keep their order" {
@@ -398,6 +410,43 @@ test "loans in line keep their order" {
   expect held().rule_against(user_id, it => it.line.swap(0, 1)) == rule
   expect held().rule_against("di", it => { it.line = ["cy", "di", "bo"].map(loan_for) }) == rule
 }
+
+test "no new loan goes ahead of a parcel that's being addressed" {
+  expect not held().allows("di", it => it.line.insert(0, loan_for("di")))
+  expect held().rule_against("di", it => {
+    it.push_back([8, 8])
+    it.line.insert(0, loan_for("di"))
+  }) == "no new loan goes ahead of a parcel that's being addressed"
+}
+
+test "a journey is planned from where its people live" {
+  rule = "a journey is planned from where its people live"
+  abroad = Stay { holder_id: "ann", region_id: "asia", since: -3, last_day: 1, week: :every_day }
+  expect held().rule_against("ann", it => { it.custody = :held(abroad) }) == rule
+
+  user_id = each("ann", "bo", "cy")
+  moving = broken_rule(sample_state(), user_id, db => db.homes.put(user_id, home_in("asia")))
+  expect moving == rule
+
+  var trial = held()
+  trial.db.homes.put("di", home_in("asia"))
+  asking = trial.rule_against("di", it => it.line.push(loan_for("di")))
+  expect asking == rule
+}
+
+test "a parcel's region only changes as it's brought back, and only to its recipient's" {
+  var trial = mailed().given(it => { it.is_retired = true })
+  trial.db.homes.put("bo", home_in("asia"))
+  (region_id, is_retired) = (each("eu", "asia", "us"), each(false, true))
+  editing = trial.rule_against("sam", it => {
+    if edit it.custody is :shipped(sent) { sent.loan.region_id = region_id }
+    it.is_retired = is_retired
+  })
+
+  expect (editing is none) == (region_id == if is_retired { "eu" } else { "asia" })
+}
+
+// ## Delays
 
 const fair_delays = "delays are counted, kept within limits, and given back"
 
@@ -497,48 +546,7 @@ test "nothing else changes the count of a loan's delays" {
   expect held().rule_against(user_id, it => { it.line[1].pushed_back = counted }) == fair_delays
 }
 
-test "no new loan goes ahead of a parcel that's being addressed" {
-  expect not held().allows("di", it => it.line.insert(0, loan_for("di")))
-  expect held().rule_against("di", it => {
-    it.push_back([8, 8])
-    it.line.insert(0, loan_for("di"))
-  }) == "no new loan goes ahead of a parcel that's being addressed"
-}
-
-test "a journey is planned from where its people live" {
-  rule = "a journey is planned from where its people live"
-  abroad = Stay { holder_id: "ann", region_id: "asia", since: -3, last_day: 1, week: :every_day }
-  expect held().rule_against("ann", it => { it.custody = :held(abroad) }) == rule
-
-  user_id = each("ann", "bo", "cy")
-  moving = broken_rule(sample_state(), user_id, db => db.homes.put(user_id, home_in("asia")))
-  expect moving == rule
-
-  var trial = held()
-  trial.db.homes.put("di", home_in("asia"))
-  asking = trial.rule_against("di", it => it.line.push(loan_for("di")))
-  expect asking == rule
-}
-
-test "a parcel's region only changes as it's brought back, and only to its recipient's" {
-  var trial = mailed().given(it => { it.is_retired = true })
-  trial.db.homes.put("bo", home_in("asia"))
-  (region_id, is_retired) = (each("eu", "asia", "us"), each(false, true))
-  editing = trial.rule_against("sam", it => {
-    if edit it.custody is :shipped(sent) { sent.loan.region_id = region_id }
-    it.is_retired = is_retired
-  })
-
-  expect (editing is none) == (region_id == if is_retired { "eu" } else { "asia" })
-}
-
-test "a member makes only so many requests for a board in a day" {
-  (count, hours_ago) = (each(19, 20), each(23, 24))
-  var trial = held()
-  trial.db.tallies.put(("held", "di"), Tally { since: Moment.epoch() - 1h * hours_ago, count })
-  asking = trial.rule_against("di", it => it.line.push(loan_for("di")))
-  expect (asking is none) == (count == 19 or hours_ago == 24)
-}
+// ## Records
 
 test "the logbook is never changed" {
   expect not is_allowed("sam", db => db.logbook.remove(("held", "1")))
@@ -573,4 +581,14 @@ test "a chase is never forgotten" {
   expect broken_rule(before, "", db => db.chases.put(("held", 2), 17)) is none
   expect broken_rule(before, "", db => db.chases.put(("held", 2), 3)) is not none
   expect broken_rule(before, "", db => db.chases.remove(("held", 2))) is not none
+}
+
+// ## Requests in a day
+
+test "a member makes only so many requests for a board in a day" {
+  (count, hours_ago) = (each(19, 20), each(23, 24))
+  var trial = held()
+  trial.db.tallies.put(("held", "di"), Tally { since: Moment.epoch() - 1h * hours_ago, count })
+  asking = trial.rule_against("di", it => it.line.push(loan_for("di")))
+  expect (asking is none) == (count == 19 or hours_ago == 24)
 }
