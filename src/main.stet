@@ -15,7 +15,7 @@ import server/saved_state
 import ./access
 import ./desk
 import ./handover
-import ./notices
+import ./old_mail
 import ./people
 import ./privacy
 import ./profile
@@ -48,7 +48,7 @@ fn main() {
     // After a deploy, a returning visitor then downloads only what has changed in the scripts.
     earlier_pages.remember(edit page, database.upload_folder().path)
     people.add_first_admin()
-    notices.line_up_old_mail()
+    old_mail.line_up()
 
     // Up to four cores serve requests. They share what's provided above, and each has its own
     // copy of anything that's created inside this call (stet doc SERVICE.cores).

@@ -1,17 +1,11 @@
 // Email about loans. Weeks can pass between one step of a journey and the next, so nobody can be
 // expected to keep checking the page.
 import json { Json }
-import logging
-import smtp
 import server/backend { Tx }
 import server/jobs
-import server/mail
-import server/rules
 import server/store
 import ../share/calendar { days_text }
 import ./board { Board }
-import ./mail_settings { Mailer }
-import ./state { State, database }
 
 // Earlier releases saved no `told_at`. `once_key` is from `tell_once`.
 pub data Notice {
@@ -29,9 +23,9 @@ pub Notice is Json { is_saved = true }
 // others wait here, by member and then in order.
 pub type Outbox = store.Table<(Text, Text), Notice>
 
-data Notices {}
+pub data Notices {}
 
-Notices is jobs.Queue {
+pub Notices is jobs.Queue {
   name = "notices"
   Value = Notice
 }
@@ -63,11 +57,19 @@ pub fn tell_once(
   line_up(edit outbox, edit tx, notice)
 }
 
-fn line_up(edit outbox: Outbox, edit tx: Tx, notice: Notice) {
+pub fn line_up(edit outbox: Outbox, edit tx: Tx, notice: Notice) {
   if Notices {}.count_for(tx, notice.user_id) == 0 {
     Notices {}.add(edit tx, notice.user_id, notice)
   } else {
     outbox.insert((notice.user_id, tx.new_id()), notice)
+  }
+}
+
+// Call this when a member's email has gone, or been given up.
+pub fn queue_next(edit outbox: Outbox, edit tx: Tx, user_id: Str) {
+  for (place, next) in outbox.all().under(user_id).limit(1).to_list() {
+    outbox.remove(place)
+    Notices {}.add(edit tx, user_id, next)
   }
 }
 
@@ -98,92 +100,5 @@ pub fn tell_delayed(edit outbox: Outbox, edit tx: Tx, board_id: Str, board: Boar
       "{board.listing.name} will reach you later",
       text,
     )
-  }
-}
-
-// ## Sending
-
-// Mail that can't be sent for this long is dropped, including the time that it waits for its turn.
-const longest_wait = 72h
-
-// A disabled member's mail is withheld.
-type Outcome = sent | dropped | withheld
-
-// Sends the queued mail until the server stops. account_mail logs what's wrong with the settings.
-pub fn send_queued() {
-  (mailer, site_url) = (mail_settings.mailer(), mail_settings.site_url()) catch _ { return }
-
-  // Only a job that ends lets the next one begin, so it's `send` that gives up, and not the queue.
-  options = jobs.Options { give_up: :not_ever }
-
-  // allow(mass-assignment): only this server writes a job
-  Notices {}.run(
-    database,
-    :one_peer,
-    job => send(mailer, site_url, job),
-    end_turn,
-    options: options,
-  )
-}
-
-fn end_turn(edit db: State, edit tx: Tx, ended: Notice, outcome: Outcome) {
-  if outcome is :withheld and ended.once_key is some(key) { db.withheld.put(key, tx.now) }
-  for (place, next) in db.outbox.all().under(ended.user_id).limit(1).to_list() {
-    db.outbox.remove(place)
-    Notices {}.add(edit tx, next.user_id, next)
-  }
-}
-
-// If this fails, it's called again later.
-fn send(mailer: Mailer, site_url: Href, job: jobs.Job<Notice>) -> Outcome {
-  Notice { user_id, board_id, subject, text, told_at, .. } = job.value
-  member = database.members().get(user_id) else return :dropped
-  if member.disabled { return :withheld }
-  if job.earlier_tries > 0 and Clock.now() - (told_at else job.added_at) >= longest_wait {
-    return log_dropped(user_id, "it couldn't be sent for three days")
-  }
-
-  address =
-    smtp.Address.parse_international(member.name) else return log_dropped(user_id, "bad address")
-  link: Href = "{site_url}/boards/{board_id}"
-  message = smtp.Mail {
-    sender: smtp.Mailbox { name: "Prototype Post", address: mailer.sender },
-    to: [smtp.Mailbox { name: "", address }],
-    subject,
-    text: "{text}\n\n{link}\n",
-  }
-
-  verdict = mail.try_send_smtp(mailer.relay, job.idempotency_key, message)
-  if verdict is :give_up(refusal, _) { return log_dropped(user_id, "{refusal}") }
-  jobs.require_sent(verdict)
-  :sent
-}
-
-fn log_dropped(user_id: Str, reason: LogLine) -> Outcome {
-  logging.error("an email to member {user_id} was dropped: {reason}")
-  :dropped
-}
-
-// ## Mail from earlier releases
-
-// Those queued all of a member's mail at once. Call this before any more is added.
-pub fn line_up_old_mail() {
-  database.change(rules.no_caller(), (db, tx) => {
-    for member in tx.members.list().items { line_up_queued(edit db.outbox, edit tx, member.id) }
-  })
-}
-
-fn line_up_queued(edit outbox: Outbox, edit tx: Tx, user_id: Str) {
-  if Notices {}.count_for(tx, user_id) < 2 { return }
-  var queued = List<jobs.Job<Notice>>()
-
-  // allow(mass-assignment): only this server writes a job
-  while Notices {}.first_for(tx, user_id) is some(job) {
-    Notices {}.cancel(edit tx, job)
-    queued.push(job)
-  }
-
-  for job in queued.sorted_by(it => it.added_at) {
-    line_up(edit outbox, edit tx, Notice { ..job.value, told_at: job.added_at })
   }
 }

@@ -10,8 +10,8 @@ import ./desk
 import ./handover
 import ./loans
 import ./logbook
+import ./mail_sender
 import ./missing
-import ./notices
 import ./people
 import ./profile
 import ./regions
@@ -47,7 +47,7 @@ pub fn add(edit router: backend.Router) {
   backend.add_sign_out(edit router, database)
   router.background(() => account_mail.send_codes(database))
   router.background(() => account_mail.send_links(database))
-  router.background(() => notices.send_queued())
+  router.background(() => mail_sender.send_queued())
   router.background(() => reminders.watch_holders())
   router.background(() => reminders.watch_lines())
   router.background(() => chasing.watch_boards())
