@@ -15,7 +15,7 @@ import ./delay_rules
 import ./loan { Loan, LoanDays }
 import ./loans
 import ./logbook
-import ./notices
+import ./notices { Email }
 import ./planner { Plan }
 import ./state { State, is_held_up }
 
@@ -103,16 +103,19 @@ pub fn announce_canceling(edit db: State, edit tx: Tx, board_id: Str, board: Boa
   whose = if loan.borrower_id == tx.user_id { "their" } else { "{name_of(db, loan.borrower_id)}'s" }
   logbook.record(edit db, edit tx, board_id, "canceled {whose} loan")
   if loan.borrower_id != tx.user_id {
-    text = "{name_of(db, tx.user_id)} has canceled it."
-    subject = "Your loan of {board.listing.name}"
-    notices.tell(edit db.outbox, edit tx, loan.borrower_id, board_id, subject, text)
+    notices.tell(edit db.outbox, edit tx, loan.borrower_id, Email {
+      board_id,
+      subject: "Your loan of {board.listing.name}",
+      text: "{name_of(db, tx.user_id)} has canceled it.",
+    })
   }
 
   if board.is_being_packed(db.today_for(board, tx.now)) and board.line[0] == loan {
-    text =
-      "{name_of(db, loan.borrower_id)}'s loan has been canceled, so please don't mail it to them."
-    subject = "Hold on to {board.listing.name}"
-    notices.tell(edit db.outbox, edit tx, board.reporter_id(), board_id, subject, text)
+    notices.tell(edit db.outbox, edit tx, board.reporter_id(), Email {
+      board_id,
+      subject: "Hold on to {board.listing.name}",
+      text: "{name_of(db, loan.borrower_id)}'s loan has been canceled, so please don't mail it to them.",
+    })
   }
 }
 

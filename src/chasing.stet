@@ -4,7 +4,7 @@ import server/jobs
 import ../share/lateness { Lateness }
 import ./account { name_of }
 import ./board { Board }
-import ./notices
+import ./notices { Email }
 import ./roles { Role }
 import ./state { State, database }
 
@@ -58,5 +58,5 @@ fn send_chase(
   }
 
   subject = "{board.listing.name} is {lateness.text()}"
-  notices.tell_each(edit db.outbox, edit tx, user_ids, board_id, subject, text)
+  notices.tell_each(edit db.outbox, edit tx, user_ids, Email { board_id, subject, text })
 }

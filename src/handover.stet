@@ -9,7 +9,7 @@ import ./board { Board, Revision }
 import ./loan { Remark }
 import ./logbook
 import ./missing
-import ./notices
+import ./notices { Email }
 import ./reminders
 import ./state { State }
 
@@ -68,9 +68,11 @@ export mutation mark_sent(
   db.boards.put(board_id, board)
   logbook.record(edit db, edit tx, board_id, "mailed it to {label.person}")
   missing.announce_if_found(edit db, edit tx, board_id, was)
-  text = "{name_of(db, user.id)} has mailed it. Please mark it received when it arrives."
-  subject = "{board.listing.name} is on its way"
-  notices.tell(edit db.outbox, edit tx, board.reporter_id(), board_id, subject, text)
+  notices.tell(edit db.outbox, edit tx, board.reporter_id(), Email {
+    board_id,
+    subject: "{board.listing.name} is on its way",
+    text: "{name_of(db, user.id)} has mailed it. Please mark it received when it arrives.",
+  })
 
   // The loan may have gone late since the last hourly look at the line, which it has now left.
   :shipped(sent) = board.custody else never
@@ -108,9 +110,11 @@ export mutation mark_received(
   db.boards.put(board_id, Board { ..board, custody: :held(stay), is_missing: false })
   logbook.record(edit db, edit tx, board_id, "received it", condition)
   missing.announce_if_found(edit db, edit tx, board_id, board)
-  text = "{name_of(db, user.id)} has received it. Thank you for sending it on."
-  subject = "{board.listing.name} has arrived"
-  notices.tell(edit db.outbox, edit tx, shipment.sender_id, board_id, subject, text)
+  notices.tell(edit db.outbox, edit tx, shipment.sender_id, Email {
+    board_id,
+    subject: "{board.listing.name} has arrived",
+    text: "{name_of(db, user.id)} has received it. Thank you for sending it on.",
+  })
 
   // The loan may have gone late since the last hourly look at the parcel.
   reminders.warn_recipient(edit db, edit tx, board_id, board)

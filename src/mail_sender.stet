@@ -7,6 +7,7 @@ import server/mail
 import ./mail_settings { Mailer }
 import ./notices { Notice, Notices }
 import ./state { State, database }
+import ./told_once
 
 // Mail that can't be sent for this long is dropped, including the time that it waits for its turn.
 const longest_wait = 72h
@@ -32,7 +33,7 @@ pub fn send_queued() {
 }
 
 fn end_turn(edit db: State, edit tx: Tx, ended: Notice, outcome: Outcome) {
-  if outcome is :withheld and ended.once_key is some(key) { db.withheld.put(key, tx.now) }
+  if outcome is :withheld { told_once.note_withheld(edit db, ended, tx.now) }
   notices.queue_next(edit db.outbox, edit tx, ended.user_id)
 }
 

@@ -6,7 +6,7 @@ import ./account { name_of }
 import ./board { Board }
 import ./loan { Remark }
 import ./logbook
-import ./notices
+import ./notices { Email }
 import ./state { State }
 
 // Who has a board, or whom it's on its way to. If that has changed, it has just turned up.
@@ -30,8 +30,11 @@ export mutation mark_missing(
 
   db.boards.put(board_id, Board { ..board, is_missing: true })
   logbook.record(edit db, edit tx, board_id, "marked it missing", remark)
-  text = "{name_of(db, tx.user_id)} has marked it missing. Everyone in line keeps their place."
-  tell_everyone(edit db, edit tx, board_id, board, "{board.listing.name} is missing", text)
+  notices.tell_each(edit db.outbox, edit tx, everyone_concerned(board), Email {
+    board_id,
+    subject: "{board.listing.name} is missing",
+    text: "{name_of(db, tx.user_id)} has marked it missing. Everyone in line keeps their place.",
+  })
 }
 
 export mutation mark_found(_: Staff, edit db: State, edit tx: Tx, board_id: Text) {
@@ -44,18 +47,13 @@ export mutation mark_found(_: Staff, edit db: State, edit tx: Tx, board_id: Text
 pub fn announce_if_found(edit db: State, edit tx: Tx, board_id: Str, was: Board) {
   if not was.is_missing { return }
   logbook.record(edit db, edit tx, board_id, "marked it found")
-  text = "It has been found."
-  tell_everyone(edit db, edit tx, board_id, was, "{was.listing.name} has been found", text)
+  notices.tell_each(edit db.outbox, edit tx, everyone_concerned(was), Email {
+    board_id,
+    subject: "{was.listing.name} has been found",
+    text: "It has been found.",
+  })
 }
 
-fn tell_everyone(
-  edit db: State,
-  edit tx: Tx,
-  board_id: Str,
-  board: Board,
-  subject: Str,
-  text: Str,
-) {
-  user_ids = board.keeper_ids() + board.line.map(loan => loan.borrower_id)
-  notices.tell_each(edit db.outbox, edit tx, user_ids, board_id, subject, text)
+fn everyone_concerned(board: Board) -> List<Text> {
+  board.keeper_ids() + board.line.map(loan => loan.borrower_id)
 }

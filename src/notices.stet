@@ -1,5 +1,8 @@
 // Email about loans. Weeks can pass between one step of a journey and the next, so nobody can be
 // expected to keep checking the page.
+//
+// These functions take `db.outbox` and not all of `db`. They then can't read an address, so
+// privacy.stet's proofs needn't look inside them, and stay quick.
 import json { Json }
 import server/backend { Tx }
 import server/jobs
@@ -7,7 +10,36 @@ import server/store
 import ../share/calendar { days_text }
 import ./board { Board }
 
-// Earlier releases saved no `told_at`. `once_key` is from `tell_once`.
+// It ends with a link to its board. Keep postal addresses and tracking numbers out of it.
+pub data Email { board_id: Text, subject: Text, text: Text }
+
+// The mail is only sent if this change is saved.
+pub fn tell(edit outbox: Outbox, edit tx: Tx, user_id: Str, email: Email) {
+  line_up(edit outbox, edit tx, email.notice_for(user_id, tx.now))
+}
+
+// Each of them gets one copy, apart from whoever is making this change.
+pub fn tell_each(edit outbox: Outbox, edit tx: Tx, user_ids: [Text], email: Email) {
+  for user_id in Set.of(user_ids) {
+    if user_id != tx.user_id { tell(edit outbox, edit tx, user_id, email) }
+  }
+}
+
+// `delays` has a number of days for each loan in the board's line.
+pub fn tell_delayed(edit outbox: Outbox, edit tx: Tx, board_id: Str, board: Board, delays: [Int]) {
+  for i, days in delays {
+    if days == 0 { continue }
+    tell(edit outbox, edit tx, board.line[i].borrower_id, Email {
+      board_id,
+      subject: "{board.listing.name} will reach you later",
+      text: "To fit in another request, your loan now ends {days_text(days)} later. You keep all of your working days.",
+    })
+  }
+}
+
+// ## Keeping each member's mail in order
+
+// An email as it's saved. Earlier releases saved no `told_at`. `once_key` is from told_once.stet.
 pub data Notice {
   user_id: Text,
   board_id: Text,
@@ -19,6 +51,10 @@ pub data Notice {
 
 pub Notice is Json { is_saved = true }
 
+pub fn Email.notice_for(self, user_id: Str, now: Moment) -> Notice {
+  Notice { user_id, board_id: @board_id, subject: @subject, text: @text, told_at: now }
+}
+
 // A queue runs its jobs in any order, so it's given only one email at a time for each member. Their
 // others wait here, by member and then in order.
 pub type Outbox = store.Table<(Text, Text), Notice>
@@ -28,33 +64,6 @@ pub data Notices {}
 pub Notices is jobs.Queue {
   name = "notices"
   Value = Notice
-}
-
-// The mail is only sent if this change is saved. Keep postal addresses out of it.
-pub fn tell(
-  edit outbox: Outbox,
-  edit tx: Tx,
-  user_id: Str,
-  board_id: Str,
-  subject: Str,
-  text: Str,
-) {
-  line_up(edit outbox, edit tx, Notice { user_id, board_id, subject, text, told_at: tx.now })
-}
-
-// For an email that a member is only told once. If they're disabled before it has gone, `key` is
-// put in `State.withheld`. Remove it from there when you tell them again.
-pub fn tell_once(
-  edit outbox: Outbox,
-  edit tx: Tx,
-  key: Str,
-  user_id: Str,
-  board_id: Str,
-  subject: Str,
-  text: Str,
-) {
-  notice = Notice { user_id, board_id, subject, text, told_at: tx.now, once_key: key }
-  line_up(edit outbox, edit tx, notice)
 }
 
 pub fn line_up(edit outbox: Outbox, edit tx: Tx, notice: Notice) {
@@ -70,35 +79,5 @@ pub fn queue_next(edit outbox: Outbox, edit tx: Tx, user_id: Str) {
   for (place, next) in outbox.all().under(user_id).limit(1).to_list() {
     outbox.remove(place)
     Notices {}.add(edit tx, user_id, next)
-  }
-}
-
-// Tells each of them once, apart from whoever is making this change.
-pub fn tell_each(
-  edit outbox: Outbox,
-  edit tx: Tx,
-  user_ids: [Text],
-  board_id: Str,
-  subject: Str,
-  text: Str,
-) {
-  for user_id in Set.of(user_ids) {
-    if user_id != tx.user_id { tell(edit outbox, edit tx, user_id, board_id, subject, text) }
-  }
-}
-
-// `delays` has a number of days for each loan in the board's line.
-pub fn tell_delayed(edit outbox: Outbox, edit tx: Tx, board_id: Str, board: Board, delays: [Int]) {
-  for i, days in delays {
-    if days == 0 { continue }
-    text = "To fit in another request, your loan now ends {days_text(days)} later. You keep all of your working days."
-    tell(
-      edit outbox,
-      edit tx,
-      board.line[i].borrower_id,
-      board_id,
-      "{board.listing.name} will reach you later",
-      text,
-    )
   }
 }

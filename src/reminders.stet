@@ -6,8 +6,9 @@ import ../share/calendar { Day, date_of }
 import ./account { name_of }
 import ./board { Board }
 import ./loan { Loan }
-import ./notices
+import ./notices { Email }
 import ./state { Reminder, State, database, is_disabled }
+import ./told_once { Topic }
 
 pub fn watch_holders() {
   jobs.every(database, "packing reminders", 1h, remind_holders)
@@ -25,15 +26,15 @@ fn remind_holder(edit db: State, edit tx: Tx, board_id: Str) {
 
   next = board.line[0]
   reminder = Reminder { loan_id: next.id, mail_on: stay.mail_on_for(next) }
-  key = "pack for {next.id} by {reminder.mail_on}"
-  if db.reminders.get(board_id) == reminder and not db.withheld.has(key) { return }
+  topic = Topic.packing(board_id, reminder)
+  if told_once.is_told(db, topic) { return }
 
   day = zone.format("%A %-d %B", date_of(reminder.mail_on).start_of_day())
-  text = "It's due in the mail to {name_of(db, next.borrower_id)} on {day}. Their address is here:"
-  subject = "Time to pack {board.listing.name}"
-  notices.tell_once(edit db.outbox, edit tx, key, stay.holder_id, board_id, subject, text)
-  db.reminders.put(board_id, reminder)
-  db.withheld.remove(key)
+  told_once.tell(edit db, edit tx, topic, stay.holder_id, Email {
+    board_id,
+    subject: "Time to pack {board.listing.name}",
+    text: "It's due in the mail to {name_of(db, next.borrower_id)} on {day}. Their address is here:",
+  })
 }
 
 // ## Dates to finish by
@@ -71,17 +72,14 @@ pub fn warn_if_late(
 ) {
   finish_by = loan.finish_by else return
   if last_day <= finish_by or is_warned(db, loan) { return }
-
-  text = "You asked to finish by {long_date(finish_by)}, but your last day is now expected on {long_date(last_day)}. Your loan keeps its place."
-  subject = "{board.listing.name} is running late"
-  notices.tell_once(edit db.outbox, edit tx, loan.id, loan.borrower_id, board_id, subject, text)
-  if not db.warnings.has(loan.id) { db.warnings.insert(loan.id, tx.now) }
-  db.withheld.remove(loan.id)
+  told_once.tell(edit db, edit tx, :late_loan(loan.id), loan.borrower_id, Email {
+    board_id,
+    subject: "{board.listing.name} is running late",
+    text: "You asked to finish by {long_date(finish_by)}, but your last day is now expected on {long_date(last_day)}. Your loan keeps its place.",
+  })
 }
 
-fn is_warned(db: State, loan: Loan) -> Bool {
-  db.warnings.has(loan.id) and not db.withheld.has(loan.id)
-}
+fn is_warned(db: State, loan: Loan) -> Bool { told_once.is_told(db, :late_loan(loan.id)) }
 
 // A long line can run for years.
 fn long_date(day: Day) -> Text { zone.format("%A %-d %B %Y", date_of(day).start_of_day()) }

@@ -7,7 +7,7 @@ import ./account { name_of }
 import ./board { Board, Shipment, Stay }
 import ./logbook
 import ./missing
-import ./notices
+import ./notices { Email }
 import ./state { State, is_disabled }
 
 // The parcel that its sender says is back with them.
@@ -32,10 +32,11 @@ export mutation say_back(user: User, edit db: State, edit tx: Tx, board_id: Text
   })
 
   logbook.record(edit db, edit tx, board_id, "said that it's back with them")
-  text =
-    "{name_of(db, user.id)} says that it's back with them, or never left. Please agree or decline."
-  subject = "Is {board.listing.name} back with its sender?"
-  notices.tell(edit db.outbox, edit tx, board.reporter_id(), board_id, subject, text)
+  notices.tell(edit db.outbox, edit tx, board.reporter_id(), Email {
+    board_id,
+    subject: "Is {board.listing.name} back with its sender?",
+    text: "{name_of(db, user.id)} says that it's back with them, or never left. Please agree or decline.",
+  })
 }
 
 export mutation decline(
@@ -52,9 +53,11 @@ export mutation decline(
 
   deed = "declined its return to {seen.value.sender}"
   logbook.record(edit db, edit tx, board_id, deed)
-  text = "{name_of(db, user.id)} {deed}, so it still counts as in the mail."
-  subject = "{board.listing.name} is still in the mail"
-  notices.tell_each(edit db.outbox, edit tx, board.keeper_ids(), board_id, subject, text)
+  notices.tell_each(edit db.outbox, edit tx, board.keeper_ids(), Email {
+    board_id,
+    subject: "{board.listing.name} is still in the mail",
+    text: "{name_of(db, user.id)} {deed}, so it still counts as in the mail.",
+  })
 }
 
 export mutation agree(
@@ -90,13 +93,9 @@ fn announce_agreeing(
   outcome = if loan_ends { "{recipient}'s loan has ended" } else { "{recipient} is next again" }
   deed = "agreed that it's back with {sender}, so {outcome}"
   logbook.record(edit db, edit tx, board_id, deed)
-  subject = "{was.listing.name} is back with its sender"
-  notices.tell_each(
-    edit db.outbox,
-    edit tx,
-    was.keeper_ids(),
+  notices.tell_each(edit db.outbox, edit tx, was.keeper_ids(), Email {
     board_id,
-    subject,
-    "{name_of(db, tx.user_id)} {deed}.",
-  )
+    subject: "{was.listing.name} is back with its sender",
+    text: "{name_of(db, tx.user_id)} {deed}.",
+  })
 }

@@ -50,10 +50,10 @@ pub type State {
   pub regions: store.Table<Text, Region> = store.Table(),  // by id
   pub boards: store.Table<Text, Board> = store.Table(),  // by id
   pub logbook: store.Table<(Text, Text), Entry> = store.Table(),  // by board, and then in order
-  pub reminders: store.Table<Text, Reminder> = store.Table(),  // by board
+  pub reminders: store.Table<Text, Reminder> = store.Table(),  // by board, for told_once.stet
   pub tallies: store.Table<(Text, Text), Tally> = store.Table(),  // by board and member
 
-  // By loan id, when its borrower was told that they'd miss their date to finish by.
+  // For told_once.stet: by loan id, when its borrower was told that they'd miss their date.
   pub warnings: store.Table<Text, Moment> = store.Table(),
 
   // By board and the day that it was due, the last of days 3, 10 and so on that it was chased for.
@@ -62,8 +62,8 @@ pub type State {
 
   pub outbox: Outbox = store.Table(),
 
-  // The reminders and warnings that are still owed, since their members were disabled before they
-  // had gone. Each has the key that `notices.tell_once` was given, and when it was withheld.
+  // For told_once.stet: the reminders and warnings that are still owed, since their members were
+  // disabled before they had gone. Each has its topic's key, and when it was withheld.
   pub withheld: store.Table<Text, Moment> = store.Table(),
 }
 
