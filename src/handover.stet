@@ -63,8 +63,8 @@ export mutation mark_sent(
   )
   seen.check_unchanged(label)
 
-  was = copy board
-  board.send(stay, db.today_for(board, tx.now), db.shipping(), tracking)
+  (was, today) = (copy board, db.today_for(board, tx.now))
+  board.send(stay, today, db.shipping(), tracking)
   db.boards.put(board_id, board)
   logbook.record(edit db, edit tx, board_id, "mailed it to {label.person}")
   missing.announce_if_found(edit db, edit tx, board_id, was)
@@ -74,10 +74,7 @@ export mutation mark_sent(
     text: "{name_of(db, user.id)} has mailed it. Please mark it received when it arrives.",
   })
 
-  // The loan may have gone late since the last hourly look at the line, which it has now left.
-  :shipped(sent) = board.custody else never
-  last_day = sent.visit(sent.sent_on).last_day
-  reminders.warn_if_late(edit db, edit tx, board_id, board, sent.loan, last_day)
+  reminders.warn_recipient(edit db, edit tx, board_id, board, today)
 }
 
 export mutation set_tracking(
@@ -106,7 +103,8 @@ export mutation mark_received(
 
   board = access.any_board(db, board_id)
   shipment = access.own_incoming(user, board)
-  stay = shipment.arrive(db.today_for(board, tx.now), db.region_of(user.id))
+  today = db.today_for(board, tx.now)
+  stay = shipment.arrive(today, db.region_of(user.id))
   db.boards.put(board_id, Board { ..board, custody: :held(stay), is_missing: false })
   logbook.record(edit db, edit tx, board_id, "received it", condition)
   missing.announce_if_found(edit db, edit tx, board_id, board)
@@ -116,6 +114,5 @@ export mutation mark_received(
     text: "{name_of(db, user.id)} has received it. Thank you for sending it on.",
   })
 
-  // The loan may have gone late since the last hourly look at the parcel.
-  reminders.warn_recipient(edit db, edit tx, board_id, board)
+  reminders.warn_recipient(edit db, edit tx, board_id, board, today)
 }

@@ -44,7 +44,9 @@ pub fn watch_lines() { jobs.every(database, "late loans", 1h, warn_borrowers) }
 
 fn warn_borrowers(edit db: State, edit tx: Tx) {
   for (board_id, board) in db.boards.all().to_list() {
-    warn_recipient(edit db, edit tx, board_id, board)
+    if board.custody is :shipped(_) {
+      warn_recipient(edit db, edit tx, board_id, board, db.today_for(board, tx.now))
+    }
 
     // A plan copies all the shipping days, so none is made for a line that can't need it.
     if board.line.all(loan => loan.finish_by is none or is_warned(db, loan)) { continue }
@@ -54,15 +56,16 @@ fn warn_borrowers(edit db: State, edit tx: Tx) {
   }
 }
 
-// A disabled recipient's warning waits until they're enabled.
-pub fn warn_recipient(edit db: State, edit tx: Tx, board_id: Str, board: Board) {
-  :shipped(shipment) = board.custody else return
+// `board` is in the mail. Marking it sent or received calls this too, since its loan may have gone
+// late after the last hourly look, and the next would see other dates or no loan. Each passes the
+// day of its report. A disabled recipient's warning waits until they're enabled.
+pub fn warn_recipient(edit db: State, edit tx: Tx, board_id: Str, board: Board, today: Day) {
+  :shipped(shipment) = board.custody else panic("only a parcel has a recipient")
   if board.is_retired or is_disabled(tx.members, shipment.loan.borrower_id) { return }
-  last_day = shipment.visit(db.today_for(board, tx.now)).last_day
-  warn_if_late(edit db, edit tx, board_id, board, shipment.loan, last_day)
+  warn_if_late(edit db, edit tx, board_id, board, shipment.loan, shipment.visit(today).last_day)
 }
 
-pub fn warn_if_late(
+fn warn_if_late(
   edit db: State,
   edit tx: Tx,
   board_id: Str,
