@@ -1,11 +1,11 @@
 // Who may see and do what. Queries and mutations ask these functions, and don't test the user
 // themselves.
-import calls
+import calls { Seen }
 import server/backend { User }
 import server/members { Members }
 import server/private_rows
 import ../share/held_up { held_up_text, missing_text }
-import ./board { Board, Shipment, Stay }
+import ./board { Board, Revision, Shipment, Stay }
 import ./loan { Loan }
 import ./roles { Role }
 import ./state { State, is_held_up }
@@ -92,6 +92,21 @@ pub fn own_incoming(user: User, board: Board) -> Shipment {
 pub fn own_outgoing(user: User, board: Board) -> Shipment {
   if board.custody is :shipped(shipment) and shipment.sender_id == user.id { return shipment }
   fail calls.forbidden("This board isn't in the mail from you.")
+}
+
+// ## Changing days
+// A save can arrive late. So days are only changed from a page that has heard of their latest save.
+
+const saved_elsewhere = "That didn't go through, since your days were saved from another page. Please check them and try again."
+
+pub fn stay_to_change(user: User, board: Board, seen: Seen<Revision>) -> Stay {
+  stay = own_stay(user, board)
+  seen.check_unchanged(stay.revision(), message: saved_elsewhere)
+  stay
+}
+
+pub fn check_heard_of_saves(loan: Loan, seen: Seen<Int>) {
+  seen.check_unchanged(loan.saves, message: saved_elsewhere)
 }
 
 // ## Returns

@@ -119,8 +119,6 @@ pub fn announce_canceling(edit db: State, edit tx: Tx, board_id: Str, board: Boa
   }
 }
 
-pub const saved_elsewhere = "That didn't go through, since your days were saved from another page. Please check them and try again."
-
 // Gives the holder more working days, within the same limits as any other request.
 export mutation extend(
   user: User,
@@ -131,8 +129,7 @@ export mutation extend(
   days: LoanDays,
 ) {
   board = access.any_board(db, board_id)
-  stay = access.own_stay(user, board)
-  seen.check_unchanged(stay.revision(), message: saved_elsewhere)
+  stay = access.stay_to_change(user, board, seen)
   if board.is_retired { fail calls.invalid("This board has been retired.") }
   if board.is_missing { fail calls.invalid(missing_text) }
 
@@ -197,12 +194,11 @@ export mutation change_days(
 
   // The same number is no error, but it still counts as the latest save.
   if days == had {
-    db.boards.put(board_id, board.with_days(place, days))
+    db.boards.put(board_id, board.with_days_saved(place, days))
     return
   }
 
-  seen.check_unchanged(board.line[place].saves, message: saved_elsewhere)
-
+  access.check_heard_of_saves(board.line[place], seen)
   changed = if days < had {
     with_fewer_days(db, board, place, days, tx.now)
   } else {
@@ -223,7 +219,7 @@ fn with_fewer_days(db: State, board: Board, place: Size, days: LoanDays, now: Mo
       and delay_rules.is_repaid(db.plan_for(board, now), db.plan_for(result, now))
   }
 
-  db.with_days_given_back(board, board.with_days(place, days), now)
+  db.with_days_given_back(board, board.with_days_saved(place, days), now)
 }
 
 // More days are a request, so they have its limits. Also returns the delay to each loan.
@@ -248,7 +244,7 @@ fn with_more_days(
   if access.held_up_refusal(board, accounts) is some(reason) { fail calls.invalid(reason) }
   if loans.length_refusal(board, days) is some(reason) { fail calls.invalid(reason) }
 
-  var longer = board.with_days(place, days)
+  var longer = board.with_days_saved(place, days)
   (plan, later) = (db.plan_for(board, now), db.plan_for(longer, now))
   before = plan.visits()
   var after = later.visits()

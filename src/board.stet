@@ -70,7 +70,15 @@ pub fn Stay.mail_on_for(self, next: Loan) -> Day { max(@mail_on(), next.asked_on
 // Adds working days to a loan that's running, or else starts one from tomorrow.
 pub fn Stay.extended(self, days: LoanDays, today: Day) -> Stay {
   since = if @last_day < today { today } else { @since }
-  Stay { ..self, since, last_day: @week.last_of(days, max(@last_day, today)), saves: @saves + 1 }
+  Stay { ..@with_last_day_saved(@week.last_of(days, max(@last_day, today))), since }
+}
+
+// Gives up the rest of the holder's days, so that the board is free to mail today.
+pub fn Stay.finished(self, today: Day) -> Stay { @with_last_day_saved(today - 1) }
+
+// Each change to a holder's days goes through here, so that it's counted.
+fn Stay.with_last_day_saved(self, last_day: Day) -> Stay {
+  Stay { ..self, last_day, saves: @saves + 1 }
 }
 
 // Returns the holder, or else the recipient. That's who reports on the board next.
@@ -225,7 +233,8 @@ pub fn Board.without(self, loan: Loan) -> Board {
   Board { ..self, line: @line.filter(other => other != loan) }
 }
 
-pub fn Board.with_days(self, place: Size, days: LoanDays) -> Board {
+// Sets the days of the loan at `place`, and counts that as a save even if they're the same.
+pub fn Board.with_days_saved(self, place: Size, days: LoanDays) -> Board {
   require place < @line.size
   claim identical(result, Board { ..self, line: result.line }) and result.line.size == @line.size
   claim every i, was in @line {

@@ -4,7 +4,6 @@ import server/backend { Tx, User }
 import server/private_rows
 import ./access
 import ./account { name_of }
-import ./amendments { saved_elsewhere }
 import ./board { Board, Revision }
 import ./loan { Remark }
 import ./logbook
@@ -32,14 +31,11 @@ export mutation finish(
   claim never uses private_rows.read_as
 
   board = access.any_board(db, board_id)
-  var stay = access.own_stay(user, board)
-  seen.check_unchanged(stay.revision(), message: saved_elsewhere)
+  stay = access.stay_to_change(user, board, seen)
   today = db.today_for(board, tx.now)
   if stay.last_day < today { fail calls.invalid("Your days with it are already over.") }
 
-  stay.last_day = today - 1
-  stay.saves += 1
-  finished = Board { ..board, custody: :held(stay) }
+  finished = Board { ..board, custody: :held(stay.finished(today)) }
   db.boards.put(board_id, db.with_days_given_back(board, finished, tx.now))
   logbook.record(edit db, edit tx, board_id, "finished with it")
 }

@@ -213,7 +213,7 @@ test "a return costs nobody a day or a place" {
       0 => { _ = it.line.remove(0) }
       1 => it.line.truncate(1)
       2 => it.line.swap(0, 1)
-      3 => it = it.with_days(0, 4)
+      3 => it = it.with_days_saved(0, 4)
       4 => it.line[1].pushed_back = 0
       5 => it.line.push(loan_for("sam"))
       else => it.custody = :held(Stay { ..Stay.idle("ann", "eu", 0), last_day: 1 })
@@ -283,12 +283,12 @@ test "a new loan never shortens or removes one that's waiting" {
   user_id = each("di", "sam")
   expect held().allows(user_id, it => pass_cy(edit it, user_id, 5, 8))
   expect not held().allows(user_id, it => { it.line[1] = loan_for(user_id) })
-  expect not held().allows(user_id, it => { it = it.with_days(1, 4) })
+  expect not held().allows(user_id, it => { it = it.with_days_saved(1, 4) })
 }
 
 test "only its borrower changes a waiting loan's days" {
   (user_id, days) = (each("ann", "bo", "cy", "sam"), each(4, 6))
-  expect held().allows(user_id, it => { it = it.with_days(1, days) }) == (user_id == "cy")
+  expect held().allows(user_id, it => { it = it.with_days_saved(1, days) }) == (user_id == "cy")
 }
 
 test "a change of days is counted as one save, and only its borrower's saves count" {
@@ -300,10 +300,10 @@ test "a change of days is counted as one save, and only its borrower's saves cou
 test "changing one's own days is no cover for any other change" {
   slip = each(0..7)
   expect held().rule_against("cy", it => {
-    it = it.with_days(1, 4)
+    it = it.with_days_saved(1, 4)
     match slip {
       0 => it.line.swap(0, 1)
-      1 => it = it.with_days(0, 4)
+      1 => it = it.with_days_saved(0, 4)
       2 => { _ = it.line.remove(0) }
       3 => it.line[1].week = :weekends
       4 => it.line[1].finish_by = 99
@@ -380,8 +380,8 @@ test "a missing board costs nobody a day or a place, and adds none" {
   }) == rule
 
   expect lost.rule_against("di", it => it.line.push(loan_for("di"))) == held_up
-  expect lost.rule_against("cy", it => { it = it.with_days(1, 6) }) == held_up
-  expect lost.allows("cy", it => { it = it.with_days(1, 4) })
+  expect lost.rule_against("cy", it => { it = it.with_days_saved(1, 6) }) == held_up
+  expect lost.allows("cy", it => { it = it.with_days_saved(1, 4) })
 }
 
 // ## Your place in line
@@ -479,7 +479,7 @@ test "a holder's extra days count as a request" {
 test "a waiting loan's extra days count as a delay to those behind, and not to itself" {
   (days, own, counted) = (each(30, 31), each(0, 30), each(0, 30, 31))
   adding = held().rule_against("bo", it => {
-    it = it.with_days(0, 5 + days)
+    it = it.with_days_saved(0, 5 + days)
     it.push_back([own, counted])
   })
 
@@ -491,7 +491,7 @@ test "a waiting loan's extra days go by its own date, and by those behind" {
   (place, finish_by, is_fair) = each((0, 9, false), (0, 10, true), (1, 17, false), (1, 18, true))
   trial = held().given(it => { it.line[place].finish_by = finish_by })
   adding = trial.rule_against("bo", it => {
-    it = it.with_days(0, 6)
+    it = it.with_days_saved(0, 6)
     it.line[1].pushed_back = 1
   })
 
@@ -524,7 +524,7 @@ test "a holder who is done early gives back just the days that a loan gains" {
 test "fewer days are given back to the loans behind, and not to their own borrower" {
   ((user_id, place, right), counted) = (each(("bo", 0, 18), ("cy", 1, 20)), each(17, 18, 19, 20))
   shortening = with_cy_pushed_back(20).rule_against(user_id, it => {
-    it = it.with_days(place, 3)
+    it = it.with_days_saved(place, 3)
     it.line[1].pushed_back = counted
   })
 
