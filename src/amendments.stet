@@ -19,6 +19,8 @@ import ./notices { Email }
 import ./planner { Plan }
 import ./state { State, is_held_up }
 
+// ## Canceling
+
 export mutation cancel(user: User, edit db: State, edit tx: Tx, board_id: Text, loan_id: Text) {
   board = access.any_board(db, board_id)
   loan = access.loan_to_cancel(user, board, loan_id)
@@ -119,6 +121,8 @@ pub fn announce_canceling(edit db: State, edit tx: Tx, board_id: Str, board: Boa
   }
 }
 
+// ## A holder's days
+
 // Gives the holder more working days, within the same limits as any other request.
 export mutation extend(
   user: User,
@@ -145,19 +149,13 @@ export mutation extend(
   }
 
   var extended = Board { ..board, custody: :held(longer) }
-  (plan, later) = (db.plan_for(board, tx.now), db.plan_for(extended, tx.now))
-  (before, after) = (plan.visits(), later.visits())
-  if planner.harm_to(board.line, before, after) is some(obstacle) {
-    fail calls.invalid(loans.explain(db, board, obstacle), field: "days")
-  }
-
-  delays = planner.delays(before, after)
+  delays = count_delays(db, board, edit extended, none, tx.now, field: "days")
   notices.tell_delayed(edit db.outbox, edit tx, board_id, board, delays)
-  extended.push_back(delays)
-  proof delay_rules.extending_is_fair(plan, later, Plan { ..later, line: extended.line })
   db.boards.put(board_id, extended)
   logbook.record(edit db, edit tx, board_id, "added {working_days_text(days)}")
 }
+
+// ## A waiting loan's days
 
 // Changes the working days of the user's own loan, which keeps its place in line. `seen` is the
 // count of its saves that the page has heard of.
@@ -245,22 +243,7 @@ fn with_more_days(
   if loans.length_refusal(board, days) is some(reason) { fail calls.invalid(reason) }
 
   var longer = board.with_days_saved(place, days)
-  (plan, later) = (db.plan_for(board, now), db.plan_for(longer, now))
-  before = plan.visits()
-  var after = later.visits()
-  if board.line[place].finish_by is some(limit) and after[place].last_day > limit {
-    fail calls.invalid("You'd miss your date to finish by.")
-  }
-
-  // A borrower's own extra days are no delay to them.
-  after[place] = before[place]
-  if planner.harm_to(board.line, before, after) is some(obstacle) {
-    fail calls.invalid(loans.explain(db, board, obstacle))
-  }
-
-  delays = planner.delays(before, after)
-  longer.push_back(delays)
-  proof delay_rules.lengthening_is_fair(plan, later, place, Plan { ..later, line: longer.line })
+  delays = count_delays(db, board, edit longer, place, now)
   prove if has_no_repeats(board.line) { not is_in_line_as_long(longer.line[place], board) }
   (longer, delays)
 }
@@ -279,4 +262,52 @@ spec fn has_new_days(was: Board, now: Board, place: Size, days: LoanDays) -> Boo
       }
     })
     and if has_one_loan_each(was) { has_no_repeats(now.line) and keeps_order(was.line, now.line) }
+}
+
+// ## Fitting more days into the journey
+
+// `longer` is `board` with more days for the loan at `own_place`, or if that's none, for its
+// holder. Adds each loan's delay to its count there, and returns those delays. If anyone can't bear
+// theirs, it fails, and the form shows why at `field`.
+fn count_delays(
+  db: State,
+  board: Board,
+  edit longer: Board,
+  own_place: Size?,
+  now: Moment,
+  field: Str? = none,
+) -> List<Int> {
+  proved require delay_rules.is_lengthened(board.line, longer.line, own_place)
+  claim if succeeds {
+    identical(longer, Board { ..old longer, line: longer.line })
+      and longer.line.size == old longer.line.size
+      and every i, loan in old longer.line { has_same_terms(loan, longer.line[i]) }
+  }
+
+  claim if succeeds and has_no_repeats(board.line) {
+    has_no_repeats(longer.line)
+      and keeps_order(board.line, longer.line)
+      and delay_rules.is_fair(db.plan_for(board, now), db.plan_for(longer, now))
+  }
+
+  (plan, later) = (db.plan_for(board, now), db.plan_for(longer, now))
+  before = plan.visits()
+  var after = later.visits()
+  if own_place is some(place) {
+    if board.line[place].finish_by is some(limit) and after[place].last_day > limit {
+      fail calls.invalid("You'd miss your date to finish by.", field: field)
+    }
+
+    // A borrower's own extra days are no delay to them.
+    after[place] = before[place]
+  }
+
+  if planner.harm_to(board.line, before, after) is some(obstacle) {
+    fail calls.invalid(loans.explain(db, board, obstacle), field: field)
+  }
+
+  delays = planner.delays(before, after)
+  longer.push_back(delays)
+  proof delay_rules.more_days_are_fair(plan, later, own_place, Plan { ..later, line: longer.line })
+  delays
 }

@@ -132,35 +132,29 @@ pub proof fn booking_is_fair(was: Plan, slot: Slot, now: Plan) {
   }
 }
 
-pub proof fn extending_is_fair(was: Plan, later: Plan, now: Plan) {
-  require later.line == was.line and now.line.size == was.line.size
-  require now.start == later.start and identical(now.shipping, later.shipping)
-  require every i, loan in was.line {
-    can_bear(loan, was.last_day_of(i), later.last_day_of(i))
-      and is_pushed_back(loan, now.line[i], max(0, later.last_day_of(i) - was.last_day_of(i)))
-  }
-
-  claim if has_no_repeats(now.line) { is_fair(was, now) }
-
-  prove every j in 0..now.line.size { now.last_day_of(j) == later.last_day_of(j) } by {
-    journey.same_stops_same_day(later.start, now.line, later.line, later.shipping, j)
+// The lines differ only in that the loan at `place`, if there is one, has been saved with more
+// days.
+pub spec fn is_lengthened(was: [Loan], later: [Loan], place: Size?) -> Bool {
+  later.size == was.size and (if place is some(own) { own < was.size }) and every i, loan in was {
+    if place == some(i) {
+      later[i] == Loan { ..loan, days: later[i].days, saves: later[i].saves }
+        and later[i].days > loan.days
+    } else {
+      later[i] == loan
+    }
   }
 }
 
-// `later` has more days for the loan at `place`.
-pub proof fn lengthening_is_fair(was: Plan, later: Plan, place: Size, now: Plan) {
-  require later.line.size == was.line.size and now.line.size == was.line.size
+// `later` has more days for the loan at `place`, or if that's none, for the holder.
+pub proof fn more_days_are_fair(was: Plan, later: Plan, place: Size?, now: Plan) {
+  require is_lengthened(was.line, later.line, place) and now.line.size == was.line.size
   require now.start == later.start and identical(now.shipping, later.shipping)
   require every i, loan in was.line {
     (ended_on, ends_on) = (was.last_day_of(i), later.last_day_of(i))
-    if i == place {
-      later.line[i] == Loan { ..loan, days: later.line[i].days, saves: later.line[i].saves }
-        and later.line[i].days > loan.days
-        and now.line[i] == later.line[i]
-        and ends_on <= (loan.finish_by else ends_on)
+    if place == some(i) {
+      now.line[i] == later.line[i] and ends_on <= (loan.finish_by else ends_on)
     } else {
-      later.line[i] == loan
-        and can_bear(loan, ended_on, ends_on)
+      can_bear(loan, ended_on, ends_on)
         and is_pushed_back(loan, now.line[i], max(0, ends_on - ended_on))
     }
   }

@@ -47,6 +47,7 @@ test "a holder can't keep someone waiting by adding days again and again" with s
 
     expect extend_by(bo, heron, 5) fails e
       and e.message == "Cy would be pushed back by over 30 days in all."
+      and e.field == "days"
   })
 }
 

@@ -147,6 +147,7 @@ test "more days can't push someone behind past their 30 days" with scenarios {
     since = checkpoint()
     expect change_to(bo, heron, 8) fails e
       and e.message == "Cy would be pushed back by over 30 days in all."
+      and e.field is none
     expect end_and_count(cy, heron) == (april(23), 28) and all_mail(since).is_empty()
 
     // Her own extra days aren't held to that.
