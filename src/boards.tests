@@ -1,9 +1,11 @@
 import test_tabs { css }
 import server/scenarios { anonymous, becomes_true }
 import ./helpers/accounts { invited, set_disabled, signed_in }
-import ./helpers/collective { edit_profile, heron_with_ann, list_board, member, set_up, settle }
-import ./helpers/deeds { borrow, mail, receive }
-import ./helpers/shown { desk_of, holding, line_of, offer_for }
+import ./helpers/collective {
+  Cast, edit_profile, heron_with_ann, heron_with_line, list_board, member, set_up, settle,
+}
+import ./helpers/deeds { borrow, lose, mail, receive }
+import ./helpers/shown { desk_of, holding, line_of, offer_for, sentences }
 import ./loans { Wish }
 import ./main { play }
 import ./people
@@ -148,6 +150,35 @@ test "a board whose holder is disabled is held up until they're enabled" with sc
     expect not desk_of(bo).has(held_up_text)
     di.send(booking)
     expect line_of(heron) == ["Bo", "Di"]
+  })
+}
+
+test "a board that's held up says why, and missing comes first" with scenarios, test_tabs {
+  play(() => {
+    Cast { heron, ann, cy, sam, .. } = heron_with_line()
+    mail(ann, heron)
+    (is_missing, is_disabled) = each((true, false), (false, true), (true, true))
+    if is_missing { lose(sam, heron) }
+    if is_disabled { set_disabled("Bo", true) }
+    (status, word, text) = if is_missing {
+      ("missing", "missing", "This board is missing.")
+    } else {
+      ("held_up", "held up", held_up_text)
+    }
+
+    expect cy.send(Server.boards.held_up_ids()) == [heron]
+    expect cy.post_call(Server.boards.one(heron)).contains("\"status\":\"{status}\"")
+    waiting: List<Text> = [
+      "1 ahead of you in line",
+      text,
+      "You keep your place, and your 5 working days.",
+    ]
+    tab = cy.open_tab("/boards/{heron}")
+    expect desk_of(cy) == waiting and sentences(tab) == waiting
+    expect tab.is_visible("Don't count on these dates while it's {word}.")
+
+    // Only those in line are told that it needs a steward.
+    expect desk_of(ann).has(text) == is_missing
   })
 }
 

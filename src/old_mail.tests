@@ -1,4 +1,3 @@
-import server/jobs { Queue }
 import server/saved_state
 import ./state { State }
 
