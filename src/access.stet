@@ -4,11 +4,10 @@ import calls { Seen }
 import server/backend { User }
 import server/members { Members }
 import server/private_rows
-import ../share/held_up { held_up_text, missing_text }
 import ./board { Board, Revision, Shipment, Stay }
 import ./loan { Loan }
 import ./roles { Role }
-import ./state { State, is_held_up }
+import ./state { State, holdup_of }
 
 // Every member may see every board.
 pub fn any_board(db: State, id: Str) -> Board {
@@ -21,7 +20,7 @@ const max_line_size = 100
 // Returns why the user may not get in line for a board, or none if they may.
 pub fn borrowing_refusal(db: State, accounts: Members, user: User, board: Board) -> Text? {
   if board.is_retired { return "This board has been retired." }
-  if held_up_refusal(board, accounts) is some(reason) { return reason }
+  if holdup_of(board, accounts) is some(holdup) { return holdup.sentence }
   if not db.homes.has(user.id) { return "Add your address to your account first." }
   if board.reporter_id() == user.id {
     return "It's with you, or on its way. You can ask again once you've mailed it on."
@@ -38,12 +37,6 @@ pub fn borrowing_refusal(db: State, accounts: Members, user: User, board: Board)
   }
 
   if board.line.size >= max_line_size { return "The line for this board is full." }
-  none
-}
-
-pub fn held_up_refusal(board: Board, accounts: Members) -> Text? {
-  if board.is_missing { return missing_text }
-  if is_held_up(board, accounts) { return held_up_text }
   none
 }
 

@@ -4,7 +4,7 @@ import server/backend { Tx, User }
 import server/members { Members }
 import server/store
 import ../share/calendar { working_days_text }
-import ../share/held_up { missing_text }
+import ../share/holdup { Holdup }
 import ./access
 import ./account { name_of }
 import ./board { Board, Revision }
@@ -17,7 +17,7 @@ import ./loans
 import ./logbook
 import ./notices { Email }
 import ./planner { Plan }
-import ./state { State, is_held_up }
+import ./state { State, holdup_of }
 
 // ## Canceling
 
@@ -135,7 +135,7 @@ export mutation extend(
   board = access.any_board(db, board_id)
   stay = access.stay_to_change(user, board, seen)
   if board.is_retired { fail calls.invalid("This board has been retired.") }
-  if board.is_missing { fail calls.invalid(missing_text) }
+  if board.is_missing { fail calls.invalid(Holdup.missing.sentence) }
 
   today = db.today_for(board, tx.now)
   if board.lateness(today) is some(behind) {
@@ -231,7 +231,7 @@ fn with_more_days(
 ) -> (Board, List<Int>) {
   require place < board.line.size and days > board.line[place].days
   claim if succeeds {
-    has_new_days(board, result.0, place, days) and not is_held_up(board, accounts)
+    has_new_days(board, result.0, place, days) and holdup_of(board, accounts) is none
   }
 
   claim if succeeds and has_one_loan_each(board) {
@@ -239,7 +239,7 @@ fn with_more_days(
       and delay_rules.is_fair(db.plan_for(board, now), db.plan_for(result.0, now))
   }
 
-  if access.held_up_refusal(board, accounts) is some(reason) { fail calls.invalid(reason) }
+  if holdup_of(board, accounts) is some(holdup) { fail calls.invalid(holdup.sentence) }
   if loans.length_refusal(board, days) is some(reason) { fail calls.invalid(reason) }
 
   var longer = board.with_days_saved(place, days)

@@ -9,7 +9,7 @@ import ./amendments
 import ./board { Board, Listing, Stay }
 import ./itinerary { Itinerary, itinerary_of }
 import ./logbook
-import ./state { State, database, is_held_up }
+import ./state { State, database, holdup_of }
 
 // Retired boards come last.
 export query list(request: http.Request, user: User, now: Now) -> List<Itinerary> {
@@ -30,7 +30,7 @@ export query one(request: http.Request, user: User, now: Now, id: Text) -> Itine
 export query held_up_ids(request: http.Request, _user: User) -> List<Text> {
   accounts = database.members()
   database.read(request, db => {
-    db.boards.all().to_list().filter(((_, board)) => is_held_up(board, accounts)).map(row => row.0)
+    db.boards.all().to_list().filter_map(((id, board)) => holdup_of(board, accounts).map(_ => id))
   })
 }
 

@@ -1,4 +1,5 @@
 // A board's journey, as the page shows it to any member.
+import json { Json }
 import server/backend { User }
 import server/members { Members }
 import ../share/calendar { Day, Week }
@@ -9,7 +10,7 @@ import ./board { Board, Listing, Stay }
 import ./journey { Visit }
 import ./loan { Loan }
 import ./returns { Question, question_about }
-import ./state { State, is_held_up }
+import ./state { State, holdup_of }
 
 pub type Status =
   | available
@@ -17,9 +18,12 @@ pub type Status =
   | to_be_mailed
   | in_transit
   | late_in_transit
-  | held_up
+  | reporter_disabled
   | missing
   | retired
+
+// Callers know that case as "held_up", though a missing board is held up too.
+pub Status is Json { reporter_disabled as "held_up" }
 
 // Someone who has the board, or is going to. `mailed_on` is none for the person who has it.
 pub data Stop {
@@ -93,12 +97,12 @@ pub fn stops_in_line(db: State, user: User, board: Board, now: Moment) -> List<S
 
 fn status_of(board: Board, accounts: Members, today: Day) -> Status {
   if board.is_retired { return :retired }
-  if board.is_missing { return :missing }
-  if is_held_up(board, accounts) { return :held_up }
-  match board.custody {
-    :shipped(shipment) => if today > shipment.due_on { :late_in_transit } else { :in_transit }
-    :held(stay) if today <= stay.last_day => :on_loan
-    :held(_) => if board.line.is_empty() { :available } else { :to_be_mailed }
+  match (holdup_of(board, accounts), board.custody) {
+    (some(:missing), _) => :missing
+    (some(:reporter_disabled), _) => :reporter_disabled
+    (none, :shipped(sent)) => if today > sent.due_on { :late_in_transit } else { :in_transit }
+    (none, :held(stay)) if today <= stay.last_day => :on_loan
+    (none, :held(_)) => if board.line.is_empty() { :available } else { :to_be_mailed }
   }
 }
 

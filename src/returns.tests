@@ -151,7 +151,7 @@ test "a return ends the loan of a borrower who is disabled" with scenarios {
   play(() => {
     Cast { heron, ann, cy, di, sam, .. } = heron_in_the_mail()
     set_disabled("Bo", true)
-    expect ann.send(Server.boards.one(heron)).status is :held_up
+    expect ann.send(Server.boards.one(heron)).status is :reporter_disabled
     say_back_as(ann, heron)
     since = checkpoint()
     agree_as(sam, heron)

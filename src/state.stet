@@ -6,6 +6,7 @@ import server/private_rows { Private }
 import server/saved_state
 import server/store
 import ../share/calendar { Day }
+import ../share/holdup { Holdup }
 import ./board { Board }
 import ./board_rules
 import ./delay_rules
@@ -164,8 +165,8 @@ pub spec fn State.is_valid(self) -> Bool {
 pub proof fn new_state_is_valid() { claim State {}.is_valid() }
 
 // Only its holder or its recipient can move a board on, and they can't while they're disabled.
-pub fn is_held_up(board: Board, accounts: Members) -> Bool {
-  board.is_missing or is_disabled(accounts, board.reporter_id())
+pub fn holdup_of(board: Board, accounts: Members) -> Holdup? {
+  holdup.reason(board.is_missing, is_disabled(accounts, board.reporter_id()))
 }
 
 pub fn is_disabled(accounts: Members, user_id: Str) -> Bool {

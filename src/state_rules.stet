@@ -10,7 +10,7 @@ import ./board_rules
 import ./delay_rules
 import ./requests
 import ./roles { Role }
-import ./state { State, is_disabled, is_held_up }
+import ./state { State, is_disabled }
 
 pub fn who_may_change_what(before: State, after: State, edit tx: Tx) {
   only_stewards_set_shipping = tx.keeps_rule(
@@ -129,7 +129,7 @@ pub fn held_up_boards(before: State, after: State, edit tx: Tx) {
   held_up_lines_dont_grow = tx.keeps_rule(
     "nobody joins a held-up board's line, or adds days in it",
     each_board_edit(before, after, (was, now) => {
-      not is_held_up(was, tx.members)
+      not (was.is_missing or is_disabled(tx.members, was.reporter_id()))
         or board_rules.is_return(was, now)
         or now.line.all(loan => board_rules.is_in_line_as_long(loan, was))
     }),

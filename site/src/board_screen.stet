@@ -14,7 +14,7 @@ import ./layout { Shell }
 import ./return_forms { ReturnQuestion }
 import ./stops { Stops }
 import ./timeline { Span, Timeline }
-import ./words { StatusBadges, whereabouts }
+import ./words { StatusBadges, holdup_in, whereabouts }
 
 view BoardScreen(id: Text, before: Text? = none) at "/boards/{id}" in Shell {
   live board = await Server.boards.one(id)
@@ -46,7 +46,7 @@ view BoardScreen(id: Text, before: Text? = none) at "/boards/{id}" in Shell {
   }
   <Duties
     duties={@duties.filter(duty => duty.board_id == id)}
-    held_up={if @board.status is :held_up | :missing { [id] } else { [] }}
+    held_up={if holdup_in(@board.status) is not none { [id] } else { [] }}
   />
   <div class="with-aside">
     <Journey board={@board}/>
@@ -61,9 +61,8 @@ view BoardScreen(id: Text, before: Text? = none) at "/boards/{id}" in Shell {
 view Journey(board: Itinerary) {
   <div class="card stack">
     <h2>"Journey"</h2>
-    if board.status is :held_up | :missing and not board.line.is_empty() {
-      reason = if board.status is :missing { "missing" } else { "held up" }
-      <p class="alert warning">"Don't count on these dates while it's {reason}."</p>
+    if holdup_in(board.status) is some(holdup) and not board.line.is_empty() {
+      <p class="alert warning">"Don't count on these dates while it's {holdup.adjective}."</p>
     }
     if board.status is not :available | :retired {
       <Timeline board={board} span={Span.whole_journey(board)}/>

@@ -1,7 +1,7 @@
 // A member's part in one board's journey, and what they can do about it.
 import icons { Icon }
 import ../../share/calendar { Day, days_text, working_days_text }
-import ../../share/held_up { held_up_text, missing_text }
+import ../../share/holdup
 import ../../src/desk { Duty, Holding, Parcel, Waiting }
 import ./amendment_forms { CancelButton, ChangeDaysButton, ExtendButton }
 import ./handover_forms { FinishButton, ReceiveButton, SendButton, TrackingButton }
@@ -9,7 +9,7 @@ import ./mailing_label { MailingLabel }
 import ./return_forms { ReturnQuestion, SayBackButton }
 import ./words { day_text }
 
-// `held_up` has the ids of the boards that can't move.
+// `held_up` has the ids of the boards that are held up, for either reason.
 pub view Duties(duties: List<Duty>, held_up: List<Text>) {
   for duty in duties key (duty.board_id, duty.part is :waiting(_)) {
     <article class="card duty" aria-label={duty.board_name}>
@@ -27,11 +27,14 @@ pub view Duties(duties: List<Duty>, held_up: List<Text>) {
   }
 }
 
-view Summary(duty: Duty, headline: Str, children: view()) {
+// Every card says if its board is missing. Only those in line are told of another holdup.
+view Summary(duty: Duty, headline: Str, is_held_up: Bool = false, children: view()) {
   <div class="summary">
     <a class="board" href="/boards/{duty.board_id}">{duty.board_name}</a>
     <h2>{headline}</h2>
-    if duty.is_missing { <p class="danger">{missing_text}</p> }
+    if holdup.reason(duty.is_missing, is_held_up) is some(reason) {
+      <p class="danger">{reason.sentence}</p>
+    }
     children()
   </div>
 }
@@ -122,9 +125,8 @@ view WaitingPart(duty: Duty, waiting: Waiting, is_held_up: Bool) {
   headline = if waiting.ahead == 0 { "You're next" } else { "{waiting.ahead} ahead of you in line" }
 
   <span class="emblem quiet"><Icon name={icons.hourglass}/></span>
-  <Summary duty={duty} headline={headline}>
+  <Summary duty={duty} headline={headline} is_held_up={is_held_up}>
     if is_held_up {
-      if not duty.is_missing { <p class="danger">{held_up_text}</p> }
       <p>"You keep your place, and your {working_days_text(stop.days)}."</p>
     } else {
       <p>

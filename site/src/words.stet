@@ -2,6 +2,7 @@
 import locale
 import time
 import ../../share/calendar { Day, date_of }
+import ../../share/holdup { Holdup }
 import ../../src/itinerary { Itinerary, Status }
 
 var this_year = time.date(Clock.now()).year
@@ -19,14 +20,20 @@ pub fn whereabouts(board: Itinerary) -> Text {
 }
 
 table label_and_tone(status: Status) -> (Literal, Literal) {
-  :available       => ("Available", "success")
-  :on_loan         => ("On loan", "hue-1")
-  :to_be_mailed    => ("To be mailed", "warning")
-  :in_transit      => ("In the mail", "warning")
-  :late_in_transit => ("Late in the mail", "danger")
-  :held_up         => ("Held up", "danger")
-  :missing         => ("Missing", "danger")
-  :retired         => ("Retired", "")
+  :available         => ("Available", "success")
+  :on_loan           => ("On loan", "hue-1")
+  :to_be_mailed      => ("To be mailed", "warning")
+  :in_transit        => ("In the mail", "warning")
+  :late_in_transit   => ("Late in the mail", "danger")
+  :reporter_disabled => ("Held up", "danger")
+  :missing           => ("Missing", "danger")
+  :retired           => ("Retired", "")
+}
+
+pub table holdup_in(status: Status) -> Holdup? {
+  :missing           => :missing
+  :reporter_disabled => :reporter_disabled
+  else               => none
 }
 
 pub view StatusBadges(board: Itinerary) {
