@@ -14,12 +14,18 @@ pub fn any_board(db: State, id: Str) -> Board {
   db.boards.get(id) else fail calls.not_found("There's no such board.")
 }
 
+const retired_text = "This board has been retired."
+
+pub fn check_not_retired(board: Board) {
+  if board.is_retired { fail calls.invalid(retired_text) }
+}
+
 // That's years of loans. It bounds the work of a quote, which plans the whole line for each place.
 const max_line_size = 100
 
 // Returns why the user may not get in line for a board, or none if they may.
 pub fn borrowing_refusal(db: State, accounts: Members, user: User, board: Board) -> Text? {
-  if board.is_retired { return "This board has been retired." }
+  if board.is_retired { return retired_text }
   if holdup_of(board, accounts) is some(holdup) { return holdup.sentence }
   if not db.homes.has(user.id) { return "Add your address to your account first." }
   if board.reporter_id() == user.id {
@@ -106,7 +112,7 @@ pub fn check_heard_of_saves(loan: Loan, seen: Seen<Int>) {
 
 pub fn parcel_to_take_back(user: User, board: Board) -> Shipment {
   shipment = own_outgoing(user, board)
-  if board.is_retired { fail calls.invalid("This board has been retired.") }
+  check_not_retired(board)
 
   // They'd come to hold a board that they're waiting for.
   if board.is_coming_to(user.id) {

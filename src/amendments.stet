@@ -134,7 +134,7 @@ export mutation extend(
 ) {
   board = access.any_board(db, board_id)
   stay = access.stay_to_change(user, board, seen)
-  if board.is_retired { fail calls.invalid("This board has been retired.") }
+  access.check_not_retired(board)
   if board.is_missing { fail calls.invalid(Holdup.missing.sentence) }
 
   today = db.today_for(board, tx.now)

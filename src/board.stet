@@ -89,8 +89,8 @@ pub fn Board.reporter_id(self) -> Text {
   }
 }
 
-// Returns the holder, or else the sender and the recipient.
-pub fn Board.keeper_ids(self) -> List<Text> {
+// Returns the parties to its custody: the holder, or else the sender and the recipient.
+pub fn Board.party_ids(self) -> List<Text> {
   match @custody {
     :held(stay) => [stay.holder_id]
     :shipped(shipment) => [shipment.sender_id, shipment.loan.borrower_id]

@@ -45,7 +45,7 @@ fn send_chase(
   lateness: Lateness,
   is_for_stewards: Bool,
 ) {
-  var user_ids = board.keeper_ids()
+  var user_ids = board.party_ids()
   if is_for_stewards {
     stewards = tx.members.list().items.filter(member => member.role >= Role.steward.rank())
     user_ids.append(stewards.map(steward => steward.id))

@@ -21,7 +21,7 @@ export mutation mark_missing(
   remark: Remark,
 ) {
   board = access.any_board(db, board_id)
-  if board.is_retired { fail calls.invalid("This board has been retired.") }
+  access.check_not_retired(board)
   if board.is_missing { fail calls.invalid("It has already been marked missing.") }
   seen.check_unchanged(Whereabouts {
     person: name_of(db, board.reporter_id()),
@@ -55,5 +55,5 @@ pub fn announce_if_found(edit db: State, edit tx: Tx, board_id: Str, was: Board)
 }
 
 fn everyone_concerned(board: Board) -> List<Text> {
-  board.keeper_ids() + board.line.map(loan => loan.borrower_id)
+  board.party_ids() + board.line.map(loan => loan.borrower_id)
 }

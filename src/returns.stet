@@ -53,7 +53,7 @@ export mutation decline(
 
   deed = "declined its return to {seen.value.sender}"
   logbook.record(edit db, edit tx, board_id, deed)
-  notices.tell_each(edit db.outbox, edit tx, board.keeper_ids(), Email {
+  notices.tell_each(edit db.outbox, edit tx, board.party_ids(), Email {
     board_id,
     subject: "{board.listing.name} is still in the mail",
     text: "{name_of(db, user.id)} {deed}, so it still counts as in the mail.",
@@ -93,7 +93,7 @@ fn announce_agreeing(
   outcome = if loan_ends { "{recipient}'s loan has ended" } else { "{recipient} is next again" }
   deed = "agreed that it's back with {sender}, so {outcome}"
   logbook.record(edit db, edit tx, board_id, deed)
-  notices.tell_each(edit db.outbox, edit tx, was.keeper_ids(), Email {
+  notices.tell_each(edit db.outbox, edit tx, was.party_ids(), Email {
     board_id,
     subject: "{was.listing.name} is back with its sender",
     text: "{name_of(db, tx.user_id)} {deed}.",
