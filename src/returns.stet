@@ -71,6 +71,9 @@ export mutation agree(
   shipment = access.parcel_to_answer_for(user, board)
   seen.check_unchanged(question_about(db, shipment) else never)
   Shipment { sender_id, loan, .. } = shipment
+
+  // No call saves such a parcel, but the rules' proofs start from any rows at all. To them, giving
+  // it to its sender would be a receipt by someone else, so this rules it out.
   if sender_id == loan.borrower_id { panic("nobody is in line for a board that they hold") }
 
   // Someone who can't sign in could never report the board received.

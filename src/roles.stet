@@ -4,7 +4,7 @@ import calls
 
 pub type Role = member | steward | admin
 
-// The gap is for roles that you add later, since a saved rank can't change its meaning.
+// Accounts are saved with these numbers, so they can't change. No role has the ones between.
 pub table Role.rank(self) -> Int {
   :member  => 0
   :steward => 1

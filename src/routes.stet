@@ -21,10 +21,9 @@ import ./returns
 import ./state { database }
 import ./stuck
 
-// To keep one user from filling the server, add `calls_per_tenant` (`stet doc OVERLOAD`).
 pub fn config() -> http.Config {
   http.Config {
-    logged_params: ["id"],  // The log shows each mutation's id, so it mustn't be a secret.
+    logged_params: ["id"],  // That's a board's, a region's or a member's, and is no secret.
   }
 }
 

@@ -77,8 +77,7 @@ pub const store_options: saved_state.Options = saved_state.Options {
   members: members.Options {
     token_transport: :cookie,
     names: :confirmed_emails,
-    // So that an admin who leaves can be removed by another. Any admin can then demote or disable
-    // the rest, so say that in your README.
+    // Any admin can demote or disable another, so that one who leaves can be removed.
     top_role: Role.admin.rank(),
   },
 }
@@ -140,7 +139,7 @@ pub State is saved_state.Stored {
 
   fn invariants(before: State, after: State, edit checks: saved_state.Checks) {
     // This is only checked. A proof would need `is_valid` to say it of the regions that a change
-    // leaves alone, and `Shipping.days` panics sooner than plan a trip whose days are missing.
+    // leaves alone. No other proof rests on it, since `Shipping.days` panics at a gap.
     is_complete =
       after.regions.all_changes(before.regions, (_, _, _) => false) or after.has_all_shipping_days()
     checks.guard_rule("there are shipping days between any two regions", is_complete)
