@@ -25,7 +25,7 @@ pub fn is_told(db: State, topic: Topic) -> Bool {
 }
 
 pub fn tell(edit db: State, edit tx: Tx, topic: Topic, user_id: Str, email: Email) {
-  require not is_told(db, topic)
+  proved require not is_told(db, topic)
 
   notices.line_up(edit db.outbox, edit tx, Notice {
     ..email.notice_for(user_id, tx.now),
