@@ -33,11 +33,11 @@
 - A loan may be as long as its board's steward allows, which is at most 60 working days. Nobody joins a line of 100 loans, though a return can make it 101.
 - Where two places add the same travel, a new loan takes the later one.
 - While a date to finish by is half typed, doesn't exist, or has a year of other than four digits, no loan is offered. The page says what's wrong, and the member may correct it or clear it.
-- A member may make 20 requests for one board in the 24 hours from the first. Nothing else is limited.
+- A member may make 20 requests for one board in the 24 hours from the first. Canceling, taking fewer days, reporting and returns are never limited.
 
 ### Changing days
 - A borrower in line can change their days or cancel, from their desk or the board's page, until the board is mailed to them, and again after a return. The loan keeps its other terms.
-- Fewer days, down to 1, are always accepted, even if that's still over the board's longest loan. The same number isn't an error.
+- Fewer days, down to 1, are always accepted, even if that's still over the board's longest loan. The same number isn't an error, and adds no line to the logbook.
 - More days go up to the board's longest loan, which for a holder counts the days still ahead of them. They're refused to a borrower who would end after their own date, even if they already do. They're neither offered nor given to a holder whose board is overdue.
 - A change of days, or a holder's saying that they're done, is refused from a page that hasn't heard of their latest save, even if that was of the number that they already had. They can then save it again.
 

@@ -1,12 +1,26 @@
 # Prototype Post
 
-A lending planner for scarce prototype boards, which volunteers mail straight to one another. A member asks for some working days with a board, and is quoted the place in its journey that adds the least travel. They can change that number of days until it's mailed to them, and keep their place. Their desk says who is next, where to mail it and when, and they get an email when it's time, or if they'll miss their date to finish by. A board that's overdue or late is chased by email, and listed on the stewards' desks. A steward can mark it missing, and a parcel that comes back can be returned to its sender, and either way the line is kept. [NOTES.md](NOTES.md) has the rules.
+Prototype Post is a web app for an open hardware collective that has a few prototype circuit boards, and volunteers in many countries. Members borrow a board for some working days, and then mail it straight to the next borrower. The app chooses the order that needs the least travel, and days in the mail never count toward a loan.
 
-    ADMIN_EMAIL=you@example.com ADMIN_PASSWORD=… stet run --watch
+The members who are waiting for a board are its *line*, and the one who has it is its *holder*. Each member's first page is their *desk*, which says what to mail or expect, and when. A *steward* is a member who also lists the boards, sets how long mail takes between regions, and sorts out boards that are stuck. An *admin* is a steward who can also appoint others. [NOTES.md](NOTES.md) has the rules in full.
 
-Open http://127.0.0.1:8081 and sign in. Add regions under Shipping, save your address, and list a board. Anyone can then join, with a code that's mailed to them, which `stet run` prints. Under People, admins appoint stewards, and can demote or disable each other. `stet test` runs the tests. Both commands need Node 22.15 or later.
+## Try it
+You need Stet, and Node 22.15 or later. Run this in the project's folder. It starts an empty server with one admin, and saves its data in data/.
 
-Start reading at src/board.stet, then src/journey.stet and src/planner.stet. src/state.stet, src/board_rules.stet and src/delay_rules.stet have the rules for every change, and src/access.stet says who may see and do what. The page is in site/.
+    ADMIN_EMAIL=admin@example.com ADMIN_PASSWORD=heron-goes-by-post stet run --watch
+
+The first build can take a few minutes. Once it prints "Open http://127.0.0.1:8081", go there and lend a board:
+
+1. Sign in with that address and password.
+2. Under **Shipping**, press **Add a region**. Name it Europe, and press **Add region**.
+3. Press your name at the top. Choose Europe, type a postal address, and press **Save details**.
+4. Under **Boards**, press **List a board**. Name it Heron, choose yourself under **Who has it now**, and press **List it**.
+5. Open the same page in a private window, and press **Create an account**. Enter bo@example.com, the name Bo and the password bo-borrows-boards, and press **Join**. No email is really sent, so copy the code that the server prints after "Your code to join", and press **Join** again.
+6. Save Bo's details as in step 3. Then open Heron under **Boards**, and press **Book this loan**.
+7. In the admin's window, **My desk** now shows Bo's address. Press **I'm mailing it**, and then **Mark as sent**.
+8. On Bo's desk, press **It has arrived**, and then **Mark as received**. He now has 5 working days left.
+
+Anyone may join and borrow, as Bo did. Admins appoint stewards under **People**, where they can also demote or disable each other.
 
 ## Limits
 **Dates and places in line**
@@ -27,92 +41,55 @@ Start reading at src/board.stet, then src/journey.stet and src/planner.stet. src
 - Email that can't be sent for three days is dropped, and only the server's log says so. Until then, that member's later emails wait behind it. An email can come twice if the server dies just as the relay takes it.
 
 ## What's proved
-These proofs are about what the server saves and replies. They don't cover the page, so they can't show that what's saved is what you typed. They say nothing of panics or timing, and they trust Stet's store and its sign-in. A waiting loan's dates are forecasts, so late mail, a late holder or a change of route can move them past the limits below.
+`stet prove` checks these proofs. They're about what the server saves and replies, and not about the page, panics or timing. They trust Stet's store and its sign-in.
 
-The first five lists hold for every change that's saved, even by code that's added later (src/state.stet).
+These hold for every change that's saved, even by code that's added later. Each name is the function in src/state_rules.stet that has those rules.
 
-**Who has a board**
-- A board is with one holder or in one shipment. A new one has a holder, and nobody in line.
-- Only its holder can send it, only to whoever is next, and only once it's time to pack. Only the recipient can receive it. The only other way for it to change hands is a return.
-- Only its sender can change a parcel's tracking number. Its recipient, their days and its dates can't be edited.
+| Function | What it proves |
+|-|-|
+| `who_may_change_what` | Only stewards list, edit or retire boards, or change shipping days. Nobody else sets your region, time zone or address, and only you or a steward set your name. |
+| `who_has_a_board` | A board is with one holder or in one shipment. Only its holder sends it, to whoever is next, once it's time to pack. Only its sender edits its tracking number, and only its recipient receives it. Otherwise it only changes hands by a return that a second person agrees to. |
+| `returns` | Only a parcel's sender asks for its return. A return gives them no days, puts the loan back first in line unless its borrower is disabled, and changes no other loan. |
+| `your_days` | You get exactly the working days that your loan had when it was mailed, all after the day that you receive it. Only you change your days, and only you or a steward cancel your waiting loan, whose other terms never change. No change to a holder's days makes a board less overdue. |
+| `held_up_boards` | While a board is missing, or its holder or recipient is disabled, nobody joins its line or adds days in it, though a return puts its loan back. Only a steward marks it missing, which changes no loan, and its holder then can't add days. |
+| `your_place_in_line` | Apart from a return, only you put yourself in line. Loans keep their order. A new one goes where it adds the least travel, among the places where it fits, and never ahead of one that's being packed for. Journeys are planned from where their people live, unless the first release saved a wrong region. |
+| `delays` | No request takes you past your date to finish by, or takes your count of delays past 30 days. That count goes up and down just as rule 6 in NOTES.md says, so it can be lower than your real delay. |
+| `records` | No line of a logbook is changed or removed, and each new one has its author's name and the time. No record of a warning or a chase is removed. |
 
-**Returns and missing boards**
-- A parcel returns to its sender only when they've said that it's back and a second person agrees. That's its recipient or a steward, and nobody else can decline either.
-- A sender can't ask for a return while they're in that board's line, or join the line while they await the answer. They can't ask about a retired board, and retiring one drops the question.
-- A return gives the sender no working days, and the board is free to mail that day. The loan goes back to the head of the line just as it was, or ends if its borrower is disabled. The other loans keep their terms and their order.
-- Only a steward marks a board missing, and not a retired one. It's missing until a steward says that it's found, or it changes hands or is retired.
-- Marking it missing or found changes no loan, no place in line and no holder's last day. The holder's days go on passing, and they can't add any.
-- While a board is missing, or its holder or recipient is disabled, nobody joins its line or adds days in it. A return still puts its loan back.
-
-**Your days**
-- When you report a board received, you get exactly the working days that your loan had when it was mailed, all after that day. Nobody else can then shorten them.
-- No change to a holder's days, such as adding some or saying that they're done, makes the board less overdue.
-- Only you can change your waiting loan's days. That changes nobody's place, none of your other terms, and nobody else's days.
-- Nobody can change its other terms, and only you or a steward can cancel it.
-
-**Your place in line**
-- Only you can put yourself in line, apart from a return. You're never in line twice, or for a board that's with you or on its way to you.
-- Loans in line keep their order, and no new one goes ahead of a loan that's being packed for.
-- A new loan goes where the journey has the fewest shipping days, among the places where it fits. A tie goes to the later place. It fits where it ends by its own date to finish by, passes no loan that's being packed for, and takes nobody past their date or their 30 days.
-- If someone's new loan or extra days delay you, you still end by your date to finish by. The delay is added to your count of delays, which can't pass 30. That count can be lower than your real delay, as "Limits" explains.
-- If a cancellation, someone else's taking fewer days or a holder's finishing early brings you forward, those days come off your count, down to zero. Nothing else changes it.
-- You're only given more days in line if you'd still end by your own date.
-- A journey is planned from the regions where its holder or recipient and its borrowers live. A board that the first release saved with a wrong region is exempt until that's put right.
-
-**Who may change what**
-- Only stewards list, edit or retire boards, or change shipping days.
-- Nobody else can set your region, time zone or address.
-- No line of a logbook is ever changed or removed, and each new one has its author's name and the time.
-
-The server also checks those on every change, all but the least travel. As it starts, it checks that nobody has two loans of one board, and that no shipping days are missing.
-
-**Booking and planning** (src/loans.stet, src/amendments.stet, src/planner.stet and src/journey.stet)
-- A booking saves the days, the working week and the date to finish by that the server was sent, and a change of days saves the number that it was sent.
-- Every accepted save of a waiting loan's days is counted, even of the same number, and one that comes with an earlier count never changes the days. That the page sends the count that it had when you pressed Save is only tested.
-- A forecast gives each trip its shipping days, and each loan all of its working days after the board arrives.
-- The planner finds a place whenever one fits, and always for a loan that has no date to finish by.
-
-**Chasing** (src/board.stet and src/chasing.stet)
-- A holder is never overdue while nobody is in line, or until the day after their last working day has passed.
-- Given how many days a board is behind, the chase that's due is the latest of days 3, 10, 17 and so on.
-
-**Your postal address** (src/privacy.stet)
-- Only four of the server's calls can read an address: the desk, marking a board sent, and reading and saving your own details. None of them copies it to another table, leaving aside the outbox of email.
-- They give yours away only to you, to someone who has a board in the mail to you, and to a holder when you're next and the board is due in the mail within two days, or overdue. A retired board shows no address.
-
-A holder can bring that day forward by saying that they're done, and a steward who holds a board can cancel loans until you're next. The proofs about addresses also leave out:
-- A new call in the same file as one of the four. It has to claim that it reads no address, and only a test, src/privacy.tests, looks for that claim. The test knows of just those three files, so add any other that comes to read an address.
-- What the four put in an email or the server's log. The email is tested, and the log isn't.
-- What the page or a person does with an address that they're rightly shown, such as typing it into a remark.
+These are proved of particular code:
+- You never have two loans of one board (`State.is_valid` in src/state.stet).
+- A booking saves the days, the week and the date that the server was sent (src/loans.stet). A change to a waiting loan's days saves the number that was sent, and one that comes with an out-of-date count of saves never changes them (src/amendments.stet).
+- A forecast gives each trip its shipping days, and each loan all of its working days. The planner finds a place whenever one fits, and always for a loan with no date (src/journey.stet and src/planner.stet).
+- A holder isn't overdue while nobody is in line, or before their days are over (src/board.stet). The chase that's due is the latest of days 3, 10, 17 and so on (src/chasing.stet).
+- Only four of today's calls can read a postal address: the desk, marking a board sent, and reading and saving your own details. They give yours only to you, to someone who has a board in the mail to you, and to a holder when you're next and it's time to pack. They copy it to no other table, leaving aside email and the server's log (src/privacy.stet and src/main.stet).
 
 ## What's only tested
-- What the proofs rest on: which day it is for a board, reading the saved regions and a board into a plan, and whether a board is held up or a member is disabled (`State.today_for`, `State.plan_for`, `is_held_up` and `is_disabled`). The rules and the mutations share those.
-- That a fair request, change of days, return or mark of "missing" is accepted, and that a holder is shown the right address when it's time. A server that refused them all would keep the rules above, so src/runs.tests compares drawn runs of calls with a model.
-- That booking and at once canceling leaves a board just as it was, which is tried on drawn lines and shipping days.
-- A parcel's dates, which `Board.send` is proved to work out from the day that it's given.
-- That a quote shows the planner's choice, and is refused while the board is held up. Booking checks on every call that it gives the offer that the member saw. The planner is also compared with a slow model.
-- That the logbook shows each line as it was saved, and records each change of days, going missing, being found and each step of a return.
-- That saving the same number of days is no error and adds no line to the logbook, and that a holder's late change of days is refused. Both are tried on drawn saves from pages that are out of date.
-- That no loan is offered or booked while its date is half typed or mistyped, which is tried with real keys in Chromium.
-- A board's longest loan, the limit of 100 in line, and that a retired board has no line.
-- That no email has a postal address or a tracking number in it, and who sees tracking numbers and email addresses.
-- That there are shipping days between any two regions, that only a steward sets another's name, and the limit of 20 requests in a day. These are also checked on every change.
-- By how many days a board is overdue or late, and what's on the stewards' list and in which order.
-- That a loan in line or in the mail is emailed once, within two hours, when it comes to end after its date, and that each chase goes once to the right people. Like any mail, those can arrive twice if the server dies just as the relay takes them.
-- That each member's emails about boards are sent in order, and that a reminder to pack or a warning about a date waits for a disabled member. Those are tried on drawn outages, refusals and restarts.
-- The rest of email, accounts, and everything on the page.
+`stet test` runs the tests, which cover these too:
+- The proofs rest on helpers that the rules share with the code, chiefly `State.today_for`, `State.plan_for`, `Board.reporter_id` and `is_disabled`. They say which day it is for a board, how it's read into a plan, who holds or expects it, and who is disabled.
+- A server that refused every call would keep the rules above. So src/runs.tests compares drawn runs of calls with a model, to see that fair ones are accepted.
+- A quote shows the planner's choice, and booking and at once canceling leaves a board as it was.
+- A holder's late change of days is refused.
+- The limits on a loan's length, a line's length and a day's requests are kept, and there are shipping days between any two regions. The last two are also checked on every change.
+- A new call in the same file as one of the four that read addresses has to claim that it reads none. Only src/privacy.tests looks for that claim, and only in those three files.
+- Everything else about email is only tested, including its order, what's sent just once, and that it has no postal address or tracking number. So are accounts, who sees email addresses and tracking numbers, the dates of parcels, the days overdue, the stewards' list, the logbook's wording and the whole page.
 
-## Ready-made parts
+Nothing checks that the server's log has no postal address in it.
+
+## The code
+The server is in src/ and the page is in site/. Start with src/board.stet, and then src/journey.stet and src/planner.stet. src/access.stet says who may see and do what. [AGENTS.md](AGENTS.md) says how to make a change.
+
 The page uses Stet's look, data_table, dialog, menus, toasts, tooltips, combobox, avatar and icons. It leaves out sortable, since the planner orders a line and people don't, and tabs, since a quote is best read beside its journey. There's no part for a timeline, so that's drawn by hand.
 
 ## Putting it online
-Stet's pages are experimental, and `stet doc KNOWN.pages` lists their known bugs.
+Stet's support for web pages is experimental.
 
-For a hosting service, run `stet release --verify --target x86_64-linux-gnu` and then `stet deploy docker`, which adds a Dockerfile and out/backup. Ship everything in out/, and give it these settings. `stet doc DEPLOY BACKUPS` has the rest.
-- HOST=0.0.0.0 serves other machines, and PORT is 8080 by default. HOSTS lists the names that people call it by, separated by commas, such as notes.example.com or a router's nas.lan or nas.fritz.box. The server refuses any other, apart from an address or a local name such as localhost.
+Run `stet release`, which proves, tests and builds the server, with the page inside it. Copy everything in out/ to a machine of the same kind, and keep out/main running there with these environment variables:
+- HOST=0.0.0.0 serves other machines, and PORT is 8080 by default. HOSTS lists the names that people call it by, such as boards.example.com, separated by commas. The server refuses any other, apart from an IP address or a local name such as localhost.
 - STET_BEHIND_PROXY=https says that a proxy in front of it handles TLS. With no proxy, as on a local network, set it to `none`. Passwords and cookies then travel unencrypted.
-- DATA is the folder that it saves in, which has to be on a disk that lasts. After the first start, set DATA_THERE=1, so that it won't start empty if that disk is missing. Back it up with `out/backup --from FOLDER --to NEW_FOLDER`, and never with cp.
-- ADMIN_EMAIL and ADMIN_PASSWORD add an admin. Use an address that's yours, since its mail can reset the password. If no admin can sign in, a new address adds another.
-- SMTP is the mail relay's HOST:PORT, and SMTP_LOGIN is user:password@HOST if it needs a login. MAIL_FROM is the sender's address, and SITE_URL is where a mail's links lead.
+- DATA is the folder that it saves in, which has to be on a disk that lasts. After the first start, set DATA_THERE=1, so that it won't start empty if that disk is missing.
+- ADMIN_EMAIL and ADMIN_PASSWORD add an admin. Use a password of your own, and an address that's yours, since its mail can reset the password. If no admin can sign in, a new address adds another.
+- SMTP is the mail relay's HOST:PORT, and SMTP_LOGIN is user:password@HOST if it needs a login. MAIL_FROM is the sender's address, and SITE_URL is where a mail's links lead. Nobody can join without these.
 
-On a small host, lower `max_idempotency_keys_per_caller` before you build, by adding it to `store_options` in src/state.stet. The server keeps the reply to each save in memory for a day, and by default keeps up to 100,000 for each account. So one account can make it hold about 300 MB, just by saving its profile over and over.
+To back it up, stop the server, copy the whole DATA folder, and start it again. Never copy it while the server runs. To restore, point DATA at a copy. Stet's own tools for Docker and for live backups are left out of our copy of it.
+
+Anyone who joins can make the server hold about 300 MB, just by saving their details over and over. That's because it keeps the reply to each save in memory for a day, up to 100,000 for each account. On a small host, add a lower `max_idempotency_keys_per_caller` to `store_options` in src/state.stet before you build.
