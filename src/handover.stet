@@ -5,6 +5,7 @@ import server/private_rows
 import ./access
 import ./account { name_of }
 import ./board { Board, Revision }
+import ./board_rules { has_one_loan_each }
 import ./loan { Remark }
 import ./logbook
 import ./missing
@@ -61,6 +62,7 @@ export mutation mark_sent(
 
   (was, today) = (copy board, db.today_for(board, tx.now))
   board.send(stay, today, db.shipping(), tracking)
+  prove if has_one_loan_each(was) { has_one_loan_each(board) }
   db.boards.put(board_id, board)
   logbook.record(edit db, edit tx, board_id, "mailed it to {label.person}")
   missing.announce_if_found(edit db, edit tx, board_id, was)

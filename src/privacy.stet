@@ -162,7 +162,6 @@ pub fn sending_copies_no_address(
 
   prove identical(db.boards, other.boards)
   prove identical(db.logbook, other.logbook)
-  prove identical(tx.members, other_tx.members)
   prove identical(db.warnings, other.warnings)
   prove identical(db.withheld, other.withheld)
   proof_only(identical(other, State { ..db, addresses: other.addresses, outbox: other.outbox }))

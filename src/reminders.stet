@@ -44,7 +44,8 @@ pub fn watch_lines() { jobs.every(database, "late loans", 1h, warn_borrowers) }
 
 fn warn_borrowers(edit db: State, edit tx: Tx) {
   for (board_id, board) in db.boards.all().to_list() {
-    if board.custody is :shipped(_) {
+    // A disabled recipient's warning waits until they're enabled.
+    if board.custody is :shipped(sent) and not is_disabled(tx.members, sent.loan.borrower_id) {
       warn_recipient(edit db, edit tx, board_id, board, db.today_for(board, tx.now))
     }
 
@@ -58,10 +59,10 @@ fn warn_borrowers(edit db: State, edit tx: Tx) {
 
 // `board` is in the mail. Marking it sent or received calls this too, since its loan may have gone
 // late after the last hourly look, and the next would see other dates or no loan. Each passes the
-// day of its report. A disabled recipient's warning waits until they're enabled.
+// day of its report.
 pub fn warn_recipient(edit db: State, edit tx: Tx, board_id: Str, board: Board, today: Day) {
   :shipped(shipment) = board.custody else panic("only a parcel has a recipient")
-  if board.is_retired or is_disabled(tx.members, shipment.loan.borrower_id) { return }
+  if board.is_retired { return }
   warn_if_late(edit db, edit tx, board_id, board, shipment.loan, shipment.visit(today).last_day)
 }
 
