@@ -2,7 +2,7 @@
 // expected to keep checking the page.
 //
 // These functions take `db.outbox` and not all of `db`. They then can't read an address, so
-// privacy.stet's proofs needn't look inside them, and stay quick.
+// privacy.stet's proofs needn't look inside them, which would take far longer.
 import json { Json }
 import server/backend { Tx }
 import server/jobs

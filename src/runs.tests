@@ -188,7 +188,7 @@ fn Run.cancel(edit self, who: Who) {
   @promised[who] = 0
 }
 
-// With someone behind, more days may go past their 30, which amendments.tests covers.
+// With someone behind, more days may go past their 30, which waiting_days.tests covers.
 fn Run.change_days(edit self, who: Who, days: FewDays) {
   line = @seen_by(who).line
   stop = line.first_where(it => it.is_mine) else return
@@ -202,7 +202,7 @@ fn Run.change_days(edit self, who: Who, days: FewDays) {
   @promised[who] = days
 }
 
-// With someone in line this may go past their 30 days, which amendments.tests covers.
+// With someone in line this may go past their 30 days, which holder_days.tests covers.
 fn Run.add_days(edit self, days: FewDays) {
   if @is_in_mail or @is_retired { return }
   holder = @members[@reporter]
